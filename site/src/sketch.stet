@@ -1,0 +1,103 @@
+// The ink as it was drawn, and the joints where its strokes meet.
+import json { Json }
+import ./geometry { Dot }
+
+// One dot of one stroke, by their positions in their lists.
+pub data Mark { stroke: Size, dot: Size }
+
+// `joints` has an entry for each dot. Dots that have the same number there are joined.
+pub data Stroke { dots: List<Dot>, joints: List<Int?> }
+  where dots.size >= 1 and joints.size == dots.size
+
+pub type Sketch { pub readonly strokes: List<Stroke> = [], joints_made: Int = 0 }
+
+pub Stroke is Json
+pub Sketch is Json
+
+// Where each dot of each stroke is shown.
+pub type Picture = List<List<Dot>>
+
+pub fn Sketch.new() -> Sketch { Sketch {} }
+
+pub fn Sketch.ink(self) -> Picture { @strokes.map(stroke => stroke.dots) }
+
+// Whether the picture has a place for every dot, and no others.
+pub fn Sketch.matches(self, picture: [List<Dot>]) -> Bool {
+  claim result
+    == (picture.size == @strokes.size
+      and every s, stroke in @strokes { picture[s].size == stroke.dots.size })
+
+  if picture.size != @strokes.size { return false }
+  for s, stroke in @strokes {
+    if picture[s].size != stroke.dots.size { return false }
+  }
+
+  true
+}
+
+pub fn Sketch.has(self, mark: Mark) -> Bool {
+  mark.stroke < @strokes.size and mark.dot < @strokes[mark.stroke].dots.size
+}
+
+pub fn Sketch.joint_at(self, mark: Mark) -> Int? {
+  if @has(mark) { @strokes[mark.stroke].joints[mark.dot] } else { none }
+}
+
+pub fn Sketch.are_joined(self, a: Mark, b: Mark) -> Bool {
+  @joint_at(a) is not none and @joint_at(a) == @joint_at(b)
+}
+
+// Adds a stroke, and joins each pair of `contacts`.
+pub fn Sketch.add(edit self, dots: [Dot], contacts: [(Mark, Mark)]) {
+  require dots.size >= 1
+
+  claim @strokes.size == old @strokes.size + 1 and @strokes[old @strokes.size].dots == dots
+  claim every s, stroke in old @strokes { @strokes[s].dots == stroke.dots }
+  claim every (a, b) in contacts {
+    if @has(a) and @has(b) { @are_joined(a, b) }
+  }
+
+  claim every a: Mark, b: Mark {
+    if (old self).are_joined(a, b) { @are_joined(a, b) }
+  }
+
+  @strokes.push(Stroke { dots, joints: List.filled(dots.size, none) })
+  for (a, b) in contacts {
+    if @has(a) and @has(b) { @join(a, b) }
+  }
+}
+
+// Whatever was joined to either mark becomes part of the new joint.
+fn Sketch.join(edit self, a: Mark, b: Mark) {
+  require @has(a) and @has(b)
+
+  claim @strokes.size == old @strokes.size
+  claim every s, stroke in old @strokes { @strokes[s].dots == stroke.dots }
+  claim @are_joined(a, b)
+  claim every c: Mark, d: Mark {
+    if (old self).are_joined(c, d) { @are_joined(c, d) }
+  }
+
+  (at_a, at_b, joint) = (@joint_at(a), @joint_at(b), @joints_made)
+  @joints_made += 1
+  @strokes = @strokes.map(stroke => Stroke {
+    ..stroke,
+    joints: stroke.joints.map(it => if it is not none and (it == at_a or it == at_b) {
+      some(joint)
+    } else {
+      it
+    }),
+  })
+
+  @strokes[a.stroke].joints[a.dot] = joint
+  @strokes[b.stroke].joints[b.dot] = joint
+}
+
+// The other strokes keep their ink and their joints.
+pub fn Sketch.erase(edit self, stroke: Int) {
+  require 0 <= stroke < @strokes.size
+
+  claim @strokes == old @strokes[..stroke] + old @strokes[stroke + 1..]
+
+  _ = @strokes.remove(stroke)
+}
