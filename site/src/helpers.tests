@@ -24,3 +24,9 @@ pub fn start_of(stroke: Size) -> Mark { Mark { stroke, dot: 0 } }
 pub fn end_of(sketch: Sketch, stroke: Size) -> Mark {
   Mark { stroke, dot: sketch.strokes[stroke].dots.size - 1 }
 }
+
+// A straight stroke that starts at (x, y) and heads for `point`.
+pub fn aimed(x: F64, y: F64, point: Vec, length: F64 = 100.0) -> List<Vec> {
+  end = vec(x, y) + geometry.direction(vec(x, y), point) * length
+  ruled(x, y, end.x, end.y)
+}

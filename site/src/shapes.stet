@@ -25,6 +25,10 @@ pub data Oval { center: Vec, radius: F64, openness: F64, tilt: F64 }
 
 pub type Shape = line(Line) | oval(Oval) | doodle
 
+pub fn Shape.as_line(self) -> Line? {
+  if self is :line(line) { line } else { none }
+}
+
 pub fn recognize(points: [Vec]) -> Shape {
   if fit_line(points) is some(line) { return :line(line) }
   if fit_oval(points) is some(oval) { return :oval(oval) }

@@ -1,0 +1,21 @@
+// Works out the perspective that a sketch was aiming for.
+import ./grouping { best_point, find_points }
+import ./perspective { Family, Perspective }
+import ./shapes { Line, Shape }
+
+pub fn infer(shapes: [Shape]) -> Perspective {
+  points = find_points(shapes.filter_map(shape => shape.as_line()))
+  choices = shapes.map(shape => best_point(try shape.as_line(), points))
+
+  var perspective = Perspective()
+  for i, point in points {
+    var strokes = List<Size>()
+    for stroke, choice in choices {
+      if choice == i { strokes.push(stroke) }
+    }
+
+    perspective.admit(Family { point, strokes })
+  }
+
+  perspective
+}

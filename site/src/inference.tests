@@ -1,0 +1,58 @@
+import ./geometry { Vec, distance, vec }
+import ./helpers { aimed, ruled }
+import ./shapes { recognize }
+
+const left = vec(-300.0, 100.0)
+const right = vec(1100.0, 100.0)
+
+fn perspective_of(strokes: [List<Vec>]) -> Perspective { infer(strokes.map(recognize)) }
+
+fn groups(strokes: [List<Vec>]) -> List<List<Size>> {
+  perspective_of(strokes).families.map(family => family.strokes).sorted()
+}
+
+fn fan(point: Vec) -> List<List<Vec>> {
+  [aimed(400.0, 300.0, point), aimed(400.0, 400.0, point), aimed(400.0, 500.0, point)]
+}
+
+test "three strokes give the point that they aim at, and two give none" {
+  [family] = perspective_of(fan(right)).families else panic("not one point")
+  expect distance(family.point, right) < 1.0
+  expect groups(fan(right)[..2]) == []
+  expect groups([]) == []
+}
+
+test "strokes are grouped by their points, and a stray is left out" {
+  strokes = fan(left) + [ruled(600.0, 600.0, 620.0, 500.0)] + fan(right)
+  expect groups(strokes) == [[0, 1, 2], [4, 5, 6]]
+}
+
+test "the three edges of a corner don't make it a vanishing point" {
+  corner = [
+    aimed(400.0, 300.0, left),
+    aimed(400.0, 300.0, right),
+    ruled(400.0, 300.0, 400.0, 400.0),
+  ]
+  expect groups(corner) == []
+}
+
+test "parallel strokes meet far away, in their own direction" {
+  strokes = [0.0, 60.0, 150.0].map(x => ruled(x, 100.0, x + 80.0, 20.0))
+  [family] = perspective_of(strokes).families else panic("not one point")
+  expect family.point.x > 500_000.0 and (family.point.y / family.point.x).is_near(-1.0, 0.001)
+}
+
+test "one stroke drawn three times over has a point that it fits" {
+  expect groups(List.filled(3, ruled(0.0, 0.0, 100.0, 30.0))) == [[0, 1, 2]]
+}
+
+test "whatever is drawn, each family's strokes fit its point" (ends: List<(u8, u8, u8, u8)>) {
+  shapes = ends.map(((a, b, c, d)) => recognize(ruled(F64(a), F64(b), F64(c), F64(d))))
+  for family in infer(shapes).families {
+    for stroke in family.strokes {
+      line = shapes[stroke].as_line() else panic("not a line")
+      angle = geometry.turn(line.direction, family.point - line.middle).abs().to_degrees()
+      expect angle < 11.0 or angle > 169.0
+    }
+  }
+}

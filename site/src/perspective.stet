@@ -1,0 +1,59 @@
+// The vanishing points of a sketch, and which strokes belong to each.
+import ./geometry { Vec }
+
+pub const fewest_strokes = 3
+
+// The strokes that run toward one vanishing point.
+pub data Family { point: Vec, strokes: List<Size> }
+
+pub type Perspective { pub readonly families: List<Family> = [] }
+  // No vanishing point has fewer than three strokes, and no stroke is counted twice.
+  claim every family in @families { family.strokes.size >= 3 and are_distinct(family.strokes) }
+  // No stroke belongs to two vanishing points.
+  claim every i, family in @families {
+    every j, other in @families {
+      i == j or every stroke in family.strokes { not other.strokes.has(stroke) }
+    }
+  }
+
+spec fn are_distinct(strokes: [Size]) -> Bool {
+  every later in 0..strokes.size {
+    every earlier in 0..later { strokes[earlier] != strokes[later] }
+  }
+}
+
+pub fn Perspective.new() -> Perspective { Perspective {} }
+
+pub fn Perspective.family_of(self, stroke: Size) -> Size? {
+  claim match result {
+    some(i) => i < @families.size and @families[i].strokes.has(stroke)
+    none => every family in @families { not family.strokes.has(stroke) }
+  }
+
+  @families.find_where(family => family.strokes.has(stroke))
+}
+
+// Adds a family of those proposed strokes that don't yet have one, if there are enough of them.
+pub fn Perspective.admit(edit self, proposed: Family) {
+  var strokes = List<Size>()
+  for stroke in proposed.strokes {
+    invariant are_distinct(strokes)
+    invariant every kept in strokes {
+      every family in @families { not family.strokes.has(kept) }
+    }
+
+    if @family_of(stroke) is none and not strokes.has(stroke) { strokes.push(stroke) }
+  }
+
+  if strokes.size >= fewest_strokes { @families.push(Family { ..proposed, strokes }) }
+}
+
+test "a family is admitted with three strokes of its own, and not with fewer" {
+  point = geometry.vec(0.0, 0.0)
+  var perspective = Perspective()
+  perspective.admit(Family { point, strokes: [0, 1, 1] })
+  perspective.admit(Family { point, strokes: [0, 1, 2] })
+  perspective.admit(Family { point, strokes: [2, 3, 4] })
+  perspective.admit(Family { point, strokes: [2, 3, 4, 5] })
+  expect perspective.families.map(family => family.strokes) == [[0, 1, 2], [3, 4, 5]]
+}
