@@ -30,3 +30,21 @@ pub fn aimed(x: F64, y: F64, point: Vec, length: F64 = 100.0) -> List<Vec> {
   end = vec(x, y) + geometry.direction(vec(x, y), point) * length
   ruled(x, y, end.x, end.y)
 }
+
+// The nine edges that show of a box in two-point perspective. They come in threes: the upright
+// ones, those that run to (-300, 0), and those that run to (1100, 0).
+pub fn box_edges() -> List<(Vec, Vec)> {
+  (top, foot, back) = (vec(400.0, 280.0), vec(400.0, 420.0), vec(400.0, 210.0))
+  (left_top, left_foot) = (vec(300.0, 240.0), vec(300.0, 360.0))
+  (right_top, right_foot) = (vec(500.0, 240.0), vec(500.0, 360.0))
+  [
+    (top, foot), (left_top, left_foot), (right_top, right_foot),
+    (top, left_top), (foot, left_foot), (right_top, back),
+    (top, right_top), (foot, right_foot), (left_top, back),
+  ]
+}
+
+pub fn shaky_box(seed: Int) -> List<List<Vec>> {
+  var hand = Hand(seed)
+  box_edges().map(((from, to)) => hand.line(hand.near(from, 4.0), hand.near(to, 4.0)))
+}

@@ -1,0 +1,70 @@
+// Everything that the page works out from a sketch, and the pictures that it shows of it.
+import ./geometry { Dot }
+import ./inference { infer }
+import ./perspective { Perspective }
+import ./shapes { Shape, recognize }
+import ./sketch { Mark, Picture, Sketch }
+import ./straighten { Plan, straighten }
+import ./weld { is_joined_up, weld }
+
+// How much of the original wobble shows.
+pub type Wobble = Int where 0 <= it <= 100
+
+pub type Scene {
+  pub readonly sketch: Sketch,
+  pub readonly shapes: List<Shape>,
+  pub readonly perspective: Perspective,
+  pub readonly is_fixed: List<Bool>,
+  straight: Picture,
+}
+  claim @shapes.size == @sketch.strokes.size and @is_fixed.size == @sketch.strokes.size
+  // The fixed strokes are those that have no vanishing point.
+  claim every s, is_fixed in @is_fixed {
+    is_fixed == every family in @perspective.families { not family.strokes.has(s) }
+  }
+
+pub fn Scene.of(take sketch: Sketch) -> Scene {
+  claim result.sketch == sketch
+
+  shapes = sketch.strokes.map(stroke => recognize(stroke.dots.map(dot => dot.vec())))
+  perspective = infer(shapes)
+  is_fixed = List.filled_by(shapes.size, s => perspective.family_of(s) is none)
+  plans = List.filled_by(shapes.size, s => match perspective.family_of(s) {
+    some(family) => Plan.aim(perspective.families[family].point)
+    none => Plan.keep
+  })
+
+  straight = straighten(sketch, plans)
+  Scene { sketch, shapes, perspective, is_fixed, straight }
+}
+
+pub fn Scene.picture(self, wobble: Wobble) -> Picture {
+  claim @sketch.matches(result)
+
+  // A stroke that fits no vanishing point is left exactly as it was drawn.
+  claim every s, stroke in @sketch.strokes {
+    if @is_fixed[s] { result[s] == stroke.dots }
+  }
+
+  // Corners stay joined. With all the wobble back, a dot may be 20 pixels from its joint's hub.
+  claim is_joined_up(@sketch, @is_fixed, result, 2 * wobble)
+
+  // With no wobble, there's no gap at all where two straightened strokes meet.
+  claim every a: Mark, b: Mark {
+    if wobble == 0
+        and @sketch.are_joined(a, b)
+        and not @is_fixed[a.stroke]
+        and not @is_fixed[b.stroke] {
+      result[a.stroke][a.dot] == result[b.stroke][b.dot]
+    }
+  }
+
+  weld(@sketch, @is_fixed, blend(@straight, @sketch.ink(), F64(wobble) / 100.0), 2 * wobble)
+}
+
+// The picture that's `share` of the way from one picture of a sketch to another.
+pub fn blend(from: [List<Dot>], to: [List<Dot>], share: F64) -> Picture {
+  List.filled_by(to.size, s => {
+    List.filled_by(to[s].size, d => Dot.at(from[s][d].vec().mix(to[s][d].vec(), share)))
+  })
+}

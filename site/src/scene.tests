@@ -1,0 +1,63 @@
+import ./geometry { Vec, direction, distance, vec }
+import ./hand { curve }
+import ./helpers { box_edges, ruled, shaky_box, sketch_of }
+
+// How far the stroke's dots stray from the line between its middle and the point.
+fn stray(dots: [Dot], point: Vec) -> F64 {
+  middle = dots[dots.size / 2].vec()
+  dots.map(dot => (dot.vec() - middle).cross(direction(middle, point)).abs()).max() else 0.0
+}
+
+fn expect_aimed(scene: Scene) {
+  picture = scene.picture(0)
+  for family in scene.perspective.families {
+    for stroke in family.strokes { expect stray(picture[stroke], family.point) < 0.4 }
+  }
+}
+
+test "a shaky box is ruled toward three points, close to where it was drawn" (seed: u16) {
+  scene = Scene.of(sketch_of(shaky_box(seed)))
+  groups = scene.perspective.families.map(family => family.strokes).sorted()
+  expect groups == [[0, 1, 2], [3, 4, 5], [6, 7, 8]]
+  expect_aimed(scene)
+  for s, (from, to) in box_edges() {
+    dots = scene.picture(0)[s]
+    expect distance(dots[0].vec(), from) < 14.0 and distance(dots[dots.size - 1].vec(), to) < 14.0
+  }
+}
+
+test "all the wobble gives back the ink, dot for dot" (seed: u16) {
+  sketch = sketch_of(shaky_box(seed))
+  expect Scene.of(sketch).picture(100) == sketch.ink()
+}
+
+test "a quarter of the wobble is a quarter of the way back" {
+  scene = Scene.of(sketch_of(shaky_box(1)))
+  (straight, ink) = (scene.picture(0)[0][9].vec(), scene.sketch.strokes[0].dots[9].vec())
+  expect distance(straight, ink) > 2.0
+  expect distance(scene.picture(25)[0][9].vec(), straight.mix(ink, 0.25)) < 0.1
+}
+
+test "a rung slides along its legs to find its aim" {
+  rung = ruled(400.0, 350.0, 500.0, 310.0)
+  scene = Scene.of(sketch_of(shaky_box(2) + [rung]))
+  picture = scene.picture(0)
+  expect not scene.is_fixed[9]
+  expect_aimed(scene)
+  expect picture[0].has(picture[9][0]) and picture[2].has(picture[9][rung.size - 1])
+}
+
+test "a doodle holds the corner that it's joined to, and the box settles round it" {
+  tail = curve([vec(502.0, 362.0), vec(540.0, 400.0), vec(570.0, 350.0), vec(610.0, 380.0)])
+  scene = Scene.of(sketch_of(shaky_box(3) + [tail]))
+  expect scene.picture(0)[9] == tail.map(Dot.at)
+  expect scene.picture(0)[2].last() == Dot { x: 5020, y: 3620 }
+  expect_aimed(scene)
+}
+
+test "no tangle of lines flings a stroke off the paper" (ends: List<(u8, u8, u8, u8)>) {
+  strokes = ends.map(((a, b, c, d)) => ruled(F64(a), F64(b), F64(c), F64(d)))
+  for dots in Scene.of(sketch_of(strokes)).picture(0) {
+    expect dots.all(dot => distance(dot.vec(), vec(128.0, 128.0)) < 400.0)
+  }
+}

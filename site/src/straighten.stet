@@ -1,0 +1,89 @@
+// Moves a sketch's nodes until its lines run toward their vanishing points. Strokes that meet share
+// a node, so they move together. This only proposes a picture, and weld.stet has the last word.
+import ./frame { Frame, Knot }
+import ./geometry { Dot, Vec, direction, distance }
+import ./least_squares { Term, Wishes }
+import ./sketch { Picture, Sketch }
+
+// What is to become of a stroke.
+pub type Plan = aim(point: Vec) | keep
+
+// How much each wish counts, beside a line's wish to keep its length. Aim is brought in by rounds,
+// since it isn't linear and a stiff first round would overshoot.
+const aim_weights = [10.0, 100.0, 600.0, 600.0]
+const place_weight = 0.02
+const pin_weight = 1e7
+
+pub fn straighten(sketch: Sketch, plans: [Plan]) -> Picture {
+  frame = Frame.of(sketch, plans.map(plan => plan is :keep))
+  places = settle(frame, plans)
+  List.filled_by(plans.size, s => match plans[s] {
+    :aim(_) => rule_through(frame.knots[s], places)
+    :keep => sketch.strokes[s].dots
+  })
+}
+
+fn settle(frame: Frame, plans: [Plan]) -> List<Vec> {
+  var places = frame.nodes.map(node => node.drawn)
+  for aim_weight in aim_weights {
+    var wishes = Wishes(places.size)
+    for i, node in frame.nodes {
+      weight = if node.is_pinned { pin_weight } else { place_weight }
+      wishes.add_move(i, node.drawn - places[i], weight)
+    }
+
+    for s, knots in frame.knots {
+      :aim(point) = plans[s] else continue
+      for k in 1..knots.size {
+        wish_to_aim(edit wishes, places, knots[k - 1], knots[k], point, aim_weight)
+      }
+    }
+
+    for i, move in wishes.solve() { places[i] += move }
+  }
+
+  places
+}
+
+// The part of a line between two knots wishes to aim at the point, and to keep its length.
+fn wish_to_aim(
+  edit wishes: Wishes,
+  places: [Vec],
+  from: Knot,
+  to: Knot,
+  point: Vec,
+  aim_weight: F64,
+) {
+  if from.node == to.node { return }
+  (a, b) = (places[from.node], places[to.node])
+  drawn = to.drawn - from.drawn
+
+  // Short parts are stiffer, so that a line which can't have its way still stays straight.
+  stiffness = 80.0 / max(drawn.length(), 4.0)
+
+  away = max(distance(a.mix(b, 0.5), point), 20.0)
+  swing = [
+    Term { point: from.node, slope: (point - b).perpendicular() / away },
+    Term { point: to.node, slope: (a - point).perpendicular() / away },
+  ]
+  wishes.add(swing, -(b - a).cross(point - a) / away, stiffness * aim_weight)
+
+  along = direction(from.drawn.mix(to.drawn, 0.5), point)
+  length = drawn.length().copysign(drawn.dot(along))
+  pull = [Term { point: from.node, slope: -along }, Term { point: to.node, slope: along }]
+  wishes.add(pull, length - (b - a).dot(along), stiffness)
+}
+
+// Spreads a line's dots evenly from each knot to the next.
+fn rule_through(knots: [Knot], places: [Vec]) -> List<Dot> {
+  var dots: List<Dot> = [Dot.at(places[knots[0].node])]
+  for k in 1..knots.size {
+    (from, to) = (knots[k - 1], knots[k])
+    count = to.dot - from.dot
+    for n in 1..=count {
+      dots.push(Dot.at(places[from.node].mix(places[to.node], F64(n) / F64(count))))
+    }
+  }
+
+  dots
+}
