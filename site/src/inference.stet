@@ -1,4 +1,5 @@
 // Works out the perspective that a sketch was aiming for.
+import ./bearing { Bearing }
 import ./grouping { best_point, find_points }
 import ./perspective { Family, Perspective }
 import ./shapes { Line, Shape }
@@ -14,7 +15,8 @@ pub fn infer(shapes: [Shape]) -> Perspective {
       if choice == i { strokes.push(stroke) }
     }
 
-    perspective.admit(Family { point, strokes })
+    bearing = Bearing.of(strokes.filter_map(stroke => shapes[stroke].as_line()), point)
+    perspective.admit(Family { point, bearing, strokes })
   }
 
   perspective

@@ -2,6 +2,7 @@
 import ./geometry { Dot }
 import ./inference { infer }
 import ./perspective { Perspective }
+import ./seats { Seating, outline }
 import ./shapes { Shape, recognize }
 import ./sketch { Mark, Picture, Sketch }
 import ./straighten { Plan, straighten }
@@ -18,9 +19,11 @@ pub type Scene {
   straight: Picture,
 }
   claim @shapes.size == @sketch.strokes.size and @is_fixed.size == @sketch.strokes.size
-  // The fixed strokes are those that have no vanishing point.
+  // The fixed strokes are those that have no vanishing point and aren't seats.
   claim every s, is_fixed in @is_fixed {
-    is_fixed == every family in @perspective.families { not family.strokes.has(s) }
+    is_fixed
+      == (@shapes[s] is not :oval(_)
+        and every family in @perspective.families { not family.strokes.has(s) })
   }
 
 pub fn Scene.of(take sketch: Sketch) -> Scene {
@@ -28,14 +31,22 @@ pub fn Scene.of(take sketch: Sketch) -> Scene {
 
   shapes = sketch.strokes.map(stroke => recognize(stroke.dots.map(dot => dot.vec())))
   perspective = infer(shapes)
-  is_fixed = List.filled_by(shapes.size, s => perspective.family_of(s) is none)
-  plans = List.filled_by(shapes.size, s => match perspective.family_of(s) {
-    some(family) => Plan.aim(perspective.families[family].point)
-    none => Plan.keep
-  })
-
-  straight = straighten(sketch, plans)
+  is_fixed =
+    List.filled_by(shapes.size, s => shapes[s] is not :oval(_) and perspective.family_of(s) is none)
+  straight = straighten(sketch, plans_for(sketch, shapes, perspective))
   Scene { sketch, shapes, perspective, is_fixed, straight }
+}
+
+fn plans_for(sketch: Sketch, shapes: [Shape], perspective: Perspective) -> List<Plan> {
+  seating = Seating.of(shapes.filter_map(shape => shape.as_oval()), perspective.level_points())
+  List.filled_by(shapes.size, s => {
+    if shapes[s] is :oval(oval) {
+      return Plan.follow(outline(sketch.strokes[s], oval, seating.seat_for(oval)))
+    }
+
+    family = perspective.family_of(s) else return Plan.keep
+    Plan.aim(perspective.families[family].point)
+  })
 }
 
 pub fn Scene.picture(self, wobble: Wobble) -> Picture {

@@ -29,6 +29,10 @@ pub fn Shape.as_line(self) -> Line? {
   if self is :line(line) { line } else { none }
 }
 
+pub fn Shape.as_oval(self) -> Oval? {
+  if self is :oval(oval) { oval } else { none }
+}
+
 pub fn recognize(points: [Vec]) -> Shape {
   if fit_line(points) is some(line) { return :line(line) }
   if fit_oval(points) is some(oval) { return :oval(oval) }

@@ -1,17 +1,20 @@
 // Moves a sketch's nodes until its lines run toward their vanishing points. Strokes that meet share
 // a node, so they move together. This only proposes a picture, and weld.stet has the last word.
+import ./bending { bend }
 import ./frame { Frame, Knot }
-import ./geometry { Dot, Vec, direction, distance }
+import ./geometry { Dot, Vec, direction, distance, vec }
 import ./least_squares { Term, Wishes }
 import ./sketch { Picture, Sketch }
 
 // What is to become of a stroke.
-pub type Plan = aim(point: Vec) | keep
+pub type Plan = aim(point: Vec) | follow(outline: List<Vec>) | keep
 
 // How much each wish counts, beside a line's wish to keep its length. Aim is brought in by rounds,
 // since it isn't linear and a stiff first round would overshoot.
 const aim_weights = [10.0, 100.0, 600.0, 600.0]
 const place_weight = 0.02
+const outline_weight = 100.0
+const outline_place_weight = 0.2
 const pin_weight = 1e7
 
 pub fn straighten(sketch: Sketch, plans: [Plan]) -> Picture {
@@ -19,6 +22,7 @@ pub fn straighten(sketch: Sketch, plans: [Plan]) -> Picture {
   places = settle(frame, plans)
   List.filled_by(plans.size, s => match plans[s] {
     :aim(_) => rule_through(frame.knots[s], places)
+    :follow(outline) => bend(outline, frame.knots[s].map(knot => (knot.dot, places[knot.node])))
     :keep => sketch.strokes[s].dots
   })
 }
@@ -33,9 +37,12 @@ fn settle(frame: Frame, plans: [Plan]) -> List<Vec> {
     }
 
     for s, knots in frame.knots {
-      :aim(point) = plans[s] else continue
-      for k in 1..knots.size {
-        wish_to_aim(edit wishes, places, knots[k - 1], knots[k], point, aim_weight)
+      match plans[s] {
+        :aim(point) => for k in 1..knots.size {
+          wish_to_aim(edit wishes, places, knots[k - 1], knots[k], point, aim_weight)
+        }
+        :follow(outline) => wish_to_follow(edit wishes, places, knots, outline)
+        :keep => {}
       }
     }
 
@@ -72,6 +79,21 @@ fn wish_to_aim(
   length = drawn.length().copysign(drawn.dot(along))
   pull = [Term { point: from.node, slope: -along }, Term { point: to.node, slope: along }]
   wishes.add(pull, length - (b - a).dot(along), stiffness)
+}
+
+// A seat's knots wish strongly to keep the outline's shape, and mildly to keep its place.
+fn wish_to_follow(edit wishes: Wishes, places: [Vec], knots: [Knot], outline: [Vec]) {
+  for k, knot in knots {
+    move = outline[knot.dot] - places[knot.node]
+    wishes.add_move(knot.node, move, outline_place_weight)
+
+    next = knots[(k + 1) % knots.size]
+    change = outline[next.dot] - places[next.node] - move
+    for axis in [vec(1.0, 0.0), vec(0.0, 1.0)] {
+      apart = [Term { point: knot.node, slope: -axis }, Term { point: next.node, slope: axis }]
+      wishes.add(apart, change.dot(axis), outline_weight)
+    }
+  }
 }
 
 // Spreads a line's dots evenly from each knot to the next.

@@ -1,0 +1,54 @@
+import ./geometry { Bounds, Dot, vec }
+import ./hand { Hand }
+import ./helpers { aimed, ruled, sketch_of }
+import ./scene { Scene }
+
+fn oval(x: F64, y: F64, openness: F64) -> Oval {
+  Oval { center: vec(x, y), radius: 50.0, openness, tilt: 0.0 }
+}
+
+fn bounds(dots: [Dot]) -> Bounds { Bounds.of(dots.map(dot => dot.vec())) else panic("no dots") }
+
+fn openness(dots: [Dot]) -> F64 { bounds(dots).size().y / bounds(dots).size().x }
+
+// Checks against the equation of the level ellipse that fills the dots' bounds.
+fn is_level_ellipse(dots: [Dot]) -> Bool {
+  box = bounds(dots)
+  dots.all(dot => ((dot.vec() - box.middle()) / box.size() * 2.0).length().is_near(1.0, 0.025))
+}
+
+test "rough ovals side by side become level ellipses of one shape" (seed: u16) {
+  var hand = Hand(seed)
+  strokes = [hand.oval(oval(100.0, 300.0, 0.25)), hand.oval(oval(300.0, 300.0, 0.45))]
+  picture = Scene.of(sketch_of(strokes)).picture(0)
+  expect is_level_ellipse(picture[0]) and is_level_ellipse(picture[1])
+  expect openness(picture[0]).is_near(openness(picture[1]), 0.01)
+}
+
+test "a seat that's half as far below eye level is about half as open" {
+  var hand = Hand(0, shake: 0.0)
+  seats = [hand.oval(oval(100.0, 200.0, 0.3)), hand.oval(oval(100.0, 400.0, 0.3))]
+  lines = [300.0, 400.0, 500.0].map(y => aimed(400.0, y, vec(900.0, 0.0)))
+  picture = Scene.of(sketch_of(seats + lines)).picture(0)
+  expect openness(picture[0]).is_near(0.2, 0.01) and openness(picture[1]).is_near(0.4, 0.01)
+}
+
+test "an oval that was left open is closed" {
+  var hand = Hand(0, shake: 0.0)
+  dots = Scene.of(sketch_of([hand.oval(oval(0.0, 0.0, 0.4))[..70]])).picture(0)[0]
+  expect distance(dots[0].vec(), dots[69].vec()) < 0.2
+}
+
+test "a stool's legs stay on its seat, without denting it" (seed: u16) {
+  var hand = Hand(seed)
+  seat = hand.oval(oval(100.0, 100.0, 0.35))
+  legs = [0.2, 1.5, 2.9].map(angle => {
+    top = seat.min_by(it => distance(it, oval(100.0, 100.0, 0.35).point_at(angle)))
+      else panic("empty")
+    ruled(top.x, top.y + 4.0, top.x + hand.slip(8.0), top.y + 120.0)
+  })
+
+  picture = Scene.of(sketch_of([seat] + legs)).picture(0)
+  expect is_level_ellipse(picture[0])
+  for leg in picture[1..] { expect picture[0].has(leg[0]) }
+}
