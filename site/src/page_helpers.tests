@@ -1,0 +1,40 @@
+import test_tabs { BrowserTab, css }
+import ./geometry { Vec, vec }
+
+pub fn paper() -> Text { css("#paper") }
+
+// Presses the pointer at the first point, and drags it through the rest without letting go.
+pub fn begin_stroke(tab: BrowserTab, points: [Vec]) {
+  for i, point in points {
+    tab.point_at(paper(), point.x, point.y)
+    if i == 0 { tab.pointer_down() }
+  }
+}
+
+pub fn draw(tab: BrowserTab, points: [Vec]) {
+  begin_stroke(tab, points)
+  tab.pointer_up()
+}
+
+// A line that bows four pixels to one side.
+pub fn bowed(from: Vec, to: Vec) -> List<Vec> {
+  [from, from.mix(to, 0.5) + geometry.direction(from, to).perpendicular() * 4.0, to]
+}
+
+pub fn points_of(path: Str) -> List<Vec> {
+  path[1..].split(' ').list().map(pair => {
+    (x, some(y)) = pair.cut(',') else panic("not a point")
+    vec(x.to_float() else panic("no x"), y.to_float() else panic("no y"))
+  })
+}
+
+// The points of the stroke that the page shows, counting from 0 in the order they were drawn.
+pub fn shown_stroke(tab: BrowserTab, stroke: Int) -> List<Vec> {
+  points_of(tab.attribute(css(".stroke:nth-of-type({stroke + 1})"), "d") else panic("no path"))
+}
+
+// How far the points stray from the line between their ends.
+pub fn bow(points: [Vec]) -> F64 {
+  (first, last) = (points[0], points[points.size - 1])
+  points.map(point => geometry.distance_to_segment(point, first, last)).max() else 0.0
+}

@@ -1,0 +1,47 @@
+// The paper, and what the pointer does on it.
+import ./geometry { Dot, Vec, vec }
+import ./paths { path_through }
+import ./pen
+import ./studio
+
+// `pointer` is the id of the pointer that's drawing.
+data Drawing { pointer: Int, trace: List<Vec> }
+
+var drawing: Drawing? = none
+
+fn press(event: PointerEvent) {
+  if event.button != 0 or @drawing is not none { return }
+  @drawing = Drawing { pointer: event.id, trace: [vec(event.x, event.y)] }
+}
+
+fn move(event: PointerEvent) {
+  if edit @drawing is some(drawing) and drawing.pointer == event.id {
+    pen.extend(edit drawing.trace, vec(event.x, event.y), 2.0)
+  }
+}
+
+fn lift(event: PointerEvent) {
+  if @drawing is some(drawing) and drawing.pointer == event.id {
+    studio.draw(drawing.trace)
+    @drawing = none
+  }
+}
+
+pub view Paper() {
+  <div class="paper">
+    <svg
+      id="paper"
+      role="img"
+      aria-label="Your sketch"
+      on.pointerdown={press(event)}
+      on.pointermove={move(event)}
+      on.pointerup={lift(event)}
+      on.pointercancel={@drawing = none}
+    >
+      for s, dots in studio.shown key s { <path class="stroke" d={path_through(dots)}/> }
+      if @drawing is some(drawing) {
+        <path class="trace" d={path_through(drawing.trace.map(Dot.at))}/>
+      }
+    </svg>
+  </div>
+}

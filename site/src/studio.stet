@@ -1,0 +1,18 @@
+// The sketch that's being worked on, and the picture of it that shows.
+import ./geometry { Vec }
+import ./pen
+import ./scene { Scene, Wobble }
+import ./sketch { Sketch }
+
+var sketch = Sketch()
+pub var wobble: Wobble = 0
+
+pub live scene = Scene.of(@sketch)
+pub live shown = @scene.picture(@wobble)
+
+pub fn set_wobble(amount: Wobble) { @wobble = amount }
+
+pub fn draw(trace: [Vec]) {
+  var picture = copy @shown
+  pen.commit(edit @sketch, edit picture, trace)
+}
