@@ -1,5 +1,6 @@
 // A sketchpad that works out the perspective you were aiming for, and eases your strokes into it.
 import ./paper { Paper }
+import ./toolbar { Toolbar }
 import ./studio
 
 view Page() {
@@ -9,6 +10,7 @@ view Page() {
         <h1>"Chairs That Stand Straight"</h1>
         <p>"Sketch freehand. The page finds your perspective."</p>
       </hgroup>
+      <Toolbar/>
     </header>
     <main><Paper/></main>
     <footer><WobbleSlider/></footer>

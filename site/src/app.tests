@@ -1,13 +1,13 @@
-import test_tabs { BrowserTab, css, open_tab }
+import test_tabs { BrowserTab, css }
 import ./geometry { vec }
-import ./page_helpers { begin_stroke, bow, bowed, draw, paper, shown_stroke }
+import ./page_helpers { bow, bowed, draw, open_blank_sheet, paper, shown_stroke }
 
 with test_tabs
 
 fn draw_leg(tab: BrowserTab, x: F64) { draw(tab, bowed(vec(x, 200.0), vec(x, 320.0))) }
 
 test "two legs stay as drawn, and the third straightens them all" {
-  tab = open_tab("/")
+  tab = open_blank_sheet()
   for x in [300.0, 400.0] { draw_leg(tab, x) }
   expect bow(shown_stroke(tab, 0)) == 4.0
   draw_leg(tab, 500.0)
@@ -15,7 +15,7 @@ test "two legs stay as drawn, and the third straightens them all" {
 }
 
 test "the slider brings the wobble back" {
-  tab = open_tab("/")
+  tab = open_blank_sheet()
   for x in [300.0, 400.0, 500.0] { draw_leg(tab, x) }
   tab.type("Wobble", "25")
   expect bow(shown_stroke(tab, 1)) == 1.0
@@ -24,7 +24,7 @@ test "the slider brings the wobble back" {
 }
 
 test "a stroke that's interrupted leaves nothing behind" {
-  tab = open_tab("/")
+  tab = open_blank_sheet()
   tab.finger_down(paper(), 300.0, 200.0)
   tab.finger_move(paper(), 300.0, 300.0)
   expect tab.count(css(".trace")) == 1

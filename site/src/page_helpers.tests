@@ -1,7 +1,19 @@
-import test_tabs { BrowserTab, css }
+import test_tabs { BrowserTab, css, open_tab }
 import ./geometry { Vec, vec }
 
 pub fn paper() -> Text { css("#paper") }
+
+pub fn choose(tab: BrowserTab, sheet: Str) {
+  tab.click("New")
+  tab.click(sheet)
+}
+
+// On a blank sheet, the paper's positions are the screen's.
+pub fn open_blank_sheet() -> BrowserTab {
+  tab = open_tab("/")
+  choose(tab, "Blank sheet")
+  tab
+}
 
 // Presses the pointer at the first point, and drags it through the rest without letting go.
 pub fn begin_stroke(tab: BrowserTab, points: [Vec]) {

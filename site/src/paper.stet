@@ -1,4 +1,5 @@
 // The paper, and what the pointer does on it.
+import ./camera
 import ./geometry { Dot, Vec, vec }
 import ./paths { path_through }
 import ./pen
@@ -9,14 +10,16 @@ data Drawing { pointer: Int, trace: List<Vec> }
 
 var drawing: Drawing? = none
 
+fn on_paper(event: PointerEvent) -> Vec { camera.viewport.to_paper(vec(event.x, event.y)) }
+
 fn press(event: PointerEvent) {
   if event.button != 0 or @drawing is not none { return }
-  @drawing = Drawing { pointer: event.id, trace: [vec(event.x, event.y)] }
+  @drawing = Drawing { pointer: event.id, trace: [on_paper(event)] }
 }
 
 fn move(event: PointerEvent) {
   if edit @drawing is some(drawing) and drawing.pointer == event.id {
-    pen.extend(edit drawing.trace, vec(event.x, event.y), 2.0)
+    pen.extend(edit drawing.trace, on_paper(event), 2.0)
   }
 }
 
@@ -38,10 +41,13 @@ pub view Paper() {
       on.pointerup={lift(event)}
       on.pointercancel={@drawing = none}
     >
-      for s, dots in studio.shown key s { <path class="stroke" d={path_through(dots)}/> }
-      if @drawing is some(drawing) {
-        <path class="trace" d={path_through(drawing.trace.map(Dot.at))}/>
-      }
+      place = camera.viewport.place
+      <g transform="translate({place.x} {place.y}) scale({place.scale})">
+        for s, dots in studio.shown key s { <path class="stroke" d={path_through(dots)}/> }
+        if @drawing is some(drawing) {
+          <path class="trace" d={path_through(drawing.trace.map(Dot.at))}/>
+        }
+      </g>
     </svg>
   </div>
 }

@@ -14,7 +14,7 @@ const most_bow = 0.09
 const most_lumpiness = 0.15
 
 // A rounder or steeper oval is more likely a clock or a face than a seat.
-const roundest_seat = 0.72
+const roundest_seat = 0.76
 const steepest_seat = 0.6
 
 // `direction` has length 1, and runs the way that the pen went.

@@ -1,16 +1,19 @@
 // The sketch that's being worked on, and the picture of it that shows.
+import ./examples { Example }
 import ./geometry { Vec }
 import ./pen
 import ./scene { Scene, Wobble }
 import ./sketch { Sketch }
 
-var sketch = Sketch()
+var sketch = Example.cafe.sketch()
 pub var wobble: Wobble = 0
 
 pub live scene = Scene.of(@sketch)
 pub live shown = @scene.picture(@wobble)
 
 pub fn set_wobble(amount: Wobble) { @wobble = amount }
+
+pub fn open(take other: Sketch) { @sketch = other }
 
 pub fn draw(trace: [Vec]) {
   var picture = copy @shown

@@ -1,0 +1,26 @@
+import ./bearing
+import ./easel { focal_length }
+import ./geometry { Vec, distance, vec }
+import ./scene { Scene }
+
+fn point_of(scene: Scene, bearing: bearing.Bearing) -> Vec {
+  [family] = scene.perspective.families.filter(it => it.bearing == bearing) else panic("not one")
+  family.point
+}
+
+test "the café's perspective is found again from its strokes" {
+  scene = Scene.of(Example.cafe.sketch())
+  expect scene.perspective.families.size == 3
+  expect distance(point_of(scene, :left), vec(-focal_length, 0.0)) < 50.0
+  expect distance(point_of(scene, :right), vec(focal_length, 0.0)) < 50.0
+  expect point_of(scene, :upright).y.abs() > 5000.0
+
+  // There are three stools, two tables with feet, and a lampshade's two rims.
+  expect scene.shapes.count(shape => shape is :oval(_)) == 9
+}
+
+test "the hall's depth runs to the middle of the paper" {
+  scene = Scene.of(Example.hall.sketch())
+  expect scene.perspective.families.size == 3
+  expect distance(point_of(scene, :middle), vec(0.0, 0.0)) < 30.0
+}

@@ -1,0 +1,26 @@
+import icons { Icon }
+import widgets/menus
+import ./camera
+import ./examples { Example }
+import ./sketch { Sketch }
+import ./studio
+
+pub view Toolbar() {
+  <div class="toolbar"><NewMenu/></div>
+}
+
+fn open(take sketch: Sketch) {
+  studio.open(sketch)
+  camera.show_all()
+}
+
+view NewMenu() {
+  <menus.Menu class="primary">
+    view label() { <Icon name={icons.file_plus}/>"New" }
+    <menus.MenuItem on.click={open(Sketch())}>"Blank sheet"</menus.MenuItem>
+    <hr/>
+    for example in Example.all {
+      <menus.MenuItem on.click={open(example.sketch())}>{example.label}</menus.MenuItem>
+    }
+  </menus.Menu>
+}

@@ -1,0 +1,29 @@
+// The part of the endless paper that's on the screen.
+import extra/gestures { Placement }
+import ./geometry { Bounds, Vec, vec }
+
+pub const least_zoom = 0.2
+pub const most_zoom = 4.0
+
+pub data Viewport { size: Vec = vec(1200.0, 640.0), place: Placement = Placement {} }
+
+pub fn Viewport.to_paper(self, point: Vec) -> Vec { (point - @offset()) / @place.scale }
+
+pub fn Viewport.to_screen(self, point: Vec) -> Vec { point * @place.scale + @offset() }
+
+fn Viewport.offset(self) -> Vec { vec(@place.x, @place.y) }
+
+// Shows all of `bounds`, with a margin, and never larger than life.
+pub fn Viewport.frame(edit self, bounds: Bounds) {
+  room = @size * 0.9 / bounds.size().max(vec(1.0, 1.0))
+  scale = min(room.x, room.y).clamp(least_zoom, 1.0)
+  offset = @size / 2.0 - bounds.middle() * scale
+  @place = Placement { x: offset.x, y: offset.y, scale }
+}
+
+test "a wide drawing is shrunk and centered" {
+  var viewport = Viewport { size: vec(1000.0, 600.0) }
+  viewport.frame(Bounds { low: vec(-1000.0, 0.0), high: vec(800.0, 400.0) })
+  expect viewport.to_screen(vec(-1000.0, 0.0)) == vec(50.0, 200.0)
+  expect viewport.to_paper(vec(950.0, 400.0)) == vec(800.0, 400.0)
+}
