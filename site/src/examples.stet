@@ -1,7 +1,9 @@
 // Sketches to start from.
 import math { pi }
 import ./easel { Easel }
-import ./furniture { cat, chair, cup, lamp, plant, round_table, square_table, stool, window }
+import ./furniture {
+  cat, chair, chair_with_rungs, cup, lamp, plant, round_table, square_table, stool, window,
+}
 import ./sketch { Sketch }
 
 pub table Example | label: Str {
@@ -19,7 +21,7 @@ pub fn Example.sketch(self) -> Sketch {
     :hall => draw_hall(edit easel)
     :chair => {
       easel.place(0.55, 1.9, facing: 3)
-      chair(edit easel)
+      chair_with_rungs(edit easel)
     }
   }
 

@@ -20,6 +20,12 @@ pub fn chair(edit easel: Easel) {
   for height in [0.94, 0.84, 0.74] { easel.edge((-half, half, height), (half, half, height)) }
 }
 
+// The rungs give a chair that stands alone enough strokes for all three vanishing points.
+pub fn chair_with_rungs(edit easel: Easel) {
+  chair(edit easel)
+  for x in [-0.2, 0.2] { easel.edge((x, -0.2, 0.17), (x, 0.2, 0.17)) }
+}
+
 pub fn square_table(edit easel: Easel, length: F64 = 0.62) {
   top_and_legs(edit easel, 0.31, length / 2.0, 0.74)
 }

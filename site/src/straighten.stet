@@ -9,9 +9,14 @@ import ./sketch { Picture, Sketch }
 // What is to become of a stroke.
 pub type Plan = aim(point: Vec) | follow(outline: List<Vec>) | keep
 
-// How much each wish counts, beside a line's wish to keep its length. Aim is brought in by rounds,
-// since it isn't linear and a stiff first round would overshoot.
-const aim_weights = [10.0, 100.0, 600.0, 600.0]
+const rounds = 6
+
+// A line has nearly met its aim when its end is this many pixels off.
+const nearly_met = 0.7
+
+// How much each wish counts, beside a line's wish to keep its length.
+const least_aim_weight = 8.0
+const most_aim_weight = 1000.0
 const place_weight = 0.02
 const outline_weight = 100.0
 const outline_place_weight = 0.2
@@ -29,7 +34,7 @@ pub fn straighten(sketch: Sketch, plans: [Plan]) -> Picture {
 
 fn settle(frame: Frame, plans: [Plan]) -> List<Vec> {
   var places = frame.nodes.map(node => node.drawn)
-  for aim_weight in aim_weights {
+  for round in 0..rounds {
     var wishes = Wishes(places.size)
     for i, node in frame.nodes {
       weight = if node.is_pinned { pin_weight } else { place_weight }
@@ -39,7 +44,7 @@ fn settle(frame: Frame, plans: [Plan]) -> List<Vec> {
     for s, knots in frame.knots {
       match plans[s] {
         :aim(point) => for k in 1..knots.size {
-          wish_to_aim(edit wishes, places, knots[k - 1], knots[k], point, aim_weight)
+          wish_to_aim(edit wishes, places, knots[k - 1], knots[k], point, round)
         }
         :follow(outline) => wish_to_follow(edit wishes, places, knots, outline)
         :keep => {}
@@ -53,14 +58,7 @@ fn settle(frame: Frame, plans: [Plan]) -> List<Vec> {
 }
 
 // The part of a line between two knots wishes to aim at the point, and to keep its length.
-fn wish_to_aim(
-  edit wishes: Wishes,
-  places: [Vec],
-  from: Knot,
-  to: Knot,
-  point: Vec,
-  aim_weight: F64,
-) {
+fn wish_to_aim(edit wishes: Wishes, places: [Vec], from: Knot, to: Knot, point: Vec, round: Int) {
   if from.node == to.node { return }
   (a, b) = (places[from.node], places[to.node])
   drawn = to.drawn - from.drawn
@@ -73,12 +71,20 @@ fn wish_to_aim(
     Term { point: from.node, slope: (point - b).perpendicular() / away },
     Term { point: to.node, slope: (a - point).perpendicular() / away },
   ]
-  wishes.add(swing, -(b - a).cross(point - a) / away, stiffness * aim_weight)
+  miss = (b - a).cross(point - a) / away
+  wishes.add(swing, -miss, stiffness * aim_weight(miss, round))
 
   along = direction(from.drawn.mix(to.drawn, 0.5), point)
   length = drawn.length().copysign(drawn.dot(along))
   pull = [Term { point: from.node, slope: -along }, Term { point: to.node, slope: along }]
   wishes.add(pull, length - (b - a).dot(along), stiffness)
+}
+
+// Aim is asked for gently at first, and then insisted on wherever it has nearly been met. A line
+// that's still well off is held back by its joints, and forcing it would crush the furniture.
+fn aim_weight(miss: F64, round: Int) -> F64 {
+  if round == 0 { return least_aim_weight }
+  least_aim_weight + most_aim_weight / (1.0 + (miss / nearly_met).powi(2)).powi(2)
 }
 
 // A seat's knots wish strongly to keep the outline's shape, and mildly to keep its place.
