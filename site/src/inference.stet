@@ -1,11 +1,13 @@
 // Works out the perspective that a sketch was aiming for.
 import ./bearing { Bearing }
 import ./grouping { best_point, find_points }
+import ./horizon { tidy }
 import ./perspective { Family, Perspective }
 import ./shapes { Line, Shape }
 
 pub fn infer(shapes: [Shape]) -> Perspective {
-  points = find_points(shapes.filter_map(shape => shape.as_line()))
+  lines = shapes.filter_map(shape => shape.as_line())
+  points = tidy(lines, find_points(lines))
   choices = shapes.map(shape => best_point(try shape.as_line(), points))
 
   var perspective = Perspective()
