@@ -8,7 +8,16 @@
   --desk: light-dark(#efe6d6, #171c1b);
   --paper: light-dark(#fdf9f0, #232b29);
   --ink: light-dark(#33291f, #f1ebdd);
+  --wash: light-dark(#e9ae4b55, #e9b45e38);
+  --nib: 2.3px;
 }
+
+.hue-red { --hue: light-dark(#b8432b, #ff9a80) }
+.hue-gold { --hue: light-dark(#946200, #f2c55c) }
+.hue-blue { --hue: light-dark(#27649f, #8cc2f7) }
+.hue-green { --hue: light-dark(#36664a, #9ad6ad) }
+.hue-violet { --hue: light-dark(#7449a8, #c9a7f5) }
+.hue-pink { --hue: light-dark(#b33677, #f79ac8) }
 
 .studio {
   display: grid;
@@ -38,4 +47,38 @@
   white-space: nowrap;
 
   & input { width: 16rem }
+}
+
+.toolbar { display: flex; align-items: center; gap: 0.25rem }
+
+.legend {
+  display: flex;
+  flex-wrap: wrap;
+  gap: 0.1rem 1.1rem;
+  margin: 0;
+  padding: 0;
+  list-style: none;
+  font-size: 0.85rem;
+  color: var(--muted-foreground);
+
+  & li { margin: 0 }
+  & b { color: var(--hue) }
+
+  & li::before {
+    content: "";
+    display: inline-block;
+    width: 14px;
+    height: 3px;
+    margin-right: 0.4rem;
+    border-radius: 2px;
+    vertical-align: middle;
+    background: var(--hue, var(--ink));
+  }
+
+  & .seats::before {
+    height: 9px;
+    border: 1.5px solid var(--ink);
+    border-radius: 50%;
+    background: var(--wash);
+  }
 }

@@ -1,4 +1,5 @@
 // A sketchpad that works out the perspective you were aiming for, and eases your strokes into it.
+import ./legend
 import ./paper { Paper }
 import ./toolbar { Toolbar }
 import ./studio
@@ -13,7 +14,7 @@ view Page() {
       <Toolbar/>
     </header>
     <main><Paper/></main>
-    <footer><WobbleSlider/></footer>
+    <footer><WobbleSlider/><Legend/></footer>
   </div>
 }
 
@@ -30,4 +31,16 @@ view WobbleSlider() {
     />
     <span>"As drawn"</span>
   </div>
+}
+
+view Legend() {
+  (seats, untouched) = (legend.seat_count(studio.scene), legend.untouched_count(studio.scene))
+
+  <ul class="legend" aria-label="What the page found">
+    for entry in studio.entries key entry.family {
+      <li class="hue-{entry.hue.name}"><b>{entry.name}</b>" {entry.strokes} strokes"</li>
+    }
+    if seats > 0 { <li class="seats">{seats.with_noun("oval", "ovals")}</li> }
+    if untouched > 0 { <li>"{untouched} left as drawn"</li> }
+  </ul>
 }

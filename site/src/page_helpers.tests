@@ -45,6 +45,24 @@ pub fn shown_stroke(tab: BrowserTab, stroke: Int) -> List<Vec> {
   points_of(tab.attribute(css(".stroke:nth-of-type({stroke + 1})"), "d") else panic("no path"))
 }
 
+pub fn legend(tab: BrowserTab) -> List<Text> { tab.texts(css(".legend li")) }
+
+// Where the middle of a handle is, from the paper's top left corner.
+pub fn handle_place(tab: BrowserTab, name: Str) -> Vec {
+  (box, sheet) = (tab.bounding_box("{name} vanishing point"), tab.bounding_box(paper()))
+  vec(box.x + box.width / 2.0 - sheet.x, box.y + box.height / 2.0 - sheet.y)
+}
+
+// Three strokes of 100 pixels, from x = 400, that aim at the point.
+pub fn draw_fan(tab: BrowserTab, point: Vec) {
+  for y in [300.0, 400.0, 500.0] {
+    draw(
+      tab,
+      bowed(vec(400.0, y), vec(400.0, y) + geometry.direction(vec(400.0, y), point) * 100.0),
+    )
+  }
+}
+
 // How far the points stray from the line between their ends.
 pub fn bow(points: [Vec]) -> F64 {
   (first, last) = (points[0], points[points.size - 1])

@@ -15,11 +15,3 @@ svg {
   touch-action: none;
   user-select: none;
 }
-
-.stroke, .trace {
-  fill: none;
-  stroke: var(--ink);
-  stroke-width: 2.4;
-  stroke-linecap: round;
-  stroke-linejoin: round;
-}

@@ -1,7 +1,8 @@
 // The paper, and what the pointer does on it.
 import ./camera
-import ./geometry { Dot, Vec, vec }
-import ./paths { path_through }
+import ./geometry { Vec, vec }
+import ./handles { Handles }
+import ./layers { Guides, Strokes, Trace }
 import ./pen
 import ./studio
 
@@ -41,13 +42,13 @@ pub view Paper() {
       on.pointerup={lift(event)}
       on.pointercancel={@drawing = none}
     >
+      if studio.shows_guides { <Guides/> }
       place = camera.viewport.place
       <g transform="translate({place.x} {place.y}) scale({place.scale})">
-        for s, dots in studio.shown key s { <path class="stroke" d={path_through(dots)}/> }
-        if @drawing is some(drawing) {
-          <path class="trace" d={path_through(drawing.trace.map(Dot.at))}/>
-        }
+        <Strokes/>
+        if @drawing is some(drawing) { <Trace points={drawing.trace}/> }
       </g>
     </svg>
+    if studio.shows_guides { <Handles/> }
   </div>
 }

@@ -1,5 +1,5 @@
 // Writes strokes as SVG path data.
-import ./geometry { Dot }
+import ./geometry { Dot, Vec }
 
 // A lone dot gets a line of no length, which a round cap draws as a spot.
 pub fn path_through(dots: [Dot]) -> Text {
@@ -13,6 +13,8 @@ pub fn path_through(dots: [Dot]) -> Text {
   if dots.size == 1 { path.add("h0") }
   path
 }
+
+pub fn segment(from: Vec, to: Vec) -> Text { path_through([Dot.at(from), Dot.at(to)]) }
 
 expect path_through([Dot { x: 15, y: -20 }, Dot { x: 1003, y: 7 }]) == "M1.5,-2 100.3,0.7"
 expect path_through([Dot { x: 15, y: 25 }]) == "M1.5,2.5h0"

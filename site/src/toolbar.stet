@@ -6,7 +6,13 @@ import ./sketch { Sketch }
 import ./studio
 
 pub view Toolbar() {
-  <div class="toolbar"><NewMenu/></div>
+  <div class="toolbar">
+    <button class="ghost" aria-pressed={studio.shows_guides} on.click={studio.toggle_guides()}>
+      <Icon name={icons.drafting_compass}/>
+      "Guides"
+    </button>
+    <NewMenu/>
+  </div>
 }
 
 fn open(take sketch: Sketch) {

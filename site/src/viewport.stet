@@ -5,6 +5,8 @@ import ./geometry { Bounds, Vec, vec }
 pub const least_zoom = 0.2
 pub const most_zoom = 4.0
 
+const handle_margin = 28.0
+
 pub data Viewport { size: Vec = vec(1200.0, 640.0), place: Placement = Placement {} }
 
 pub fn Viewport.to_paper(self, point: Vec) -> Vec { (point - @offset()) / @place.scale }
@@ -12,6 +14,20 @@ pub fn Viewport.to_paper(self, point: Vec) -> Vec { (point - @offset()) / @place
 pub fn Viewport.to_screen(self, point: Vec) -> Vec { point * @place.scale + @offset() }
 
 fn Viewport.offset(self) -> Vec { vec(@place.x, @place.y) }
+
+// A point that's off the screen has its handle at the edge, in its direction from the middle.
+pub fn Viewport.handle_for(self, point: Vec) -> Vec {
+  spot = @to_screen(point)
+  (@size / 2.0).mix(spot, 1.0 / max(@outness(spot), 1.0))
+}
+
+pub fn Viewport.shows(self, point: Vec) -> Bool { @outness(@to_screen(point)) <= 1.0 }
+
+// This is 0 in the middle of the screen, and 1 on the margin where handles stop.
+fn Viewport.outness(self, spot: Vec) -> F64 {
+  room = (@size / 2.0 - handle_margin).max(vec(1.0, 1.0))
+  ((spot - @size / 2.0) / room).max_abs_component()
+}
 
 // Shows all of `bounds`, with a margin, and never larger than life.
 pub fn Viewport.frame(edit self, bounds: Bounds) {

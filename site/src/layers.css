@@ -1,0 +1,29 @@
+path {
+  fill: none;
+  stroke-linecap: round;
+  stroke-linejoin: round;
+  vector-effect: non-scaling-stroke;
+}
+
+.stroke, .trace { stroke: var(--ink); stroke-width: var(--nib) }
+.stroke { transition: stroke 300ms }
+.tinted .stroke { stroke: var(--hue, var(--ink)) }
+.seat { fill: var(--wash) }
+
+.rays {
+  stroke: var(--hue);
+  opacity: 0.17;
+  transition: opacity 150ms;
+
+  /* So many parallel lines would look like rain, so they only show when they're asked for. */
+  &.upright { opacity: 0 }
+  &.highlighted { opacity: 0.42 }
+}
+
+.horizon { stroke: var(--ink); stroke-dasharray: 2 7; opacity: 0.55 }
+
+text {
+  fill: var(--muted-foreground);
+  font: italic 0.85rem var(--font-heading);
+  text-anchor: middle;
+}

@@ -1,0 +1,43 @@
+// What's drawn on the paper.
+import ./camera
+import ./geometry { Dot, Vec }
+import ./guides { eye_level, rays }
+import ./handles
+import ./paths { path_through, segment }
+import ./studio
+
+pub view Guides() {
+  perspective = studio.scene.perspective
+
+  <g class="guides">
+    for entry in studio.entries key entry.family {
+      family = perspective.families.get(entry.family) else continue
+      <path
+        class="rays hue-{entry.hue.name}"
+        class.upright={family.bearing == :upright}
+        class.highlighted={handles.highlighted == entry.family}
+        d={rays(family, studio.shown, camera.viewport)}
+      />
+    }
+    if eye_level(perspective, camera.viewport) is some((left, right)) {
+      middle = left.mix(right, 0.5)
+      <path class="horizon" d={segment(left, right)}/>
+      <text x={middle.x} y={middle.y - 7.0}>"eye level"</text>
+    }
+  </g>
+}
+
+pub view Strokes() {
+  <g class="strokes" class.tinted={studio.shows_guides}>
+    for s, dots in studio.shown key s {
+      <path
+        class="stroke hue-{studio.hue_of(s)?.name else "ink"}"
+        class.seat={studio.scene.shapes.get(s) is some(:oval(_))}
+        d={path_through(dots)}
+      />
+    }
+  </g>
+}
+
+// The stroke that's still being drawn.
+pub view Trace(points: [Vec]) { <path class="trace" d={path_through(points.map(Dot.at))}/> }
