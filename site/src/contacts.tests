@@ -19,6 +19,19 @@ test "a rung joins the side of a leg, whichever is drawn first" {
   expect sketch_of([rung, leg]).are_joined(Mark { stroke: 1, dot: 10 }, start_of(0))
 }
 
+test "a leg that ends beside another isn't joined to it, unless they touch" {
+  expect joined_dots([ruled(0.0, 0.0, 0.0, 160.0), ruled(20.0, -50.0, 6.0, 80.0)]) == [0, 0]
+  expect joined_dots([ruled(0.0, 0.0, 0.0, 160.0), ruled(20.0, -50.0, 2.0, 80.0)]) == [1, 1]
+}
+
+test "a leg joins the near rim of a flat seat, though the oval began at the far one" {
+  seat = List.filled_by(41, i => geometry.heading((F64(i) - 10.0) * 0.157) * vec(30.0, 4.0))
+  leg = ruled(0.0, 5.0, 0.0, 80.0)
+  expect sketch_of([seat, leg]).are_joined(Mark { stroke: 0, dot: 20 }, start_of(1))
+  expect sketch_of([leg, seat]).are_joined(Mark { stroke: 1, dot: 20 }, start_of(0))
+  expect joined_dots([seat, leg]) == [1, 1] and joined_dots([leg, seat]) == [1, 1]
+}
+
 test "strokes that only cross aren't joined" {
   expect joined_dots([ruled(50.0, 0.0, 50.0, 100.0), ruled(0.0, 50.0, 100.0, 50.0)]) == [0, 0]
 }

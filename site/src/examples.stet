@@ -30,7 +30,7 @@ pub fn Example.sketch(self) -> Sketch {
 
 fn draw_cafe(edit easel: Easel) {
   for (right, away, facing) in [
-    (-1.95, 3.0, 0), (1.0, 2.7, 3), (2.0, 3.05, 3), (-2.6, 5.9, 0), (-0.95, 5.7, 3),
+    (-1.95, 3.0, 0), (0.95, 2.7, 3), (1.9, 3.05, 3), (-2.6, 5.9, 0), (-1.0, 5.6, 3),
   ] {
     easel.place(right, away, facing: facing)
     chair(edit easel)
@@ -38,12 +38,12 @@ fn draw_cafe(edit easel: Easel) {
 
   easel.place(-0.95, 2.75)
   square_table(edit easel)
-  easel.place(-1.75, 5.8)
+  easel.place(-1.8, 5.8)
   round_table(edit easel)
   easel.place(0.1, 2.95)
   round_table(edit easel)
   cup(edit easel)
-  for (right, away) in [(-0.05, 5.9), (0.55, 5.6), (1.15, 5.3)] {
+  for (right, away) in [(0.6, 6.1), (1.2, 6.0), (1.8, 5.9)] {
     easel.place(right, away)
     stool(edit easel)
   }
@@ -52,11 +52,14 @@ fn draw_cafe(edit easel: Easel) {
   window(edit easel, 2.0, 1.4, 2.95)
   easel.place(2.7, 6.0, facing: 1)
   window(edit easel, 2.0, 1.4, 2.95)
-  easel.place(0.0, 4.6)
-  lamp(edit easel)
-  easel.place(2.75, 5.5)
+  for right in [-0.65, 0.65] {
+    easel.place(right, 4.7)
+    lamp(edit easel)
+  }
+
+  easel.place(2.85, 5.7)
   plant(edit easel)
-  easel.place(-0.33, 2.45)
+  easel.place(-0.27, 2.4)
   cat(edit easel)
 }
 

@@ -53,7 +53,7 @@ pub fn window(edit easel: Easel, width: F64, low: F64, high: F64) {
 }
 
 pub fn lamp(edit easel: Easel) {
-  (top, rim) = (easel.circle(2.95, 0.3), easel.circle(2.68, 0.3))
+  (top, rim) = (easel.circle(2.95, 0.26), easel.circle(2.68, 0.26))
   drawn = easel.oval(top)
   easel.oval(rim)
   for angle in [0.0, pi] { easel.hang(drawn, top.point_at(angle), rim.point_at(angle)) }

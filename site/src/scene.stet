@@ -3,7 +3,7 @@ import ./geometry { Dot }
 import ./inference { infer }
 import ./perspective { Perspective }
 import ./seats { Seating, outline }
-import ./shapes { Shape, recognize }
+import ./shapes { Shape, shape_of }
 import ./sketch { Mark, Picture, Sketch }
 import ./straighten { Plan, straighten }
 import ./weld { is_joined_up, weld }
@@ -29,7 +29,7 @@ pub type Scene {
 pub fn Scene.of(take sketch: Sketch) -> Scene {
   claim result.sketch == sketch
 
-  shapes = sketch.strokes.map(stroke => recognize(stroke.dots.map(dot => dot.vec())))
+  shapes = sketch.strokes.map(stroke => shape_of(stroke.dots))
   perspective = infer(shapes)
   is_fixed =
     List.filled_by(shapes.size, s => shapes[s] is not :oval(_) and perspective.family_of(s) is none)

@@ -1,7 +1,7 @@
 // Tells what a stroke was meant to be: a straight line, an oval lying flat, or anything else.
 import math { pi }
 import ./geometry {
-  Bounds, Vec, average, direction, distance, distance_to_segment, heading, turn, vec,
+  Bounds, Dot, Vec, average, direction, distance, distance_to_segment, heading, turn, vec,
 }
 
 const shortest_line = 16.0
@@ -32,6 +32,8 @@ pub fn Shape.as_line(self) -> Line? {
 pub fn Shape.as_oval(self) -> Oval? {
   if self is :oval(oval) { oval } else { none }
 }
+
+pub fn shape_of(dots: [Dot]) -> Shape { recognize(dots.map(dot => dot.vec())) }
 
 pub fn recognize(points: [Vec]) -> Shape {
   if fit_line(points) is some(line) { return :line(line) }

@@ -17,6 +17,7 @@ const nearly_met = 0.7
 // How much each wish counts, beside a line's wish to keep its length.
 const least_aim_weight = 8.0
 const most_aim_weight = 1000.0
+const straight_weight = 3e4
 const place_weight = 0.02
 const outline_weight = 100.0
 const outline_place_weight = 0.2
@@ -43,8 +44,11 @@ fn settle(frame: Frame, plans: [Plan]) -> List<Vec> {
 
     for s, knots in frame.knots {
       match plans[s] {
-        :aim(point) => for k in 1..knots.size {
-          wish_to_aim(edit wishes, places, knots[k - 1], knots[k], point, round)
+        :aim(point) => {
+          wish_to_be_straight(edit wishes, places, knots)
+          for k in 1..knots.size {
+            wish_to_aim(edit wishes, places, knots[k - 1], knots[k], point, round)
+          }
         }
         :follow(outline) => wish_to_follow(edit wishes, places, knots, outline)
         :keep => {}
@@ -57,13 +61,29 @@ fn settle(frame: Frame, plans: [Plan]) -> List<Vec> {
   places
 }
 
+// Even a line that can't reach its aim mustn't kink where something joins its side.
+fn wish_to_be_straight(edit wishes: Wishes, places: [Vec], knots: [Knot]) {
+  [first, .., last] = knots else return
+  (a, b) = (places[first.node], places[last.node])
+  length = max(distance(a, b), 4.0)
+  for knot in knots[1..knots.size - 1] {
+    place = places[knot.node]
+    kink = [
+      Term { point: first.node, slope: (place - b).perpendicular() / length },
+      Term { point: last.node, slope: (a - place).perpendicular() / length },
+      Term { point: knot.node, slope: (b - a).perpendicular() / length },
+    ]
+    wishes.add(kink, -(b - a).cross(place - a) / length, straight_weight)
+  }
+}
+
 // The part of a line between two knots wishes to aim at the point, and to keep its length.
 fn wish_to_aim(edit wishes: Wishes, places: [Vec], from: Knot, to: Knot, point: Vec, round: Int) {
   if from.node == to.node { return }
   (a, b) = (places[from.node], places[to.node])
   drawn = to.drawn - from.drawn
 
-  // Short parts are stiffer, so that a line which can't have its way still stays straight.
+  // Short parts are stiffer, so that a line's stretch is spread evenly along it.
   stiffness = 80.0 / max(drawn.length(), 4.0)
 
   away = max(distance(a.mix(b, 0.5), point), 20.0)

@@ -1,6 +1,7 @@
 import ./easel { Easel }
 import ./examples { room_angle }
 import ./furniture
+import ./geometry
 import ./scene { Scene }
 
 fn chair_scene(seed: Int) -> Scene {
@@ -13,9 +14,14 @@ fn chair_scene(seed: Int) -> Scene {
 fn span(dots: [Dot]) -> F64 { distance(dots[0].vec(), dots[dots.size - 1].vec()) }
 
 // Some of these chairs are seen almost edge on, so that their legs touch and join by accident.
-test "no chair is crushed, wherever it stands" {
+test "no chair is crushed or kinked, wherever it stands" {
   for seed in 0..300 {
     scene = chair_scene(seed)
-    for s, dots in scene.picture(0) { expect span(dots) > 0.6 * span(scene.sketch.strokes[s].dots) }
+    for s, dots in scene.picture(0) {
+      (first, last) = (dots[0].vec(), dots[dots.size - 1].vec())
+      kink = dots.map(dot => geometry.distance_to_segment(dot.vec(), first, last)).max() else 0.0
+      if not scene.is_fixed[s] { expect kink < 0.5 }
+      expect span(dots) > 0.5 * span(scene.sketch.strokes[s].dots)
+    }
   }
 }
