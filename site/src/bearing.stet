@@ -1,4 +1,5 @@
 // Which way a family of lines runs.
+import json { Json }
 import ./convergence { center }
 import ./geometry { Vec }
 import ./shapes { Line }
@@ -9,6 +10,8 @@ pub table Bearing | label: Str {
   right           | "Right"
   upright         | "Upright"
 }
+
+pub Bearing is Json
 
 pub fn Bearing.of(lines: [Line], point: Vec) -> Bearing {
   way = point - center(lines)

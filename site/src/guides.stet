@@ -31,7 +31,7 @@ pub fn rays(family: Family, shown: [List<Dot>], viewport: Viewport) -> Text {
 // The horizon's ends at the left and right of the screen. It goes through the two best supported
 // level points, unless they're so nearly one above the other that it wouldn't be a horizon.
 pub fn eye_level(perspective: Perspective, viewport: Viewport) -> (Vec, Vec)? {
-  points = perspective.level_points().map(point => viewport.to_screen(point))
+  points = perspective.level_families().map(family => viewport.to_screen(family.point))
   first = try points.first()
   way = (points.get(1) else first + vec(1.0, 0.0)) - first
   if way.y.abs() >= way.x.abs() { return none }

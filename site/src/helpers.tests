@@ -1,6 +1,7 @@
 import ./contacts
 import ./geometry { Dot, Vec, vec }
 import ./hand { Hand }
+import ./scene { Scene }
 import ./sketch { Mark, Sketch }
 
 // A straight stroke, with a dot every four pixels.
@@ -47,4 +48,20 @@ pub fn box_edges() -> List<(Vec, Vec)> {
 pub fn shaky_box(seed: Int) -> List<List<Vec>> {
   var hand = Hand(seed)
   box_edges().map(((from, to)) => hand.line(hand.near(from, 4.0), hand.near(to, 4.0)))
+}
+
+// The farthest that any straightened dot is from the line between its stroke's middle and its
+// point.
+pub fn worst_stray(scene: Scene) -> F64 {
+  picture = scene.picture(0)
+  var worst = 0.0
+  for family in scene.perspective.families {
+    for stroke in family.strokes {
+      middle = picture[stroke][picture[stroke].size / 2].vec()
+      way = geometry.direction(middle, family.point)
+      for dot in picture[stroke] { worst = max(worst, (dot.vec() - middle).cross(way).abs()) }
+    }
+  }
+
+  worst
 }

@@ -1,11 +1,13 @@
 import ./geometry { Vec, distance, vec }
-import ./helpers { aimed, ruled }
+import ./helpers { aimed, ruled, sketch_of }
 import ./shapes { recognize }
 
 const left = vec(-300.0, 100.0)
 const right = vec(1100.0, 100.0)
 
-fn perspective_of(strokes: [List<Vec>]) -> Perspective { infer(strokes.map(recognize)) }
+fn perspective_of(strokes: [List<Vec>]) -> Perspective {
+  infer(sketch_of(strokes), strokes.map(recognize))
+}
 
 fn groups(strokes: [List<Vec>]) -> List<List<Size>> {
   perspective_of(strokes).families.map(family => family.strokes).sorted()
@@ -47,10 +49,10 @@ test "one stroke drawn three times over has a point that it fits" {
 }
 
 test "whatever is drawn, each family's strokes fit its point" (ends: List<(u8, u8, u8, u8)>) {
-  shapes = ends.map(((a, b, c, d)) => recognize(ruled(F64(a), F64(b), F64(c), F64(d))))
-  for family in infer(shapes).families {
+  strokes = ends.map(((a, b, c, d)) => ruled(F64(a), F64(b), F64(c), F64(d)))
+  for family in perspective_of(strokes).families {
     for stroke in family.strokes {
-      line = shapes[stroke].as_line() else panic("not a line")
+      line = recognize(strokes[stroke]).as_line() else panic("not a line")
       angle = geometry.turn(line.direction, family.point - line.middle).abs().to_degrees()
       expect angle < 11.0 or angle > 169.0
     }

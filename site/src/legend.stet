@@ -36,10 +36,12 @@ pub fn seat_count(scene: Scene) -> Int { scene.shapes.count(shape => shape is :o
 pub fn untouched_count(scene: Scene) -> Int { scene.is_fixed.count(is_fixed => is_fixed) }
 
 test "a second point on the same side gets its own name and hue" {
+  point = geometry.vec(0.0, 0.0)
   var perspective = Perspective()
   for (bearing, first) in [(Bearing.left, 0), (Bearing.upright, 3), (Bearing.left, 6)] {
     perspective.admit(Family {
-      point: geometry.vec(0.0, 0.0),
+      point,
+      home: point,
       bearing,
       strokes: [first, first + 1, first + 2],
     })

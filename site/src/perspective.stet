@@ -4,8 +4,9 @@ import ./geometry { Vec }
 
 pub const fewest_strokes = 3
 
-// The strokes that run toward one vanishing point.
-pub data Family { point: Vec, bearing: Bearing, strokes: List<Size> }
+// The strokes that run toward one vanishing point. That's at `home`, unless it has been moved,
+// and then `pin` is its number among the sketch's pins.
+pub data Family { point: Vec, home: Vec, bearing: Bearing, strokes: List<Size>, pin: Size? = none }
 
 pub type Perspective { pub readonly families: List<Family> = [] }
   // No vanishing point has fewer than three strokes, and no stroke is counted twice.
@@ -34,9 +35,9 @@ pub fn Perspective.family_of(self, stroke: Size) -> Size? {
   @families.find_where(family => family.strokes.has(stroke))
 }
 
-// The vanishing points of level lines, which belong on the horizon.
-pub fn Perspective.level_points(self) -> List<Vec> {
-  @families.filter(family => family.bearing != :upright).map(family => family.point)
+// The families of level lines, whose points belong on the horizon.
+pub fn Perspective.level_families(self) -> List<Family> {
+  @families.filter(family => family.bearing != :upright)
 }
 
 // Adds a family of those proposed strokes that don't yet have one, if there are enough of them.
@@ -57,9 +58,9 @@ pub fn Perspective.admit(edit self, proposed: Family) {
 test "a family is admitted with three strokes of its own, and not with fewer" {
   point = geometry.vec(0.0, 0.0)
   var perspective = Perspective()
-  perspective.admit(Family { point, bearing: :left, strokes: [0, 1, 1] })
-  perspective.admit(Family { point, bearing: :left, strokes: [0, 1, 2] })
-  perspective.admit(Family { point, bearing: :left, strokes: [2, 3, 4] })
-  perspective.admit(Family { point, bearing: :left, strokes: [2, 3, 4, 5] })
+  perspective.admit(Family { point, home: point, bearing: :left, strokes: [0, 1, 1] })
+  perspective.admit(Family { point, home: point, bearing: :left, strokes: [0, 1, 2] })
+  perspective.admit(Family { point, home: point, bearing: :left, strokes: [2, 3, 4] })
+  perspective.admit(Family { point, home: point, bearing: :left, strokes: [2, 3, 4, 5] })
   expect perspective.families.map(family => family.strokes) == [[0, 1, 2], [3, 4, 5]]
 }

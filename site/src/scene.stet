@@ -1,11 +1,12 @@
 // Everything that the page works out from a sketch, and the pictures that it shows of it.
 import ./geometry { Dot }
 import ./inference { infer }
+import ./leaning { drawn_toward }
 import ./perspective { Perspective }
 import ./seats { Seating, outline }
 import ./shapes { Shape, shape_of }
 import ./sketch { Mark, Picture, Sketch }
-import ./straighten { Plan, straighten }
+import ./straighten { Aim, Plan, straighten }
 import ./weld { is_joined_up, weld }
 
 // How much of the original wobble shows.
@@ -30,7 +31,7 @@ pub fn Scene.of(take sketch: Sketch) -> Scene {
   claim result.sketch == sketch
 
   shapes = sketch.strokes.map(stroke => shape_of(stroke.dots))
-  perspective = infer(shapes)
+  perspective = infer(sketch, shapes)
   is_fixed =
     List.filled_by(shapes.size, s => shapes[s] is not :oval(_) and perspective.family_of(s) is none)
   straight = straighten(sketch, plans_for(sketch, shapes, perspective))
@@ -38,14 +39,17 @@ pub fn Scene.of(take sketch: Sketch) -> Scene {
 }
 
 fn plans_for(sketch: Sketch, shapes: [Shape], perspective: Perspective) -> List<Plan> {
-  seating = Seating.of(shapes.filter_map(shape => shape.as_oval()), perspective.level_points())
+  seating = Seating.of(shapes.filter_map(shape => shape.as_oval()), perspective.level_families())
   List.filled_by(shapes.size, s => {
     if shapes[s] is :oval(oval) {
       return Plan.follow(outline(sketch.strokes[s], oval, seating.seat_for(oval)))
     }
 
     family = perspective.family_of(s) else return Plan.keep
-    Plan.aim(perspective.families[family].point)
+    Plan.aim(Aim {
+      point: perspective.families[family].point,
+      drawn_toward: drawn_toward(sketch, perspective, family, s),
+    })
   })
 }
 

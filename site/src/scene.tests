@@ -1,25 +1,12 @@
-import ./geometry { Vec, direction, distance, vec }
+import ./geometry { distance, vec }
 import ./hand { curve }
-import ./helpers { box_edges, ruled, shaky_box, sketch_of }
-
-// How far the stroke's dots stray from the line between its middle and the point.
-fn stray(dots: [Dot], point: Vec) -> F64 {
-  middle = dots[dots.size / 2].vec()
-  dots.map(dot => (dot.vec() - middle).cross(direction(middle, point)).abs()).max() else 0.0
-}
-
-fn expect_aimed(scene: Scene) {
-  picture = scene.picture(0)
-  for family in scene.perspective.families {
-    for stroke in family.strokes { expect stray(picture[stroke], family.point) < 0.4 }
-  }
-}
+import ./helpers { box_edges, ruled, shaky_box, sketch_of, worst_stray }
 
 test "a shaky box is ruled toward three points, close to where it was drawn" (seed: u16) {
   scene = Scene.of(sketch_of(shaky_box(seed)))
   groups = scene.perspective.families.map(family => family.strokes).sorted()
   expect groups == [[0, 1, 2], [3, 4, 5], [6, 7, 8]]
-  expect_aimed(scene)
+  expect worst_stray(scene) < 0.4
   for s, (from, to) in box_edges() {
     dots = scene.picture(0)[s]
     expect distance(dots[0].vec(), from) < 14.0 and distance(dots[dots.size - 1].vec(), to) < 14.0
@@ -43,7 +30,7 @@ test "a rung slides along its legs to find its aim" {
   scene = Scene.of(sketch_of(shaky_box(2) + [rung]))
   picture = scene.picture(0)
   expect not scene.is_fixed[9]
-  expect_aimed(scene)
+  expect worst_stray(scene) < 0.4
   expect picture[0].has(picture[9][0]) and picture[2].has(picture[9][rung.size - 1])
 }
 
@@ -52,7 +39,7 @@ test "a doodle holds the corner that it's joined to, and the box settles round i
   scene = Scene.of(sketch_of(shaky_box(3) + [tail]))
   expect scene.picture(0)[9] == tail.map(Dot.at)
   expect scene.picture(0)[2].last() == Dot { x: 5020, y: 3620 }
-  expect_aimed(scene)
+  expect worst_stray(scene) < 0.4
 }
 
 test "no tangle of lines flings a stroke off the paper" (ends: List<(u8, u8, u8, u8)>) {

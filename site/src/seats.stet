@@ -1,24 +1,33 @@
 // Turns rough ovals into seats that match each other and the perspective.
 import math { pi }
-import ./geometry { Vec, average, distance }
+import ./geometry { Vec, average, direction, distance }
+import ./perspective { Family }
 import ./shapes { Oval }
 import ./sketch { Stroke }
 
 // How a level circle looks in this sketch. `points` are the vanishing points on its horizon.
-pub type Seating { center: Vec, points: List<Vec>, openness: F64 }
+pub type Seating { center: Vec, points: List<Vec>, openness: F64, tilt: F64 }
 
-// The seats are as open, on average, as the ovals were drawn.
-pub fn Seating.of(ovals: [Oval], points: [Vec]) -> Seating {
+// Until a point is moved, the seats are level, and as open on average as the ovals were drawn.
+pub fn Seating.of(ovals: [Oval], level: [Family]) -> Seating {
+  (points, homes) = (level.map(family => family.point), level.map(family => family.home))
   center = average(ovals.map(oval => oval.center))
-  steepness = ovals.sum(oval => steepness_at(oval.center, center, points))
+  steepness = ovals.sum(oval => steepness_at(oval.center, center, homes))
   openness = if ovals.is_empty() { 0.0 } else { ovals.sum(oval => oval.openness) / steepness }
-  Seating { center, points, openness }
+  Seating { center, points, openness, tilt: tilt_of(points) - tilt_of(homes) }
 }
 
 // A seat keeps its oval's place and width. It's flatter the nearer it is to eye level.
 pub fn Seating.seat_for(self, oval: Oval) -> Oval {
   openness = @openness * steepness_at(oval.center, @center, @points)
-  Oval { ..oval, openness: openness.clamp(0.07, 0.85), tilt: 0.0 }
+  Oval { ..oval, openness: openness.clamp(0.07, 0.85), tilt: @tilt }
+}
+
+// The horizon's angle, while that's small. It eases back to 0 as one point passes over the other.
+fn tilt_of(points: [Vec]) -> F64 {
+  [first, second, ..] = points else return 0.0
+  way = direction(first, second)
+  way.x * way.y
 }
 
 // How steeply one looks down, or up, at something that's drawn here.

@@ -1,16 +1,29 @@
 // The ink as it was drawn, and the joints where its strokes meet.
 import json { Json }
+import ./bearing { Bearing }
 import ./geometry { Dot }
 
 // One dot of one stroke, by their positions in their lists.
 pub data Mark { stroke: Size, dot: Size }
 
+// A vanishing point that's kept `at` a place by hand. `home` is where the strokes had put it.
+pub data Pin { home: Dot, at: Dot, bearing: Bearing }
+
+// Ties a stroke to a pin, which was at `drawn_toward` when the stroke was drawn.
+pub data Hold { pin: Size, drawn_toward: Dot }
+
 // `joints` has an entry for each dot. Dots that have the same number there are joined.
-pub data Stroke { dots: List<Dot>, joints: List<Int?> }
+pub data Stroke { dots: List<Dot>, joints: List<Int?>, hold: Hold? = none }
   where dots.size >= 1 and joints.size == dots.size
 
-pub type Sketch { pub readonly strokes: List<Stroke> = [], joints_made: Int = 0 }
+pub type Sketch {
+  pub readonly strokes: List<Stroke> = [],
+  pub readonly pins: List<Pin> = [],
+  joints_made: Int = 0,
+}
 
+pub Pin is Json
+pub Hold is Json
 pub Stroke is Json
 pub Sketch is Json
 
@@ -92,6 +105,19 @@ fn Sketch.join(edit self, a: Mark, b: Mark) {
   @strokes[a.stroke].joints[a.dot] = joint
   @strokes[b.stroke].joints[b.dot] = joint
 }
+
+// Pins and holds never touch the ink or the joints.
+pub fn Sketch.set_pins(edit self, take pins: List<Pin>, holds: [Hold?]) {
+  require holds.size == @strokes.size
+
+  claim @strokes.size == old @strokes.size
+  claim every s, stroke in old @strokes { @strokes[s] == Stroke { ..stroke, hold: holds[s] } }
+
+  @pins = pins
+  for s, edit stroke in @strokes { stroke.hold = holds[s] }
+}
+
+pub fn Sketch.hold(edit self, stroke: Size, hold: Hold) { @strokes[stroke].hold = hold }
 
 // The other strokes keep their ink and their joints.
 pub fn Sketch.erase(edit self, stroke: Int) {

@@ -6,8 +6,11 @@ import ./geometry { Dot, Vec, direction, distance, vec }
 import ./least_squares { Term, Wishes }
 import ./sketch { Picture, Sketch }
 
+// A line's vanishing point now, and where that was when the line was drawn.
+pub data Aim { point: Vec, drawn_toward: Vec }
+
 // What is to become of a stroke.
-pub type Plan = aim(point: Vec) | follow(outline: List<Vec>) | keep
+pub type Plan = aim(Aim) | follow(outline: List<Vec>) | keep
 
 const rounds = 6
 
@@ -44,10 +47,10 @@ fn settle(frame: Frame, plans: [Plan]) -> List<Vec> {
 
     for s, knots in frame.knots {
       match plans[s] {
-        :aim(point) => {
+        :aim(aim) => {
           wish_to_be_straight(edit wishes, places, knots)
           for k in 1..knots.size {
-            wish_to_aim(edit wishes, places, knots[k - 1], knots[k], point, round)
+            wish_to_aim(edit wishes, places, knots[k - 1], knots[k], aim, round)
           }
         }
         :follow(outline) => wish_to_follow(edit wishes, places, knots, outline)
@@ -77,10 +80,10 @@ fn wish_to_be_straight(edit wishes: Wishes, places: [Vec], knots: [Knot]) {
   }
 }
 
-// The part of a line between two knots wishes to aim at the point, and to keep its length.
-fn wish_to_aim(edit wishes: Wishes, places: [Vec], from: Knot, to: Knot, point: Vec, round: Int) {
+// The part of a line between two knots wishes to aim at the point, and to have its length.
+fn wish_to_aim(edit wishes: Wishes, places: [Vec], from: Knot, to: Knot, aim: Aim, round: Int) {
   if from.node == to.node { return }
-  (a, b) = (places[from.node], places[to.node])
+  (a, b, point) = (places[from.node], places[to.node], aim.point)
   drawn = to.drawn - from.drawn
 
   // Short parts are stiffer, so that a line's stretch is spread evenly along it.
@@ -95,10 +98,22 @@ fn wish_to_aim(edit wishes: Wishes, places: [Vec], from: Knot, to: Knot, point: 
   wishes.add(swing, -miss, stiffness * aim_weight(miss, round))
 
   along = direction(from.drawn.mix(to.drawn, 0.5), point)
-  length = drawn.length().copysign(drawn.dot(along))
+  length = stretched_length(from.drawn, to.drawn, aim)
   pull = [Term { point: from.node, slope: -along }, Term { point: to.node, slope: along }]
   wishes.add(pull, length - (b - a).dot(along), stiffness)
 }
+
+// The length that a line should have toward its point, which is negative if it runs the other way.
+// It's foreshortened as the point comes nearer. A line that has to swing right round shrinks on the
+// way, and grows again on the other side, so that the furniture never jumps.
+fn stretched_length(from: Vec, to: Vec, aim: Aim) -> F64 {
+  middle = from.mix(to, 0.5)
+  stretch = roominess(distance(middle, aim.point)) / roominess(distance(middle, aim.drawn_toward))
+  facing = direction(from, to).dot(direction(middle, aim.point))
+  distance(from, to) * min(stretch, 2.0) * (facing * 2.0).clamp(-1.0, 1.0)
+}
+
+fn roominess(away: F64) -> F64 { (away + 10.0) / (away + 400.0) }
 
 // Aim is asked for gently at first, and then insisted on wherever it has nearly been met. A line
 // that's still well off is held back by its joints, and forcing it would crush the furniture.

@@ -1,0 +1,48 @@
+// Moving vanishing points by hand. The first move pins every point, and holds each stroke to the
+// one that it has. Otherwise the strokes, which don't change, would just vote the point back.
+import ./geometry { Dot, Vec }
+import ./grouping { best_point }
+import ./perspective { Perspective }
+import ./shapes { shape_of }
+import ./sketch { Hold, Pin, Sketch }
+
+// `perspective` has to be the sketch's own. Afterward its families have pins of the same numbers.
+pub fn move_point(edit sketch: Sketch, perspective: Perspective, moved: Size, to: Vec) {
+  families = perspective.families
+  pins = List.filled_by(families.size, i => Pin {
+    home: Dot.at(families[i].home),
+    at: Dot.at(if i == moved { to } else { families[i].point }),
+    bearing: families[i].bearing,
+  })
+
+  holds = List.filled_by(sketch.strokes.size, s => {
+    pin = try perspective.family_of(s)
+    some(Hold { pin, drawn_toward: Dot.at(drawn_toward(sketch, perspective, pin, s)) })
+  })
+
+  sketch.set_pins(pins, holds)
+}
+
+// Where a family's point was when one of its strokes was drawn.
+pub fn drawn_toward(sketch: Sketch, perspective: Perspective, family: Size, stroke: Size) -> Vec {
+  own = perspective.families[family]
+  if own.pin is some(pin) and sketch.strokes[stroke].hold is some(hold) and hold.pin == pin {
+    return hold.drawn_toward.vec()
+  }
+
+  own.home
+}
+
+// Holds each stroke from `first` on to the pinned point that it aims at, if there is one.
+pub fn hold_new_strokes(edit sketch: Sketch, perspective: Perspective, first: Size) {
+  pinned = perspective.families.filter(family => family.pin is not none)
+  for s in first..sketch.strokes.size {
+    line = shape_of(sketch.strokes[s].dots).as_line() else continue
+    family = pinned[best_point(line, pinned.map(family => family.point)) else continue]
+    if family.pin is some(pin) {
+      sketch.hold(s, Hold { pin, drawn_toward: Dot.at(family.point) })
+    }
+  }
+}
+
+pub fn release(edit sketch: Sketch) { sketch.set_pins([], List.filled(sketch.strokes.size, none)) }

@@ -1,0 +1,95 @@
+import ./bearing { Bearing }
+import ./examples { Example }
+import ./geometry { Bounds, distance, vec }
+import ./helpers { aimed, box_edges, ruled, sketch_of, worst_stray }
+import ./pen
+import ./scene { Scene }
+
+fn box() -> Sketch {
+  sketch_of(box_edges().map(((a, b)) => ruled(a.x, a.y, b.x, b.y)))
+}
+
+fn moved(take sketch: Sketch, bearing: Bearing, to: Vec) -> Sketch {
+  perspective = Scene.of(sketch).perspective
+  family = perspective.families.find_where(it => it.bearing == bearing) else panic("no such point")
+  move_point(edit sketch, perspective, family, to)
+  sketch
+}
+
+fn groups(sketch: Sketch) -> List<List<Size>> {
+  Scene.of(sketch).perspective.families.map(family => family.strokes)
+}
+
+fn length(sketch: Sketch, stroke: Int) -> F64 {
+  dots = Scene.of(sketch).picture(0)[stroke]
+  distance(dots[0].vec(), dots[dots.size - 1].vec())
+}
+
+test "strokes keep their point and follow it, wherever it's moved" (x: u8, y: u8) {
+  sketch = moved(box(), :right, vec(700.0 + F64(x) * 4.0, 250.0 - F64(y) * 2.0))
+  expect groups(sketch) == groups(box())
+  expect worst_stray(Scene.of(sketch)) < 0.4
+}
+
+test "the whole café follows its points" {
+  for (bearing, to) in [
+    (Bearing.left, vec(-700.0, -200.0)),
+    (Bearing.right, vec(1500.0, 100.0)),
+    (Bearing.upright, vec(300.0, -900.0)),
+    (Bearing.upright, vec(0.0, 1200.0)),
+  ] {
+    expect worst_stray(Scene.of(moved(Example.cafe.sketch(), bearing, to))) < 1.0
+  }
+}
+
+test "edges stretch as their point goes away, and shrink as it comes near" {
+  expect length(moved(box(), :right, vec(2500.0, -560.0)), 6) > 1.2 * length(box(), 6)
+  expect length(moved(box(), :right, vec(700.0, 160.0)), 6) < 0.8 * length(box(), 6)
+}
+
+test "a point can be dropped anywhere without flinging the box away" (
+  x: u8,
+  y: u8,
+  which: Bearing,
+) {
+  if which == :middle { return }
+  sketch = moved(box(), which, vec(272.0 + F64(x), 190.0 + F64(y)))
+  for dots in Scene.of(sketch).picture(0) {
+    expect dots.all(dot => distance(dot.vec(), vec(400.0, 300.0)) < 400.0)
+  }
+}
+
+test "seats open as the horizon is raised" {
+  cafe = Example.cafe.sketch()
+  raised = moved(moved(cafe, :left, vec(-620.0, -150.0)), :right, vec(620.0, -150.0))
+  seat = Scene.of(cafe).shapes.find_where(shape => shape is :oval(_)) else panic("no seat")
+  [before, after] = [cafe, raised].map(sketch => {
+    Bounds.of(Scene.of(sketch).picture(0)[seat].map(dot => dot.vec()))?.size().y else 0.0
+  }) else panic("two sketches")
+
+  expect after > 1.8 * before
+}
+
+test "a new stroke that aims at a moved point joins it, and isn't stretched" {
+  point = vec(700.0, 100.0)
+  var sketch = moved(box(), :right, point)
+  scene = Scene.of(sketch)
+  var shown = scene.picture(0)
+  pen.commit(edit sketch, edit shown, aimed(950.0, 400.0, point + vec(20.0, 0.0)))
+  hold_new_strokes(edit sketch, scene.perspective, 9)
+  expect groups(sketch).has([6, 7, 8, 9])
+  expect length(moved(sketch, :left, vec(-400.0, 0.0)), 9).is_near(100.0, 1.0)
+}
+
+test "a moved point goes when it's down to two strokes, and they're left as drawn" {
+  var sketch = moved(box(), :right, vec(700.0, 100.0))
+  sketch.erase(8)
+  expect groups(sketch).sorted() == [[0, 1, 2], [3, 4, 5]]
+  expect Scene.of(sketch).picture(0)[6..] == sketch.ink()[6..]
+}
+
+test "releasing the points undoes every move" {
+  var sketch = moved(moved(box(), :right, vec(700.0, 100.0)), :left, vec(0.0, 0.0))
+  release(edit sketch)
+  expect sketch == box()
+}
