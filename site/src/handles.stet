@@ -1,11 +1,60 @@
 // A handle for each vanishing point.
 import icons { Icon }
 import ./camera
+import ./geometry { Vec, vec }
 import ./legend { Entry }
 import ./studio
 
-// The family whose handle has the pointer or the focus.
+// The family whose handle is under the pointer.
 pub var highlighted: Size? = none
+
+// `grabbed` is where the pointer went down in the window, and `from` is where the point was then.
+data Drag { pointer: Int, family: Size, grabbed: Vec, from: Vec }
+
+var drag: Drag? = none
+
+fn grab(event: PointerEvent, family: Size, from: Vec) {
+  if event.button != 0 or @drag is not none { return }
+  @drag = Drag { pointer: event.id, family, grabbed: vec(event.client_x, event.client_y), from }
+}
+
+fn pull(event: PointerEvent) {
+  if @drag is some(drag) and drag.pointer == event.id {
+    travel = vec(event.client_x, event.client_y) - drag.grabbed
+    if travel.length() < 2.0 and not studio.is_moving { return }
+    studio.move_point(drag.family, camera.viewport.drag(drag.from, travel))
+  }
+}
+
+fn let_go(event: PointerEvent) {
+  if @drag?.pointer != event.id { return }
+  @drag = none
+  studio.finish_move()
+}
+
+// Puts back the point that's being dragged, if there is one.
+pub fn cancel() {
+  @drag = none
+  studio.cancel_move()
+}
+
+fn nudge(event: KeyEvent, family: Size, from: Vec) {
+  way = match event.key {
+    "ArrowLeft" => vec(-1.0, 0.0)
+    "ArrowRight" => vec(1.0, 0.0)
+    "ArrowUp" => vec(0.0, -1.0)
+    "ArrowDown" => vec(0.0, 1.0)
+    else => return
+  }
+
+  event.prevent_default()
+  if @drag is not none { return }
+  studio.move_point(
+    family,
+    camera.viewport.drag(from, way * (if event.shift { 50.0 } else { 10.0 })),
+  )
+  studio.finish_move()
+}
 
 pub view Handles() {
   for entry in studio.entries key entry.family { <Handle entry={entry}/> }
@@ -23,6 +72,12 @@ view Handle(entry: Entry) {
     style.left="{place.x.round_to(1)}px"
     style.top="{place.y.round_to(1)}px"
     aria-label="{entry.name} vanishing point"
+    aria-description="Drag it, or use the arrow keys."
+    on.pointerdown={grab(event, entry.family, family.point)}
+    on.pointermove={pull(event)}
+    on.pointerup={let_go(event)}
+    on.pointercancel={cancel()}
+    on.keydown={nudge(event, entry.family, family.point)}
     on.pointerenter={@highlighted = entry.family}
     on.pointerleave={@highlighted = none}
   >

@@ -53,6 +53,23 @@ pub fn handle_place(tab: BrowserTab, name: Str) -> Vec {
   vec(box.x + box.width / 2.0 - sheet.x, box.y + box.height / 2.0 - sheet.y)
 }
 
+// Takes hold of a handle and moves it to a place on the paper, without letting go.
+pub fn pull_handle(tab: BrowserTab, name: Str, to: Vec) {
+  tab.hover("{name} vanishing point")
+  tab.pointer_down()
+  tab.point_at(paper(), to.x, to.y)
+}
+
+pub fn drag_handle(tab: BrowserTab, name: Str, to: Vec) {
+  pull_handle(tab, name, to)
+  tab.pointer_up()
+}
+
+// By how many degrees a stroke misses a point.
+pub fn miss(points: [Vec], point: Vec) -> F64 {
+  geometry.turn(points[points.size - 1] - points[0], point - points[0]).abs().to_degrees()
+}
+
 // Three strokes of 100 pixels, from x = 400, that aim at the point.
 pub fn draw_fan(tab: BrowserTab, point: Vec) {
   for y in [300.0, 400.0, 500.0] {

@@ -1,18 +1,25 @@
 // The sketch that's being worked on, and the picture of it that shows.
 import ./examples { Example }
 import ./geometry { Vec }
+import ./leaning
 import ./legend { Hue }
 import ./pen
 import ./scene { Scene, Wobble }
 import ./sketch { Sketch }
 
-var sketch = Example.cafe.sketch()
+var kept = Example.cafe.sketch()
+
+// The sketch as it would be if the point that's being dragged were let go.
+var draft: Sketch? = none
+
 pub var wobble: Wobble = 0
 pub var shows_guides = true
 
-pub live scene = Scene.of(@sketch)
+pub live scene = Scene.of(@draft else @kept)
 pub live shown = @scene.picture(@wobble)
 pub live entries = legend.entries(@scene.perspective)
+pub live is_moving = @draft is not none
+pub live is_leaning = @scene.perspective.families.any(family => family.pin is not none)
 
 pub fn hue_of(stroke: Size) -> Hue? { @entries.get(try @scene.perspective.family_of(stroke))?.hue }
 
@@ -20,9 +27,36 @@ pub fn toggle_guides() { @shows_guides = not @shows_guides }
 
 pub fn set_wobble(amount: Wobble) { @wobble = amount }
 
-pub fn open(take other: Sketch) { @sketch = other }
+fn keep(take sketch: Sketch) {
+  @draft = none
+  @kept = sketch
+}
+
+pub fn open(take sketch: Sketch) { keep(sketch) }
 
 pub fn draw(trace: [Vec]) {
-  var picture = copy @shown
-  pen.commit(edit @sketch, edit picture, trace)
+  var sketch = @scene.sketch, picture = copy @shown
+  pen.commit(edit sketch, edit picture, trace)
+  leaning.hold_new_strokes(edit sketch, @scene.perspective, @scene.sketch.strokes.size)
+  keep(sketch)
+}
+
+pub fn move_point(family: Size, to: Vec) {
+  // Near "As drawn", the furniture would hardly follow.
+  if @wobble > 60 { @wobble = 0 }
+  var sketch = @scene.sketch
+  leaning.move_point(edit sketch, @scene.perspective, family, to)
+  @draft = sketch
+}
+
+pub fn finish_move() {
+  if @draft is some(draft) { keep(draft) }
+}
+
+pub fn cancel_move() { @draft = none }
+
+pub fn reset_points() {
+  var sketch = @scene.sketch
+  leaning.release(edit sketch)
+  keep(sketch)
 }

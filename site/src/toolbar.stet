@@ -7,6 +7,10 @@ import ./studio
 
 pub view Toolbar() {
   <div class="toolbar">
+    <button class="ghost" disabled={not studio.is_leaning} on.click={studio.reset_points()}>
+      <Icon name={icons.locate_fixed}/>
+      "Reset points"
+    </button>
     <button class="ghost" aria-pressed={studio.shows_guides} on.click={studio.toggle_guides()}>
       <Icon name={icons.drafting_compass}/>
       "Guides"

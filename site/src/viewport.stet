@@ -1,6 +1,7 @@
 // The part of the endless paper that's on the screen.
 import extra/gestures { Placement }
-import ./geometry { Bounds, Vec, vec }
+import ./convergence { far }
+import ./geometry { Bounds, Vec, distance, vec }
 
 pub const least_zoom = 0.2
 pub const most_zoom = 4.0
@@ -23,6 +24,24 @@ pub fn Viewport.handle_for(self, point: Vec) -> Vec {
 
 pub fn Viewport.shows(self, point: Vec) -> Bool { @outness(@to_screen(point)) <= 1.0 }
 
+// Where a point that began at `from` is, once its handle has been dragged by `travel`. A point on
+// the screen follows exactly. One from far away is reeled in, and has caught up by halfway to the
+// middle. Past the edge, a point runs on ahead, so that it can be sent far away again.
+pub fn Viewport.drag(self, from: Vec, travel: Vec) -> Vec {
+  spot = @handle_for(from) + travel
+  outness = @outness(spot)
+  lag = 1.0 - 1.0 / max(@outness(@to_screen(from)), 1.0)
+  lead = if outness > 1.0 {
+    outness.powi(5) / (1.0 - lag)
+  } else {
+    1.0 / (1.0 - lag * outness * max(2.0 * outness - 1.0, 0.0))
+  }
+
+  middle = @to_paper(@size / 2.0)
+  way = (@to_paper(spot) - middle) * lead
+  middle + way * min(1.0, far / max(way.length(), 1.0))
+}
+
 // This is 0 in the middle of the screen, and 1 on the margin where handles stop.
 fn Viewport.outness(self, spot: Vec) -> F64 {
   room = (@size / 2.0 - handle_margin).max(vec(1.0, 1.0))
@@ -42,4 +61,15 @@ test "a wide drawing is shrunk and centered" {
   viewport.frame(Bounds { low: vec(-1000.0, 0.0), high: vec(800.0, 400.0) })
   expect viewport.to_screen(vec(-1000.0, 0.0)) == vec(50.0, 200.0)
   expect viewport.to_paper(vec(950.0, 400.0)) == vec(800.0, 400.0)
+}
+
+test "a dragged point follows the pointer, and one from far away doesn't jump" {
+  viewport = Viewport { size: vec(1056.0, 656.0) }
+  expect distance(viewport.drag(vec(900.0, 100.0), vec(-30.0, 40.0)), vec(870.0, 140.0)) < 1e-6
+
+  above = vec(528.0, -29_672.0)
+  expect viewport.handle_for(above) == vec(528.0, 28.0)
+  expect distance(viewport.drag(above, vec(0.0, 0.0)), above) < 1e-6
+  expect viewport.drag(above, vec(0.0, 10.0)).y < -2000.0
+  expect distance(viewport.drag(above, vec(0.0, 150.0)), vec(528.0, 178.0)) < 1e-6
 }

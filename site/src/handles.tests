@@ -1,0 +1,68 @@
+import test_tabs { BrowserTab }
+import ./geometry { distance }
+import ./page_helpers {
+  bowed, drag_handle, draw, draw_fan, handle_place, legend, miss, open_blank_sheet, shown_stroke,
+}
+
+with test_tabs
+
+const home = vec(900.0, 100.0)
+const elsewhere = vec(800.0, 500.0)
+
+fn open_fan() -> BrowserTab {
+  tab = open_blank_sheet()
+  draw_fan(tab, home)
+  tab
+}
+
+test "strokes follow a dragged point, and go back when it's reset" {
+  tab = open_fan()
+  before = shown_stroke(tab, 0)
+  expect tab.is_disabled("Reset points")
+  drag_handle(tab, "Right", elsewhere)
+  expect distance(handle_place(tab, "Right"), elsewhere) < 1.5
+  for stroke in 0..3 { expect miss(shown_stroke(tab, stroke), elsewhere) < 0.3 }
+
+  tab.click("Reset points")
+  expect shown_stroke(tab, 0) == before
+}
+
+test "a stroke that's drawn toward a moved point is straightened to it" {
+  tab = open_fan()
+  drag_handle(tab, "Right", elsewhere)
+  draw(tab, bowed(vec(200.0, 100.0), vec(300.0, 175.0)))
+  expect legend(tab) == ["Right 4 strokes"]
+  expect miss(shown_stroke(tab, 3), elsewhere) < 0.3
+}
+
+test "a click on a handle moves nothing" {
+  tab = open_fan()
+  tab.click("Right vanishing point")
+  expect tab.is_disabled("Reset points")
+  expect legend(tab) == ["Right 3 strokes"]
+}
+
+test "the arrow keys move a point" {
+  tab = open_fan()
+  before = handle_place(tab, "Right")
+  tab.press_in("Right vanishing point", "left")
+  tab.press("shift+down")
+  expect distance(handle_place(tab, "Right"), before + vec(-10.0, 50.0)) < 0.3
+}
+
+test "an interrupted drag puts the point back" {
+  tab = open_fan()
+  before = shown_stroke(tab, 0)
+  tab.finger_down("Right vanishing point", 22.0, 22.0)
+  tab.finger_move("Right vanishing point", 22.0, 200.0)
+  expect shown_stroke(tab, 0) != before
+  tab.cancel_touch()
+  expect shown_stroke(tab, 0) == before
+}
+
+test "dragging a point shows its effect even if the slider was at As drawn" {
+  tab = open_fan()
+  tab.type("Wobble", "100")
+  drag_handle(tab, "Right", elsewhere)
+  expect tab.value("Wobble") == "0"
+}
