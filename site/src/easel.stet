@@ -1,7 +1,7 @@
 // Sketches furniture from its measurements, as a beginner would. The page is only given the
 // strokes, and has to work out the perspective again like anyone else's.
 import math { pi }
-import ./geometry { Vec, distance, heading, vec }
+import ./geometry { Vec, heading, vec }
 import ./hand { Hand, curve }
 import ./pen
 import ./shapes { Oval }
@@ -33,7 +33,7 @@ pub fn Easel.place(edit self, right: F64, away: F64, facing: Int = 0) {
   @phases = vec(@hand.slip(pi), @hand.slip(pi))
 }
 
-fn Easel.line(edit self, from: Vec, to: Vec) {
+pub fn Easel.line(edit self, from: Vec, to: Vec) {
   (start, end) = (@hand.near(from, 1.8), @hand.near(to, 1.8))
   trace = @hand.line(start, end)
   @add(trace)
@@ -63,12 +63,6 @@ pub fn Easel.oval(edit self, oval: Oval) -> ignorable List<Vec> {
   trace
 }
 
-// A line that starts on a rough oval, as near to `from` as it can.
-pub fn Easel.hang(edit self, oval: [Vec], from: Vec, to: Vec) {
-  start = oval.min_by(point => distance(point, from)) else from
-  @line(start, to + (start - from) * 0.5)
-}
-
 // A curve that faces the viewer, in centimeters right and up from the piece's middle at `height`.
 pub fn Easel.doodle(edit self, height: F64, through: [(Int, Int)]) {
   (origin, scale) = (@project((0.0, 0.0, height)), @scale() / 100.0)
@@ -86,7 +80,7 @@ fn Easel.project(self, corner: Corner) -> Vec {
 }
 
 // The whole piece is warped, and not each stroke apart, so that its corners still meet.
-fn Easel.lopsided(self, corner: Corner) -> Vec {
+pub fn Easel.lopsided(self, corner: Corner) -> Vec {
   point = @project(corner)
   meters = point / @scale()
   sway = (meters.y * 5.5 + meters.x * 4.0 + @phases.x).sin()

@@ -43,7 +43,7 @@ fn draw_cafe(edit easel: Easel) {
   easel.place(0.1, 2.95)
   round_table(edit easel)
   cup(edit easel)
-  for (right, away) in [(0.6, 6.1), (1.2, 6.0), (1.8, 5.9)] {
+  for (right, away) in [(0.5, 6.0), (1.1, 6.2), (1.7, 6.4)] {
     easel.place(right, away)
     stool(edit easel)
   }
@@ -59,7 +59,7 @@ fn draw_cafe(edit easel: Easel) {
 
   easel.place(2.85, 5.7)
   plant(edit easel)
-  easel.place(-0.27, 2.4)
+  easel.place(-0.33, 2.3)
   cat(edit easel)
 }
 

@@ -15,8 +15,8 @@ test "the café's perspective is found again from its strokes" {
   expect distance(point_of(scene, :right), vec(focal_length, 0.0)) < 50.0
   expect point_of(scene, :upright).y.abs() > 5000.0
 
-  // There are three stools, two tables with feet, and two lampshades with two rims each.
-  expect scene.shapes.count(shape => shape is :oval(_)) == 11
+  // There are three stools, two round tables, and two lampshades with two rims each.
+  expect scene.shapes.count(shape => shape is :oval(_)) == 9
 }
 
 test "the hall's depth runs to the middle of the paper" {

@@ -1,6 +1,7 @@
 // The things in the examples. Each is drawn where the easel has been placed.
 import math { pi }
 import ./easel { Corner, Easel }
+import ./geometry { Vec, distance }
 
 fn level_panel(x: F64, y: F64, height: F64) -> List<Corner> {
   [(-x, -y, height), (x, -y, height), (x, y, height), (-x, y, height)]
@@ -30,19 +31,30 @@ pub fn square_table(edit easel: Easel, length: F64 = 0.62) {
   top_and_legs(edit easel, 0.31, length / 2.0, 0.74)
 }
 
+fn nearest(oval: [Vec], to: Vec) -> Vec { oval.min_by(point => distance(point, to)) else to }
+
+// A line that starts on a rough oval, as near to `from` as it can.
+fn hang(edit easel: Easel, oval: [Vec], from: Vec, to: Vec) {
+  start = nearest(oval, from)
+  easel.line(start, to + (start - from) * 0.5)
+}
+
 pub fn stool(edit easel: Easel) {
   (seat, floor) = (easel.circle(0.62, 0.21), easel.circle(0.0, 0.21))
   drawn = easel.oval(seat)
   for angle in [0.25, 1.7, pi - 0.25] {
-    easel.hang(drawn, seat.point_at(angle), floor.point_at(angle))
+    hang(edit easel, drawn, seat.point_at(angle), floor.point_at(angle))
   }
 }
 
 pub fn round_table(edit easel: Easel) {
-  (top, foot) = (easel.circle(0.74, 0.38), easel.circle(0.0, 0.19))
+  top = easel.circle(0.74, 0.38)
   drawn = easel.oval(top)
-  easel.oval(foot)
-  easel.hang(drawn, top.point_at(pi / 2.0), foot.center)
+  foot = easel.lopsided((0.0, 0.0, 0.0))
+  easel.line(nearest(drawn, top.point_at(pi / 2.0)), foot)
+  for (x, y) in [(0.27, 0.0), (0.0, 0.27), (-0.27, 0.0), (0.0, -0.27)] {
+    easel.edge((0.0, 0.0, 0.0), (x, y, 0.0))
+  }
 }
 
 pub fn window(edit easel: Easel, width: F64, low: F64, high: F64) {
@@ -56,8 +68,11 @@ pub fn lamp(edit easel: Easel) {
   (top, rim) = (easel.circle(2.95, 0.26), easel.circle(2.68, 0.26))
   drawn = easel.oval(top)
   easel.oval(rim)
-  for angle in [0.0, pi] { easel.hang(drawn, top.point_at(angle), rim.point_at(angle)) }
-  easel.hang(drawn, top.point_at(-pi / 2.0), easel.circle(3.3, 0.0).center)
+  for angle in [0.0, pi] {
+    hang(edit easel, drawn, top.point_at(angle), rim.point_at(angle))
+  }
+
+  hang(edit easel, drawn, top.point_at(-pi / 2.0), easel.circle(3.3, 0.0).center)
 }
 
 pub fn cup(edit easel: Easel) {
