@@ -1,4 +1,5 @@
 // A sketchpad that works out the perspective you were aiming for, and eases your strokes into it.
+import ./easing
 import ./legend
 import ./paper { Paper }
 import ./toolbar { Toolbar }
@@ -26,8 +27,8 @@ view WobbleSlider() {
       aria-label="Wobble"
       min="0"
       max="100"
-      value={studio.wobble}
-      on.input={studio.set_wobble(value)}
+      value={easing.wobble}
+      on.input={easing.set_wobble(value)}
     />
     <span>"As drawn"</span>
   </div>

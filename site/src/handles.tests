@@ -1,7 +1,8 @@
 import test_tabs { BrowserTab }
 import ./geometry { distance }
 import ./page_helpers {
-  bowed, drag_handle, draw, draw_fan, handle_place, legend, miss, open_blank_sheet, shown_stroke,
+  bowed, drag_handle, draw, draw_fan, handle_place, legend, miss, open_blank_sheet, settle,
+  shown_stroke,
 }
 
 with test_tabs
@@ -24,6 +25,7 @@ test "strokes follow a dragged point, and go back when it's reset" {
   for stroke in 0..3 { expect miss(shown_stroke(tab, stroke), elsewhere) < 0.3 }
 
   tab.click("Reset points")
+  settle()
   expect shown_stroke(tab, 0) == before
 }
 

@@ -81,6 +81,21 @@ test "a new stroke that aims at a moved point joins it, and isn't stretched" {
   expect length(moved(sketch, :left, vec(-400.0, 0.0)), 9).is_near(100.0, 1.0)
 }
 
+test "a leg that's added to a leaning corner follows it back as the wobble returns" {
+  var sketch = moved(box(), :upright, vec(900.0, -500.0))
+  scene = Scene.of(sketch)
+  var shown = scene.picture(0)
+  corner = shown[0][shown[0].size - 1].vec()
+  expect distance(corner, vec(400.0, 420.0)) > 40.0
+  pen.commit(edit sketch, edit shown, aimed(corner.x, corner.y, corner * 2.0 - vec(900.0, -500.0)))
+  hold_new_strokes(edit sketch, scene.perspective, 9)
+
+  rough = Scene.of(sketch).picture(100)
+  expect rough[..9] == box().ink()
+  expect distance(rough[9][0].vec(), vec(400.0, 420.0)) < 29.0
+  expect distance(rough[9][0].vec(), rough[9][1].vec()) < 5.0
+}
+
 test "a moved point goes when it's down to two strokes, and they're left as drawn" {
   var sketch = moved(box(), :right, vec(700.0, 100.0))
   sketch.erase(8)

@@ -1,7 +1,10 @@
-import test_tabs { BrowserTab, css, open_tab }
+import test_tabs { BrowserTab, css, open_tab, wait }
 import ./geometry { Vec, vec }
 
 pub fn paper() -> Text { css("#paper") }
+
+// Waits for the strokes to finish easing.
+pub fn settle() { wait(500ms) }
 
 pub fn choose(tab: BrowserTab, sheet: Str) {
   tab.click("New")
@@ -26,6 +29,7 @@ pub fn begin_stroke(tab: BrowserTab, points: [Vec]) {
 pub fn draw(tab: BrowserTab, points: [Vec]) {
   begin_stroke(tab, points)
   tab.pointer_up()
+  settle()
 }
 
 // A line that bows four pixels to one side.

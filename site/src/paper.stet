@@ -1,5 +1,6 @@
 // The paper, and what the pointer does on it.
 import ./camera
+import ./easing
 import ./geometry { Vec, vec }
 import ./handles { Handles }
 import ./layers { Guides, Strokes, Trace }
@@ -10,6 +11,12 @@ import ./studio
 data Drawing { pointer: Int, trace: List<Vec> }
 
 var drawing: Drawing? = none
+
+task hold_still {
+  restart on @drawing is none
+
+  easing.set_paused(@drawing is not none)
+}
 
 fn on_paper(event: PointerEvent) -> Vec { camera.viewport.to_paper(vec(event.x, event.y)) }
 

@@ -1,5 +1,6 @@
 // Everything that the page works out from a sketch, and the pictures that it shows of it.
-import ./geometry { Dot }
+import ./bending { bend }
+import ./geometry { Dot, Vec }
 import ./inference { infer }
 import ./leaning { drawn_toward }
 import ./perspective { Perspective }
@@ -7,10 +8,12 @@ import ./seats { Seating, outline }
 import ./shapes { Shape, shape_of }
 import ./sketch { Mark, Picture, Sketch }
 import ./straighten { Aim, Plan, straighten }
-import ./weld { is_joined_up, weld }
+import ./weld { Slack, is_joined_up, weld }
 
 // How much of the original wobble shows.
 pub type Wobble = Int where 0 <= it <= 100
+
+fn slack_at(wobble: Wobble) -> Slack { 2 * wobble }
 
 pub type Scene {
   pub readonly sketch: Sketch,
@@ -18,6 +21,7 @@ pub type Scene {
   pub readonly perspective: Perspective,
   pub readonly is_fixed: List<Bool>,
   straight: Picture,
+  rough: Picture,
 }
   claim @shapes.size == @sketch.strokes.size and @is_fixed.size == @sketch.strokes.size
   // The fixed strokes are those that have no vanishing point and aren't seats.
@@ -35,7 +39,8 @@ pub fn Scene.of(take sketch: Sketch) -> Scene {
   is_fixed =
     List.filled_by(shapes.size, s => shapes[s] is not :oval(_) and perspective.family_of(s) is none)
   straight = straighten(sketch, plans_for(sketch, shapes, perspective))
-  Scene { sketch, shapes, perspective, is_fixed, straight }
+  rough = roughen(sketch, is_fixed)
+  Scene { sketch, shapes, perspective, is_fixed, straight, rough }
 }
 
 fn plans_for(sketch: Sketch, shapes: [Shape], perspective: Perspective) -> List<Plan> {
@@ -50,6 +55,22 @@ fn plans_for(sketch: Sketch, shapes: [Shape], perspective: Perspective) -> List<
       point: perspective.families[family].point,
       drawn_toward: drawn_toward(sketch, perspective, family, s),
     })
+  })
+}
+
+// The picture with all its wobble. That's the ink, except that a stroke which was joined to a
+// corner after the corner had moved far is bent to follow it back.
+fn roughen(sketch: Sketch, is_fixed: [Bool]) -> Picture {
+  welded = weld(sketch, is_fixed, sketch.ink(), slack_at(100))
+  List.filled_by(welded.size, s => {
+    stroke = sketch.strokes[s]
+    if welded[s] == stroke.dots { return stroke.dots }
+    var pulls = List<(Size, Vec)>()
+    for dot, joint in stroke.joints {
+      if joint is not none { pulls.push((dot, welded[s][dot].vec())) }
+    }
+
+    bend(stroke.dots.map(dot => dot.vec()), pulls)
   })
 }
 
@@ -74,7 +95,7 @@ pub fn Scene.picture(self, wobble: Wobble) -> Picture {
     }
   }
 
-  weld(@sketch, @is_fixed, blend(@straight, @sketch.ink(), F64(wobble) / 100.0), 2 * wobble)
+  weld(@sketch, @is_fixed, blend(@straight, @rough, F64(wobble) / 100.0), slack_at(wobble))
 }
 
 // The picture that's `share` of the way from one picture of a sketch to another.
