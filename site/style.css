@@ -49,7 +49,14 @@
   & input { width: 16rem }
 }
 
-.toolbar { display: flex; align-items: center; gap: 0.25rem }
+.toolbar {
+  display: flex;
+  align-items: center;
+  gap: 1rem;
+
+  & .group { display: flex; gap: 2px }
+  & .icon[aria-pressed="true"] { background: var(--paper); box-shadow: 0 0 0 1px #8886, 0 1px 2px #0002 }
+}
 
 .legend {
   display: flex;

@@ -1,4 +1,6 @@
 // A sketchpad that works out the perspective you were aiming for, and eases your strokes into it.
+import widgets/tooltips
+import ./commands
 import ./easing
 import ./legend
 import ./paper { Paper }
@@ -6,7 +8,7 @@ import ./toolbar { Toolbar }
 import ./studio
 
 view Page() {
-  <div class="studio">
+  <div class="studio" on.keydown={commands.press(event)}>
     <header>
       <hgroup>
         <h1>"Chairs That Stand Straight"</h1>
@@ -16,6 +18,7 @@ view Page() {
     </header>
     <main><Paper/></main>
     <footer><WobbleSlider/><Legend/></footer>
+    <tooltips.Tooltips/>
   </div>
 }
 

@@ -24,3 +24,11 @@ pub fn show_all() {
     none => @viewport = Viewport { size: @viewport.size }
   }
 }
+
+// Makes a change that may bring back another sheet, and if it does, goes to look at that.
+pub fn follow_sheet(change: fn()) {
+  before = studio.scene.sketch.strokes.map(stroke => stroke.dots[0])
+  change()
+  after = studio.scene.sketch.strokes
+  if after.size > 1 and not after.any(stroke => before.has(stroke.dots[0])) { show_all() }
+}

@@ -23,7 +23,11 @@ pub fn set_wobble(amount: Wobble) {
 
 // What to show just now, on the way to `target`.
 pub fn toward(take target: Picture) -> Picture {
-  if @ease is some(ease) { blend(ease.from, target, smooth(ease.progress)) } else { target }
+  if @ease is some(ease) and ease.from.map(dots => dots.size) == target.map(dots => dots.size) {
+    return blend(ease.from, target, smooth(ease.progress))
+  }
+
+  target
 }
 
 // `from` has to be a picture of the sketch that will be shown next.

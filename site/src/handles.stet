@@ -13,6 +13,13 @@ data Drag { pointer: Int, family: Size, grabbed: Vec, from: Vec }
 
 var drag: Drag? = none
 
+// The handle may have gone, and then it never hears the pointer lift.
+task drop_stale_drag {
+  restart on studio.revision, studio.shows_guides
+
+  cancel()
+}
+
 fn grab(event: PointerEvent, family: Size, from: Vec) {
   if event.button != 0 or @drag is not none { return }
   @drag = Drag { pointer: event.id, family, grabbed: vec(event.client_x, event.client_y), from }

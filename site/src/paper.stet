@@ -12,11 +12,19 @@ data Drawing { pointer: Int, trace: List<Vec> }
 
 var drawing: Drawing? = none
 
+task drop_stale_gesture {
+  restart on studio.revision
+
+  cancel()
+}
+
 task hold_still {
   restart on @drawing is none
 
   easing.set_paused(@drawing is not none)
 }
+
+pub fn cancel() { @drawing = none }
 
 fn on_paper(event: PointerEvent) -> Vec { camera.viewport.to_paper(vec(event.x, event.y)) }
 
@@ -33,7 +41,7 @@ fn move(event: PointerEvent) {
 
 fn lift(event: PointerEvent) {
   if @drawing is some(drawing) and drawing.pointer == event.id {
-    studio.draw(drawing.trace)
+    studio.add_trace(drawing.trace)
     @drawing = none
   }
 }
@@ -47,7 +55,7 @@ pub view Paper() {
       on.pointerdown={press(event)}
       on.pointermove={move(event)}
       on.pointerup={lift(event)}
-      on.pointercancel={@drawing = none}
+      on.pointercancel={cancel()}
     >
       if studio.shows_guides { <Guides/> }
       place = camera.viewport.place

@@ -1,4 +1,7 @@
 // The sketch that's being worked on, and the picture of it that shows.
+import json { Json }
+import storage
+import extra/undo
 import ./easing
 import ./examples { Example }
 import ./geometry { Vec }
@@ -8,7 +11,17 @@ import ./pen
 import ./scene { Scene }
 import ./sketch { Sketch }
 
-var kept = Example.cafe.sketch()
+// There's no sketch until the first change, and the café shows in its place.
+data Saved { sketch: Sketch? = none }
+Saved is Json
+
+live saved = storage.slot("sketch", Saved {}, on.outside_change: take_outside_change())
+live kept = @saved.value.sketch else Example.cafe.sketch()
+
+var history = undo.History<Sketch>.new(max_steps: 200)
+
+// This goes up whenever the sketch is replaced, so that a gesture on the old one can be dropped.
+pub var revision = 0
 
 // The sketch as it would be if the point that's being dragged were let go.
 var draft: Sketch? = none
@@ -18,6 +31,8 @@ pub var shows_guides = true
 pub live scene = Scene.of(@draft else @kept)
 pub live shown = easing.toward(@scene.picture(easing.wobble))
 pub live entries = legend.entries(@scene.perspective)
+pub live can_undo = @history.can_undo()
+pub live can_redo = @history.can_redo()
 pub live is_moving = @draft is not none
 pub live is_leaning = @scene.perspective.families.any(family => family.pin is not none)
 
@@ -27,10 +42,37 @@ pub fn toggle_guides() { @shows_guides = not @shows_guides }
 
 task introduce { easing.glide() }
 
+// Makes a change that can be undone.
 fn keep(take sketch: Sketch) {
+  if sketch != @kept { @history.record(@kept) }
+  save(sketch)
+}
+
+fn save(sketch: Sketch) {
+  drop_unfinished()
+  @saved.set(Saved { sketch })
+}
+
+fn drop_unfinished() {
   easing.stop()
   @draft = none
-  @kept = sketch
+  @revision += 1
+}
+
+// Undo would erase what another tab has drawn.
+fn take_outside_change() {
+  drop_unfinished()
+  @history.clear()
+}
+
+pub fn step_back() {
+  var sketch = copy @kept
+  if @history.undo(edit sketch) { save(sketch) }
+}
+
+pub fn step_forward() {
+  var sketch = copy @kept
+  if @history.redo(edit sketch) { save(sketch) }
 }
 
 pub fn open(take sketch: Sketch) {
@@ -38,7 +80,7 @@ pub fn open(take sketch: Sketch) {
   keep(sketch)
 }
 
-pub fn draw(trace: [Vec]) {
+pub fn add_trace(trace: [Vec]) {
   var sketch = @scene.sketch, picture = copy @shown
   pen.commit(edit sketch, edit picture, trace)
   leaning.hold_new_strokes(edit sketch, @scene.perspective, @scene.sketch.strokes.size)

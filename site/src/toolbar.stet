@@ -1,22 +1,43 @@
 import icons { Icon }
 import widgets/menus
 import ./camera
+import ./commands { Command }
 import ./examples { Example }
 import ./sketch { Sketch }
 import ./studio
 
 pub view Toolbar() {
   <div class="toolbar">
-    <button class="ghost" disabled={not studio.is_leaning} on.click={studio.reset_points()}>
-      <Icon name={icons.locate_fixed}/>
-      "Reset points"
-    </button>
-    <button class="ghost" aria-pressed={studio.shows_guides} on.click={studio.toggle_guides()}>
-      <Icon name={icons.drafting_compass}/>
-      "Guides"
-    </button>
+    <div class="group">
+      <CommandButton command={:undo} disabled={not studio.can_undo}>
+        <Icon name={icons.undo_2}/>
+      </CommandButton>
+      <CommandButton command={:redo} disabled={not studio.can_redo}>
+        <Icon name={icons.redo_2}/>
+      </CommandButton>
+    </div>
+    <div class="group">
+      <CommandButton command={:guides} aria-pressed={studio.shows_guides}>
+        <Icon name={icons.drafting_compass}/>
+      </CommandButton>
+      <CommandButton command={:reset_points} disabled={not studio.is_leaning}>
+        <Icon name={icons.locate_fixed}/>
+      </CommandButton>
+    </div>
     <NewMenu/>
   </div>
+}
+
+view CommandButton(command: Command, children: view(), ...button) {
+  <button
+    class="ghost icon"
+    aria-label={command.label}
+    data-tip={command.label}
+    on.click={commands.run(command)}
+    ...
+  >
+    children()
+  </button>
 }
 
 fn open(take sketch: Sketch) {

@@ -1,0 +1,35 @@
+// What the toolbar's buttons and the keyboard's shortcuts do.
+import widgets/shortcuts
+import ./camera
+import ./handles
+import ./paper
+import ./studio
+
+pub table Command | label: Str                  | keys: Str {
+  undo            | "Undo"                      | "mod+z"
+  redo            | "Redo"                      | "mod+shift+z"
+  guides          | "Guides"                    | "g"
+  reset_points    | "Reset points"              | "r"
+  cancel          | "Cancel a stroke or a drag" | "escape"
+}
+
+pub live keyed = Command.all.map(id => shortcuts.Command { id, label: id.label, keys: id.keys })
+
+var listener = shortcuts.Listener()
+
+pub fn press(event: KeyEvent) {
+  if @listener.press(event, @keyed) is some(command) { run(command) }
+}
+
+pub fn run(command: Command) {
+  match command {
+    :undo => camera.follow_sheet(() => studio.step_back())
+    :redo => camera.follow_sheet(() => studio.step_forward())
+    :guides => studio.toggle_guides()
+    :reset_points => studio.reset_points()
+    :cancel => {
+      paper.cancel()
+      handles.cancel()
+    }
+  }
+}

@@ -1,0 +1,101 @@
+import test_tabs { BrowserTab, css, open_tab, wait }
+import ./geometry { vec }
+import ./page_helpers {
+  begin_stroke, choose, drag_handle, draw, draw_fan, legend, open_blank_sheet, pull_handle,
+  shown_stroke,
+}
+
+with test_tabs
+
+fn open_fan() -> BrowserTab {
+  tab = open_blank_sheet()
+  draw_fan(tab, vec(900.0, 100.0))
+  tab
+}
+
+test "undoing the third stroke takes its vanishing point away, and redo brings it back" {
+  tab = open_fan()
+  expect tab.is_disabled("Redo")
+  tab.click("Undo")
+  expect legend(tab) == ["2 left as drawn"] and tab.count(css(".handle")) == 0
+  tab.press("ctrl+shift+z")
+  expect legend(tab) == ["Right 3 strokes"]
+}
+
+test "a whole drag is one step, and so is a new sheet" {
+  tab = open_fan()
+  before = shown_stroke(tab, 0)
+  pull_handle(tab, "Right", vec(800.0, 300.0))
+  tab.point_at(css("#paper"), 800.0, 500.0)
+  tab.pointer_up()
+  choose(tab, "Blank sheet")
+  choose(tab, "Blank sheet")
+  tab.press("ctrl+z")
+  expect shown_stroke(tab, 0) != before
+  tab.press("ctrl+z")
+  expect shown_stroke(tab, 0) == before
+}
+
+test "undoing a new sheet brings the café back into view" {
+  tab = open_blank_sheet()
+  tab.click("Undo")
+  sheet = tab.bounding_box(css("#paper"))
+  expect tab.bounding_boxes(css(".stroke")).all(box => box.x > sheet.x and box.y > sheet.y)
+}
+
+test "Escape drops a stroke or a drag that's under way" {
+  tab = open_fan()
+  before = shown_stroke(tab, 0)
+  begin_stroke(tab, [vec(100.0, 100.0), vec(200.0, 200.0)])
+  tab.press("escape")
+  tab.pointer_up()
+  pull_handle(tab, "Right", vec(800.0, 500.0))
+  tab.press("escape")
+  tab.pointer_up()
+  expect legend(tab) == ["Right 3 strokes"] and shown_stroke(tab, 0) == before
+}
+
+test "a handle that's undone or hidden in mid-drag can be dragged again later" {
+  for (away, back) in [("ctrl+z", "ctrl+shift+z"), ("g", "g")] {
+    tab = open_fan()
+    pull_handle(tab, "Right", vec(800.0, 500.0))
+    tab.press(away)
+    tab.pointer_up()
+    tab.press(back)
+    expect tab.is_disabled("Reset points")
+    drag_handle(tab, "Right", vec(800.0, 500.0))
+    expect tab.is_enabled("Reset points")
+    tab.close()
+  }
+}
+
+test "a sketch and its moved points outlast a reload" {
+  tab = open_fan()
+  drag_handle(tab, "Right", vec(800.0, 500.0))
+  before = shown_stroke(tab, 2)
+  tab.reload()
+  wait(3s)
+  expect shown_stroke(tab, 2) == before and tab.is_enabled("Reset points")
+}
+
+test "two tabs add to one sketch, and neither can undo the other's stroke" {
+  first = open_fan()
+  second = open_tab("/")
+  draw(second, [vec(100.0, 100.0), vec(100.0, 200.0)])
+  expect legend(first) == ["Right 3 strokes", "1 left as drawn"]
+  expect first.is_disabled("Undo")
+}
+
+test "a saved sketch that's damaged gives way to the café" {
+  tab = open_fan()
+  tab.store(:local, "sketch", `{"sketch": {"strokes": [{"dots": [], "joints": [1]}]}}`)
+  tab.reload()
+  expect tab.count(css(".stroke")) > 100
+}
+
+test "drawing goes on when the browser can't save" {
+  tab = open_fan()
+  tab.set_storage_full(true)
+  for x in [100.0, 200.0] { draw(tab, [vec(x, 100.0), vec(x, 200.0)]) }
+  expect legend(tab) == ["Right 3 strokes", "2 left as drawn"]
+}
