@@ -6,6 +6,8 @@ import ./paper
 import ./studio
 
 pub table Command | label: Str                  | keys: Str {
+  pencil          | "Pencil"                    | "p"
+  eraser          | "Eraser"                    | "e"
   undo            | "Undo"                      | "mod+z"
   redo            | "Redo"                      | "mod+shift+z"
   guides          | "Guides"                    | "g"
@@ -23,6 +25,8 @@ pub fn press(event: KeyEvent) {
 
 pub fn run(command: Command) {
   match command {
+    :pencil => paper.pick_up(:pencil)
+    :eraser => paper.pick_up(:eraser)
     :undo => camera.follow_sheet(() => studio.step_back())
     :redo => camera.follow_sheet(() => studio.step_forward())
     :guides => studio.toggle_guides()

@@ -8,6 +8,7 @@ path {
 .stroke, .trace { stroke: var(--ink); stroke-width: var(--nib) }
 .stroke { transition: stroke 300ms }
 .tinted .stroke { stroke: var(--hue, var(--ink)) }
+.rubbed { opacity: 0.15 }
 .seat { fill: var(--wash) }
 
 .rays {

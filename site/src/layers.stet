@@ -27,12 +27,14 @@ pub view Guides() {
   </g>
 }
 
-pub view Strokes() {
+// Those that are `rubbed` are about to be erased.
+pub view Strokes(rubbed: [Size]) {
   <g class="strokes" class.tinted={studio.shows_guides}>
     for s, dots in studio.shown key s {
       <path
         class="stroke hue-{studio.hue_of(s)?.name else "ink"}"
         class.seat={studio.scene.shapes.get(s) is some(:oval(_))}
+        class.rubbed={rubbed.has(s)}
         d={path_through(dots)}
       />
     }

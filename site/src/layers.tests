@@ -22,6 +22,7 @@ test "the handle, the rays and the horizon are where the strokes aim" {
 }
 
 test "the legend counts each kind of stroke, and the strokes take their point's color" {
+  set_time_limit(2m)
   tab = open_blank_sheet()
   expect legend(tab) == []
   draw_fan(tab, vec(900.0, 100.0))

@@ -15,3 +15,5 @@ svg {
   touch-action: none;
   user-select: none;
 }
+
+.erasing { cursor: url(/eraser.svg) 10 10, cell }

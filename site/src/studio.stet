@@ -80,10 +80,21 @@ pub fn open(take sketch: Sketch) {
   keep(sketch)
 }
 
-pub fn add_trace(trace: [Vec]) {
+pub fn add_trace(trace: [Vec], reach: F64) {
   var sketch = @scene.sketch, picture = copy @shown
-  pen.commit(edit sketch, edit picture, trace)
+  pen.commit(edit sketch, edit picture, trace, within: reach)
   leaning.hold_new_strokes(edit sketch, @scene.perspective, @scene.sketch.strokes.size)
+  keep(sketch)
+  easing.start(picture)
+}
+
+pub fn erase(strokes: [Size]) {
+  var sketch = @scene.sketch, picture = copy @shown
+  for stroke in reverse strokes.sorted() {
+    sketch.erase(stroke)
+    _ = picture.remove(stroke)
+  }
+
   keep(sketch)
   easing.start(picture)
 }

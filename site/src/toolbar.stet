@@ -3,11 +3,20 @@ import widgets/menus
 import ./camera
 import ./commands { Command }
 import ./examples { Example }
+import ./paper
 import ./sketch { Sketch }
 import ./studio
 
 pub view Toolbar() {
   <div class="toolbar">
+    <div class="group">
+      <CommandButton command={:pencil} aria-pressed={paper.tool == :pencil}>
+        <Icon name={icons.pencil}/>
+      </CommandButton>
+      <CommandButton command={:eraser} aria-pressed={paper.tool == :eraser}>
+        <Icon name={icons.eraser}/>
+      </CommandButton>
+    </div>
     <div class="group">
       <CommandButton command={:undo} disabled={not studio.can_undo}>
         <Icon name={icons.undo_2}/>
@@ -42,6 +51,7 @@ view CommandButton(command: Command, children: view(), ...button) {
 
 fn open(take sketch: Sketch) {
   studio.open(sketch)
+  paper.pick_up(:pencil)
   camera.show_all()
 }
 
