@@ -1,23 +1,35 @@
 // Where the page is looking.
 import page
+import extra/gestures { Motion }
 import ./geometry { Bounds, vec }
 import ./studio
-import ./viewport { Viewport }
+import ./viewport { Viewport, least_zoom, most_zoom }
 
 pub var viewport = Viewport {}
 
+// Until the person draws or moves the paper, a resized window shows the whole sketch again.
+var framed_revision: Int? = 0
+
 task follow_paper_size {
   await next_draw()
-  var is_first = true
   await page.watch_rect("#paper", rect => {
     box = rect else return
     @viewport.size = vec(max(box.width, 1.0), max(box.height, 1.0))
-    if is_first { show_all() }
-    is_first = false
+    if @framed_revision == studio.revision { show_all() }
   })
 }
 
+pub fn follow(motion: Motion) {
+  @framed_revision = none
+  @viewport.place.follow(motion, min_scale: least_zoom, max_scale: most_zoom)
+}
+
+pub fn zoom(scale: F64) {
+  follow(Motion { x: @viewport.size.x / 2.0, y: @viewport.size.y / 2.0, scale })
+}
+
 pub fn show_all() {
+  @framed_revision = studio.revision
   dots = studio.shown.flat_map(dots => dots.map(dot => dot.vec()))
   match Bounds.of(dots) {
     some(bounds) => @viewport.frame(bounds)

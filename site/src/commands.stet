@@ -12,6 +12,9 @@ pub table Command | label: Str                  | keys: Str {
   redo            | "Redo"                      | "mod+shift+z"
   guides          | "Guides"                    | "g"
   reset_points    | "Reset points"              | "r"
+  zoom_in         | "Zoom in"                   | "plus"
+  zoom_out        | "Zoom out"                  | "-"
+  show_all        | "Show everything"           | "0"
   cancel          | "Cancel a stroke or a drag" | "escape"
 }
 
@@ -31,6 +34,9 @@ pub fn run(command: Command) {
     :redo => camera.follow_sheet(() => studio.step_forward())
     :guides => studio.toggle_guides()
     :reset_points => studio.reset_points()
+    :zoom_in => camera.zoom(1.4)
+    :zoom_out => camera.zoom(1.0 / 1.4)
+    :show_all => camera.show_all()
     :cancel => {
       paper.cancel()
       handles.cancel()

@@ -1,4 +1,6 @@
 // The paper, and what the pointer does on it.
+import extra/gestures
+import extra/zoomable/buttons
 import ./camera
 import ./easing
 import ./eraser
@@ -7,14 +9,18 @@ import ./handles { Handles }
 import ./layers { Guides, Strokes, Trace }
 import ./pen
 import ./studio
+import ./viewport { least_zoom, most_zoom }
 
 pub type Tool = pencil | eraser
 
 // `pointer` is the id of the pointer that's down, and `rubbed` has the strokes that will be erased.
-data Gesture { pointer: Int, tool: Tool, trace: List<Vec>, rubbed: List<Size> = [] }
+data Gesture { pointer: Int, is_pen: Bool, tool: Tool, trace: List<Vec>, rubbed: List<Size> = [] }
 
 pub var tool = Tool.pencil
 var gesture: Gesture? = none
+
+// The fingers that are down, or the mouse while its middle button is. These can move the paper.
+var pointers = gestures.Pointers.new()
 
 task drop_stale_gesture {
   restart on studio.revision
@@ -38,12 +44,21 @@ fn on_paper(event: PointerEvent) -> Vec { camera.viewport.to_paper(vec(event.x, 
 fn unzoomed(pixels: F64) -> F64 { pixels / camera.viewport.place.scale }
 
 fn press(event: PointerEvent) {
-  if event.button != 0 or @gesture is not none { return }
-  @gesture = Gesture { pointer: event.id, tool: @tool, trace: [on_paper(event)] }
-  move(event)
+  // A hand that rests on the screen beside a stylus is ignored.
+  if event.touch and @gesture is some(gesture) and gesture.is_pen { return }
+  if event.touch or event.button == 1 { @pointers.press(event) }
+  if @pointers.count() > 1 and not event.pen { return cancel() }
+  if event.button != 0 { return }
+  @gesture = Gesture { pointer: event.id, is_pen: event.pen, tool: @tool, trace: [on_paper(event)] }
+  use_tool(event)
 }
 
 fn move(event: PointerEvent) {
+  if @pointers.move(event) is some(motion) and @gesture is none { camera.follow(motion) }
+  use_tool(event)
+}
+
+fn use_tool(event: PointerEvent) {
   if @gesture?.pointer != event.id { return }
   (point, shown) = (on_paper(event), studio.shown)
   (jitter, within) = (unzoomed(2.0), unzoomed(eraser.radius))
@@ -59,14 +74,25 @@ fn move(event: PointerEvent) {
 }
 
 fn lift(event: PointerEvent) {
+  @pointers.lift(event)
   if @gesture is some(gesture) and gesture.pointer == event.id {
     match gesture.tool {
-      :pencil => studio.add_trace(gesture.trace, unzoomed(pen.reach))
+      :pencil => studio.add_trace(gesture.trace, min(unzoomed(pen.reach), pen.longest_reach))
       :eraser => studio.erase(gesture.rubbed)
     }
 
     @gesture = none
   }
+}
+
+fn interrupt(event: PointerEvent) {
+  @pointers.cancel(event)
+  if @gesture?.pointer == event.id { cancel() }
+}
+
+fn scroll(event: PointerEvent) {
+  event.prevent_default()
+  if @gesture is none { camera.follow(gestures.wheel(event)) }
 }
 
 pub view Paper() {
@@ -79,7 +105,8 @@ pub view Paper() {
       on.pointerdown={press(event)}
       on.pointermove={move(event)}
       on.pointerup={lift(event)}
-      on.pointercancel={cancel()}
+      on.pointercancel={interrupt(event)}
+      on.wheel={scroll(event)}
     >
       if studio.shows_guides { <Guides/> }
       place = camera.viewport.place
@@ -88,6 +115,17 @@ pub view Paper() {
         if @gesture is some(gesture) and gesture.tool == :pencil { <Trace points={gesture.trace}/> }
       </g>
     </svg>
+    <ZoomButtons/>
     if studio.shows_guides { <Handles/> }
   </div>
+}
+
+view ZoomButtons() {
+  scale = camera.viewport.place.scale
+
+  <buttons.Buttons
+    can_zoom_in={scale < most_zoom}
+    can_zoom_out={scale > least_zoom}
+    on.zoom={if value == 0.0 { camera.show_all() } else { camera.zoom(value) }}
+  />
 }

@@ -1,5 +1,5 @@
 import test_tabs { BrowserTab, css }
-import ./page_helpers { begin_stroke, draw, legend, open_blank_sheet, settle, shown_stroke }
+import ./page_helpers { begin_stroke, draw, legend, open_blank_sheet, paper, settle, shown_stroke }
 
 with test_tabs
 
@@ -40,4 +40,34 @@ test "an undo in mid-sweep doesn't leave the eraser holding a stroke that's gone
   tab.press("ctrl+z")
   tab.pointer_up()
   expect legend(tab) == ["Upright 3 strokes"]
+}
+
+test "after scrolling and zooming, a stroke lands under the pointer" {
+  tab = open_blank_sheet()
+  tab.scroll_by(paper(), 100.0, 50.0)
+  tab.click("Zoom in")
+  draw(tab, [vec(300.0, 200.0), vec(500.0, 300.0)])
+
+  (box, sheet) = (tab.bounding_box(css(".stroke")), tab.bounding_box(paper()))
+  expect (box.x - sheet.x).is_near(300.0, 3.0) and (box.y - sheet.y).is_near(200.0, 3.0)
+  points = shown_stroke(tab, 0)
+  expect points[points.size - 1] - points[0] == vec(100.0, 50.0)
+}
+
+test "a second finger moves the paper, and neither finger draws" {
+  tab = open_legs()
+  before = tab.bounding_box(css(".strokes"))
+  tab.finger_down(paper(), 700.0, 400.0)
+  tab.finger_move(paper(), 720.0, 400.0)
+  tab.finger_down(paper(), 820.0, 400.0, finger: 2)
+  tab.finger_move(paper(), 920.0, 400.0, finger: 2)
+  tab.finger_up(finger: 2)
+  tab.finger_up()
+  expect legend(tab) == ["Upright 4 strokes"]
+  expect tab.bounding_box(css(".strokes")).width.is_near(2.0 * before.width, 6.0)
+
+  tab.finger_down(paper(), 700.0, 500.0)
+  tab.finger_move(paper(), 800.0, 500.0)
+  tab.finger_up()
+  expect legend(tab) == ["Upright 4 strokes", "1 left as drawn"]
 }

@@ -9,6 +9,9 @@ const dot_spacing = 5.0
 // How near an end has to come to another stroke to join it, in pixels on the screen.
 pub const reach = 12.0
 
+// Zoomed far out, that would gather up whole chairs, so on the paper it's never more than this.
+pub const longest_reach = 20.0
+
 // Carries a trace on to `point`. A move of less than `least` is only jitter.
 pub fn extend(edit trace: List<Vec>, point: Vec, least: F64) {
   last = trace.last() else return trace.push(point)
