@@ -1,6 +1,6 @@
 import test_tabs { BrowserTab, css }
 import ./geometry { vec }
-import ./page_helpers { bow, bowed, draw, open_blank_sheet, paper, shown_stroke }
+import ./page_helpers { bow, bowed, draw, legend, open_blank_sheet, paper, shown_stroke }
 
 with test_tabs
 
@@ -12,6 +12,19 @@ test "two legs stay as drawn, and the third straightens them all" {
   expect bow(shown_stroke(tab, 0)) == 4.0
   draw_leg(tab, 500.0)
   for stroke in 0..3 { expect bow(shown_stroke(tab, stroke)) < 0.1 }
+}
+
+test "a table that's drawn with few lifts of the pen stays in one piece, and undoes by lifts" {
+  tab = open_blank_sheet()
+  draw(tab, [vec(300.0, 400.0), vec(304.0, 280.0), vec(400.0, 320.0), vec(397.0, 450.0)])
+  draw(tab, [vec(405.0, 316.0), vec(500.0, 280.0), vec(505.0, 400.0)])
+  expect legend(tab) == ["Upright 3 strokes", "2 left as drawn"]
+  for (stroke, next) in [(0, 1), (1, 2), (3, 4)] {
+    expect shown_stroke(tab, stroke).last() == shown_stroke(tab, next).first()
+  }
+
+  tab.click("Undo")
+  expect legend(tab) == ["3 left as drawn"]
 }
 
 test "the slider brings the wobble back" {

@@ -9,6 +9,7 @@ import ./leaning
 import ./legend { Hue }
 import ./pen
 import ./scene { Scene }
+import ./sides
 import ./sketch { Sketch }
 
 // There's no sketch until the first change, and the café shows in its place.
@@ -82,7 +83,7 @@ pub fn open(take sketch: Sketch) {
 
 pub fn add_trace(trace: [Vec], reach: F64) {
   var sketch = @scene.sketch, picture = copy @shown
-  pen.commit(edit sketch, edit picture, trace, within: reach)
+  for side in sides.cut(trace) { pen.commit(edit sketch, edit picture, side, within: reach) }
   leaning.hold_new_strokes(edit sketch, @scene.perspective, @scene.sketch.strokes.size)
   keep(sketch)
   easing.start(picture)
