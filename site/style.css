@@ -35,6 +35,7 @@
     padding: 0.7rem 0.25rem;
   }
 
+  & > main { position: relative }
   & h1 { margin: 0; font-size: 1.5rem; line-height: 1.15; color: var(--ink) }
   & hgroup p { margin: 0; font-size: 0.85rem }
 }

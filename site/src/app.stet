@@ -2,6 +2,7 @@
 import widgets/tooltips
 import ./commands
 import ./easing
+import ./hints { Help, Hint }
 import ./legend
 import ./paper { Paper }
 import ./toolbar { Toolbar }
@@ -16,8 +17,9 @@ view Page() {
       </hgroup>
       <Toolbar/>
     </header>
-    <main><Paper/></main>
+    <main><Paper/><Hint/></main>
     <footer><WobbleSlider/><Legend/></footer>
+    if commands.shows_help { <Help on.close={commands.close_help()}/> }
     <tooltips.Tooltips/>
   </div>
 }

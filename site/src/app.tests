@@ -1,6 +1,6 @@
 import test_tabs { BrowserTab, css }
 import ./geometry { vec }
-import ./page_helpers { bow, bowed, draw, legend, open_blank_sheet, paper, shown_stroke }
+import ./page_helpers { bow, bowed, draw, legend, open_blank_sheet, paper, points_of, shown_stroke }
 
 with test_tabs
 
@@ -43,4 +43,17 @@ test "a stroke that's interrupted leaves nothing behind" {
   expect tab.count(css(".trace")) == 1
   tab.cancel_touch()
   expect tab.count(css(".trace, .stroke")) == 0
+}
+
+test "the download has the strokes just as they're shown" {
+  tab = open_blank_sheet()
+  expect tab.is_disabled("Download as SVG")
+  for x in [300.0, 400.0, 500.0] { draw_leg(tab, x) }
+  tab.type("Wobble", "50")
+  tab.click("Download as SVG")
+
+  [file] = tab.downloads() else panic("not one file")
+  expect file.name == "chairs.svg" and file.text().contains(`viewBox="258 160 282 200"`)
+  paths = file.text().split_text(` d="`).list()[1..].map(rest => points_of(rest.cut('"').0))
+  expect paths == [0, 1, 2].map(stroke => shown_stroke(tab, stroke))
 }

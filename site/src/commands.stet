@@ -1,6 +1,8 @@
 // What the toolbar's buttons and the keyboard's shortcuts do.
+import browser
 import widgets/shortcuts
 import ./camera
+import ./export { svg_file }
 import ./handles
 import ./paper
 import ./studio
@@ -15,16 +17,21 @@ pub table Command | label: Str                  | keys: Str {
   zoom_in         | "Zoom in"                   | "plus"
   zoom_out        | "Zoom out"                  | "-"
   show_all        | "Show everything"           | "0"
+  download        | "Download as SVG"           | "mod+s"
+  help            | "How it works"              | "?"
   cancel          | "Cancel a stroke or a drag" | "escape"
 }
 
 pub live keyed = Command.all.map(id => shortcuts.Command { id, label: id.label, keys: id.keys })
 
+pub var shows_help = false
 var listener = shortcuts.Listener()
 
 pub fn press(event: KeyEvent) {
   if @listener.press(event, @keyed) is some(command) { run(command) }
 }
+
+pub fn close_help() { @shows_help = false }
 
 pub fn run(command: Command) {
   match command {
@@ -37,9 +44,16 @@ pub fn run(command: Command) {
     :zoom_in => camera.zoom(1.4)
     :zoom_out => camera.zoom(1.0 / 1.4)
     :show_all => camera.show_all()
+    :download => download()
+    :help => @shows_help = true
     :cancel => {
       paper.cancel()
       handles.cancel()
     }
   }
+}
+
+fn download() {
+  text = svg_file(studio.scene, studio.shown) else return
+  Files.download(File([text], "chairs.svg"))
 }

@@ -69,7 +69,10 @@ pub fn Easel.doodle(edit self, height: F64, through: [(Int, Int)]) {
   @add(curve(through.map(((x, y)) => origin + vec(F64(x), F64(-y)) * scale)))
 }
 
-fn Easel.add(edit self, trace: [Vec]) { pen.commit(edit @sketch, edit @ink, trace, within: 9.0) }
+// The distant pieces are small, and would be drawn zoomed in, where the pen has a shorter reach.
+fn Easel.add(edit self, trace: [Vec]) {
+  pen.commit(edit @sketch, edit @ink, trace, within: (@scale() / 17.0).clamp(8.0, 16.0))
+}
 
 // How many pixels a meter of the current piece takes.
 fn Easel.scale(self) -> F64 { focal_length / @spot.y }

@@ -30,7 +30,7 @@ pub fn Example.sketch(self) -> Sketch {
 
 fn draw_cafe(edit easel: Easel) {
   for (right, away, facing) in [
-    (-1.95, 3.0, 0), (0.95, 2.7, 3), (1.9, 3.05, 3), (-2.6, 5.9, 0), (-1.0, 5.6, 3),
+    (-1.95, 3.0, 0), (0.95, 2.7, 3), (1.9, 3.05, 3), (-2.6, 5.9, 0), (-0.95, 5.6, 3),
   ] {
     easel.place(right, away, facing: facing)
     chair(edit easel)
@@ -38,12 +38,12 @@ fn draw_cafe(edit easel: Easel) {
 
   easel.place(-0.95, 2.75)
   square_table(edit easel)
-  easel.place(-1.8, 5.8)
+  easel.place(-1.75, 5.6)
   round_table(edit easel)
   easel.place(0.1, 2.95)
   round_table(edit easel)
   cup(edit easel)
-  for (right, away) in [(0.5, 6.0), (1.1, 6.2), (1.7, 6.4)] {
+  for (right, away) in [(0.6, 6.0), (1.2, 6.2), (1.8, 6.4)] {
     easel.place(right, away)
     stool(edit easel)
   }
@@ -59,13 +59,13 @@ fn draw_cafe(edit easel: Easel) {
 
   easel.place(2.85, 5.7)
   plant(edit easel)
-  easel.place(-0.33, 2.3)
+  easel.place(1.3, 2.33)
   cat(edit easel)
 }
 
 fn draw_hall(edit easel: Easel) {
   easel.place(0.0, 3.0)
-  square_table(edit easel, length: 1.3)
+  square_table(edit easel, length: 1.0)
   for (right, away) in [(1.35, 2.5), (1.15, 3.7)] {
     easel.place(-right, away, facing: 1)
     chair(edit easel)
@@ -78,6 +78,8 @@ fn draw_hall(edit easel: Easel) {
     window(edit easel, 1.4, 1.4, 2.8)
   }
 
-  easel.place(0.0, 4.4)
-  lamp(edit easel)
+  for right in [-0.8, 0.8] {
+    easel.place(right, 4.4)
+    lamp(edit easel)
+  }
 }

@@ -52,7 +52,7 @@ pub fn round_table(edit easel: Easel) {
   drawn = easel.oval(top)
   foot = easel.lopsided((0.0, 0.0, 0.0))
   easel.line(nearest(drawn, top.point_at(pi / 2.0)), foot)
-  for (x, y) in [(0.27, 0.0), (0.0, 0.27), (-0.27, 0.0), (0.0, -0.27)] {
+  for (x, y) in [(0.3, 0.0), (0.0, 0.3), (-0.3, 0.0), (0.0, -0.3)] {
     easel.edge((0.0, 0.0, 0.0), (x, y, 0.0))
   }
 }
@@ -79,7 +79,7 @@ pub fn cup(edit easel: Easel) {
   easel.doodle(0.73, [
     (5, 7), (-1, 7), (-6, 7), (-5, 1), (0, -2), (4, 0), (5, 7), (9, 6), (8, 3), (5, 2),
   ])
-  easel.doodle(0.73, [(0, 23), (-2, 27), (2, 32), (0, 36)])
+  easel.doodle(0.73, [(0, 26), (-2, 30), (2, 35), (0, 39)])
 }
 
 pub fn cat(edit easel: Easel) {

@@ -7,8 +7,13 @@ import ./viewport { Viewport }
 // No screen is this big, and a browser draws a much longer line slowly or not at all.
 const longest_ray = 4000.0
 
-pub fn ray(from: Vec, point: Vec) -> Text {
+fn ray(from: Vec, point: Vec) -> Text {
   segment(from, from + direction(from, point) * min(distance(from, point), longest_ray))
+}
+
+// A ray that also reaches back behind the pencil, since a stroke can go either way.
+pub fn sight(pencil: Vec, point: Vec) -> Text {
+  ray(pencil - direction(pencil, point) * 160.0, point)
 }
 
 // Carries each of a family's strokes on to its vanishing point.

@@ -9,7 +9,7 @@ path {
 .stroke { transition: stroke 300ms }
 .tinted .stroke { stroke: var(--hue, var(--ink)) }
 .rubbed { opacity: 0.15 }
-.seat { fill: var(--wash) }
+.seat, .top { fill: var(--wash) }
 
 .rays {
   stroke: var(--hue);
@@ -20,6 +20,8 @@ path {
   &.upright { opacity: 0 }
   &.highlighted { opacity: 0.42 }
 }
+
+.sight { stroke: var(--hue); stroke-dasharray: 6 5; opacity: 0.4 }
 
 .horizon { stroke: var(--ink); stroke-dasharray: 2 7; opacity: 0.55 }
 

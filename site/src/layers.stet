@@ -1,9 +1,9 @@
 // What's drawn on the paper.
 import ./camera
 import ./geometry { Dot, Vec }
-import ./guides { eye_level, rays }
+import ./guides { eye_level, rays, sight }
 import ./handles
-import ./paths { path_through, segment }
+import ./paths { path_round, path_through, segment }
 import ./studio
 
 pub view Guides() {
@@ -20,10 +20,29 @@ pub view Guides() {
       />
     }
     if eye_level(perspective, camera.viewport) is some((left, right)) {
-      middle = left.mix(right, 0.5)
+      label = left.mix(right, 0.43)
       <path class="horizon" d={segment(left, right)}/>
-      <text x={middle.x} y={middle.y - 7.0}>"eye level"</text>
+      <text x={label.x} y={label.y - 7.0}>"eye level"</text>
     }
+  </g>
+}
+
+// Lines from the pencil to each vanishing point, to aim a new stroke along.
+pub view Sights(from: Vec) {
+  viewport = camera.viewport
+
+  for entry in studio.entries key entry.family {
+    family = studio.scene.perspective.families.get(entry.family) else continue
+    <path
+      class="sight hue-{entry.hue.name}"
+      d={sight(viewport.to_screen(from), viewport.to_screen(family.point))}
+    />
+  }
+}
+
+pub view Tops() {
+  <g>
+    for i, top in studio.tops key i { <path class="top" d={path_round(top, studio.shown)}/> }
   </g>
 }
 

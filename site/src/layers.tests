@@ -39,6 +39,17 @@ test "the legend counts each kind of stroke, and the strokes take their point's 
   expect tab.count(css(".seat")) == 1
 }
 
+test "the pencil has a sight line through it to each vanishing point" {
+  tab = open_blank_sheet()
+  draw_fan(tab, vec(900.0, 100.0))
+  tab.point_at(css("#paper"), 200.0, 200.0)
+  [from, to] = points_of(tab.attribute(css(".sight"), "d") else "") else panic("not a line")
+  expect distance(to, handle_place(tab, "Right")) < 1.0
+  expect geometry.distance_to_segment(vec(200.0, 200.0), from, to) < 0.2
+  tab.hover("Undo")
+  expect tab.count(css(".sight")) == 0
+}
+
 test "the guides can be put away" {
   tab = open_blank_sheet()
   draw_fan(tab, vec(900.0, 100.0))

@@ -6,7 +6,7 @@ import ./easing
 import ./eraser
 import ./geometry { Vec, vec }
 import ./handles { Handles }
-import ./layers { Guides, Strokes, Trace }
+import ./layers { Guides, Sights, Strokes, Tops, Trace }
 import ./pen
 import ./studio
 import ./viewport { least_zoom, most_zoom }
@@ -21,6 +21,10 @@ var gesture: Gesture? = none
 
 // The fingers that are down, or the mouse while its middle button is. These can move the paper.
 var pointers = gestures.Pointers.new()
+
+// Where a mouse or a stylus is hovering on the paper.
+var hover: Vec? = none
+live pencil_at = if @gesture is some(gesture) { gesture.trace.first() } else { @hover }
 
 task drop_stale_gesture {
   restart on studio.revision
@@ -54,6 +58,7 @@ fn press(event: PointerEvent) {
 }
 
 fn move(event: PointerEvent) {
+  @hover = if event.touch { none } else { on_paper(event) }
   if @pointers.move(event) is some(motion) and @gesture is none { camera.follow(motion) }
   use_tool(event)
 }
@@ -106,11 +111,16 @@ pub view Paper() {
       on.pointermove={move(event)}
       on.pointerup={lift(event)}
       on.pointercancel={interrupt(event)}
+      on.pointerleave={@hover = none}
       on.wheel={scroll(event)}
     >
       if studio.shows_guides { <Guides/> }
+      if studio.shows_guides and @tool == :pencil and @pencil_at is some(point) {
+        <Sights from={point}/>
+      }
       place = camera.viewport.place
       <g transform="translate({place.x} {place.y}) scale({place.scale})">
+        <Tops/>
         <Strokes rubbed={@gesture?.rubbed else []}/>
         if @gesture is some(gesture) and gesture.tool == :pencil { <Trace points={gesture.trace}/> }
       </g>

@@ -1,5 +1,6 @@
 // Writes strokes as SVG path data.
 import ./geometry { Dot, Vec }
+import ./sketch { Mark }
 
 // A lone dot gets a line of no length, which a round cap draws as a spot.
 pub fn path_through(dots: [Dot]) -> Text {
@@ -12,6 +13,10 @@ pub fn path_through(dots: [Dot]) -> Text {
 
   if dots.size == 1 { path.add("h0") }
   path
+}
+
+pub fn path_round(corners: [Mark], shown: [List<Dot>]) -> Text {
+  path_through(corners.map(corner => shown[corner.stroke][corner.dot])) + "z"
 }
 
 pub fn segment(from: Vec, to: Vec) -> Text { path_through([Dot.at(from), Dot.at(to)]) }

@@ -48,7 +48,7 @@ fn settle(frame: Frame, plans: [Plan]) -> List<Vec> {
     for s, knots in frame.knots {
       match plans[s] {
         :aim(aim) => {
-          wish_to_be_straight(edit wishes, places, knots)
+          if can_be_straight(frame, knots) { wish_to_be_straight(edit wishes, places, knots) }
           for k in 1..knots.size {
             wish_to_aim(edit wishes, places, knots[k - 1], knots[k], aim, round)
           }
@@ -62,6 +62,11 @@ fn settle(frame: Frame, plans: [Plan]) -> List<Vec> {
   }
 
   places
+}
+
+// A line that's pinned in three places has to go through all of them.
+fn can_be_straight(frame: Frame, knots: [Knot]) -> Bool {
+  Set.of(knots.map(knot => knot.node).filter(node => frame.nodes[node].is_pinned)).size < 3
 }
 
 // Even a line that can't reach its aim mustn't kink where something joins its side.

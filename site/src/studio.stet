@@ -11,6 +11,7 @@ import ./pen
 import ./scene { Scene }
 import ./sides
 import ./sketch { Sketch }
+import ./tops { find_tops }
 
 // There's no sketch until the first change, and the café shows in its place.
 data Saved { sketch: Sketch? = none }
@@ -31,6 +32,7 @@ pub var shows_guides = true
 
 pub live scene = Scene.of(@draft else @kept)
 pub live shown = easing.toward(@scene.picture(easing.wobble))
+pub live tops = find_tops(@scene)
 pub live entries = legend.entries(@scene.perspective)
 pub live can_undo = @history.can_undo()
 pub live can_redo = @history.can_redo()

@@ -33,6 +33,12 @@ pub view Toolbar() {
         <Icon name={icons.locate_fixed}/>
       </CommandButton>
     </div>
+    <div class="group">
+      <CommandButton command={:download} disabled={studio.shown.is_empty()}>
+        <Icon name={icons.download}/>
+      </CommandButton>
+      <CommandButton command={:help}><Icon name={icons.circle_question_mark}/></CommandButton>
+    </div>
     <NewMenu/>
   </div>
 }

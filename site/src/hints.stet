@@ -1,0 +1,48 @@
+// Words that tell a newcomer what to do next.
+import widgets/dialog
+import widgets/shortcuts
+import ./commands
+import ./studio
+
+pub view Hint() {
+  scene = studio.scene
+
+  <p class="hint" class.centered={scene.sketch.strokes.is_empty()} role="status">
+    if scene.sketch.strokes.is_empty() {
+      <strong>"Draw a chair."</strong>
+      " Start with its legs, and don't worry about the wobble."
+    } else if scene.perspective.families.is_empty() {
+      "A vanishing point takes three straight strokes that run the same way."
+    } else if not studio.shows_guides {
+      "Turn on the guides to see the vanishing points."
+    } else if studio.is_leaning {
+      "The points stay where you put them until you reset them."
+    } else {
+      "Drag a vanishing point, or draw some more furniture."
+    }
+  </p>
+}
+
+pub view Help(on.close) {
+  <dialog.Dialog aria-label="How it works" on.close={on.close()}>
+    <h2>"How it works"</h2>
+    <p>
+      "Edges that are parallel in a room seem to meet at a "
+      <em>"vanishing point"</em>
+      ". Once three of your straight strokes run the same way, the page finds their point and eases them toward it."
+    </p>
+    <ul>
+      <li>"End a stroke on or near another to join them. They stay joined."</li>
+      <li>"Draw a flat oval for a round seat."</li>
+      <li>
+        "A stroke that fits no point is left as you drew it, and holds on to whatever it joins."
+      </li>
+      <li>
+        "A handle with an arrow stands for a point that's off the screen. You can drag that too."
+      </li>
+      <li>"Scroll or use two fingers to move the paper."</li>
+    </ul>
+    <shortcuts.Sheet commands={commands.keyed}/>
+    <footer><button class="primary" on.click={on.close()}>"Back to the sketch"</button></footer>
+  </dialog.Dialog>
+}
