@@ -9,7 +9,6 @@
   --paper: light-dark(#fdf9f0, #232b29);
   --ink: light-dark(#33291f, #f1ebdd);
   --wash: light-dark(#e9ae4b55, #e9b45e38);
-  --nib: 2.3px;
 }
 
 .hue-red { --hue: light-dark(#b8432b, #ff9a80) }
@@ -47,13 +46,14 @@
   font: italic 1.05rem var(--font-heading);
   white-space: nowrap;
 
-  & input { width: 16rem }
+  & input { flex: 1; width: 16rem; min-width: 0 }
 }
 
 .toolbar {
   display: flex;
   align-items: center;
   gap: 1rem;
+  margin-inline-start: auto;
 
   & .group { display: flex; gap: 2px }
   & .icon[aria-pressed="true"] { background: var(--paper); box-shadow: 0 0 0 1px #8886, 0 1px 2px #0002 }
@@ -89,4 +89,27 @@
     border-radius: 50%;
     background: var(--wash);
   }
+}
+
+/* On a phone, New goes beside the title, and the tools and the slider get a row each. */
+@media (max-width: 40rem) {
+  .studio {
+    padding: 0 0.5rem;
+
+    & > header, & > footer { gap: 0.4rem; padding: 0.5rem 0.25rem }
+    & h1 { font-size: 1.2rem }
+    & hgroup p { display: none }
+  }
+
+  .toolbar { order: 1; width: 100%; justify-content: space-between; gap: 0 }
+  .toolbar .icon { width: 2.3rem; min-width: 0 }
+  .wobble { width: 100% }
+
+  /* Room is kept for two lines, so that the paper doesn't jump as the legend grows. */
+  .legend { min-height: 2.5rem; font-size: 0.8rem }
+}
+
+@media (max-height: 30rem) {
+  .studio > header, .studio > footer { padding-block: 0.3rem }
+  .studio hgroup p { display: none }
 }

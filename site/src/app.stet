@@ -5,7 +5,7 @@ import ./easing
 import ./hints { Help, Hint }
 import ./legend
 import ./paper { Paper }
-import ./toolbar { Toolbar }
+import ./toolbar { NewMenu, Toolbar }
 import ./studio
 
 view Page() {
@@ -16,6 +16,7 @@ view Page() {
         <p>"Sketch freehand. The page finds your perspective."</p>
       </hgroup>
       <Toolbar/>
+      <NewMenu/>
     </header>
     <main><Paper/><Hint/></main>
     <footer><WobbleSlider/><Legend/></footer>

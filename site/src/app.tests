@@ -1,4 +1,4 @@
-import test_tabs { BrowserTab, css }
+import test_tabs { BrowserTab, css, open_blank_tab, open_tab }
 import ./geometry { vec }
 import ./page_helpers { bow, bowed, draw, legend, open_blank_sheet, paper, points_of, shown_stroke }
 
@@ -56,4 +56,20 @@ test "the download has the strokes just as they're shown" {
   expect file.name == "chairs.svg" and file.text().contains(`viewBox="258 160 282 200"`)
   paths = file.text().split_text(` d="`).list()[1..].map(rest => points_of(rest.cut('"').0))
   expect paths == [0, 1, 2].map(stroke => shown_stroke(tab, stroke))
+}
+
+test "everything fits on a phone" {
+  tab = open_blank_tab()
+  tab.add_touch_screen()
+  tab.resize(360, 700)
+  tab.visit("/")
+  expect not tab.overflows_horizontally(css("html"))
+  for box in tab.bounding_boxes(css("button, input, .legend li, .stroke")) {
+    expect box.x >= 0.0 and box.x + box.width <= 360.0 and box.y + box.height <= 700.0
+  }
+}
+
+test "nothing that someone presses at random breaks the page" {
+  set_time_limit(2m)
+  open_tab("/").run_random_steps(30)
 }

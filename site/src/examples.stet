@@ -15,7 +15,7 @@ pub table Example | label: Str {
 pub const room_angle = pi / 4.0
 
 pub fn Example.sketch(self) -> Sketch {
-  var easel = Easel(7, if self == :hall { 0.0 } else { room_angle })
+  var easel = Easel(14, if self == :hall { 0.0 } else { room_angle })
   match self {
     :cafe => draw_cafe(edit easel)
     :hall => draw_hall(edit easel)

@@ -79,7 +79,6 @@ pub fn cup(edit easel: Easel) {
   easel.doodle(0.73, [
     (5, 7), (-1, 7), (-6, 7), (-5, 1), (0, -2), (4, 0), (5, 7), (9, 6), (8, 3), (5, 2),
   ])
-  easel.doodle(0.73, [(0, 26), (-2, 30), (2, 35), (0, 39)])
 }
 
 pub fn cat(edit easel: Easel) {

@@ -11,4 +11,11 @@
   & strong { display: block; margin-bottom: 0.4rem; font-size: 2.2rem; font-weight: 400 }
 }
 
-ul { font-size: 0.92rem }
+.help { width: min(42rem, 100vw - 2rem); max-width: none }
+ul { font-size: 0.875rem }
+.keys { display: block; columns: 2; column-gap: 2rem }
+.keys > :global(*) { break-inside: avoid }
+
+@media (max-width: 40rem) {
+  .keys { display: none }
+}

@@ -24,7 +24,7 @@ pub view Hint() {
 }
 
 pub view Help(on.close) {
-  <dialog.Dialog aria-label="How it works" on.close={on.close()}>
+  <dialog.Dialog class="help" aria-label="How it works" on.close={on.close()}>
     <h2>"How it works"</h2>
     <p>
       "Edges that are parallel in a room seem to meet at a "
@@ -42,7 +42,7 @@ pub view Help(on.close) {
       </li>
       <li>"Scroll or use two fingers to move the paper."</li>
     </ul>
-    <shortcuts.Sheet commands={commands.keyed}/>
+    <shortcuts.Sheet class="keys" commands={commands.keyed}/>
     <footer><button class="primary" on.click={on.close()}>"Back to the sketch"</button></footer>
   </dialog.Dialog>
 }

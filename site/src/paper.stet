@@ -101,7 +101,7 @@ fn scroll(event: PointerEvent) {
 }
 
 pub view Paper() {
-  <div class="paper">
+  <div class="paper" style.--nib="{(2.5 * camera.viewport.place.scale.sqrt()).round_to(2)}px">
     <svg
       id="paper"
       class.erasing={@tool == :eraser}

@@ -22,7 +22,7 @@ const least_aim_weight = 8.0
 const most_aim_weight = 1000.0
 const straight_weight = 3e4
 const place_weight = 0.02
-const outline_weight = 100.0
+const outline_weight = 15.0
 const outline_place_weight = 0.2
 const pin_weight = 1e7
 

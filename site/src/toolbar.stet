@@ -39,7 +39,6 @@ pub view Toolbar() {
       </CommandButton>
       <CommandButton command={:help}><Icon name={icons.circle_question_mark}/></CommandButton>
     </div>
-    <NewMenu/>
   </div>
 }
 
@@ -61,7 +60,7 @@ fn open(take sketch: Sketch) {
   camera.show_all()
 }
 
-view NewMenu() {
+pub view NewMenu() {
   <menus.Menu class="primary">
     view label() { <Icon name={icons.file_plus}/>"New" }
     <menus.MenuItem on.click={open(Sketch())}>"Blank sheet"</menus.MenuItem>
