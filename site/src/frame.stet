@@ -14,30 +14,55 @@ pub data Frame { nodes: List<Node>, knots: List<List<Knot>> }
 
 pub fn Frame.of(sketch: Sketch, is_fixed: [Bool]) -> Frame {
   hubs = find_hubs(sketch, is_fixed)
-  var frame = Frame { nodes: [], knots: [] }, node_of_joint = Map<Int, Size>()
-  for s, stroke in sketch.strokes {
-    var knots = List<Knot>()
-    for dot in 0..(if is_fixed[s] { 0 } else { stroke.dots.size }) {
-      drawn = stroke.dots[dot].vec()
+  var frame = Frame { nodes: [], knots: List.filled(is_fixed.size, []) }
+  var node_of_joint = Map<Int, Size>()
+  for s in spreading_order(sketch) {
+    if is_fixed[s] { continue }
+    stroke = sketch.strokes[s]
+    for dot, place in stroke.dots {
+      var node = Node { drawn: place.vec() }, number = frame.nodes.size
       if stroke.joints[dot] is some(joint) and hubs.get(joint) is some(hub) {
-        if not node_of_joint.has(joint) {
-          place = sketch.strokes[hub.stroke].dots[hub.dot].vec()
-          node_of_joint[joint] = frame.add(Node { drawn: place, is_pinned: is_fixed[hub.stroke] })
+        node = Node {
+          drawn: sketch.strokes[hub.stroke].dots[hub.dot].vec(),
+          is_pinned: is_fixed[hub.stroke],
         }
 
-        knots.push(Knot { dot, node: node_of_joint.get(joint) else panic("just added"), drawn })
-      } else if dot == 0 or dot == stroke.dots.size - 1 {
-        knots.push(Knot { dot, node: frame.add(Node { drawn }), drawn })
+        number = node_of_joint.get_or_insert(joint, number)
+      } else if 0 < dot < stroke.dots.size - 1 {
+        continue
       }
-    }
 
-    frame.knots.push(knots)
+      if number == frame.nodes.size { frame.nodes.push(node) }
+      frame.knots[s].push(Knot { dot, node: number, drawn: place.vec() })
+    }
   }
 
   frame
 }
 
-fn Frame.add(edit self, node: Node) -> Size {
-  @nodes.push(node)
-  @nodes.size - 1
+// The strokes, spreading out through each piece of furniture in turn. Nodes that are linked then
+// get numbers that are close, whatever order they were drawn in, which keeps the solver quick.
+fn spreading_order(sketch: Sketch) -> List<Size> {
+  joints = sketch.strokes.map(stroke => stroke.joints.filter_map(joint => joint))
+  var strokes_at = Map<Int, List<Size>>()
+  for s, own in joints {
+    for joint in own { strokes_at.get_or_insert(joint, []).push(s) }
+  }
+
+  var order = List<Size>(), is_seen = List.filled(joints.size, false), next = 0
+  for start in 0..joints.size {
+    if is_seen[start] { continue }
+    is_seen[start] = true
+    order.push(start)
+    while next < order.size {
+      for s in joints[order[next]].flat_map(joint => strokes_at.swap_remove(joint) else []) {
+        if not is_seen[s] { order.push(s) }
+        is_seen[s] = true
+      }
+
+      next += 1
+    }
+  }
+
+  order
 }

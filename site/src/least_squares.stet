@@ -1,11 +1,11 @@
-// Finds the moves of some points that best meet a set of wishes, each about one or two of them.
+// Finds the moves of some points that best meet a set of wishes, each about a few of them.
 import ./geometry { Vec, vec }
 
 // A wish's measure grows by `slope.dot(move)` when this point moves.
 pub data Term { point: Size, slope: Vec }
 
 // The lower half of the normal equations. `rows[i]` runs leftward from the diagonal, only as far as
-// it has anything in it. People draw one piece of furniture at a time, so the rows stay short.
+// it has anything in it. The rows stay short if points that share a wish have close numbers.
 pub type Wishes { rows: List<List<F64>>, targets: List<F64> }
 
 pub fn Wishes.new(points: Size) -> Wishes {
