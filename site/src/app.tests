@@ -1,6 +1,9 @@
 import test_tabs { BrowserTab, css, open_blank_tab, open_tab }
 import ./geometry { vec }
-import ./page_helpers { bow, bowed, draw, legend, open_blank_sheet, paper, points_of, shown_stroke }
+import ./helpers { box_edges }
+import ./page_helpers {
+  bow, bowed, drag_handle, draw, legend, open_blank_sheet, paper, points_of, shown_stroke,
+}
 
 with test_tabs
 
@@ -34,6 +37,29 @@ test "the slider brings the wobble back" {
   expect bow(shown_stroke(tab, 1)) == 1.0
   tab.type("Wobble", "100")
   expect bow(shown_stroke(tab, 1)) == 4.0
+}
+
+test "a box's corners stay shut, its top stays washed and a doodle stays put as it leans" {
+  set_time_limit(2m)
+  tab = open_blank_sheet()
+  for (from, to) in box_edges() { draw(tab, [from + vec(3.0, -2.0), to + vec(-2.0, 2.0)]) }
+  draw(tab, [vec(700.0, 400.0), vec(712.0, 385.0), vec(724.0, 400.0), vec(736.0, 385.0)])
+  doodle = shown_stroke(tab, 9)
+  drag_handle(tab, "Upright", vec(760.0, 60.0))
+
+  edges = List.filled_by(9, stroke => shown_stroke(tab, stroke))
+  expect edges[0][0].x - edges[0][1].x > 15.0
+  for edge, (from, to) in box_edges() {
+    for other, (other_from, other_to) in box_edges() {
+      expect (edges[edge].first() == edges[other].first()) == (from == other_from)
+      expect (edges[edge].last() == edges[other].first()) == (to == other_from)
+      expect (edges[edge].last() == edges[other].last()) == (to == other_to)
+    }
+  }
+
+  top = points_of((tab.attribute(css(".top"), "d") else "").replace("z", ""))
+  expect top.size == 4 and [edges[3], edges[5]].all(edge => edge.all(end => top.has(end)))
+  expect shown_stroke(tab, 9) == doodle and doodle[0] == vec(700.0, 400.0)
 }
 
 test "a stroke that's interrupted leaves nothing behind" {

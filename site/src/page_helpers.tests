@@ -1,4 +1,4 @@
-import test_tabs { BrowserTab, css, open_tab, wait }
+import test_tabs { BrowserTab, css, open_blank_tab, wait }
 import ./geometry { Vec, vec }
 
 pub fn paper() -> Text { css("#paper") }
@@ -13,8 +13,9 @@ pub fn choose(tab: BrowserTab, sheet: Str) {
 
 // On a blank sheet, the paper's positions are the screen's.
 pub fn open_blank_sheet() -> BrowserTab {
-  tab = open_tab("/")
-  choose(tab, "Blank sheet")
+  tab = open_blank_tab()
+  tab.store(:local, "sketch", `{"sketch": {"strokes": []}}`)
+  tab.visit("/")
   tab
 }
 

@@ -43,7 +43,11 @@ pub fn hue_of(stroke: Size) -> Hue? { @entries.get(try @scene.perspective.family
 
 pub fn toggle_guides() { @shows_guides = not @shows_guides }
 
-task introduce { easing.glide() }
+task introduce_first_sketch { introduce(@kept) }
+
+fn introduce(sketch: Sketch) {
+  if sketch.strokes.is_empty() { easing.set_wobble(0) } else { easing.glide() }
+}
 
 // Makes a change that can be undone.
 fn keep(take sketch: Sketch) {
@@ -79,7 +83,7 @@ pub fn step_forward() {
 }
 
 pub fn open(take sketch: Sketch) {
-  if sketch.strokes.is_empty() { easing.set_wobble(0) } else { easing.glide() }
+  introduce(sketch)
   keep(sketch)
 }
 

@@ -37,7 +37,9 @@ test "a whole drag is one step, and so is a new sheet" {
 }
 
 test "undoing a new sheet brings the café back into view" {
-  tab = open_blank_sheet()
+  tab = open_tab("/")
+  choose(tab, "Blank sheet")
+  expect tab.count(css(".stroke")) == 0 and tab.value("Wobble") == "0"
   tab.click("Undo")
   sheet = tab.bounding_box(css("#paper"))
   expect tab.bounding_boxes(css(".stroke")).all(box => box.x > sheet.x and box.y > sheet.y)
