@@ -1,46 +1,65 @@
 // Works out the perspective that a sketch was aiming for.
 import ./bearing { Bearing }
+import ./convergence { fits }
+import ./geometry { Vec }
 import ./grouping { best_point, find_points }
 import ./horizon { tidy }
 import ./perspective { Family, Perspective }
-import ./shapes { Line, Shape }
-import ./sketch { Sketch }
+import ./shapes { Shape }
+import ./sketch { Pin, Sketch }
+
+// Each of the family's strokes is a straight line. Unless the family has been pinned by hand, it's
+// one that fits the family's point.
+pub spec fn is_earned(family: Family, shapes: [Shape]) -> Bool {
+  every s in family.strokes {
+    s < shapes.size
+      and shapes[s] is :line(line)
+      and (family.pin is not none or fits(line, family.point))
+  }
+}
 
 // `shapes` has the shape of each of the sketch's strokes.
 pub fn infer(sketch: Sketch, shapes: [Shape]) -> Perspective {
+  claim every family in result.families { is_earned(family, shapes) }
+
   var perspective = Perspective()
-  for i, pin in sketch.pins {
-    strokes =
-      strokes_where(shapes.size, s => sketch.strokes[s].hold?.pin == i and shapes[s] is :line(_))
-    perspective.admit(Family {
-      point: pin.at.vec(),
-      home: pin.home.vec(),
-      bearing: pin.bearing,
-      strokes,
-      pin: i,
-    })
+  for pin in 0..sketch.pins.size {
+    invariant every family in perspective.families { is_earned(family, shapes) }
+
+    perspective.admit(pinned_family(sketch, shapes, pin))
   }
 
-  free = List.filled_by(shapes.size, s => if perspective.family_of(s) is none {
-    shapes[s].as_line()
-  } else {
-    none
-  })
+  free = strokes_where(shapes.size, s => perspective.family_of(s) is none)
+  lines = free.filter_map(s => shapes[s].as_line())
+  points = tidy(lines, find_points(lines, perspective.families.size))
+  for point in 0..points.size {
+    invariant every family in perspective.families { is_earned(family, shapes) }
 
-  for family in estimate(free, perspective.families.size) { perspective.admit(family) }
+    perspective.admit(found_family(shapes, free, points, point))
+  }
+
   perspective
 }
 
-// `free` has each stroke's line, if it is one and still needs a vanishing point.
-fn estimate(free: [Line?], known: Int) -> List<Family> {
-  lines = free.filter_map(line => line)
-  points = tidy(lines, find_points(lines, known))
-  choices = free.map(line => best_point(try line, points))
-  List.filled_by(points.size, i => {
-    strokes = strokes_where(free.size, s => choices[s] == i)
-    bearing = Bearing.of(strokes.filter_map(s => free[s]), points[i])
-    Family { point: points[i], home: points[i], bearing, strokes }
-  })
+fn pinned_family(sketch: Sketch, shapes: [Shape], pin: Size) -> Family {
+  claim is_earned(result, shapes)
+
+  Pin { home, at, bearing } = sketch.pins[pin]
+  strokes =
+    strokes_where(shapes.size, s => shapes[s] is :line(_) and sketch.strokes[s].hold?.pin == pin)
+  Family { point: at.vec(), home: home.vec(), bearing, strokes, pin }
+}
+
+// The `free` strokes that fit this one of the points best.
+fn found_family(shapes: [Shape], free: [Size], points: [Vec], point: Size) -> Family {
+  claim is_earned(result, shapes)
+
+  strokes = strokes_where(
+    shapes.size,
+    s => free.has(s) and shapes[s] is :line(line) and best_point(line, points) == point,
+  )
+  bearing = Bearing.of(strokes.filter_map(s => shapes[s].as_line()), points[point])
+  Family { point: points[point], home: points[point], bearing, strokes }
 }
 
 fn strokes_where(count: Size, is_wanted: fn(Size) -> Bool) -> List<Size> {

@@ -1,4 +1,4 @@
-import ./geometry { Vec, distance, vec }
+import ./geometry { distance, vec }
 import ./helpers { aimed, ruled, sketch_of }
 import ./shapes { recognize }
 

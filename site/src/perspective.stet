@@ -24,6 +24,12 @@ spec fn are_distinct(strokes: [Size]) -> Bool {
   }
 }
 
+pub spec fn is_part_of(part: Family, whole: Family) -> Bool {
+  identical(part.point, whole.point)
+    and part.pin == whole.pin
+    and every stroke in part.strokes { whole.strokes.has(stroke) }
+}
+
 pub fn Perspective.new() -> Perspective { Perspective {} }
 
 pub fn Perspective.family_of(self, stroke: Size) -> Size? {
@@ -42,9 +48,14 @@ pub fn Perspective.level_families(self) -> List<Family> {
 
 // Adds a family of those proposed strokes that don't yet have one, if there are enough of them.
 pub fn Perspective.admit(edit self, proposed: Family) {
+  claim every family in @families {
+    (old @families).any(it => identical(it, family)) or is_part_of(family, proposed)
+  }
+
   var strokes = List<Size>()
   for stroke in proposed.strokes {
     invariant are_distinct(strokes)
+    invariant every kept in strokes { proposed.strokes.has(kept) }
     invariant every kept in strokes {
       every family in @families { not family.strokes.has(kept) }
     }

@@ -1,7 +1,7 @@
 // Everything that the page works out from a sketch, and the pictures that it shows of it.
 import ./bending { bend }
 import ./geometry { Dot, Vec }
-import ./inference { infer }
+import ./inference { infer, is_earned }
 import ./leaning { drawn_toward }
 import ./perspective { Perspective }
 import ./seats { Seating, outline }
@@ -24,6 +24,7 @@ pub type Scene {
   rough: Picture,
 }
   claim @shapes.size == @sketch.strokes.size and @is_fixed.size == @sketch.strokes.size
+  claim every family in @perspective.families { is_earned(family, @shapes) }
   // The fixed strokes are those that have no vanishing point and aren't seats.
   claim every s, is_fixed in @is_fixed {
     is_fixed
