@@ -23,20 +23,12 @@ pub fn infer(sketch: Sketch, shapes: [Shape]) -> Perspective {
   claim every family in result.families { is_earned(family, shapes) }
 
   var perspective = Perspective()
-  for pin in 0..sketch.pins.size {
-    invariant every family in perspective.families { is_earned(family, shapes) }
-
-    perspective.admit(pinned_family(sketch, shapes, pin))
-  }
+  for pin in 0..sketch.pins.size { perspective.admit(pinned_family(sketch, shapes, pin)) }
 
   free = strokes_where(shapes.size, s => perspective.family_of(s) is none)
   lines = free.filter_map(s => shapes[s].as_line())
   points = tidy(lines, find_points(lines, perspective.families.size))
-  for point in 0..points.size {
-    invariant every family in perspective.families { is_earned(family, shapes) }
-
-    perspective.admit(found_family(shapes, free, points, point))
-  }
+  for point in 0..points.size { perspective.admit(found_family(shapes, free, points, point)) }
 
   perspective
 }

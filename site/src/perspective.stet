@@ -56,9 +56,6 @@ pub fn Perspective.admit(edit self, proposed: Family) {
   for stroke in proposed.strokes {
     invariant are_distinct(strokes)
     invariant every kept in strokes { proposed.strokes.has(kept) }
-    invariant every kept in strokes {
-      every family in @families { not family.strokes.has(kept) }
-    }
 
     if @family_of(stroke) is none and not strokes.has(stroke) { strokes.push(stroke) }
   }

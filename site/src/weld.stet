@@ -65,12 +65,8 @@ pub fn find_hubs(sketch: Sketch, is_fixed: [Bool]) -> Map<Int, Mark> {
   var hubs = Map<Int, Mark>()
   for s, stroke in sketch.strokes {
     invariant every joint, hub in hubs { sketch.joint_at(hub) == joint }
-    invariant every mark: Mark {
-      if mark.stroke < s { has_hub(sketch, is_fixed, hubs, mark) }
-    }
 
     for d, entry in stroke.joints {
-      invariant every joint, hub in hubs { sketch.joint_at(hub) == joint }
       invariant every mark: Mark {
         if mark.stroke < s or (mark.stroke == s and mark.dot < d) {
           has_hub(sketch, is_fixed, hubs, mark)
