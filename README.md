@@ -66,8 +66,8 @@ half second in which strokes ease there.
 - Circles and upright ovals aren't seats, and are left as drawn.
 - There are at most six vanishing points, and those after the third need five strokes to be found.
 
-Dragging a point is smooth at the café's size, of about 125 strokes. In a tangle of 500 that all
-touch, it ran at about four frames a second.
+With no GPU, dragging a point ran at about 30 frames a second in the café, which has about 125
+strokes, and at about four in a tangle of 500 that nearly all touch.
 
 ## The code
 

@@ -68,3 +68,12 @@ test "dragging a point shows its effect even if the slider was at As drawn" {
   drag_handle(tab, "Right", elsewhere)
   expect tab.value("Wobble") == "0"
 }
+
+test "a stroke joins the end that shows, and not where that end was drawn" {
+  tab = open_fan()
+  drag_handle(tab, "Right", elsewhere)
+  start = shown_stroke(tab, 0)[0]
+  expect distance(start, vec(400.0, 300.0)) > 30.0
+  draw(tab, [start + vec(-4.0, 4.0), start + vec(-4.0, -120.0)])
+  expect shown_stroke(tab, 0)[0] == shown_stroke(tab, 3)[0]
+}

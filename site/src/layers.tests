@@ -1,6 +1,8 @@
-import test_tabs { css }
+import test_tabs { css, open_tab }
 import ./geometry { distance, vec }
-import ./page_helpers { draw, draw_fan, handle_place, legend, open_blank_sheet, points_of }
+import ./page_helpers {
+  drag_handle, draw, draw_fan, handle_place, legend, open_blank_sheet, points_of,
+}
 
 with test_tabs
 
@@ -56,4 +58,17 @@ test "the guides can be put away" {
   expect tab.count(css(".handle, .rays, .horizon, .tinted")) == 4
   tab.click("Guides")
   expect tab.count(css(".handle, .rays, .horizon, .tinted")) == 0
+}
+
+test "the horizon tilts to go through both points, and only a point off the screen has an arrow" {
+  set_time_limit(2m)
+  tab = open_tab("/")
+  tab.type("Wobble", "0")
+  drag_handle(tab, "Left", vec(300.0, 60.0))
+  [left, right] = points_of(tab.attribute(css(".horizon"), "d") else "") else panic("not a line")
+  for name in ["Left", "Right"] {
+    expect geometry.distance_to_segment(handle_place(tab, name), left, right) < 1.0
+  }
+
+  expect tab.texts(css(".handle:has(.arrow)")) == ["Upright"]
 }

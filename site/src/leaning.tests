@@ -70,6 +70,13 @@ test "seats open as the horizon is raised" {
   expect after > 1.8 * before
 }
 
+test "seats tilt the same way as the horizon" {
+  scene = Scene.of(moved(Example.cafe.sketch(), :left, vec(-620.0, -250.0)))
+  seat = scene.shapes.find_where(shape => shape is :oval(_)) else panic("no seat")
+  oval = shape_of(scene.picture(0)[seat]).as_oval() else panic("not an oval")
+  expect oval.tilt.is_near(250.0 / 1240.0, 0.03)
+}
+
 test "a new stroke that aims at a moved point joins it, and isn't stretched" {
   point = vec(700.0, 100.0)
   var sketch = moved(box(), :right, point)

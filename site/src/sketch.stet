@@ -117,7 +117,14 @@ pub fn Sketch.set_pins(edit self, take pins: List<Pin>, holds: [Hold?]) {
   for s, edit stroke in @strokes { stroke.hold = holds[s] }
 }
 
-pub fn Sketch.hold(edit self, stroke: Size, hold: Hold) { @strokes[stroke].hold = hold }
+pub fn Sketch.hold(edit self, stroke: Size, hold: Hold) {
+  claim @strokes.size == old @strokes.size
+  claim every s, before in old @strokes {
+    @strokes[s] == Stroke { ..before, hold: @strokes[s].hold }
+  }
+
+  @strokes[stroke].hold = hold
+}
 
 // The other strokes keep their ink and their joints.
 pub fn Sketch.erase(edit self, stroke: Int) {
