@@ -23,4 +23,5 @@ test "the hall's depth runs to the middle of the paper" {
   scene = Scene.of(Example.hall.sketch())
   expect scene.perspective.families.size == 3
   expect distance(point_of(scene, :middle), vec(0.0, 0.0)) < 30.0
+  expect point_of(scene, :across).x > 500_000.0
 }

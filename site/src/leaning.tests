@@ -52,7 +52,7 @@ test "a point can be dropped anywhere without flinging the box away" (
   y: u8,
   which: Bearing,
 ) {
-  if which == :middle { return }
+  if which is :middle | :across { return }  // The box has neither.
   sketch = moved(box(), which, vec(272.0 + F64(x), 190.0 + F64(y)))
   for dots in Scene.of(sketch).picture(0) {
     expect dots.all(dot => distance(dot.vec(), vec(400.0, 300.0)) < 400.0)

@@ -13,6 +13,7 @@ table usual_hue(bearing: Bearing) -> Hue {
   :left    => :red
   :middle  => :violet
   :right   => :blue
+  :across  => :gold
   :upright => :green
 }
 
@@ -27,7 +28,7 @@ pub fn entries(perspective: Perspective) -> List<Entry> {
       return Entry { family: i, name: bearing.label, hue: usual_hue(bearing), strokes }
     }
 
-    Entry { family: i, name: "{bearing.label} {before + 1}", hue: spare.pop() else :gold, strokes }
+    Entry { family: i, name: "{bearing.label} {before + 1}", hue: spare.pop() else :pink, strokes }
   })
 }
 
