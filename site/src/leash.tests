@@ -1,0 +1,47 @@
+import test_tabs { BrowserTab }
+import ./geometry { Vec, distance, vec }
+import ./page_helpers { bow, draw, open_blank_sheet, shown_stroke }
+
+// The second chair's last leg passes 10 pixels from a corner of its seat, which joins them.
+fn two_chairs(last_foot: Int) -> List<(Vec, Vec)> {
+  [
+    (270, 445, 376, 399), (376, 399, 297, 383), (297, 383, 189, 417), (189, 417, 270, 445),
+    (270, 445, 269, 579), (189, 417, 188, 541), (376, 399, 374, 512), (297, 383, 297, 484),
+    (189, 417, 189, 292), (297, 383, 297, 271), (189, 292, 297, 271),
+    (914, 384, 924, 352), (924, 352, 829, 336), (829, 336, 806, 368), (806, 368, 914, 384),
+    (914, 384, 914, 494), (806, 368, 804, 469), (924, 352, last_foot, 453),
+  ].map(((x1, y1, x2, y2)) => (vec(F64(x1), F64(y1)), vec(F64(x2), F64(y2))))
+}
+
+fn shown_ends(tab: BrowserTab, count: Size) -> List<(Vec, Vec)> {
+  List.filled_by(count, stroke => {
+    points = shown_stroke(tab, stroke)
+    (points[0], points[points.size - 1])
+  })
+}
+
+fn farthest_move(before: [(Vec, Vec)], after: [(Vec, Vec)]) -> F64 {
+  var farthest = 0.0
+  for s, (from, to) in before {
+    farthest = max(farthest, max(distance(from, after[s].0), distance(to, after[s].1)))
+  }
+
+  farthest
+}
+
+test "a neat chair doesn't jump at its last leg, or at the first nudge" with test_tabs {
+  set_time_limit(2m)
+  for last_foot in [924, 914] {
+    (tab, ink) = (open_blank_sheet(), two_chairs(last_foot))
+    for (from, to) in ink { draw(tab, [from, to]) }
+    shown = shown_ends(tab, ink.size)
+    expect farthest_move(ink[11..], shown[11..]) <= 20.0
+    for stroke in 0..ink.size { expect bow(shown_stroke(tab, stroke)) < 0.2 }
+    for side in 0..4 { expect shown[11 + side].1 == shown[11 + (side + 1) % 4].0 }
+
+    tab.press_in("Right vanishing point", "right")
+    expect tab.is_enabled("Reset points")
+    expect farthest_move(shown, shown_ends(tab, ink.size)) <= 20.0
+    tab.close()
+  }
+}
