@@ -1,6 +1,13 @@
 import test_tabs { BrowserTab }
-import ./geometry { Vec, distance, vec }
+import ./easel { Easel }
+import ./examples { Example, room_angle }
+import ./furniture
+import ./geometry { Bounds, Dot, Vec, distance, vec }
+import ./helpers { worst_stray }
+import ./leaning { move_point }
 import ./page_helpers { bow, draw, open_blank_sheet, shown_stroke }
+import ./scene { Scene }
+import ./sketch { Mark, Sketch }
 
 // The second chair's last leg passes 10 pixels from a corner of its seat, which joins them.
 fn two_chairs(last_foot: Int) -> List<(Vec, Vec)> {
@@ -43,5 +50,91 @@ test "a neat chair doesn't jump at its last leg, or at the first nudge" with tes
     expect tab.is_enabled("Reset points")
     expect farthest_move(shown, shown_ends(tab, ink.size)) <= 20.0
     tab.close()
+  }
+}
+
+fn three_chairs(seed: Int) -> Sketch {
+  var easel = Easel(seed, F64(seed % 9) * room_angle / 5.0)
+  for n in 0..3 {
+    right = F64(n - 1) * 1.3 + F64(seed % 11 - 5) / 10.0
+    easel.place(right, 1.8 + F64((seed + 3 * n) % 7) * 0.25, facing: (seed + n) % 4)
+    furniture.chair(edit easel)
+  }
+
+  easel.sketch
+}
+
+// All the strokes that are joined to this one, found the slow way.
+fn piece_of(sketch: Sketch, stroke: Size) -> List<Size> {
+  joints = sketch.strokes.map(it => it.joints.filter_map(joint => joint))
+  var piece: List<Size> = [stroke], next = 0
+  while next < piece.size {
+    for s, own in joints {
+      if not piece.has(s) and own.any(joint => joints[piece[next]].has(joint)) { piece.push(s) }
+    }
+
+    next += 1
+  }
+
+  piece
+}
+
+fn limit_for(sketch: Sketch, piece: [Size]) -> F64 {
+  dots = piece.flat_map(s => sketch.strokes[s].dots.map(dot => dot.vec()))
+  max(20.0, (Bounds.of(dots)?.size().max_abs_component() else 0.0) / 10.0)
+}
+
+// A line through two places that can't move goes where they send it, so its joints may need more.
+fn is_held_twice(scene: Scene, piece: [Size]) -> Bool {
+  held = piece.filter(s => scene.is_fixed[s]).flat_map(s => scene.sketch.strokes[s].joints)
+  Set.of(held.filter_map(joint => joint)).size >= 2
+}
+
+fn line_ends(scene: Scene) -> List<Mark> {
+  scene.perspective.families
+    .flat_map(family => family.strokes)
+    .flat_map(s => [0, scene.sketch.strokes[s].dots.size - 1].map(dot => Mark { stroke: s, dot }))
+}
+
+fn moved_by(before: [List<Dot>], after: [List<Dot>], mark: Mark) -> F64 {
+  distance(before[mark.stroke][mark.dot].vec(), after[mark.stroke][mark.dot].vec())
+}
+
+test "until a point is dragged, every line is straight and ends within the limit" (seed: u8) {
+  scene = Scene.of(three_chairs(seed))
+  (ink, shown) = (scene.sketch.ink(), scene.picture(0))
+  for end in line_ends(scene) {
+    piece = piece_of(scene.sketch, end.stroke)
+    if is_held_twice(scene, piece) { continue }
+    expect moved_by(ink, shown, end) <= limit_for(scene.sketch, piece)
+    expect bow(shown[end.stroke].map(dot => dot.vec())) < 0.5
+  }
+}
+
+test "moving any point by a hundredth of its distance makes no end jump" (seed: u8) {
+  scene = Scene.of(three_chairs(seed))
+  for f, family in scene.perspective.families {
+    var sketch = scene.sketch
+    step = geometry.heading(F64(seed)) * (distance(family.point, vec(0.0, 350.0)) / 100.0)
+    move_point(edit sketch, scene.perspective, f, family.point + step)
+    (before, after) = (scene.picture(0), Scene.of(sketch).picture(0))
+    for end in line_ends(scene) {
+      expect moved_by(before, after, end) <= limit_for(sketch, piece_of(sketch, end.stroke))
+    }
+  }
+}
+
+test "the examples are ruled to their points, within 15 pixels of their ink" {
+  for (example, counts) in [
+    (Example.cafe, [57, 28, 25, 8]),
+    (Example.hall, [40, 28, 10, 0]),
+    (Example.chair, [5, 6, 4, 0]),
+  ] {
+    scene = Scene.of(example.sketch())
+    (ink, shown) = (scene.sketch.ink(), scene.picture(0))
+    with_points = scene.perspective.families.map(family => family.strokes.size)
+    expect with_points + [scene.is_fixed.count(it => it)] == counts
+    expect line_ends(scene).all(end => moved_by(ink, shown, end) <= 15.0)
+    expect worst_stray(scene) < 0.13
   }
 }
