@@ -45,6 +45,13 @@ weld.stet):
 It's also proved that the search for contacts misses no two ends that are within reach of each other
 (contacts.stet). An oval's ends don't count.
 
+**Straightening keeps your strokes near your ink.** Until you drag a point, no end of a straight
+stroke shows more than 20 paper pixels from its ink, or a tenth of its piece's width or height if
+that is more. A piece is all the strokes that are joined together, measured as drawn. A line may
+miss its point to keep this limit, and stays straight. Joints still come first, so a line that's
+held by strokes which are left as drawn may go farther. A drag eases the limit little by little, as
+the piece leans. This is only tested.
+
 **The rest is only tested.** That includes telling lines from ovals and doodles, the test for
 fitting (about 11 degrees), the reach of a joint, finding joints along a stroke's side, finding the
 vanishing points at all and in the right places, the aim of the straightened strokes, the seats, and
@@ -79,7 +86,7 @@ It's all in site/src. A trace goes through these in order, and none of them has 
 | shapes | Tell lines and ovals from doodles |
 | convergence, grouping, horizon, inference, perspective | Find the vanishing points |
 | leaning | Pin the points that are moved by hand |
-| seats, frame, least_squares, straighten | Propose a straightened picture |
+| seats, frame, leash, least_squares, straighten | Propose a straightened picture |
 | weld, scene | Hold any proposal to the rules |
 
 studio, camera and easing have the page's state, and app is the top of its views. The examples are

@@ -10,13 +10,13 @@ pub data Node { drawn: Vec, is_pinned: Bool = false }
 pub data Knot { dot: Size, node: Size, drawn: Vec }
 
 // `knots` has a list for each stroke, in the order of its dots. A fixed stroke's is empty.
-pub data Frame { nodes: List<Node>, knots: List<List<Knot>> }
+pub data Frame { nodes: List<Node>, knots: List<List<Knot>>, pieces: List<List<Size>> }
 
 pub fn Frame.of(sketch: Sketch, is_fixed: [Bool]) -> Frame {
-  hubs = find_hubs(sketch, is_fixed)
-  var frame = Frame { nodes: [], knots: List.filled(is_fixed.size, []) }
+  (hubs, pieces) = (find_hubs(sketch, is_fixed), find_pieces(sketch))
+  var frame = Frame { nodes: [], knots: List.filled(is_fixed.size, []), pieces }
   var node_of_joint = Map<Int, Size>()
-  for s in spreading_order(sketch) {
+  for s in pieces.flat_map(piece => piece) {
     if is_fixed[s] { continue }
     stroke = sketch.strokes[s]
     for dot, place in stroke.dots {
@@ -40,29 +40,32 @@ pub fn Frame.of(sketch: Sketch, is_fixed: [Bool]) -> Frame {
   frame
 }
 
-// The strokes, spreading out through each piece of furniture in turn. Nodes that are linked then
-// get numbers that are close, whatever order they were drawn in, which keeps the solver quick.
-fn spreading_order(sketch: Sketch) -> List<Size> {
+// A piece is all the strokes that are joined together, listed as they spread out from the oldest.
+// Nodes that are linked then get numbers that are close, whatever order they were drawn in, which
+// keeps the solver quick.
+fn find_pieces(sketch: Sketch) -> List<List<Size>> {
   joints = sketch.strokes.map(stroke => stroke.joints.filter_map(joint => joint))
   var strokes_at = Map<Int, List<Size>>()
   for s, own in joints {
     for joint in own { strokes_at.get_or_insert(joint, []).push(s) }
   }
 
-  var order = List<Size>(), is_seen = List.filled(joints.size, false), next = 0
+  var pieces = List<List<Size>>(), is_seen = List.filled(joints.size, false)
   for start in 0..joints.size {
     if is_seen[start] { continue }
     is_seen[start] = true
-    order.push(start)
-    while next < order.size {
-      for s in joints[order[next]].flat_map(joint => strokes_at.swap_remove(joint) else []) {
-        if not is_seen[s] { order.push(s) }
+    var piece: List<Size> = [start], next = 0
+    while next < piece.size {
+      for s in joints[piece[next]].flat_map(joint => strokes_at.swap_remove(joint) else []) {
+        if not is_seen[s] { piece.push(s) }
         is_seen[s] = true
       }
 
       next += 1
     }
+
+    pieces.push(piece)
   }
 
-  order
+  pieces
 }

@@ -2,7 +2,8 @@
 // a node, so they move together. This only proposes a picture, and weld.stet has the last word.
 import ./bending { bend }
 import ./frame { Frame, Knot }
-import ./geometry { Dot, Vec, direction, distance, vec }
+import ./geometry { Bounds, Dot, Vec, direction, distance, vec }
+import ./leash { Leash, leash_length }
 import ./least_squares { Term, Wishes }
 import ./sketch { Picture, Sketch }
 
@@ -13,6 +14,11 @@ pub data Aim { point: Vec, drawn_toward: Vec }
 pub type Plan = aim(Aim) | follow(outline: List<Vec>) | keep
 
 const rounds = 6
+const reining_rounds = 6
+const ruling_rounds = 2
+
+// Lines that are joined in too many places to all be straight would fly apart with longer steps.
+const longest_step = 10.0
 
 // A line has nearly met its aim when its end is this many pixels off.
 const nearly_met = 0.7
@@ -25,10 +31,14 @@ const place_weight = 0.02
 const outline_weight = 15.0
 const outline_place_weight = 0.2
 const pin_weight = 1e7
+const rein_weight = 100.0
+
+const most_firmness = 10.0
 
 pub fn straighten(sketch: Sketch, plans: [Plan]) -> Picture {
   frame = Frame.of(sketch, plans.map(plan => plan is :keep))
-  places = settle(frame, plans)
+  leashes = leashes_for(sketch, frame, plans)
+  places = rein_in(frame, plans, leashes, settle(frame, plans, leashes))
   List.filled_by(plans.size, s => match plans[s] {
     :aim(_) => rule_through(frame.knots[s], places)
     :follow(outline) => bend(outline, frame.knots[s].map(knot => (knot.dot, places[knot.node])))
@@ -36,8 +46,41 @@ pub fn straighten(sketch: Sketch, plans: [Plan]) -> Picture {
   })
 }
 
-fn settle(frame: Frame, plans: [Plan]) -> List<Vec> {
+// A leash for each end of each line, unless a fixed stroke holds that end.
+fn leashes_for(sketch: Sketch, frame: Frame, plans: [Plan]) -> List<Leash> {
+  var leashes = List<Leash>()
+  for piece in frame.pieces {
+    bounds = Bounds.of(piece.flat_map(s => sketch.strokes[s].dots.map(dot => dot.vec())))
+      else panic("a piece has dots")
+    var ends = List<Knot>(), lean = 0.0
+    for s in piece {
+      :aim(aim) = plans[s] else continue
+      [first, .., last] = frame.knots[s] else panic("a line has two ends")
+      ends.extend([first, last].filter(end => not frame.nodes[end.node].is_pinned))
+      lean = max(lean, lean_of(first.drawn, last.drawn, aim))
+    }
+
+    length = leash_length(bounds.size(), lean)
+    for end in ends {
+      leashes.push(Leash { node: end.node, post: end.drawn, length })
+    }
+  }
+
+  leashes
+}
+
+// How much dragging its point has asked a line to swing and stretch, as a share of its length.
+fn lean_of(from: Vec, to: Vec, aim: Aim) -> F64 {
+  [before, after] = [aim.drawn_toward, aim.point].map(point => {
+    direction(from.mix(to, 0.5), point) * stretched_length(from, to, Aim { ..aim, point })
+  }) else panic("two points")
+
+  distance(before, after) / distance(from, to)
+}
+
+fn settle(frame: Frame, plans: [Plan], leashes: [Leash]) -> List<Vec> {
   var places = frame.nodes.map(node => node.drawn)
+  var tensions = List.filled(leashes.size, 1.0)
   for round in 0..rounds {
     var wishes = Wishes(places.size)
     for i, node in frame.nodes {
@@ -45,12 +88,22 @@ fn settle(frame: Frame, plans: [Plan]) -> List<Vec> {
       wishes.add_move(i, node.drawn - places[i], weight)
     }
 
+    // A leash pulls harder for each round that it has been taut, until some line gives up its aim.
+    var tension_at = List.filled(places.size, 1.0)
+    for i, leash in leashes {
+      tensions[i] *= leash.strain(places[leash.node]).powi(4)
+      tension_at[leash.node] = max(tension_at[leash.node], tensions[i])
+      weight = min(place_weight * (tensions[i] - 1.0), rein_weight)
+      wishes.add_move(leash.node, leash.post - places[leash.node], weight)
+    }
+
     for s, knots in frame.knots {
       match plans[s] {
         :aim(aim) => {
           if can_be_straight(frame, knots) { wish_to_be_straight(edit wishes, places, knots) }
+          firmness = firmness_of(knots, tension_at)
           for k in 1..knots.size {
-            wish_to_aim(edit wishes, places, knots[k - 1], knots[k], aim, round)
+            wish_to_aim(edit wishes, places, knots[k - 1], knots[k], aim, round, firmness)
           }
         }
         :follow(outline) => wish_to_follow(edit wishes, places, knots, outline)
@@ -62,6 +115,49 @@ fn settle(frame: Frame, plans: [Plan]) -> List<Vec> {
   }
 
   places
+}
+
+// A line that a leash keeps from sliding could meet its aim by shrinking, so it holds its length
+// more firmly.
+fn firmness_of(knots: [Knot], tension_at: [F64]) -> F64 {
+  min((knots.map(knot => tension_at[knot.node]).max() else 1.0).sqrt(), most_firmness)
+}
+
+// Brings in any end that's still past its leash. Aim no longer counts, but lines stay straight.
+fn rein_in(frame: Frame, plans: [Plan], leashes: [Leash], settled: [Vec]) -> List<Vec> {
+  var places: List<Vec> = settled, lines = List<List<Knot>>()
+  for s, knots in frame.knots {
+    if plans[s] is :aim(_) and can_be_straight(frame, knots) { lines.push(knots) }
+  }
+
+  for round in 0..reining_rounds + ruling_rounds {
+    // An end that hasn't come in by then is held out by its joints, and pulling would kink it.
+    pulling: [Leash] = if round < reining_rounds { leashes } else { [] }
+    is_within = pulling.all(leash => leash.allows(places[leash.node]))
+    if is_within and lines.all(knots => is_ruled(places, knots)) { break }
+
+    var wishes = Wishes(places.size)
+    for i, node in frame.nodes {
+      wishes.add_move(i, vec(0.0, 0.0), if node.is_pinned { pin_weight } else { 1.0 })
+    }
+
+    for leash in pulling {
+      move = leash.way_in(places[leash.node]) else continue
+      wishes.add_move(leash.node, move, rein_weight)
+    }
+
+    for knots in lines { wish_to_be_straight(edit wishes, places, knots) }
+    for i, move in wishes.solve() {
+      places[i] += move * (longest_step / max(move.length(), longest_step))
+    }
+  }
+
+  places
+}
+
+fn is_ruled(places: [Vec], knots: [Knot]) -> Bool {
+  (first, last) = (places[knots[0].node], places[knots[knots.size - 1].node])
+  knots.all(knot => (places[knot.node] - first).cross(direction(first, last)).abs() < 0.1)
 }
 
 // A line that's pinned in three places has to go through all of them.
@@ -86,7 +182,15 @@ fn wish_to_be_straight(edit wishes: Wishes, places: [Vec], knots: [Knot]) {
 }
 
 // The part of a line between two knots wishes to aim at the point, and to have its length.
-fn wish_to_aim(edit wishes: Wishes, places: [Vec], from: Knot, to: Knot, aim: Aim, round: Int) {
+fn wish_to_aim(
+  edit wishes: Wishes,
+  places: [Vec],
+  from: Knot,
+  to: Knot,
+  aim: Aim,
+  round: Int,
+  firmness: F64,
+) {
   if from.node == to.node { return }
   (a, b, point) = (places[from.node], places[to.node], aim.point)
   drawn = to.drawn - from.drawn
@@ -105,7 +209,7 @@ fn wish_to_aim(edit wishes: Wishes, places: [Vec], from: Knot, to: Knot, aim: Ai
   along = direction(from.drawn.mix(to.drawn, 0.5), point)
   length = stretched_length(from.drawn, to.drawn, aim)
   pull = [Term { point: from.node, slope: -along }, Term { point: to.node, slope: along }]
-  wishes.add(pull, length - (b - a).dot(along), stiffness)
+  wishes.add(pull, length - (b - a).dot(along), stiffness * firmness)
 }
 
 // The length that a line should have toward its point, which is negative if it runs the other way.
