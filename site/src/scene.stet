@@ -8,7 +8,7 @@ import ./seats { Seating, outline }
 import ./shapes { Shape, shape_of }
 import ./sketch { Mark, Picture, Sketch }
 import ./straighten { Aim, Plan, straighten }
-import ./weld { Slack, is_joined_up, weld }
+import ./weld { Slack, holds_together, is_joined_up, weld }
 
 // How much of the original wobble shows.
 pub type Wobble = Int where 0 <= it <= 100
@@ -85,6 +85,7 @@ pub fn Scene.picture(self, wobble: Wobble) -> Picture {
 
   // Corners stay joined. With all the wobble back, a dot may be 20 pixels from its joint's hub.
   claim is_joined_up(@sketch, @is_fixed, result, 2 * wobble)
+  claim holds_together(@sketch, result)
 
   // With no wobble, there's no gap at all where two straightened strokes meet.
   claim every a: Mark, b: Mark {

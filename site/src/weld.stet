@@ -27,6 +27,29 @@ pub spec fn is_joined_up(sketch: Sketch, is_fixed: [Bool], picture: Picture, sla
   }
 }
 
+// No stroke hangs clear of its corner, whether it's fixed or not. Each dot of a joint is on the
+// hub's stroke, or within 20 pixels of the hub or of an earlier stroke's dot in that joint.
+pub spec fn holds_together(sketch: Sketch, picture: Picture) -> Bool {
+  every a: Mark, b: Mark {
+    if sketch.are_joined(a, b) {
+      any hub: Mark {
+        sketch.are_joined(a, hub)
+          and holds_on(sketch, picture, a, hub)
+          and holds_on(sketch, picture, b, hub)
+      }
+    }
+  }
+}
+
+spec fn holds_on(sketch: Sketch, picture: Picture, mark: Mark, hub: Mark) -> Bool {
+  mark.stroke == hub.stroke
+    or any other: Mark {
+      sketch.are_joined(mark, other)
+        and (other == hub or other.stroke < mark.stroke)
+        and are_within(picture[mark.stroke][mark.dot], picture[other.stroke][other.dot], 200)
+    }
+}
+
 pub fn weld(sketch: Sketch, is_fixed: [Bool], proposed: [List<Dot>], slack: Slack) -> Picture {
   require is_fixed.size == sketch.strokes.size and sketch.matches(proposed)
 
