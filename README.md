@@ -28,19 +28,28 @@ Both are proved (perspective.stet), also after erasing and dragging. It's proved
 strokes were recognized as straight lines and, until the points are pinned by a drag, that each
 passes the test for fitting its point (inference.stet).
 
-**A stroke that fits no point is left as drawn.** It's proved that a stroke which has no vanishing
-point and isn't a seat keeps every dot of its ink, wherever the slider and the points are
-(scene.stet).
+**A later stroke gives way to the corner that it's drawn on.** A stroke is a *follower* if it's
+joined more than 20 pixels, across or down, from the earlier ink there, as when the corner was
+leaning, or if it's joined to a corner that a follower began. It's proved that just those strokes
+follow (following.stet). A follower goes wherever its corner goes, with no wider gap than you left,
+and the earlier strokes go as if it weren't there. If it has no point, it stays where you drew it
+when you lift the pen. Those last three are only tested.
+
+**A stroke that fits no point is left as drawn, and at As drawn so is every stroke.** It's proved
+that such a stroke keeps every dot of its ink, wherever the points are, unless it's a follower. It's
+proved that a follower which joins earlier strokes in one place is then only shifted, with the same
+shape and size (scene.stet). One that joins them in several places bends if those move differently.
 
 **Corners that were joined stay joined.** It's proved that adding, erasing and dragging never undo a
 joint between the strokes that remain (sketch.stet), and that these hold of every joint (scene.stet,
 weld.stet):
 
-- At Straight, the straightened strokes that meet there share one exact point. If strokes that are
-  left as drawn meet there too, that point is on one of them. Those keep any gap between each other,
-  since they can't move.
-- As the wobble returns, so do the gaps in your ink. A straightened stroke stays within 20 pixels,
-  across and down, of the joint's hub at As drawn, and proportionally closer on the way there.
+- At Straight, the straightened strokes that meet there share one exact point, the joint's hub. If
+  strokes that are left as drawn and don't follow meet there too, the hub is on one of them.
+- As the wobble returns, so do the gaps in your ink. Short of As drawn, a straightened stroke stays
+  within the slider's share of 20 pixels, across and down, of the hub.
+- Wherever the slider is, no stroke hangs clear, even one that's left as drawn. Each is within 20
+  pixels, across and down, of the hub or of an earlier stroke in that joint.
 
 It's also proved that the search for contacts misses no two ends that are within reach of each other
 (contacts.stet). An oval's ends don't count.
@@ -48,16 +57,15 @@ It's also proved that the search for contacts misses no two ends that are within
 **Straightening keeps your strokes near your ink.** Until you drag a point, no end of a straight
 stroke shows more than 20 paper pixels from its ink, or a tenth of its piece's width or height if
 that is more. A piece is all the strokes that are joined together, measured as drawn. A line may
-miss its point to keep this limit, and stays straight. Joints still come first, so a line that's
-held by strokes which are left as drawn may go farther. A drag eases the limit little by little, as
-the piece leans. This is only tested.
+miss its point to keep this limit, and stays straight. Joints still come first, so a line may go
+farther if it follows a corner, or if strokes that are left as drawn hold its piece. A drag eases
+the limit little by little, as the piece leans. This is only tested.
 
 **The rest is only tested.** That includes telling lines from ovals and doodles, the test for
 fitting (about 11 degrees), the reach of a joint, finding joints along a stroke's side, finding the
-vanishing points at all and in the right places, the aim of the straightened strokes, the seats, and
-that As drawn gives your ink back. So is all that the page itself does with these: drawing them,
-the gestures, undo and saving. The proofs are about the picture that it settles on, and not the
-half second in which strokes ease there.
+vanishing points at all and in the right places, the aim of the straightened strokes, and the seats.
+So is all that the page itself does with these: drawing them, the gestures, undo and saving. The
+proofs are about the picture that it settles on, and not the half second in which strokes ease there.
 
 ## What I decided where the brief is silent
 
@@ -65,10 +73,15 @@ half second in which strokes ease there.
   the pen had lifted. The rules count those strokes.
 - An end joins what's shown within about 12 pixels of it, whether that's another end or a side.
   Strokes that only cross aren't joined.
-- Joints come before aim. A stroke that's left as drawn holds whatever is joined to it, so a line
-  may miss its point, and one that's held in three places may bend.
-- A stroke that you join to a corner which has leaned far follows that corner back at As drawn. That's
-  the one case where the slider doesn't give back the exact ink.
+- Joints come before aim. A stroke that's left as drawn holds whatever is joined to it, unless it's
+  a follower, and a follower is held by the strokes that it follows. So a line may miss its point,
+  and one that's held in three places may bend.
+- A follower with no point keeps the gap that you left, even at Straight. Where a corner has the ink
+  of several strokes, one with no point follows if it's far from any, and others if far from all.
+- A follower's end joins only the nearest corner within reach, so that it can't tie two together.
+- A follower can take a vanishing point, or be the third stroke that makes one, but it doesn't move
+  a point that the other strokes have found. A seat that follows takes its look from the other seats.
+- A follower goes back to its own ink when the strokes that it follows are erased.
 - Legs are stood plumb and the horizon is leveled, unless the strokes clearly say otherwise.
 - Circles and upright ovals aren't seats, and are left as drawn.
 - There are at most six vanishing points, and those after the third need five strokes to be found.
@@ -83,6 +96,7 @@ It's all in site/src. A trace goes through these in order, and none of them has 
 | Files | Job |
 |-|-|
 | pen, sides, contacts, sketch | Turn a trace into strokes, and join them |
+| following | Find the followers, and take them along with their corners |
 | shapes | Tell lines and ovals from doodles |
 | convergence, grouping, horizon, inference, perspective | Find the vanishing points |
 | leaning | Pin the points that are moved by hand |

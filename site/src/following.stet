@@ -1,1 +1,221 @@
-// Strokes that were joined to a corner while it showed away from its ink.
+// A stroke that was joined to a corner while that showed far from its ink is a follower. It goes
+// wherever the corner goes, and the earlier strokes take no notice of it.
+import ./bending { bend }
+import ./geometry { Dot, Vec, are_within }
+import ./sketch { Gap, Mark, Sketch }
+
+// Ink that's joined counts as near within 20 pixels, across and down.
+pub const near = 200
+
+// The dots of each joint.
+pub data Corners { marks: Map<Int, List<Mark>> }
+
+pub spec fn Corners.are_of(self, sketch: Sketch) -> Bool {
+  (every joint, marks in @marks {
+    every mark in marks { sketch.joint_at(mark) == joint }
+  }) and every mark: Mark { is_listed(sketch, @marks, mark) }
+}
+
+spec fn is_listed(sketch: Sketch, corners: Map<Int, List<Mark>>, mark: Mark) -> Bool {
+  joint = sketch.joint_at(mark) else return true
+  corners.get(joint) is some(marks) and marks.has(mark)
+}
+
+pub fn Corners.of(sketch: Sketch) -> Corners {
+  claim result.are_of(sketch)
+
+  var marks = Map<Int, List<Mark>>()
+  for s, stroke in sketch.strokes {
+    for d, entry in stroke.joints {
+      if entry is some(joint) {
+        marks.get_or_insert(joint, []).push(Mark { stroke: s, dot: d })
+      }
+    }
+  }
+
+  Corners { marks }
+}
+
+// The dots of earlier strokes that `mark` is joined to.
+pub fn Corners.before(self, sketch: Sketch, mark: Mark) -> List<Mark> {
+  proved require @are_of(sketch)
+
+  claim every other: Mark { result.has(other) == is_before(sketch, other, mark) }
+
+  joint = sketch.joint_at(mark) else return []
+  (@marks.get(joint) else panic("every joint is listed")).filter(it => it.stroke < mark.stroke)
+}
+
+pub spec fn is_before(sketch: Sketch, other: Mark, mark: Mark) -> Bool {
+  sketch.are_joined(other, mark) and other.stroke < mark.stroke
+}
+
+pub fn is_near(sketch: Sketch, a: Mark, b: Mark) -> Bool {
+  are_within(sketch.ink_at(a), sketch.ink_at(b), near)
+}
+
+pub spec fn are_followers(sketch: Sketch, is_fixed: [Bool], follows: [Bool]) -> Bool {
+  follows.size == sketch.strokes.size
+    and is_fixed.size == follows.size
+    and every s in 0..follows.size { is_decided(sketch, is_fixed, follows, s) }
+}
+
+spec fn is_decided(sketch: Sketch, is_fixed: [Bool], follows: [Bool], s: Int) -> Bool {
+  follows[s] == any mark: Mark { mark.stroke == s and is_led(sketch, is_fixed, follows, mark) }
+}
+
+// A dot makes its stroke a follower if a follower began its corner, or if it's near none of the ink
+// that the others have there. A fixed stroke would hold the corner, so it has to be near all of it.
+spec fn is_led(sketch: Sketch, is_fixed: [Bool], follows: [Bool], mark: Mark) -> Bool {
+  any other: Mark {
+    is_before(sketch, other, mark)
+      and if follows[other.stroke] {
+        every older: Mark { not is_before(sketch, older, other) }
+      } else if is_fixed[mark.stroke] {
+        not is_near(sketch, other, mark)
+      } else {
+        every it: Mark {
+          not is_before(sketch, it, mark) or follows[it.stroke] or not is_near(sketch, it, mark)
+        }
+      }
+  }
+}
+
+pub fn find_followers(sketch: Sketch, is_fixed: [Bool]) -> List<Bool> {
+  require is_fixed.size == sketch.strokes.size
+
+  claim are_followers(sketch, is_fixed, result)
+
+  corners = Corners.of(sketch)
+  var follows = List<Bool>()
+  for s, stroke in sketch.strokes {
+    invariant follows.size == s and every t in 0..s { is_decided(sketch, is_fixed, follows, t) }
+
+    var is_follower = false
+    for dot in 0..stroke.dots.size {
+      invariant is_follower == any mark: Mark {
+        mark.stroke == s and mark.dot < dot and is_led(sketch, is_fixed, follows, mark)
+      }
+
+      if must_follow(sketch, corners, is_fixed, follows, Mark { stroke: s, dot }) {
+        is_follower = true
+      }
+    }
+
+    spec before = follows
+    follows.push(is_follower)
+    prove every mark: Mark {
+      if mark.stroke <= s {
+        is_led(sketch, is_fixed, follows, mark) == is_led(sketch, is_fixed, before, mark)
+      }
+    }
+  }
+
+  follows
+}
+
+fn must_follow(
+  sketch: Sketch,
+  corners: Corners,
+  is_fixed: [Bool],
+  follows: [Bool],
+  mark: Mark,
+) -> Bool {
+  proved require corners.are_of(sketch) and mark.stroke == follows.size < is_fixed.size
+
+  claim result == is_led(sketch, is_fixed, follows, mark)
+
+  earlier = corners.before(sketch, mark)
+  oldest = earlier.min_by(it => it.stroke) else return false
+  if follows[oldest.stroke] { return true }
+  leaders = earlier.filter(it => not follows[it.stroke])
+  if is_fixed[mark.stroke] {
+    leaders.any(it => not is_near(sketch, it, mark))
+  } else {
+    leaders.all(it => not is_near(sketch, it, mark))
+  }
+}
+
+// If a stroke joins earlier ones with just one dot, `shown` is its ink, shifted as that dot is.
+pub spec fn keeps_shape(sketch: Sketch, stroke: Size, shown: [Dot]) -> Bool {
+  ink = sketch.strokes[stroke].dots
+  every dot in 0..ink.size {
+    if every mark: Mark, other: Mark {
+      mark.stroke != stroke or mark.dot == dot or not is_before(sketch, other, mark)
+    } {
+      is_shifted(ink, shown, dot)
+    }
+  }
+}
+
+spec fn is_shifted(ink: [Dot], shown: [Dot], dot: Int) -> Bool {
+  every d in 0..ink.size { shown[d] == ink[d].moved_as(ink[dot], shown[dot]) }
+}
+
+// If `mark` joins earlier strokes, `place` is near to where `picture` has one of them.
+pub spec fn hangs_on(sketch: Sketch, picture: [List<Dot>], mark: Mark, place: Dot) -> Bool {
+  (every other: Mark { not is_before(sketch, other, mark) }) or any lead: Mark {
+    is_before(sketch, lead, mark) and are_within(place, picture[lead.stroke][lead.dot], near)
+  }
+}
+
+// The stroke's ink, taken along to where `picture` has the corners of the earlier strokes.
+pub fn follow(sketch: Sketch, corners: Corners, picture: [List<Dot>], stroke: Size) -> List<Dot> {
+  proved require corners.are_of(sketch) and stroke < sketch.strokes.size
+  require stroke <= picture.size
+  require every s in 0..stroke { picture[s].size == sketch.strokes[s].dots.size }
+
+  claim result.size == sketch.strokes[stroke].dots.size and keeps_shape(sketch, stroke, result)
+  claim every dot, place in result { hangs_on(sketch, picture, Mark { stroke, dot }, place) }
+
+  dots = sketch.strokes[stroke].dots
+  carry(dots, List.filled_by(dots.size, dot => {
+    mark = Mark { stroke, dot }
+    (lead, gap) = try lead_of(sketch, mark, corners.before(sketch, mark))
+    some(picture[lead.stroke][lead.dot].shifted(gap.x, gap.y))
+  }))
+}
+
+// Which of the `earlier` dots a dot goes along with, and the gap that it keeps from that one.
+fn lead_of(sketch: Sketch, mark: Mark, earlier: [Mark]) -> (Mark, Gap)? {
+  claim match result {
+    some((lead, _)) => earlier.has(lead)
+    none => earlier.is_empty()
+  }
+
+  if earlier.is_empty() { return none }
+  for tie in sketch.strokes[mark.stroke].ties {
+    if tie.dot == mark.dot and earlier.has(tie.onto) { return (tie.onto, tie.gap) }
+  }
+
+  // What it was drawn on has been erased, or the sketch was saved without ties.
+  for lead in earlier {
+    if Gap.between(sketch.ink_at(lead), sketch.ink_at(mark)) is some(gap) { return (lead, gap) }
+  }
+
+  (earlier[0], Gap { x: 0, y: 0 })
+}
+
+// Takes each dot that has a place to it. That only bends the stroke if shifting it isn't enough.
+fn carry(dots: [Dot], places: [Dot?]) -> List<Dot> {
+  require places.size == dots.size
+
+  claim result.size == dots.size
+  claim every d, place in places { place is none or place == result[d] }
+  claim every dot in 0..dots.size {
+    if every d, place in places { d == dot or place is none } { is_shifted(dots, result, dot) }
+  }
+
+  first = places.find_where(place => place is not none) else return dots
+  to = places[first] else panic("it has a place")
+  shifted = dots.map(dot => dot.moved_as(dots[first], to))
+  if List.filled_by(dots.size, d => places[d] else shifted[d]) == shifted { return shifted }
+
+  var pulls = List<(Size, Vec)>()
+  for d, place in places {
+    if place is some(it) { pulls.push((d, it.vec())) }
+  }
+
+  bent = bend(dots.map(dot => dot.vec()), pulls, is_taut: true)
+  List.filled_by(dots.size, d => places[d] else bent[d])
+}

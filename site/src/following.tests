@@ -1,10 +1,10 @@
 import test_tabs { BrowserTab, wait }
-import ./geometry { Dot, Vec, distance, heading, vec }
+import ./geometry { Dot, Vec, direction, distance, heading, vec }
 import ./hand { Hand }
-import ./helpers { aimed, ruled, shaky_box, sketch_of }
+import ./helpers { aimed, ruled, shaky_box, sketch_of, worst_stray }
 import ./leaning { hold_new_strokes, move_point, release }
 import ./page_helpers {
-  drag_handle, draw, handle_place, legend, open_blank_sheet, settle, shown_stroke,
+  bow, drag_handle, draw, handle_place, legend, open_blank_sheet, settle, shown_stroke,
 }
 import ./pen
 import ./scene { Scene, Wobble }
@@ -116,14 +116,20 @@ fn trace_of(scene: Scene, start: Vec, drawing: Drawing) -> List<Vec> {
   }
 }
 
-// Adds the stroke as the page does.
-fn add_drawing(edit sketch: Sketch, drawing: Drawing) {
+// Adds a stroke as the page does.
+fn add_trace(edit sketch: Sketch, trace: [Vec], wobble: Wobble = 0) {
   scene = Scene.of(sketch)
-  var shown = scene.picture(drawing.wobble)
-  slip = vec(F64(drawing.slip.0), F64(drawing.slip.1)) / 32.0
-  trace = trace_of(scene, place(shown, aimed_end(shown, drawing)) + slip, drawing)
+  var shown = scene.picture(wobble)
   pen.commit(edit sketch, edit shown, trace)
   hold_new_strokes(edit sketch, scene.perspective, shown.size - 1)
+}
+
+fn add_drawing(edit sketch: Sketch, drawing: Drawing) {
+  scene = Scene.of(sketch)
+  shown = scene.picture(drawing.wobble)
+  slip = vec(F64(drawing.slip.0), F64(drawing.slip.1)) / 32.0
+  trace = trace_of(scene, place(shown, aimed_end(shown, drawing)) + slip, drawing)
+  add_trace(edit sketch, trace, wobble: drawing.wobble)
 }
 
 // It erases among the first `earlier` strokes.
@@ -189,10 +195,15 @@ test "a stroke that's joined far from the ink gives way, whatever happens next" 
     return
   }
 
-  var as_left = Scene.of(without).picture(drawing.wobble / 3)
+  // The gap that was left from each dot to each that it joins, which is known by its ink.
+  var as_left = Scene.of(without).picture(drawing.wobble / 3), gaps = Map<(Size, Dot), F64>()
   as_left.push(sketch.strokes[9].dots)
-  gaps =
-    Map.of(corners_of(sketch, 9), ((mark, others)) => (mark.dot, gap_at(as_left, mark, others)))
+  for (mark, others) in corners_of(sketch, 9) {
+    for other in others {
+      gaps[(mark.dot, sketch.strokes[other.stroke].dots[other.dot])] =
+        gap_at(as_left, mark, [other])
+    }
+  }
 
   apply(edit sketch, change, 9)
   apply(edit without, change, 9)
@@ -205,7 +216,10 @@ test "a stroke that's joined far from the ink gives way, whatever happens next" 
 
   corners = corners_of(sketch, last)
   for (mark, others) in corners {
-    expect gap_at(shown, mark, others) <= (gaps.get(mark.dot) else panic("a new joint")) + 0.3
+    expect others.any(other => {
+      left = gaps.get((mark.dot, sketch.strokes[other.stroke].dots[other.dot])) else panic("new")
+      gap_at(shown, mark, [other]) <= left + 0.3
+    })
   }
 
   if scene.is_fixed[last] and corners.size == 1 {
@@ -237,4 +251,106 @@ test "in any session, a stroke with no point lands where it's drawn, and none co
       }
     }
   }
+}
+
+fn lean(edit sketch: Sketch, to: Vec) {
+  move_point(edit sketch, Scene.of(sketch).perspective, 0, to)
+}
+
+fn leaning_legs() -> Sketch {
+  var sketch = sketch_of(legs.map(x => ruled(x, 300.0, x, 500.0)))
+  lean(edit sketch, vec(1100.0, -400.0))
+  sketch
+}
+
+fn straight(sketch: Sketch, stroke: Size) -> List<Vec> {
+  Scene.of(sketch).picture(0)[stroke].map(dot => dot.vec())
+}
+
+fn last_of(points: [Vec]) -> Vec { points[points.size - 1] }
+
+test "a wave on a wave goes along too, and each keeps its gap when a leg is erased" {
+  var sketch = leaning_legs()
+  add_trace(edit sketch, wave_from(straight(sketch, 1)[0] + vec(3.0, -5.0)))
+  first = straight(sketch, 3)
+  add_trace(
+    edit sketch,
+    wave_from(vec(0.0, 0.0)).map(it => last_of(first) + vec(-it.y, it.x - 2.0)),
+  )
+  second = straight(sketch, 4)
+
+  sketch.erase(0)
+  expect is_shifted_to(straight(sketch, 2), first, vec(403.0, 295.0))
+  expect is_shifted_to(straight(sketch, 3), second, last_of(straight(sketch, 2)) - vec(0.0, 2.0))
+}
+
+test "a rail with no point stretches between corners that go back differently, and stays ruled" {
+  var sketch = leaning_legs()
+  (top, foot) = (straight(sketch, 0)[0], last_of(straight(sketch, 2)))
+  add_trace(edit sketch, ruled(top.x, top.y, foot.x, foot.y))
+  release(edit sketch)
+  rail = straight(sketch, 3)
+  expect rail[0] == vec(300.0, 300.0) and last_of(rail) == vec(500.0, 500.0)
+  expect bow(rail) < 0.15
+}
+
+test "a stroke that's joined within 20 pixels of the ink keeps every dot, and holds its corner" {
+  for (start, is_held) in [(320.0, true), (320.1, false)] {
+    var sketch = sketch_of(legs.map(x => ruled(x, 300.0, x, 500.0)))
+    lean(edit sketch, vec(4300.0, -19_600.0))
+    add_trace(edit sketch, wave_from(vec(start, 300.0)))
+    lean(edit sketch, vec(-500.0, -400.0))
+    expect (Scene.of(sketch).picture(0)[3] == sketch.ink()[3]) == is_held
+    expect (straight(sketch, 0)[0] == vec(start, 300.0)) == is_held
+    expect distance(straight(sketch, 0)[0], straight(sketch, 3)[0]) < 12.0
+  }
+}
+
+test "a stroke doesn't tie together two corners that only meet as they lean" {
+  var sketch = leaning_legs()
+  top = straight(sketch, 0)[0]
+  lean(edit sketch, vec(400.0, -9000.0))
+  add_trace(edit sketch, wave_from(vec(0.0, 0.0)).map(it => top + vec(it.y + 4.0, it.x)))
+  lean(edit sketch, vec(1100.0, -400.0))
+  add_trace(edit sketch, wave_from(top))
+  release(edit sketch)
+  expect Scene.of(sketch).picture(0)[3] == sketch.ink()[3]
+  expect straight(sketch, 0)[0] == vec(300.0, 300.0) and straight(sketch, 4)[0] == vec(300.0, 300.0)
+}
+
+test "a rough panel that's added to a leaning corner is still ruled toward its points" {
+  var sketch = leaning_box(1)
+  scene = Scene.of(sketch)
+  [upright, left] = [0, 3].map(s => {
+    scene.perspective.families[scene.perspective.family_of(s) else panic("no point")].point
+  }) else panic("two points")
+
+  start = last_of(straight(sketch, 1))
+  (along, down) = (direction(start, left) * 90.0, direction(upright, start) * 90.0)
+  corners = [start, start + along, start + along + down + vec(4.0, -9.0), start + down]
+  for i, from in corners {
+    to = corners[(i + 1) % 4]
+    add_trace(edit sketch, ruled(from.x, from.y, to.x, to.y))
+  }
+
+  expect not Scene.of(sketch).is_fixed.has(true) and worst_stray(Scene.of(sketch)) < 0.4
+  expect Scene.of(sketch).picture(0)[..9] == scene.picture(0)
+}
+
+test "a sketch that was saved without ties opens, with its wave on its corner" with test_tabs {
+  tab = open_blank_sheet()
+  tab.store(
+    :local,
+    "sketch",
+    """
+      \{"sketch": \{"joints_made": 1, "pins": [], "strokes": [
+        \{"dots": [\{"x": 3000, "y": 3000}, \{"x": 3000, "y": 5000}], "joints": [0, null]},
+        \{"dots": [\{"x": 3690, "y": 3280}, \{"x": 3600, "y": 3200}, \{"x": 3500, "y": 3280}],
+          "joints": [0, null, null]}]}}
+      """,
+  )
+  tab.reload()
+  wait(3s)
+  expect stands_plumb(tab, 0)
+  expect shown_stroke(tab, 1) == [vec(300.0, 300.0), vec(291.0, 292.0), vec(281.0, 300.0)]
 }

@@ -1,34 +1,46 @@
 // A sketch as a frame of nodes, one for each joint and each loose end, which the solver can move.
-import ./geometry { Vec }
+import ./geometry { Dot, Vec }
 import ./sketch { Sketch }
 import ./weld { find_hubs }
 
-// A node is pinned if a fixed stroke is joined there.
+// The solver can move a stroke that's free. It takes no notice of one that's waiting for its turn.
+pub type Role = placed | free | waiting
+
+// A node is pinned if a placed stroke is joined there.
 pub data Node { drawn: Vec, is_pinned: Bool = false }
 
 // A dot of a stroke that sits on a node.
 pub data Knot { dot: Size, node: Size, drawn: Vec }
 
-// `knots` has a list for each stroke, in the order of its dots. A fixed stroke's is empty.
+// `knots` has a list for each stroke, in the order of its dots. Only free strokes have any.
 pub data Frame { nodes: List<Node>, knots: List<List<Knot>>, pieces: List<List<Size>> }
 
-pub fn Frame.of(sketch: Sketch, is_fixed: [Bool]) -> Frame {
-  (hubs, pieces) = (find_hubs(sketch, is_fixed), find_pieces(sketch))
-  var frame = Frame { nodes: [], knots: List.filled(is_fixed.size, []), pieces }
+// `picture` has where the strokes start from.
+pub fn Frame.of(sketch: Sketch, picture: [List<Dot>], roles: [Role]) -> Frame {
+  joints = List.filled_by(roles.size, s => {
+    if roles[s] == :waiting { [] } else { sketch.strokes[s].joints.filter_map(joint => joint) }
+  })
+
+  var dots_at = Map<Int, Int>()
+  for joint in joints.flat_map(own => own) { dots_at.get_or_insert(joint, 0) += 1 }
+
+  (hubs, pieces) = (find_hubs(sketch, roles.map(role => role == :placed)), find_pieces(joints))
+  var frame = Frame { nodes: [], knots: List.filled(roles.size, []), pieces }
   var node_of_joint = Map<Int, Size>()
   for s in pieces.flat_map(piece => piece) {
-    if is_fixed[s] { continue }
-    stroke = sketch.strokes[s]
-    for dot, place in stroke.dots {
+    if roles[s] != :free { continue }
+    for dot, place in picture[s] {
       var node = Node { drawn: place.vec() }, number = frame.nodes.size
-      if stroke.joints[dot] is some(joint) and hubs.get(joint) is some(hub) {
+      if sketch.strokes[s].joints[dot] is some(joint)
+          and dots_at.get(joint) != 1
+          and hubs.get(joint) is some(hub) {
         node = Node {
-          drawn: sketch.strokes[hub.stroke].dots[hub.dot].vec(),
-          is_pinned: is_fixed[hub.stroke],
+          drawn: picture[hub.stroke][hub.dot].vec(),
+          is_pinned: roles[hub.stroke] == :placed,
         }
 
         number = node_of_joint.get_or_insert(joint, number)
-      } else if 0 < dot < stroke.dots.size - 1 {
+      } else if 0 < dot < picture[s].size - 1 {
         continue
       }
 
@@ -43,8 +55,7 @@ pub fn Frame.of(sketch: Sketch, is_fixed: [Bool]) -> Frame {
 // A piece is all the strokes that are joined together, listed as they spread out from the oldest.
 // Nodes that are linked then get numbers that are close, whatever order they were drawn in, which
 // keeps the solver quick.
-fn find_pieces(sketch: Sketch) -> List<List<Size>> {
-  joints = sketch.strokes.map(stroke => stroke.joints.filter_map(joint => joint))
+fn find_pieces(joints: [List<Int>]) -> List<List<Size>> {
   var strokes_at = Map<Int, List<Size>>()
   for s, own in joints {
     for joint in own { strokes_at.get_or_insert(joint, []).push(s) }

@@ -46,6 +46,17 @@ fn coordinate(pixels: F64) -> Coordinate {
 
 pub fn Dot.vec(self) -> Vec { vec(F64(@x), F64(@y)) / F64(dots_per_pixel) }
 
+pub fn Dot.shifted(self, x: Int, y: Int) -> Dot {
+  Dot { x: (@x + x).clamp(-paper_edge, paper_edge), y: (@y + y).clamp(-paper_edge, paper_edge) }
+}
+
+pub fn Dot.moved_as(self, from: Dot, to: Dot) -> Dot { @shifted(to.x - from.x, to.y - from.y) }
+
+// Whether the dots are no more than `slack` apart, across and down.
+pub fn are_within(a: Dot, b: Dot, slack: Size) -> Bool {
+  -slack <= a.x - b.x <= slack and -slack <= a.y - b.y <= slack
+}
+
 pub data Bounds { low: Vec, high: Vec }
 
 pub fn Bounds.of(points: [Vec]) -> Bounds? {

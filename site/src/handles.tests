@@ -75,5 +75,8 @@ test "a stroke joins the end that shows, and not where that end was drawn" {
   start = shown_stroke(tab, 0)[0]
   expect distance(start, vec(400.0, 300.0)) > 30.0
   draw(tab, [start + vec(-4.0, 4.0), start + vec(-4.0, -120.0)])
-  expect shown_stroke(tab, 0)[0] == shown_stroke(tab, 3)[0]
+  expect distance(shown_stroke(tab, 3)[0], start + vec(-4.0, 4.0)) < 0.01
+  drag_handle(tab, "Right", home)
+  expect distance(shown_stroke(tab, 0)[0], start) > 30.0
+  expect distance(shown_stroke(tab, 3)[0], shown_stroke(tab, 0)[0] + vec(-4.0, 4.0)) < 0.01
 }

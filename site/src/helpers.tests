@@ -1,8 +1,8 @@
-import ./contacts
 import ./geometry { Dot, Vec, vec }
 import ./hand { Hand }
+import ./pen
 import ./scene { Scene }
-import ./sketch { Mark, Sketch }
+import ./sketch { Mark, Picture, Sketch }
 
 // A straight stroke, with a dot every four pixels.
 pub fn ruled(x1: F64, y1: F64, x2: F64, y2: F64) -> List<Vec> {
@@ -11,12 +11,8 @@ pub fn ruled(x1: F64, y1: F64, x2: F64, y2: F64) -> List<Vec> {
 }
 
 pub fn sketch_of(strokes: [List<Vec>]) -> Sketch {
-  var sketch = Sketch()
-  for points in strokes {
-    dots = points.map(Dot.at)
-    sketch.add(dots, contacts.find(sketch.ink(), dots, 12.0))
-  }
-
+  var sketch = Sketch(), ink: Picture = []
+  for points in strokes { pen.commit(edit sketch, edit ink, points) }
   sketch
 }
 

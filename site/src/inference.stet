@@ -18,19 +18,35 @@ pub spec fn is_earned(family: Family, shapes: [Shape]) -> Bool {
   }
 }
 
-// `shapes` has the shape of each of the sketch's strokes.
-pub fn infer(sketch: Sketch, shapes: [Shape]) -> Perspective {
+// `shapes` has the shape of each of the sketch's strokes, and `follows` says which are followers.
+pub fn infer(sketch: Sketch, shapes: [Shape], follows: [Bool]) -> Perspective {
   claim every family in result.families { is_earned(family, shapes) }
 
   var perspective = Perspective()
   for pin in 0..sketch.pins.size { perspective.admit(pinned_family(sketch, shapes, pin)) }
 
-  free = strokes_where(shapes.size, s => perspective.family_of(s) is none)
-  lines = free.filter_map(s => shapes[s].as_line())
-  points = tidy(lines, find_points(lines, perspective.families.size))
-  for point in 0..points.size { perspective.admit(found_family(shapes, free, points, point)) }
+  // A follower may take a point that the others have found, but it doesn't move that point.
+  for family in find_families(perspective, shapes, follows.map(it => not it)) {
+    perspective.admit(family)
+  }
+
+  if follows.has(true) {
+    for family in find_families(perspective, shapes, List.filled(shapes.size, true)) {
+      if family.strokes.any(s => follows[s]) { perspective.admit(family) }
+    }
+  }
 
   perspective
+}
+
+// Families for the lines that have none yet. Only those that `have_say` place the points.
+fn find_families(known: Perspective, shapes: [Shape], have_say: [Bool]) -> List<Family> {
+  claim every family in result { is_earned(family, shapes) }
+
+  free = strokes_where(shapes.size, s => known.family_of(s) is none)
+  lines = free.filter(s => have_say[s]).filter_map(s => shapes[s].as_line())
+  points = tidy(lines, find_points(lines, known.families.size))
+  List.filled_by(points.size, point => found_family(shapes, free, points, point))
 }
 
 fn pinned_family(sketch: Sketch, shapes: [Shape], pin: Size) -> Family {

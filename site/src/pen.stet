@@ -1,7 +1,8 @@
 // Turns the pointer's path into strokes.
 import ./contacts
+import ./following { find_followers }
 import ./geometry { Dot, Vec, distance }
-import ./sketch { Picture, Sketch }
+import ./sketch { Gap, Mark, Picture, Sketch, Tie }
 
 // Dots are never much farther apart than this, so that a joint can be made anywhere along a stroke.
 const dot_spacing = 5.0
@@ -24,8 +25,45 @@ pub fn extend(edit trace: List<Vec>, point: Vec, least: F64) {
 pub fn commit(edit sketch: Sketch, edit shown: Picture, trace: [Vec], within: F64 = reach) {
   if trace.is_empty() { return }
   dots = trace.map(Dot.at)
-  sketch.add(dots, contacts.find(shown, dots, within))
+  found = contacts.find(shown, dots, within)
   shown.push(dots)
+  by_gap = found.sorted_by(((ours, theirs)) => {
+    distance(dots[ours.dot].vec(), shown[theirs.stroke][theirs.dot].vec())
+  })
+
+  nearest = nearest_corners(sketch, by_gap)
+  joined = if nearest != by_gap and can_merge(sketch, dots, by_gap) { by_gap } else { nearest }
+  ties = joined.map(((ours, theirs)) => Tie {
+    dot: ours.dot,
+    onto: theirs,
+    gap: Gap.between(shown[theirs.stroke][theirs.dot], dots[ours.dot]) else panic("out of reach"),
+  })
+
+  sketch.add(dots, joined, ties: ties)
+}
+
+// Those of the contacts that join each dot to just one corner, which is the first that it meets.
+fn nearest_corners(sketch: Sketch, contacts_by_gap: [(Mark, Mark)]) -> List<(Mark, Mark)> {
+  var first_met = Map<Size, Mark>(), kept = List<(Mark, Mark)>()
+  for (ours, theirs) in contacts_by_gap {
+    first = first_met.get_or_insert(ours.dot, theirs)
+    if first == theirs or sketch.are_joined(first, theirs) { kept.push((ours, theirs)) }
+  }
+
+  kept
+}
+
+// A dot that meets two corners makes them one. Where that would involve a follower, it would take
+// an earlier stroke away from where it belongs.
+fn can_merge(sketch: Sketch, dots: [Dot], found: [(Mark, Mark)]) -> Bool {
+  var merged = sketch
+  merged.add(dots, found)
+  own = merged.strokes[sketch.strokes.size].joints.filter(joint => joint is not none)
+  for s, follows in find_followers(merged, List.filled(merged.strokes.size, true)) {
+    if follows and merged.strokes[s].joints.any(joint => own.has(joint)) { return false }
+  }
+
+  true
 }
 
 test "a quick move is filled in, and jitter is left out" {

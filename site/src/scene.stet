@@ -1,6 +1,6 @@
 // Everything that the page works out from a sketch, and the pictures that it shows of it.
-import ./bending { bend }
-import ./geometry { Dot, Vec }
+import ./following { are_followers, find_followers, keeps_shape }
+import ./geometry { Dot }
 import ./inference { infer, is_earned }
 import ./leaning { drawn_toward }
 import ./perspective { Perspective }
@@ -8,7 +8,7 @@ import ./seats { Seating, outline }
 import ./shapes { Shape, shape_of }
 import ./sketch { Mark, Picture, Sketch }
 import ./straighten { Aim, Plan, straighten }
-import ./weld { Slack, holds_together, is_joined_up, weld }
+import ./weld { Slack, as_drawn, holds_together, is_joined_up, weld }
 
 // How much of the original wobble shows.
 pub type Wobble = Int where 0 <= it <= 100
@@ -20,10 +20,12 @@ pub type Scene {
   pub readonly shapes: List<Shape>,
   pub readonly perspective: Perspective,
   pub readonly is_fixed: List<Bool>,
+  follows: List<Bool>,
   straight: Picture,
   rough: Picture,
 }
   claim @shapes.size == @sketch.strokes.size and @is_fixed.size == @sketch.strokes.size
+  claim are_followers(@sketch, @is_fixed, @follows)
   claim every family in @perspective.families { is_earned(family, @shapes) }
   // The fixed strokes are those that have no vanishing point and aren't seats.
   claim every s, is_fixed in @is_fixed {
@@ -36,16 +38,31 @@ pub fn Scene.of(take sketch: Sketch) -> Scene {
   claim result.sketch == sketch
 
   shapes = sketch.strokes.map(stroke => shape_of(stroke.dots))
-  perspective = infer(sketch, shapes)
+
+  // Which strokes are fixed isn't known yet, so these are the ones that follow either way.
+  perspective = infer(sketch, shapes, find_followers(sketch, List.filled(shapes.size, false)))
   is_fixed =
     List.filled_by(shapes.size, s => shapes[s] is not :oval(_) and perspective.family_of(s) is none)
-  straight = straighten(sketch, plans_for(sketch, shapes, perspective))
-  rough = roughen(sketch, is_fixed)
-  Scene { sketch, shapes, perspective, is_fixed, straight, rough }
+  follows = find_followers(sketch, is_fixed)
+  proposed = straighten(sketch, plans_for(sketch, shapes, follows, perspective), follows)
+  straight = weld(sketch, is_fixed, follows, proposed, 0)
+  rough = as_drawn(sketch, is_fixed, follows)
+  Scene { sketch, shapes, perspective, is_fixed, follows, straight, rough }
 }
 
-fn plans_for(sketch: Sketch, shapes: [Shape], perspective: Perspective) -> List<Plan> {
-  seating = Seating.of(shapes.filter_map(shape => shape.as_oval()), perspective.level_families())
+fn plans_for(
+  sketch: Sketch,
+  shapes: [Shape],
+  follows: [Bool],
+  perspective: Perspective,
+) -> List<Plan> {
+  // A seat that follows takes its look from the others, if there are any.
+  ovals = shapes.filter_map(shape => shape.as_oval())
+  leading = List
+    .filled_by(shapes.size, s => if follows[s] { none } else { shapes[s].as_oval() })
+    .filter_map(oval => oval)
+  seating =
+    Seating.of(if leading.is_empty() { ovals } else { leading }, perspective.level_families())
   List.filled_by(shapes.size, s => {
     if shapes[s] is :oval(oval) {
       return Plan.follow(outline(sketch.strokes[s], oval, seating.seat_for(oval)))
@@ -59,32 +76,26 @@ fn plans_for(sketch: Sketch, shapes: [Shape], perspective: Perspective) -> List<
   })
 }
 
-// The picture with all its wobble. That's the ink, except that a stroke which was joined to a
-// corner after the corner had moved far is bent to follow it back.
-fn roughen(sketch: Sketch, is_fixed: [Bool]) -> Picture {
-  welded = weld(sketch, is_fixed, sketch.ink(), slack_at(100))
-  List.filled_by(welded.size, s => {
-    stroke = sketch.strokes[s]
-    if welded[s] == stroke.dots { return stroke.dots }
-    var pulls = List<(Size, Vec)>()
-    for dot, joint in stroke.joints {
-      if joint is not none { pulls.push((dot, welded[s][dot].vec())) }
-    }
-
-    bend(stroke.dots.map(dot => dot.vec()), pulls)
-  })
-}
-
 pub fn Scene.picture(self, wobble: Wobble) -> Picture {
   claim @sketch.matches(result)
 
-  // A stroke that fits no vanishing point is left exactly as it was drawn.
+  // Unless it's a follower, a stroke that fits no vanishing point is left exactly as it was drawn,
+  // and with all the wobble back so is every other.
   claim every s, stroke in @sketch.strokes {
-    if @is_fixed[s] { result[s] == stroke.dots }
+    if (@is_fixed[s] or wobble == 100) and not @follows[s] { result[s] == stroke.dots }
   }
 
-  // Corners stay joined. With all the wobble back, a dot may be 20 pixels from its joint's hub.
-  claim is_joined_up(@sketch, @is_fixed, result, 2 * wobble)
+  // A follower that's joined to earlier strokes in one place is then only shifted.
+  claim every s, dots in result {
+    if (@is_fixed[s] or wobble == 100) and @follows[s] { keeps_shape(@sketch, s, dots) }
+  }
+
+  // Corners stay joined. As the wobble returns, a dot may come to be 20 pixels from its hub.
+  claim if wobble < 100 {
+    is_joined_up(@sketch, @is_fixed, @follows, result, slack_at(wobble))
+  }
+
+  // No stroke hangs clear of its corner, wherever the slider is.
   claim holds_together(@sketch, result)
 
   // With no wobble, there's no gap at all where two straightened strokes meet.
@@ -97,7 +108,14 @@ pub fn Scene.picture(self, wobble: Wobble) -> Picture {
     }
   }
 
-  weld(@sketch, @is_fixed, blend(@straight, @rough, F64(wobble) / 100.0), slack_at(wobble))
+  if wobble == 100 { return as_drawn(@sketch, @is_fixed, @follows) }
+  weld(
+    @sketch,
+    @is_fixed,
+    @follows,
+    blend(@straight, @rough, F64(wobble) / 100.0),
+    slack_at(wobble),
+  )
 }
 
 // The picture that's `share` of the way from one picture of a sketch to another.

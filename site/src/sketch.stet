@@ -1,7 +1,7 @@
 // The ink as it was drawn, and the joints where its strokes meet.
 import json { Json }
 import ./bearing { Bearing }
-import ./geometry { Dot }
+import ./geometry { Dot, are_within }
 
 // One dot of one stroke, by their positions in their lists.
 pub data Mark { stroke: Size, dot: Size }
@@ -12,8 +12,15 @@ pub data Pin { home: Dot, at: Dot, bearing: Bearing }
 // Ties a stroke to a pin, which was at `drawn_toward` when the stroke was drawn.
 pub data Hold { pin: Size, drawn_toward: Dot }
 
-// `joints` has an entry for each dot. Dots that have the same number there are joined.
-pub data Stroke { dots: List<Dot>, joints: List<Int?>, hold: Hold? = none }
+// The way from one dot to another that's near it, in tenths of a pixel.
+pub data Gap { x: Int, y: Int } where -200 <= x <= 200 and -200 <= y <= 200
+
+// The gap that was left on the screen when this `dot` was drawn `onto` an earlier stroke.
+pub data Tie { dot: Size, onto: Mark, gap: Gap }
+
+// `joints` has an entry for each dot. Dots that have the same number there are joined. `ties` has
+// the narrowest gaps first.
+pub data Stroke { dots: List<Dot>, joints: List<Int?>, hold: Hold? = none, ties: List<Tie> = [] }
   where dots.size >= 1 and joints.size == dots.size
 
 pub type Sketch {
@@ -22,17 +29,26 @@ pub type Sketch {
   joints_made: Int = 0,
 }
 
+pub Mark is Json
 pub Pin is Json
 pub Hold is Json
+pub Gap is Json
+pub Tie is Json
 pub Stroke is Json
 pub Sketch is Json
 
 // Where each dot of each stroke is shown.
 pub type Picture = List<List<Dot>>
 
+pub fn Gap.between(from: Dot, to: Dot) -> Gap? {
+  if are_within(from, to, 200) { Gap { x: to.x - from.x, y: to.y - from.y } } else { none }
+}
+
 pub fn Sketch.new() -> Sketch { Sketch {} }
 
 pub fn Sketch.ink(self) -> Picture { @strokes.map(stroke => stroke.dots) }
+
+pub fn Sketch.ink_at(self, mark: Mark) -> Dot { @strokes[mark.stroke].dots[mark.dot] }
 
 // Whether the picture has a place for every dot, and no others.
 pub fn Sketch.matches(self, picture: [List<Dot>]) -> Bool {
@@ -61,7 +77,7 @@ pub fn Sketch.are_joined(self, a: Mark, b: Mark) -> Bool {
 }
 
 // Adds a stroke, and joins each pair of `contacts`.
-pub fn Sketch.add(edit self, dots: [Dot], contacts: [(Mark, Mark)]) {
+pub fn Sketch.add(edit self, dots: [Dot], contacts: [(Mark, Mark)], ties: [Tie] = []) {
   require dots.size >= 1
 
   claim @strokes.size == old @strokes.size + 1 and @strokes[old @strokes.size].dots == dots
@@ -74,7 +90,7 @@ pub fn Sketch.add(edit self, dots: [Dot], contacts: [(Mark, Mark)]) {
     if (old self).are_joined(a, b) { @are_joined(a, b) }
   }
 
-  @strokes.push(Stroke { dots, joints: List.filled(dots.size, none) })
+  @strokes.push(Stroke { dots, joints: List.filled(dots.size, none), ties })
   for (a, b) in contacts {
     if @has(a) and @has(b) { @join(a, b) }
   }
@@ -130,7 +146,16 @@ pub fn Sketch.hold(edit self, stroke: Size, hold: Hold) {
 pub fn Sketch.erase(edit self, stroke: Int) {
   require 0 <= stroke < @strokes.size
 
-  claim @strokes == old @strokes[..stroke] + old @strokes[stroke + 1..]
+  claim @strokes.size == old @strokes.size - 1
+  claim every s, after in @strokes {
+    after == Stroke { ..(old @strokes)[if s < stroke { s } else { s + 1 }], ties: after.ties }
+  }
 
   _ = @strokes.remove(stroke)
+  for edit other in @strokes {
+    other.ties.retain(tie => tie.onto.stroke != stroke)
+    for edit tie in other.ties {
+      if tie.onto.stroke > stroke { tie.onto.stroke -= 1 }
+    }
+  }
 }

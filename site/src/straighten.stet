@@ -1,11 +1,12 @@
 // Moves a sketch's nodes until its lines run toward their vanishing points. Strokes that meet share
 // a node, so they move together. This only proposes a picture, and weld.stet has the last word.
 import ./bending { bend }
-import ./frame { Frame, Knot }
+import ./following { Corners, follow, is_near }
+import ./frame { Frame, Knot, Role }
 import ./geometry { Bounds, Dot, Vec, direction, distance, vec }
 import ./leash { Leash, leash_length }
 import ./least_squares { Term, Wishes }
-import ./sketch { Picture, Sketch }
+import ./sketch { Mark, Picture, Sketch }
 
 // A line's vanishing point now, and where that was when the line was drawn.
 pub data Aim { point: Vec, drawn_toward: Vec }
@@ -35,34 +36,100 @@ const rein_weight = 100.0
 
 const most_firmness = 10.0
 
-pub fn straighten(sketch: Sketch, plans: [Plan]) -> Picture {
-  frame = Frame.of(sketch, plans.map(plan => plan is :keep))
-  leashes = leashes_for(sketch, frame, plans)
-  places = rein_in(frame, plans, leashes, settle(frame, plans, leashes))
-  List.filled_by(plans.size, s => match plans[s] {
-    :aim(_) => rule_through(frame.knots[s], places)
-    :follow(outline) => bend(outline, frame.knots[s].map(knot => (knot.dot, places[knot.node])))
-    :keep => sketch.strokes[s].dots
-  })
+// Followers take their turns after the strokes that they follow, which they then can't move.
+pub fn straighten(sketch: Sketch, plans: [Plan], follows: [Bool]) -> Picture {
+  corners = Corners.of(sketch)
+  turns = find_turns(sketch, corners, plans, follows)
+  var picture = sketch.ink()
+  for turn in 0..=(turns.max() else 0) {
+    for s in 0..plans.size {
+      if follows[s] and turns[s] == turn { picture[s] = follow(sketch, corners, picture, s) }
+    }
+
+    // A newer follower mustn't even count toward the size of a piece.
+    is_free = List.filled_by(plans.size, s => turns[s] == turn and plans[s] is not :keep)
+    newest = is_free.find_last_where(it => it) else continue
+    roles = List.filled_by(plans.size, s => {
+      if is_free[s] { return Role.free }
+      if turns[s] > turn or (follows[s] and s > newest) { Role.waiting } else { Role.placed }
+    })
+
+    straighten_free(edit picture, sketch, plans, roles)
+  }
+
+  picture
 }
 
-// A leash for each end of each line, unless a fixed stroke holds that end.
+// Followers that were drawn near each other share a turn, so that they're straightened together.
+// One that's kept as drawn has to wait, or it would hold the corner that it should follow.
+fn find_turns(sketch: Sketch, corners: Corners, plans: [Plan], follows: [Bool]) -> List<Int> {
+  proved require corners.are_of(sketch)
+
+  var turns = List.filled(plans.size, 0)
+  for s, stroke in sketch.strokes {
+    if not follows[s] { continue }
+    turns[s] = 1
+    for dot in 0..stroke.dots.size {
+      mark = Mark { stroke: s, dot }
+      for other in corners.before(sketch, mark) {
+        can_share =
+          plans[other.stroke] is :keep or (plans[s] is not :keep and is_near(sketch, other, mark))
+        turns[s] = max(turns[s], turns[other.stroke] + (if can_share { 0 } else { 1 }))
+      }
+    }
+  }
+
+  turns
+}
+
+fn straighten_free(edit picture: Picture, sketch: Sketch, plans: [Plan], roles: [Role]) {
+  frame = Frame.of(sketch, picture, roles)
+  own_plans = List.filled_by(plans.size, s => match plans[s] {
+    _ if roles[s] != :free => Plan.keep
+    :follow(outline) => Plan.follow(moved_along(outline, sketch.strokes[s].dots, picture[s]))
+    else => plans[s]
+  })
+
+  leashes = leashes_for(sketch, frame, plans)
+  places = rein_in(frame, own_plans, leashes, settle(frame, own_plans, leashes))
+  for s, knots in frame.knots {
+    match own_plans[s] {
+      :aim(_) => picture[s] = rule_through(knots, places)
+      :follow(outline) =>
+        picture[s] = bend(outline, knots.map(knot => (knot.dot, places[knot.node])))
+      :keep => {}
+    }
+  }
+}
+
+// A seat's outline, moved as its stroke has been.
+fn moved_along(outline: [Vec], ink: [Dot], dots: [Dot]) -> List<Vec> {
+  List.filled_by(outline.size, d => outline[d] + (dots[d].vec() - ink[d].vec()))
+}
+
+// A leash for each end of each free line, unless a placed stroke holds that end.
 fn leashes_for(sketch: Sketch, frame: Frame, plans: [Plan]) -> List<Leash> {
   var leashes = List<Leash>()
   for piece in frame.pieces {
-    bounds = Bounds.of(piece.flat_map(s => sketch.strokes[s].dots.map(dot => dot.vec())))
-      else panic("a piece has dots")
-    var ends = List<Knot>(), lean = 0.0
+    var ends = List<(Knot, Vec)>(), lean = 0.0
     for s in piece {
       :aim(aim) = plans[s] else continue
-      [first, .., last] = frame.knots[s] else panic("a line has two ends")
-      ends.extend([first, last].filter(end => not frame.nodes[end.node].is_pinned))
-      lean = max(lean, lean_of(first.drawn, last.drawn, aim))
+      ink = sketch.strokes[s].dots
+      lean = max(lean, lean_of(ink[0].vec(), ink[ink.size - 1].vec(), aim))
+      [first, .., last] = frame.knots[s] else continue
+      for end in [first, last] {
+        if not frame.nodes[end.node].is_pinned { ends.push((end, ink[end.dot].vec())) }
+      }
     }
 
+    if ends.is_empty() { continue }
+    bounds = Bounds.of(piece.flat_map(s => sketch.strokes[s].dots.map(dot => dot.vec())))
+      else panic("a piece has dots")
     length = leash_length(bounds.size(), lean)
-    for end in ends {
-      leashes.push(Leash { node: end.node, post: end.drawn, length })
+    for (end, ink) in ends {
+      // Following a corner may already have taken an end past the limit.
+      post = if distance(end.drawn, ink) <= length { ink } else { end.drawn }
+      leashes.push(Leash { node: end.node, post, length })
     }
   }
 

@@ -12,20 +12,24 @@ fn torn(sketch: Sketch) -> Picture {
   ]
 }
 
+fn welded(is_fixed: [Bool], proposed: [List<Dot>], slack: Slack) -> Picture {
+  weld(corner(), is_fixed, following.find_followers(corner(), is_fixed), proposed, slack)
+}
+
 test "a corner that the proposal tears apart is closed again" {
-  picture = weld(corner(), [false, false], torn(corner()), 0)
+  picture = welded([false, false], torn(corner()), 0)
   expect picture[0] == torn(corner())[0]
   expect picture[1][0] == Dot { x: 0, y: -500 }
   expect picture[1][1..] == torn(corner())[1][1..]
 }
 
 test "a corner goes to the stroke that can't move" {
-  picture = weld(corner(), [false, true], torn(corner()), 0)
+  picture = welded([false, true], torn(corner()), 0)
   expect picture[1] == corner().strokes[1].dots
   expect picture[0].last() == Dot { x: 30, y: 40 }
 }
 
 test "a gap within the slack is left alone" {
-  expect weld(corner(), [false, false], corner().ink(), 40) == corner().ink()
-  expect weld(corner(), [false, false], corner().ink(), 39) != corner().ink()
+  expect welded([false, false], corner().ink(), 40) == corner().ink()
+  expect welded([false, false], corner().ink(), 39) != corner().ink()
 }
