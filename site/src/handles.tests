@@ -1,8 +1,8 @@
-import test_tabs { BrowserTab }
+import test_tabs { BrowserTab, css, open_tab }
 import ./geometry { distance }
 import ./page_helpers {
-  bowed, drag_handle, draw, draw_fan, handle_place, legend, miss, open_blank_sheet, settle,
-  shown_stroke,
+  bowed, choose, drag_handle, draw, draw_fan, handle_place, legend, miss, open_blank_sheet, paper,
+  settle, shown_stroke,
 }
 
 with test_tabs
@@ -79,4 +79,41 @@ test "a stroke joins the end that shows, and not where that end was drawn" {
   drag_handle(tab, "Right", home)
   expect distance(shown_stroke(tab, 0)[0], start) > 30.0
   expect distance(shown_stroke(tab, 3)[0], shown_stroke(tab, 0)[0] + vec(-4.0, 4.0)) < 0.01
+}
+
+test "a handle that's dropped on another leaves both clear, and each takes its own point" {
+  set_time_limit(2m)
+  tab = open_tab("/")
+  tab.resize(1280, 800)
+  choose(tab, "One chair")
+  tab.type("Wobble", "0")
+  drag_handle(tab, "Upright", handle_place(tab, "Upright") + vec(250.0, 0.0))
+  tab.screenshot("dropped")
+  expect_clear_handles(tab)
+
+  for name in ["Left", "Upright", "Right"] {
+    middle = handle_place(tab, name)
+    tab.point_at(paper(), middle.x, middle.y)
+    tab.pointer_down()
+    expect tab.is_focused("{name} vanishing point")
+    tab.pointer_up()
+  }
+}
+
+// Neither a handle nor its name overlaps another handle or its name.
+fn expect_clear_handles(tab: BrowserTab) {
+  (handles, names) = (tab.bounding_boxes(css(".handle")), tab.bounding_boxes(css(".handle .name")))
+  for i in 0..handles.size {
+    for j in 0..i {
+      for (a, b) in [
+        (handles[i], handles[j]),
+        (handles[i], names[j]),
+        (names[i], handles[j]),
+        (names[i], names[j]),
+      ] {
+        is_beside = a.x >= b.x + b.width or b.x >= a.x + a.width
+        expect is_beside or a.y >= b.y + b.height or b.y >= a.y + a.height
+      }
+    }
+  }
 }
