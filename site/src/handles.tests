@@ -1,9 +1,13 @@
+import json
 import test_tabs { BrowserTab, css, open_tab }
-import ./geometry { distance }
+import ./geometry { Dot, distance }
+import ./hand { Hand }
+import ./helpers { ruled, sketch_of }
 import ./page_helpers {
   bowed, choose, drag_handle, draw, draw_fan, handle_place, legend, miss, open_blank_sheet, paper,
   settle, shown_stroke,
 }
+import ./sketch { Hold, Pin }
 
 with test_tabs
 
@@ -100,9 +104,38 @@ test "a handle that's dropped on another leaves both clear, and each takes its o
   }
 }
 
-// Neither a handle nor its name overlaps another handle or its name.
+test "six points that crowd any part of the screen, or lie beyond it, have clear handles" {
+  set_time_limit(2m)
+  var sketch = sketch_of(List.filled_by(18, i => ruled(20.0 * F64(i), 0.0, 20.0 * F64(i), 80.0)))
+  var hand = Hand(1)
+  tab = open_blank_sheet()
+  for (width, height) in [(1280, 800), (360, 700)] {
+    tab.resize(width, height)
+    for spot in 0..9 {
+      crowd = vec(F64(spot % 3 - 1), F64(spot / 3 - 1)) * 900.0 + vec(170.0, 40.0)
+      pins = List.filled_by(6, _ => {
+        Pin { home: Dot.at(crowd), at: Dot.at(hand.near(crowd, 60.0)), bearing: :upright }
+      })
+
+      holds = List.filled_by(18, s => some(Hold { pin: s / 3, drawn_toward: pins[s / 3].at }))
+      sketch.set_pins(pins, holds)
+      tab.store(:local, "sketch", "\{\"sketch\": {json.encode(sketch)}}")
+      settle()
+      expect tab.count(css(".handle")) == 6
+      expect_clear_handles(tab)
+    }
+  }
+}
+
+// Neither a handle nor its name overlaps another handle or its name, or leaves the paper.
 fn expect_clear_handles(tab: BrowserTab) {
   (handles, names) = (tab.bounding_boxes(css(".handle")), tab.bounding_boxes(css(".handle .name")))
+  sheet = tab.bounding_box(paper())
+  for box in handles + names {
+    expect box.x >= sheet.x and box.x + box.width <= sheet.x + sheet.width
+    expect box.y >= sheet.y and box.y + box.height <= sheet.y + sheet.height
+  }
+
   for i in 0..handles.size {
     for j in 0..i {
       for (a, b) in [
