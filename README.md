@@ -15,8 +15,9 @@ It opens on a beginner's café. **New** has a blank sheet and two more examples.
 - **Draw** with a mouse, a stylus or a finger. Three straight strokes that run the same way get a
   vanishing point, take its color and straighten toward it. Flat ovals become matching seats.
 - **Drag a vanishing point**, or use the arrow keys on it, and the furniture stretches and leans.
-  A handle with an arrow stands for a point that's off the screen. After the first drag the points
-  stay put, and new strokes can aim at them, until you press **Reset points**.
+  A handle with an arrow stands for a point that's off the screen. Handles that would overlap move
+  apart once you let go. After the first drag the points stay put, and new strokes can aim at them,
+  until you press **Reset points**.
 - **Slide** from Straight to As drawn to bring the wobble back.
 - There's an eraser, undo, zoom and an SVG download, and `?` lists the keys. The sketch is saved in
   the browser.

@@ -36,6 +36,8 @@
 .name {
   position: absolute;
   top: 41px;
+  min-width: 52px;
+  text-align: center;
   color: var(--hue);
   font: italic 600 0.9rem var(--font-heading);
   text-shadow: 0 0 3px var(--paper), 0 0 3px var(--paper), 0 0 5px var(--paper);
@@ -44,3 +46,7 @@
 }
 
 .label-above .name { top: auto; bottom: 41px }
+
+/* A long name would hang over the side of the paper. */
+.at-left .name { left: -4px }
+.at-right .name { right: -4px }

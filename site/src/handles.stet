@@ -9,7 +9,8 @@ import ./studio
 pub var highlighted: Size? = none
 
 // `grabbed` is where the pointer went down in the window, and `from` is where the point was then.
-data Drag { pointer: Int, family: Size, grabbed: Vec, from: Vec }
+// `aside` is how far its handle had moved to be clear of the others.
+data Drag { pointer: Int, family: Size, grabbed: Vec, from: Vec, aside: Vec }
 
 var drag: Drag? = none
 
@@ -20,9 +21,15 @@ task drop_stale_drag {
   cancel()
 }
 
-fn grab(event: PointerEvent, family: Size, from: Vec) {
+fn grab(event: PointerEvent, family: Size, from: Vec, aside: Vec) {
   if event.button != 0 or @drag is not none { return }
-  @drag = Drag { pointer: event.id, family, grabbed: vec(event.client_x, event.client_y), from }
+  @drag = Drag {
+    pointer: event.id,
+    family,
+    grabbed: vec(event.client_x, event.client_y),
+    from,
+    aside,
+  }
 }
 
 fn pull(event: PointerEvent) {
@@ -64,23 +71,38 @@ fn nudge(event: KeyEvent, family: Size, from: Vec) {
 }
 
 pub view Handles() {
-  for entry in studio.entries key entry.family { <Handle entry={entry}/> }
+  points = studio.scene.perspective.families.map(family => family.point)
+  places = camera.viewport.handles_for(points)
+
+  for entry in studio.entries key entry.family {
+    clear_place = places.get(entry.family) else continue
+    <Handle entry={entry} clear_place={clear_place}/>
+  }
 }
 
-view Handle(entry: Entry) {
+view Handle(entry: Entry, clear_place: Vec) {
   family = studio.scene.perspective.families.get(entry.family) else return
   viewport = camera.viewport
-  place = viewport.handle_for(family.point)
-  way = place - viewport.size / 2.0
+  spot = viewport.handle_for(family.point)
+  way = spot - viewport.size / 2.0
+
+  // A handle stays under the pointer until it's let go, even as it passes another.
+  place = if @drag is some(drag) and drag.family == entry.family {
+    spot + drag.aside
+  } else {
+    clear_place
+  }
 
   <button
     class="plain handle hue-{entry.hue.name}"
-    class.label-above={way.y > viewport.size.y / 2.0 - 60.0}
+    class.label-above={place.y > viewport.size.y - 60.0}
+    class.at-left={place.x < 36.0}
+    class.at-right={place.x > viewport.size.x - 36.0}
     style.left="{place.x.round_to(1)}px"
     style.top="{place.y.round_to(1)}px"
     aria-label="{entry.name} vanishing point"
     aria-description="Drag it, or use the arrow keys."
-    on.pointerdown={grab(event, entry.family, family.point)}
+    on.pointerdown={grab(event, entry.family, family.point, place - spot)}
     on.pointermove={pull(event)}
     on.pointerup={let_go(event)}
     on.pointercancel={cancel()}

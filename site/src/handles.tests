@@ -92,14 +92,13 @@ test "a handle that's dropped on another leaves both clear, and each takes its o
   choose(tab, "One chair")
   tab.type("Wobble", "0")
   drag_handle(tab, "Upright", handle_place(tab, "Upright") + vec(250.0, 0.0))
-  tab.screenshot("dropped")
   expect_clear_handles(tab)
 
   for name in ["Left", "Upright", "Right"] {
     middle = handle_place(tab, name)
-    tab.point_at(paper(), middle.x, middle.y)
+    tab.hover("{name} vanishing point")
     tab.pointer_down()
-    expect tab.is_focused("{name} vanishing point")
+    expect tab.is_focused("{name} vanishing point") and handle_place(tab, name) == middle
     tab.pointer_up()
   }
 }
