@@ -80,8 +80,8 @@ proofs are about the picture that it settles on, and not the half second in whic
 - A follower with no point keeps the gap that you left, even at Straight. Where a corner has the ink
   of several strokes, one with no point follows if it's far from any, and others if far from all.
 - A follower's end joins only the nearest corner within reach, so that it can't tie two together.
-- A follower can take a vanishing point, or be the third stroke that makes one, but it doesn't move
-  a point that the other strokes have found. A seat that follows takes its look from the other seats.
+- A follower can take a vanishing point, or complete a new one, but it doesn't move a point that the
+  other strokes have found. A seat that follows takes its look from the other seats.
 - A follower goes back to its own ink when the strokes that it follows are erased.
 - Legs are stood plumb and the horizon is leveled, unless the strokes clearly say otherwise.
 - Circles and upright ovals aren't seats, and are left as drawn.

@@ -184,15 +184,17 @@ fn lead_of(sketch: Sketch, mark: Mark, earlier: [Mark]) -> (Mark, Gap)? {
   }
 
   if earlier.is_empty() { return none }
-  for tie in sketch.strokes[mark.stroke].ties {
-    if tie.dot == mark.dot and earlier.has(tie.onto) { return (tie.onto, tie.gap) }
+  if sketch.strokes[mark.stroke].ties is some(ties) {
+    for tie in ties {
+      if tie.dot == mark.dot and earlier.has(tie.onto) { return (tie.onto, tie.gap) }
+    }
+  } else {
+    for lead in earlier {
+      if Gap.between(sketch.ink_at(lead), sketch.ink_at(mark)) is some(gap) { return (lead, gap) }
+    }
   }
 
-  // What it was drawn on has been erased, or the sketch was saved without ties.
-  for lead in earlier {
-    if Gap.between(sketch.ink_at(lead), sketch.ink_at(mark)) is some(gap) { return (lead, gap) }
-  }
-
+  // Nothing tells what gap was left, as when the stroke that it was drawn on has been erased.
   (earlier[0], Gap { x: 0, y: 0 })
 }
 

@@ -177,23 +177,18 @@ fn gap_at(picture: [List<Dot>], mark: Mark, others: [Mark]) -> F64 {
   others.map(other => distance(place(picture, mark), place(picture, other))).min() else 0.0
 }
 
-fn is_far_from_ink(sketch: Sketch, mark: Mark, others: [Mark]) -> Bool {
+fn is_joined_far(sketch: Sketch, stroke: Size) -> Bool {
   ink = sketch.ink()
-  others.all(other => (place(ink, mark) - place(ink, other)).max_abs_component() > 20.01)
+  corners_of(sketch, stroke).any(((mark, others)) => {
+    others.all(other => (place(ink, mark) - place(ink, other)).max_abs_component() > 20.01)
+  })
 }
 
-test "a stroke that's joined far from the ink gives way, whatever happens next" (
-  seed: u8,
-  drawing: Drawing,
-  change: Change,
-  wobble: Wobble,
-) {
+fn expect_to_give_way(seed: Int, drawing: Drawing, change: Change, wobble: Wobble) {
   var without = leaning_box(seed)
   var sketch = without
   add_drawing(edit sketch, Drawing { ..drawing, wobble: drawing.wobble / 3 })
-  if not corners_of(sketch, 9).any(((mark, others)) => is_far_from_ink(sketch, mark, others)) {
-    return
-  }
+  if not is_joined_far(sketch, 9) { return }
 
   // The gap that was left from each dot to each that it joins, which is known by its ink.
   var as_left = Scene.of(without).picture(drawing.wobble / 3), gaps = Map<(Size, Dot), F64>()
@@ -209,6 +204,9 @@ test "a stroke that's joined far from the ink gives way, whatever happens next" 
   apply(edit without, change, 9)
   (scene, alone, last) = (Scene.of(sketch), Scene.of(without), without.strokes.size)
   shown = scene.picture(wobble)
+
+  // Erasing may have left it with only joints that are near the ink.
+  if not is_joined_far(sketch, last) { return }
 
   // A later line can be the third that makes a point, and then the others rightly straighten.
   if scene.is_fixed[..last] == alone.is_fixed { expect shown[..last] == alone.picture(wobble) }
@@ -226,6 +224,20 @@ test "a stroke that's joined far from the ink gives way, whatever happens next" 
     (dots, ink) = (shown[last].map(dot => dot.vec()), sketch.ink()[last].map(dot => dot.vec()))
     expect is_shifted_to(dots, ink, dots[0])
   }
+}
+
+test "a stroke that's joined far from the ink gives way, whatever happens next" (
+  seed: u8,
+  drawing: Drawing,
+  change: Change,
+  wobble: Wobble,
+) {
+  expect_to_give_way(seed, drawing, change, wobble)
+}
+
+test "a seat's gap doesn't widen when the stroke that it touched is erased from its corner" {
+  seat = Drawing { kind: :seat, from: 40, slip: (61, 0), turn: 70, wobble: 51 }
+  expect_to_give_way(171, seat, :erase(6), 11)
 }
 
 test "in any session, a stroke with no point lands where it's drawn, and none comes off" (
@@ -353,4 +365,19 @@ test "a sketch that was saved without ties opens, with its wave on its corner" w
   wait(3s)
   expect stands_plumb(tab, 0)
   expect shown_stroke(tab, 1) == [vec(300.0, 300.0), vec(291.0, 292.0), vec(281.0, 300.0)]
+}
+
+test "followers can make a point, which a later follower takes without moving it" {
+  var sketch = leaning_legs()
+  point = vec(1300.0, 500.0)
+  for leg in 0..3 {
+    top = straight(sketch, leg)[0]
+    add_trace(edit sketch, aimed(top.x, top.y, point, length: 60.0))
+  }
+
+  [_, made] = Scene.of(sketch).perspective.families else panic("not two points")
+  foot = last_of(straight(sketch, 2))
+  add_trace(edit sketch, aimed(foot.x, foot.y, point + vec(0.0, 80.0)))
+  [_, taken] = Scene.of(sketch).perspective.families else panic("not two points")
+  expect taken.strokes == [3, 4, 5, 6] and taken.point == made.point
 }

@@ -2,7 +2,7 @@
 import ./bearing { Bearing }
 import ./convergence { fits }
 import ./geometry { Vec }
-import ./grouping { best_point, find_points }
+import ./grouping { best_point, find_points, most_points }
 import ./horizon { tidy }
 import ./perspective { Family, Perspective }
 import ./shapes { Shape }
@@ -30,9 +30,15 @@ pub fn infer(sketch: Sketch, shapes: [Shape], follows: [Bool]) -> Perspective {
     perspective.admit(family)
   }
 
-  if follows.has(true) {
-    for family in find_families(perspective, shapes, List.filled(shapes.size, true)) {
-      if family.strokes.any(s => follows[s]) { perspective.admit(family) }
+  // One that takes none may complete a new point, with the strokes that were there before it.
+  for s, is_follower in follows {
+    if perspective.families.size >= most_points { break }
+    if not is_follower or shapes[s] is not :line(_) or perspective.family_of(s) is not none {
+      continue
+    }
+
+    for family in find_families(perspective, shapes, List.filled_by(shapes.size, it => it <= s)) {
+      if family.strokes.has(s) { perspective.admit(family) }
     }
   }
 

@@ -19,8 +19,8 @@ pub data Gap { x: Int, y: Int } where -200 <= x <= 200 and -200 <= y <= 200
 pub data Tie { dot: Size, onto: Mark, gap: Gap }
 
 // `joints` has an entry for each dot. Dots that have the same number there are joined. `ties` has
-// the narrowest gaps first.
-pub data Stroke { dots: List<Dot>, joints: List<Int?>, hold: Hold? = none, ties: List<Tie> = [] }
+// the narrowest gaps first, and is none if the stroke was saved without them.
+pub data Stroke { dots: List<Dot>, joints: List<Int?>, hold: Hold? = none, ties: List<Tie>? = none }
   where dots.size >= 1 and joints.size == dots.size
 
 pub type Sketch {
@@ -90,7 +90,7 @@ pub fn Sketch.add(edit self, dots: [Dot], contacts: [(Mark, Mark)], ties: [Tie] 
     if (old self).are_joined(a, b) { @are_joined(a, b) }
   }
 
-  @strokes.push(Stroke { dots, joints: List.filled(dots.size, none), ties })
+  @strokes.push(Stroke { dots, joints: List.filled(dots.size, none), ties: ties.list() })
   for (a, b) in contacts {
     if @has(a) and @has(b) { @join(a, b) }
   }
@@ -153,9 +153,12 @@ pub fn Sketch.erase(edit self, stroke: Int) {
 
   _ = @strokes.remove(stroke)
   for edit other in @strokes {
-    other.ties.retain(tie => tie.onto.stroke != stroke)
-    for edit tie in other.ties {
-      if tie.onto.stroke > stroke { tie.onto.stroke -= 1 }
-    }
+    other.ties = other.ties.map(ties => ties.filter_map(tie => tie.after_erasing(stroke)))
   }
+}
+
+fn Tie.after_erasing(self, stroke: Int) -> Tie? {
+  if @onto.stroke < stroke { return self }
+  if @onto.stroke == stroke { return none }
+  Tie { ..self, onto: Mark { ..@onto, stroke: @onto.stroke - 1 } }
 }
