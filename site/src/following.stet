@@ -97,6 +97,7 @@ pub fn find_followers(sketch: Sketch, is_fixed: [Bool]) -> List<Bool> {
         mark.stroke == s and mark.dot < dot and is_led(sketch, is_fixed, follows, mark)
       }
 
+      if stroke.joints[dot] is none { continue }
       if must_follow(sketch, corners, is_fixed, follows, Mark { stroke: s, dot }) {
         is_follower = true
       }

@@ -201,7 +201,7 @@ fn rein_in(frame: Frame, plans: [Plan], leashes: [Leash], settled: [Vec]) -> Lis
     // An end that hasn't come in by then is held out by its joints, and pulling would kink it.
     pulling: [Leash] = if round < reining_rounds { leashes } else { [] }
     is_within = pulling.all(leash => leash.allows(places[leash.node]))
-    if is_within and lines.all(knots => is_ruled(places, knots)) { break }
+    if is_within and (round == 0 or lines.all(knots => is_ruled(places, knots))) { break }
 
     var wishes = Wishes(places.size)
     for i, node in frame.nodes {
