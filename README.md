@@ -38,8 +38,8 @@ when you lift the pen. Those last three are only tested.
 
 **A stroke that fits no point is left as drawn, and at As drawn so is every stroke.** It's proved
 that such a stroke keeps every dot of its ink, wherever the points are, unless it's a follower. It's
-proved that a follower which joins earlier strokes in one place is then only shifted, with the same
-shape and size (scene.stet). One that joins them in several places bends if those move differently.
+proved that a follower which joins earlier strokes at just one dot is then only shifted, with the
+same shape and size (scene.stet). One that joins them at several bends if those move differently.
 
 **Corners that were joined stay joined.** It's proved that adding, erasing and dragging never undo a
 joint between the strokes that remain (sketch.stet), and that these hold of every joint (scene.stet,
@@ -60,7 +60,8 @@ stroke shows more than 20 paper pixels from its ink, or a tenth of its piece's w
 that is more. A piece is all the strokes that are joined together, measured as drawn. A line may
 miss its point to keep this limit, and stays straight. Joints still come first, so a line may go
 farther if it follows a corner, or if strokes that are left as drawn hold its piece. A drag eases
-the limit little by little, as the piece leans. This is only tested.
+the limit little by little, as the piece leans. This is only tested, and not on pieces that strokes
+left as drawn hold in two places or more.
 
 **The rest is only tested.** That includes telling lines from ovals and doodles, the test for
 fitting (about 11 degrees), the reach of a joint, finding joints along a stroke's side, finding the
@@ -88,7 +89,7 @@ proofs are about the picture that it settles on, and not the half second in whic
 - There are at most six vanishing points, and those after the third need five strokes to be found.
 
 With no GPU, dragging a point ran at about 30 frames a second in the café, which has about 125
-strokes, and at about four in a tangle of 500 that nearly all touch.
+strokes, and at a few in a tangle of 500 that nearly all touch.
 
 ## The code
 

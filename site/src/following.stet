@@ -89,6 +89,7 @@ pub fn find_followers(sketch: Sketch, is_fixed: [Bool]) -> List<Bool> {
   corners = Corners.of(sketch)
   var follows = List<Bool>()
   for s, stroke in sketch.strokes {
+    // Whether a stroke follows depends only on those before it, so each is decided once.
     invariant follows.size == s and every t in 0..s { is_decided(sketch, is_fixed, follows, t) }
 
     var is_follower = false

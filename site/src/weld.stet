@@ -159,7 +159,6 @@ pub fn find_hubs(sketch: Sketch, is_fixed: [Bool]) -> Map<Int, Mark> {
     invariant every joint, hub in hubs { sketch.joint_at(hub) == joint and hub.stroke < s }
 
     for d, entry in stroke.joints {
-      invariant every joint, hub in hubs { sketch.joint_at(hub) == joint and hub.stroke <= s }
       invariant every mark: Mark {
         if mark.stroke < s or (mark.stroke == s and mark.dot < d) {
           has_hub(sketch, is_fixed, hubs, mark)
