@@ -74,7 +74,11 @@ proofs are about the picture that it settles on, and not the half second in whic
 - A trace that's all straight sides and sharp corners is cut into one stroke for each side, as if
   the pen had lifted. The rules count those strokes.
 - An end joins what's shown within about 12 pixels of it, whether that's another end or a side.
-  Strokes that only cross aren't joined.
+  Those are pixels on the screen, and never more than 20 on the paper. Strokes that only cross
+  aren't joined, and an oval has no ends.
+- Some strokes reach less far. None is joined across a gap that's wider than it is long, so a dot
+  stays loose. One under 30 pixels joins another where they come nearest, and elsewhere only within
+  0.4 of its length. Lines within 14 degrees of parallel join end to side only within 3 pixels.
 - Joints come before aim. A stroke that's left as drawn holds whatever is joined to it, unless it's
   a follower, and a follower is held by the strokes that it follows. So a line may miss its point,
   and one that's held in three places may bend.

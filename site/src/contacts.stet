@@ -105,9 +105,16 @@ fn touch(side: [Dot], stroke: [Dot], end: Dot, reach: F64) -> Size? {
   if is_close(nearest, end, side_reach(side, stroke, reach)) { side.find(nearest) } else { none }
 }
 
-// A short stroke has a short reach, so that both of its ends don't fall into one corner.
+// A stroke never reaches farther than it's long. A short one only reaches that far where it comes
+// nearest to the other, so that both of its ends don't fall into one corner.
 fn reach_between(a: [Dot], b: [Dot], reach: F64) -> F64 {
-  min(reach, 0.4 * min(extent(a), extent(b)))
+  shorter = min(extent(a), extent(b))
+  min(reach, min(approach(a, b), approach(b, a)).clamp(0.4 * shorter, shorter))
+}
+
+// How near an end of `stroke` comes to `side`.
+fn approach(stroke: [Dot], side: [Dot]) -> F64 {
+  side.map(dot => min(gap(dot, stroke[0]), gap(dot, stroke[stroke.size - 1]))).min() else 0.0
 }
 
 // A back leg often ends just beside a front one without meaning to join it. So lines that run side

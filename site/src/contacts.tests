@@ -1,5 +1,7 @@
 import ./helpers { end_of, ruled, sketch_of, start_of }
-import ./geometry { vec }
+import ./geometry { heading, vec }
+import ./leaning { move_point }
+import ./scene { Scene }
 
 fn joined_dots(strokes: [List<geometry.Vec>]) -> List<Int> {
   sketch_of(strokes).strokes.map(stroke => stroke.joints.count(joint => joint is not none))
@@ -25,7 +27,7 @@ test "a leg that ends beside another isn't joined to it, unless they touch" {
 }
 
 test "a leg joins the near rim of a flat seat, though the oval began at the far one" {
-  seat = List.filled_by(41, i => geometry.heading((F64(i) - 10.0) * 0.157) * vec(30.0, 4.0))
+  seat = List.filled_by(41, i => heading((F64(i) - 10.0) * 0.157) * vec(30.0, 4.0))
   leg = ruled(0.0, 5.0, 0.0, 80.0)
   expect sketch_of([seat, leg]).are_joined(Mark { stroke: 0, dot: 20 }, start_of(1))
   expect sketch_of([leg, seat]).are_joined(Mark { stroke: 1, dot: 20 }, start_of(0))
@@ -52,6 +54,41 @@ test "a short stroke isn't swallowed by a corner" {
   sketch = sketch_of([ruled(0.0, 0.0, 100.0, 0.0), ruled(100.0, 0.0, 100.0, 10.0)])
   expect sketch.are_joined(end_of(sketch, 0), start_of(1))
   expect not sketch.are_joined(start_of(1), end_of(sketch, 1))
+}
+
+test "a short stroke that's begun near a leg's top isn't left behind by a drag" {
+  legs = [300.0, 400.0, 500.0].map(x => ruled(x, 300.0, x, 500.0))
+  var sketch = sketch_of(legs + [ruled(293.0, 300.0, 278.0, 300.0)])
+  move_point(edit sketch, Scene.of(sketch).perspective, 0, vec(1100.0, -400.0))
+  shown = Scene.of(sketch).picture(0)
+  expect shown[3] == sketch.ink()[3] and shown[0][0] == shown[3][0]
+}
+
+test "a short stroke joins by its nearer end alone, from as far as it's long" {
+  (length, away) = (each(3.0, 8.0, 15.0, 24.0, 40.0), each(2.5, 7.0, 11.5, 12.5))
+  way = heading(each(-0.3, -1.2, -2.0, 3.2))
+  (start, end) = (way * away, way * (away + length))
+  (leg, short) = (ruled(0.0, 0.0, 0.0, 100.0), ruled(start.x, start.y, end.x, end.y))
+  strokes = each([leg, short], [short, leg])
+  if away <= min(length, 12.0) {
+    expect sketch_of(strokes).are_joined(start_of(0), start_of(1))
+      and joined_dots(strokes) == [1, 1]
+  } else {
+    expect joined_dots(strokes) == [0, 0]
+  }
+}
+
+test "a short rung joins a leg's side, and a dot beside the leg doesn't" {
+  (leg, rung) = (ruled(0.0, 0.0, 0.0, 100.0), ruled(10.0, 40.0, 25.0, 40.0))
+  expect sketch_of([leg, rung]).are_joined(Mark { stroke: 0, dot: 10 }, start_of(1))
+  expect sketch_of([rung, leg]).are_joined(Mark { stroke: 1, dot: 10 }, start_of(0))
+  expect joined_dots([leg, [vec(3.0, 40.0)]]) == [0, 0]
+}
+
+test "a short bar across a leg's top is joined by its middle, though its ends are near too" {
+  strokes = [ruled(0.0, 0.0, 0.0, 100.0), ruled(-8.0, -2.0, 8.0, -2.0)]
+  expect sketch_of(strokes).are_joined(start_of(0), Mark { stroke: 1, dot: 2 })
+  expect joined_dots(strokes) == [1, 1]
 }
 
 test "a corner outlasts the erasing of one of its strokes" {
