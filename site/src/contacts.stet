@@ -1,13 +1,23 @@
 // Finds where a new stroke meets the others. It goes by where they're shown and not by their ink,
 // since that's what the person was aiming at.
-import ./geometry { Dot, Vec, distance }
+import ./geometry { Dot, Vec, dots_per_pixel }
 import ./shapes { shape_of }
 import ./sketch { Mark }
 
+// The square of a distance in tenths of a pixel, which is exact where the distance wouldn't be.
+pub type Squared = Size
+
+pub fn squared(pixels: F64) -> Squared {
+  (pixels * F64(dots_per_pixel)).powi(2).to_int_clamped(0, 1 << 52)
+}
+
 // Pairs each end of the new stroke with the ends that it reaches, or else with the nearest side,
 // and pairs the ends of the others with the new stroke's side.
-pub fn find(shown: [List<Dot>], dots: [Dot], reach: F64) -> List<(Mark, Mark)> {
+pub fn find(shown: [List<Dot>], dots: [Dot], reach: Squared) -> List<(Mark, Mark)> {
   require dots.size >= 1
+
+  // Strokes that are far apart, or that only cross, aren't joined.
+  claim every (ours, theirs) in result { may_join(shown, dots, reach, ours, theirs) }
 
   // No corner is missed.
   claim every end in [0, dots.size - 1], other: Mark {
@@ -16,21 +26,94 @@ pub fn find(shown: [List<Dot>], dots: [Dot], reach: F64) -> List<(Mark, Mark)> {
     }
   }
 
+  // A new end that touches a side is joined to that stroke, or to a dot that's at least as near.
+  claim every end in [0, dots.size - 1], s in 0..shown.size {
+    every dot in shown[s] {
+      if is_end(dots, end) and gap(dot, dots[end]) <= side_reach(shown[s], dots, reach) {
+        any (ours, theirs) in result {
+          ours.dot == end
+            and (theirs.stroke == s or is_within(shown, theirs, dots[end], gap(dot, dots[end])))
+        }
+      }
+    }
+  }
+
+  // An older end that touches the new side is joined to it, there or just beside.
+  claim every end: Mark {
+    if rests_on(shown, end, dots, reach) {
+      any (_, theirs) in result { is_beside(shown, theirs, end, reach) }
+    }
+  }
+
   corners = corners_at(shown, dots, 0, reach) + corners_at(shown, dots, dots.size - 1, reach)
-  corners + side_contacts(shown, dots, reach, corners)
+  own = corners
+    + side_at(shown, dots, 0, reach, corners)
+    + side_at(shown, dots, dots.size - 1, reach, corners)
+  own + ends_on_side(shown, dots, reach, own)
 }
 
-// Whether `other` is an end of its stroke, and within reach of this end of the new one. An oval
-// begins wherever the pen happened to land, so its ends aren't corners.
-fn is_corner(shown: [List<Dot>], dots: [Dot], end: Size, other: Mark, reach: F64) -> Bool {
-  theirs = shown.get(other.stroke) else return false
-  is_end = other.dot < theirs.size and (other.dot == 0 or other.dot == theirs.size - 1)
-  if not is_end or not is_close(dots[end], theirs[other.dot], reach) { return false }
-  if shape_of(dots) is :oval(_) or shape_of(theirs) is :oval(_) { return false }
-  is_close(dots[end], theirs[other.dot], reach_between(dots, theirs, reach))
+// `ours` is a dot of the new stroke and `theirs` is an older dot within reach, and one is an end.
+pub spec fn may_join(
+  shown: [List<Dot>],
+  dots: [Dot],
+  reach: Squared,
+  ours: Mark,
+  theirs: Mark,
+) -> Bool {
+  ours.stroke == shown.size
+    and ours.dot < dots.size
+    and is_within(shown, theirs, dots[ours.dot], reach)
+    and (is_end(dots, ours.dot) or is_end(shown[theirs.stroke], theirs.dot))
 }
 
-fn corners_at(shown: [List<Dot>], dots: [Dot], end: Size, reach: F64) -> List<(Mark, Mark)> {
+spec fn rests_on(shown: [List<Dot>], end: Mark, side: [Dot], reach: Squared) -> Bool {
+  stroke = shown.get(end.stroke) else return false
+  is_end(stroke, end.dot)
+    and any dot in side { gap(dot, stroke[end.dot]) <= side_reach(side, stroke, reach) }
+}
+
+// Whether `mark` is on the same stroke as `end`, and within twice the reach of it.
+fn is_beside(shown: [List<Dot>], mark: Mark, end: Mark, reach: Squared) -> Bool {
+  mark.stroke == end.stroke
+    and place_of(shown, mark) is some(a)
+    and place_of(shown, end) is some(b)
+    and gap(a, b) <= 4 * reach
+}
+
+fn is_within(shown: [List<Dot>], mark: Mark, dot: Dot, reach: Squared) -> Bool {
+  place_of(shown, mark) is some(place) and gap(place, dot) <= reach
+}
+
+fn place_of(shown: [List<Dot>], mark: Mark) -> Dot? { (try shown.get(mark.stroke)).get(mark.dot) }
+
+// An oval begins wherever the pen happened to land, so it has no ends.
+fn is_end(dots: [Dot], dot: Size) -> Bool {
+  dot < dots.size and (dot == 0 or dot == dots.size - 1) and shape_of(dots) is not :oval(_)
+}
+
+// Whether `other` is an end of its stroke, and within reach of this end of the new one.
+fn is_corner(shown: [List<Dot>], dots: [Dot], end: Size, other: Mark, reach: Squared) -> Bool {
+  require end < dots.size
+
+  claim if shown.get(other.stroke) is some(theirs)
+      and is_long(theirs, reach)
+      and is_long(dots, reach) {
+    result
+      == (is_end(dots, end)
+        and is_end(theirs, other.dot)
+        and gap(theirs[other.dot], dots[end]) <= reach)
+  }
+
+  is_within(shown, other, dots[end], reach)
+    and is_end(dots, end)
+    and is_end(shown[other.stroke], other.dot)
+    and is_within(shown, other, dots[end], reach_between(dots, shown[other.stroke], reach))
+}
+
+fn corners_at(shown: [List<Dot>], dots: [Dot], end: Size, reach: Squared) -> List<(Mark, Mark)> {
+  require end < dots.size
+
+  claim every (ours, theirs) in result { may_join(shown, dots, reach, ours, theirs) }
   claim every other: Mark {
     if is_corner(shown, dots, end, other, reach) {
       result.has((Mark { stroke: shown.size, dot: end }, other))
@@ -41,32 +124,75 @@ fn corners_at(shown: [List<Dot>], dots: [Dot], end: Size, reach: F64) -> List<(M
   met.map(other => (Mark { stroke: shown.size, dot: end }, other))
 }
 
-fn side_contacts(
+// The nearest dot within reach, if any, among the strokes that the end doesn't meet at a corner.
+fn side_at(
   shown: [List<Dot>],
   dots: [Dot],
-  reach: F64,
+  end: Size,
+  reach: Squared,
   corners: [(Mark, Mark)],
 ) -> List<(Mark, Mark)> {
-  if shape_of(dots) is :oval(_) { return ends_on_side(shown, dots, reach, []) }
-  own = [0, dots.size - 1].filter_map(end => {
-    met = corners.filter(((ours, _)) => ours.dot == end).map(((_, theirs)) => theirs)
-    some((Mark { stroke: shown.size, dot: end }, try side_near(shown, dots, end, reach, met)))
-  })
+  claim every (ours, theirs) in result { may_join(shown, dots, reach, ours, theirs) }
+  claim every s in 0..shown.size {
+    every dot in shown[s] {
+      if is_end(dots, end) and gap(dot, dots[end]) <= side_reach(shown[s], dots, reach) {
+        meets(corners, end, s)
+          or (result.size == 1
+            and result[0].0.dot == end
+            and is_within(shown, result[0].1, dots[end], gap(dot, dots[end])))
+      }
+    }
+  }
 
-  own + ends_on_side(shown, dots, reach, (own + corners).map(((_, theirs)) => theirs))
+  if not is_end(dots, end) { return [] }
+  var found = List<Mark>()
+  for stroke, other in shown {
+    invariant every mark in found { is_within(shown, mark, dots[end], reach) }
+    invariant every s in 0..stroke {
+      every dot in shown[s] {
+        if gap(dot, dots[end]) <= side_reach(shown[s], dots, reach) {
+          meets(corners, end, s)
+            or any mark in found { is_within(shown, mark, dots[end], gap(dot, dots[end])) }
+        }
+      }
+    }
+
+    if meets(corners, end, stroke) { continue }
+    if touch(other, dots, dots[end], reach) is some(dot) { found.push(Mark { stroke, dot }) }
+  }
+
+  nearest = found.min_by(mark => gap(shown[mark.stroke][mark.dot], dots[end])) else return []
+  [(Mark { stroke: shown.size, dot: end }, nearest)]
 }
 
-// The older ends that rest on the new stroke's side. `met` has what its own ends have met, since
+fn meets(contacts: [(Mark, Mark)], end: Size, stroke: Size) -> Bool {
+  contacts.any(((ours, theirs)) => ours.dot == end and theirs.stroke == stroke)
+}
+
+// The older ends that rest on the new stroke's side. `own` has what its own ends have met, since
 // two strokes only join once in one place.
-fn ends_on_side(shown: [List<Dot>], dots: [Dot], reach: F64, met: [Mark]) -> List<(Mark, Mark)> {
+fn ends_on_side(
+  shown: [List<Dot>],
+  dots: [Dot],
+  reach: Squared,
+  own: [(Mark, Mark)],
+) -> List<(Mark, Mark)> {
+  claim every (ours, theirs) in result { may_join(shown, dots, reach, ours, theirs) }
+  claim every end: Mark {
+    if rests_on(shown, end, dots, reach) {
+      (any (_, theirs) in result { theirs == end })
+        or any (_, theirs) in own { is_beside(shown, theirs, end, reach) }
+    }
+  }
+
   all_ends(shown).filter_map(end => {
     other = shown[end.stroke]
     dot = try touch(dots, other, other[end.dot], reach)
-    is_beside = met.any(
-      it => it.stroke == end.stroke
-        and is_close(other[it.dot], other[end.dot], 2.0 * reach_between(dots, other, reach))
-    )
-    if is_beside or shape_of(other) is :oval(_) { return none }
+    within = reach_between(dots, other, reach)
+    if own.any(((_, met)) => is_beside(shown, met, end, within)) or not is_end(other, end.dot) {
+      return none
+    }
+
     some((Mark { stroke: shown.size, dot }, end))
   })
 }
@@ -87,48 +213,60 @@ fn all_ends(shown: [List<Dot>]) -> List<Mark> {
   ends
 }
 
-// The nearest dot within reach, among the strokes that the end doesn't meet at a corner.
-fn side_near(shown: [List<Dot>], dots: [Dot], end: Size, reach: F64, corners: [Mark]) -> Mark? {
-  var found = List<Mark>()
-  for stroke, other in shown {
-    if corners.any(corner => corner.stroke == stroke) { continue }
-    if touch(other, dots, dots[end], reach) is some(dot) { found.push(Mark { stroke, dot }) }
+// The dot of `side` that `end`, which is an end of `stroke`, is touching.
+fn touch(side: [Dot], stroke: [Dot], end: Dot, reach: Squared) -> Size? {
+  claim match result {
+    some(d) => d < side.size
+      and gap(side[d], end) <= reach
+      and every dot in side { gap(side[d], end) <= gap(dot, end) }
+    none => every dot in side { gap(dot, end) > side_reach(side, stroke, reach) }
   }
 
-  found.min_by(mark => gap(shown[mark.stroke][mark.dot], dots[end]))
-}
-
-// The dot of `side` that `end`, which is an end of `stroke`, is touching.
-fn touch(side: [Dot], stroke: [Dot], end: Dot, reach: F64) -> Size? {
   nearest = try side.min_by(dot => gap(dot, end))
-  if not is_close(nearest, end, reach) { return none }
-  if is_close(nearest, end, side_reach(side, stroke, reach)) { side.find(nearest) } else { none }
+  if gap(nearest, end) > reach { return none }
+  if gap(nearest, end) <= side_reach(side, stroke, reach) { side.find(nearest) } else { none }
 }
 
 // A stroke never reaches farther than it's long. A short one only reaches that far where it comes
 // nearest to the other, so that both of its ends don't fall into one corner.
-fn reach_between(a: [Dot], b: [Dot], reach: F64) -> F64 {
+fn reach_between(a: [Dot], b: [Dot], reach: Squared) -> Squared {
+  claim result <= reach
+  claim if is_long(a, reach) and is_long(b, reach) { result == reach }
+
   shorter = min(extent(a), extent(b))
-  min(reach, min(approach(a, b), approach(b, a)).clamp(0.4 * shorter, shorter))
+  min(reach, min(approach(a, b), approach(b, a)).clamp(shorter * 4 / 25, shorter))
+}
+
+// Whether the stroke gets two and a half times the reach away from its start.
+spec fn is_long(dots: [Dot], reach: Squared) -> Bool {
+  any dot in dots { 4 * gap(dots[0], dot) >= 25 * reach }
 }
 
 // How near an end of `stroke` comes to `side`.
-fn approach(stroke: [Dot], side: [Dot]) -> F64 {
-  side.map(dot => min(gap(dot, stroke[0]), gap(dot, stroke[stroke.size - 1]))).min() else 0.0
+fn approach(stroke: [Dot], side: [Dot]) -> Squared {
+  if stroke.is_empty() { return 0 }
+  side.map(dot => min(gap(dot, stroke[0]), gap(dot, stroke[stroke.size - 1]))).min() else 0
 }
 
 // A back leg often ends just beside a front one without meaning to join it. So lines that run side
-// by side have to all but touch.
-fn side_reach(a: [Dot], b: [Dot], reach: F64) -> F64 {
-  is_glancing =
-    course(a) is some(one) and course(b) is some(other) and one.cross(other).abs() < 0.25
-  reach_between(a, b, if is_glancing { reach / 4.0 } else { reach })
+// by side have to all but touch, and get a quarter of the reach.
+fn side_reach(a: [Dot], b: [Dot], reach: Squared) -> Squared {
+  claim result <= reach
+  claim if is_long(a, reach) and is_long(b, reach) {
+    result == if is_glancing(a, b) { reach / 16 } else { reach }
+  }
+
+  reach_between(a, b, if is_glancing(a, b) { reach / 16 } else { reach })
+}
+
+fn is_glancing(a: [Dot], b: [Dot]) -> Bool {
+  course(a) is some(one) and course(b) is some(other) and one.cross(other).abs() < 0.25
 }
 
 fn course(dots: [Dot]) -> Vec? { shape_of(dots).as_line()?.direction }
 
-fn extent(dots: [Dot]) -> F64 { dots.map(dot => gap(dots[0], dot)).max() else 0.0 }
+fn extent(dots: [Dot]) -> Squared { dots.map(dot => gap(dots[0], dot)).max() else 0 }
 
-fn is_close(a: Dot, b: Dot, reach: F64) -> Bool { gap(a, b) <= reach }
+fn gap(a: Dot, b: Dot) -> Squared { (a.x - b.x) * (a.x - b.x) + (a.y - b.y) * (a.y - b.y) }
 
-fn gap(a: Dot, b: Dot) -> F64 { distance(a.vec(), b.vec()) }
+expect squared(12.0) == gap(Dot { x: 0, y: 0 }, Dot { x: 72, y: -96 })

@@ -25,7 +25,7 @@ pub fn extend(edit trace: List<Vec>, point: Vec, least: F64) {
 pub fn commit(edit sketch: Sketch, edit shown: Picture, trace: [Vec], within: F64 = reach) {
   if trace.is_empty() { return }
   dots = trace.map(Dot.at)
-  found = contacts.find(shown, dots, within)
+  found = contacts.find(shown, dots, contacts.squared(within))
   shown.push(dots)
   by_gap = found.sorted_by(((ours, theirs)) => {
     distance(dots[ours.dot].vec(), shown[theirs.stroke][theirs.dot].vec())
