@@ -28,6 +28,12 @@ pub type Sketch {
   pub readonly pins: List<Pin> = [],
   joints_made: Int = 0,
 }
+  // A number that was used twice would join two corners, however far apart.
+  claim every stroke in @strokes {
+    every entry in stroke.joints {
+      if entry is some(joint) { joint < @joints_made }
+    }
+  }
 
 pub Mark is Json
 pub Pin is Json
@@ -76,12 +82,20 @@ pub fn Sketch.are_joined(self, a: Mark, b: Mark) -> Bool {
   @joint_at(a) is not none and @joint_at(a) == @joint_at(b)
 }
 
+// Whether no dot of the group is joined to one outside it.
+pub spec fn Sketch.keeps_apart(self, group: Set<Mark>) -> Bool {
+  every a: Mark, b: Mark {
+    if @are_joined(a, b) { group.has(a) == group.has(b) }
+  }
+}
+
 // Adds a stroke, and joins each pair of `contacts`.
 pub fn Sketch.add(edit self, dots: [Dot], contacts: [(Mark, Mark)], ties: [Tie] = []) {
   require dots.size >= 1
 
   claim @strokes.size == old @strokes.size + 1 and @strokes[old @strokes.size].dots == dots
-  claim every s, stroke in old @strokes { @strokes[s].dots == stroke.dots }
+  claim @strokes[old @strokes.size].ties is some(kept) and kept == ties
+  claim every s, stroke in old @strokes { differs_only_in_joints(@strokes[s], stroke) }
   claim every (a, b) in contacts {
     if @has(a) and @has(b) { @are_joined(a, b) }
   }
@@ -90,10 +104,27 @@ pub fn Sketch.add(edit self, dots: [Dot], contacts: [(Mark, Mark)], ties: [Tie] 
     if (old self).are_joined(a, b) { @are_joined(a, b) }
   }
 
+  // Nothing else is joined. Any dots that were apart from the rest still are, unless a contact
+  // leads out of them.
+  claim every group: Set<Mark> {
+    if (old self).keeps_apart(group) and every (a, b) in contacts { group.has(a) == group.has(b) } {
+      @keeps_apart(group)
+    }
+  }
+
+  claim every dot: Size {
+    mark = Mark { stroke: old @strokes.size, dot }
+    @joint_at(mark) is none or any (a, b) in contacts { a == mark or b == mark }
+  }
+
   @strokes.push(Stroke { dots, joints: List.filled(dots.size, none), ties: ties.list() })
   for (a, b) in contacts {
     if @has(a) and @has(b) { @join(a, b) }
   }
+}
+
+pub spec fn differs_only_in_joints(a: Stroke, b: Stroke) -> Bool {
+  a.dots == b.dots and a.hold == b.hold and a.ties == b.ties
 }
 
 // Whatever was joined to either mark becomes part of the new joint.
@@ -101,10 +132,18 @@ fn Sketch.join(edit self, a: Mark, b: Mark) {
   require @has(a) and @has(b)
 
   claim @strokes.size == old @strokes.size
-  claim every s, stroke in old @strokes { @strokes[s].dots == stroke.dots }
+  claim every s, stroke in old @strokes { differs_only_in_joints(@strokes[s], stroke) }
   claim @are_joined(a, b)
   claim every c: Mark, d: Mark {
     if (old self).are_joined(c, d) { @are_joined(c, d) }
+  }
+
+  claim every group: Set<Mark> {
+    if (old self).keeps_apart(group) and group.has(a) == group.has(b) { @keeps_apart(group) }
+  }
+
+  claim every c: Mark {
+    if c != a and c != b and (old self).joint_at(c) is none { @joint_at(c) is none }
   }
 
   (at_a, at_b, joint) = (@joint_at(a), @joint_at(b), @joints_made)
@@ -142,7 +181,7 @@ pub fn Sketch.hold(edit self, stroke: Size, hold: Hold) {
   @strokes[stroke].hold = hold
 }
 
-// The other strokes keep their ink and their joints.
+// The other strokes keep their ink, their joints and the gaps between them.
 pub fn Sketch.erase(edit self, stroke: Int) {
   require 0 <= stroke < @strokes.size
 
@@ -151,14 +190,37 @@ pub fn Sketch.erase(edit self, stroke: Int) {
     after == Stroke { ..(old @strokes)[if s < stroke { s } else { s + 1 }], ties: after.ties }
   }
 
+  claim every s, after in @strokes {
+    are_ties_left((old @strokes)[if s < stroke { s } else { s + 1 }].ties, after.ties, stroke)
+  }
+
   _ = @strokes.remove(stroke)
-  for edit other in @strokes {
-    other.ties = other.ties.map(ties => ties.filter_map(tie => tie.after_erasing(stroke)))
+  for edit other in @strokes { other.ties = other.ties.map(ties => ties_left(ties, stroke)) }
+}
+
+// Only the ties onto the `erased` stroke have gone. The rest keep their order, their gaps and the
+// dots that they were drawn onto.
+spec fn are_ties_left(before: List<Tie>?, after: List<Tie>?, erased: Int) -> Bool {
+  ties = before else return after is none
+  kept = ties.filter(tie => tie.onto.stroke != erased)
+  after is some(left) and left.size == kept.size and every i, tie in left {
+    (tie.dot, tie.gap, tie.onto.dot) == (kept[i].dot, kept[i].gap, kept[i].onto.dot)
+      and kept[i].onto.stroke == tie.onto.stroke + (if tie.onto.stroke < erased { 0 } else { 1 })
   }
 }
 
-fn Tie.after_erasing(self, stroke: Int) -> Tie? {
-  if @onto.stroke < stroke { return self }
-  if @onto.stroke == stroke { return none }
-  Tie { ..self, onto: Mark { ..@onto, stroke: @onto.stroke - 1 } }
+fn ties_left(ties: [Tie], erased: Size) -> List<Tie> {
+  ties.filter(tie => tie.onto.stroke != erased).map(tie => {
+    if tie.onto.stroke <= erased { return tie }
+    Tie { ..tie, onto: Mark { ..tie.onto, stroke: tie.onto.stroke - 1 } }
+  })
+}
+
+test "a saved sketch is refused if its next joint would take a number that's in use" {
+  strokes = `[{"dots": [{"x": 0, "y": 0}], "joints": [4]}]`
+  opens = [4, 5].map(
+    made => json.try_decode<Sketch>("\{\"strokes\": {strokes}, \"joints_made\": {made}}")
+      is not none
+  )
+  expect opens == [false, true]
 }
