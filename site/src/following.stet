@@ -2,7 +2,7 @@
 // wherever the corner goes, and the earlier strokes take no notice of it.
 import ./bending { bend }
 import ./geometry { Dot, Vec, are_within }
-import ./sketch { Gap, Mark, Sketch }
+import ./sketch { Gap, Mark, Sketch, Tie }
 
 // Ink that's joined counts as near within 20 pixels, across and down.
 pub const near = 200
@@ -161,6 +161,35 @@ pub spec fn hangs_on(sketch: Sketch, picture: [List<Dot>], mark: Mark, place: Do
   }
 }
 
+// Each dot of `shown` that was drawn onto earlier strokes has the very gap that was left from the
+// first of them, wherever `picture` has that one.
+pub spec fn keeps_gaps(sketch: Sketch, picture: [List<Dot>], stroke: Size, shown: [Dot]) -> Bool {
+  ties = sketch.strokes[stroke].ties else return true
+  every i, tie in ties {
+    if is_first_tie(sketch, stroke, ties, i) {
+      shown[tie.dot] == picture[tie.onto.stroke][tie.onto.dot].shifted(tie.gap.x, tie.gap.y)
+    }
+  }
+}
+
+spec fn is_first_tie(sketch: Sketch, stroke: Size, ties: [Tie], i: Int) -> Bool {
+  is_before(sketch, ties[i].onto, Mark { stroke, dot: ties[i].dot })
+    and every j in 0..i { ties[j].dot != ties[i].dot }
+}
+
+// Whether `picture` has all that the stroke was drawn onto just where it showed at the time.
+pub spec fn is_drawn_on(sketch: Sketch, picture: [List<Dot>], stroke: Size) -> Bool {
+  own = sketch.strokes[stroke]
+  ties = own.ties else return false
+  (every tie in ties {
+    is_before(sketch, tie.onto, Mark { stroke, dot: tie.dot })
+      and own.dots[tie.dot] == picture[tie.onto.stroke][tie.onto.dot].shifted(tie.gap.x, tie.gap.y)
+  })
+    and every dot, joint in own.joints {
+      joint is none or any tie in ties { tie.dot == dot }
+    }
+}
+
 // The stroke's ink, taken along to where `picture` has the corners of the earlier strokes.
 pub fn follow(sketch: Sketch, corners: Corners, picture: [List<Dot>], stroke: Size) -> List<Dot> {
   proved require corners.are_of(sketch) and stroke < sketch.strokes.size
@@ -169,6 +198,8 @@ pub fn follow(sketch: Sketch, corners: Corners, picture: [List<Dot>], stroke: Si
 
   claim result.size == sketch.strokes[stroke].dots.size and keeps_shape(sketch, stroke, result)
   claim every dot, place in result { hangs_on(sketch, picture, Mark { stroke, dot }, place) }
+  claim keeps_gaps(sketch, picture, stroke, result)
+  claim if is_drawn_on(sketch, picture, stroke) { result == sketch.strokes[stroke].dots }
 
   dots = sketch.strokes[stroke].dots
   carry(dots, List.filled_by(dots.size, dot => {
@@ -180,16 +211,22 @@ pub fn follow(sketch: Sketch, corners: Corners, picture: [List<Dot>], stroke: Si
 
 // Which of the `earlier` dots a dot goes along with, and the gap that it keeps from that one.
 fn lead_of(sketch: Sketch, mark: Mark, earlier: [Mark]) -> (Mark, Gap)? {
+  require mark.stroke < sketch.strokes.size
+
   claim match result {
     some((lead, _)) => earlier.has(lead)
     none => earlier.is_empty()
   }
 
+  claim if sketch.strokes[mark.stroke].ties is some(ties)
+      and ties.first_where(tie => tie.dot == mark.dot and earlier.has(tie.onto)) is some(first) {
+    result == some((first.onto, first.gap))
+  }
+
   if earlier.is_empty() { return none }
   if sketch.strokes[mark.stroke].ties is some(ties) {
-    for tie in ties {
-      if tie.dot == mark.dot and earlier.has(tie.onto) { return (tie.onto, tie.gap) }
-    }
+    first = ties.first_where(tie => tie.dot == mark.dot and earlier.has(tie.onto))
+    if first is some(tie) { return (tie.onto, tie.gap) }
   } else {
     for lead in earlier {
       if Gap.between(sketch.ink_at(lead), sketch.ink_at(mark)) is some(gap) { return (lead, gap) }
@@ -206,6 +243,7 @@ fn carry(dots: [Dot], places: [Dot?]) -> List<Dot> {
 
   claim result.size == dots.size
   claim every d, place in places { place is none or place == result[d] }
+  claim if every d, place in places { place is none or place == dots[d] } { result == dots }
   claim every dot in 0..dots.size {
     if every d, place in places { d == dot or place is none } { is_shifted(dots, result, dot) }
   }

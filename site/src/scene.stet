@@ -1,5 +1,5 @@
 // Everything that the page works out from a sketch, and the pictures that it shows of it.
-import ./following { are_followers, find_followers, keeps_shape }
+import ./following { are_followers, find_followers, is_drawn_on, keeps_gaps, keeps_shape }
 import ./geometry { Dot }
 import ./inference { infer, is_earned }
 import ./leaning { drawn_toward }
@@ -88,6 +88,18 @@ pub fn Scene.picture(self, wobble: Wobble) -> Picture {
   // A follower that's joined to earlier strokes in one place is then only shifted.
   claim every s, dots in result {
     if (@is_fixed[s] or wobble == 100) and @follows[s] { keeps_shape(@sketch, s, dots) }
+  }
+
+  // It goes wherever its corners go, with the very gaps that were left.
+  claim every s, dots in result {
+    if (@is_fixed[s] or wobble == 100) and @follows[s] { keeps_gaps(@sketch, result, s, dots) }
+  }
+
+  // It stays where it was drawn until something that it was drawn onto moves.
+  claim every s, stroke in @sketch.strokes {
+    if (@is_fixed[s] or wobble == 100) and is_drawn_on(@sketch, result, s) {
+      result[s] == stroke.dots
+    }
   }
 
   // Corners stay joined. As the wobble returns, a dot may come to be 20 pixels from its hub.

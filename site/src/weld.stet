@@ -1,6 +1,8 @@
 // The last step before a picture is shown. Whatever the solver has proposed, this keeps the corners
 // joined, and leaves the fixed strokes as they were drawn or takes them along with their corners.
-import ./following { Corners, are_followers, follow, hangs_on, keeps_shape, near }
+import ./following {
+  Corners, are_followers, follow, hangs_on, is_drawn_on, keeps_gaps, keeps_shape, near,
+}
 import ./geometry { Dot, are_within }
 import ./sketch { Mark, Picture, Sketch }
 
@@ -142,9 +144,12 @@ pub fn as_drawn(sketch: Sketch, is_fixed: [Bool], follows: [Bool]) -> Picture {
 
 spec fn is_as_drawn(sketch: Sketch, follows: [Bool], picture: Picture, stroke: Size) -> Bool {
   if not follows[stroke] { return picture[stroke] == sketch.strokes[stroke].dots }
-  keeps_shape(sketch, stroke, picture[stroke]) and every dot, place in picture[stroke] {
-    hangs_on(sketch, picture, Mark { stroke, dot }, place)
-  }
+  (picture[stroke] == sketch.strokes[stroke].dots or not is_drawn_on(sketch, picture, stroke))
+    and keeps_gaps(sketch, picture, stroke, picture[stroke])
+    and keeps_shape(sketch, stroke, picture[stroke])
+    and every dot, place in picture[stroke] {
+      hangs_on(sketch, picture, Mark { stroke, dot }, place)
+    }
 }
 
 // The dot that each joint gathers round. That's its oldest fixed one, or else its oldest.
