@@ -1,6 +1,6 @@
 // Turns the pointer's path into strokes.
-import ./contacts
-import ./following { find_followers }
+import ./contacts { Squared, may_join }
+import ./following { find_followers, is_drawn_on }
 import ./geometry { Dot, Vec, distance }
 import ./sketch { Gap, Mark, Picture, Sketch, Tie }
 
@@ -25,9 +25,37 @@ pub fn extend(edit trace: List<Vec>, point: Vec, least: F64) {
 pub fn commit(edit sketch: Sketch, edit shown: Picture, trace: [Vec], within: F64 = reach) {
   if trace.is_empty() { return }
   dots = trace.map(Dot.at)
-  found = contacts.find(shown, dots, contacts.squared(within))
+
+  // allow(slow-guard): It only compares a size for each stroke, as the pen lifts.
+  draw(edit sketch, shown, dots, contacts.squared(within))
   shown.push(dots)
-  by_gap = found.sorted_by(((ours, theirs)) => {
+}
+
+fn draw(edit sketch: Sketch, shown: [List<Dot>], dots: [Dot], within: Squared) {
+  require dots.size >= 1 and sketch.matches(shown)
+
+  claim sketch.strokes.size == shown.size + 1 and sketch.strokes[shown.size].dots == dots
+
+  // The gaps that are saved are those that were on the screen.
+  claim is_drawn_on(sketch, shown, shown.size)
+
+  // Each dot that has a contact is joined to something within reach.
+  claim every (ours, _) in contacts.find(shown, dots, within) {
+    any theirs: Mark {
+      sketch.are_joined(ours, theirs) and may_join(shown, dots, within, ours, theirs)
+    }
+  }
+
+  // Dots that were apart from the rest still are, if none of them may join the new stroke.
+  claim every group: Set<Mark> {
+    if (old sketch).keeps_apart(group) and every ours: Mark, theirs: Mark {
+      not may_join(shown, dots, within, ours, theirs) or group.has(ours) == group.has(theirs)
+    } {
+      sketch.keeps_apart(group)
+    }
+  }
+
+  by_gap = contacts.find(shown, dots, within).sorted_by(((ours, theirs)) => {
     distance(dots[ours.dot].vec(), shown[theirs.stroke][theirs.dot].vec())
   })
 
@@ -44,8 +72,17 @@ pub fn commit(edit sketch: Sketch, edit shown: Picture, trace: [Vec], within: F6
 
 // Those of the contacts that join each dot to just one corner, which is the first that it meets.
 fn nearest_corners(sketch: Sketch, contacts_by_gap: [(Mark, Mark)]) -> List<(Mark, Mark)> {
+  claim every contact in result { contacts_by_gap.has(contact) }
+  claim every (ours, _) in contacts_by_gap {
+    any (kept, _) in result { kept.dot == ours.dot }
+  }
+
   var first_met = Map<Size, Mark>(), kept = List<(Mark, Mark)>()
   for (ours, theirs) in contacts_by_gap {
+    invariant every dot, _ in first_met {
+      any (it, _) in kept { it.dot == dot }
+    }
+
     first = first_met.get_or_insert(ours.dot, theirs)
     if first == theirs or sketch.are_joined(first, theirs) { kept.push((ours, theirs)) }
   }
