@@ -46,24 +46,43 @@ pub fn straighten(sketch: Sketch, plans: [Plan], follows: [Bool]) -> Picture {
       if follows[s] and turns[s] == turn { picture[s] = follow(sketch, corners, picture, s) }
     }
 
-    // A newer follower mustn't even count toward the size of a piece.
-    is_free = List.filled_by(plans.size, s => turns[s] == turn and plans[s] is not :keep)
-    newest = is_free.find_last_where(it => it) else continue
-    roles = List.filled_by(plans.size, s => {
-      if is_free[s] { return Role.free }
-      if turns[s] > turn or (follows[s] and s > newest) { Role.waiting } else { Role.placed }
-    })
-
+    roles = roles_in(turn, turns, plans, follows) else continue
     straighten_free(edit picture, sketch, plans, roles)
   }
 
   picture
 }
 
+// This is none if the turn has nothing to straighten.
+fn roles_in(turn: Int, turns: [Int], plans: [Plan], follows: [Bool]) -> List<Role>? {
+  proved require are_turns(turns, follows)
+  require plans.size == follows.size
+
+  // While any stroke that doesn't follow can move, the solver is told to ignore every follower.
+  claim if result is some(roles) and any s, role in roles { role == :free and not follows[s] } {
+    every s, role in roles { (role == :waiting) == follows[s] }
+  }
+
+  // A newer follower mustn't even count toward the size of a piece.
+  is_free = List.filled_by(plans.size, s => turns[s] == turn and plans[s] is not :keep)
+  newest = try is_free.find_last_where(it => it)
+  some(List.filled_by(plans.size, s => {
+    if is_free[s] { return Role.free }
+    if turns[s] > turn or (follows[s] and s > newest) { Role.waiting } else { Role.placed }
+  }))
+}
+
+spec fn are_turns(turns: [Int], follows: [Bool]) -> Bool {
+  turns.size == follows.size and every s, turn in turns { turn >= 0 and (turn > 0) == follows[s] }
+}
+
 // Followers that were drawn near each other share a turn, so that they're straightened together.
 // One that's kept as drawn has to wait, or it would hold the corner that it should follow.
 fn find_turns(sketch: Sketch, corners: Corners, plans: [Plan], follows: [Bool]) -> List<Int> {
   proved require corners.are_of(sketch)
+  require plans.size == follows.size == sketch.strokes.size
+
+  claim are_turns(result, follows)
 
   var turns = List.filled(plans.size, 0)
   for s, stroke in sketch.strokes {
@@ -83,6 +102,12 @@ fn find_turns(sketch: Sketch, corners: Corners, plans: [Plan], follows: [Bool]) 
 }
 
 fn straighten_free(edit picture: Picture, sketch: Sketch, plans: [Plan], roles: [Role]) {
+  require picture.size == plans.size == roles.size
+
+  // A follower's turn can't move the strokes that have had theirs.
+  claim picture.size == roles.size
+    and every s, role in roles { role == :free or picture[s] == (old picture)[s] }
+
   frame = Frame.of(sketch, picture, roles)
   own_plans = List.filled_by(plans.size, s => match plans[s] {
     _ if roles[s] != :free => Plan.keep

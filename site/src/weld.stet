@@ -58,6 +58,24 @@ spec fn holds_on(sketch: Sketch, picture: Picture, mark: Mark, hub: Mark) -> Boo
   }
 }
 
+// A dot is where it was proposed, or is pulled no farther than it has to be toward a dot that it's
+// joined to, and that one isn't on a later follower.
+spec fn is_let_be(
+  sketch: Sketch,
+  follows: [Bool],
+  proposed: [List<Dot>],
+  picture: Picture,
+  slack: Slack,
+  mark: Mark,
+) -> Bool {
+  (wanted, place) = (proposed[mark.stroke][mark.dot], picture[mark.stroke][mark.dot])
+  place == wanted or any hub: Mark {
+    sketch.are_joined(mark, hub)
+      and (hub.stroke <= mark.stroke or not follows[hub.stroke])
+      and place == pull_within(wanted, picture[hub.stroke][hub.dot], slack)
+  }
+}
+
 pub fn weld(
   sketch: Sketch,
   is_fixed: [Bool],
@@ -76,6 +94,13 @@ pub fn weld(
   claim is_joined_up(sketch, is_fixed, follows, result, slack)
   claim if slack <= near { holds_together(sketch, result) }
 
+  // No dot is moved on account of a later follower.
+  claim every mark: Mark {
+    if sketch.has(mark) and not is_fixed[mark.stroke] {
+      is_let_be(sketch, follows, proposed, result, slack, mark)
+    }
+  }
+
   is_still = List.filled_by(is_fixed.size, s => is_fixed[s] and not follows[s])
   (hubs, corners) = (find_hubs(sketch, is_still), Corners.of(sketch))
   var picture: Picture = []
@@ -93,6 +118,22 @@ pub fn weld(
           and hubs.get(joint) is some(hub) {
         place = if is_still[hub.stroke] { sketch.ink_at(hub) } else { picture[hub.stroke][hub.dot] }
         are_within(picture[mark.stroke][mark.dot], place, slack)
+      }
+    }
+
+    invariant every mark: Mark {
+      if mark.stroke < s and sketch.has(mark) and not is_fixed[mark.stroke] {
+        wanted = proposed[mark.stroke][mark.dot]
+        picture[mark.stroke][mark.dot]
+          == if sketch.joint_at(mark) is some(joint) and hubs.get(joint) is some(hub) {
+            pull_within(
+              wanted,
+              if is_still[hub.stroke] { sketch.ink_at(hub) } else { picture[hub.stroke][hub.dot] },
+              slack,
+            )
+          } else {
+            wanted
+          }
       }
     }
 
