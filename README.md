@@ -86,7 +86,9 @@ proofs are about the picture that it settles on, and not the half second in whic
   of several strokes, one with no point follows if it's far from any, and others if far from all.
 - A follower's end joins only the nearest corner within reach, so that it can't tie two together.
 - A follower can take a vanishing point, or complete a new one, but it doesn't move a point that the
-  other strokes have found. A seat that follows takes its look from the other seats.
+  other strokes have found. A seat that follows takes its look from those that don't, or the first.
+- Followers that are joined near each other's ink are straightened together, so that a panel on a
+  leaning corner can meet its points. One of those may move the followers before it.
 - A follower goes back to its own ink when the strokes that it follows are erased.
 - Legs are stood plumb and the horizon is leveled, unless the strokes clearly say otherwise.
 - Circles and upright ovals aren't seats, and are left as drawn.

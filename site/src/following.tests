@@ -1,3 +1,4 @@
+import random
 import test_tabs { BrowserTab, wait }
 import ./geometry { Dot, Vec, direction, distance, heading, vec }
 import ./hand { Hand }
@@ -264,6 +265,71 @@ test "in any session, a stroke with no point lands where it's drawn, and none co
     }
   }
 }
+
+fn any_i8(edit rng: random.Rng) -> i8 { i8(rng.below(256) - 128) }
+
+// Eight strokes, with a change after half of them. Even odds make more followers of followers than
+// generated steps do.
+fn session(seed: Int) -> List<(Drawing, Change)> {
+  var rng = random.new(seed)
+  List.filled_by(8, _ => {
+    drawing = Drawing {
+      kind: Kind.all[rng.below(4)],
+      from: u8(rng.below(256)),
+      slip: (any_i8(edit rng), any_i8(edit rng)),
+      turn: u8(rng.below(256)),
+      wobble: rng.below(40),
+    }
+
+    erase = Change.erase(u8(rng.below(256)))
+    drag = Change.drag(u8(rng.below(256)), any_i8(edit rng), any_i8(edit rng))
+    (drawing, [Change.slide, :slide, :slide, :reset, erase, drag][rng.below(6)])
+  })
+}
+
+fn expect_earlier_strokes_to_stay(before: Scene, after: Scene) {
+  (sketch, last) = (after.sketch, before.sketch.strokes.size)
+  follows = find_followers(sketch, after.is_fixed)
+
+  // A later line can be the third that makes a point, and then the others rightly straighten.
+  if not follows[last] or after.is_fixed[..last] != before.is_fixed { return }
+
+  // Followers that are joined near each other's ink are straightened together, as a panel is.
+  joins_panel = not after.is_fixed[last] and corners_of(sketch, last).any(((mark, others)) => {
+    others.any(other => follows[other.stroke] and is_near(sketch, other, mark))
+  })
+
+  for wobble in [0, 50, 100] {
+    now = after.picture(wobble)
+    for s, dots in before.picture(wobble) {
+      expect now[s] == dots or (joins_panel and follows[s] and wobble < 100)
+    }
+  }
+}
+
+fn expect_followers_to_give_way(seed: Int) {
+  var sketch = leaning_box(seed)
+  for (drawing, change) in session(seed) {
+    before = Scene.of(sketch)
+    add_drawing(edit sketch, drawing)
+    expect_earlier_strokes_to_stay(before, Scene.of(sketch))
+    apply(edit sketch, change, sketch.strokes.size)
+  }
+}
+
+test "in any session, a follower moves no earlier stroke" (seed: u16) {
+  expect_followers_to_give_way(seed)
+}
+
+test "a line on a corner that a follower with no point began doesn't move a point" {
+  expect_followers_to_give_way(each(1169, 1547))
+}
+
+test "a follower doesn't loosen an earlier follower's limit by making their piece larger" {
+  expect_followers_to_give_way(each(1119, 2499))
+}
+
+test "a second seat that follows doesn't change the first" { expect_followers_to_give_way(6) }
 
 fn lean(edit sketch: Sketch, to: Vec) {
   move_point(edit sketch, Scene.of(sketch).perspective, 0, to)

@@ -15,8 +15,10 @@ pub data Knot { dot: Size, node: Size, drawn: Vec }
 // `knots` has a list for each stroke, in the order of its dots. Only free strokes have any.
 pub data Frame { nodes: List<Node>, knots: List<List<Knot>>, pieces: List<List<Size>> }
 
-// `picture` has where the strokes start from.
-pub fn Frame.of(sketch: Sketch, picture: [List<Dot>], roles: [Role]) -> Frame {
+// `picture` has where the strokes start from. If the free strokes `are_followers`, their pieces end
+// at the corners that they follow, so that one which is added elsewhere makes no difference to
+// them.
+pub fn Frame.of(sketch: Sketch, picture: [List<Dot>], roles: [Role], are_followers: Bool) -> Frame {
   joints = List.filled_by(roles.size, s => {
     if roles[s] == :waiting { [] } else { sketch.strokes[s].joints.filter_map(joint => joint) }
   })
@@ -24,7 +26,11 @@ pub fn Frame.of(sketch: Sketch, picture: [List<Dot>], roles: [Role]) -> Frame {
   var dots_at = Map<Int, Int>()
   for joint in joints.flat_map(own => own) { dots_at.get_or_insert(joint, 0) += 1 }
 
-  (hubs, pieces) = (find_hubs(sketch, roles.map(role => role == :placed)), find_pieces(joints))
+  hubs = find_hubs(sketch, roles.map(role => role == :placed))
+  pieces = find_pieces(joints.map(own => own.filter(joint => {
+    not are_followers or (hubs.get(joint) is some(hub) and roles[hub.stroke] != :placed)
+  })))
+
   var frame = Frame { nodes: [], knots: List.filled(roles.size, []), pieces }
   var node_of_joint = Map<Int, Size>()
   for s in pieces.flat_map(piece => piece) {

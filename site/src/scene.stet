@@ -38,16 +38,32 @@ pub fn Scene.of(take sketch: Sketch) -> Scene {
   claim result.sketch == sketch
 
   shapes = sketch.strokes.map(stroke => shape_of(stroke.dots))
-
-  // Which strokes are fixed isn't known yet, so these are the ones that follow either way.
-  perspective = infer(sketch, shapes, find_followers(sketch, List.filled(shapes.size, false)))
-  is_fixed =
-    List.filled_by(shapes.size, s => shapes[s] is not :oval(_) and perspective.family_of(s) is none)
-  follows = find_followers(sketch, is_fixed)
+  (perspective, is_fixed, follows) = sort_strokes(sketch, shapes)
   proposed = straighten(sketch, plans_for(sketch, shapes, follows, perspective), follows)
   straight = weld(sketch, is_fixed, follows, proposed, 0)
   rough = as_drawn(sketch, is_fixed, follows)
   Scene { sketch, shapes, perspective, is_fixed, follows, straight, rough }
+}
+
+// The vanishing points, which strokes are fixed, and which follow.
+fn sort_strokes(sketch: Sketch, shapes: [Shape]) -> (Perspective, List<Bool>, List<Bool>) {
+  require shapes.size == sketch.strokes.size
+
+  // Followers have no say in where the points are. Which strokes are fixed isn't known yet, so
+  // these are the ones that follow either way, and if more turn up the points are found again.
+  var is_silent = find_followers(sketch, List.filled(shapes.size, false))
+  loop {
+    perspective = infer(sketch, shapes, is_silent)
+    is_fixed = List.filled_by(
+      shapes.size,
+      s => shapes[s] is not :oval(_) and perspective.family_of(s) is none,
+    )
+    follows = find_followers(sketch, is_fixed)
+    silenced =
+      List.filled_by(shapes.size, s => is_silent[s] or (follows[s] and shapes[s] is :line(_)))
+    if silenced == is_silent { return (perspective, is_fixed, follows) }
+    is_silent = silenced
+  }
 }
 
 fn plans_for(
@@ -56,13 +72,13 @@ fn plans_for(
   follows: [Bool],
   perspective: Perspective,
 ) -> List<Plan> {
-  // A seat that follows takes its look from the others, if there are any.
+  // A seat that follows takes its look from those that don't, or else from the first.
   ovals = shapes.filter_map(shape => shape.as_oval())
   leading = List
     .filled_by(shapes.size, s => if follows[s] { none } else { shapes[s].as_oval() })
     .filter_map(oval => oval)
-  seating =
-    Seating.of(if leading.is_empty() { ovals } else { leading }, perspective.level_families())
+  models = if leading.is_empty() { ovals[..min(ovals.size, 1)] } else { leading[..] }
+  seating = Seating.of(models, perspective.level_families())
   List.filled_by(shapes.size, s => {
     if shapes[s] is :oval(oval) {
       return Plan.follow(outline(sketch.strokes[s], oval, seating.seat_for(oval)))

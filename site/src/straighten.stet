@@ -47,7 +47,7 @@ pub fn straighten(sketch: Sketch, plans: [Plan], follows: [Bool]) -> Picture {
     }
 
     roles = roles_in(turn, turns, plans, follows) else continue
-    straighten_free(edit picture, sketch, plans, roles)
+    straighten_free(edit picture, sketch, plans, roles, turn > 0)
   }
 
   picture
@@ -63,13 +63,12 @@ fn roles_in(turn: Int, turns: [Int], plans: [Plan], follows: [Bool]) -> List<Rol
     every s, role in roles { (role == :waiting) == follows[s] }
   }
 
-  // A newer follower mustn't even count toward the size of a piece.
-  is_free = List.filled_by(plans.size, s => turns[s] == turn and plans[s] is not :keep)
-  newest = try is_free.find_last_where(it => it)
-  some(List.filled_by(plans.size, s => {
-    if is_free[s] { return Role.free }
-    if turns[s] > turn or (follows[s] and s > newest) { Role.waiting } else { Role.placed }
-  }))
+  roles = List.filled_by(plans.size, s => {
+    if turns[s] > turn { return Role.waiting }
+    if turns[s] == turn and plans[s] is not :keep { Role.free } else { Role.placed }
+  })
+
+  if roles.has(:free) { roles } else { none }
 }
 
 spec fn are_turns(turns: [Int], follows: [Bool]) -> Bool {
@@ -101,14 +100,20 @@ fn find_turns(sketch: Sketch, corners: Corners, plans: [Plan], follows: [Bool]) 
   turns
 }
 
-fn straighten_free(edit picture: Picture, sketch: Sketch, plans: [Plan], roles: [Role]) {
+fn straighten_free(
+  edit picture: Picture,
+  sketch: Sketch,
+  plans: [Plan],
+  roles: [Role],
+  are_followers: Bool,
+) {
   require picture.size == plans.size == roles.size
 
   // A follower's turn can't move the strokes that have had theirs.
   claim picture.size == roles.size
     and every s, role in roles { role == :free or picture[s] == (old picture)[s] }
 
-  frame = Frame.of(sketch, picture, roles)
+  frame = Frame.of(sketch, picture, roles, are_followers)
   own_plans = List.filled_by(plans.size, s => match plans[s] {
     _ if roles[s] != :free => Plan.keep
     :follow(outline) => Plan.follow(moved_along(outline, sketch.strokes[s].dots, picture[s]))
