@@ -209,6 +209,28 @@ pub fn follow(sketch: Sketch, corners: Corners, picture: [List<Dot>], stroke: Si
   }))
 }
 
+// The dot that `mark` was drawn onto, and the gap that was left. This leaves out one that's fixed
+// and shares its corner, since a straightened stroke may have to leave that for the hub.
+pub fn tie_to_keep(sketch: Sketch, corners: Corners, is_fixed: [Bool], mark: Mark) -> Tie? {
+  proved require corners.are_of(sketch)
+  require mark.stroke < sketch.strokes.size == is_fixed.size
+
+  claim every tie: Tie { (result == tie) == must_keep(sketch, is_fixed, mark, tie) }
+
+  tie = try (try sketch.strokes[mark.stroke].ties).first_where(it => it.dot == mark.dot)
+  earlier = corners.before(sketch, mark)
+  if not earlier.has(tie.onto) { return none }
+  if not is_fixed[tie.onto.stroke] or earlier.all(it => it == tie.onto) { tie } else { none }
+}
+
+pub spec fn must_keep(sketch: Sketch, is_fixed: [Bool], mark: Mark, tie: Tie) -> Bool {
+  is_before(sketch, tie.onto, mark)
+    and sketch.strokes[mark.stroke].ties is some(ties)
+    and ties.first_where(it => it.dot == mark.dot) == tie
+    and (not is_fixed[tie.onto.stroke]
+      or every other: Mark { other == tie.onto or not is_before(sketch, other, mark) })
+}
+
 // Which of the `earlier` dots a dot goes along with, and the gap that it keeps from that one.
 fn lead_of(sketch: Sketch, mark: Mark, earlier: [Mark]) -> (Mark, Gap)? {
   require mark.stroke < sketch.strokes.size

@@ -307,6 +307,26 @@ fn expect_earlier_strokes_to_stay(before: Scene, after: Scene) {
   }
 }
 
+// The gaps of followers with no point are proved, so this is about those that are straightened.
+fn expect_no_wider_gaps(scene: Scene, wobble: Wobble) {
+  (closed, shown) = (scene.picture(0), scene.picture(wobble))
+  for stroke, follows in find_followers(scene.sketch, scene.is_fixed) {
+    if not follows or scene.is_fixed[stroke] { continue }
+    ties = scene.sketch.strokes[stroke].ties else panic("no ties")
+    for (mark, others) in corners_of(scene.sketch, stroke) {
+      tie = ties.first_where(it => it.dot == mark.dot) else continue
+      left = vec(F64(tie.gap.x), F64(tie.gap.y)).length() / 10.0
+      expect ties.all(
+        it => it.dot != mark.dot or vec(F64(it.gap.x), F64(it.gap.y)).length() / 10.0 >= left
+      )
+
+      // It's on its way to the hub, which a stroke that's left as drawn may be some way from.
+      to_hub = gap_at(closed, mark, [tie.onto]) * (1.0 - F64(wobble) / 100.0)
+      expect gap_at(shown, mark, others) <= left + to_hub + 0.3
+    }
+  }
+}
+
 fn expect_followers_to_give_way(seed: Int) {
   var sketch = leaning_box(seed)
   for (drawing, change) in session(seed) {
@@ -315,9 +335,11 @@ fn expect_followers_to_give_way(seed: Int) {
     expect_earlier_strokes_to_stay(before, Scene.of(sketch))
     apply(edit sketch, change, sketch.strokes.size)
   }
+
+  expect_no_wider_gaps(Scene.of(sketch), seed % 100)
 }
 
-test "in any session, a follower moves no earlier stroke" (seed: u16) {
+test "in any session, a follower moves no earlier stroke and keeps its gaps" (seed: u16) {
   expect_followers_to_give_way(seed)
 }
 
@@ -330,6 +352,10 @@ test "a follower doesn't loosen an earlier follower's limit by making their piec
 }
 
 test "a second seat that follows doesn't change the first" { expect_followers_to_give_way(6) }
+
+test "a line's gap doesn't widen along the slider as the wave that it's on bends" {
+  expect_followers_to_give_way(9890)
+}
 
 fn lean(edit sketch: Sketch, to: Vec) {
   move_point(edit sketch, Scene.of(sketch).perspective, 0, to)

@@ -8,7 +8,7 @@ import ./seats { Seating, outline }
 import ./shapes { Shape, shape_of }
 import ./sketch { Mark, Picture, Sketch }
 import ./straighten { Aim, Plan, straighten }
-import ./weld { Slack, as_drawn, holds_together, is_joined_up, weld }
+import ./weld { Slack, as_drawn, holds_together, is_joined_up, keeps_close, weld }
 
 // How much of the original wobble shows.
 pub type Wobble = Int where 0 <= it <= 100
@@ -111,7 +111,15 @@ pub fn Scene.picture(self, wobble: Wobble) -> Picture {
     if (@is_fixed[s] or wobble == 100) and @follows[s] { keeps_gaps(@sketch, result, s, dots) }
   }
 
-  // It stays where it was drawn until something that it was drawn onto moves.
+  // A follower that's straightened closes those gaps, and never widens them.
+  claim every s in 0..result.size {
+    if not @is_fixed[s] and wobble < 100 and @follows[s] {
+      keeps_close(@sketch, @is_fixed, result, s)
+    }
+  }
+
+  // One that isn't straightened stays where it was drawn until something that it was drawn onto
+  // moves.
   claim every s, stroke in @sketch.strokes {
     if (@is_fixed[s] or wobble == 100) and is_drawn_on(@sketch, result, s) {
       result[s] == stroke.dots

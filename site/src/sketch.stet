@@ -50,6 +50,23 @@ pub fn Gap.between(from: Dot, to: Dot) -> Gap? {
   if are_within(from, to, 200) { Gap { x: to.x - from.x, y: to.y - from.y } } else { none }
 }
 
+// Whether the dots are no farther apart than this, across or down.
+pub spec fn Gap.spans(self, a: Dot, b: Dot) -> Bool {
+  (a.x - b.x).abs() <= @x.abs() and (a.y - b.y).abs() <= @y.abs()
+}
+
+// The nearest place to `dot` that's no farther than this from `lead`.
+pub fn Gap.pull(self, dot: Dot, lead: Dot) -> Dot {
+  claim @spans(result, lead)
+  claim if @spans(dot, lead) { result == dot }
+
+  (across, down) = (@x.abs(), @y.abs())
+  Dot {
+    x: dot.x.clamp(lead.x - across, lead.x + across),
+    y: dot.y.clamp(lead.y - down, lead.y + down),
+  }
+}
+
 pub fn Sketch.new() -> Sketch { Sketch {} }
 
 pub fn Sketch.ink(self) -> Picture { @strokes.map(stroke => stroke.dots) }

@@ -1,10 +1,11 @@
 // The last step before a picture is shown. Whatever the solver has proposed, this keeps the corners
 // joined, and leaves the fixed strokes as they were drawn or takes them along with their corners.
 import ./following {
-  Corners, are_followers, follow, hangs_on, is_drawn_on, keeps_gaps, keeps_shape, near,
+  Corners, are_followers, follow, hangs_on, is_before, is_drawn_on, keeps_gaps, keeps_shape,
+  must_keep, near, tie_to_keep,
 }
 import ./geometry { Dot, are_within }
-import ./sketch { Mark, Picture, Sketch }
+import ./sketch { Mark, Picture, Sketch, Tie }
 
 // How far apart two joined dots may be, across and down, in tenths of a pixel.
 pub type Slack = Int where 0 <= it <= 1000
@@ -59,7 +60,7 @@ spec fn holds_on(sketch: Sketch, picture: Picture, mark: Mark, hub: Mark) -> Boo
 }
 
 // A dot is where it was proposed, or is pulled no farther than it has to be toward a dot that it's
-// joined to, and that one isn't on a later follower.
+// joined to, and that one isn't on a follower.
 spec fn is_let_be(
   sketch: Sketch,
   follows: [Bool],
@@ -71,8 +72,17 @@ spec fn is_let_be(
   (wanted, place) = (proposed[mark.stroke][mark.dot], picture[mark.stroke][mark.dot])
   place == wanted or any hub: Mark {
     sketch.are_joined(mark, hub)
-      and (hub.stroke <= mark.stroke or not follows[hub.stroke])
+      and not follows[hub.stroke]
       and place == pull_within(wanted, picture[hub.stroke][hub.dot], slack)
+  }
+}
+
+// No dot of the stroke has a wider gap than was left, across or down, from what it was drawn onto.
+pub spec fn keeps_close(sketch: Sketch, is_fixed: [Bool], picture: Picture, stroke: Size) -> Bool {
+  every mark: Mark, tie: Tie {
+    if mark.stroke == stroke and must_keep(sketch, is_fixed, mark, tie) {
+      tie.gap.spans(picture[stroke][mark.dot], picture[tie.onto.stroke][tie.onto.dot])
+    }
   }
 }
 
@@ -94,9 +104,13 @@ pub fn weld(
   claim is_joined_up(sketch, is_fixed, follows, result, slack)
   claim if slack <= near { holds_together(sketch, result) }
 
-  // No dot is moved on account of a later follower.
+  claim every s in 0..result.size {
+    if follows[s] and not is_fixed[s] { keeps_close(sketch, is_fixed, result, s) }
+  }
+
+  // A stroke that doesn't follow is never moved on account of one that does.
   claim every mark: Mark {
-    if sketch.has(mark) and not is_fixed[mark.stroke] {
+    if sketch.has(mark) and not is_fixed[mark.stroke] and not follows[mark.stroke] {
       is_let_be(sketch, follows, proposed, result, slack, mark)
     }
   }
@@ -112,29 +126,25 @@ pub fn weld(
     }
 
     invariant every mark: Mark {
-      if mark.stroke < s
-          and not is_fixed[mark.stroke]
-          and sketch.joint_at(mark) is some(joint)
-          and hubs.get(joint) is some(hub) {
-        place = if is_still[hub.stroke] { sketch.ink_at(hub) } else { picture[hub.stroke][hub.dot] }
-        are_within(picture[mark.stroke][mark.dot], place, slack)
+      if mark.stroke < s and sketch.has(mark) and not is_fixed[mark.stroke] {
+        (wanted, shown) = (proposed[mark.stroke][mark.dot], picture[mark.stroke][mark.dot])
+        if sketch.joint_at(mark) is some(joint) and hubs.get(joint) is some(hub) {
+          place = if is_still[hub.stroke] {
+            sketch.ink_at(hub)
+          } else {
+            picture[hub.stroke][hub.dot]
+          }
+
+          are_within(shown, place, slack)
+            and (follows[mark.stroke] or shown == pull_within(wanted, place, slack))
+        } else {
+          shown == wanted
+        }
       }
     }
 
-    invariant every mark: Mark {
-      if mark.stroke < s and sketch.has(mark) and not is_fixed[mark.stroke] {
-        wanted = proposed[mark.stroke][mark.dot]
-        picture[mark.stroke][mark.dot]
-          == if sketch.joint_at(mark) is some(joint) and hubs.get(joint) is some(hub) {
-            pull_within(
-              wanted,
-              if is_still[hub.stroke] { sketch.ink_at(hub) } else { picture[hub.stroke][hub.dot] },
-              slack,
-            )
-          } else {
-            wanted
-          }
-      }
+    invariant every t in 0..s {
+      if follows[t] and not is_fixed[t] { keeps_close(sketch, is_fixed, picture, t) }
     }
 
     dots = if is_still[s] {
@@ -142,25 +152,132 @@ pub fn weld(
     } else if is_fixed[s] {
       follow(sketch, corners, picture, s)
     } else {
-      List.filled_by(stroke.dots.size, d => {
-        joint = stroke.joints[d] else return proposed[s][d]
-        hub = hubs.get(joint) else panic("every joint has a hub")
-        place = if is_still[hub.stroke] {
-          sketch.ink_at(hub)
-        } else if hub.stroke < s {
-          picture[hub.stroke][hub.dot]
-        } else {
-          proposed[s][hub.dot]
-        }
-
-        pull_within(proposed[s][d], place, slack)
-      })
+      gather(sketch, corners, hubs, is_fixed, follows, picture, proposed[s], slack)
     }
 
     picture.push(dots)
   }
 
+  prove every mark: Mark, hub: Mark {
+    if is_hub_of(sketch, hubs, hub, mark) {
+      sketch.are_joined(mark, hub)
+        and (follows[mark.stroke] or not follows[hub.stroke])
+        and (not is_fixed[mark.stroke] or holds_on(sketch, picture, mark, hub))
+    }
+  } by {
+    hub_leads(sketch, is_fixed, follows, hubs, picture, mark, hub)
+  }
+
+  prove every mark: Mark, hub: Mark {
+    if slack <= near and is_hub_of(sketch, hubs, hub, mark) { holds_on(sketch, picture, mark, hub) }
+  }
+
+  proof if slack <= near { hubs_hold(sketch, hubs, picture) }
+  proof hubs_let_be(sketch, is_fixed, follows, hubs, proposed, picture, slack)
+
   picture
+}
+
+// The stroke that comes after those in `picture`, with each joined dot brought near to its hub.
+fn gather(
+  sketch: Sketch,
+  corners: Corners,
+  hubs: Map<Int, Mark>,
+  is_fixed: [Bool],
+  follows: [Bool],
+  picture: [List<Dot>],
+  proposed: [Dot],
+  slack: Slack,
+) -> List<Dot> {
+  proved require corners.are_of(sketch) and are_followers(sketch, is_fixed, follows)
+  proved require are_hubs(sketch, is_fixed, follows, hubs)
+  proved require picture.size < sketch.strokes.size
+    and proposed.size == sketch.strokes[picture.size].dots.size
+  proved require every s, dots in picture { dots.size == sketch.strokes[s].dots.size }
+
+  claim result.size == proposed.size
+  claim every dot, shown in result {
+    mark = Mark { stroke: picture.size, dot }
+    if sketch.joint_at(mark) is some(joint) and hubs.get(joint) is some(hub) {
+      place = hub_place(sketch, is_fixed, follows, picture, proposed, hub)
+      are_within(shown, place, slack)
+        and (shown == pull_within(proposed[dot], place, slack)
+          or (follows[mark.stroke] and hub != mark))
+    } else {
+      shown == proposed[dot]
+    }
+  }
+
+  claim every mark: Mark, tie: Tie {
+    if mark.stroke == picture.size
+        and follows[mark.stroke]
+        and must_keep(sketch, is_fixed, mark, tie)
+        and sketch.joint_at(mark) is some(joint)
+        and hubs.get(joint) is some(hub) {
+      lead = picture[tie.onto.stroke][tie.onto.dot]
+      (hub == tie.onto or not is_fixed[tie.onto.stroke])
+        and (tie.gap.spans(result[mark.dot], lead)
+          or not are_within(
+            lead,
+            hub_place(sketch, is_fixed, follows, picture, proposed, hub),
+            slack,
+          ))
+    }
+  }
+
+  prove every mark: Mark, tie: Tie, hub: Mark {
+    if must_keep(sketch, is_fixed, mark, tie)
+        and is_fixed[tie.onto.stroke]
+        and is_hub_of(sketch, hubs, hub, mark) {
+      hub == tie.onto
+    }
+  } by {
+    first_is_hub(sketch, is_fixed, follows, hubs, mark, tie.onto, hub)
+  }
+
+  stroke = picture.size
+  List.filled_by(proposed.size, dot => {
+    joint = sketch.strokes[stroke].joints[dot] else return proposed[dot]
+    hub = hubs.get(joint) else panic("every joint has a hub")
+
+    // What a follower was drawn onto may have been pulled away from where it was proposed.
+    var wanted = proposed[dot]
+    if follows[stroke]
+        and tie_to_keep(sketch, corners, is_fixed, Mark { stroke, dot }) is some(tie) {
+      wanted = tie.gap.pull(wanted, picture[tie.onto.stroke][tie.onto.dot])
+    }
+
+    pull_within(wanted, hub_place(sketch, is_fixed, follows, picture, proposed, hub), slack)
+  })
+}
+
+// Where a hub will show. `next` is the proposal for the stroke after those in `picture`.
+fn hub_place(
+  sketch: Sketch,
+  is_fixed: [Bool],
+  follows: [Bool],
+  picture: [List<Dot>],
+  next: [Dot],
+  hub: Mark,
+) -> Dot {
+  if is_fixed[hub.stroke] and not follows[hub.stroke] { return sketch.ink_at(hub) }
+  if hub.stroke < picture.size { picture[hub.stroke][hub.dot] } else { next[hub.dot] }
+}
+
+// Each joint's hub is one of its dots. It's on the oldest stroke there that never moves, or if
+// there's none, on the oldest.
+spec fn are_hubs(sketch: Sketch, is_fixed: [Bool], follows: [Bool], hubs: Map<Int, Mark>) -> Bool {
+  every mark: Mark {
+    if sketch.joint_at(mark) is some(joint) {
+      hubs.get(joint) is some(hub)
+        and sketch.joint_at(hub) == joint
+        and if is_fixed[mark.stroke] and not follows[mark.stroke] {
+          is_fixed[hub.stroke] and not follows[hub.stroke] and hub.stroke <= mark.stroke
+        } else {
+          (is_fixed[hub.stroke] and not follows[hub.stroke]) or hub.stroke <= mark.stroke
+        }
+    }
+  }
 }
 
 // The picture with all its wobble. That's the ink, with each follower taken along to its corners.
@@ -223,7 +340,11 @@ pub fn find_hubs(sketch: Sketch, is_fixed: [Bool]) -> Map<Int, Mark> {
 spec fn has_hub(sketch: Sketch, is_fixed: [Bool], hubs: Map<Int, Mark>, mark: Mark) -> Bool {
   joint = sketch.joint_at(mark) else return true
   hubs.get(joint) is some(hub)
-    and (is_fixed[hub.stroke] or (not is_fixed[mark.stroke] and hub.stroke <= mark.stroke))
+    and if is_fixed[hub.stroke] == is_fixed[mark.stroke] {
+      hub.stroke <= mark.stroke
+    } else {
+      is_fixed[hub.stroke]
+    }
 }
 
 pub fn pull_within(dot: Dot, hub: Dot, slack: Slack) -> Dot {
@@ -231,4 +352,104 @@ pub fn pull_within(dot: Dot, hub: Dot, slack: Slack) -> Dot {
   claim if are_within(dot, hub, slack) { result == dot }
 
   Dot { x: dot.x.clamp(hub.x - slack, hub.x + slack), y: dot.y.clamp(hub.y - slack, hub.y + slack) }
+}
+
+spec fn is_hub_of(sketch: Sketch, hubs: Map<Int, Mark>, hub: Mark, mark: Mark) -> Bool {
+  sketch.joint_at(mark) is some(joint) and hubs.get(joint) == hub
+}
+
+// A follower is only the hub of other followers, and a fixed stroke holds on to its joint.
+proof fn hub_leads(
+  sketch: Sketch,
+  is_fixed: [Bool],
+  follows: [Bool],
+  hubs: Map<Int, Mark>,
+  picture: Picture,
+  mark: Mark,
+  hub: Mark,
+) {
+  require are_followers(sketch, is_fixed, follows) and are_hubs(sketch, is_fixed, follows, hubs)
+  require is_hub_of(sketch, hubs, hub, mark)
+  require sketch.matches(picture)
+  require every s in 0..picture.size { not is_fixed[s] or is_as_drawn(sketch, follows, picture, s) }
+
+  claim sketch.are_joined(mark, hub) and (follows[mark.stroke] or not follows[hub.stroke])
+  claim not is_fixed[mark.stroke] or holds_on(sketch, picture, mark, hub)
+}
+
+// A fixed dot that began a joint by itself is its hub.
+proof fn first_is_hub(
+  sketch: Sketch,
+  is_fixed: [Bool],
+  follows: [Bool],
+  hubs: Map<Int, Mark>,
+  mark: Mark,
+  first: Mark,
+  hub: Mark,
+) {
+  require are_followers(sketch, is_fixed, follows) and are_hubs(sketch, is_fixed, follows, hubs)
+  require is_hub_of(sketch, hubs, hub, mark)
+  require is_before(sketch, first, mark) and is_fixed[first.stroke]
+  require every other: Mark { other == first or not is_before(sketch, other, mark) }
+
+  claim hub == first
+
+  prove sketch.are_joined(first, hub)
+  prove every older: Mark { not is_before(sketch, older, first) }
+  prove hub.stroke <= first.stroke
+}
+
+proof fn hubs_hold(sketch: Sketch, hubs: Map<Int, Mark>, picture: Picture) {
+  require sketch.matches(picture)
+  require every mark: Mark {
+    if sketch.joint_at(mark) is some(joint) { hubs.has(joint) }
+  }
+
+  require every mark: Mark, hub: Mark {
+    if is_hub_of(sketch, hubs, hub, mark) {
+      sketch.are_joined(mark, hub) and holds_on(sketch, picture, mark, hub)
+    }
+  }
+
+  claim holds_together(sketch, picture)
+
+  prove every mark: Mark {
+    if sketch.joint_at(mark) is some(joint) {
+      hubs.get(joint) is some(hub)
+        and is_hub_of(sketch, hubs, hub, mark)
+        and holds_on(sketch, picture, mark, hub)
+    }
+  }
+}
+
+proof fn hubs_let_be(
+  sketch: Sketch,
+  is_fixed: [Bool],
+  follows: [Bool],
+  hubs: Map<Int, Mark>,
+  proposed: [List<Dot>],
+  picture: Picture,
+  slack: Slack,
+) {
+  require sketch.matches(picture) and sketch.matches(proposed)
+  require is_fixed.size == follows.size == picture.size
+  require every mark: Mark {
+    if sketch.has(mark) and not is_fixed[mark.stroke] and not follows[mark.stroke] {
+      (wanted, shown) = (proposed[mark.stroke][mark.dot], picture[mark.stroke][mark.dot])
+      if sketch.joint_at(mark) is some(joint) {
+        hubs.get(joint) is some(hub)
+          and sketch.are_joined(mark, hub)
+          and not follows[hub.stroke]
+          and shown == pull_within(wanted, picture[hub.stroke][hub.dot], slack)
+      } else {
+        shown == wanted
+      }
+    }
+  }
+
+  claim every mark: Mark {
+    if sketch.has(mark) and not is_fixed[mark.stroke] and not follows[mark.stroke] {
+      is_let_be(sketch, follows, proposed, picture, slack, mark)
+    }
+  }
 }
