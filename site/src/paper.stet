@@ -8,19 +8,18 @@ import ./geometry { Vec, vec }
 import ./handles { Handles }
 import ./layers { Guides, Sights, Strokes, Tops, Trace }
 import ./pen
+import ./pointing { Pointing }
 import ./studio
 import ./viewport { least_zoom, most_zoom }
 
 pub type Tool = pencil | eraser
 
-// `pointer` is the id of the pointer that's down, and `rubbed` has the strokes that will be erased.
-data Gesture { pointer: Int, is_pen: Bool, tool: Tool, trace: List<Vec>, rubbed: List<Size> = [] }
+// `rubbed` has the strokes that will be erased.
+data Gesture { tool: Tool, trace: List<Vec>, rubbed: List<Size> = [] }
 
 pub var tool = Tool.pencil
 var gesture: Gesture? = none
-
-// The fingers that are down, or the mouse while its middle button is. These can move the paper.
-var pointers = gestures.Pointers.new()
+var pointers = Pointing()
 
 // Where a mouse or a stylus is hovering on the paper.
 var hover: Vec? = none
@@ -40,7 +39,10 @@ task hold_still {
 
 pub fn pick_up(tool: Tool) { @tool = tool }
 
-pub fn cancel() { @gesture = none }
+pub fn cancel() {
+  @pointers.drop_tool()
+  @gesture = none
+}
 
 fn on_paper(event: PointerEvent) -> Vec { camera.viewport.to_paper(vec(event.x, event.y)) }
 
@@ -48,23 +50,22 @@ fn on_paper(event: PointerEvent) -> Vec { camera.viewport.to_paper(vec(event.x, 
 fn unzoomed(pixels: F64) -> F64 { pixels / camera.viewport.place.scale }
 
 fn press(event: PointerEvent) {
-  // A hand that rests on the screen beside a stylus is ignored.
-  if event.touch and @gesture is some(gesture) and gesture.is_pen { return }
-  if event.touch or event.button == 1 { @pointers.press(event) }
-  if @pointers.count() > 1 and not event.pen { return cancel() }
-  if event.button != 0 { return }
-  @gesture = Gesture { pointer: event.id, is_pen: event.pen, tool: @tool, trace: [on_paper(event)] }
-  use_tool(event)
+  if @pointers.press(event) {
+    @gesture = Gesture { tool: @tool, trace: [on_paper(event)] }
+    use_tool(event)
+  } else if @pointers.holder is none {
+    cancel()
+  }
 }
 
 fn move(event: PointerEvent) {
   @hover = if event.touch { none } else { on_paper(event) }
-  if @pointers.move(event) is some(motion) and @gesture is none { camera.follow(motion) }
+  if @pointers.move(event) is some(motion) { camera.follow(motion) }
   use_tool(event)
 }
 
 fn use_tool(event: PointerEvent) {
-  if @gesture?.pointer != event.id { return }
+  if not @pointers.has_tool(event) { return }
   (point, shown) = (on_paper(event), studio.shown)
   (jitter, within) = (unzoomed(2.0), unzoomed(eraser.radius))
   if edit @gesture is some(gesture) {
@@ -79,8 +80,7 @@ fn use_tool(event: PointerEvent) {
 }
 
 fn lift(event: PointerEvent) {
-  @pointers.lift(event)
-  if @gesture is some(gesture) and gesture.pointer == event.id {
+  if @pointers.release(event) and @gesture is some(gesture) {
     match gesture.tool {
       :pencil => studio.add_trace(gesture.trace, min(unzoomed(pen.reach), pen.longest_reach))
       :eraser => studio.erase(gesture.rubbed)
@@ -91,8 +91,7 @@ fn lift(event: PointerEvent) {
 }
 
 fn interrupt(event: PointerEvent) {
-  @pointers.cancel(event)
-  if @gesture?.pointer == event.id { cancel() }
+  if @pointers.release(event) { cancel() }
 }
 
 fn scroll(event: PointerEvent) {
