@@ -1,5 +1,6 @@
 // How far straightening may take the end of a line from where it was drawn.
 import ./geometry { Vec, direction, distance }
+import ./rails { Rail }
 
 const least_limit = 20.0
 
@@ -27,4 +28,12 @@ pub fn Leash.strain(self, place: Vec) -> F64 { max(distance(place, @post) / (0.7
 pub fn Leash.way_in(self, place: Vec) -> Vec? {
   excess = distance(place, @post) - (@length - spare)
   if excess > 0.0 { direction(place, @post) * excess } else { none }
+}
+
+// What's left of the leash for a node that can only slide along a rail. If the rail passes out of
+// its reach, the node is kept about where it passes nearest.
+pub fn Leash.along(self, rail: Rail) -> Leash {
+  post = rail.nearest(@post)
+  room = @length.powi(2) - (post - @post).length_squared()
+  Leash { ..self, post, length: max(room, (2.0 * spare).powi(2)).sqrt() }
 }

@@ -6,6 +6,7 @@ import ./frame { Frame, Knot, Role }
 import ./geometry { Bounds, Dot, Vec, direction, distance, vec }
 import ./leash { Leash, leash_length }
 import ./least_squares { Term, Wishes }
+import ./rails { Rail, Rod, find_rods }
 import ./sketch { Mark, Picture, Sketch }
 
 // A line's vanishing point now, and where that was when the line was drawn.
@@ -13,6 +14,9 @@ pub data Aim { point: Vec, drawn_toward: Vec }
 
 // What is to become of a stroke.
 pub type Plan = aim(Aim) | follow(outline: List<Vec>) | keep
+
+// What keeps some joined strokes in shape.
+data Piece { rods: List<Rod>, leashes: List<Leash> }
 
 const rounds = 6
 const reining_rounds = 6
@@ -120,8 +124,15 @@ fn straighten_free(
     else => plans[s]
   })
 
-  leashes = leashes_for(sketch, frame, plans)
-  places = rein_in(frame, own_plans, leashes, settle(frame, own_plans, leashes))
+  pieces = frame.pieces.map(strokes => Piece {
+    rods: find_rods(
+      frame.nodes,
+      strokes.filter(s => own_plans[s] is :aim(_)).map(s => frame.knots[s]),
+    ),
+    leashes: leashes_for(sketch, frame, plans, strokes),
+  })
+
+  places = rein_in(frame, pieces, settle(frame, own_plans, pieces))
   for s, knots in frame.knots {
     match own_plans[s] {
       :aim(_) => picture[s] = rule_through(knots, places)
@@ -137,33 +148,28 @@ fn moved_along(outline: [Vec], ink: [Dot], dots: [Dot]) -> List<Vec> {
   List.filled_by(outline.size, d => outline[d] + (dots[d].vec() - ink[d].vec()))
 }
 
-// A leash for each end of each free line, unless a placed stroke holds that end.
-fn leashes_for(sketch: Sketch, frame: Frame, plans: [Plan]) -> List<Leash> {
-  var leashes = List<Leash>()
-  for piece in frame.pieces {
-    var ends = List<(Knot, Vec)>(), lean = 0.0
-    for s in piece {
-      :aim(aim) = plans[s] else continue
-      ink = sketch.strokes[s].dots
-      lean = max(lean, lean_of(ink[0].vec(), ink[ink.size - 1].vec(), aim))
-      [first, .., last] = frame.knots[s] else continue
-      for end in [first, last] {
-        if not frame.nodes[end.node].is_pinned { ends.push((end, ink[end.dot].vec())) }
-      }
-    }
-
-    if ends.is_empty() { continue }
-    bounds = Bounds.of(piece.flat_map(s => sketch.strokes[s].dots.map(dot => dot.vec())))
-      else panic("a piece has dots")
-    length = leash_length(bounds.size(), lean)
-    for (end, ink) in ends {
-      // Following a corner may already have taken an end past the limit.
-      post = if distance(end.drawn, ink) <= length { ink } else { end.drawn }
-      leashes.push(Leash { node: end.node, post, length })
+// A leash for each end of each free line of the piece, unless a placed stroke holds that end.
+fn leashes_for(sketch: Sketch, frame: Frame, plans: [Plan], piece: [Size]) -> List<Leash> {
+  var ends = List<(Knot, Vec)>(), lean = 0.0
+  for s in piece {
+    :aim(aim) = plans[s] else continue
+    ink = sketch.strokes[s].dots
+    lean = max(lean, lean_of(ink[0].vec(), ink[ink.size - 1].vec(), aim))
+    [first, .., last] = frame.knots[s] else continue
+    for end in [first, last] {
+      if not frame.nodes[end.node].is_pinned { ends.push((end, ink[end.dot].vec())) }
     }
   }
 
-  leashes
+  if ends.is_empty() { return [] }
+  bounds = Bounds.of(piece.flat_map(s => sketch.strokes[s].dots.map(dot => dot.vec())))
+    else panic("a piece has dots")
+  length = leash_length(bounds.size(), lean)
+  ends.map(((end, ink)) => {
+    // Following a corner may already have taken an end past the limit.
+    post = if distance(end.drawn, ink) <= length { ink } else { end.drawn }
+    Leash { node: end.node, post, length }
+  })
 }
 
 // How much dragging its point has asked a line to swing and stretch, as a share of its length.
@@ -175,7 +181,8 @@ fn lean_of(from: Vec, to: Vec, aim: Aim) -> F64 {
   distance(before, after) / distance(from, to)
 }
 
-fn settle(frame: Frame, plans: [Plan], leashes: [Leash]) -> List<Vec> {
+fn settle(frame: Frame, plans: [Plan], pieces: [Piece]) -> List<Vec> {
+  leashes = pieces.flat_map(piece => piece.leashes)
   var places = frame.nodes.map(node => node.drawn)
   var tensions = List.filled(leashes.size, 1.0)
   for round in 0..rounds {
@@ -194,10 +201,13 @@ fn settle(frame: Frame, plans: [Plan], leashes: [Leash]) -> List<Vec> {
       wishes.add_move(leash.node, leash.post - places[leash.node], weight)
     }
 
+    for piece in pieces {
+      for rod in piece.rods { wish_to_be_straight(edit wishes, places, rod) }
+    }
+
     for s, knots in frame.knots {
       match plans[s] {
         :aim(aim) => {
-          if can_be_straight(frame, knots) { wish_to_be_straight(edit wishes, places, knots) }
           firmness = firmness_of(knots, tension_at)
           for k in 1..knots.size {
             wish_to_aim(edit wishes, places, knots[k - 1], knots[k], aim, round, firmness)
@@ -220,30 +230,53 @@ fn firmness_of(knots: [Knot], tension_at: [F64]) -> F64 {
   min((knots.map(knot => tension_at[knot.node]).max() else 1.0).sqrt(), most_firmness)
 }
 
-// Brings in any end that's still past its leash. Aim no longer counts, but lines stay straight.
-fn rein_in(frame: Frame, plans: [Plan], leashes: [Leash], settled: [Vec]) -> List<Vec> {
-  var places: List<Vec> = settled, lines = List<List<Knot>>()
-  for s, knots in frame.knots {
-    if plans[s] is :aim(_) and can_be_straight(frame, knots) { lines.push(knots) }
+fn Piece.is_within(self, places: [Vec]) -> Bool {
+  @leashes.all(leash => leash.allows(places[leash.node]))
+}
+
+// Pulling an end off its rail wouldn't bring it in, and would lever its neighbors out.
+fn Piece.leashed_along_rails(self) -> Piece {
+  var rail_at = Map<Size, Rail>()
+  for rod in @rods {
+    rail = rod.rail else continue
+    for knot in rod.knots { rail_at[knot.node] = rail }
   }
 
+  Piece {
+    ..self,
+    leashes: @leashes.map(
+      leash => rail_at.get(leash.node).map(rail => leash.along(rail)) else leash
+    ),
+  }
+}
+
+// Brings in any end that's still past its leash. Aim no longer counts, but lines stay straight.
+fn rein_in(frame: Frame, pieces: [Piece], take places: List<Vec>) -> List<Vec> {
+  var strays = pieces.filter(it => not it.is_within(places)).map(it => it.leashed_along_rails())
   for round in 0..reining_rounds + ruling_rounds {
     // An end that hasn't come in by then is held out by its joints, and pulling would kink it.
-    pulling: [Leash] = if round < reining_rounds { leashes } else { [] }
-    is_within = pulling.all(leash => leash.allows(places[leash.node]))
-    if is_within and (round == 0 or lines.all(knots => is_ruled(places, knots))) { break }
+    if round == reining_rounds {
+      for edit stray in strays { stray.leashes.clear() }
+    }
 
+    strays.retain(
+      it => not it.is_within(places) or it.rods.any(rod => not is_ruled(places, rod.knots))
+    )
+    if strays.is_empty() { break }
     var wishes = Wishes(places.size)
     for i, node in frame.nodes {
       wishes.add_move(i, vec(0.0, 0.0), if node.is_pinned { pin_weight } else { 1.0 })
     }
 
-    for leash in pulling {
-      move = leash.way_in(places[leash.node]) else continue
-      wishes.add_move(leash.node, move, rein_weight)
+    for stray in strays {
+      for leash in stray.leashes {
+        move = leash.way_in(places[leash.node]) else continue
+        wishes.add_move(leash.node, move, rein_weight)
+      }
+
+      for rod in stray.rods { wish_to_be_straight(edit wishes, places, rod) }
     }
 
-    for knots in lines { wish_to_be_straight(edit wishes, places, knots) }
     for i, move in wishes.solve() {
       places[i] += move * (longest_step / max(move.length(), longest_step))
     }
@@ -257,13 +290,19 @@ fn is_ruled(places: [Vec], knots: [Knot]) -> Bool {
   knots.all(knot => (places[knot.node] - first).cross(direction(first, last)).abs() < 0.1)
 }
 
-// A line that's pinned in three places has to go through all of them.
-fn can_be_straight(frame: Frame, knots: [Knot]) -> Bool {
-  Set.of(knots.map(knot => knot.node).filter(node => frame.nodes[node].is_pinned)).size < 3
-}
-
 // Even a line that can't reach its aim mustn't kink where something joins its side.
-fn wish_to_be_straight(edit wishes: Wishes, places: [Vec], knots: [Knot]) {
+fn wish_to_be_straight(edit wishes: Wishes, places: [Vec], rod: Rod) {
+  knots = rod.knots
+  if rod.rail is some(rail) {
+    across = rail.way.perpendicular()
+    for knot in knots {
+      off = (rail.through - places[knot.node]).dot(across)
+      wishes.add([Term { point: knot.node, slope: across }], off, straight_weight)
+    }
+
+    return
+  }
+
   [first, .., last] = knots else return
   (a, b) = (places[first.node], places[last.node])
   length = max(distance(a, b), 4.0)
