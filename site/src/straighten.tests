@@ -2,6 +2,7 @@ import ./easel { Easel }
 import ./examples { room_angle }
 import ./furniture
 import ./geometry
+import ./helpers { worst_stray }
 import ./scene { Scene }
 
 fn chair_scene(seed: Int) -> Scene {
@@ -32,7 +33,16 @@ test "no chair is crushed or kinked, wherever it stands" {
       (first, last) = (dots[0].vec(), dots[dots.size - 1].vec())
       kink = dots.map(dot => geometry.distance_to_segment(dot.vec(), first, last)).max() else 0.0
       if not scene.is_fixed[s] and pin_count(scene, s) < 3 { expect kink < 0.5 }
-      expect span(dots) > 0.5 * span(scene.sketch.strokes[s].dots)
+      expect 0.62 < span(dots) / span(scene.sketch.strokes[s].dots) < 1.38
     }
+
+    expect (
+      scene.picture(0).sum(dots => span(dots)) / scene.sketch.ink().sum(dots => span(dots))
+    ).is_near(1.0, 0.09)
   }
+}
+
+// Joints come before aim, and about a quarter of these chairs have some by accident.
+test "in three chairs out of four, every line aims at its point" {
+  expect List.filled_by(300, seed => worst_stray(chair_scene(seed))).count(it => it <= 0.4) >= 235
 }
