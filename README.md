@@ -34,7 +34,11 @@ joined more than 20 pixels, across or down, from the earlier ink there, as when 
 leaning, or if it's joined to a corner that a follower began. It's proved that just those strokes
 follow (following.stet). A follower goes wherever its corner goes, with no wider gap than you left,
 and the earlier strokes go as if it weren't there. If it has no point, it stays where you drew it
-when you lift the pen. Those last three are only tested.
+when you lift the pen. It's proved that the pen saves the gaps that were shown, that erasing keeps
+them, and that a follower with no point keeps them exactly, and stays put until what it was drawn on
+moves (pen.stet, sketch.stet, scene.stet). It's proved that a straightened one never widens them,
+except from a stroke left as drawn in a shared corner, which it may leave for the hub. That earlier
+strokes ignore it is proved of the weld and the solver's turns, and only tested as a whole.
 
 **A stroke that fits no point is left as drawn, and at As drawn so is every stroke.** It's proved
 that such a stroke keeps every dot of its ink, wherever the points are, unless it's a follower. It's
@@ -52,21 +56,24 @@ weld.stet):
 - Wherever the slider is, no stroke hangs clear, even one that's left as drawn. Each is within 20
   pixels, across and down, of the hub or of an earlier stroke in that joint.
 
-It's also proved that the search for contacts misses no two ends that are within reach of each other
-(contacts.stet). An oval's ends don't count.
+It's also proved that the search for contacts misses no end that's within reach of an end or a side,
+and finds nothing out of reach (contacts.stet), and that adding a stroke joins nothing else
+(sketch.stet, pen.stet). An oval's ends don't count.
 
 **Straightening keeps your strokes near your ink.** Until you drag a point, no end of a straight
 stroke shows more than 20 paper pixels from its ink, or a tenth of its piece's width or height if
 that is more. A piece is all the strokes that are joined together, measured as drawn. A line may
 miss its point to keep this limit, and stays straight. Joints still come first, so a line may go
 farther if it follows a corner, or if strokes that are left as drawn hold its piece. A drag eases
-the limit little by little, as the piece leans. This is only tested, and not on pieces that strokes
-left as drawn hold in two places or more.
+the limit little by little, as the piece leans. A line that's held in two places goes as far as it
+takes to stay straight, and one that's joined to it by its side may go a few pixels more. All this
+is only tested.
 
 **The rest is only tested.** That includes telling lines from ovals and doodles, the test for
-fitting (about 11 degrees), the reach of a joint, finding joints along a stroke's side, finding the
+fitting (about 11 degrees), a short stroke's reach, which lines count as parallel, finding the
 vanishing points at all and in the right places, the aim of the straightened strokes, and the seats.
-So is all that the page itself does with these: drawing them, the gestures, undo and saving. The
+So is all that the page itself does with these: drawing them, the gestures, undo and saving. A stylus,
+a resting hand and the middle button are tested without a browser (pointing.tests). The
 proofs are about the picture that it settles on, and not the half second in which strokes ease there.
 
 ## What I decided where the brief is silent
@@ -81,7 +88,7 @@ proofs are about the picture that it settles on, and not the half second in whic
   0.4 of its length. Lines within 14 degrees of parallel join end to side only within 3 pixels.
 - Joints come before aim. A stroke that's left as drawn holds whatever is joined to it, unless it's
   a follower, and a follower is held by the strokes that it follows. So a line may miss its point,
-  and one that's held in three places may bend.
+  and one that's held in three places may bend, counting holds that come through other lines.
 - A follower with no point keeps the gap that you left, even at Straight. Where a corner has the ink
   of several strokes, one with no point follows if it's far from any, and others if far from all.
 - A follower's end joins only the nearest corner within reach, so that it can't tie two together.
@@ -108,7 +115,7 @@ It's all in site/src. A trace goes through these in order, and none of them has 
 | shapes | Tell lines and ovals from doodles |
 | convergence, grouping, horizon, inference, perspective | Find the vanishing points |
 | leaning | Pin the points that are moved by hand |
-| seats, frame, leash, least_squares, straighten | Propose a straightened picture |
+| seats, frame, rails, leash, least_squares, straighten | Propose a straightened picture |
 | weld, scene | Hold any proposal to the rules |
 
 studio, camera and easing have the page's state, and app is the top of its views. The examples are
