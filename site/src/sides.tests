@@ -1,5 +1,7 @@
 import ./geometry { vec }
 import ./hand { Hand, curve }
+import ./helpers { sketch_of }
+import ./scene { Scene }
 import ./shapes { Oval }
 
 fn without_lifting(seed: Int, corners: [Vec]) -> List<Vec> {
@@ -45,4 +47,10 @@ test "cutting loses no ink" (steps: List<(i8, i8)>) {
   corners = steps.map(((x, y)) => vec(F64(x), F64(y)))
   trace = without_lifting(0, [vec(0.0, 0.0)] + corners)
   expect [trace[0]] + cut(trace).flat_map(side => side[1..].list()) == trace
+}
+
+test "a slat that's too thin to cut into sides keeps its corners" {
+  slat = [vec(0.0, 0.0), vec(120.0, 0.0), vec(120.0, 20.0), vec(0.0, 20.0), vec(0.0, 0.0)]
+  sketch = sketch_of(cut(without_lifting(1, slat)))
+  expect Scene.of(sketch).picture(0) == sketch.ink()
 }
