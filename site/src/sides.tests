@@ -4,8 +4,8 @@ import ./helpers { sketch_of }
 import ./scene { Scene }
 import ./shapes { Oval }
 
-fn without_lifting(seed: Int, corners: [Vec]) -> List<Vec> {
-  var hand = Hand(seed, shake: 0.6), trace: List<Vec> = [corners[0]]
+fn without_lifting(seed: Int, corners: [Vec], shake: F64 = 0.6) -> List<Vec> {
+  var hand = Hand(seed, shake: shake), trace: List<Vec> = [corners[0]]
   for i in 1..corners.size { trace.extend(hand.line(corners[i - 1], corners[i])[1..]) }
   trace
 }
@@ -53,4 +53,23 @@ test "a slat that's too thin to cut into sides keeps its corners" {
   slat = [vec(0.0, 0.0), vec(120.0, 0.0), vec(120.0, 20.0), vec(0.0, 20.0), vec(0.0, 0.0)]
   sketch = sketch_of(cut(without_lifting(1, slat)))
   expect Scene.of(sketch).picture(0) == sketch.ink()
+}
+
+test "a four-sided panel is never a seat, whatever its size and wherever it's begun" (
+  seed: u16,
+  size: (u8, u8),
+  skew: i8,
+  start: u8,
+  overshoot: u8,
+) {
+  (width, depth) = (30.0 + F64(size.0), 10.0 + F64(size.1) / 4.0)
+  side = vec(depth * F64(skew) / 128.0, depth)
+  (first, corner) = (vec(width * F64(start) / 512.0, 0.0), vec(width, 0.0))
+  last = first + vec(F64(overshoot) / 24.0, 0.0)
+
+  // A hand that bowed a thin panel's sides by much of its depth would really have drawn an oval.
+  shake = min(depth / width, 0.5)
+  trace =
+    without_lifting(seed, [first, corner, corner + side, side, vec(0.0, 0.0), last], shake: shake)
+  expect cut(trace).all(stroke => recognize(stroke) is not :oval(_))
 }
