@@ -98,7 +98,8 @@ proofs are about the picture that it settles on, and not the half second in whic
   leaning corner can meet its points. One of those may move the followers before it.
 - A follower goes back to its own ink when the strokes that it follows are erased.
 - Legs are stood plumb and the horizon is leveled, unless the strokes clearly say otherwise.
-- Circles and upright ovals aren't seats, and are left as drawn.
+- Circles and upright ovals aren't seats, and are left as drawn. So is a four-sided loop that can't
+  be cut, as when a side is under 22 pixels, and a long one with straight sides and round ends.
 - There are at most six vanishing points, and those after the third need five strokes to be found.
 
 With no GPU, dragging a point ran at about 30 frames a second in the café, which has about 125

@@ -13,6 +13,9 @@ const most_bow = 0.09
 // How far an oval may typically stray from an ellipse, as a share of its radius.
 const most_lumpiness = 0.15
 
+// How far its radius may swell toward four corners. That's 0.135 for any parallelogram.
+const most_squareness = 0.095
+
 // A rounder or steeper oval is more likely a clock or a face than a seat.
 const roundest_seat = 0.76
 const steepest_seat = 0.6
@@ -67,7 +70,25 @@ fn fit_oval(points: [Vec]) -> Oval? {
   sweep = (angles[angles.size - 1] - angles[0]).abs()
   lumps = points.sum(point => (oval.to_circle(point).length() - 1.0).powi(2))
   if sweep < 1.7 * pi or (lumps / F64(points.size)).sqrt() > most_lumpiness { return none }
+  if oval.squareness(points) > most_squareness { return none }
   oval
+}
+
+// The size of the wave in the points' radius that has four crests to a turn.
+fn Oval.squareness(self, points: [Vec]) -> F64 {
+  // A small shape has few points on its short sides, so this measures between them too.
+  fine = List.filled_by(4 * (points.size - 1), i => {
+    points[i / 4].mix(points[i / 4 + 1], F64(i % 4) / 4.0)
+  })
+
+  angles = @angles(fine)
+  var total = vec(0.0, 0.0)
+  for i in 1..fine.size {
+    swell = @to_circle(fine[i]).length() - 1.0
+    total += heading(4.0 * angles[i]) * (swell * (angles[i] - angles[i - 1]))
+  }
+
+  2.0 * total.length() / (angles[angles.size - 1] - angles[0]).abs()
 }
 
 // The ellipse with the same center and spread as the area that the stroke goes round. Going by

@@ -42,3 +42,10 @@ test "circles, upright ovals, arcs, squiggles and specks are doodles" {
   expect recognize([vec(0.0, 0.0)]) is :doodle
   expect recognize([]) is :doodle
 }
+
+test "an oval with pointed tips or somewhat flat sides is still an oval" {
+  round = List.filled_by(61, i => heading(F64(i) * pi / 30.0))
+  expect recognize(round.map(it => vec(60.0 * it.x, 15.0 * it.y * it.y.abs()))) is :oval(_)
+  expect recognize(round.map(it => it * 20.0 + vec(if it.x < 0.0 { -30.0 } else { 30.0 }, 0.0)))
+    is :oval(_)
+}
