@@ -48,3 +48,9 @@ test "no tangle of lines flings a stroke off the paper" (ends: List<(u8, u8, u8,
     expect dots.all(dot => distance(dot.vec(), vec(128.0, 128.0)) < 400.0)
   }
 }
+
+test "a long wave beside three level lines is left as drawn" {
+  rails = [0.0, 60.0, 120.0].map(y => ruled(0.0, y, 200.0, y))
+  wave = List.filled_by(45, i => vec(4.0 * F64(i), 200.0 + 12.0 * (F64(i) * 0.571).sin()))
+  expect Scene.of(sketch_of(rails + [wave])).picture(0)[3] == wave.map(Dot.at)
+}
