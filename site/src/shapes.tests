@@ -49,3 +49,23 @@ test "an oval with pointed tips or somewhat flat sides is still an oval" {
   expect recognize(round.map(it => it * 20.0 + vec(if it.x < 0.0 { -30.0 } else { 30.0 }, 0.0)))
     is :oval(_)
 }
+
+test "a wave or a coil isn't a line, however long it is" (turns: u8, height: u8, degrees: u8) {
+  (swing, way) = (8.0 + F64(height) / 8.0, heading(F64(degrees).to_radians()))
+  (pitch, loop_width) = (swing * each(2.0, 4.0, 6.0), swing * each(0.0, 1.0))
+  points = List.filled_by(24 * (2 + Int(turns) / 8) + 1, i => {
+    phase = heading(F64(i) * pi / 12.0)
+    vec(pitch * F64(i) / 24.0 + loop_width * phase.x, swing * phase.y).rotate(way)
+  })
+
+  expect recognize(points) is :doodle
+}
+
+test "a line that's gone over again without lifting the pen is still a line" (
+  seed: u16,
+  extra: u8,
+) {
+  var hand = Hand(seed, shake: 0.7)
+  (from, to) = (vec(0.0, 0.0), vec(20.0 + F64(extra), 0.0))
+  expect recognize(hand.line(from, to) + hand.line(to, from) + hand.line(from, to)) is :line(_)
+}
