@@ -98,6 +98,7 @@ proofs are about the picture that it settles on, and not the half second in whic
   leaning corner can meet its points. One of those may move the followers before it.
 - A follower goes back to its own ink when the strokes that it follows are erased.
 - Legs are stood plumb and the horizon is leveled, unless the strokes clearly say otherwise.
+- A straight stroke may bow by 9% of its length, once to each side. A wave or a coil isn't one.
 - Circles and upright ovals aren't seats, and are left as drawn. So is a four-sided loop that can't
   be cut, as when a side is under 22 pixels, and a long one with straight sides and round ends.
 - There are at most six vanishing points, and those after the third need five strokes to be found.

@@ -10,6 +10,9 @@ const narrowest_seat = 24.0
 // How far a line may stray from straight, as a share of its length.
 const most_bow = 0.09
 
+// A move back and forth of no more than this many pixels each way is only a tremor.
+const tremor = 2.0
+
 // How far an oval may typically stray from an ellipse, as a share of its radius.
 const most_lumpiness = 0.15
 
@@ -54,7 +57,24 @@ fn fit_line(points: [Vec]) -> Line? {
   [first, .., last] = points else return none
   length = distance(first, last)
   if length < shortest_line or not is_straight(points) { return none }
-  Line { middle: first.mix(last, 0.5), direction: direction(first, last), length }
+
+  // A line may bow once to each side. A long wave strays no farther, but it does so again and
+  // again.
+  way = direction(first, last)
+  if travel(points, way.perpendicular()) > 4.0 * most_bow * travel(points, way) { return none }
+  Line { middle: first.mix(last, 0.5), direction: way, length }
+}
+
+// How far the pen goes to and fro along `way`, leaving out its tremor.
+fn travel(points: [Vec], way: Vec) -> F64 {
+  var total = 0.0, steady = points[0].dot(way)
+  for point in points {
+    next = steady.clamp(point.dot(way) - tremor, point.dot(way) + tremor)
+    total += (next - steady).abs()
+    steady = next
+  }
+
+  total
 }
 
 fn fit_oval(points: [Vec]) -> Oval? {
