@@ -101,3 +101,17 @@ test "a corner outlasts the erasing of one of its strokes" {
   sketch.erase(0)
   expect sketch.are_joined(start_of(0), start_of(1))
 }
+
+// Three legs, and a slab whose near edge is a fourth upright line, 18 pixels long.
+fn slab() -> List<List<geometry.Vec>> {
+  [300.0, 400.0, 500.0].map(x => ruled(x, 300.0, x, 400.0))
+    + [100.0, 118.0, 200.0].map(y => ruled(600.0, y, 700.0, y))
+    + [ruled(700.0, 100.0, 700.0, 118.0)]
+}
+
+test "a stroke that's begun halfway along a short line doesn't shrink that line to a dot" {
+  scene = Scene.of(sketch_of(slab() + [ruled(700.0, 109.0, 760.0, 160.0)]))
+  edge = scene.picture(0)[6]
+  expect geometry.distance(edge[0].vec(), edge[edge.size - 1].vec()).is_near(18.0, 2.0)
+  expect not scene.is_fixed[6] and scene.sketch.joint_at(start_of(7)) is not none
+}
