@@ -27,6 +27,10 @@ pub type Scene {
   claim @shapes.size == @sketch.strokes.size and @is_fixed.size == @sketch.strokes.size
   claim are_followers(@sketch, @is_fixed, @follows)
   claim every family in @perspective.families { is_earned(family, @shapes) }
+  // No line is straightened between a joint and itself, which would leave only a dot.
+  claim every family in @perspective.families {
+    every s in family.strokes { not @sketch.is_tied_shut(s) }
+  }
   // The fixed strokes are those that have no vanishing point and aren't seats.
   claim every s, is_fixed in @is_fixed {
     is_fixed

@@ -99,6 +99,11 @@ pub fn Sketch.are_joined(self, a: Mark, b: Mark) -> Bool {
   @joint_at(a) is not none and @joint_at(a) == @joint_at(b)
 }
 
+// Whether both ends of the stroke are in one joint.
+pub fn Sketch.is_tied_shut(self, stroke: Size) -> Bool {
+  @are_joined(Mark { stroke, dot: 0 }, Mark { stroke, dot: @strokes[stroke].dots.size - 1 })
+}
+
 // Whether no dot of the group is joined to one outside it.
 pub spec fn Sketch.keeps_apart(self, group: Set<Mark>) -> Bool {
   every a: Mark, b: Mark {
