@@ -86,6 +86,8 @@ proofs are about the picture that it settles on, and not the half second in whic
 - Some strokes reach less far. None is joined across a gap that's wider than it is long, so a dot
   stays loose. One under 30 pixels joins another where they come nearest, and elsewhere only within
   0.4 of its length. Lines within 14 degrees of parallel join end to side only within 3 pixels.
+- An end that meets two corners makes them one, unless they're the two ends of one line. A line
+  that has both ends in one corner anyway is left as drawn.
 - Joints come before aim. A stroke that's left as drawn holds whatever is joined to it, unless it's
   a follower, and a follower is held by the strokes that it follows. So a line may miss its point,
   and one that's held in three places may bend, counting holds that come through other lines.

@@ -115,3 +115,12 @@ test "a stroke that's begun halfway along a short line doesn't shrink that line 
   expect geometry.distance(edge[0].vec(), edge[edge.size - 1].vec()).is_near(18.0, 2.0)
   expect not scene.is_fixed[6] and scene.sketch.joint_at(start_of(7)) is not none
 }
+
+test "a line that was saved with both ends in one joint is left as drawn" {
+  var sketch = sketch_of(slab())
+  sketch.add(
+    [Dot { x: 7000, y: 1090 }],
+    [(start_of(7), start_of(6)), (start_of(7), end_of(sketch, 6))],
+  )
+  expect Scene.of(sketch).picture(0)[6] == sketch.ink()[6]
+}

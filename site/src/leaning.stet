@@ -3,7 +3,6 @@
 import ./geometry { Dot, Vec }
 import ./grouping { best_point }
 import ./perspective { Perspective }
-import ./shapes { shape_of }
 import ./sketch { Hold, Pin, Sketch }
 
 // `perspective` has to be the sketch's own. Afterward its families have pins of the same numbers.
@@ -37,7 +36,7 @@ pub fn drawn_toward(sketch: Sketch, perspective: Perspective, family: Size, stro
 pub fn hold_new_strokes(edit sketch: Sketch, perspective: Perspective, first: Size) {
   pinned = perspective.families.filter(family => family.pin is not none)
   for s in first..sketch.strokes.size {
-    line = shape_of(sketch.strokes[s].dots).as_line() else continue
+    line = sketch.shape(s).as_line() else continue
     family = pinned[best_point(line, pinned.map(family => family.point)) else continue]
     if family.pin is some(pin) {
       sketch.hold(s, Hold { pin, drawn_toward: Dot.at(family.point) })

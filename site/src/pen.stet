@@ -2,6 +2,7 @@
 import ./contacts { Squared, may_join }
 import ./following { find_followers, is_drawn_on }
 import ./geometry { Dot, Vec, distance }
+import ./shapes { shape_of }
 import ./sketch { Gap, Mark, Picture, Sketch, Tie }
 
 // Dots are never much farther apart than this, so that a joint can be made anywhere along a stroke.
@@ -91,13 +92,16 @@ fn nearest_corners(sketch: Sketch, contacts_by_gap: [(Mark, Mark)]) -> List<(Mar
 }
 
 // A dot that meets two corners makes them one. Where that would involve a follower, it would take
-// an earlier stroke away from where it belongs.
+// an earlier stroke away from where it belongs. Nor may they be the two ends of one line.
 fn can_merge(sketch: Sketch, dots: [Dot], found: [(Mark, Mark)]) -> Bool {
   var merged = sketch
   merged.add(dots, found)
   own = merged.strokes[sketch.strokes.size].joints.filter(joint => joint is not none)
   for s, follows in find_followers(merged, List.filled(merged.strokes.size, true)) {
-    if follows and merged.strokes[s].joints.any(joint => own.has(joint)) { return false }
+    if not merged.strokes[s].joints.any(joint => own.has(joint)) { continue }
+    if follows or (merged.is_tied_shut(s) and shape_of(merged.strokes[s].dots) is :line(_)) {
+      return false
+    }
   }
 
   true

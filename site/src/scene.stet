@@ -5,7 +5,7 @@ import ./inference { infer, is_earned }
 import ./leaning { drawn_toward }
 import ./perspective { Perspective }
 import ./seats { Seating, outline }
-import ./shapes { Shape, shape_of }
+import ./shapes { Shape }
 import ./sketch { Mark, Picture, Sketch }
 import ./straighten { Aim, Plan, straighten }
 import ./weld { Slack, as_drawn, holds_together, is_joined_up, keeps_close, weld }
@@ -41,7 +41,7 @@ pub type Scene {
 pub fn Scene.of(take sketch: Sketch) -> Scene {
   claim result.sketch == sketch
 
-  shapes = sketch.strokes.map(stroke => shape_of(stroke.dots))
+  shapes = List.filled_by(sketch.strokes.size, s => sketch.shape(s))
   (perspective, is_fixed, follows) = sort_strokes(sketch, shapes)
   proposed = straighten(sketch, plans_for(sketch, shapes, follows, perspective), follows)
   straight = weld(sketch, is_fixed, follows, proposed, 0)

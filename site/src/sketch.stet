@@ -2,6 +2,7 @@
 import json { Json }
 import ./bearing { Bearing }
 import ./geometry { Dot, are_within }
+import ./shapes { Shape, shape_of }
 
 // One dot of one stroke, by their positions in their lists.
 pub data Mark { stroke: Size, dot: Size }
@@ -102,6 +103,14 @@ pub fn Sketch.are_joined(self, a: Mark, b: Mark) -> Bool {
 // Whether both ends of the stroke are in one joint.
 pub fn Sketch.is_tied_shut(self, stroke: Size) -> Bool {
   @are_joined(Mark { stroke, dot: 0 }, Mark { stroke, dot: @strokes[stroke].dots.size - 1 })
+}
+
+// A line that's tied shut counts as a doodle, since straightening it would leave only a dot.
+pub fn Sketch.shape(self, stroke: Size) -> Shape {
+  claim if @is_tied_shut(stroke) { result is not :line(_) }
+
+  shape = shape_of(@strokes[stroke].dots)
+  if shape is :line(_) and @is_tied_shut(stroke) { :doodle } else { shape }
 }
 
 // Whether no dot of the group is joined to one outside it.
