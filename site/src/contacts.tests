@@ -1,7 +1,9 @@
 import ./helpers { end_of, ruled, sketch_of, start_of }
 import ./geometry { heading, vec }
 import ./leaning { move_point }
+import ./pen
 import ./scene { Scene }
+import ./sketch { Picture, Sketch }
 
 fn joined_dots(strokes: [List<geometry.Vec>]) -> List<Int> {
   sketch_of(strokes).strokes.map(stroke => stroke.joints.count(joint => joint is not none))
@@ -123,4 +125,13 @@ test "a line that was saved with both ends in one joint is left as drawn" {
     [(start_of(7), start_of(6)), (start_of(7), end_of(sketch, 6))],
   )
   expect Scene.of(sketch).picture(0)[6] == sketch.ink()[6]
+}
+
+test "zoomed in, a line that's begun right on another is joined, even between two of its dots" {
+  var sketch = Sketch(), shown: Picture = []
+  for trace in [ruled(0.0, 0.0, 0.0, 100.0), ruled(0.0, 42.0, 20.0, 142.0)] {
+    pen.commit(edit sketch, edit shown, trace, within: 6.0)
+  }
+
+  expect sketch.joint_at(start_of(1)) is not none
 }
