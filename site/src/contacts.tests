@@ -135,3 +135,28 @@ test "zoomed in, a line that's begun right on another is joined, even between tw
 
   expect sketch.joint_at(start_of(1)) is not none
 }
+
+test "an end joins a side just if it's within reach, at any zoom and however far apart the dots" (
+  sizes: (u8, u8),
+  place: (u8, u8),
+  degrees: u8,
+) {
+  (reach, spacing) = (3.0 + F64(sizes.0) / 17.0, 1.0 + F64(sizes.1) / 17.0)
+  (angle, allowed) = each((0.15, reach / 4.0), (1.2, reach))
+  (away, way) = (allowed * F64(place.0) / 128.0, heading(F64(degrees).to_radians()))
+
+  // Rounding to dots could decide these either way.
+  if away.is_near(allowed, 0.2) { return }
+  side = List.filled_by((400.0 / spacing).to_int_clamped(2, 400), i => way * (spacing * F64(i)))
+  start = vec(60.0 + F64(place.1) / 10.0, away).rotate(way)
+  end = start + heading(angle).rotate(way) * 200.0
+  line = ruled(start.x, start.y, end.x, end.y)
+
+  var sketch = Sketch(), shown: Picture = []
+  for trace in each([side, line], [line, side]) {
+    pen.commit(edit sketch, edit shown, trace, within: reach)
+  }
+
+  joined = sketch.strokes.map(stroke => stroke.joints.count(joint => joint is not none))
+  expect joined == if away < allowed { [1, 1] } else { [0, 0] }
+}
