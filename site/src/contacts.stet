@@ -1,11 +1,14 @@
 // Finds where a new stroke meets the others. It goes by where they're shown and not by their ink,
 // since that's what the person was aiming at.
-import ./geometry { Dot, Vec, dots_per_pixel }
+import ./geometry { Dot, Vec, distance_to_segment, dots_per_pixel }
 import ./shapes { shape_of }
 import ./sketch { Mark }
 
 // The square of a distance in tenths of a pixel, which is exact where the distance wouldn't be.
 pub type Squared = Size
+
+// An end that touches a side between two dots is joined to the nearer, if that's within 20 pixels.
+const widest_gap = 200 * 200
 
 pub fn squared(pixels: F64) -> Squared {
   (pixels * F64(dots_per_pixel)).powi(2).to_int_clamped(0, 1 << 52)
@@ -29,7 +32,7 @@ pub fn find(shown: [List<Dot>], dots: [Dot], reach: Squared) -> List<(Mark, Mark
   // A new end that touches a side is joined to that stroke, or to a dot that's at least as near.
   claim every end in [0, dots.size - 1], s in 0..shown.size {
     every dot in shown[s] {
-      if is_end(dots, end) and gap(dot, dots[end]) <= side_reach(shown[s], dots, reach) {
+      if is_end(dots, end) and touches(shown[s], dot, dots, dots[end], reach) {
         any (ours, theirs) in result {
           ours.dot == end
             and (theirs.stroke == s or is_within(shown, theirs, dots[end], gap(dot, dots[end])))
@@ -52,7 +55,8 @@ pub fn find(shown: [List<Dot>], dots: [Dot], reach: Squared) -> List<(Mark, Mark
   own + ends_on_side(shown, dots, reach, own)
 }
 
-// `ours` is a dot of the new stroke and `theirs` is an older dot within reach, and one is an end.
+// `ours` is a dot of the new stroke and `theirs` is an older dot. One is an end, and it's within
+// reach of the other, or of the other's stroke and not far from that dot.
 pub spec fn may_join(
   shown: [List<Dot>],
   dots: [Dot],
@@ -62,14 +66,23 @@ pub spec fn may_join(
 ) -> Bool {
   ours.stroke == shown.size
     and ours.dot < dots.size
-    and is_within(shown, theirs, dots[ours.dot], reach)
-    and (is_end(dots, ours.dot) or is_end(shown[theirs.stroke], theirs.dot))
+    and place_of(shown, theirs) is some(place)
+    and ((is_end(dots, ours.dot) and reaches(dots[ours.dot], shown[theirs.stroke], place, reach))
+      or (is_end(shown[theirs.stroke], theirs.dot) and reaches(place, dots, dots[ours.dot], reach)))
+}
+
+// Whether `end` is within reach of this `dot` of a side, or of the side as it passes that dot.
+spec fn reaches(end: Dot, side: [Dot], dot: Dot, reach: Squared) -> Bool {
+  gap(dot, end) <= reach or (gap(dot, end) <= widest_gap and side_gap(side, end) <= reach)
+}
+
+spec fn touches(side: [Dot], dot: Dot, stroke: [Dot], end: Dot, reach: Squared) -> Bool {
+  reaches(end, side, dot, side_reach(side, stroke, reach))
 }
 
 spec fn rests_on(shown: [List<Dot>], end: Mark, side: [Dot], reach: Squared) -> Bool {
   stroke = shown.get(end.stroke) else return false
-  is_end(stroke, end.dot)
-    and any dot in side { gap(dot, stroke[end.dot]) <= side_reach(side, stroke, reach) }
+  is_end(stroke, end.dot) and any dot in side { touches(side, dot, stroke, stroke[end.dot], reach) }
 }
 
 // Whether `mark` is on the same stroke as `end`, and within twice the reach of it.
@@ -120,7 +133,16 @@ fn corners_at(shown: [List<Dot>], dots: [Dot], end: Size, reach: Squared) -> Lis
     }
   }
 
-  met = all_ends(shown).filter(other => is_corner(shown, dots, end, other, reach))
+  ends = all_ends(shown)
+  prove every other: Mark {
+    if is_corner(shown, dots, end, other, reach) { ends.has(other) }
+  }
+
+  met = ends.filter(other => is_corner(shown, dots, end, other, reach))
+  prove every other: Mark {
+    if is_corner(shown, dots, end, other, reach) { met.has(other) }
+  }
+
   met.map(other => (Mark { stroke: shown.size, dot: end }, other))
 }
 
@@ -135,7 +157,7 @@ fn side_at(
   claim every (ours, theirs) in result { may_join(shown, dots, reach, ours, theirs) }
   claim every s in 0..shown.size {
     every dot in shown[s] {
-      if is_end(dots, end) and gap(dot, dots[end]) <= side_reach(shown[s], dots, reach) {
+      if is_end(dots, end) and touches(shown[s], dot, dots, dots[end], reach) {
         meets(corners, end, s)
           or (result.size == 1
             and result[0].0.dot == end
@@ -147,10 +169,13 @@ fn side_at(
   if not is_end(dots, end) { return [] }
   var found = List<Mark>()
   for stroke, other in shown {
-    invariant every mark in found { is_within(shown, mark, dots[end], reach) }
+    invariant every mark in found {
+      place_of(shown, mark) is some(place) and reaches(dots[end], shown[mark.stroke], place, reach)
+    }
+
     invariant every s in 0..stroke {
       every dot in shown[s] {
-        if gap(dot, dots[end]) <= side_reach(shown[s], dots, reach) {
+        if touches(shown[s], dot, dots, dots[end], reach) {
           meets(corners, end, s)
             or any mark in found { is_within(shown, mark, dots[end], gap(dot, dots[end])) }
         }
@@ -217,14 +242,25 @@ fn all_ends(shown: [List<Dot>]) -> List<Mark> {
 fn touch(side: [Dot], stroke: [Dot], end: Dot, reach: Squared) -> Size? {
   claim match result {
     some(d) => d < side.size
-      and gap(side[d], end) <= reach
+      and reaches(end, side, side[d], reach)
       and every dot in side { gap(side[d], end) <= gap(dot, end) }
-    none => every dot in side { gap(dot, end) > side_reach(side, stroke, reach) }
+    none => every dot in side { not touches(side, dot, stroke, end, reach) }
   }
 
   nearest = try side.min_by(dot => gap(dot, end))
-  if gap(nearest, end) > reach { return none }
-  if gap(nearest, end) <= side_reach(side, stroke, reach) { side.find(nearest) } else { none }
+  to_dot = gap(nearest, end)
+  least = if to_dot <= widest_gap { min(to_dot, side_gap(side, end)) } else { to_dot }
+  if least > reach { return none }
+  if least <= side_reach(side, stroke, reach) { side.find(nearest) } else { none }
+}
+
+// How near `end` is to the line through the dots. Zoomed in, the reach can fit between two of them.
+fn side_gap(side: [Dot], end: Dot) -> Squared {
+  gaps = List.filled_by(side.size, d => {
+    squared(distance_to_segment(end.vec(), side[max(d - 1, 0)].vec(), side[d].vec()))
+  })
+
+  gaps.min() else panic("a side has dots")
 }
 
 // A stroke never reaches farther than it's long. A short one only reaches that far where it comes

@@ -62,6 +62,11 @@ fn draw(edit sketch: Sketch, shown: [List<Dot>], dots: [Dot], within: Squared) {
 
   nearest = nearest_corners(sketch, by_gap)
   joined = if nearest != by_gap and can_merge(sketch, dots, by_gap) { by_gap } else { nearest }
+  prove every (ours, theirs) in joined { may_join(shown, dots, within, ours, theirs) }
+  prove every (ours, _) in contacts.find(shown, dots, within) {
+    any (kept, _) in joined { kept == ours }
+  }
+
   ties = joined.map(((ours, theirs)) => Tie {
     dot: ours.dot,
     onto: theirs,
