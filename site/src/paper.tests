@@ -71,3 +71,13 @@ test "a second finger moves the paper, and neither finger draws" {
   tab.finger_up()
   expect legend(tab) == ["Upright 4 strokes", "1 left as drawn"]
 }
+
+test "zoomed right in, a quick sweep of the eraser takes a stroke between two of its dots" {
+  tab = open_blank_sheet()
+  middle = vec(tab.bounding_box(paper()).width / 2.0, tab.bounding_box(paper()).height / 2.0)
+  draw(tab, [middle - vec(0.0, 52.5), middle + vec(0.0, 47.5)])
+  for _ in 0..5 { tab.click("Zoom in") }
+  tab.click("Eraser")
+  draw(tab, [middle - vec(40.0, 0.0), middle + vec(40.0, 0.0)])
+  expect tab.count(css(".stroke")) == 0
+}
