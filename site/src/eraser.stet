@@ -19,8 +19,16 @@ fn is_rubbed(points: [Vec], from: Vec, to: Vec, within: F64) -> Bool {
     if distance_to_segment(point, from, to) <= within { return true }
 
     // Zoomed in, or on a stretched stroke, the eraser can fit between two dots.
-    if i > 0 and distance_to_segment(to, points[i - 1], point) <= within { return true }
+    before = points[max(i - 1, 0)]
+    if [from, to].any(end => distance_to_segment(end, before, point) <= within) { return true }
+    if straddles(from, to, before, point) and straddles(before, point, from, to) { return true }
   }
 
   false
+}
+
+// Whether `a` and `b` are on opposite sides of the line through `from` and `to`, by more than
+// rounding could put them if all four were in line.
+fn straddles(a: Vec, b: Vec, from: Vec, to: Vec) -> Bool {
+  (to - from).cross(a - from) * (to - from).cross(b - from) < -1e-9
 }
