@@ -2,12 +2,11 @@ import random
 import test_tabs { BrowserTab, wait }
 import ./geometry { Dot, Vec, direction, distance, heading, vec }
 import ./hand { Hand }
-import ./helpers { aimed, ruled, shaky_box, sketch_of, worst_stray }
-import ./leaning { hold_new_strokes, move_point, release }
+import ./helpers { add_trace, aimed, ruled, shaky_box, sketch_of, worst_stray }
+import ./leaning { move_point, release }
 import ./page_helpers {
   bow, drag_handle, draw, handle_place, legend, open_blank_sheet, settle, shown_stroke,
 }
-import ./pen
 import ./scene { Scene, Wobble }
 import ./shapes { Oval }
 import ./sketch { Mark, Picture, Sketch }
@@ -115,14 +114,6 @@ fn trace_of(scene: Scene, start: Vec, drawing: Drawing) -> List<Vec> {
       rim.map(point => start + point - rim[Int(drawing.turn) % rim.size])
     }
   }
-}
-
-// Adds a stroke as the page does.
-fn add_trace(edit sketch: Sketch, trace: [Vec], wobble: Wobble = 0) {
-  scene = Scene.of(sketch)
-  var shown = scene.picture(wobble)
-  pen.commit(edit sketch, edit shown, trace)
-  hold_new_strokes(edit sketch, scene.perspective, shown.size - 1)
 }
 
 fn add_drawing(edit sketch: Sketch, drawing: Drawing) {

@@ -1,7 +1,8 @@
 import ./geometry { Dot, Vec, vec }
 import ./hand { Hand }
+import ./leaning { hold_new_strokes }
 import ./pen
-import ./scene { Scene }
+import ./scene { Scene, Wobble }
 import ./sketch { Mark, Picture, Sketch }
 
 // A straight stroke, with a dot every four pixels.
@@ -14,6 +15,14 @@ pub fn sketch_of(strokes: [List<Vec>]) -> Sketch {
   var sketch = Sketch(), ink: Picture = []
   for points in strokes { pen.commit(edit sketch, edit ink, points) }
   sketch
+}
+
+// Adds a stroke as the page does.
+pub fn add_trace(edit sketch: Sketch, trace: [Vec], wobble: Wobble = 0) {
+  scene = Scene.of(sketch)
+  var shown = scene.picture(wobble)
+  pen.commit(edit sketch, edit shown, trace)
+  hold_new_strokes(edit sketch, scene.perspective, shown.size - 1)
 }
 
 pub fn start_of(stroke: Size) -> Mark { Mark { stroke, dot: 0 } }

@@ -1,7 +1,7 @@
 import ./bearing { Bearing }
 import ./examples { Example }
 import ./geometry { Bounds, distance, vec }
-import ./helpers { aimed, box_edges, ruled, sketch_of, worst_stray }
+import ./helpers { add_trace, aimed, box_edges, ruled, sketch_of, worst_stray }
 import ./pen
 import ./scene { Scene }
 import ./shapes { shape_of }
@@ -115,4 +115,15 @@ test "releasing the points undoes every move" {
   var sketch = moved(moved(box(), :right, vec(700.0, 100.0)), :left, vec(0.0, 0.0))
   release(edit sketch)
   expect sketch == box()
+}
+
+test "a line that aims at a point that was found after a drag isn't taken by a pinned one" {
+  (left, right) = (vec(-300.0, 100.0), vec(1100.0, 100.0))
+  heights = [300.0, 400.0, 500.0]
+  var sketch = moved(sketch_of(heights.map(y => aimed(400.0, y, left))), :left, left)
+  for trace in heights.map(y => aimed(600.0, y, right)) + [aimed(400.0, 160.0, right)] {
+    add_trace(edit sketch, trace)
+  }
+
+  expect groups(sketch) == [[0, 1, 2], [3, 4, 5, 6]]
 }
