@@ -1,9 +1,11 @@
 // Moving vanishing points by hand. The first move pins every point, and holds each stroke to the
 // one that it has. Otherwise the strokes, which don't change, would just vote the point back.
+import ./convergence { fits, miss }
 import ./geometry { Dot, Vec }
 import ./grouping { best_point }
 import ./perspective { Perspective }
-import ./sketch { Hold, Pin, Sketch }
+import ./shapes { shape_of }
+import ./sketch { Hold, Pin, Sketch, Stroke }
 
 // `perspective` has to be the sketch's own. Afterward its families have pins of the same numbers.
 pub fn move_point(edit sketch: Sketch, perspective: Perspective, moved: Size, to: Vec) {
@@ -34,6 +36,13 @@ pub fn drawn_toward(sketch: Sketch, perspective: Perspective, family: Size, stro
 
 // Holds each stroke from `first` on to the pinned point that it aims at, if there is one.
 pub fn hold_new_strokes(edit sketch: Sketch, perspective: Perspective, first: Size) {
+  // Only a line is held, and only to a point that it fits and aims at as nearly as any.
+  claim sketch.strokes.size == old sketch.strokes.size
+  claim every s, stroke in sketch.strokes {
+    stroke.hold == (old sketch).strokes[s].hold
+      or (s >= first and is_rightly_held(stroke, perspective))
+  }
+
   pinned = perspective.families.filter(family => family.pin is not none)
   for s in first..sketch.strokes.size {
     line = sketch.shape(s).as_line() else continue
@@ -41,6 +50,17 @@ pub fn hold_new_strokes(edit sketch: Sketch, perspective: Perspective, first: Si
     if family.pin is some(pin) {
       sketch.hold(s, Hold { pin, drawn_toward: Dot.at(family.point) })
     }
+  }
+}
+
+spec fn is_rightly_held(stroke: Stroke, perspective: Perspective) -> Bool {
+  shape_of(stroke.dots) is :line(line) and any own in perspective.families {
+    own.pin is not none
+      and stroke.hold?.pin == own.pin
+      and fits(line, own.point)
+      and every other in perspective.families {
+        not (fits(line, other.point) and miss(line, other.point) < miss(line, own.point))
+      }
   }
 }
 

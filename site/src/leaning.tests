@@ -4,7 +4,6 @@ import ./geometry { Bounds, distance, vec }
 import ./helpers { add_trace, aimed, box_edges, ruled, sketch_of, worst_stray }
 import ./pen
 import ./scene { Scene }
-import ./shapes { shape_of }
 
 fn box() -> Sketch {
   sketch_of(box_edges().map(((a, b)) => ruled(a.x, a.y, b.x, b.y)))
