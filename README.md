@@ -16,8 +16,8 @@ It opens on a beginner's café. **New** has a blank sheet and two more examples.
   vanishing point, take its color and straighten toward it. Flat ovals become matching seats.
 - **Drag a vanishing point**, or use the arrow keys on it, and the furniture stretches and leans.
   A handle with an arrow stands for a point that's off the screen. Handles that would overlap move
-  apart once you let go. After the first drag the points stay put, and new strokes can aim at them,
-  until you press **Reset points**.
+  apart once you let go. A drag pins all the points that there are, and new strokes can aim at
+  them, until you press **Reset points**. One that's found later is pinned by the next drag.
 - **Slide** from Straight to As drawn to bring the wobble back.
 - There's an eraser, undo, zoom and an SVG download, and `?` lists the keys. The sketch is saved in
   the browser.

@@ -39,8 +39,16 @@ pub fn best_point(line: Line, points: [Vec]) -> Size? {
     none => every point in points { not fits(line, point) }
   }
 
+  claim every point in points {
+    not (result is some(i) and fits(line, point) and miss(line, point) < miss(line, points[i]))
+  }
+
   var best: Size? = none
   for i, point in points {
+    invariant every j in 0..i {
+      not (best is some(b) and fits(line, points[j]) and miss(line, points[j]) < miss(line, points[b]))
+    }
+
     invariant match best {
       some(b) => b < i and fits(line, points[b])
       none => every j in 0..i { not fits(line, points[j]) }

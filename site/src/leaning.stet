@@ -34,7 +34,7 @@ pub fn drawn_toward(sketch: Sketch, perspective: Perspective, family: Size, stro
   own.home
 }
 
-// Holds each stroke from `first` on to the pinned point that it aims at, if there is one.
+// Holds each stroke from `first` on to the point that it aims at, if that one is pinned.
 pub fn hold_new_strokes(edit sketch: Sketch, perspective: Perspective, first: Size) {
   // Only a line is held, and only to a point that it fits and aims at as nearly as any.
   claim sketch.strokes.size == old sketch.strokes.size
@@ -43,10 +43,16 @@ pub fn hold_new_strokes(edit sketch: Sketch, perspective: Perspective, first: Si
       or (s >= first and is_rightly_held(stroke, perspective))
   }
 
-  pinned = perspective.families.filter(family => family.pin is not none)
+  families = perspective.families
   for s in first..sketch.strokes.size {
+    invariant sketch.strokes.size == old sketch.strokes.size
+    invariant every t, stroke in sketch.strokes {
+      stroke.hold == (old sketch).strokes[t].hold
+        or (t >= first and is_rightly_held(stroke, perspective))
+    }
+
     line = sketch.shape(s).as_line() else continue
-    family = pinned[best_point(line, pinned.map(family => family.point)) else continue]
+    family = families[best_point(line, families.map(family => family.point)) else continue]
     if family.pin is some(pin) {
       sketch.hold(s, Hold { pin, drawn_toward: Dot.at(family.point) })
     }

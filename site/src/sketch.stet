@@ -206,7 +206,7 @@ pub fn Sketch.set_pins(edit self, take pins: List<Pin>, holds: [Hold?]) {
 pub fn Sketch.hold(edit self, stroke: Size, hold: Hold) {
   claim @strokes.size == old @strokes.size
   claim every s, before in old @strokes {
-    @strokes[s] == Stroke { ..before, hold: @strokes[s].hold }
+    @strokes[s] == if s == stroke { Stroke { ..before, hold } } else { before }
   }
 
   @strokes[stroke].hold = hold
