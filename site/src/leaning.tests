@@ -126,3 +126,20 @@ test "a line that aims at a point that was found after a drag isn't taken by a p
 
   expect groups(sketch) == [[0, 1, 2], [3, 4, 5, 6]]
 }
+
+fn expect_same_groups_once_pinned(sketch: Sketch) {
+  perspective = Scene.of(sketch).perspective
+  first = perspective.families.first() else return
+  var pinned = copy sketch
+  move_point(edit pinned, perspective, 0, first.point + vec(1.0, 0.0))
+  expect groups(pinned) == groups(sketch)
+}
+
+test "a nudge doesn't make a new point out of strokes that were left as drawn" {
+  strokes = [
+    (284, 262, 268, 317), (785, 440, 701, 448), (240, 516, 315, 549), (561, 489, 667, 469),
+    (479, 602, 366, 495), (442, 445, 472, 494),
+  ].map(((x1, y1, x2, y2)) => ruled(F64(x1), F64(y1), F64(x2), F64(y2)))
+
+  expect_same_groups_once_pinned(sketch_of(strokes))
+}
