@@ -1,6 +1,7 @@
 import ./bearing { Bearing }
 import ./examples { Example }
 import ./geometry { Bounds, distance, vec }
+import ./hand { Hand }
 import ./helpers { add_trace, aimed, box_edges, ruled, sketch_of, worst_stray }
 import ./pen
 import ./scene { Scene }
@@ -142,4 +143,15 @@ test "a nudge doesn't make a new point out of strokes that were left as drawn" {
   ].map(((x1, y1, x2, y2)) => ruled(F64(x1), F64(y1), F64(x2), F64(y2)))
 
   expect_same_groups_once_pinned(sketch_of(strokes))
+}
+
+test "among any lines, a nudge changes no stroke's point" {
+  set_time_limit(2m)
+  for seed in 0..600 {
+    var hand = Hand(seed)
+    expect_same_groups_once_pinned(sketch_of(List.filled_by(6 + seed % 20, _ => {
+      from = hand.near(vec(500.0, 400.0), 400.0)
+      hand.line(from, hand.near(from, 120.0))
+    })))
+  }
 }
