@@ -46,7 +46,9 @@ pub fn best_point(line: Line, points: [Vec]) -> Size? {
   var best: Size? = none
   for i, point in points {
     invariant every j in 0..i {
-      not (best is some(b) and fits(line, points[j]) and miss(line, points[j]) < miss(line, points[b]))
+      not (best is some(b)
+        and fits(line, points[j])
+        and miss(line, points[j]) < miss(line, points[b]))
     }
 
     invariant match best {

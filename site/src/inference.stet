@@ -26,8 +26,16 @@ pub fn infer(sketch: Sketch, shapes: [Shape], follows: [Bool]) -> Perspective {
   for pin in 0..sketch.pins.size { perspective.admit(pinned_family(sketch, shapes, pin)) }
 
   // A follower may take a point that the others have found, but it doesn't move that point.
-  for family in find_families(perspective, shapes, follows.map(it => not it)) {
-    perspective.admit(family)
+  // Lines that are left over get another try, as they would once these points were pinned.
+  for _ in 0..most_points {
+    invariant every family in perspective.families { is_earned(family, shapes) }
+
+    known = perspective.families.size
+    for family in find_families(perspective, shapes, follows.map(it => not it)) {
+      perspective.admit(family)
+    }
+
+    if perspective.families.size == known { break }
   }
 
   // One that takes none may complete a new point, with the strokes that were there before it.
