@@ -81,3 +81,23 @@ test "zoomed right in, a quick sweep of the eraser takes a stroke between two of
   draw(tab, [middle - vec(40.0, 0.0), middle + vec(40.0, 0.0)])
   expect tab.count(css(".stroke")) == 0
 }
+
+test "a zoom key in mid-sweep doesn't throw the eraser across strokes that it never touched" {
+  tab = open_legs()
+  tab.click("Eraser")
+  begin_stroke(tab, [vec(340.0, 100.0), vec(340.0, 280.0)])
+  tab.press("-")
+  tab.point_at(paper(), 340.0, 290.0)
+  tab.pointer_up()
+  expect legend(tab) == ["Upright 4 strokes"]
+}
+
+test "a hand that brushes a handle doesn't lose the stroke that's being drawn" {
+  tab = open_legs()
+  begin_stroke(tab, [vec(100.0, 400.0), vec(200.0, 400.0)])
+  tab.finger_down("Upright vanishing point", 22.0, 22.0)
+  tab.finger_move("Upright vanishing point", 22.0, 40.0)
+  tab.finger_up()
+  tab.pointer_up()
+  expect legend(tab) == ["Upright 4 strokes", "1 left as drawn"] and tab.is_disabled("Reset points")
+}
