@@ -1,5 +1,8 @@
 import test_tabs { BrowserTab, css }
-import ./page_helpers { begin_stroke, draw, legend, open_blank_sheet, paper, settle, shown_stroke }
+import ./page_helpers {
+  begin_stroke, draw, handle_place, legend, open_blank_sheet, paper, pull_handle, settle,
+  shown_stroke,
+}
 
 with test_tabs
 
@@ -100,4 +103,60 @@ test "a hand that brushes a handle doesn't lose the stroke that's being drawn" {
   tab.finger_up()
   tab.pointer_up()
   expect legend(tab) == ["Upright 4 strokes", "1 left as drawn"] and tab.is_disabled("Reset points")
+}
+
+// All that can be done in mid-stroke, other than to cancel it or to replace the sketch.
+fn interfere(tab: BrowserTab, way: Str) {
+  match way {
+    "wheel" => tab.scroll_by(paper(), 0.0, 80.0)
+    "nudge" => tab.press_in("Upright vanishing point", "shift+down")
+    "Zoom in" | "Zoom out" => tab.tap(way)
+    "Upright vanishing point" => {
+      tab.finger_down(way, 22.0, 22.0)
+      tab.finger_move(way, 22.0, 60.0)
+      tab.finger_up()
+    }
+    else => tab.press(way)
+  }
+}
+
+test "a stroke lands where it's drawn and moves nothing, whatever else is pressed meanwhile" {
+  set_time_limit(2m)
+  tab = open_legs()
+  before = tab.bounding_box(css(".strokes"))
+  for way in [
+    "+",
+    "-",
+    "0",
+    "left",
+    "r",
+    "e",
+    "wheel",
+    "nudge",
+    "Zoom in",
+    "Zoom out",
+    "Upright vanishing point",
+  ] {
+    tab.press("p")
+    begin_stroke(tab, [vec(100.0, 400.0), vec(150.0, 400.0)])
+    interfere(tab, way)
+    tab.point_at(paper(), 200.0, 400.0)
+    tab.pointer_up()
+    settle()
+    expect (way, shown_stroke(tab, 4)) == (way, [vec(100.0, 400.0), vec(200.0, 400.0)])
+    tab.press("ctrl+z")
+    expect (way, tab.bounding_box(css(".strokes"))) == (way, before)
+  }
+}
+
+test "a hand on the paper neither draws nor ends the drag of a point" {
+  tab = open_legs()
+  pull_handle(tab, "Upright", vec(800.0, 60.0))
+  tab.finger_down(paper(), 900.0, 400.0)
+  tab.finger_move(paper(), 950.0, 400.0)
+  tab.finger_up()
+  tab.point_at(paper(), 700.0, 100.0)
+  tab.pointer_up()
+  expect legend(tab) == ["Upright 4 strokes"]
+  expect geometry.distance(handle_place(tab, "Upright"), vec(700.0, 100.0)) < 30.0
 }
