@@ -1,7 +1,8 @@
-// Where the page is looking.
+// Where the page is looking. That holds still while a stroke is drawn or rubbed out.
 import page
 import extra/gestures { Motion }
 import ./geometry { Bounds, vec }
+import ./paper
 import ./studio
 import ./viewport { Viewport, least_zoom, most_zoom }
 
@@ -20,6 +21,7 @@ task follow_paper_size {
 }
 
 pub fn follow(motion: Motion) {
+  if paper.is_in_use { return }
   @framed_revision = none
   @viewport.place.follow(motion, min_scale: least_zoom, max_scale: most_zoom)
 }
@@ -29,6 +31,11 @@ pub fn zoom(scale: F64) {
 }
 
 pub fn show_all() {
+  if not paper.is_in_use { show_new_sheet() }
+}
+
+// This needn't wait for the tool, since a stroke that was begun on the last sheet is dropped.
+pub fn show_new_sheet() {
   @framed_revision = studio.revision
   dots = studio.shown.flat_map(dots => dots.map(dot => dot.vec()))
   match Bounds.of(dots) {
@@ -42,5 +49,5 @@ pub fn follow_sheet(change: fn()) {
   before = studio.scene.sketch.strokes.map(stroke => stroke.dots[0])
   change()
   after = studio.scene.sketch.strokes
-  if after.size > 1 and not after.any(stroke => before.has(stroke.dots[0])) { show_all() }
+  if after.size > 1 and not after.any(stroke => before.has(stroke.dots[0])) { show_new_sheet() }
 }

@@ -3,6 +3,7 @@ import icons { Icon }
 import ./camera
 import ./geometry { Vec, vec }
 import ./legend { Entry }
+import ./paper
 import ./studio
 
 // The family whose handle is under the pointer.
@@ -14,6 +15,8 @@ data Drag { pointer: Int, family: Size, grabbed: Vec, from: Vec, aside: Vec }
 
 var drag: Drag? = none
 
+pub live is_dragging = @drag is not none
+
 // The handle may have gone, and then it never hears the pointer lift.
 task drop_stale_drag {
   restart on studio.revision, studio.shows_guides
@@ -22,7 +25,11 @@ task drop_stale_drag {
 }
 
 fn grab(event: PointerEvent, family: Size, from: Vec, aside: Vec) {
-  if event.button != 0 or @drag is not none { return }
+  if event.button != 0 or @is_dragging { return }
+
+  // A stylus takes over from a hand that has landed on the paper.
+  if event.pen { paper.cancel() }
+  if paper.is_in_use { return }
   @drag = Drag {
     pointer: event.id,
     family,
@@ -62,7 +69,7 @@ fn nudge(event: KeyEvent, family: Size, from: Vec) {
   }
 
   event.prevent_default()
-  if @drag is not none { return }
+  if @is_dragging or paper.is_in_use { return }
   studio.move_point(
     family,
     camera.viewport.drag(from, way * (if event.shift { 50.0 } else { 10.0 })),

@@ -21,6 +21,8 @@ pub var tool = Tool.pencil
 var gesture: Gesture? = none
 var pointers = Pointing()
 
+pub live is_in_use = @gesture is not none
+
 // Where a mouse or a stylus is hovering on the paper.
 var hover: Vec? = none
 live pencil_at = if @gesture is some(gesture) { gesture.trace.first() } else { @hover }
@@ -32,9 +34,9 @@ task drop_stale_gesture {
 }
 
 task hold_still {
-  restart on @gesture is none
+  restart on @is_in_use
 
-  easing.set_paused(@gesture is not none)
+  easing.set_paused(@is_in_use)
 }
 
 pub fn pick_up(tool: Tool) { @tool = tool }
@@ -50,6 +52,9 @@ fn on_paper(event: PointerEvent) -> Vec { camera.viewport.to_paper(vec(event.x, 
 fn unzoomed(pixels: F64) -> F64 { pixels / camera.viewport.place.scale }
 
 fn press(event: PointerEvent) {
+  // A stylus takes over from a hand that has landed on a handle.
+  if event.pen { handles.cancel() }
+  if handles.is_dragging { return }
   if @pointers.press(event) {
     @gesture = Gesture { tool: @tool, trace: [on_paper(event)] }
     use_tool(event)
@@ -96,7 +101,7 @@ fn interrupt(event: PointerEvent) {
 
 fn scroll(event: PointerEvent) {
   event.prevent_default()
-  if @gesture is none { camera.follow(gestures.wheel(event)) }
+  camera.follow(gestures.wheel(event))
 }
 
 pub view Paper() {

@@ -155,8 +155,8 @@ test "a hand on the paper neither draws nor ends the drag of a point" {
   tab.finger_down(paper(), 900.0, 400.0)
   tab.finger_move(paper(), 950.0, 400.0)
   tab.finger_up()
-  tab.point_at(paper(), 700.0, 100.0)
+  tab.point_at(paper(), 700.0, 200.0)
   tab.pointer_up()
   expect legend(tab) == ["Upright 4 strokes"]
-  expect geometry.distance(handle_place(tab, "Upright"), vec(700.0, 100.0)) < 30.0
+  expect geometry.distance(handle_place(tab, "Upright"), vec(700.0, 200.0)) < 1.5
 }

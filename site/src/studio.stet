@@ -122,6 +122,7 @@ pub fn finish_move() {
 pub fn cancel_move() { @draft = none }
 
 pub fn reset_points() {
+  if not @is_leaning { return }
   var sketch = @scene.sketch
   picture = @shown
   leaning.release(edit sketch)

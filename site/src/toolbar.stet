@@ -57,7 +57,7 @@ view CommandButton(command: Command, children: view(), ...button) {
 fn open(take sketch: Sketch) {
   studio.open(sketch)
   paper.pick_up(:pencil)
-  camera.show_all()
+  camera.show_new_sheet()
 }
 
 pub view NewMenu() {
