@@ -24,11 +24,14 @@ pub table Command | label: Str                  | keys: Str {
 
 pub live keyed = Command.all.map(id => shortcuts.Command { id, label: id.label, keys: id.keys })
 
+// The listener counts Shift with the plus key, which most keyboards need in order to type it.
+live heard = @keyed + [shortcuts.Command { id: Command.zoom_in, label: "", keys: "shift+plus" }]
+
 pub var shows_help = false
 var listener = shortcuts.Listener()
 
 pub fn press(event: KeyEvent) {
-  if @listener.press(event, @keyed) is some(command) { run(command) }
+  if @listener.press(event, @heard) is some(command) { run(command) }
 }
 
 pub fn close_help() { @shows_help = false }
