@@ -1,6 +1,6 @@
 import test_tabs { BrowserTab, css }
 import ./geometry { vec }
-import ./page_helpers { draw, open_blank_sheet }
+import ./page_helpers { draw, draw_fan, open_blank_sheet }
 
 fn view_of(tab: BrowserTab) -> Text {
   tab.attribute(css("#paper > g[transform]"), "transform") else panic("no paper")
@@ -36,4 +36,29 @@ test "the keys work as a US keyboard or a number pad types them" with test_tabs 
   expect tab.downloads().size == 1
   tab.press("shift+?")
   expect tab.is_visible("Back to the sketch")
+}
+
+test "the arrow keys move the paper, unless they're on a handle or the slider" with test_tabs {
+  tab = open_blank_sheet()
+  draw_fan(tab, vec(900.0, 100.0))
+  before = tab.bounding_box(css(".strokes"))
+  tab.focus("Zoom in")
+  tab.press("shift+tab")
+  tab.press("right")
+  tab.press("down")
+  after = tab.bounding_box(css(".strokes"))
+  expect after.x < before.x - 50.0 and after.y < before.y - 50.0
+
+  view = view_of(tab)
+  for control in ["Right vanishing point", "Wobble"] { tab.press_in(control, "right") }
+  expect view_of(tab) == view
+}
+
+test "a handle picks out its rays for the keyboard, as it does for the mouse" with test_tabs {
+  tab = open_blank_sheet()
+  draw_fan(tab, vec(900.0, 100.0))
+  tab.focus("Right vanishing point")
+  expect tab.count(css(".rays.highlighted")) == 1
+  tab.focus("Wobble")
+  expect tab.count(css(".rays.highlighted")) == 0
 }
