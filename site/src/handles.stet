@@ -6,7 +6,7 @@ import ./legend { Entry }
 import ./paper
 import ./studio
 
-// The family whose handle is under the pointer.
+// The family whose handle is under the pointer, or has just been given the focus.
 pub var highlighted: Size? = none
 
 // `grabbed` is where the pointer went down in the window, and `from` is where the point was then.
@@ -116,6 +116,8 @@ view Handle(entry: Entry, clear_place: Vec) {
     on.keydown={nudge(event, entry.family, family.point)}
     on.pointerenter={@highlighted = entry.family}
     on.pointerleave={@highlighted = none}
+    on.focus={@highlighted = entry.family}
+    on.blur={@highlighted = none}
   >
     <span class="knob">
       if not viewport.shows(family.point) {

@@ -41,7 +41,7 @@ pub view Help(on.close) {
       <li>
         "A handle with an arrow stands for a point that's off the screen. You can drag that too."
       </li>
-      <li>"Scroll or use two fingers to move the paper."</li>
+      <li>"Scroll, use two fingers, or press the arrow keys on the paper to move it."</li>
     </ul>
     <shortcuts.Sheet class="keys" commands={commands.keyed}/>
     <footer><button class="primary" on.click={on.close()}>"Back to the sketch"</button></footer>

@@ -14,6 +14,11 @@ svg {
   cursor: crosshair;
   touch-action: none;
   user-select: none;
+  border-radius: inherit;
+  outline-offset: -2px;
+
+  /* Chromium rings an SVG even when it was a click that gave it the focus. */
+  &:focus:not(:focus-visible) { outline: none }
 }
 
 .erasing { cursor: url(/eraser.svg) 10 10, cell }

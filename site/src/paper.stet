@@ -104,6 +104,15 @@ fn scroll(event: PointerEvent) {
   camera.follow(gestures.wheel(event))
 }
 
+// The keys that zoom are among the page's commands.
+fn pan(event: KeyEvent) {
+  size = camera.viewport.size
+  if event.key.starts_with("Arrow") and gestures.key(event, size.x, size.y) is some(motion) {
+    event.prevent_default()
+    camera.follow(motion)
+  }
+}
+
 pub view Paper() {
   <div class="paper" style.--nib="{(2.5 * camera.viewport.place.scale.sqrt()).round_to(2)}px">
     <svg
@@ -111,6 +120,9 @@ pub view Paper() {
       class.erasing={@tool == :eraser}
       role="img"
       aria-label="Your sketch"
+      aria-description="The arrow keys move the paper."
+      tabindex="0"
+      on.keydown={pan(event)}
       on.pointerdown={press(event)}
       on.pointermove={move(event)}
       on.pointerup={lift(event)}
