@@ -101,3 +101,11 @@ test "drawing goes on when the browser can't save" {
   for x in [100.0, 200.0] { draw(tab, [vec(x, 100.0), vec(x, 200.0)]) }
   expect legend(tab) == ["Right 3 strokes", "2 left as drawn"]
 }
+
+test "a sketch isn't lost by looking at an example and then leaving the page" {
+  tab = open_fan()
+  choose(tab, "One chair")
+  tab.reload()
+  choose(tab, "Your last sketch")
+  expect legend(tab) == ["Right 3 strokes"]
+}
