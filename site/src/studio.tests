@@ -109,3 +109,30 @@ test "a sketch isn't lost by looking at an example and then leaving the page" {
   choose(tab, "Your last sketch")
   expect legend(tab) == ["Right 3 strokes"]
 }
+
+test "whichever sheets are opened, in whichever tab, the last one that was drawn on comes back" {
+  set_time_limit(2m)
+  first = open_fan()
+  drag_handle(first, "Right", vec(800.0, 500.0))
+  fan = shown_stroke(first, 2)
+  second = open_tab("/")
+  for (i, sheet) in [(0, "One chair"), (1, "Blank sheet"), (0, "The café"), (1, "A dining hall")] {
+    tab = if i == 0 { first } else { second }
+    choose(tab, sheet)
+    if sheet != "Blank sheet" { tab.press_in("Upright vanishing point", "down") }
+    tab.reload()
+  }
+
+  second.close()
+  choose(first, "Your last sketch")
+  wait(3s)
+  expect shown_stroke(first, 2) == fan
+
+  // Going back to it keeps the sketch that it replaces.
+  choose(first, "Blank sheet")
+  draw(first, [vec(100.0, 100.0), vec(100.0, 200.0)])
+  for expected in ["Right 3 strokes", "1 left as drawn", "Right 3 strokes"] {
+    choose(first, "Your last sketch")
+    expect legend(first) == [expected]
+  }
+}
