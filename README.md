@@ -10,7 +10,8 @@ experimental. It has only been tried in Chromium.
 
 ## Using it
 
-It opens on a beginner's café. **New** has a blank sheet and two more examples.
+It opens on a beginner's café. **New** has a blank sheet and two more examples. It also has
+**Your last sketch**, which is the latest sheet that you drew or erased on and then replaced.
 
 - **Draw** with a mouse, a stylus or a finger. Three straight strokes that run the same way get a
   vanishing point, take its color and straighten toward it. Flat ovals become matching seats.

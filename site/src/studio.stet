@@ -20,6 +20,11 @@ Saved is Json
 live saved = storage.slot("sketch", Saved {}, on.outside_change: take_outside_change())
 live kept = @saved.value.sketch else Example.cafe.sketch()
 
+// Undo doesn't outlast the visit, so the last sheet that was drawn on and then replaced is saved
+// too.
+live set_aside = storage.slot("last_sketch", Saved {})
+pub live last_sketch = @set_aside.value.sketch
+
 var history = undo.History<Sketch>.new(max_steps: 200)
 
 // This goes up whenever the sketch is replaced, so that a gesture on the old one can be dropped.
@@ -83,8 +88,13 @@ pub fn step_forward() {
 }
 
 pub fn open(take sketch: Sketch) {
+  if is_drawn_by_hand(@kept) { @set_aside.set(Saved { sketch: @kept }) }
   introduce(sketch)
   keep(sketch)
+}
+
+fn is_drawn_by_hand(sketch: Sketch) -> Bool {
+  not sketch.strokes.is_empty() and Example.all.all(it => it.sketch().ink() != sketch.ink())
 }
 
 pub fn add_trace(trace: [Vec], reach: F64) {

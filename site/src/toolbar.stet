@@ -64,6 +64,9 @@ pub view NewMenu() {
   <menus.Menu class="primary">
     view label() { <Icon name={icons.file_plus}/>"New" }
     <menus.MenuItem on.click={open(Sketch())}>"Blank sheet"</menus.MenuItem>
+    if studio.last_sketch is some(sketch) {
+      <menus.MenuItem on.click={open(sketch)}>"Your last sketch"</menus.MenuItem>
+    }
     <hr/>
     for example in Example.all {
       <menus.MenuItem on.click={open(example.sketch())}>{example.label}</menus.MenuItem>
