@@ -18,9 +18,15 @@ pub spec fn is_earned(family: Family, shapes: [Shape]) -> Bool {
   }
 }
 
+// A family is only pinned if the sketch has that pin, and holds each of its strokes to it.
+pub spec fn is_held(family: Family, sketch: Sketch) -> Bool {
+  pin = family.pin else return true
+  pin < sketch.pins.size and every s in family.strokes { sketch.strokes.get(s)?.hold?.pin == pin }
+}
+
 // `shapes` has the shape of each of the sketch's strokes, and `follows` says which are followers.
 pub fn infer(sketch: Sketch, shapes: [Shape], follows: [Bool]) -> Perspective {
-  claim every family in result.families { is_earned(family, shapes) }
+  claim every family in result.families { is_earned(family, shapes) and is_held(family, sketch) }
 
   var perspective = Perspective()
   for pin in 0..sketch.pins.size { perspective.admit(pinned_family(sketch, shapes, pin)) }
@@ -28,7 +34,9 @@ pub fn infer(sketch: Sketch, shapes: [Shape], follows: [Bool]) -> Perspective {
   // A follower may take a point that the others have found, but it doesn't move that point.
   // Lines that are left over get another try, as they would once these points were pinned.
   for _ in 0..most_points {
-    invariant every family in perspective.families { is_earned(family, shapes) }
+    invariant every family in perspective.families {
+      is_earned(family, shapes) and is_held(family, sketch)
+    }
 
     known = perspective.families.size
     for family in find_families(perspective, shapes, follows.map(it => not it)) {
@@ -55,7 +63,7 @@ pub fn infer(sketch: Sketch, shapes: [Shape], follows: [Bool]) -> Perspective {
 
 // Families for the lines that have none yet. Only those that `have_say` place the points.
 fn find_families(known: Perspective, shapes: [Shape], have_say: [Bool]) -> List<Family> {
-  claim every family in result { is_earned(family, shapes) }
+  claim every family in result { is_earned(family, shapes) and family.pin is none }
 
   free = strokes_where(shapes.size, s => known.family_of(s) is none)
   lines = free.filter(s => have_say[s]).filter_map(s => shapes[s].as_line())
@@ -64,7 +72,7 @@ fn find_families(known: Perspective, shapes: [Shape], have_say: [Bool]) -> List<
 }
 
 fn pinned_family(sketch: Sketch, shapes: [Shape], pin: Size) -> Family {
-  claim is_earned(result, shapes)
+  claim is_earned(result, shapes) and is_held(result, sketch)
 
   Pin { home, at, bearing } = sketch.pins[pin]
   strokes =
@@ -74,7 +82,7 @@ fn pinned_family(sketch: Sketch, shapes: [Shape], pin: Size) -> Family {
 
 // The `free` strokes that fit this one of the points best.
 fn found_family(shapes: [Shape], free: [Size], points: [Vec], point: Size) -> Family {
-  claim is_earned(result, shapes)
+  claim is_earned(result, shapes) and result.pin is none
 
   strokes = strokes_where(
     shapes.size,

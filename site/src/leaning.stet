@@ -9,6 +9,13 @@ import ./sketch { Hold, Pin, Sketch, Stroke }
 
 // `perspective` has to be the sketch's own. Afterward its families have pins of the same numbers.
 pub fn move_point(edit sketch: Sketch, perspective: Perspective, moved: Size, to: Vec) {
+  // Each stroke keeps its ink and its joints, and is held to the point that it had, or to none.
+  claim sketch.strokes.size == old sketch.strokes.size
+  claim every s, stroke in sketch.strokes {
+    stroke == Stroke { ..(old sketch).strokes[s], hold: stroke.hold }
+      and stroke.hold?.pin == perspective.family_of(s)
+  }
+
   families = perspective.families
   pins = List.filled_by(families.size, i => Pin {
     home: Dot.at(families[i].home),
@@ -70,4 +77,8 @@ spec fn is_rightly_held(stroke: Stroke, perspective: Perspective) -> Bool {
   }
 }
 
-pub fn release(edit sketch: Sketch) { sketch.set_pins([], List.filled(sketch.strokes.size, none)) }
+pub fn release(edit sketch: Sketch) {
+  claim sketch.pins.is_empty()
+
+  sketch.set_pins([], List.filled(sketch.strokes.size, none))
+}

@@ -1,7 +1,7 @@
 // Everything that the page works out from a sketch, and the pictures that it shows of it.
 import ./following { are_followers, find_followers, is_drawn_on, keeps_gaps, keeps_shape }
 import ./geometry { Dot }
-import ./inference { infer, is_earned }
+import ./inference { infer, is_earned, is_held }
 import ./leaning { drawn_toward }
 import ./perspective { Perspective }
 import ./seats { Seating, outline }
@@ -25,8 +25,11 @@ pub type Scene {
   rough: Picture,
 }
   claim @shapes.size == @sketch.strokes.size and @is_fixed.size == @sketch.strokes.size
+  claim every s, shape in @shapes { identical(shape, @sketch.shape(s)) }
   claim are_followers(@sketch, @is_fixed, @follows)
-  claim every family in @perspective.families { is_earned(family, @shapes) }
+  claim every family in @perspective.families {
+    is_earned(family, @shapes) and is_held(family, @sketch)
+  }
   // No line is straightened between a joint and itself, which would leave only a dot.
   claim every family in @perspective.families {
     every s in family.strokes { not @sketch.is_tied_shut(s) }

@@ -196,7 +196,7 @@ fn Sketch.join(edit self, a: Mark, b: Mark) {
 pub fn Sketch.set_pins(edit self, take pins: List<Pin>, holds: [Hold?]) {
   require holds.size == @strokes.size
 
-  claim @strokes.size == old @strokes.size
+  claim @strokes.size == old @strokes.size and @pins == old pins
   claim every s, stroke in old @strokes { @strokes[s] == Stroke { ..stroke, hold: holds[s] } }
 
   @pins = pins
