@@ -93,6 +93,8 @@ fn found_family(shapes: [Shape], free: [Size], points: [Vec], point: Size) -> Fa
 }
 
 fn strokes_where(count: Size, is_wanted: fn(Size) -> Bool) -> List<Size> {
+  claim every stroke in result { stroke < count and is_wanted(stroke) }
+
   var strokes = List<Size>()
   for stroke in 0..count {
     if is_wanted(stroke) { strokes.push(stroke) }
