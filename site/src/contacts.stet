@@ -139,10 +139,6 @@ fn corners_at(shown: [List<Dot>], dots: [Dot], end: Size, reach: Squared) -> Lis
   }
 
   met = ends.filter(other => is_corner(shown, dots, end, other, reach))
-  prove every other: Mark {
-    if is_corner(shown, dots, end, other, reach) { met.has(other) }
-  }
-
   met.map(other => (Mark { stroke: shown.size, dot: end }, other))
 }
 

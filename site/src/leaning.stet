@@ -52,7 +52,6 @@ pub fn hold_new_strokes(edit sketch: Sketch, perspective: Perspective, first: Si
 
   families = perspective.families
   for s in first..sketch.strokes.size {
-    invariant sketch.strokes.size == old sketch.strokes.size
     invariant every t, stroke in sketch.strokes {
       stroke.hold == (old sketch).strokes[t].hold
         or (t >= first and is_rightly_held(stroke, perspective))

@@ -225,14 +225,13 @@ fn gather(
     }
   }
 
+  // A fixed dot that began a joint by itself is its hub.
   prove every mark: Mark, tie: Tie, hub: Mark {
     if must_keep(sketch, is_fixed, mark, tie)
         and is_fixed[tie.onto.stroke]
         and is_hub_of(sketch, hubs, hub, mark) {
       hub == tie.onto
     }
-  } by {
-    first_is_hub(sketch, is_fixed, follows, hubs, mark, tie.onto, hub)
   }
 
   stroke = picture.size
@@ -375,28 +374,6 @@ proof fn hub_leads(
 
   claim sketch.are_joined(mark, hub) and (follows[mark.stroke] or not follows[hub.stroke])
   claim not is_fixed[mark.stroke] or holds_on(sketch, picture, mark, hub)
-}
-
-// A fixed dot that began a joint by itself is its hub.
-proof fn first_is_hub(
-  sketch: Sketch,
-  is_fixed: [Bool],
-  follows: [Bool],
-  hubs: Map<Int, Mark>,
-  mark: Mark,
-  first: Mark,
-  hub: Mark,
-) {
-  require are_followers(sketch, is_fixed, follows) and are_hubs(sketch, is_fixed, follows, hubs)
-  require is_hub_of(sketch, hubs, hub, mark)
-  require is_before(sketch, first, mark) and is_fixed[first.stroke]
-  require every other: Mark { other == first or not is_before(sketch, other, mark) }
-
-  claim hub == first
-
-  prove sketch.are_joined(first, hub)
-  prove every older: Mark { not is_before(sketch, older, first) }
-  prove hub.stroke <= first.stroke
 }
 
 proof fn hubs_hold(sketch: Sketch, hubs: Map<Int, Mark>, picture: Picture) {
