@@ -8,6 +8,28 @@ experimental. It has only been tried in Chromium.
     stet test           # runs the tests, of which the page's need Chromium
     stet prove          # proves the claims
 
+## Questions for the owner
+
+1. **Is a trace that's cut into sides one stroke, or several?** It counts as several, so a single
+   square wave can make a vanishing point, and one trace's sides can have different points. The
+   alternative is to ask for three separate presses of the pen.
+2. **When joints keep a line from being both straight and within the limit, which should give?**
+   It stays straight, and goes as far past the limit as that takes. A line that's held in three
+   places bends instead, by up to 15 pixels in the sketches that were tried. The alternative is to
+   leave such a line as drawn.
+3. **Should the page undo a joint that looks accidental?** It never does. So 63 of 300 rough chairs
+   have a line that misses its point, typically by 8 pixels, and a short line can lose over half of
+   its length.
+4. **Should erasing a stroke part the others that only it had joined?** They stay joined, and a
+   follower among them then moves to close the gap, by 22 pixels in one case. A follower whose whole
+   corner is erased jumps back to its ink, however far that is. It could stay where it shows.
+5. **May a later follower move an earlier one?** It may if they're joined near each other's ink, or
+   a panel on a leaning corner would miss its points. And a straightened follower may leave a stroke
+   that's left as drawn for their corner's hub, which opens a wider gap than you left.
+6. **Is one earlier sketch enough to keep?** A second sheet that's drawn on and replaced pushes out
+   the first. A browser that's killed can also lose its last minute of saves.
+7. **Should the keyboard draw and erase?** It does everything else.
+
 ## Using it
 
 It opens on a beginner's café. **New** has a blank sheet and two more examples. It also has
@@ -20,15 +42,17 @@ It opens on a beginner's café. **New** has a blank sheet and two more examples.
   apart once you let go. A drag pins all the points that there are, and new strokes can aim at
   them, until you press **Reset points**. One that's found later is pinned by the next drag.
 - **Slide** from Straight to As drawn to bring the wobble back.
-- There's an eraser, undo, zoom and an SVG download, and `?` lists the keys. The sketch is saved in
-  the browser.
+- There's an eraser, undo, zoom and an SVG download, and `?` lists the keys. The arrow keys move the
+  paper while it has the focus. It holds still during a stroke. The sketch is saved in the browser.
 
 ## The rules, and what's proved
 
 **Each stroke belongs to at most one vanishing point, and no point has fewer than three strokes.**
 Both are proved (perspective.stet), also after erasing and dragging. It's proved too that those
 strokes were recognized as straight lines and, until the points are pinned by a drag, that each
-passes the test for fitting its point (inference.stet).
+passes the test for fitting its point (inference.stet, scene.stet). A drag holds each stroke to the
+point that it had, and a later one is only held to a point that it fits best (leaning.stet). That a
+stroke which fits a point does get one is only tested.
 
 **A later stroke gives way to the corner that it's drawn on.** A stroke is a *follower* if it's
 joined more than 20 pixels, across or down, from the earlier ink there, as when the corner was
@@ -59,7 +83,9 @@ weld.stet):
 
 It's also proved that the search for contacts misses no end that's within reach of an end or a side,
 and finds nothing out of reach (contacts.stet), and that adding a stroke joins nothing else
-(sketch.stet, pen.stet). An oval's ends don't count.
+(sketch.stet, pen.stet). An oval's ends don't count. Of all that one end reaches, it's only proved
+to be joined to one, and measuring the distance to a side is only tested. It's proved that no line
+with both ends in one joint is straightened, which would leave just a dot (scene.stet).
 
 **Straightening keeps your strokes near your ink.** Until you drag a point, no end of a straight
 stroke shows more than 20 paper pixels from its ink, or a tenth of its piece's width or height if
@@ -67,15 +93,16 @@ that is more. A piece is all the strokes that are joined together, measured as d
 miss its point to keep this limit, and stays straight. Joints still come first, so a line may go
 farther if it follows a corner, or if strokes that are left as drawn hold its piece. A drag eases
 the limit little by little, as the piece leans. A line that's held in two places goes as far as it
-takes to stay straight, and one that's joined to it by its side may go a few pixels more. All this
-is only tested.
+takes to stay straight, and one that's joined to it by its side may go some 7 pixels past the limit.
+All this is only tested, and about one sketch of three chairs in 2,000 misses it by under a pixel.
 
 **The rest is only tested.** That includes telling lines from ovals and doodles, the test for
 fitting (about 11 degrees), a short stroke's reach, which lines count as parallel, finding the
 vanishing points at all and in the right places, the aim of the straightened strokes, and the seats.
-So is all that the page itself does with these: drawing them, the gestures, undo and saving. A stylus,
-a resting hand and the middle button are tested without a browser (pointing.tests). The
-proofs are about the picture that it settles on, and not the half second in which strokes ease there.
+So is all that the page itself does with these: drawing them, the gestures, undo and saving. A
+stylus, a resting hand and the middle button are tested without a browser (pointing.tests), and a
+stylus taking over between the paper and a handle isn't tested. The proofs are about the picture
+that it settles on, and not the half second in which strokes ease there.
 
 ## What I decided where the brief is silent
 
@@ -106,7 +133,7 @@ proofs are about the picture that it settles on, and not the half second in whic
   be cut, as when a side is under 22 pixels, and a long one with straight sides and round ends.
 - There are at most six vanishing points, and those after the third need five strokes to be found.
 
-With no GPU, dragging a point ran at about 30 frames a second in the café, which has about 125
+With no GPU, dragging a point ran at 30 to 70 frames a second in the café, which has about 125
 strokes, and at a few in a tangle of 500 that nearly all touch.
 
 ## The code
