@@ -61,7 +61,7 @@ pub fn Frame.of(sketch: Sketch, picture: [List<Dot>], roles: [Role], are_followe
 // A piece is all the strokes that are joined together, listed as they spread out from the oldest.
 // Nodes that are linked then get numbers that are close, whatever order they were drawn in, which
 // keeps the solver quick.
-fn find_pieces(joints: [List<Int>]) -> List<List<Size>> {
+pub fn find_pieces(joints: [List<Int>]) -> List<List<Size>> {
   var strokes_at = Map<Int, List<Size>>()
   for s, own in joints {
     for joint in own { strokes_at.get_or_insert(joint, []).push(s) }

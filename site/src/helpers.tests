@@ -1,4 +1,7 @@
-import ./geometry { Dot, Vec, vec }
+import ./easel { Easel }
+import ./examples { room_angle }
+import ./furniture
+import ./geometry { Bounds, Dot, Vec, vec }
 import ./hand { Hand }
 import ./leaning { hold_new_strokes }
 import ./pen
@@ -69,4 +72,32 @@ pub fn worst_stray(scene: Scene) -> F64 {
   }
 
   worst
+}
+
+pub fn three_chairs(seed: Int) -> Sketch {
+  var easel = Easel(seed, F64(seed % 9) * room_angle / 5.0)
+  for n in 0..3 {
+    right = F64(n - 1) * 1.3 + F64(seed % 11 - 5) / 10.0
+    easel.place(right, 1.8 + F64((seed + 3 * n) % 7) * 0.25, facing: (seed + n) % 4)
+    furniture.chair(edit easel)
+  }
+
+  easel.sketch
+}
+
+// A stroke's limit, from all the strokes that are joined to it, which are found the slow way.
+pub fn limit_of(sketch: Sketch, stroke: Size, leaving_out: [Size] = []) -> F64 {
+  joints = sketch.strokes.map(it => it.joints.filter_map(joint => joint))
+  var piece: List<Size> = [stroke], next = 0
+  while next < piece.size {
+    for s, own in joints {
+      if piece.has(s) or leaving_out.has(s) { continue }
+      if own.any(joint => joints[piece[next]].has(joint)) { piece.push(s) }
+    }
+
+    next += 1
+  }
+
+  dots = piece.flat_map(s => sketch.strokes[s].dots.map(dot => dot.vec()))
+  max(20.0, (Bounds.of(dots)?.size().max_abs_component() else 0.0) / 10.0)
 }

@@ -1,8 +1,7 @@
 // How far straightening may take the end of a line from where it was drawn.
 import ./geometry { Vec, direction, distance }
 import ./rails { Rail }
-
-const least_limit = 20.0
+import ./standing { limit_for }
 
 // Room for an end to be rounded to a dot, in pixels.
 const rounding = 0.1
@@ -16,7 +15,7 @@ pub data Leash { node: Size, post: Vec, length: F64 }
 // `size` is the piece's width and height, and `lean` is 0 until one of its points is dragged. Going
 // by its square gives a small drag next to no room for a jump, and a large one all that it needs.
 pub fn leash_length(size: Vec, lean: F64) -> F64 {
-  max(least_limit, size.max_abs_component() / 10.0) + 3.0 * lean * lean * size.length()
+  limit_for(size) + 3.0 * lean * lean * size.length()
 }
 
 pub fn Leash.allows(self, place: Vec) -> Bool { distance(place, @post) <= @length - rounding }

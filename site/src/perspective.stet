@@ -41,6 +41,9 @@ pub fn Perspective.family_of(self, stroke: Size) -> Size? {
   @families.find_where(family => family.strokes.has(stroke))
 }
 
+// Whether a drag has pinned any of the points that there are.
+pub fn Perspective.is_pinned(self) -> Bool { @families.any(family => family.pin is not none) }
+
 // The families of level lines, whose points belong on the horizon.
 pub fn Perspective.level_families(self) -> List<Family> {
   @families.filter(family => family.bearing != :upright)

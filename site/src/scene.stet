@@ -7,6 +7,7 @@ import ./perspective { Perspective }
 import ./seats { Seating, outline }
 import ./shapes { Shape }
 import ./sketch { Mark, Picture, Sketch }
+import ./standing { all_stand_true }
 import ./straighten { Aim, Plan, straighten }
 import ./weld { Slack, as_drawn, holds_together, is_joined_up, keeps_close, weld }
 
@@ -101,6 +102,11 @@ fn plans_for(
 
 pub fn Scene.picture(self, wobble: Wobble) -> Picture {
   claim @sketch.matches(result)
+
+  // Until a point is dragged, a line only has one if it's straight, near its ink and aimed at it.
+  claim if wobble == 0 and not @perspective.is_pinned() {
+    all_stand_true(@sketch, @follows, @perspective, result)
+  }
 
   // Unless it's a follower, a stroke that fits no vanishing point is left exactly as it was drawn,
   // and with all the wobble back so is every other.

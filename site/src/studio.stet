@@ -42,7 +42,7 @@ pub live entries = legend.entries(@scene.perspective)
 pub live can_undo = @history.can_undo()
 pub live can_redo = @history.can_redo()
 pub live is_moving = @draft is not none
-pub live is_leaning = @scene.perspective.families.any(family => family.pin is not none)
+pub live is_leaning = @scene.perspective.is_pinned()
 
 pub fn hue_of(stroke: Size) -> Hue? { @entries.get(try @scene.perspective.family_of(stroke))?.hue }
 

@@ -1,0 +1,95 @@
+import ./following { find_followers }
+import ./geometry { heading, turn, vec }
+import ./hand { Hand }
+import ./helpers { add_trace, limit_of, ruled, sketch_of, three_chairs }
+import ./page_helpers { bow }
+import ./scene { Scene }
+
+// The three conditions, worked out apart from the code that keeps them.
+fn expect_true_or_as_drawn(sketch: Sketch) {
+  scene = Scene.of(sketch)
+  (picture, follows) = (scene.picture(0), find_followers(sketch, scene.is_fixed))
+  followers = List.filled_by(follows.size, s => Size(s)).filter(s => follows[s])
+  for s, stroke in sketch.strokes {
+    if follows[s] or scene.shapes[s] is not :line(_) { continue }
+    family = scene.perspective.family_of(s) else {
+      expect picture[s] == stroke.dots
+      continue
+    }
+
+    (shown, ink) = (picture[s].map(dot => dot.vec()), stroke.dots.map(dot => dot.vec()))
+    last = ink.size - 1
+    expect bow(shown) <= 2.0
+    moved = max(distance(shown[0], ink[0]), distance(shown[last], ink[last]))
+    expect moved <= 20.0 or moved <= limit_of(sketch, s, leaving_out: followers)
+    to_point = scene.perspective.families[family].point - (shown[0] + shown[last]) / 2.0
+    degrees = turn(shown[last] - shown[0], to_point).abs().to_degrees()
+    expect distance(ink[0], ink[last]) <= 60.0 or degrees <= 12.0 or degrees >= 168.0
+  }
+}
+
+// The same strokes, ruled. The page's own reach makes more joints by accident than the easel's.
+fn with_a_ruler(sketch: Sketch) -> List<List<Vec>> {
+  sketch.ink().map(dots => {
+    (from, to) = (dots[0].vec(), dots[dots.size - 1].vec())
+    ruled(from.x, from.y, to.x, to.y)
+  })
+}
+
+test "until a point is dragged, each line of three chairs stands true or is left as drawn" {
+  set_time_limit(5m)
+  for seed in 0..256 {
+    sketch = three_chairs(seed)
+    expect_true_or_as_drawn(sketch)
+    expect_true_or_as_drawn(sketch_of(with_a_ruler(sketch)))
+  }
+}
+
+test "so it does after each stroke, as chairs are drawn onto what shows" (seed: u16) {
+  set_time_limit(2m)
+  var sketch = Sketch()
+  for trace in with_a_ruler(three_chairs(seed))[..16] {
+    add_trace(edit sketch, trace)
+    expect_true_or_as_drawn(sketch)
+  }
+}
+
+test "so it does in any tangle" (seed: u16) {
+  set_time_limit(2m)
+  var hand = Hand(seed)
+  expect_true_or_as_drawn(sketch_of(List.filled_by(30, i => {
+    from = hand.near(vec(500.0, 400.0), 90.0)
+    hand.line(from, hand.near(from + heading(F64(i % 3)) * 90.0, 15.0))
+  })))
+}
+
+// In these, an end was held past the limit, lines were held in three places between them, and a leg
+// was joined by its side to one that was held out.
+test "so it does in the chairs that once needed an exception" {
+  expect_true_or_as_drawn(three_chairs(each(587, 1317, 1507, 1453, 2361, 1523)))
+}
+
+test "each condition holds right up to its bound, and not past it" {
+  up = vec(0.0, -1e6)
+  for (length, from, middle, to, is_true) in [
+    (200.0, 0.0, 2.0, 0.0, true), (200.0, 0.0, 2.1, 0.0, false),
+    (200.0, 20.0, 20.0, 20.0, true), (200.0, 20.1, 20.0, 20.0, false),
+    (200.0, 20.0, 20.0, 20.1, false),
+    (80.0, 0.0, 8.5, 17.0, true), (80.0, 0.0, 8.5, 17.1, false),
+    (60.0, 0.0, 10.0, 20.0, true), (60.1, 0.0, 10.0, 20.0, false),
+  ] {
+    ink = [0.0, length / 2.0, length].map(y => Dot.at(vec(0.0, y)))
+    shown = [vec(from, 0.0), vec(middle, length / 2.0), vec(to, length)].map(Dot.at)
+    expect stands_true(ink, shown, up, 20.0) == is_true
+  }
+}
+
+test "the limit is a tenth of a piece's width or height, and followers don't add to that" {
+  sketch = sketch_of([
+    ruled(0.0, 0.0, 0.0, 250.0),
+    ruled(0.0, 250.0, 400.0, 250.0),
+    ruled(600.0, 0.0, 600.0, 100.0),
+  ])
+  expect find_limits(sketch, [false, false, false]) == [40.0, 40.0, 20.0]
+  expect find_limits(sketch, [false, true, false])[0] == 25.0
+}
