@@ -1,7 +1,13 @@
 import math { pi }
-import test_tabs { BrowserTab, css }
+import test_tabs { BrowserTab, css, wait }
 import ./geometry { Vec, distance, heading, vec }
-import ./page_helpers { bow, draw, legend, open_blank_sheet, shown_stroke }
+import ./helpers { add_trace, ruled, sketch_of }
+import ./leaning { move_point, release }
+import ./page_helpers {
+  bow, drag_handle, draw, handle_place, legend, open_blank_sheet, settle, shown_stroke,
+}
+import ./scene { Scene }
+import ./sketch { Sketch }
 
 // A ruled stroke, from one position to another.
 type Ends = (Int, Int, Int, Int)
@@ -100,9 +106,122 @@ test "a point goes when giving up a leg leaves it with two strokes" with test_ta
   expect shows_hook_and_its_leg(tab)
 }
 
+// The legs that have a point, once a fourth has been drawn.
+const free_legs = [0, 1, 4]
+
+fn open_leaning_legs() -> BrowserTab {
+  tab = open_hooked_leg()
+  draw(tab, trace_of((300, 300, 300, 500)))
+  expect legend(tab) == ["Upright 3 strokes", "2 left as drawn"]
+  tab.press_in("Upright vanishing point", "right")
+  expect legend(tab) == ["Upright 3 strokes", "2 left as drawn"]
+  drag_handle(tab, "Upright", handle_place(tab, "Upright") + vec(300.0, 0.0))
+  tab
+}
+
+test "a leg that's given up stays so through a drag and a reload" with test_tabs {
+  set_time_limit(2m)
+  tab = open_leaning_legs()
+  leaning = free_legs.map(leg => shown_stroke(tab, leg))
+  expect leaning.all(leg => leg[0].x - leg[1].x > 50.0)
+  expect legend(tab) == ["Upright 3 strokes", "2 left as drawn"] and shows_hook_and_its_leg(tab)
+
+  tab.reload()
+  wait(3s)
+  expect free_legs.map(leg => shown_stroke(tab, leg)) == leaning
+  expect legend(tab) == ["Upright 3 strokes", "2 left as drawn"] and shows_hook_and_its_leg(tab)
+}
+
+test "a leg gets its point back when its hook is erased, until undo" with test_tabs {
+  set_time_limit(2m)
+  tab = open_leaning_legs()
+  tab.click("Reset points")
+  settle()
+  tab.click("Eraser")
+  draw(tab, [vec(721.0, 315.0)])
+  expect legend(tab) == ["Upright 4 strokes"]
+  for leg in 0..4 { expect is_plumb(tab, leg) }
+
+  tab.click("Undo")
+  expect legend(tab) == ["Upright 3 strokes", "2 left as drawn"] and shows_hook_and_its_leg(tab)
+}
+
 test "a leg that's held in three places keeps its point if they're in line" with test_tabs {
   legs = [300, 450, 550, 650].map(x => (x, 200, x, 500))
   tab = open_with(legs + [(230, 220, 300, 260), (370, 310, 300, 350), (220, 440, 300, 440)])
   expect legend(tab) == ["Upright 4 strokes", "3 left as drawn"]
   expect is_plumb(tab, 0)
+}
+
+test "a leg that would have to go 30 pixels to stay straight is left as drawn" {
+  sketch = sketch_of([
+    ruled(879.0, 357.0, 871.0, 333.0),
+    ruled(775.0, 329.0, 776.0, 347.0),
+    ruled(880.0, 357.0, 880.0, 448.0),
+    ruled(871.0, 332.0, 866.0, 413.0),
+  ])
+
+  // The first stroke holds it by both ends.
+  scene = Scene.of(sketch)
+  expect scene.perspective.given_up == [3] and scene.picture(0) == sketch.ink()
+}
+
+fn leg_at(x: F64) -> List<Vec> { ruled(x, 300.0, x, 450.0) }
+
+fn hooked_leg_at(x: F64) -> List<List<Vec>> { [hook_from(vec(x, 300.0)), leg_at(x)] }
+
+fn groups(sketch: Sketch) -> List<List<Size>> {
+  Scene.of(sketch).perspective.families.map(family => family.strokes)
+}
+
+// Strokes 0 to 2 are rails, whose point has been dragged twice, and the `others` come after them.
+fn beside_pinned_rails(others: [List<Vec>]) -> Sketch {
+  var sketch = sketch_of([0.0, 60.0, 120.0].map(y => ruled(0.0, y, 200.0, y)) + others)
+  for y in [0.0, 90.0] {
+    perspective = Scene.of(sketch).perspective
+    rails = perspective.family_of(0) else panic("the rails have no point")
+    move_point(edit sketch, perspective, rails, vec(3000.0, y))
+  }
+
+  sketch
+}
+
+test "dragging another point doesn't bring back one that went with its legs" {
+  for hooks in 1..=3 {
+    legs = List.filled_by(3, i => {
+      x = 100.0 * F64(i)
+      if i < hooks { hooked_leg_at(x) } else { [leg_at(x)] }
+    })
+
+    expect groups(beside_pinned_rails(legs.flat_map(it => it))) == [[0, 1, 2]]
+  }
+}
+
+test "while a point is pinned, a leg stays given up though its hook is erased" {
+  var sketch = beside_pinned_rails([leg_at(0.0), leg_at(100.0)] + hooked_leg_at(200.0))
+  sketch.erase(5)
+  expect groups(sketch) == [[0, 1, 2]]
+
+  // The other two are only short of a third.
+  add_trace(edit sketch, leg_at(300.0))
+  expect groups(sketch) == [[0, 1, 2], [3, 4, 6]]
+  release(edit sketch)
+  expect groups(sketch).sorted() == [[0, 1, 2], [3, 4, 5, 6]]
+}
+
+test "a hooked leg that's drawn while a point is pinned has a point until none is" {
+  var sketch = beside_pinned_rails([leg_at(0.0), leg_at(100.0), leg_at(200.0)])
+  for trace in hooked_leg_at(300.0) { add_trace(edit sketch, trace) }
+  expect groups(sketch).has([3, 4, 5, 7])
+  release(edit sketch)
+  expect groups(sketch).has([3, 4, 5])
+}
+
+// There's nothing to reset then, so it's as if there had been no drag.
+test "once the only pinned point has gone, lines are given up and given back again" {
+  var sketch = beside_pinned_rails([leg_at(0.0), leg_at(100.0)] + hooked_leg_at(200.0))
+  sketch.erase(5)
+  for trace in hooked_leg_at(300.0) { add_trace(edit sketch, trace) }
+  sketch.erase(0)
+  expect groups(sketch) == [[2, 3, 4]]
 }

@@ -85,6 +85,15 @@ pub fn three_chairs(seed: Int) -> Sketch {
   easel.sketch
 }
 
+// Lines that run roughly three ways, and are crowded enough to join in many places.
+pub fn tangle(seed: Int, count: Size) -> Sketch {
+  var hand = Hand(seed)
+  sketch_of(List.filled_by(count, i => {
+    from = hand.near(vec(500.0, 400.0), 16.0 * F64(count).sqrt())
+    hand.line(from, hand.near(from + geometry.heading(F64(i % 3)) * 90.0, 15.0))
+  }))
+}
+
 // A stroke's limit, from all the strokes that are joined to it, which are found the slow way.
 pub fn limit_of(sketch: Sketch, stroke: Size, leaving_out: [Size] = []) -> F64 {
   joints = sketch.strokes.map(it => it.joints.filter_map(joint => joint))

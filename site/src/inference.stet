@@ -24,19 +24,56 @@ pub spec fn is_held(family: Family, sketch: Sketch) -> Bool {
   pin < sketch.pins.size and every s in family.strokes { sketch.strokes.get(s)?.hold?.pin == pin }
 }
 
+pub spec fn is_of(perspective: Perspective, sketch: Sketch, shapes: [Shape]) -> Bool {
+  every family in perspective.families { is_earned(family, shapes) and is_held(family, sketch) }
+}
+
 // `shapes` has the shape of each of the sketch's strokes, and `follows` says which are followers.
 pub fn infer(sketch: Sketch, shapes: [Shape], follows: [Bool]) -> Perspective {
-  claim every family in result.families { is_earned(family, shapes) and is_held(family, sketch) }
+  claim is_of(result, sketch, shapes)
 
   var perspective = Perspective()
   for pin in 0..sketch.pins.size { perspective.admit(pinned_family(sketch, shapes, pin)) }
+  if perspective.is_pinned() {
+    perspective =
+      perspective.without(strokes_where(shapes.size, s => sketch.strokes[s].is_given_up))
+  }
+
+  find_more(perspective, sketch, shapes, follows)
+}
+
+// The lines that are given up have still had their say in where the points are. If a point goes
+// with them, its other lines may make a new one.
+pub fn give_up(
+  perspective: Perspective,
+  lines: [Size],
+  sketch: Sketch,
+  shapes: [Shape],
+  follows: [Bool],
+) -> Perspective {
+  proved require is_of(perspective, sketch, shapes)
+
+  claim is_of(result, sketch, shapes)
+
+  if lines.is_empty() { return perspective }
+  find_more(perspective.without(lines), sketch, shapes, follows)
+}
+
+// Adds the points that the free lines make.
+fn find_more(
+  take perspective: Perspective,
+  sketch: Sketch,
+  shapes: [Shape],
+  follows: [Bool],
+) -> Perspective {
+  proved require is_of(perspective, sketch, shapes)
+
+  claim is_of(result, sketch, shapes)
 
   // A follower may take a point that the others have found, but it doesn't move that point.
   // Lines that are left over get another try, as they would once these points were pinned.
   for _ in 0..most_points {
-    invariant every family in perspective.families {
-      is_earned(family, shapes) and is_held(family, sketch)
-    }
+    invariant is_of(perspective, sketch, shapes)
 
     known = perspective.families.size
     for family in find_families(perspective, shapes, follows.map(it => not it)) {
@@ -49,9 +86,7 @@ pub fn infer(sketch: Sketch, shapes: [Shape], follows: [Bool]) -> Perspective {
   // One that takes none may complete a new point, with the strokes that were there before it.
   for s, is_follower in follows {
     if perspective.families.size >= most_points { break }
-    if not is_follower or shapes[s] is not :line(_) or perspective.family_of(s) is not none {
-      continue
-    }
+    if not is_follower or shapes[s] is not :line(_) or not perspective.is_free(s) { continue }
 
     for family in find_families(perspective, shapes, List.filled_by(shapes.size, it => it <= s)) {
       if family.strokes.has(s) { perspective.admit(family) }
@@ -61,11 +96,11 @@ pub fn infer(sketch: Sketch, shapes: [Shape], follows: [Bool]) -> Perspective {
   perspective
 }
 
-// Families for the lines that have none yet. Only those that `have_say` place the points.
+// Families for the lines that are free. Only those that `have_say` place the points.
 fn find_families(known: Perspective, shapes: [Shape], have_say: [Bool]) -> List<Family> {
   claim every family in result { is_earned(family, shapes) and family.pin is none }
 
-  free = strokes_where(shapes.size, s => known.family_of(s) is none)
+  free = strokes_where(shapes.size, s => known.is_free(s))
   lines = free.filter(s => have_say[s]).filter_map(s => shapes[s].as_line())
   points = tidy(lines, find_points(lines, known.families.size))
   List.filled_by(points.size, point => found_family(shapes, free, points, point))

@@ -10,10 +10,14 @@ import ./sketch { Hold, Pin, Sketch, Stroke }
 // `perspective` has to be the sketch's own. Afterward its families have pins of the same numbers.
 pub fn move_point(edit sketch: Sketch, perspective: Perspective, moved: Size, to: Vec) {
   // Each stroke keeps its ink and its joints, and is held to the point that it had, or to none.
+  // Those that were given up are marked, or they could make a point of their own.
   claim sketch.strokes.size == old sketch.strokes.size
   claim every s, stroke in sketch.strokes {
-    stroke == Stroke { ..(old sketch).strokes[s], hold: stroke.hold }
-      and stroke.hold?.pin == perspective.family_of(s)
+    stroke == Stroke {
+      ..(old sketch).strokes[s],
+      hold: stroke.hold,
+      is_given_up: perspective.given_up.has(s),
+    } and stroke.hold?.pin == perspective.family_of(s)
   }
 
   families = perspective.families
@@ -28,7 +32,7 @@ pub fn move_point(edit sketch: Sketch, perspective: Perspective, moved: Size, to
     some(Hold { pin, drawn_toward: Dot.at(drawn_toward(sketch, perspective, pin, s)) })
   })
 
-  sketch.set_pins(pins, holds)
+  sketch.set_pins(pins, holds, given_up: perspective.given_up)
 }
 
 // Where a family's point was when one of its strokes was drawn.

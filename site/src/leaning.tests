@@ -2,7 +2,9 @@ import ./bearing { Bearing }
 import ./examples { Example }
 import ./geometry { Bounds, distance, vec }
 import ./hand { Hand }
-import ./helpers { add_trace, aimed, box_edges, ruled, sketch_of, worst_stray }
+import ./helpers {
+  add_trace, aimed, box_edges, ruled, sketch_of, tangle, three_chairs, worst_stray,
+}
 import ./pen
 import ./scene { Scene }
 
@@ -154,4 +156,10 @@ test "among any lines, a nudge changes no stroke's point" {
       hand.line(from, hand.near(from, 120.0))
     })))
   }
+}
+
+test "nor does it among chairs and tangles, where lines are given up" (seed: u16) {
+  set_time_limit(2m)
+  expect_same_groups_once_pinned(three_chairs(seed))
+  expect_same_groups_once_pinned(tangle(seed, 6 + Int(seed) % 30))
 }

@@ -8,7 +8,11 @@ pub const fewest_strokes = 3
 // and then `pin` is its number among the sketch's pins.
 pub data Family { point: Vec, home: Vec, bearing: Bearing, strokes: List<Size>, pin: Size? = none }
 
-pub type Perspective { pub readonly families: List<Family> = [] }
+// The lines that are `given_up` can't have a point, however well they fit one.
+pub type Perspective {
+  pub readonly families: List<Family> = [],
+  pub readonly given_up: List<Size> = [],
+}
   // No vanishing point has fewer than three strokes, and no stroke is counted twice.
   claim every family in @families { family.strokes.size >= 3 and are_distinct(family.strokes) }
   // No stroke belongs to two vanishing points.
@@ -16,6 +20,9 @@ pub type Perspective { pub readonly families: List<Family> = [] }
     every j, other in @families {
       i == j or every stroke in family.strokes { not other.strokes.has(stroke) }
     }
+  }
+  claim every family in @families {
+    every stroke in family.strokes { not @given_up.has(stroke) }
   }
 
 spec fn are_distinct(strokes: [Size]) -> Bool {
@@ -49,7 +56,11 @@ pub fn Perspective.level_families(self) -> List<Family> {
   @families.filter(family => family.bearing != :upright)
 }
 
-// Adds a family of those proposed strokes that don't yet have one, if there are enough of them.
+pub fn Perspective.is_free(self, stroke: Size) -> Bool {
+  @family_of(stroke) is none and not @given_up.has(stroke)
+}
+
+// Adds a family of those proposed strokes that are free, if there are enough of them.
 pub fn Perspective.admit(edit self, proposed: Family) {
   claim every family in @families {
     (old @families).any(it => identical(it, family)) or is_part_of(family, proposed)
@@ -60,10 +71,20 @@ pub fn Perspective.admit(edit self, proposed: Family) {
     invariant are_distinct(strokes)
     invariant every kept in strokes { proposed.strokes.has(kept) }
 
-    if @family_of(stroke) is none and not strokes.has(stroke) { strokes.push(stroke) }
+    if @is_free(stroke) and not strokes.has(stroke) { strokes.push(stroke) }
   }
 
   if strokes.size >= fewest_strokes { @families.push(Family { ..proposed, strokes }) }
+}
+
+// The points stay where they are, but one that's left with too few strokes goes.
+pub fn Perspective.without(self, given_up: [Size]) -> Perspective {
+  claim result.given_up == given_up
+  claim every family in result.families { @families.any(whole => is_part_of(family, whole)) }
+
+  var rest = Perspective { given_up }
+  for family in @families { rest.admit(family) }
+  rest
 }
 
 test "a family is admitted with three strokes of its own, and not with fewer" {

@@ -1,15 +1,16 @@
 // Everything that the page works out from a sketch, and the pictures that it shows of it.
 import ./following { are_followers, find_followers, is_drawn_on, keeps_gaps, keeps_shape }
 import ./geometry { Dot }
-import ./inference { infer, is_earned, is_held }
+import ./giving_up { Search }
+import ./inference { give_up, infer, is_earned, is_held }
 import ./leaning { drawn_toward }
 import ./perspective { Perspective }
 import ./seats { Seating, outline }
 import ./shapes { Shape }
 import ./sketch { Mark, Picture, Sketch }
-import ./standing { all_stand_true }
+import ./standing { all_stand_true, find_faulty }
 import ./straighten { Aim, Plan, straighten }
-import ./weld { Slack, as_drawn, holds_together, is_joined_up, keeps_close, weld }
+import ./weld { Slack, as_drawn, holds_together, is_joined_up, is_welded, keeps_close, weld }
 
 // How much of the original wobble shows.
 pub type Wobble = Int where 0 <= it <= 100
@@ -41,27 +42,43 @@ pub type Scene {
       == (@shapes[s] is not :oval(_)
         and every family in @perspective.families { not family.strokes.has(s) })
   }
+  claim is_welded(@sketch, @is_fixed, @follows, @straight, 0)
+  claim @perspective.is_pinned() or all_stand_true(@sketch, @follows, @perspective, @straight)
 
 pub fn Scene.of(take sketch: Sketch) -> Scene {
   claim result.sketch == sketch
 
   shapes = List.filled_by(sketch.strokes.size, s => sketch.shape(s))
-  (perspective, is_fixed, follows) = sort_strokes(sketch, shapes)
-  proposed = straighten(sketch, plans_for(sketch, shapes, follows, perspective), follows)
-  straight = weld(sketch, is_fixed, follows, proposed, 0)
-  rough = as_drawn(sketch, is_fixed, follows)
-  Scene { sketch, shapes, perspective, is_fixed, follows, straight, rough }
+  var search = Search()
+  loop {
+    (perspective, is_fixed, follows) = sort_strokes(sketch, shapes, search.given_up())
+    proposed = straighten(sketch, plans_for(sketch, shapes, follows, perspective), follows)
+    straight = weld(sketch, is_fixed, follows, proposed, 0)
+    faulty = if perspective.is_pinned() {
+      []
+    } else {
+      find_faulty(sketch, follows, perspective, straight)
+    }
+
+    if search.revise(sketch, is_fixed, follows, faulty) { continue }
+    rough = as_drawn(sketch, is_fixed, follows)
+    return Scene { sketch, shapes, perspective, is_fixed, follows, straight, rough }
+  }
 }
 
 // The vanishing points, which strokes are fixed, and which follow.
-fn sort_strokes(sketch: Sketch, shapes: [Shape]) -> (Perspective, List<Bool>, List<Bool>) {
+fn sort_strokes(
+  sketch: Sketch,
+  shapes: [Shape],
+  given_up: [Size],
+) -> (Perspective, List<Bool>, List<Bool>) {
   require shapes.size == sketch.strokes.size
 
   // Followers have no say in where the points are. Which strokes are fixed isn't known yet, so
   // these are the ones that follow either way, and if more turn up the points are found again.
   var is_silent = find_followers(sketch, List.filled(shapes.size, false))
   loop {
-    perspective = infer(sketch, shapes, is_silent)
+    perspective = give_up(infer(sketch, shapes, is_silent), given_up, sketch, shapes, is_silent)
     is_fixed = List.filled_by(
       shapes.size,
       s => shapes[s] is not :oval(_) and perspective.family_of(s) is none,
@@ -157,6 +174,7 @@ pub fn Scene.picture(self, wobble: Wobble) -> Picture {
     }
   }
 
+  if wobble == 0 { return @straight }
   if wobble == 100 { return as_drawn(@sketch, @is_fixed, @follows) }
   weld(
     @sketch,

@@ -20,9 +20,15 @@ pub data Gap { x: Int, y: Int } where -200 <= x <= 200 and -200 <= y <= 200
 pub data Tie { dot: Size, onto: Mark, gap: Gap }
 
 // `joints` has an entry for each dot. Dots that have the same number there are joined. `ties` has
-// the narrowest gaps first, and is none if the stroke was saved without them.
-pub data Stroke { dots: List<Dot>, joints: List<Int?>, hold: Hold? = none, ties: List<Tie>? = none }
-  where dots.size >= 1 and joints.size == dots.size
+// the narrowest gaps first, and is none if the stroke was saved without them. `is_given_up`
+// says how the stroke was at the latest drag, and only counts while a point is pinned.
+pub data Stroke {
+  dots: List<Dot>,
+  joints: List<Int?>,
+  hold: Hold? = none,
+  ties: List<Tie>? = none,
+  is_given_up: Bool = false,
+} where dots.size >= 1 and joints.size == dots.size
 
 pub type Sketch {
   pub readonly strokes: List<Stroke> = [],
@@ -155,7 +161,7 @@ pub fn Sketch.add(edit self, dots: [Dot], contacts: [(Mark, Mark)], ties: [Tie] 
 }
 
 pub spec fn differs_only_in_joints(a: Stroke, b: Stroke) -> Bool {
-  a.dots == b.dots and a.hold == b.hold and a.ties == b.ties
+  a.dots == b.dots and a.hold == b.hold and a.ties == b.ties and a.is_given_up == b.is_given_up
 }
 
 // Whatever was joined to either mark becomes part of the new joint.
@@ -193,14 +199,19 @@ fn Sketch.join(edit self, a: Mark, b: Mark) {
 }
 
 // Pins and holds never touch the ink or the joints.
-pub fn Sketch.set_pins(edit self, take pins: List<Pin>, holds: [Hold?]) {
+pub fn Sketch.set_pins(edit self, take pins: List<Pin>, holds: [Hold?], given_up: [Size] = []) {
   require holds.size == @strokes.size
 
   claim @strokes.size == old @strokes.size and @pins == old pins
-  claim every s, stroke in old @strokes { @strokes[s] == Stroke { ..stroke, hold: holds[s] } }
+  claim every s, stroke in old @strokes {
+    @strokes[s] == Stroke { ..stroke, hold: holds[s], is_given_up: given_up.has(s) }
+  }
 
   @pins = pins
-  for s, edit stroke in @strokes { stroke.hold = holds[s] }
+  for s, edit stroke in @strokes {
+    stroke.hold = holds[s]
+    stroke.is_given_up = given_up.has(s)
+  }
 }
 
 pub fn Sketch.hold(edit self, stroke: Size, hold: Hold) {

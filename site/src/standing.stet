@@ -43,6 +43,21 @@ pub spec fn all_stand_true(
   }
 }
 
+// The lines that have a point and don't stand true.
+pub fn find_faulty(
+  sketch: Sketch,
+  follows: [Bool],
+  perspective: Perspective,
+  picture: [List<Dot>],
+) -> List<Size> {
+  claim result.is_empty() == all_stand_true(sketch, follows, perspective, picture)
+
+  limits = find_limits(sketch, follows)
+  perspective.families.flat_map(family => family.strokes.filter(s => {
+    not follows[s] and not stands_true(sketch.strokes[s].dots, picture[s], family.point, limits[s])
+  }))
+}
+
 // How far an end may show from its ink, in a piece of this width and height.
 pub fn limit_for(size: Vec) -> F64 { max(least_limit, size.max_abs_component() / 10.0) }
 

@@ -1,7 +1,6 @@
 import ./following { find_followers }
-import ./geometry { heading, turn, vec }
-import ./hand { Hand }
-import ./helpers { add_trace, limit_of, ruled, sketch_of, three_chairs }
+import ./geometry { turn, vec }
+import ./helpers { add_trace, limit_of, ruled, sketch_of, tangle, three_chairs }
 import ./page_helpers { bow }
 import ./scene { Scene }
 
@@ -56,11 +55,7 @@ test "so it does after each stroke, as chairs are drawn onto what shows" (seed: 
 
 test "so it does in any tangle" (seed: u16) {
   set_time_limit(2m)
-  var hand = Hand(seed)
-  expect_true_or_as_drawn(sketch_of(List.filled_by(30, i => {
-    from = hand.near(vec(500.0, 400.0), 90.0)
-    hand.line(from, hand.near(from + heading(F64(i % 3)) * 90.0, 15.0))
-  })))
+  expect_true_or_as_drawn(tangle(seed, 30))
 }
 
 // In these, an end was held past the limit, lines were held in three places between them, and a leg

@@ -86,6 +86,23 @@ pub spec fn keeps_close(sketch: Sketch, is_fixed: [Bool], picture: Picture, stro
   }
 }
 
+// Fixed strokes are as drawn, corners are joined, and no follower has widened its gaps.
+pub spec fn is_welded(
+  sketch: Sketch,
+  is_fixed: [Bool],
+  follows: [Bool],
+  picture: Picture,
+  slack: Slack,
+) -> Bool {
+  sketch.matches(picture)
+    and (every s in 0..picture.size { not is_fixed[s] or is_as_drawn(sketch, follows, picture, s) })
+    and is_joined_up(sketch, is_fixed, follows, picture, slack)
+    and (slack > near or holds_together(sketch, picture))
+    and every s in 0..picture.size {
+      if follows[s] and not is_fixed[s] { keeps_close(sketch, is_fixed, picture, s) }
+    }
+}
+
 pub fn weld(
   sketch: Sketch,
   is_fixed: [Bool],
@@ -96,17 +113,7 @@ pub fn weld(
   require is_fixed.size == sketch.strokes.size and sketch.matches(proposed)
   proved require are_followers(sketch, is_fixed, follows)
 
-  claim sketch.matches(result)
-  claim every s in 0..result.size {
-    if is_fixed[s] { is_as_drawn(sketch, follows, result, s) }
-  }
-
-  claim is_joined_up(sketch, is_fixed, follows, result, slack)
-  claim if slack <= near { holds_together(sketch, result) }
-
-  claim every s in 0..result.size {
-    if follows[s] and not is_fixed[s] { keeps_close(sketch, is_fixed, result, s) }
-  }
+  claim is_welded(sketch, is_fixed, follows, result, slack)
 
   // A stroke that doesn't follow is never moved on account of one that does.
   claim every mark: Mark {
