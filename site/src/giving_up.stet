@@ -8,15 +8,26 @@ import ./weld { find_hubs }
 // one more goes at once for each this many that are faulty or already given up.
 const lines_for_one_more = 8
 
+// How often a piece may try giving a line back. Each try straightens the whole sketch again.
+const most_second_tries = 12
+
 // Pieces don't pull on each other, so they're all searched at once.
 pub type Search { pieces: List<Piece> = [] }
 
-data Piece { strokes: List<Size>, given_up: List<Size> = [] }
+// A choice is the lines to give up, in the order that they went. `best` is the latest choice that
+// left none faulty, and `failed` has those that didn't.
+data Piece {
+  strokes: List<Size>,
+  choice: List<Size> = [],
+  best: List<Size>? = none,
+  failed: List<List<Size>> = [],
+  second_tries: Int = 0,
+}
 
 pub fn Search.new() -> Search { Search {} }
 
 // The lines to do without in the next picture.
-pub fn Search.given_up(self) -> List<Size> { @pieces.flat_map(piece => piece.given_up) }
+pub fn Search.given_up(self) -> List<Size> { @pieces.flat_map(piece => piece.choice) }
 
 // Hears which lines were `faulty` in that picture, and returns true if there's another to try.
 pub fn Search.revise(
@@ -28,19 +39,41 @@ pub fn Search.revise(
 ) -> Bool {
   claim result or faulty.is_empty()
 
-  if faulty.is_empty() { return false }
   if @pieces.is_empty() {
+    if faulty.is_empty() { return false }
     @pieces = leading_pieces(sketch, follows).map(strokes => Piece { strokes })
   }
 
-  suspects = most_held_first(sketch, is_fixed, follows, faulty)
+  (tried, suspects) = (@given_up(), most_held_first(sketch, is_fixed, follows, faulty))
   for edit piece in @pieces { piece.revise(suspects.filter(s => piece.strokes.has(s))) }
-  true
+  not faulty.is_empty() or @given_up() != tried
 }
 
 fn Piece.revise(edit self, suspects: [Size]) {
-  count = 1 + (suspects.size + @given_up.size) / lines_for_one_more
-  @given_up.extend(suspects[..min(count, suspects.size)])
+  if suspects.is_empty() {
+    @best = @choice
+  } else {
+    @failed.push(@choice)
+
+    // What worked before can fail once another piece has cost one of these lines its point.
+    if @best == @choice { @best = none }
+  }
+
+  best = @best else {
+    count = 1 + (suspects.size + @choice.size) / lines_for_one_more
+    return @choice.extend(suspects[..min(count, suspects.size)])
+  }
+
+  // A line may only have been dragged out of place by one that has been given up since.
+  @choice = best
+  if @second_tries == most_second_tries { return }
+  for line in reverse best {
+    fewer = best.filter(other => other != line)
+    if @failed.has(fewer) { continue }
+    @choice = fewer
+    @second_tries += 1
+    return
+  }
 }
 
 // A line that's held in more places is likelier to be dragging the others than to be dragged.

@@ -225,3 +225,16 @@ test "once the only pinned point has gone, lines are given up and given back aga
   sketch.erase(0)
   expect groups(sketch) == [[2, 3, 4]]
 }
+
+test "a rail that was only dragged aside by a hooked leg keeps its point" {
+  var strokes = [0.0, 60.0, 120.0].flat_map(y => [ruled(0.0, y, 200.0, y), leg_at(-100.0 - y)])
+  count = each(1, 30)
+  for i in 0..count {
+    x = 200.0 * F64(i)
+    strokes += [ruled(x, 450.0, x + 100.0, 450.0)] + hooked_leg_at(x)
+  }
+
+  scene = Scene.of(sketch_of(strokes))
+  expect scene.perspective.given_up == List.filled_by(count, i => 8 + 3 * i)
+  expect scene.is_fixed.count(it => it) == 2 * count
+}

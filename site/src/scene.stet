@@ -52,8 +52,7 @@ pub fn Scene.of(take sketch: Sketch) -> Scene {
   var search = Search()
   loop {
     (perspective, is_fixed, follows) = sort_strokes(sketch, shapes, search.given_up())
-    proposed = straighten(sketch, plans_for(sketch, shapes, follows, perspective), follows)
-    straight = weld(sketch, is_fixed, follows, proposed, 0)
+    straight = straight_picture(sketch, shapes, perspective, is_fixed, follows)
     faulty = if perspective.is_pinned() {
       []
     } else {
@@ -89,6 +88,17 @@ fn sort_strokes(
     if silenced == is_silent { return (perspective, is_fixed, follows) }
     is_silent = silenced
   }
+}
+
+fn straight_picture(
+  sketch: Sketch,
+  shapes: [Shape],
+  perspective: Perspective,
+  is_fixed: [Bool],
+  follows: [Bool],
+) -> Picture {
+  proposed = straighten(sketch, plans_for(sketch, shapes, follows, perspective), follows)
+  weld(sketch, is_fixed, follows, proposed, 0)
 }
 
 fn plans_for(

@@ -1,6 +1,6 @@
 import ./geometry { distance, vec }
 import ./hand { curve }
-import ./helpers { box_edges, ruled, shaky_box, sketch_of, worst_stray }
+import ./helpers { box_edges, ruled, shaky_box, sketch_of, three_chairs, worst_stray }
 
 test "a shaky box is ruled toward three points, close to where it was drawn" (seed: u16) {
   scene = Scene.of(sketch_of(shaky_box(seed)))
@@ -53,4 +53,31 @@ test "a long wave beside three level lines is left as drawn" {
   rails = [0.0, 60.0, 120.0].map(y => ruled(0.0, y, 200.0, y))
   wave = List.filled_by(45, i => vec(4.0 * F64(i), 200.0 + 12.0 * (F64(i) * 0.571).sin()))
   expect Scene.of(sketch_of(rails + [wave])).picture(0)[3] == wave.map(Dot.at)
+}
+
+// Whether any line is faulty when just these are given up.
+fn has_faults(scene: Scene, given_up: [Size]) -> Bool {
+  (perspective, is_fixed, follows) = sort_strokes(scene.sketch, scene.shapes, given_up)
+  picture = straight_picture(scene.sketch, scene.shapes, perspective, is_fixed, follows)
+  not find_faulty(scene.sketch, follows, perspective, picture).is_empty()
+}
+
+test "lines are only given up if some would be faulty, and none could be given back" {
+  set_time_limit(2m)
+  var sketches = 0, lines = 0
+  for seed in 0..600 {
+    scene = Scene.of(three_chairs(seed))
+    given_up = scene.perspective.given_up
+    if given_up.is_empty() { continue }
+    expect has_faults(scene, [])
+    for line in given_up {
+      expect has_faults(scene, given_up.filter(other => other != line))
+    }
+
+    sketches += 1
+    lines += given_up.size
+  }
+
+  // A tenth of them have a faulty line, and seldom need to lose more than two.
+  expect sketches >= 60 and lines <= 2 * sketches
 }
