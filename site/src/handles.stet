@@ -25,9 +25,11 @@ task drop_stale_drag {
 }
 
 fn grab(event: PointerEvent, family: Size, from: Vec, aside: Vec) {
-  if event.button != 0 or @is_dragging { return }
+  // A stylus takes over from a hand that has landed on the paper, and nothing else does.
+  claim if event.pen and event.button == 0 and not old @is_dragging { paper.cancel called }
+  claim event.pen or paper.cancel never called
 
-  // A stylus takes over from a hand that has landed on the paper.
+  if event.button != 0 or @is_dragging { return }
   if event.pen { paper.cancel() }
   if paper.is_in_use { return }
   @drag = Drag {

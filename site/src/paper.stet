@@ -52,7 +52,9 @@ fn on_paper(event: PointerEvent) -> Vec { camera.viewport.to_paper(vec(event.x, 
 fn unzoomed(pixels: F64) -> F64 { pixels / camera.viewport.place.scale }
 
 fn press(event: PointerEvent) {
-  // A stylus takes over from a hand that has landed on a handle.
+  // A stylus takes over from a hand that has landed on a handle, and nothing else does.
+  claim if event.pen { handles.cancel called } else { handles.cancel never called }
+
   if event.pen { handles.cancel() }
   if handles.is_dragging { return }
   if @pointers.press(event) {
