@@ -5,8 +5,8 @@ import ./standing { leading_pieces }
 import ./weld { find_hubs }
 
 // A chair's lines are given up one at a time, but that would take too long in a large tangle. So
-// one more goes at once for each this many that are faulty or already given up.
-const lines_for_one_more = 8
+// one goes at once for each this many that are faulty or already given up.
+const lines_for_one = 4
 
 // How often a piece may try giving a line back. Each try straightens the whole sketch again.
 const most_second_tries = 12
@@ -60,8 +60,8 @@ fn Piece.revise(edit self, suspects: [Size]) {
   }
 
   best = @best else {
-    count = 1 + (suspects.size + @choice.size) / lines_for_one_more
-    return @choice.extend(suspects[..min(count, suspects.size)])
+    count = ((suspects.size + @choice.size) / lines_for_one).clamp(1, suspects.size)
+    return @choice.extend(suspects[..count])
   }
 
   // A line may only have been dragged out of place by one that has been given up since.

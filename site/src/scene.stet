@@ -49,9 +49,10 @@ pub fn Scene.of(take sketch: Sketch) -> Scene {
   claim result.sketch == sketch
 
   shapes = List.filled_by(sketch.strokes.size, s => sketch.shape(s))
-  var search = Search()
+  var search = Search(), inferred = Inferred()
   loop {
-    (perspective, is_fixed, follows) = sort_strokes(sketch, shapes, search.given_up())
+    (perspective, is_fixed, follows) =
+      sort_strokes(sketch, shapes, search.given_up(), edit inferred)
     straight = straight_picture(sketch, shapes, perspective, is_fixed, follows)
     faulty = if perspective.is_pinned() {
       []
@@ -65,11 +66,15 @@ pub fn Scene.of(take sketch: Sketch) -> Scene {
   }
 }
 
+// What `infer` gave for each set of silent strokes. It's slow, and most pictures share theirs.
+type Inferred = Map<List<Bool>, Perspective>
+
 // The vanishing points, which strokes are fixed, and which follow.
 fn sort_strokes(
   sketch: Sketch,
   shapes: [Shape],
   given_up: [Size],
+  edit inferred: Inferred,
 ) -> (Perspective, List<Bool>, List<Bool>) {
   require shapes.size == sketch.strokes.size
 
@@ -77,7 +82,9 @@ fn sort_strokes(
   // these are the ones that follow either way, and if more turn up the points are found again.
   var is_silent = find_followers(sketch, List.filled(shapes.size, false))
   loop {
-    perspective = give_up(infer(sketch, shapes, is_silent), given_up, sketch, shapes, is_silent)
+    if not inferred.has(is_silent) { inferred[is_silent] = infer(sketch, shapes, is_silent) }
+    found = inferred.get(is_silent) else panic("just added")
+    perspective = give_up(found, given_up, sketch, shapes, is_silent)
     is_fixed = List.filled_by(
       shapes.size,
       s => shapes[s] is not :oval(_) and perspective.family_of(s) is none,

@@ -57,7 +57,9 @@ test "a long wave beside three level lines is left as drawn" {
 
 // Whether any line is faulty when just these are given up.
 fn has_faults(scene: Scene, given_up: [Size]) -> Bool {
-  (perspective, is_fixed, follows) = sort_strokes(scene.sketch, scene.shapes, given_up)
+  var inferred = Inferred()
+  (perspective, is_fixed, follows) =
+    sort_strokes(scene.sketch, scene.shapes, given_up, edit inferred)
   picture = straight_picture(scene.sketch, scene.shapes, perspective, is_fixed, follows)
   not find_faulty(scene.sketch, follows, perspective, picture).is_empty()
 }
