@@ -2,7 +2,7 @@
 import ./following { are_followers, find_followers, is_drawn_on, keeps_gaps, keeps_shape }
 import ./geometry { Dot }
 import ./giving_up { Search }
-import ./inference { give_up, infer, is_earned, is_held }
+import ./inference { give_up, infer, is_earned, is_held, is_of }
 import ./leaning { drawn_toward }
 import ./perspective { Perspective }
 import ./seats { Seating, outline }
@@ -77,6 +77,15 @@ fn sort_strokes(
   edit inferred: Inferred,
 ) -> (Perspective, List<Bool>, List<Bool>) {
   require shapes.size == sketch.strokes.size
+  proved require every _, found in inferred { is_of(found, sketch, shapes) }
+
+  claim every _, found in inferred { is_of(found, sketch, shapes) }
+  claim is_of(result.0, sketch, shapes) and are_followers(sketch, result.1, result.2)
+  claim every s, is_fixed in result.1 {
+    is_fixed
+      == (shapes[s] is not :oval(_)
+        and every family in result.0.families { not family.strokes.has(s) })
+  }
 
   // Followers have no say in where the points are. Which strokes are fixed isn't known yet, so
   // these are the ones that follow either way, and if more turn up the points are found again.
@@ -104,6 +113,8 @@ fn straight_picture(
   is_fixed: [Bool],
   follows: [Bool],
 ) -> Picture {
+  proved require are_followers(sketch, is_fixed, follows)
+
   proposed = straighten(sketch, plans_for(sketch, shapes, follows, perspective), follows)
   weld(sketch, is_fixed, follows, proposed, 0)
 }
