@@ -24,8 +24,17 @@ pub spec fn is_held(family: Family, sketch: Sketch) -> Bool {
   pin < sketch.pins.size and every s in family.strokes { sketch.strokes.get(s)?.hold?.pin == pin }
 }
 
+// While a point is pinned, the lines that were given up at the drag still are.
+pub spec fn stay_given_up(perspective: Perspective, sketch: Sketch) -> Bool {
+  every s, stroke in sketch.strokes {
+    if stroke.is_given_up and perspective.is_pinned() { perspective.given_up.has(s) }
+  }
+}
+
 pub spec fn is_of(perspective: Perspective, sketch: Sketch, shapes: [Shape]) -> Bool {
-  every family in perspective.families { is_earned(family, shapes) and is_held(family, sketch) }
+  stay_given_up(perspective, sketch) and every family in perspective.families {
+    is_earned(family, shapes) and is_held(family, sketch)
+  }
 }
 
 // `shapes` has the shape of each of the sketch's strokes, and `follows` says which are followers.
@@ -36,7 +45,7 @@ pub fn infer(sketch: Sketch, shapes: [Shape], follows: [Bool]) -> Perspective {
   for pin in 0..sketch.pins.size { perspective.admit(pinned_family(sketch, shapes, pin)) }
   if perspective.is_pinned() {
     perspective =
-      perspective.without(strokes_where(shapes.size, s => sketch.strokes[s].is_given_up))
+      perspective.without(strokes_where(sketch.strokes.size, s => sketch.strokes[s].is_given_up))
   }
 
   find_more(perspective, sketch, shapes, follows)
@@ -129,6 +138,7 @@ fn found_family(shapes: [Shape], free: [Size], points: [Vec], point: Size) -> Fa
 
 fn strokes_where(count: Size, is_wanted: fn(Size) -> Bool) -> List<Size> {
   claim every stroke in result { stroke < count and is_wanted(stroke) }
+  claim every stroke in 0..count { not is_wanted(stroke) or result.has(stroke) }
 
   var strokes = List<Size>()
   for stroke in 0..count {

@@ -62,6 +62,7 @@ pub fn Perspective.is_free(self, stroke: Size) -> Bool {
 
 // Adds a family of those proposed strokes that are free, if there are enough of them.
 pub fn Perspective.admit(edit self, proposed: Family) {
+  claim @given_up == old @given_up
   claim every family in @families {
     (old @families).any(it => identical(it, family)) or is_part_of(family, proposed)
   }
@@ -78,11 +79,11 @@ pub fn Perspective.admit(edit self, proposed: Family) {
 }
 
 // The points stay where they are, but one that's left with too few strokes goes.
-pub fn Perspective.without(self, given_up: [Size]) -> Perspective {
-  claim result.given_up == given_up
+pub fn Perspective.without(take self, lines: [Size]) -> Perspective {
+  claim result.given_up == @given_up + lines
   claim every family in result.families { @families.any(whole => is_part_of(family, whole)) }
 
-  var rest = Perspective { given_up }
+  var rest = Perspective { given_up: @given_up + lines }
   for family in @families { rest.admit(family) }
   rest
 }

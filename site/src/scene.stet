@@ -2,7 +2,7 @@
 import ./following { are_followers, find_followers, is_drawn_on, keeps_gaps, keeps_shape }
 import ./geometry { Dot }
 import ./giving_up { Search }
-import ./inference { give_up, infer, is_earned, is_held, is_of }
+import ./inference { give_up, infer, is_earned, is_held, is_of, stay_given_up }
 import ./leaning { drawn_toward }
 import ./perspective { Perspective }
 import ./seats { Seating, outline }
@@ -32,6 +32,7 @@ pub type Scene {
   claim every family in @perspective.families {
     is_earned(family, @shapes) and is_held(family, @sketch)
   }
+  claim stay_given_up(@perspective, @sketch)
   // No line is straightened between a joint and itself, which would leave only a dot.
   claim every family in @perspective.families {
     every s in family.strokes { not @sketch.is_tied_shut(s) }
