@@ -1,7 +1,7 @@
 import math { pi }
 import test_tabs { BrowserTab, css, wait }
 import ./geometry { Vec, distance, heading, vec }
-import ./helpers { add_trace, ruled, sketch_of }
+import ./helpers { add_trace, ruled, sketch_of, three_chairs }
 import ./leaning { move_point, release }
 import ./page_helpers {
   bow, drag_handle, draw, handle_place, legend, open_blank_sheet, settle, shown_stroke,
@@ -237,4 +237,16 @@ test "a rail that was only dragged aside by a hooked leg keeps its point" {
   scene = Scene.of(sketch_of(strokes))
   expect scene.perspective.given_up == List.filled_by(count, i => 8 + 3 * i)
   expect scene.is_fixed.count(it => it) == 2 * count
+}
+
+// In each of these, a slat ends in a corner that has other ink more than 20 pixels away.
+test "a line that's given up keeps every dot, even in a wide corner" {
+  var sketch = Sketch()
+  for dots in three_chairs(each(171, 679, 991, 947, 1353, 2220)).ink() {
+    add_trace(edit sketch, dots.map(dot => dot.vec()))
+  }
+
+  scene = Scene.of(sketch)
+  expect not scene.perspective.given_up.is_empty()
+  for line in scene.perspective.given_up { expect scene.picture(0)[line] == sketch.ink()[line] }
 }
