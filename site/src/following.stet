@@ -54,61 +54,95 @@ pub fn is_near(sketch: Sketch, a: Mark, b: Mark) -> Bool {
   are_within(sketch.ink_at(a), sketch.ink_at(b), near)
 }
 
-pub spec fn are_followers(sketch: Sketch, is_fixed: [Bool], follows: [Bool]) -> Bool {
+pub spec fn are_followers(
+  sketch: Sketch,
+  is_fixed: [Bool],
+  given_up: [Size],
+  follows: [Bool],
+) -> Bool {
   follows.size == sketch.strokes.size
     and is_fixed.size == follows.size
-    and every s in 0..follows.size { is_decided(sketch, is_fixed, follows, s) }
+    and every s in 0..follows.size { is_decided(sketch, is_fixed, given_up, follows, s) }
 }
 
-spec fn is_decided(sketch: Sketch, is_fixed: [Bool], follows: [Bool], s: Int) -> Bool {
-  follows[s] == any mark: Mark { mark.stroke == s and is_led(sketch, is_fixed, follows, mark) }
+spec fn is_decided(
+  sketch: Sketch,
+  is_fixed: [Bool],
+  given_up: [Size],
+  follows: [Bool],
+  s: Int,
+) -> Bool {
+  follows[s] == any mark: Mark {
+    mark.stroke == s and is_led(sketch, is_fixed, follows, mark, given_up.has(mark.stroke))
+  }
+}
+
+// Every stroke follows that would have to, even if it were given up. That keeps corners together.
+pub spec fn enough_follow(sketch: Sketch, is_fixed: [Bool], follows: [Bool]) -> Bool {
+  follows.size == sketch.strokes.size and is_fixed.size == follows.size and every mark: Mark {
+    if sketch.has(mark) and is_led(sketch, is_fixed, follows, mark, true) { follows[mark.stroke] }
+  }
 }
 
 // A dot makes its stroke a follower if a follower began its corner, or if it's near none of the ink
 // that the others have there. A fixed stroke would hold the corner, so it has to be near all of it.
-spec fn is_led(sketch: Sketch, is_fixed: [Bool], follows: [Bool], mark: Mark) -> Bool {
+// One that's given up should keep its dots, so it only has to be near one that's fixed, if any is.
+spec fn is_led(
+  sketch: Sketch,
+  is_fixed: [Bool],
+  follows: [Bool],
+  mark: Mark,
+  is_given_up: Bool,
+) -> Bool {
   any other: Mark {
     is_before(sketch, other, mark)
       and if follows[other.stroke] {
         every older: Mark { not is_before(sketch, older, other) }
-      } else if is_fixed[mark.stroke] {
+      } else if is_fixed[mark.stroke] and not is_given_up {
         not is_near(sketch, other, mark)
       } else {
         every it: Mark {
-          not is_before(sketch, it, mark) or follows[it.stroke] or not is_near(sketch, it, mark)
+          not is_before(sketch, it, mark)
+            or follows[it.stroke]
+            or not is_near(sketch, it, mark)
+            or (is_fixed[mark.stroke] and is_fixed[other.stroke] and not is_fixed[it.stroke])
         }
       }
   }
 }
 
-pub fn find_followers(sketch: Sketch, is_fixed: [Bool]) -> List<Bool> {
+pub fn find_followers(sketch: Sketch, is_fixed: [Bool], given_up: [Size] = []) -> List<Bool> {
   require is_fixed.size == sketch.strokes.size
 
-  claim are_followers(sketch, is_fixed, result)
+  claim are_followers(sketch, is_fixed, given_up, result)
+  claim enough_follow(sketch, is_fixed, result)
 
   corners = Corners.of(sketch)
   var follows = List<Bool>()
   for s, stroke in sketch.strokes {
     // Whether a stroke follows depends only on those before it, so each is decided once.
-    invariant follows.size == s and every t in 0..s { is_decided(sketch, is_fixed, follows, t) }
+    invariant follows.size == s
+      and every t in 0..s { is_decided(sketch, is_fixed, given_up, follows, t) }
 
+    is_given_up = given_up.has(s)
     var is_follower = false
     for dot in 0..stroke.dots.size {
       invariant is_follower == any mark: Mark {
-        mark.stroke == s and mark.dot < dot and is_led(sketch, is_fixed, follows, mark)
+        mark.stroke == s and mark.dot < dot and is_led(sketch, is_fixed, follows, mark, is_given_up)
       }
 
       if stroke.joints[dot] is none { continue }
-      if must_follow(sketch, corners, is_fixed, follows, Mark { stroke: s, dot }) {
+      if must_follow(sketch, corners, is_fixed, follows, Mark { stroke: s, dot }, is_given_up) {
         is_follower = true
       }
     }
 
     spec before = follows
     follows.push(is_follower)
-    prove every mark: Mark {
+    prove every mark: Mark, either: Bool {
       if mark.stroke <= s {
-        is_led(sketch, is_fixed, follows, mark) == is_led(sketch, is_fixed, before, mark)
+        is_led(sketch, is_fixed, follows, mark, either)
+          == is_led(sketch, is_fixed, before, mark, either)
       }
     }
   }
@@ -122,20 +156,48 @@ fn must_follow(
   is_fixed: [Bool],
   follows: [Bool],
   mark: Mark,
+  is_given_up: Bool,
 ) -> Bool {
   proved require corners.are_of(sketch) and mark.stroke == follows.size < is_fixed.size
 
-  claim result == is_led(sketch, is_fixed, follows, mark)
+  claim result == is_led(sketch, is_fixed, follows, mark, is_given_up)
 
   earlier = corners.before(sketch, mark)
   oldest = earlier.min_by(it => it.stroke) else return false
   if follows[oldest.stroke] { return true }
   leaders = earlier.filter(it => not follows[it.stroke])
-  if is_fixed[mark.stroke] {
+  if is_fixed[mark.stroke] and not is_given_up {
     leaders.any(it => not is_near(sketch, it, mark))
+  } else if is_fixed[mark.stroke] and leaders.any(it => is_fixed[it.stroke]) {
+    leaders.all(it => not is_fixed[it.stroke] or not is_near(sketch, it, mark))
   } else {
     leaders.all(it => not is_near(sketch, it, mark))
   }
+}
+
+// The strokes that a given-up line has to follow, though it's near their ink, because they go to a
+// fixed stroke that's far from it. It would stay put if they did.
+pub fn find_strayed(
+  sketch: Sketch,
+  is_fixed: [Bool],
+  given_up: [Size],
+  follows: [Bool],
+) -> List<Size> {
+  require follows.size == is_fixed.size
+
+  corners = Corners.of(sketch)
+  var strayed = List<Size>()
+  for line in given_up.filter(s => follows[s]) {
+    for dot in 0..sketch.strokes[line].dots.size {
+      mark = Mark { stroke: line, dot }
+      if not must_follow(sketch, corners, is_fixed, follows[..line], mark, true) { continue }
+      for other in corners.before(sketch, mark) {
+        if not follows[other.stroke] and is_near(sketch, other, mark) { strayed.push(other.stroke) }
+      }
+    }
+  }
+
+  strayed
 }
 
 // If a stroke joins earlier ones with just one dot, `shown` is its ink, shifted as that dot is.

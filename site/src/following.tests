@@ -280,7 +280,7 @@ fn session(seed: Int) -> List<(Drawing, Change)> {
 
 fn expect_earlier_strokes_to_stay(before: Scene, after: Scene) {
   (sketch, last) = (after.sketch, before.sketch.strokes.size)
-  follows = find_followers(sketch, after.is_fixed)
+  follows = find_followers(sketch, after.is_fixed, given_up: after.perspective.given_up)
 
   // A later line can be the third that makes a point, and then the others rightly straighten.
   if not follows[last] or after.is_fixed[..last] != before.is_fixed { return }

@@ -1,5 +1,7 @@
 // Everything that the page works out from a sketch, and the pictures that it shows of it.
-import ./following { are_followers, find_followers, is_drawn_on, keeps_gaps, keeps_shape }
+import ./following {
+  are_followers, enough_follow, find_followers, find_strayed, is_drawn_on, keeps_gaps, keeps_shape,
+}
 import ./geometry { Dot }
 import ./giving_up { Search }
 import ./inference { give_up, infer, is_earned, is_held, is_of, stay_given_up }
@@ -28,7 +30,8 @@ pub type Scene {
 }
   claim @shapes.size == @sketch.strokes.size and @is_fixed.size == @sketch.strokes.size
   claim every s, shape in @shapes { identical(shape, @sketch.shape(s)) }
-  claim are_followers(@sketch, @is_fixed, @follows)
+  claim are_followers(@sketch, @is_fixed, @perspective.given_up, @follows)
+  claim enough_follow(@sketch, @is_fixed, @follows)
   claim every family in @perspective.families {
     is_earned(family, @shapes) and is_held(family, @sketch)
   }
@@ -55,12 +58,7 @@ pub fn Scene.of(take sketch: Sketch) -> Scene {
     (perspective, is_fixed, follows) =
       sort_strokes(sketch, shapes, search.given_up(), edit inferred)
     straight = straight_picture(sketch, shapes, perspective, is_fixed, follows)
-    faulty = if perspective.is_pinned() {
-      []
-    } else {
-      find_faulty(sketch, follows, perspective, straight)
-    }
-
+    faulty = lines_in_trouble(sketch, perspective, is_fixed, follows, straight)
     if search.revise(sketch, is_fixed, follows, faulty) { continue }
     rough = as_drawn(sketch, is_fixed, follows)
     return Scene { sketch, shapes, perspective, is_fixed, follows, straight, rough }
@@ -81,7 +79,9 @@ fn sort_strokes(
   proved require every _, found in inferred { is_of(found, sketch, shapes) }
 
   claim every _, found in inferred { is_of(found, sketch, shapes) }
-  claim is_of(result.0, sketch, shapes) and are_followers(sketch, result.1, result.2)
+  claim is_of(result.0, sketch, shapes)
+  claim are_followers(sketch, result.1, result.0.given_up, result.2)
+  claim enough_follow(sketch, result.1, result.2)
   claim every s, is_fixed in result.1 {
     is_fixed
       == (shapes[s] is not :oval(_)
@@ -99,7 +99,7 @@ fn sort_strokes(
       shapes.size,
       s => shapes[s] is not :oval(_) and perspective.family_of(s) is none,
     )
-    follows = find_followers(sketch, is_fixed)
+    follows = find_followers(sketch, is_fixed, given_up: perspective.given_up)
     silenced =
       List.filled_by(shapes.size, s => is_silent[s] or (follows[s] and shapes[s] is :line(_)))
     if silenced == is_silent { return (perspective, is_fixed, follows) }
@@ -114,10 +114,31 @@ fn straight_picture(
   is_fixed: [Bool],
   follows: [Bool],
 ) -> Picture {
-  proved require are_followers(sketch, is_fixed, follows)
+  proved require enough_follow(sketch, is_fixed, follows)
 
   proposed = straighten(sketch, plans_for(sketch, shapes, follows, perspective), follows)
   weld(sketch, is_fixed, follows, proposed, 0)
+}
+
+// The lines that don't stand true, or that take one which is given up away from its ink.
+fn lines_in_trouble(
+  sketch: Sketch,
+  perspective: Perspective,
+  is_fixed: [Bool],
+  follows: [Bool],
+  straight: [List<Dot>],
+) -> List<Size> {
+  claim if result.is_empty() {
+    perspective.is_pinned() or all_stand_true(sketch, follows, perspective, straight)
+  }
+
+  if perspective.is_pinned() { return [] }
+  var lines = find_faulty(sketch, follows, perspective, straight)
+  for s in find_strayed(sketch, is_fixed, perspective.given_up, follows) {
+    if perspective.family_of(s) is not none and not lines.has(s) { lines.push(s) }
+  }
+
+  lines
 }
 
 fn plans_for(

@@ -61,7 +61,7 @@ fn has_faults(scene: Scene, given_up: [Size]) -> Bool {
   (perspective, is_fixed, follows) =
     sort_strokes(scene.sketch, scene.shapes, given_up, edit inferred)
   picture = straight_picture(scene.sketch, scene.shapes, perspective, is_fixed, follows)
-  not find_faulty(scene.sketch, follows, perspective, picture).is_empty()
+  not lines_in_trouble(scene.sketch, perspective, is_fixed, follows, picture).is_empty()
 }
 
 test "lines are only given up if some would be faulty, and none could be given back" {

@@ -7,7 +7,8 @@ import ./scene { Scene }
 // The three conditions, worked out apart from the code that keeps them.
 fn expect_true_or_as_drawn(sketch: Sketch) {
   scene = Scene.of(sketch)
-  (picture, follows) = (scene.picture(0), find_followers(sketch, scene.is_fixed))
+  picture = scene.picture(0)
+  follows = find_followers(sketch, scene.is_fixed, given_up: scene.perspective.given_up)
   followers = List.filled_by(follows.size, s => Size(s)).filter(s => follows[s])
   for s, stroke in sketch.strokes {
     if follows[s] or scene.shapes[s] is not :line(_) { continue }

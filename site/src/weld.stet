@@ -1,7 +1,7 @@
 // The last step before a picture is shown. Whatever the solver has proposed, this keeps the corners
 // joined, and leaves the fixed strokes as they were drawn or takes them along with their corners.
 import ./following {
-  Corners, are_followers, follow, hangs_on, is_before, is_drawn_on, keeps_gaps, keeps_shape,
+  Corners, enough_follow, follow, hangs_on, is_before, is_drawn_on, keeps_gaps, keeps_shape,
   must_keep, near, tie_to_keep,
 }
 import ./geometry { Dot, are_within }
@@ -111,7 +111,7 @@ pub fn weld(
   slack: Slack,
 ) -> Picture {
   require is_fixed.size == sketch.strokes.size and sketch.matches(proposed)
-  proved require are_followers(sketch, is_fixed, follows)
+  proved require enough_follow(sketch, is_fixed, follows)
 
   claim is_welded(sketch, is_fixed, follows, result, slack)
 
@@ -196,7 +196,7 @@ fn gather(
   proposed: [Dot],
   slack: Slack,
 ) -> List<Dot> {
-  proved require corners.are_of(sketch) and are_followers(sketch, is_fixed, follows)
+  proved require corners.are_of(sketch) and enough_follow(sketch, is_fixed, follows)
   proved require are_hubs(sketch, is_fixed, follows, hubs)
   proved require picture.size < sketch.strokes.size
     and proposed.size == sketch.strokes[picture.size].dots.size
@@ -288,7 +288,7 @@ spec fn are_hubs(sketch: Sketch, is_fixed: [Bool], follows: [Bool], hubs: Map<In
 
 // The picture with all its wobble. That's the ink, with each follower taken along to its corners.
 pub fn as_drawn(sketch: Sketch, is_fixed: [Bool], follows: [Bool]) -> Picture {
-  proved require are_followers(sketch, is_fixed, follows)
+  proved require enough_follow(sketch, is_fixed, follows)
 
   claim sketch.matches(result) and holds_together(sketch, result)
   claim every s in 0..result.size { is_as_drawn(sketch, follows, result, s) }
@@ -374,7 +374,7 @@ proof fn hub_leads(
   mark: Mark,
   hub: Mark,
 ) {
-  require are_followers(sketch, is_fixed, follows) and are_hubs(sketch, is_fixed, follows, hubs)
+  require enough_follow(sketch, is_fixed, follows) and are_hubs(sketch, is_fixed, follows, hubs)
   require is_hub_of(sketch, hubs, hub, mark)
   require sketch.matches(picture)
   require every s in 0..picture.size { not is_fixed[s] or is_as_drawn(sketch, follows, picture, s) }
