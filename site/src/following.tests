@@ -301,7 +301,8 @@ fn expect_earlier_strokes_to_stay(before: Scene, after: Scene) {
 // The gaps of followers with no point are proved, so this is about those that are straightened.
 fn expect_no_wider_gaps(scene: Scene, wobble: Wobble) {
   (closed, shown) = (scene.picture(0), scene.picture(wobble))
-  for stroke, follows in find_followers(scene.sketch, scene.is_fixed) {
+  given_up = scene.perspective.given_up
+  for stroke, follows in find_followers(scene.sketch, scene.is_fixed, given_up: given_up) {
     if not follows or scene.is_fixed[stroke] { continue }
     ties = scene.sketch.strokes[stroke].ties else panic("no ties")
     for (mark, others) in corners_of(scene.sketch, stroke) {
@@ -346,6 +347,10 @@ test "a second seat that follows doesn't change the first" { expect_followers_to
 
 test "a line's gap doesn't widen along the slider as the wave that it's on bends" {
   expect_followers_to_give_way(9890)
+}
+
+test "followers keep their gaps beside a given-up line that holds a wide corner" {
+  expect_followers_to_give_way(68)
 }
 
 fn lean(edit sketch: Sketch, to: Vec) {
