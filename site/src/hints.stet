@@ -37,6 +37,7 @@ pub view Help(on.close) {
       <li>
         "A stroke that fits no point is left as you drew it, and holds on to whatever it joins."
       </li>
+      <li>"So is a line whose joints would bend it or swing it aside."</li>
       <li>"A stroke that you add to a leaning corner goes wherever that corner goes."</li>
       <li>
         "A handle with an arrow stands for a point that's off the screen. You can drag that too."
