@@ -4,31 +4,16 @@ Sketch furniture freehand, and the page works out the perspective you were aimin
 every wobbly leg into it. It's a web page of HTML and SVG, written in Stet, whose pages are
 experimental. It has only been tried in Chromium.
 
-    stet run --watch    # serves it at http://127.0.0.1:8080
-    stet test           # runs the tests, of which the page's need Chromium
-    stet prove          # proves the claims
+    stet run --watch       # serves it at http://127.0.0.1:8080
+    stet test --scripts    # runs the tests, of which the page's need Chromium
+    stet prove             # proves the claims
 
-## Questions for the owner
+## A question for the owner
 
-1. **Is a trace that's cut into sides one stroke, or several?** It counts as several, so a single
-   square wave can make a vanishing point, and one trace's sides can have different points. The
-   alternative is to ask for three separate presses of the pen.
-2. **When joints keep a line from being both straight and within the limit, which should give?**
-   It stays straight, and goes as far past the limit as that takes. A line that's held in three
-   places bends instead, by up to 15 pixels in the sketches that were tried. The alternative is to
-   leave such a line as drawn.
-3. **Should the page undo a joint that looks accidental?** It never does. So 63 of 300 rough chairs
-   have a line that misses its point, typically by 8 pixels, and a short line can lose over half of
-   its length.
-4. **Should erasing a stroke part the others that only it had joined?** They stay joined, and a
-   follower among them then moves to close the gap, by 22 pixels in one case. A follower whose whole
-   corner is erased jumps back to its ink, however far that is. It could stay where it shows.
-5. **May a later follower move an earlier one?** It may if they're joined near each other's ink, or
-   a panel on a leaning corner would miss its points. And a straightened follower may leave a stroke
-   that's left as drawn for their corner's hub, which opens a wider gap than you left.
-6. **Is one earlier sketch enough to keep?** A second sheet that's drawn on and replaced pushes out
-   the first. A browser that's killed can also lose its last minute of saves.
-7. **Should the keyboard draw and erase?** It does everything else.
+**Should the page try harder before it gives up a line?** It straightens in just one way, and gives
+up a line if that leaves it faulty. So one can be given up where some other arrangement might have
+let it stand true, as when the slats of a chair that's seen edge on pull against its short sides.
+Looking for those would keep more lines, but would move their neighbors more.
 
 ## Using it
 
@@ -52,7 +37,26 @@ Both are proved (perspective.stet), also after erasing and dragging. It's proved
 strokes were recognized as straight lines and, until the points are pinned by a drag, that each
 passes the test for fitting its point (inference.stet, scene.stet). A drag holds each stroke to the
 point that it had, and a later one is only held to a point that it fits best (leaning.stet). That a
-stroke which fits a point does get one is only tested.
+stroke which fits a point does get one is only tested, and so is that a drag finds no new point.
+
+**Until you drag a point, a line only has one if it stands true.** This leaves out followers, which
+are described below. At Straight, a line stands true if all of these hold:
+
+- No dot is more than 2 pixels from the ruled line between its ends.
+- Both ends are within the limit of their ink. That's 20 paper pixels, or a tenth of its piece's
+  width or height if that is more. A piece is all the strokes that are joined together, as drawn.
+- It's aimed within 12 degrees of its point, if its ink is over 60 pixels from end to end.
+
+The page checks this of every sketch, and it's proved that the picture at Straight has passed that
+check (standing.stet, scene.stet). The check's own measuring, and that of the pieces, is only
+tested. A drag ends the check, and eases the limit little by little as the piece leans.
+
+**A line whose joints don't let it stand true is *given up*, and left as drawn.** A point that's
+then left with two strokes goes. A line that it had only dragged out of place keeps its point, and
+it gets its own back when what held it is erased, unless a point is pinned. It's proved that a
+given-up line has no point, and that one which was given up at a drag stays so while a point is
+pinned (perspective.stet, leaning.stet, scene.stet). Which lines are given up, that they're no more
+than is needed, and that the search for them ends, are only tested (giving_up.stet).
 
 **A later stroke gives way to the corner that it's drawn on.** A stroke is a *follower* if it's
 joined more than 20 pixels, across or down, from the earlier ink there, as when the corner was
@@ -65,7 +69,7 @@ moves (pen.stet, sketch.stet, scene.stet). It's proved that a straightened one n
 except from a stroke left as drawn in a shared corner, which it may leave for the hub. That earlier
 strokes ignore it is proved of the weld and the solver's turns, and only tested as a whole.
 
-**A stroke that fits no point is left as drawn, and at As drawn so is every stroke.** It's proved
+**A stroke that has no point is left as drawn, and at As drawn so is every stroke.** It's proved
 that such a stroke keeps every dot of its ink, wherever the points are, unless it's a follower. It's
 proved that a follower which joins earlier strokes at just one dot is then only shifted, with the
 same shape and size (scene.stet). One that joins them at several bends if those move differently.
@@ -87,27 +91,20 @@ and finds nothing out of reach (contacts.stet), and that adding a stroke joins n
 to be joined to one, and measuring the distance to a side is only tested. It's proved that no line
 with both ends in one joint is straightened, which would leave just a dot (scene.stet).
 
-**Straightening keeps your strokes near your ink.** Until you drag a point, no end of a straight
-stroke shows more than 20 paper pixels from its ink, or a tenth of its piece's width or height if
-that is more. A piece is all the strokes that are joined together, measured as drawn. A line may
-miss its point to keep this limit, and stays straight. Joints still come first, so a line may go
-farther if it follows a corner, or if strokes that are left as drawn hold its piece. A drag eases
-the limit little by little, as the piece leans. A line that's held in two places goes as far as it
-takes to stay straight, and one that's joined to it by its side may go some 7 pixels past the limit.
-All this is only tested, and about one sketch of three chairs in 2,000 misses it by under a pixel.
-
 **The rest is only tested.** That includes telling lines from ovals and doodles, the test for
 fitting (about 11 degrees), a short stroke's reach, which lines count as parallel, finding the
-vanishing points at all and in the right places, the aim of the straightened strokes, and the seats.
-So is all that the page itself does with these: drawing them, the gestures, undo and saving. A
-stylus, a resting hand and the middle button are tested without a browser (pointing.tests), and a
-stylus taking over between the paper and a handle isn't tested. The proofs are about the picture
-that it settles on, and not the half second in which strokes ease there.
+vanishing points at all and in the right places, the aim of the straightened strokes within those 12
+degrees, and the seats. So is all that the page itself does with these: drawing them, the gestures,
+undo and saving. A stylus, a resting hand and the middle button are tested without a browser
+(pointing.tests). It's proved that a stylus which lands on the paper or a free handle cancels what a
+hand was doing on the other (paper.stet, handles.stet), and what you then see is tested in Chromium
+(test/stylus.mjs). The proofs are about the picture that the page settles on, and not the half
+second in which strokes ease there.
 
-## What I decided where the brief is silent
+## What's decided where the brief is silent
 
 - A trace that's all straight sides and sharp corners is cut into one stroke for each side, as if
-  the pen had lifted. The rules count those strokes.
+  the pen had lifted. The rules count those strokes, so a single square wave can make a point.
 - An end joins what's shown within about 12 pixels of it, whether that's another end or a side.
   Those are pixels on the screen, and never more than 20 on the paper. Strokes that only cross
   aren't joined, and an oval has no ends.
@@ -116,25 +113,42 @@ that it settles on, and not the half second in which strokes ease there.
   0.4 of its length. Lines within 14 degrees of parallel join end to side only within 3 pixels.
 - An end that meets two corners makes them one, unless they're the two ends of one line. A line
   that has both ends in one corner anyway is left as drawn.
+- The page never undoes a joint by itself, even one that looks accidental. Erasing a stroke leaves
+  the others joined, and a follower among them then moves to close the gap.
 - Joints come before aim. A stroke that's left as drawn holds whatever is joined to it, unless it's
-  a follower, and a follower is held by the strokes that it follows. So a line may miss its point,
-  and one that's held in three places may bend, counting holds that come through other lines.
+  a follower, and a follower is held by the strokes that it follows. So a line may miss its point.
+  A follower, or any line while a point is pinned, may also bend or go past the limit.
+- A line's aim is measured from its middle. The piece that sets its limit leaves out followers,
+  since earlier strokes go as if those weren't there.
+- Of a piece's faulty lines, the one that's held in most places is given up first. Each is then
+  tried again without the others' pull, but a piece has twelve such tries, so a large tangle can
+  lose more lines than it has to. A given-up line still has its say in where the points are.
+- Once erasing has taken the last pinned point, it's as if there had been no drag.
 - A follower with no point keeps the gap that you left, even at Straight. Where a corner has the ink
   of several strokes, one with no point follows if it's far from any, and others if far from all.
+- A given-up line keeps its dots even in such a corner. If it would hang clear of the strokes that
+  are left as drawn there, the line that it's near is given up too. It only follows if that can't
+  help, as when a follower began the corner, since corners have to stay joined.
 - A follower's end joins only the nearest corner within reach, so that it can't tie two together.
 - A follower can take a vanishing point, or complete a new one, but it doesn't move a point that the
   other strokes have found. A seat that follows takes its look from those that don't, or the first.
 - Followers that are joined near each other's ink are straightened together, so that a panel on a
   leaning corner can meet its points. One of those may move the followers before it.
-- A follower goes back to its own ink when the strokes that it follows are erased.
+- A straightened follower may leave a stroke that's left as drawn for their corner's hub, which
+  opens a wider gap than you left.
+- A follower goes back to its own ink when the strokes that it follows are erased, however far.
 - Legs are stood plumb and the horizon is leveled, unless the strokes clearly say otherwise.
 - A straight stroke may bow by 9% of its length, once to each side. A wave or a coil isn't one.
 - Circles and upright ovals aren't seats, and are left as drawn. So is a four-sided loop that can't
   be cut, as when a side is under 22 pixels, and a long one with straight sides and round ends.
 - There are at most six vanishing points, and those after the third need five strokes to be found.
+- One earlier sketch is kept. A browser that's killed can lose its last minute of saves.
+- The keyboard does everything but draw and erase.
 
 With no GPU, dragging a point ran at 30 to 70 frames a second in the café, which has about 125
-strokes, and at a few in a tangle of 500 that nearly all touch.
+strokes, and at 15 or fewer in a tangle of 500 that nearly all touch. Until a point is pinned, each
+stroke looks again for the lines to give up. That makes no difference in the café, but a stroke took
+a quarter of a second among 39 chairs, and 2 seconds in that tangle.
 
 ## The code
 
@@ -148,6 +162,7 @@ It's all in site/src. A trace goes through these in order, and none of them has 
 | convergence, grouping, horizon, inference, perspective | Find the vanishing points |
 | leaning | Pin the points that are moved by hand |
 | seats, frame, rails, leash, least_squares, straighten | Propose a straightened picture |
+| standing, giving_up | Check its lines, and choose which to leave as drawn |
 | weld, scene | Hold any proposal to the rules |
 
 studio, camera and easing have the page's state, and app is the top of its views. The examples are
