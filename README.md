@@ -146,9 +146,9 @@ second in which strokes ease there.
 - The keyboard does everything but draw and erase.
 
 With no GPU, dragging a point ran at 30 to 70 frames a second in the café, which has about 125
-strokes, and at 15 or fewer in a tangle of 500 that nearly all touch. Until a point is pinned, each
+strokes, and at under 20 in a tangle of 500 that nearly all touch. Until a point is pinned, each
 stroke looks again for the lines to give up. That makes no difference in the café, but a stroke took
-a quarter of a second among 39 chairs, and 2 seconds in that tangle.
+a quarter of a second among 39 chairs, and up to 2 seconds in that tangle.
 
 ## The code
 

@@ -213,6 +213,10 @@ test "a hooked leg that's drawn while a point is pinned has a point until none i
   var sketch = beside_pinned_rails([leg_at(0.0), leg_at(100.0), leg_at(200.0)])
   for trace in hooked_leg_at(300.0) { add_trace(edit sketch, trace) }
   expect groups(sketch).has([3, 4, 5, 7])
+
+  // It goes just as far as it takes to stay straight.
+  leg = Scene.of(sketch).picture(0)[7].map(dot => dot.vec())
+  expect bow(leg) < 0.2 and distance(leg[leg.size - 1], vec(345.0, 435.0)) < 2.0
   release(edit sketch)
   expect groups(sketch).has([3, 4, 5])
 }

@@ -80,6 +80,6 @@ test "lines are only given up if some would be faulty, and none could be given b
     lines += given_up.size
   }
 
-  // A tenth of them have a faulty line, and seldom need to lose more than two.
-  expect sketches >= 60 and lines <= 2 * sketches
+  // Giving up would hide a solver that had got worse, or a search that gave up everything.
+  expect 60 <= sketches <= 75 and lines <= 115
 }
