@@ -8,13 +8,6 @@ experimental. It has only been tried in Chromium.
     stet test --scripts    # runs the tests, of which the page's need Chromium
     stet prove             # proves the claims
 
-## A question for the owner
-
-**Should the page try harder before it gives up a line?** It straightens in just one way, and gives
-up a line if that leaves it faulty. So one can be given up where some other arrangement might have
-let it stand true, as when the slats of a chair that's seen edge on pull against its short sides.
-Looking for those would keep more lines, but would move their neighbors more.
-
 ## Using it
 
 It opens on a beginner's café. **New** has a blank sheet and two more examples. It also has
@@ -26,6 +19,9 @@ It opens on a beginner's café. **New** has a blank sheet and two more examples.
   A handle with an arrow stands for a point that's off the screen. Handles that would overlap move
   apart once you let go. A drag pins all the points that there are, and new strokes can aim at
   them, until you press **Reset points**. One that's found later is pinned by the next drag.
+- **Select** strokes with a click, a tap or a box, to see what the page made of them and overrule it.
+  **Give to** gives lines to a point, **New point** makes one where they aim, **Keep as drawn** treats
+  any stroke like a doodle, and **Let the page decide** forgets your choice.
 - **Slide** from Straight to As drawn to bring the wobble back.
 - There's an eraser, undo, zoom and an SVG download, and `?` lists the keys. The arrow keys move the
   paper while it has the focus. It holds still during a stroke. The sketch is saved in the browser.
@@ -57,6 +53,11 @@ it gets its own back when what held it is erased, unless a point is pinned. It's
 given-up line has no point, and that one which was given up at a drag stays so while a point is
 pinned (perspective.stet, leaning.stet, scene.stet). Which lines are given up, that they're no more
 than is needed, and that the search for them ends, are only tested (giving_up.stet).
+
+**Your choice stands until you change or undo it.** A stroke that you keep is never straightened, a
+line that you gave has that point or none, and lines that you gave to one point never show with
+different ones. A given line counts toward its point's three strokes, and has to stand true like any
+other. If its point goes, it's left as drawn until that has three again.
 
 **A later stroke gives way to the corner that it's drawn on.** A stroke is a *follower* if it's
 joined more than 20 pixels, across or down, from the earlier ink there, as when the corner was
@@ -123,6 +124,8 @@ second in which strokes ease there.
 - Of a piece's faulty lines, the one that's held in most places is given up first. Each is then
   tried again without the others' pull, but a piece has twelve such tries, so a large tangle can
   lose more lines than it has to. A given-up line still has its say in where the points are.
+- The page straightens in just one way, and doesn't try harder before it gives up a line. So one can
+  be given up where some other arrangement might have let it stand true.
 - Once erasing has taken the last pinned point, it's as if there had been no drag.
 - A follower with no point keeps the gap that you left, even at Straight. Where a corner has the ink
   of several strokes, one with no point follows if it's far from any, and others if far from all.
