@@ -1,43 +1,14 @@
 import math { pi }
 import test_tabs { BrowserTab, css, wait }
 import ./geometry { Vec, distance, heading, vec }
-import ./helpers { add_trace, ruled, sketch_of, three_chairs }
+import ./helpers { Ends, add_trace, ruled, sketch_of, three_chairs, trace_of }
 import ./leaning { move_point, release }
 import ./page_helpers {
-  bow, drag_handle, draw, handle_place, legend, open_blank_sheet, settle, shown_stroke,
+  bow, drag_handle, draw, handle_place, has_hue, is_plumb, legend, open_with, settle, shown_stroke,
+  shows_ink,
 }
 import ./scene { Scene }
 import ./sketch { Sketch }
-
-// A ruled stroke, from one position to another.
-type Ends = (Int, Int, Int, Int)
-
-fn trace_of(ends: Ends) -> List<Vec> {
-  [vec(F64(ends.0), F64(ends.1)), vec(F64(ends.2), F64(ends.3))]
-}
-
-fn open_with(strokes: [Ends]) -> BrowserTab {
-  tab = open_blank_sheet()
-  tab.resize(1280, 800)
-  for ends in strokes { draw(tab, trace_of(ends)) }
-  tab
-}
-
-fn has_hue(tab: BrowserTab, stroke: Int, hue: Str) -> Bool {
-  tab.count(css(".stroke.hue-{hue}:nth-of-type({stroke + 1})")) == 1
-}
-
-fn shows_ink(tab: BrowserTab, stroke: Int, ends: Ends) -> Bool {
-  shown = shown_stroke(tab, stroke)
-  has_hue(tab, stroke, "ink")
-    and [shown[0], shown[shown.size - 1]] == trace_of(ends)
-    and bow(shown) < 0.15
-}
-
-fn is_plumb(tab: BrowserTab, stroke: Int) -> Bool {
-  shown = shown_stroke(tab, stroke)
-  has_hue(tab, stroke, "green") and shown.all(it => (it.x - shown[0].x).abs() < 0.25)
-}
 
 // Each chair has a seat, four legs and a back.
 const swung_chair: List<Ends> = [

@@ -110,3 +110,23 @@ pub fn limit_of(sketch: Sketch, stroke: Size, leaving_out: [Size] = []) -> F64 {
   dots = piece.flat_map(s => sketch.strokes[s].dots.map(dot => dot.vec()))
   max(20.0, (Bounds.of(dots)?.size().max_abs_component() else 0.0) / 10.0)
 }
+
+// A ruled stroke, from one position to another.
+pub type Ends = (Int, Int, Int, Int)
+
+pub fn trace_of(ends: Ends) -> List<Vec> {
+  [vec(F64(ends.0), F64(ends.1)), vec(F64(ends.2), F64(ends.3))]
+}
+
+pub fn ruled_between(ends: Ends) -> List<Vec> {
+  ruled(F64(ends.0), F64(ends.1), F64(ends.2), F64(ends.3))
+}
+
+pub const legs: List<Ends> = [(300, 300, 300, 500), (400, 300, 400, 500), (500, 300, 500, 500)]
+
+// These come in threes: the upright ones, those that run to (100, 150), and to (1150, 150).
+pub const room: List<Ends> = [
+  (200, 500, 200, 650), (300, 500, 300, 650), (1000, 500, 1000, 650),
+  (300, 250, 400, 300), (250, 300, 350, 400), (300, 200, 420, 230),
+  (950, 250, 850, 300), (1000, 300, 900, 400), (950, 200, 830, 230),
+]

@@ -4,7 +4,7 @@ import ./convergence { fits, miss }
 import ./geometry { Dot, Vec }
 import ./grouping { best_point }
 import ./perspective { Perspective }
-import ./shapes { shape_of }
+import ./shapes { Line, shape_of }
 import ./sketch { Hold, Pin, Sketch, Stroke }
 
 // `perspective` has to be the sketch's own. Afterward its families have pins of the same numbers.
@@ -78,6 +78,26 @@ spec fn is_rightly_held(stroke: Stroke, perspective: Perspective) -> Bool {
         not (fits(line, other.point) and miss(line, other.point) < miss(line, own.point))
       }
   }
+}
+
+// Where a family's point has been, that a line may have been drawn toward. Its home comes first.
+pub fn places_of(sketch: Sketch, perspective: Perspective, family: Size) -> List<Vec> {
+  own = perspective.families[family]
+  [own.home, own.point] + own.strokes.map(s => drawn_toward(sketch, perspective, family, s))
+}
+
+// The hold for a line that may have been drawn before any of the drags, or after them.
+pub fn hold_for(line: Line, sketch: Sketch, perspective: Perspective) -> Hold? {
+  var places = List<Vec>(), pins = List<Size?>()
+  for f, family in perspective.families {
+    for place in places_of(sketch, perspective, f) {
+      places.push(place)
+      pins.push(family.pin)
+    }
+  }
+
+  best = try best_point(line, places)
+  Hold { pin: try pins[best], drawn_toward: Dot.at(places[best]) }
 }
 
 pub fn release(edit sketch: Sketch) {

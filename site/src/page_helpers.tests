@@ -1,5 +1,6 @@
 import test_tabs { BrowserTab, css, open_blank_tab, wait }
 import ./geometry { Vec, vec }
+import ./helpers { Ends, trace_of }
 
 pub fn paper() -> Text { css("#paper") }
 
@@ -89,4 +90,27 @@ pub fn draw_fan(tab: BrowserTab, point: Vec) {
 pub fn bow(points: [Vec]) -> F64 {
   (first, last) = (points[0], points[points.size - 1])
   points.map(point => geometry.distance_to_segment(point, first, last)).max() else 0.0
+}
+
+pub fn open_with(strokes: [Ends]) -> BrowserTab {
+  tab = open_blank_sheet()
+  tab.resize(1280, 800)
+  for ends in strokes { draw(tab, trace_of(ends)) }
+  tab
+}
+
+pub fn has_hue(tab: BrowserTab, stroke: Int, hue: Str) -> Bool {
+  tab.count(css(".stroke.hue-{hue}:nth-of-type({stroke + 1})")) == 1
+}
+
+pub fn shows_ink(tab: BrowserTab, stroke: Int, ends: Ends) -> Bool {
+  shown = shown_stroke(tab, stroke)
+  has_hue(tab, stroke, "ink")
+    and [shown[0], shown[shown.size - 1]] == trace_of(ends)
+    and bow(shown) < 0.15
+}
+
+pub fn is_plumb(tab: BrowserTab, stroke: Int) -> Bool {
+  shown = shown_stroke(tab, stroke)
+  has_hue(tab, stroke, "green") and shown.all(it => (it.x - shown[0].x).abs() < 0.25)
 }

@@ -19,6 +19,9 @@ pub data Gap { x: Int, y: Int } where -200 <= x <= 200 and -200 <= y <= 200
 // The gap that was left on the screen when this `dot` was drawn `onto` an earlier stroke.
 pub data Tie { dot: Size, onto: Mark, gap: Gap }
 
+// What the person has said is to become of a stroke, whatever the page would have guessed.
+pub type Choice = keep
+
 // `joints` has an entry for each dot. Dots that have the same number there are joined. `ties` has
 // the narrowest gaps first, and is none if the stroke was saved without them. `is_given_up`
 // says how the stroke was at the latest drag, and only counts while a point is pinned.
@@ -28,6 +31,7 @@ pub data Stroke {
   hold: Hold? = none,
   ties: List<Tie>? = none,
   is_given_up: Bool = false,
+  choice: Choice? = none,
 } where dots.size >= 1 and joints.size == dots.size
 
 pub type Sketch {
@@ -47,6 +51,7 @@ pub Pin is Json
 pub Hold is Json
 pub Gap is Json
 pub Tie is Json
+pub Choice is Json
 pub Stroke is Json
 pub Sketch is Json
 
@@ -111,8 +116,16 @@ pub fn Sketch.is_tied_shut(self, stroke: Size) -> Bool {
   @are_joined(Mark { stroke, dot: 0 }, Mark { stroke, dot: @strokes[stroke].dots.size - 1 })
 }
 
-// A line that's tied shut counts as a doodle, since straightening it would leave only a dot.
+// A stroke that's kept as drawn counts as a doodle.
 pub fn Sketch.shape(self, stroke: Size) -> Shape {
+  claim if @is_tied_shut(stroke) { result is not :line(_) }
+  claim if @strokes[stroke].choice == some(:keep) { result is :doodle }
+
+  if @strokes[stroke].choice == some(:keep) { :doodle } else { @drawn_shape(stroke) }
+}
+
+// A line that's tied shut counts as a doodle, since straightening it would leave only a dot.
+pub fn Sketch.drawn_shape(self, stroke: Size) -> Shape {
   claim if @is_tied_shut(stroke) { result is not :line(_) }
 
   shape = shape_of(@strokes[stroke].dots)
@@ -161,7 +174,8 @@ pub fn Sketch.add(edit self, dots: [Dot], contacts: [(Mark, Mark)], ties: [Tie] 
 }
 
 pub spec fn differs_only_in_joints(a: Stroke, b: Stroke) -> Bool {
-  a.dots == b.dots and a.hold == b.hold and a.ties == b.ties and a.is_given_up == b.is_given_up
+  (a.dots, a.hold, a.ties, a.is_given_up) == (b.dots, b.hold, b.ties, b.is_given_up)
+    and a.choice == b.choice
 }
 
 // Whatever was joined to either mark becomes part of the new joint.
@@ -221,6 +235,19 @@ pub fn Sketch.hold(edit self, stroke: Size, hold: Hold) {
   }
 
   @strokes[stroke].hold = hold
+}
+
+// A stroke starts afresh with each choice, so it's no longer given up or held as it was.
+pub fn Sketch.choose(edit self, stroke: Size, choice: Choice?, hold: Hold?) {
+  claim @strokes.size == old @strokes.size and @pins == old @pins
+  claim every s, before in old @strokes {
+    @strokes[s]
+      == if s == stroke { Stroke { ..before, choice, hold, is_given_up: false } } else { before }
+  }
+
+  @strokes[stroke].choice = choice
+  @strokes[stroke].hold = hold
+  @strokes[stroke].is_given_up = false
 }
 
 // The other strokes keep their ink, their joints and the gaps between them.
