@@ -9,6 +9,7 @@
   --paper: light-dark(#fdf9f0, #232b29);
   --ink: light-dark(#33291f, #f1ebdd);
   --wash: light-dark(#e9ae4b55, #e9b45e38);
+  --glow: light-dark(#ffd84d, #75682c);
 }
 
 .hue-red { --hue: light-dark(#b8432b, #ff9a80) }

@@ -5,11 +5,13 @@ import ./camera
 import ./export { svg_file }
 import ./handles
 import ./paper
+import ./selection
 import ./studio
 
 pub table Command | label: Str                  | keys: Str {
   pencil          | "Pencil"                    | "p"
   eraser          | "Eraser"                    | "e"
+  select          | "Select"                    | "s"
   undo            | "Undo"                      | "mod+z"
   redo            | "Redo"                      | "mod+shift+z"
   guides          | "Guides"                    | "g"
@@ -19,7 +21,7 @@ pub table Command | label: Str                  | keys: Str {
   show_all        | "Show everything"           | "0"
   download        | "Download as SVG"           | "mod+s"
   help            | "How it works"              | "?"
-  cancel          | "Cancel a stroke or a drag" | "escape"
+  cancel          | "Cancel, or select nothing" | "escape"
 }
 
 pub live keyed = Command.all.map(id => shortcuts.Command { id, label: id.label, keys: id.keys })
@@ -40,6 +42,7 @@ pub fn run(command: Command) {
   match command {
     :pencil => paper.pick_up(:pencil)
     :eraser => paper.pick_up(:eraser)
+    :select => paper.pick_up(:select)
     :undo => camera.follow_sheet(() => studio.step_back())
     :redo => camera.follow_sheet(() => studio.step_forward())
     :guides => studio.toggle_guides()
@@ -52,6 +55,7 @@ pub fn run(command: Command) {
     :cancel => {
       paper.cancel()
       handles.cancel()
+      selection.clear()
     }
   }
 }

@@ -2,6 +2,9 @@
 import widgets/dialog
 import widgets/shortcuts
 import ./commands
+import ./paper
+import ./reasons
+import ./selection
 import ./studio
 
 pub view Hint() {
@@ -11,6 +14,10 @@ pub view Hint() {
     if scene.sketch.strokes.is_empty() {
       <strong>"Draw a chair."</strong>
       " Start with its legs, and don't worry about the wobble."
+    } else if not selection.strokes.is_empty() {
+      {reasons.describe(scene, selection.strokes)}
+    } else if paper.tool == :select {
+      "Pick a stroke, or drag a box round several."
     } else if scene.perspective.families.is_empty() {
       "A vanishing point takes three straight strokes that run the same way."
     } else if not studio.shows_guides {

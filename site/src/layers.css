@@ -8,6 +8,9 @@ path {
 .stroke, .trace { stroke: var(--ink); stroke-width: var(--nib) }
 .stroke { transition: stroke 300ms }
 .tinted .stroke { stroke: var(--hue, var(--ink)) }
+.selected { stroke-width: calc(var(--nib) + 1px) }
+.halo { stroke: var(--glow); stroke-width: calc(var(--nib) + 10px) }
+.box { stroke: var(--ink); stroke-dasharray: 5 4; fill: var(--glow); fill-opacity: 0.15 }
 .rubbed { opacity: 0.15 }
 .seat, .top { fill: var(--wash) }
 

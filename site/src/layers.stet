@@ -1,9 +1,10 @@
 // What's drawn on the paper.
 import ./camera
-import ./geometry { Dot, Vec }
+import ./geometry { Dot, Vec, vec }
 import ./guides { eye_level, rays, sight }
 import ./handles
 import ./paths { path_round, path_through, segment }
+import ./selection
 import ./studio
 
 pub view Guides() {
@@ -46,6 +47,23 @@ pub view Tops() {
   </g>
 }
 
+// A glow behind each selected stroke.
+pub view Halos() {
+  <g>
+    for s in selection.strokes {
+      dots = studio.shown.get(s) else continue
+      <path class="halo" d={path_through(dots)}/>
+    }
+  </g>
+}
+
+pub view SelectionBox(trace: [Vec]) {
+  [from, .., to] = trace else return
+  corners = [from, vec(to.x, from.y), to, vec(from.x, to.y)]
+
+  <path class="box" d="{path_through(corners.map(Dot.at))}z"/>
+}
+
 // Those that are `rubbed` are about to be erased.
 pub view Strokes(rubbed: [Size]) {
   <g class="strokes" class.tinted={studio.shows_guides}>
@@ -53,6 +71,7 @@ pub view Strokes(rubbed: [Size]) {
       <path
         class="stroke hue-{studio.hue_of(s)?.name else "ink"}"
         class.seat={studio.scene.shapes.get(s) is some(:oval(_))}
+        class.selected={selection.strokes.has(s)}
         class.rubbed={rubbed.has(s)}
         d={path_through(dots)}
       />

@@ -114,3 +114,20 @@ pub fn is_plumb(tab: BrowserTab, stroke: Int) -> Bool {
   shown = shown_stroke(tab, stroke)
   has_hue(tab, stroke, "green") and shown.all(it => (it.x - shown[0].x).abs() < 0.25)
 }
+
+pub fn click_at(tab: BrowserTab, x: Int, y: Int) { draw(tab, [vec(F64(x), F64(y))]) }
+
+// Drags a box, if Select is in hand.
+pub fn drag_box(tab: BrowserTab, corners: Ends) { draw(tab, trace_of(corners)) }
+
+// Clicks the middle of each of these strokes as it shows, once any others have been deselected.
+pub fn select(tab: BrowserTab, strokes: [Int]) {
+  tab.press("s")
+  tab.press("escape")
+  for stroke in strokes {
+    points = shown_stroke(tab, stroke)
+    draw(tab, [points[(points.size - 1) / 2].mix(points[points.size / 2], 0.5)])
+  }
+}
+
+pub fn hint(tab: BrowserTab) -> Text { tab.texts(css(".hint")).join("") }

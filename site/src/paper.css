@@ -21,4 +21,5 @@ svg {
   &:focus:not(:focus-visible) { outline: none }
 }
 
+.selecting { cursor: default }
 .erasing { cursor: url(/eraser.svg) 10 10, cell }

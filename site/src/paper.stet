@@ -6,13 +6,15 @@ import ./easing
 import ./eraser
 import ./geometry { Vec, vec }
 import ./handles { Handles }
-import ./layers { Guides, Sights, Strokes, Tops, Trace }
+import ./layers { Guides, Halos, SelectionBox, Sights, Strokes, Tops, Trace }
 import ./pen
 import ./pointing { Pointing }
+import ./selecting
+import ./selection
 import ./studio
 import ./viewport { least_zoom, most_zoom }
 
-pub type Tool = pencil | eraser
+pub type Tool = pencil | eraser | select
 
 // `rubbed` has the strokes that will be erased.
 data Gesture { tool: Tool, trace: List<Vec>, rubbed: List<Size> = [] }
@@ -39,7 +41,12 @@ task hold_still {
   easing.set_paused(@is_in_use)
 }
 
-pub fn pick_up(tool: Tool) { @tool = tool }
+pub fn pick_up(tool: Tool) {
+  @tool = tool
+  if tool == :select { return }
+  selection.clear()
+  if @gesture?.tool == some(:select) { cancel() }
+}
 
 pub fn cancel() {
   @pointers.drop_tool()
@@ -91,6 +98,7 @@ fn lift(event: PointerEvent) {
     match gesture.tool {
       :pencil => studio.add_trace(gesture.trace, min(unzoomed(pen.reach), pen.longest_reach))
       :eraser => studio.erase(gesture.rubbed)
+      :select => selection.sweep(gesture.trace, unzoomed(selecting.reach(event.touch)))
     }
 
     @gesture = none
@@ -120,6 +128,7 @@ pub view Paper() {
     <svg
       id="paper"
       class.erasing={@tool == :eraser}
+      class.selecting={@tool == :select}
       role="img"
       aria-label="Your sketch"
       aria-description="The arrow keys move the paper."
@@ -139,8 +148,10 @@ pub view Paper() {
       place = camera.viewport.place
       <g transform="translate({place.x} {place.y}) scale({place.scale})">
         <Tops/>
+        <Halos/>
         <Strokes rubbed={@gesture?.rubbed else []}/>
         if @gesture is some(gesture) and gesture.tool == :pencil { <Trace points={gesture.trace}/> }
+        if @gesture is some(gesture) and gesture.tool == :select { <SelectionBox trace={gesture.trace}/> }
       </g>
     </svg>
     <ZoomButtons/>

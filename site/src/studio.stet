@@ -30,6 +30,9 @@ var history = undo.History<Sketch>.new(max_steps: 200)
 // This goes up whenever the sketch is replaced, so that a gesture on the old one can be dropped.
 pub var revision = 0
 
+// This only goes up when the ink changes, after which a stroke's number may be another's.
+pub var ink_revision = 0
+
 // The sketch as it would be if the point that's being dragged were let go.
 var draft: Sketch? = none
 
@@ -62,6 +65,7 @@ fn keep(take sketch: Sketch) {
 
 fn save(sketch: Sketch) {
   drop_unfinished()
+  if sketch.ink() != @kept.ink() { @ink_revision += 1 }
   @saved.set(Saved { sketch })
 }
 
@@ -74,6 +78,7 @@ fn drop_unfinished() {
 // Undo would erase what another tab has drawn.
 fn take_outside_change() {
   drop_unfinished()
+  @ink_revision += 1
   @history.clear()
 }
 

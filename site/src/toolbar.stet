@@ -16,6 +16,9 @@ pub view Toolbar() {
       <CommandButton command={:eraser} aria-pressed={paper.tool == :eraser}>
         <Icon name={icons.eraser}/>
       </CommandButton>
+      <CommandButton command={:select} aria-pressed={paper.tool == :select}>
+        <Icon name={icons.square_dashed_mouse_pointer}/>
+      </CommandButton>
     </div>
     <div class="group">
       <CommandButton command={:undo} disabled={not studio.can_undo}>
