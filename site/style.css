@@ -40,6 +40,18 @@
   & hgroup p { margin: 0; font-size: 0.85rem }
 }
 
+.over-paper {
+  position: absolute;
+  inset: 0;
+  display: flex;
+  flex-direction: column;
+  align-items: start;
+  justify-content: end;
+  gap: 0.5rem;
+  padding: 0 8.5rem 0.8rem 1rem;
+  pointer-events: none;
+}
+
 .wobble {
   display: flex;
   align-items: center;
@@ -105,6 +117,9 @@
   .toolbar { order: 1; width: 100%; justify-content: space-between; gap: 0 }
   .toolbar .icon { width: 2.3rem; min-width: 0 }
   .wobble { width: 100% }
+
+  /* The choices need the paper's whole width, so they go above the zoom buttons. */
+  .over-paper:has([role="group"]) { padding: 0 0.5rem 3.6rem }
 
   /* Room is kept for two lines, so that the paper doesn't jump as the legend grows. */
   .legend { min-height: 2.5rem; font-size: 0.8rem }

@@ -1,5 +1,6 @@
 // A sketchpad that works out the perspective you were aiming for, and eases your strokes into it.
 import widgets/tooltips
+import ./choices { Choices }
 import ./commands
 import ./easing
 import ./hints { Help, Hint }
@@ -18,7 +19,7 @@ view Page() {
       <Toolbar/>
       <NewMenu/>
     </header>
-    <main><Paper/><Hint/></main>
+    <main><Paper/><div class="over-paper"><Hint/><Choices/></div></main>
     <footer><WobbleSlider/><Legend/></footer>
     if commands.shows_help { <Help on.close={commands.close_help()}/> }
     <tooltips.Tooltips/>

@@ -1,13 +1,11 @@
 .hint {
-  position: absolute;
-  inset: auto 8.5rem 0.8rem 1rem;
   margin: 0;
   color: var(--muted-foreground);
   font: italic 1rem / 1.25 var(--font-heading);
   text-shadow: 0 0 4px var(--paper), 0 0 4px var(--paper);
-  pointer-events: none;
 
-  &.centered { inset: 42% 1rem auto; font-size: 1.15rem; text-align: center }
+  &.telling { color: var(--ink); background: color-mix(in srgb, var(--paper) 85%, transparent) }
+  &.centered { position: absolute; inset: 42% 1rem auto; font-size: 1.15rem; text-align: center }
   & strong { display: block; margin-bottom: 0.4rem; font-size: 2.2rem; font-weight: 400 }
 }
 

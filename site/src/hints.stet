@@ -10,7 +10,12 @@ import ./studio
 pub view Hint() {
   scene = studio.scene
 
-  <p class="hint" class.centered={scene.sketch.strokes.is_empty()} role="status">
+  <p
+    class="hint"
+    class.telling={not selection.strokes.is_empty()}
+    class.centered={scene.sketch.strokes.is_empty()}
+    role="status"
+  >
     if scene.sketch.strokes.is_empty() {
       <strong>"Draw a chair."</strong>
       " Start with its legs, and don't worry about the wobble."

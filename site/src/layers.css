@@ -11,6 +11,7 @@ path {
 .selected { stroke-width: calc(var(--nib) + 1px) }
 .halo { stroke: var(--glow); stroke-width: calc(var(--nib) + 10px) }
 .box { stroke: var(--ink); stroke-dasharray: 5 4; fill: var(--glow); fill-opacity: 0.15 }
+.badge-kept { stroke: var(--ink); stroke-width: 9px; stroke-linecap: square }
 .rubbed { opacity: 0.15 }
 .seat, .top { fill: var(--wash) }
 

@@ -57,6 +57,17 @@ pub view Halos() {
   </g>
 }
 
+// A square on each stroke that's kept as drawn.
+pub view Badges() {
+  <g>
+    for s, stroke in studio.scene.sketch.strokes key s {
+      if stroke.choice is none { continue }
+      dots = studio.shown.get(s) else continue
+      <path class="badge-kept" d={path_through([dots[dots.size / 2]])}/>
+    }
+  </g>
+}
+
 pub view SelectionBox(trace: [Vec]) {
   [from, .., to] = trace else return
   corners = [from, vec(to.x, from.y), to, vec(from.x, to.y)]

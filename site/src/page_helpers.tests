@@ -40,7 +40,7 @@ pub fn bowed(from: Vec, to: Vec) -> List<Vec> {
 }
 
 pub fn points_of(path: Str) -> List<Vec> {
-  path[1..].split(' ').list().map(pair => {
+  path[1..].replace("h0", "").split(' ').list().map(pair => {
     (x, some(y)) = pair.cut(',') else panic("not a point")
     vec(x.to_float() else panic("no x"), y.to_float() else panic("no y"))
   })
@@ -120,14 +120,27 @@ pub fn click_at(tab: BrowserTab, x: Int, y: Int) { draw(tab, [vec(F64(x), F64(y)
 // Drags a box, if Select is in hand.
 pub fn drag_box(tab: BrowserTab, corners: Ends) { draw(tab, trace_of(corners)) }
 
-// Clicks the middle of each of these strokes as it shows, once any others have been deselected.
+// Where the middle of a stroke shows, from the paper's top left corner.
+pub fn middle_of(tab: BrowserTab, stroke: Int) -> Vec {
+  view = tab.attribute(css("#paper > g[transform]"), "transform") else panic("no paper")
+  numbers = view.replace("translate(", "").replace(") scale(", " ").replace(")", "")
+  [x, y, scale] = numbers.split(' ').list().filter_map(it => it.to_float()) else panic("no view")
+  points = shown_stroke(tab, stroke)
+  points[(points.size - 1) / 2].mix(points[points.size / 2], 0.5) * scale + vec(x, y)
+}
+
+// Clicks each of these strokes, once any others have been deselected.
 pub fn select(tab: BrowserTab, strokes: [Int]) {
   tab.press("s")
   tab.press("escape")
-  for stroke in strokes {
-    points = shown_stroke(tab, stroke)
-    draw(tab, [points[(points.size - 1) / 2].mix(points[points.size / 2], 0.5)])
-  }
+  for stroke in strokes { draw(tab, [middle_of(tab, stroke)]) }
+}
+
+// Selects just these strokes, and makes a choice for them.
+pub fn overrule(tab: BrowserTab, strokes: [Int], choice: Str) {
+  select(tab, strokes)
+  tab.click(choice)
+  settle()
 }
 
 pub fn hint(tab: BrowserTab) -> Text { tab.texts(css(".hint")).join("") }

@@ -6,7 +6,7 @@ import ./easing
 import ./eraser
 import ./geometry { Vec, vec }
 import ./handles { Handles }
-import ./layers { Guides, Halos, SelectionBox, Sights, Strokes, Tops, Trace }
+import ./layers { Badges, Guides, Halos, SelectionBox, Sights, Strokes, Tops, Trace }
 import ./pen
 import ./pointing { Pointing }
 import ./selecting
@@ -150,6 +150,7 @@ pub view Paper() {
         <Tops/>
         <Halos/>
         <Strokes rubbed={@gesture?.rubbed else []}/>
+        if @tool == :select { <Badges/> }
         if @gesture is some(gesture) and gesture.tool == :pencil { <Trace points={gesture.trace}/> }
         if @gesture is some(gesture) and gesture.tool == :select { <SelectionBox trace={gesture.trace}/> }
       </g>

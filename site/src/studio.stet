@@ -121,6 +121,13 @@ pub fn erase(strokes: [Size]) {
   easing.start(picture)
 }
 
+// `chosen` is the sketch with a choice made in it, which leaves the ink as it is.
+pub fn overrule(take chosen: Sketch) {
+  picture = @shown
+  keep(chosen)
+  easing.start(picture)
+}
+
 pub fn move_point(family: Size, to: Vec) {
   // Near "As drawn", the furniture would hardly follow.
   if easing.wobble > 60 { easing.set_wobble(0) }

@@ -1,0 +1,144 @@
+import math { pi }
+import test_tabs { BrowserTab, css, open_tab, wait }
+import ./examples { Example }
+import ./geometry { Dot, Vec, heading, vec }
+import ./helpers { Ends, legs, trace_of }
+import ./page_helpers {
+  drag_box, drag_handle, draw, handle_place, hint, is_plumb, legend, open_with, overrule, paper,
+  points_of, select, settle, shown_stroke, shows_ink,
+}
+import ./paths { path_through }
+
+with test_tabs
+
+fn shown_strokes(tab: BrowserTab) -> List<List<Vec>> {
+  List.filled_by(tab.count(css(".stroke")), s => shown_stroke(tab, s))
+}
+
+fn drag_by(tab: BrowserTab, name: Str, across: F64, down: F64) {
+  drag_handle(tab, name, handle_place(tab, name) + vec(across, down))
+}
+
+fn press(tab: BrowserTab, button: Str) {
+  tab.click(button)
+  settle()
+}
+
+fn reload(tab: BrowserTab) {
+  tab.reload()
+  wait(3s)
+}
+
+test "kept strokes show their ink through a drag, a reset, a reload and a download" {
+  set_time_limit(2m)
+  tab = open_with(legs + [(700, 300, 675, 500), (760, 300, 785, 500)])
+  draw(
+    tab,
+    List.filled_by(41, i => vec(900.0, 400.0) + heading(pi * F64(i) / 20.0) * vec(60.0, 22.0)),
+  )
+  expect legend(tab) == ["Upright 5 strokes", "1 oval"] and tab.count(css(".seat")) == 1
+  tab.type("Wobble", "100")
+  ink = shown_strokes(tab)[3..].list()
+  tab.type("Wobble", "0")
+  expect shown_strokes(tab)[3..] != ink
+
+  tab.press("s")
+  drag_box(tab, (650, 250, 1000, 550))
+  for step in ["Keep as drawn", "drag", "Reset points", "reload"] {
+    match step {
+      "drag" => drag_by(tab, "Upright", 200.0, 0.0)
+      "reload" => reload(tab)
+      else => press(tab, step)
+    }
+
+    expect shown_strokes(tab)[3..] == ink and tab.count(css(".seat")) == 0
+    expect legend(tab) == ["Upright 3 strokes", "3 left as drawn"]
+  }
+
+  tab.click("Download as SVG")
+  [file] = tab.downloads() else panic("not one file")
+  paths = file.text().split_text(` d="`).list()[1..].map(rest => points_of(rest.cut('"').0))
+  expect paths.size == 6 and paths[3..] == ink
+
+  overrule(tab, [0], "Keep as drawn")
+  expect legend(tab) == ["6 left as drawn"] and tab.count(css(".handle")) == 0
+}
+
+const raked_chair: List<Ends> = [
+  (270, 445, 376, 399), (376, 399, 297, 383), (297, 383, 189, 417), (189, 417, 270, 445),
+  (270, 445, 269, 579), (189, 417, 188, 541), (376, 399, 374, 512), (297, 383, 297, 484),
+  (189, 417, 172, 292), (297, 383, 282, 271), (172, 292, 282, 271),
+]
+
+test "a back that was raked on purpose stays so, and stays joined to its chair" {
+  set_time_limit(2m)
+  tab = open_with([])
+  tab.type("Wobble", "100")
+  for ends in raked_chair { draw(tab, trace_of(ends)) }
+  tab.type("Wobble", "0")
+  expect is_plumb(tab, 8) and is_plumb(tab, 9)
+
+  overrule(tab, [8, 9], "Keep as drawn")
+  expect [8, 9].all(post => shows_ink(tab, post, raked_chair[post]))
+  expect shown_stroke(tab, 10) == trace_of(raked_chair[10])
+  expect legend(tab) == ["Upright 4 strokes", "Right 3 strokes", "4 left as drawn"]
+
+  drag_by(tab, "Right", 0.0, 100.0)
+  expect tab.is_enabled("Reset points")
+  drawn = raked_chair.flat_map(trace_of)
+  shown = shown_strokes(tab).flat_map(points => [points[0], points[points.size - 1]])
+  for i, end in drawn {
+    for j, other in drawn { expect (shown[i] == shown[j]) == (end == other) }
+  }
+}
+
+test "each choice is one step of undo, unless it changes nothing, and shows under Select" {
+  tab = open_with(legs)
+  overrule(tab, [0, 1], "Keep as drawn")
+  press(tab, "Keep as drawn")
+  overrule(tab, [1], "Let the page decide")
+  press(tab, "Let the page decide")
+  for kept in [1, 2] {
+    expect tab.count(css(".badge-kept")) == kept
+    tab.press("p")
+    expect tab.count(css(".badge-kept")) == 0
+    tab.press("s")
+    tab.press("ctrl+z")
+  }
+
+  expect legend(tab) == ["Upright 3 strokes"] and tab.count(css(".badge-kept")) == 0
+}
+
+const cat_outline = 124
+
+fn select_everything(tab: BrowserTab) {
+  sheet = tab.bounding_box(paper())
+  draw(tab, [vec(4.0, 4.0), vec(sheet.width - 4.0, sheet.height - 4.0)])
+}
+
+test "the whole café can be selected without moving, and kept as drawn in one step" {
+  set_time_limit(3m)
+  tab = open_tab("/")
+  tab.resize(1280, 800)
+  tab.type("Wobble", "0")
+  (before, box) = (shown_strokes(tab), tab.bounding_box(css(".strokes")))
+  counts: List<Text> = [
+    "Upright 57 strokes", "Left 28 strokes", "Right 25 strokes", "9 ovals", "8 left as drawn",
+  ]
+
+  select(tab, [cat_outline])
+  expect hint(tab) == "This isn't a straight line, so it has no point."
+  select_everything(tab)
+  expect hint(tab) == "127 strokes are selected."
+  tab.press("escape")
+  expect shown_strokes(tab) == before and tab.bounding_box(css(".strokes")) == box
+  expect legend(tab) == counts and tab.is_disabled("Undo")
+
+  select_everything(tab)
+  press(tab, "Keep as drawn")
+  expect legend(tab) == ["127 left as drawn"] and tab.count(css(".handle, .seat, .top")) == 0
+  expect shown_strokes(tab)
+    == Example.cafe.sketch().ink().map(dots => points_of(path_through(dots)))
+  press(tab, "Undo")
+  expect shown_strokes(tab) == before and legend(tab) == counts
+}
