@@ -1,27 +1,81 @@
 // The choices by which a person overrules the page's guesses. Each gives the scene's sketch, with
-// that choice made for the `selected` strokes.
+// that choice made for the `selected` strokes. One that changes nothing gives it back as it is.
+import ./geometry { Dot }
+import ./landmarks { remember }
 import ./leaning { hold_for }
+import ./perspective { Family }
 import ./scene { Scene }
-import ./sketch { Sketch }
+import ./sketch { Hold, Landmark, Sketch }
 
 pub fn keep_as_drawn(scene: Scene, selected: [Size]) -> Sketch {
   var sketch = scene.sketch
-  for s in selected { sketch.choose(s, some(:keep), none) }
+  changed = selected.filter(s => sketch.strokes[s].choice != some(:keep))
+  if changed.is_empty() { return sketch }
+  for s in changed { sketch.choose(s, some(:keep), none) }
+  remember(edit sketch, families_without(scene, changed))
   sketch
 }
 
 // While points are pinned, the page doesn't look for their lines again, so this does.
 pub fn let_page_decide(scene: Scene, selected: [Size]) -> Sketch {
   var sketch = scene.sketch
-  for s in selected {
-    if sketch.strokes[s].choice is none { continue }
+  changed = selected.filter(s => sketch.strokes[s].choice is not none)
+  if changed.is_empty() { return sketch }
+  for s in changed {
     hold = match sketch.drawn_shape(s) {
-      :line(line) => hold_for(line, scene.sketch, scene.perspective)
+      :line(line) => hold_for(line, scene.sketch, scene.perspective.families)
       else => none
     }
 
     sketch.choose(s, none, hold)
   }
 
+  remember(edit sketch, families_without(scene, changed))
   sketch
+}
+
+// Ovals and doodles are passed over.
+pub fn lines_among(sketch: Sketch, selected: [Size]) -> List<Size> {
+  selected.filter(s => sketch.drawn_shape(s) is :line(_))
+}
+
+// `to` is the number of one of the scene's families.
+pub fn give(scene: Scene, selected: [Size], to: Size) -> Sketch {
+  family = scene.perspective.families[to]
+  var sketch = scene.sketch
+
+  // A line that was given up at a drag may be given again, since it needn't stand true by then.
+  changed = lines_among(sketch, selected).filter(s => {
+    sketch.given_to(s) is none
+      or sketch.given_to(s) != family.landmark
+      or (scene.perspective.is_pinned() and not family.strokes.has(s))
+  })
+
+  if changed.is_empty() { return sketch }
+  landmark = family.landmark else sketch.add_landmark(
+    Landmark { place: Dot.at(family.home), bearing: family.bearing, origin: :usual },
+    family.pin,
+  )
+
+  for s in changed {
+    sketch.choose(s, some(:give(landmark)), hold_to(scene.sketch, s, family))
+  }
+
+  var families = families_without(scene, changed)
+  families[to].landmark = landmark
+  remember(edit sketch, families)
+  sketch
+}
+
+// A line that fits no place where its pinned point has been is taken to be drawn for where it is.
+fn hold_to(sketch: Sketch, stroke: Size, family: Family) -> Hold? {
+  pin = try family.pin
+  line = try sketch.drawn_shape(stroke).as_line()
+  hold_for(line, sketch, [family]) else Hold { pin, drawn_toward: Dot.at(family.point) }
+}
+
+fn families_without(scene: Scene, strokes: [Size]) -> List<Family> {
+  scene.perspective.families.map(family => {
+    Family { ..family, strokes: family.strokes.filter(s => not strokes.has(s)) }
+  })
 }

@@ -1,47 +1,11 @@
+import ./edit_helpers {
+  dragged, drawing_of, drawn_on, forgotten, given, groups, kept, picture, reset,
+}
 import ./examples { Example }
-import ./geometry { Vec, vec }
-import ./helpers { Ends, add_trace, legs, ruled_between, sketch_of }
-import ./leaning { move_point, release }
+import ./geometry { vec }
+import ./helpers { legs, room }
 import ./legend
-
-fn drawing_of(strokes: [Ends]) -> Sketch { sketch_of(strokes.map(ruled_between)) }
-
-fn kept(sketch: Sketch, selected: [Size]) -> Sketch { keep_as_drawn(Scene.of(sketch), selected) }
-
-fn forgotten(sketch: Sketch, selected: [Size]) -> Sketch {
-  let_page_decide(Scene.of(sketch), selected)
-}
-
-fn family_named(scene: Scene, name: Str) -> Size {
-  legend.entries(scene.perspective).find_where(it => it.name == name) else panic("no such point")
-}
-
-fn dragged(take sketch: Sketch, name: Str, to: Vec) -> Sketch {
-  scene = Scene.of(sketch)
-  move_point(edit sketch, scene.perspective, family_named(scene, name), to)
-  sketch
-}
-
-fn reset(take sketch: Sketch) -> Sketch {
-  release(edit sketch)
-  sketch
-}
-
-fn drawn_on(take sketch: Sketch, strokes: [Ends]) -> Sketch {
-  for ends in strokes { add_trace(edit sketch, ruled_between(ends)) }
-  sketch
-}
-
-// The strokes of each point, in order of name, as in "Left 3 4 5, Upright 0 1 2".
-fn groups(sketch: Sketch) -> Text {
-  perspective = Scene.of(sketch).perspective
-  legend.entries(perspective)
-    .map(it => "{it.name} {perspective.families[it.family].strokes.map(s => "{s}").join(" ")}")
-    .sorted()
-    .join(", ")
-}
-
-fn picture(sketch: Sketch) -> List<List<geometry.Dot>> { Scene.of(sketch).picture(0) }
+import ./sketch { Choice }
 
 test "a kept oval has no say in the seats, and a kept line has none in the points" {
   cafe = Example.cafe.sketch()
@@ -77,4 +41,30 @@ test "a pinned point that went with a kept leg isn't pinned when it comes back" 
   leaning = dragged(drawing_of(legs), "Upright", vec(900.0, -100.0))
   sketch = forgotten(kept(leaning, [0]), [0])
   expect groups(sketch) == "Upright 0 1 2" and picture(sketch) == picture(reset(leaning))
+}
+
+test "giving passes over ovals and doodles, and replaces a line's old choice" {
+  cafe = Example.cafe.sketch()
+  everything = List.filled_by(cafe.strokes.size, s => Size(s))
+  sketch = given(kept(cafe, everything.filter(s => s % 2 == 0)), everything, "Left")
+  for s, shape in Scene.of(cafe).shapes {
+    expected = if shape is :line(_) {
+      some(:give(0))
+    } else if s % 2 == 0 {
+      some(Choice.keep)
+    } else {
+      none
+    }
+
+    expect sketch.strokes[s].choice == expected
+  }
+
+  expect given(sketch, everything, "Left") == sketch
+}
+
+test "a given line that's let go while points are pinned takes the one that it fits best" {
+  sketch = given(drawing_of(room + [(560, 170, 680, 176)]), [9], "Right")
+  leaning = dragged(sketch, "Right", vec(1150.0, 300.0))
+  expect groups(leaning) == "Left 3 4 5, Right 6 7 8 9, Upright 0 1 2"
+  expect groups(forgotten(leaning, [9])) == "Left 3 4 5 9, Right 6 7 8, Upright 0 1 2"
 }

@@ -1,22 +1,22 @@
 // Groups lines by the points that they aim at.
 import ./convergence { crossing, fits, meeting_point, miss, weight, widest_miss }
 import ./geometry { Vec, distance }
-import ./perspective { fewest_strokes }
+import ./perspective { fewest_strokes, most_points }
 import ./shapes { Line }
 
 // Only the crossings of this many of the longest lines are tried as vanishing points.
 const most_voters = 32
 
 // A box has three directions. Any more need more strokes, so that a few strays don't make one up.
-const usual_points = 3
+pub const usual_points = 3
 const fewest_for_extra_point = 5
-pub const most_points = 6
 
-// Finds the vanishing points, best supported first. `known` is how many the sketch already has.
-pub fn find_points(lines: [Line], known: Int = 0) -> List<Vec> {
+// Finds the vanishing points, best supported first. `known` is how many the sketch already has,
+// and `unusual` is how many of those leave room for the usual three.
+pub fn find_points(lines: [Line], known: Int = 0, unusual: Int = 0) -> List<Vec> {
   var points = List<Vec>(), rest: List<Line> = lines
   while known + points.size < most_points {
-    fewest = if known + points.size < usual_points {
+    fewest = if known - unusual + points.size < usual_points {
       fewest_strokes
     } else {
       fewest_for_extra_point

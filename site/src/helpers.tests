@@ -3,6 +3,7 @@ import ./examples { room_angle }
 import ./furniture
 import ./geometry { Bounds, Dot, Vec, vec }
 import ./hand { Hand }
+import ./landmarks { remember }
 import ./leaning { hold_new_strokes }
 import ./pen
 import ./scene { Scene, Wobble }
@@ -26,6 +27,7 @@ pub fn add_trace(edit sketch: Sketch, trace: [Vec], wobble: Wobble = 0) {
   var shown = scene.picture(wobble)
   pen.commit(edit sketch, edit shown, trace)
   hold_new_strokes(edit sketch, scene.perspective, shown.size - 1)
+  remember(edit sketch, scene.perspective.families)
 }
 
 pub fn start_of(stroke: Size) -> Mark { Mark { stroke, dot: 0 } }

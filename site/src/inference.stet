@@ -2,19 +2,24 @@
 import ./bearing { Bearing }
 import ./convergence { fits }
 import ./geometry { Vec }
-import ./grouping { best_point, find_points, most_points }
+import ./grouping { best_point, find_points }
 import ./horizon { tidy }
-import ./perspective { Family, Perspective }
+import ./landmarks { recognize_points }
+import ./perspective { Family, Perspective, most_points }
 import ./shapes { Shape }
 import ./sketch { Pin, Sketch }
 
-// Each of the family's strokes is a straight line. Unless the family has been pinned by hand, it's
-// one that fits the family's point.
-pub spec fn is_earned(family: Family, shapes: [Shape]) -> Bool {
+// Each of the family's strokes is a straight line. One that has been given to a point was given to
+// this one. Any other fits the family's point, unless that has been pinned by hand.
+pub spec fn is_earned(family: Family, sketch: Sketch, shapes: [Shape]) -> Bool {
   every s in family.strokes {
     s < shapes.size
       and shapes[s] is :line(line)
-      and (family.pin is not none or fits(line, family.point))
+      and if sketch.given_to(s) is some(landmark) {
+        family.landmark == landmark
+      } else {
+        family.pin is not none or fits(line, family.point)
+      }
   }
 }
 
@@ -33,7 +38,7 @@ pub spec fn stay_given_up(perspective: Perspective, sketch: Sketch) -> Bool {
 
 pub spec fn is_of(perspective: Perspective, sketch: Sketch, shapes: [Shape]) -> Bool {
   stay_given_up(perspective, sketch) and every family in perspective.families {
-    is_earned(family, shapes) and is_held(family, sketch)
+    is_earned(family, sketch, shapes) and is_held(family, sketch)
   }
 }
 
@@ -68,12 +73,54 @@ pub fn give_up(
   find_more(perspective.without(lines), sketch, shapes, follows)
 }
 
-// Adds the points that the free lines make.
+// Adds the points that the free lines make. A landmark that isn't found among them is carried: it
+// stays where it last was, and has first call on the lines that it had.
 fn find_more(
+  perspective: Perspective,
+  sketch: Sketch,
+  shapes: [Shape],
+  follows: [Bool],
+) -> Perspective {
+  proved require is_of(perspective, sketch, shapes)
+
+  claim is_of(result, sketch, shapes)
+
+  missing = sketch.landmarks_in_use().filter(it => not perspective.has_landmark(it))
+  var sought = missing.filter(it => landmarks.can_be_found(sketch, it))
+  loop {
+    carried = missing.filter(it => not sought.has(it))
+    var found = copy perspective
+    for landmark in carried {
+      invariant is_of(found, sketch, shapes)
+
+      found.admit(carried_family(sketch, shapes, landmark, only_voters: true))
+    }
+
+    found = search(found, sketch, shapes, follows, sought)
+    if not sought.all(it => found.has_landmark(it)) {
+      sought.retain(it => found.has_landmark(it))
+      continue
+    }
+
+    // The carried points take any lines that are left over, and are listed last.
+    for landmark in carried {
+      invariant is_of(found, sketch, shapes)
+
+      found.withdraw(landmark)
+      found.admit(carried_family(sketch, shapes, landmark))
+    }
+
+    return found
+  }
+}
+
+// Adds the points that the free lines show by themselves. Some may be the `sought` landmarks.
+fn search(
   take perspective: Perspective,
   sketch: Sketch,
   shapes: [Shape],
   follows: [Bool],
+  sought: [Size],
 ) -> Perspective {
   proved require is_of(perspective, sketch, shapes)
 
@@ -85,7 +132,7 @@ fn find_more(
     invariant is_of(perspective, sketch, shapes)
 
     known = perspective.families.size
-    for family in find_families(perspective, shapes, follows.map(it => not it)) {
+    for family in find_families(perspective, sketch, shapes, follows.map(it => not it), sought) {
       perspective.admit(family)
     }
 
@@ -97,7 +144,8 @@ fn find_more(
     if perspective.families.size >= most_points { break }
     if not is_follower or shapes[s] is not :line(_) or not perspective.is_free(s) { continue }
 
-    for family in find_families(perspective, shapes, List.filled_by(shapes.size, it => it <= s)) {
+    have_say = List.filled_by(shapes.size, it => it <= s)
+    for family in find_families(perspective, sketch, shapes, have_say, sought) {
       if family.strokes.has(s) { perspective.admit(family) }
     }
   }
@@ -105,35 +153,91 @@ fn find_more(
   perspective
 }
 
-// Families for the lines that are free. Only those that `have_say` place the points.
-fn find_families(known: Perspective, shapes: [Shape], have_say: [Bool]) -> List<Family> {
-  claim every family in result { is_earned(family, shapes) and family.pin is none }
+// Families for the lines that are free. Only those that `have_say` place the points, and a given
+// line only does if it fitted its own point best.
+fn find_families(
+  known: Perspective,
+  sketch: Sketch,
+  shapes: [Shape],
+  have_say: [Bool],
+  sought: [Size],
+) -> List<Family> {
+  claim every family in result { is_earned(family, sketch, shapes) and family.pin is none }
 
+  unfound = sought.filter(it => not known.has_landmark(it))
   free = strokes_where(shapes.size, s => known.is_free(s))
-  lines = free.filter(s => have_say[s]).filter_map(s => shapes[s].as_line())
-  points = tidy(lines, find_points(lines, known.families.size))
-  List.filled_by(points.size, point => found_family(shapes, free, points, point))
+  voters = free.filter(s => {
+    landmark = sketch.given_to(s) else return have_say[s]
+    have_say[s] and unfound.has(landmark) and sketch.votes_for(s, landmark)
+  })
+
+  lines = voters.filter_map(s => shapes[s].as_line())
+  unusual = known.families.count(family => landmarks.origin_of(sketch, family) != :usual)
+  points = tidy(lines, find_points(lines, known: known.families.size, unusual: unusual))
+  numbers = recognize_points(sketch, shapes, voters, points, unfound)
+  List.filled_by(points.size, i => found_family(sketch, shapes, free, points, i, numbers[i]))
 }
 
 fn pinned_family(sketch: Sketch, shapes: [Shape], pin: Size) -> Family {
-  claim is_earned(result, shapes) and is_held(result, sketch)
+  claim is_earned(result, sketch, shapes) and is_held(result, sketch)
 
-  Pin { home, at, bearing } = sketch.pins[pin]
-  strokes =
-    strokes_where(shapes.size, s => shapes[s] is :line(_) and sketch.strokes[s].hold?.pin == pin)
-  Family { point: at.vec(), home: home.vec(), bearing, strokes, pin }
+  Pin { home, at, bearing, landmark } = sketch.pins[pin]
+  strokes = strokes_where(shapes.size, s => {
+    shapes[s] is :line(_)
+      and sketch.strokes[s].hold?.pin == pin
+      and (sketch.given_to(s) is none or sketch.given_to(s) == landmark)
+  })
+
+  Family { point: at.vec(), home: home.vec(), bearing, strokes, pin, landmark }
 }
 
-// The `free` strokes that fit this one of the points best.
-fn found_family(shapes: [Shape], free: [Size], points: [Vec], point: Size) -> Family {
-  claim is_earned(result, shapes) and result.pin is none
+// The `free` strokes that were given to this one of the points, or that fit it best.
+fn found_family(
+  sketch: Sketch,
+  shapes: [Shape],
+  free: [Size],
+  points: [Vec],
+  point: Size,
+  landmark: Size?,
+) -> Family {
+  claim is_earned(result, sketch, shapes) and result.pin is none
 
-  strokes = strokes_where(
-    shapes.size,
-    s => free.has(s) and shapes[s] is :line(line) and best_point(line, points) == point,
-  )
-  bearing = Bearing.of(strokes.filter_map(s => shapes[s].as_line()), points[point])
-  Family { point: points[point], home: points[point], bearing, strokes }
+  strokes = strokes_where(shapes.size, s => {
+    free.has(s)
+      and shapes[s] is :line(line)
+      and if sketch.given_to(s) is some(own) {
+        landmark == own
+      } else {
+        best_point(line, points) == point
+      }
+  })
+
+  // A line that doesn't fit says nothing of which way the others run.
+  lines = strokes.filter_map(s => shapes[s].as_line()).filter(line => fits(line, points[point]))
+  bearing = Bearing.of(lines, points[point])
+  Family { point: points[point], home: points[point], bearing, strokes, landmark }
+}
+
+// The lines that were given to a landmark, and those that fit it where it last was.
+fn carried_family(
+  sketch: Sketch,
+  shapes: [Shape],
+  landmark: Size,
+  only_voters: Bool = false,
+) -> Family {
+  claim is_earned(result, sketch, shapes) and result.pin is none
+
+  (point, bearing) = (sketch.landmarks[landmark].place.vec(), sketch.landmarks[landmark].bearing)
+  strokes = strokes_where(shapes.size, s => {
+    shapes[s] is :line(line)
+      and if sketch.given_to(s) is some(own) {
+        landmark == own
+      } else {
+        fits(line, point) and (not only_voters or sketch.votes_for(s, landmark))
+      }
+  })
+
+  Family { point, home: point, bearing, strokes, landmark }
 }
 
 fn strokes_where(count: Size, is_wanted: fn(Size) -> Bool) -> List<Size> {

@@ -3,7 +3,7 @@
 import ./convergence { fits, miss }
 import ./geometry { Dot, Vec }
 import ./grouping { best_point }
-import ./perspective { Perspective }
+import ./perspective { Family, Perspective }
 import ./shapes { Line, shape_of }
 import ./sketch { Hold, Pin, Sketch, Stroke }
 
@@ -25,24 +25,24 @@ pub fn move_point(edit sketch: Sketch, perspective: Perspective, moved: Size, to
     home: Dot.at(families[i].home),
     at: Dot.at(if i == moved { to } else { families[i].point }),
     bearing: families[i].bearing,
+    landmark: families[i].landmark,
   })
 
   holds = List.filled_by(sketch.strokes.size, s => {
     pin = try perspective.family_of(s)
-    some(Hold { pin, drawn_toward: Dot.at(drawn_toward(sketch, perspective, pin, s)) })
+    some(Hold { pin, drawn_toward: Dot.at(drawn_toward(sketch, families[pin], s)) })
   })
 
   sketch.set_pins(pins, holds, given_up: perspective.given_up)
 }
 
 // Where a family's point was when one of its strokes was drawn.
-pub fn drawn_toward(sketch: Sketch, perspective: Perspective, family: Size, stroke: Size) -> Vec {
-  own = perspective.families[family]
-  if own.pin is some(pin) and sketch.strokes[stroke].hold is some(hold) and hold.pin == pin {
+pub fn drawn_toward(sketch: Sketch, family: Family, stroke: Size) -> Vec {
+  if family.pin is some(pin) and sketch.strokes[stroke].hold is some(hold) and hold.pin == pin {
     return hold.drawn_toward.vec()
   }
 
-  own.home
+  family.home
 }
 
 // Holds each stroke from `first` on to the point that it aims at, if that one is pinned.
@@ -81,16 +81,15 @@ spec fn is_rightly_held(stroke: Stroke, perspective: Perspective) -> Bool {
 }
 
 // Where a family's point has been, that a line may have been drawn toward. Its home comes first.
-pub fn places_of(sketch: Sketch, perspective: Perspective, family: Size) -> List<Vec> {
-  own = perspective.families[family]
-  [own.home, own.point] + own.strokes.map(s => drawn_toward(sketch, perspective, family, s))
+pub fn places_of(sketch: Sketch, family: Family) -> List<Vec> {
+  [family.home, family.point] + family.strokes.map(s => drawn_toward(sketch, family, s))
 }
 
 // The hold for a line that may have been drawn before any of the drags, or after them.
-pub fn hold_for(line: Line, sketch: Sketch, perspective: Perspective) -> Hold? {
+pub fn hold_for(line: Line, sketch: Sketch, families: [Family]) -> Hold? {
   var places = List<Vec>(), pins = List<Size?>()
-  for f, family in perspective.families {
-    for place in places_of(sketch, perspective, f) {
+  for family in families {
+    for place in places_of(sketch, family) {
       places.push(place)
       pins.push(family.pin)
     }

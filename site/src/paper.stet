@@ -152,7 +152,9 @@ pub view Paper() {
         <Strokes rubbed={@gesture?.rubbed else []}/>
         if @tool == :select { <Badges/> }
         if @gesture is some(gesture) and gesture.tool == :pencil { <Trace points={gesture.trace}/> }
-        if @gesture is some(gesture) and gesture.tool == :select { <SelectionBox trace={gesture.trace}/> }
+        if @gesture is some(gesture) and gesture.tool == :select {
+          <SelectionBox trace={gesture.trace}/>
+        }
       </g>
     </svg>
     <ZoomButtons/>

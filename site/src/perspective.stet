@@ -3,10 +3,19 @@ import ./bearing { Bearing }
 import ./geometry { Vec }
 
 pub const fewest_strokes = 3
+pub const most_points = 6
 
 // The strokes that run toward one vanishing point. That's at `home`, unless it has been moved,
-// and then `pin` is its number among the sketch's pins.
-pub data Family { point: Vec, home: Vec, bearing: Bearing, strokes: List<Size>, pin: Size? = none }
+// and then `pin` is its number among the sketch's pins. If lines have been given to it, `landmark`
+// is its number among the sketch's landmarks.
+pub data Family {
+  point: Vec,
+  home: Vec,
+  bearing: Bearing,
+  strokes: List<Size>,
+  pin: Size? = none,
+  landmark: Size? = none,
+}
 
 // The lines that are `given_up` can't have a point, however well they fit one.
 pub type Perspective {
@@ -24,6 +33,13 @@ pub type Perspective {
   claim every family in @families {
     every stroke in family.strokes { not @given_up.has(stroke) }
   }
+  // No landmark is two points at once.
+  claim every i, family in @families {
+    every j, other in @families {
+      i == j or family.landmark is none or family.landmark != other.landmark
+    }
+  }
+  claim @families.size <= 6
 
 spec fn are_distinct(strokes: [Size]) -> Bool {
   every later in 0..strokes.size {
@@ -34,6 +50,7 @@ spec fn are_distinct(strokes: [Size]) -> Bool {
 pub spec fn is_part_of(part: Family, whole: Family) -> Bool {
   identical(part.point, whole.point)
     and part.pin == whole.pin
+    and part.landmark == whole.landmark
     and every stroke in part.strokes { whole.strokes.has(stroke) }
 }
 
@@ -48,6 +65,10 @@ pub fn Perspective.family_of(self, stroke: Size) -> Size? {
   @families.find_where(family => family.strokes.has(stroke))
 }
 
+pub fn Perspective.has_landmark(self, landmark: Size) -> Bool {
+  @families.any(family => family.landmark == landmark)
+}
+
 // Whether a drag has pinned any of the points that there are.
 pub fn Perspective.is_pinned(self) -> Bool { @families.any(family => family.pin is not none) }
 
@@ -60,13 +81,16 @@ pub fn Perspective.is_free(self, stroke: Size) -> Bool {
   @family_of(stroke) is none and not @given_up.has(stroke)
 }
 
-// Adds a family of those proposed strokes that are free, if there are enough of them.
+// Adds a family of those proposed strokes that are free, if there are enough of them and it has
+// room.
 pub fn Perspective.admit(edit self, proposed: Family) {
   claim @given_up == old @given_up
   claim every family in @families {
     (old @families).any(it => identical(it, family)) or is_part_of(family, proposed)
   }
 
+  if @families.size == most_points { return }
+  if proposed.landmark is some(landmark) and @has_landmark(landmark) { return }
   var strokes = List<Size>()
   for stroke in proposed.strokes {
     invariant are_distinct(strokes)
@@ -76,6 +100,16 @@ pub fn Perspective.admit(edit self, proposed: Family) {
   }
 
   if strokes.size >= fewest_strokes { @families.push(Family { ..proposed, strokes }) }
+}
+
+// Frees the strokes of a landmark's point.
+pub fn Perspective.withdraw(edit self, landmark: Size) {
+  claim @given_up == old @given_up
+  claim every family in @families { (old @families).any(it => identical(it, family)) }
+
+  if @families.find_where(family => family.landmark == landmark) is some(i) {
+    _ = @families.remove(i)
+  }
 }
 
 // The points stay where they are, but one that's left with too few strokes goes.

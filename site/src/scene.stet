@@ -33,7 +33,7 @@ pub type Scene {
   claim are_followers(@sketch, @is_fixed, @perspective.given_up, @follows)
   claim enough_follow(@sketch, @is_fixed, @follows)
   claim every family in @perspective.families {
-    is_earned(family, @shapes) and is_held(family, @sketch)
+    is_earned(family, @sketch, @shapes) and is_held(family, @sketch)
   }
   claim stay_given_up(@perspective, @sketch)
   // No line is straightened between a joint and itself, which would leave only a dot.
@@ -162,7 +162,7 @@ fn plans_for(
     family = perspective.family_of(s) else return Plan.keep
     Plan.aim(Aim {
       point: perspective.families[family].point,
-      drawn_toward: drawn_toward(sketch, perspective, family, s),
+      drawn_toward: drawn_toward(sketch, perspective.families[family], s),
     })
   })
 }

@@ -2,7 +2,9 @@
 import ./geometry { Dot, Vec, distance_to_segment }
 
 // How far from a stroke a click may land, and how far it may slip, in pixels on the screen.
-pub fn reach(is_finger: Bool) -> F64 { if is_finger { 14.0 } else { 8.0 } }
+pub fn reach(is_finger: Bool) -> F64 {
+  if is_finger { 14.0 } else { 8.0 }
+}
 
 // The stroke that passes nearest to the point. Of those that are as near, it's the one on top.
 pub fn stroke_at(shown: [List<Dot>], point: Vec, within: F64) -> Size? {

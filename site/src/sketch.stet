@@ -8,7 +8,17 @@ import ./shapes { Shape, shape_of }
 pub data Mark { stroke: Size, dot: Size }
 
 // A vanishing point that's kept `at` a place by hand. `home` is where the strokes had put it.
-pub data Pin { home: Dot, at: Dot, bearing: Bearing }
+pub data Pin { home: Dot, at: Dot, bearing: Bearing, landmark: Size? = none }
+
+// A point is one of the three that a box has, or an extra one that needed more strokes to be found.
+pub type Origin = usual | extra
+
+// A vanishing point that lines have been given to, as it last showed. It keeps its number among the
+// sketch's landmarks for good, whatever its place and its name.
+pub data Landmark { place: Dot, bearing: Bearing, origin: Origin }
+
+// The point that a line had before the latest change, or else the one that it fitted best.
+pub type Vote = landmark(number: Size) | other
 
 // Ties a stroke to a pin, which was at `drawn_toward` when the stroke was drawn.
 pub data Hold { pin: Size, drawn_toward: Dot }
@@ -20,7 +30,7 @@ pub data Gap { x: Int, y: Int } where -200 <= x <= 200 and -200 <= y <= 200
 pub data Tie { dot: Size, onto: Mark, gap: Gap }
 
 // What the person has said is to become of a stroke, whatever the page would have guessed.
-pub type Choice = keep
+pub type Choice = keep | give(landmark: Size)
 
 // `joints` has an entry for each dot. Dots that have the same number there are joined. `ties` has
 // the narrowest gaps first, and is none if the stroke was saved without them. `is_given_up`
@@ -32,11 +42,13 @@ pub data Stroke {
   ties: List<Tie>? = none,
   is_given_up: Bool = false,
   choice: Choice? = none,
+  vote: Vote? = none,
 } where dots.size >= 1 and joints.size == dots.size
 
 pub type Sketch {
   pub readonly strokes: List<Stroke> = [],
   pub readonly pins: List<Pin> = [],
+  pub readonly landmarks: List<Landmark> = [],
   joints_made: Int = 0,
 }
   // A number that was used twice would join two corners, however far apart.
@@ -48,6 +60,9 @@ pub type Sketch {
 
 pub Mark is Json
 pub Pin is Json
+pub Origin is Json
+pub Landmark is Json
+pub Vote is Json
 pub Hold is Json
 pub Gap is Json
 pub Tie is Json
@@ -116,6 +131,22 @@ pub fn Sketch.is_tied_shut(self, stroke: Size) -> Bool {
   @are_joined(Mark { stroke, dot: 0 }, Mark { stroke, dot: @strokes[stroke].dots.size - 1 })
 }
 
+// The landmark that a stroke has been given to.
+pub fn Sketch.given_to(self, stroke: Size) -> Size? {
+  if @strokes.get(stroke)?.choice is some(:give(landmark)) { landmark } else { none }
+}
+
+pub fn Sketch.votes_for(self, stroke: Size, landmark: Size) -> Bool {
+  @strokes[stroke].vote == some(:landmark(landmark))
+}
+
+// The others are only kept for their numbers.
+pub fn Sketch.landmarks_in_use(self) -> List<Size> {
+  List
+    .filled_by(@landmarks.size, it => Size(it))
+    .filter(it => @strokes.any(stroke => stroke.choice == some(:give(it))))
+}
+
 // A stroke that's kept as drawn counts as a doodle.
 pub fn Sketch.shape(self, stroke: Size) -> Shape {
   claim if @is_tied_shut(stroke) { result is not :line(_) }
@@ -175,7 +206,7 @@ pub fn Sketch.add(edit self, dots: [Dot], contacts: [(Mark, Mark)], ties: [Tie] 
 
 pub spec fn differs_only_in_joints(a: Stroke, b: Stroke) -> Bool {
   (a.dots, a.hold, a.ties, a.is_given_up) == (b.dots, b.hold, b.ties, b.is_given_up)
-    and a.choice == b.choice
+    and (a.choice, a.vote) == (b.choice, b.vote)
 }
 
 // Whatever was joined to either mark becomes part of the new joint.
@@ -248,6 +279,26 @@ pub fn Sketch.choose(edit self, stroke: Size, choice: Choice?, hold: Hold?) {
   @strokes[stroke].choice = choice
   @strokes[stroke].hold = hold
   @strokes[stroke].is_given_up = false
+}
+
+// Returns the new landmark's number. If its point is pinned, that's by `pin`.
+pub fn Sketch.add_landmark(edit self, landmark: Landmark, pin: Size?) -> Size {
+  claim @strokes == old @strokes and @pins.size == old @pins.size
+
+  number = @landmarks.size
+  @landmarks.push(landmark)
+  if pin is some(it) { @pins[it].landmark = number }
+  number
+}
+
+pub fn Sketch.update_landmarks(edit self, take landmarks: List<Landmark>, votes: [Vote?]) {
+  require landmarks.size == @landmarks.size and votes.size == @strokes.size
+
+  claim @strokes.size == old @strokes.size and @pins == old @pins
+  claim every s, stroke in old @strokes { @strokes[s] == Stroke { ..stroke, vote: votes[s] } }
+
+  @landmarks = landmarks
+  for s, edit stroke in @strokes { stroke.vote = votes[s] }
 }
 
 // The other strokes keep their ink, their joints and the gaps between them.

@@ -5,6 +5,7 @@ import extra/undo
 import ./easing
 import ./examples { Example }
 import ./geometry { Vec }
+import ./landmarks
 import ./leaning
 import ./legend { Hue }
 import ./pen
@@ -106,12 +107,15 @@ pub fn add_trace(trace: [Vec], reach: F64) {
   var sketch = @scene.sketch, picture = copy @shown
   for side in sides.cut(trace) { pen.commit(edit sketch, edit picture, side, within: reach) }
   leaning.hold_new_strokes(edit sketch, @scene.perspective, @scene.sketch.strokes.size)
+  landmarks.remember(edit sketch, @scene.perspective.families)
   keep(sketch)
   easing.start(picture)
 }
 
 pub fn erase(strokes: [Size]) {
+  if strokes.is_empty() { return }
   var sketch = @scene.sketch, picture = copy @shown
+  landmarks.remember(edit sketch, @scene.perspective.families)
   for stroke in reverse strokes.sorted() {
     sketch.erase(stroke)
     _ = picture.remove(stroke)
@@ -147,6 +151,7 @@ pub fn reset_points() {
   if not @is_leaning { return }
   var sketch = @scene.sketch
   picture = @shown
+  landmarks.remember(edit sketch, @scene.perspective.families)
   leaning.release(edit sketch)
   keep(sketch)
   easing.start(picture)

@@ -1,0 +1,95 @@
+import ./edit_helpers {
+  dragged, drawing_of, drawn_on, erased, family_named, forgotten, given, groups, kept, picture,
+  reset,
+}
+import ./examples { Example }
+import ./geometry { distance, vec }
+import ./helpers { Ends, legs, room, ruled }
+import ./pen
+import ./scene { Scene }
+
+fn points(sketch: Sketch) -> List<Vec> { Scene.of(sketch).perspective.families.map(it => it.point) }
+
+// It fits none of the room's points, and misses Right by 20 degrees.
+const stray: Ends = (600, 500, 680, 408)
+
+fn room_with_stray_given() -> Sketch { given(drawing_of(room + [stray]), [9], "Right") }
+
+test "a line that doesn't fit takes its point, and doesn't pull on any" {
+  sketch = drawing_of(room + [stray])
+  expect groups(sketch) == "Left 3 4 5, Right 6 7 8, Upright 0 1 2"
+  expect groups(room_with_stray_given()) == "Left 3 4 5, Right 6 7 8 9, Upright 0 1 2"
+  expect points(room_with_stray_given()) == points(sketch)
+}
+
+test "giving lines to the point that they have moves nothing" {
+  for sketch in [Example.cafe.sketch(), Example.chair.sketch(), drawing_of(room)] {
+    scene = Scene.of(sketch)
+    for name in ["Upright", "Left", "Right"] {
+      own = scene.perspective.families[family_named(scene, name)].strokes
+      expect picture(given(sketch, own[..each(1, 3)], name)) == scene.picture(0)
+    }
+  }
+}
+
+test "given lines count toward three, even if they're all that a point has" {
+  leaning: List<Ends> = [(600, 300, 630, 400), (700, 300, 670, 400), (800, 300, 830, 400)]
+  var sketch = given(drawing_of(legs + leaning[..2]), [3, 4], "Upright")
+  sketch = given(drawn_on(sketch, leaning[2..]), [5], "Upright")
+  for expected in ["Upright 0 1 2 3 4", "Upright 0 1 2 3", "Upright 0 1 2", ""] {
+    sketch = erased(sketch, 0)
+    expect groups(sketch) == expected
+    expect points(sketch).all(point => distance(point, vec(400.0, -999_600.0)) < 1.0)
+  }
+
+  expect groups(drawn_on(sketch, [(300, 300, 300, 500)])) == "Upright 0 1 2"
+}
+
+test "a point that's short of lines still counts as one of the usual three" {
+  strays: List<Ends> = [(540, 350, 490, 450), (740, 350, 790, 450), (730, 450, 760, 550)]
+  sketch = drawn_on(erased(room_with_stray_given(), 8), strays)
+  expect groups(sketch) == "Left 3 4 5, Right 6 7 8, Upright 0 1 2"
+}
+
+test "a line stays with its point as that moves and is renamed" {
+  // The first three are nearly parallel, and the rest show where they meet.
+  var sketch = drawing_of([
+    (100, 600, 150, 550), (130, 600, 180, 550), (160, 600, 209, 550), (50, 100, 80, 85),
+  ])
+  sketch = given(sketch, [3], "Right")
+  expect groups(sketch) == "Right 0 1 2 3"
+  sketch = drawn_on(sketch, [
+    (300, 600, 333, 550), (700, 600, 689, 550), (900, 600, 867, 550), (1000, 600, 956, 550),
+  ])
+  expect groups(sketch) == "Middle 0 1 2 3 4 5 6 7"
+}
+
+test "a point comes back for the lines that were kept, and for several that are drawn at once" {
+  gone = kept(room_with_stray_given(), [6, 7, 8])
+  expect groups(gone) == "Left 3 4 5, Upright 0 1 2"
+  expect groups(forgotten(gone, [6, 7, 8])) == groups(room_with_stray_given())
+
+  var sketch = drawing_of([
+    (300, 300, 300, 500), (400, 300, 400, 500), (500, 300, 500, 500), (600, 300, 630, 400),
+  ])
+  sketch = kept(given(sketch, [3], "Upright"), [0, 1, 2])
+  var ink = sketch.ink()
+  for x in [700.0, 800.0, 900.0] { pen.commit(edit sketch, edit ink, ruled(x, 300.0, x, 500.0)) }
+  remember(edit sketch, [])
+  expect groups(sketch) == "Upright 3 4 5 6"
+}
+
+test "a line stays with the lines that were drawn toward its dragged point, after a reset" {
+  var sketch = dragged(room_with_stray_given(), "Right", vec(1150.0, -100.0))
+  sketch = drawn_on(sketch, [(750, 100, 850, 50), (950, 100, 1000, 50)])
+  for _ in 0..3 { sketch = erased(sketch, 6) }
+  expect groups(sketch) == "Left 3 4 5, Right 6 7 8, Upright 0 1 2"
+  expect groups(reset(sketch)) == groups(sketch)
+}
+
+test "giving a line to a point that has come back unpinned doesn't pin it" {
+  var sketch = dragged(given(drawing_of(legs), [0], "Upright"), "Upright", vec(900.0, 0.0))
+  sketch = drawn_on(erased(sketch, 2), [(500, 300, 500, 500), (600, 300, 630, 400)])
+  sketch = given(sketch, [3], "Upright")
+  expect groups(sketch) == "Upright 0 1 2 3" and not Scene.of(sketch).perspective.is_pinned()
+}
