@@ -1,14 +1,15 @@
 // Everything that the page works out from a sketch, and the pictures that it shows of it.
+import ./convergence { fits }
 import ./following {
   are_followers, enough_follow, find_followers, find_strayed, is_drawn_on, keeps_gaps, keeps_shape,
 }
-import ./geometry { Dot }
+import ./geometry { Dot, Vec, direction }
 import ./giving_up { Search }
 import ./inference { give_up, infer, is_earned, is_held, is_of, stay_given_up }
 import ./leaning { drawn_toward }
 import ./perspective { Perspective }
 import ./seats { Seating, outline }
-import ./shapes { Shape }
+import ./shapes { Line, Shape }
 import ./sketch { Mark, Picture, Sketch }
 import ./standing { all_stand_true, find_faulty }
 import ./straighten { Aim, Plan, straighten }
@@ -160,11 +161,22 @@ fn plans_for(
     }
 
     family = perspective.family_of(s) else return Plan.keep
-    Plan.aim(Aim {
-      point: perspective.families[family].point,
-      drawn_toward: drawn_toward(sketch, perspective.families[family], s),
-    })
+    own = perspective.families[family]
+    var aim = Aim { point: own.point, drawn_toward: drawn_toward(sketch, own, s) }
+    if sketch.given_to(s) is not none and shapes[s] is :line(line) {
+      // While points are pinned, no line has to stand true, so this goes as far as it has to.
+      aim.is_free = perspective.is_pinned()
+      if not fits(line, aim.drawn_toward) { aim.as_if = way_along(line, aim.drawn_toward) }
+    }
+
+    Plan.aim(aim)
   })
+}
+
+// Toward the point or away from it, whichever is the shorter turn for the line.
+fn way_along(line: Line, point: Vec) -> Vec {
+  way = direction(line.middle, point)
+  if way.dot(line.direction) < 0.0 { -way } else { way }
 }
 
 pub fn Scene.picture(self, wobble: Wobble) -> Picture {

@@ -9,8 +9,10 @@ import ./least_squares { Term, Wishes }
 import ./rails { Rail, Rod, find_rods }
 import ./sketch { Mark, Picture, Sketch }
 
-// A line's vanishing point now, and where that was when the line was drawn.
-pub data Aim { point: Vec, drawn_toward: Vec }
+// A line's vanishing point now, and where that was when the line was drawn. A line that's given to
+// a point which it doesn't fit keeps its length, as if it had been drawn `as_if` that way. If it
+// `is_free`, its leash lets it swing all the way from its ink to its point.
+pub data Aim { point: Vec, drawn_toward: Vec, as_if: Vec? = none, is_free: Bool = false }
 
 // What is to become of a stroke.
 pub type Plan = aim(Aim) | follow(outline: List<Vec>) | keep
@@ -178,7 +180,8 @@ fn lean_of(from: Vec, to: Vec, aim: Aim) -> F64 {
     direction(from.mix(to, 0.5), point) * stretched_length(from, to, Aim { ..aim, point })
   }) else panic("two points")
 
-  distance(before, after) / distance(from, to)
+  swing = if aim.is_free { distance(to - from, after) } else { 0.0 }
+  max(distance(before, after), swing) / distance(from, to)
 }
 
 fn settle(frame: Frame, plans: [Plan], pieces: [Piece]) -> List<Vec> {
@@ -354,7 +357,7 @@ fn wish_to_aim(
 fn stretched_length(from: Vec, to: Vec, aim: Aim) -> F64 {
   middle = from.mix(to, 0.5)
   stretch = roominess(distance(middle, aim.point)) / roominess(distance(middle, aim.drawn_toward))
-  facing = direction(from, to).dot(direction(middle, aim.point))
+  facing = (aim.as_if else direction(from, to)).dot(direction(middle, aim.point))
   distance(from, to) * min(stretch, 2.0) * (facing * 2.0).clamp(-1.0, 1.0)
 }
 

@@ -1,8 +1,9 @@
 import ./easel { Easel }
+import ./edit_helpers { dragged, drawing_of, given, groups, picture }
 import ./examples { room_angle }
 import ./furniture
 import ./geometry
-import ./helpers { worst_stray }
+import ./helpers { legs, worst_stray }
 import ./scene { Scene }
 
 fn chair_scene(seed: Int) -> Scene {
@@ -48,4 +49,24 @@ test "no chair is crushed or kinked, wherever it stands" {
 // Joints come before aim, and about a quarter of these chairs have some by accident.
 test "in three chairs out of four, every line aims at its point" {
   expect List.filled_by(300, seed => worst_stray(chair_scene(seed))).count(it => it <= 0.4) >= 235
+}
+
+test "a short line that's given to a point across it turns, and doesn't shrink to a dot" {
+  sketch = given(drawing_of(legs + [(600, 400, 624, 400)]), [3], "Upright")
+  expect groups(sketch) == "Upright 0 1 2 3" and span(picture(sketch)[3]).is_near(24.0, 2.0)
+}
+
+test "while points are pinned, a given line aims at its point from any angle" {
+  point = vec(900.0, -400.0)
+  half_length = each(20.0, 100.0, 250.0)
+  for degrees in 0..180 by 5 {
+    reach = geometry.heading(F64(degrees).to_radians()) * half_length
+    (x, y) = (reach.x.round().to_int_clamped(-999, 999), reach.y.round().to_int_clamped(-999, 999))
+    sketch = drawing_of(legs + [(900 - x, 400 - y, 900 + x, 400 + y)])
+    scene = Scene.of(given(dragged(sketch, "Upright", point), [3], "Upright"))
+
+    // The longest line ends up a fifth of a degree off, when it has to turn through a right angle.
+    expect not scene.is_fixed[3] and worst_stray(scene) < max(0.4, 0.004 * half_length)
+    expect 0.6 < span(scene.picture(0)[3]) / (2.0 * reach.length()) < 1.1
+  }
 }
