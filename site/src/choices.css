@@ -14,3 +14,18 @@
 
   & button { margin: 0; padding-inline: 0.6rem }
 }
+
+.points {
+  display: flex;
+  flex-wrap: wrap;
+  align-items: center;
+  gap: 0.35rem;
+  margin-inline: 0.35rem 0.6rem;
+  font-size: 0.875rem;
+}
+
+.point {
+  color: var(--hue);
+
+  &::before { content: ""; width: 10px; height: 10px; border-radius: 50%; background: var(--hue) }
+}

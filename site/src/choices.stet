@@ -3,6 +3,14 @@ import ./choosing
 import ./selection
 import ./studio
 
+fn give(family: Size) {
+  if choosing.lines_among(studio.scene.sketch, selection.strokes).is_empty() {
+    return selection.refuse("Only a straight line can be given to a point.")
+  }
+
+  studio.overrule(choosing.give(studio.scene, selection.strokes, family))
+}
+
 fn keep_as_drawn() {
   studio.overrule(choosing.keep_as_drawn(studio.scene, selection.strokes))
 }
@@ -21,6 +29,20 @@ pub view Choices() {
     aria-label="Choices for the selection"
     disabled={studio.is_moving}
   >
+    if not studio.entries.is_empty() {
+      <span class="points">
+        <span aria-hidden="true">"Give to"</span>
+        for entry in studio.entries key entry.family {
+          <button
+            class="point hue-{entry.hue.name}"
+            aria-label="Give to {entry.name}"
+            on.click={give(entry.family)}
+          >
+            {entry.name}
+          </button>
+        }
+      </span>
+    }
     <button on.click={keep_as_drawn()}>"Keep as drawn"</button>
     <button on.click={let_page_decide()}>"Let the page decide"</button>
   </fieldset>

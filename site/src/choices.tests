@@ -2,10 +2,10 @@ import math { pi }
 import test_tabs { BrowserTab, css, open_tab, wait }
 import ./examples { Example }
 import ./geometry { Dot, Vec, heading, vec }
-import ./helpers { Ends, legs, trace_of }
+import ./helpers { Ends, legs, room, trace_of }
 import ./page_helpers {
-  drag_box, drag_handle, draw, handle_place, hint, is_plumb, legend, open_with, overrule, paper,
-  points_of, select, settle, shown_stroke, shows_ink,
+  drag_box, drag_handle, draw, handle_place, has_hue, hint, middle_of, miss, is_plumb, legend,
+  open_with, overrule, paper, points_of, select, settle, shown_stroke, shows_ink,
 }
 import ./paths { path_through }
 
@@ -141,4 +141,107 @@ test "the whole café can be selected without moving, and kept as drawn in one s
     == Example.cafe.sketch().ink().map(dots => points_of(path_through(dots)))
   press(tab, "Undo")
   expect shown_strokes(tab) == before and legend(tab) == counts
+}
+
+test "a given line is stood plumb if it can be, and otherwise the page says so" {
+  set_time_limit(2m)
+  steep = (700, 300, 800, 500)
+  tab = open_with(legs + [(600, 300, 630, 400), steep])
+  expect legend(tab) == ["Upright 3 strokes", "2 left as drawn"]
+  select(tab, [3])
+  expect hint(tab) == "This line fits no point, so it's left as drawn."
+  press(tab, "Give to Upright")
+  expect is_plumb(tab, 3) and shown_stroke(tab, 3)[0].x.is_near(615.0, 1.0)
+  expect shown_strokes(tab)[..3] == legs.map(trace_of)
+  expect legend(tab) == ["Upright 4 strokes", "1 left as drawn"]
+  expect hint(tab) == "You gave this line to Upright."
+
+  overrule(tab, [4], "Give to Upright")
+  for is_dragged in [false, true] {
+    if is_dragged { drag_by(tab, "Upright", 200.0, 0.0) }
+    expect shows_ink(tab, 4, steep) and legend(tab) == ["Upright 4 strokes", "1 left as drawn"]
+    expect hint(tab)
+      == "You gave this line to Upright, but it can't stand true, so it's left as drawn."
+    expect ["green", "ink"].map(hue => tab.count(css(".badge-given.hue-{hue}"))) == [1, 1]
+  }
+
+  tab.press("p")
+  expect hint(tab) == "A line that you gave can't stand true, so it's left as drawn."
+  for _ in 0..3 { tab.click("Undo") }
+  expect legend(tab) == ["Upright 3 strokes", "2 left as drawn"]
+}
+
+// It fits both Left and Right, and Left the better.
+const flat_line: Ends = (560, 170, 680, 176)
+
+// The page lists the best supported point first.
+fn counts_in_room(tab: BrowserTab) -> Text {
+  legend(tab).sorted().join(", ").replace(" strokes", "")
+}
+
+fn draw_with_pencil(tab: BrowserTab, ends: Ends) {
+  tab.press("p")
+  draw(tab, trace_of(ends))
+}
+
+test "a line stays with the point that it was given to, whether or not that was pinned" {
+  set_time_limit(3m)
+  endings = [["give", "draw", "drag"], ["drag", "give", "draw"]].map(steps => {
+    tab = open_with(room + [flat_line])
+    expect has_hue(tab, 9, "red")
+    var is_given = false
+    for step in steps.list() + ["Reset points", "reload"] {
+      match step {
+        "give" => {
+          overrule(tab, [9], "Give to Right")
+          is_given = true
+          expect counts_in_room(tab) == "Left 3, Right 4, Upright 3"
+        }
+        "draw" => draw_with_pencil(tab, (200, 350, 250, 450))
+        "drag" => drag_by(tab, "Right", 0.0, 100.0)
+        "reload" => reload(tab)
+        else => press(tab, step)
+      }
+
+      expect has_hue(tab, 9, "blue") == is_given
+      if is_given and step != "reload" {
+        expect miss(shown_stroke(tab, 9), handle_place(tab, "Right")) < 0.5
+      }
+    }
+
+    expect counts_in_room(tab) == "Left 4, Right 4, Upright 3"
+    ending = shown_strokes(tab)
+    tab.close()
+    ending
+  })
+
+  expect endings[0] == endings[1]
+}
+
+fn erase(tab: BrowserTab, stroke: Int) {
+  tab.press("e")
+  draw(tab, [middle_of(tab, stroke)])
+}
+
+test "a line whose point has gone takes no other, until the page may decide" {
+  set_time_limit(2m)
+  tab = open_with(room + [flat_line])
+  overrule(tab, [9], "Give to Right")
+  erase(tab, 7)
+  expect counts_in_room(tab) == "Left 3, Right 3, Upright 3"
+  erase(tab, 7)
+  expect counts_in_room(tab) == "2 left as drawn, Left 3, Upright 3"
+    and shows_ink(tab, 7, flat_line)
+  select(tab, [7])
+  expect hint(tab).starts_with("The point that you gave this line to has fewer than three strokes")
+  press(tab, "Let the page decide")
+  expect counts_in_room(tab) == "1 left as drawn, Left 4, Upright 3"
+}
+
+test "a doodle can't be given, and the page says so" {
+  tab = open_with(legs + [(700, 300, 705, 305)])
+  overrule(tab, [3], "Give to Upright")
+  expect hint(tab) == "Only a straight line can be given to a point."
+  press(tab, "Keep as drawn")
+  expect hint(tab).starts_with("You chose to keep")
 }

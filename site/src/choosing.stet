@@ -9,7 +9,7 @@ import ./sketch { Hold, Landmark, Sketch }
 
 pub fn keep_as_drawn(scene: Scene, selected: [Size]) -> Sketch {
   var sketch = scene.sketch
-  changed = selected.filter(s => sketch.strokes[s].choice != some(:keep))
+  changed = selected.filter(s => sketch.strokes[s].choice is not some(:keep))
   if changed.is_empty() { return sketch }
   for s in changed { sketch.choose(s, some(:keep), none) }
   remember(edit sketch, families_without(scene, changed))

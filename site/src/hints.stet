@@ -19,8 +19,12 @@ pub view Hint() {
     if scene.sketch.strokes.is_empty() {
       <strong>"Draw a chair."</strong>
       " Start with its legs, and don't worry about the wobble."
+    } else if selection.refusal is some(text) {
+      {text}
     } else if not selection.strokes.is_empty() {
       {reasons.describe(scene, selection.strokes)}
+    } else if reasons.warning(scene, scene.perspective.given_up) is some(text) {
+      {text}
     } else if paper.tool == :select {
       "Pick a stroke, or drag a box round several."
     } else if scene.perspective.families.is_empty() {

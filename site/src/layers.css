@@ -12,6 +12,7 @@ path {
 .halo { stroke: var(--glow); stroke-width: calc(var(--nib) + 10px) }
 .box { stroke: var(--ink); stroke-dasharray: 5 4; fill: var(--glow); fill-opacity: 0.15 }
 .badge-kept { stroke: var(--ink); stroke-width: 9px; stroke-linecap: square }
+.badge-given { stroke: var(--hue, var(--ink)); stroke-width: 11px }
 .rubbed { opacity: 0.15 }
 .seat, .top { fill: var(--wash) }
 

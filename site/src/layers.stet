@@ -57,13 +57,18 @@ pub view Halos() {
   </g>
 }
 
-// A square on each stroke that's kept as drawn.
+// A square on each stroke that's kept as drawn, and a spot on each line that was given to a point.
 pub view Badges() {
   <g>
     for s, stroke in studio.scene.sketch.strokes key s {
-      if stroke.choice is none { continue }
+      choice = stroke.choice else continue
       dots = studio.shown.get(s) else continue
-      <path class="badge-kept" d={path_through([dots[dots.size / 2]])}/>
+      <path
+        class="hue-{studio.hue_of(s)?.name else "ink"}"
+        class.badge-kept={choice is :keep}
+        class.badge-given={choice is :give(_)}
+        d={path_through([dots[dots.size / 2]])}
+      />
     }
   </g>
 }

@@ -45,7 +45,7 @@ pub fn pick_up(tool: Tool) {
   @tool = tool
   if tool == :select { return }
   selection.clear()
-  if @gesture?.tool == some(:select) { cancel() }
+  if @gesture?.tool is some(:select) { cancel() }
 }
 
 pub fn cancel() {

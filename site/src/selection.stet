@@ -14,7 +14,17 @@ pub live strokes = if @selection.ink_revision == studio.ink_revision {
   List<Size>()
 }
 
+// Why the latest choice couldn't be made. It's shown until the selection or the sketch changes.
+data Refusal { text: Text, revision: Int }
+
+var refused: Refusal? = none
+
+pub live refusal = if @refused?.revision == studio.revision { @refused?.text } else { none }
+
+pub fn refuse(text: Str) { @refused = Refusal { text, revision: studio.revision } }
+
 fn replace_with(take strokes: List<Size>) {
+  @refused = none
   @selection = Selection { strokes, ink_revision: studio.ink_revision }
 }
 

@@ -150,9 +150,9 @@ pub fn Sketch.landmarks_in_use(self) -> List<Size> {
 // A stroke that's kept as drawn counts as a doodle.
 pub fn Sketch.shape(self, stroke: Size) -> Shape {
   claim if @is_tied_shut(stroke) { result is not :line(_) }
-  claim if @strokes[stroke].choice == some(:keep) { result is :doodle }
+  claim if @strokes[stroke].choice is some(:keep) { result is :doodle }
 
-  if @strokes[stroke].choice == some(:keep) { :doodle } else { @drawn_shape(stroke) }
+  if @strokes[stroke].choice is some(:keep) { :doodle } else { @drawn_shape(stroke) }
 }
 
 // A line that's tied shut counts as a doodle, since straightening it would leave only a dot.
