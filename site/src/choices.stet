@@ -11,6 +11,14 @@ fn give(family: Size) {
   studio.overrule(choosing.give(studio.scene, selection.strokes, family))
 }
 
+fn make_point() {
+  chosen = choosing.make_point(studio.scene, selection.strokes) catch refusal {
+    return selection.refuse(refusal.message)
+  }
+
+  studio.overrule(chosen)
+}
+
 fn keep_as_drawn() {
   studio.overrule(choosing.keep_as_drawn(studio.scene, selection.strokes))
 }
@@ -43,6 +51,7 @@ pub view Choices() {
         }
       </span>
     }
+    <button on.click={make_point()}>"New point"</button>
     <button on.click={keep_as_drawn()}>"Keep as drawn"</button>
     <button on.click={let_page_decide()}>"Let the page decide"</button>
   </fieldset>

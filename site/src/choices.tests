@@ -1,8 +1,8 @@
 import math { pi }
 import test_tabs { BrowserTab, css, open_tab, wait }
 import ./examples { Example }
-import ./geometry { Dot, Vec, heading, vec }
-import ./helpers { Ends, legs, room, trace_of }
+import ./geometry { Dot, Vec, distance, heading, vec }
+import ./helpers { Ends, legs, room, strays, trace_of }
 import ./page_helpers {
   drag_box, drag_handle, draw, handle_place, has_hue, hint, middle_of, miss, is_plumb, legend,
   open_with, overrule, paper, points_of, select, settle, shown_stroke, shows_ink,
@@ -244,4 +244,35 @@ test "a doodle can't be given, and the page says so" {
   expect hint(tab) == "Only a straight line can be given to a point."
   press(tab, "Keep as drawn")
   expect hint(tab).starts_with("You chose to keep")
+}
+
+test "a new point takes three lines that fit one, goes with them and comes back" {
+  set_time_limit(3m)
+  tab = open_with(room + strays)
+  saved = tab.stored(:local, "sketch")
+  expect counts_in_room(tab) == "3 left as drawn, Left 3, Right 3, Upright 3"
+  overrule(tab, [9, 10], "New point")
+  expect hint(tab) == "A new point takes at least three straight lines."
+  overrule(tab, [0, 3, 6], "New point")
+  expect hint(tab) == "These lines don't all fit one point."
+  expect tab.stored(:local, "sketch") == saved
+
+  overrule(tab, [9, 10, 11], "New point")
+  expect counts_in_room(tab) == "Left 3, Middle 3, Right 3, Upright 3"
+  expect distance(handle_place(tab, "Middle"), vec(640.0, 150.0)) < 1.0
+  expect [9, 10, 11].all(s => has_hue(tab, s, "violet")) and tab.is_disabled("Reset points")
+
+  erase(tab, 11)
+  expect counts_in_room(tab) == "2 left as drawn, Left 3, Right 3, Upright 3"
+  expect tab.count(css(".handle")) == 3
+  draw_with_pencil(tab, strays[2])
+  expect counts_in_room(tab) == "Left 3, Middle 3, Right 3, Upright 3"
+
+  before = shown_strokes(tab)
+  drag_by(tab, "Middle", 100.0, 0.0)
+  expect shown_strokes(tab)[..9] == before[..9]
+  for s in 9..12 {
+    points = shown_stroke(tab, s).reversed()
+    expect miss(points, vec(740.0, 150.0)) < 0.5 and miss(points, vec(640.0, 150.0)) > 10.0
+  }
 }

@@ -1,9 +1,11 @@
 // The choices by which a person overrules the page's guesses. Each gives the scene's sketch, with
 // that choice made for the `selected` strokes. One that changes nothing gives it back as it is.
+import ./bearing { Bearing }
 import ./geometry { Dot }
+import ./grouping { common_point }
 import ./landmarks { remember }
 import ./leaning { hold_for }
-import ./perspective { Family }
+import ./perspective { Family, fewest_strokes, most_points }
 import ./scene { Scene }
 import ./sketch { Hold, Landmark, Sketch }
 
@@ -72,6 +74,28 @@ fn hold_to(sketch: Sketch, stroke: Size, family: Family) -> Hold? {
   pin = try family.pin
   line = try sketch.drawn_shape(stroke).as_line()
   hold_for(line, sketch, [family]) else Hold { pin, drawn_toward: Dot.at(family.point) }
+}
+
+pub table Refusal | message: Str {
+  too_few_lines   | "A new point takes at least three straight lines."
+  no_room         | "There are six points already, and no room for another."
+  no_common_point | "These lines don't all fit one point."
+}
+
+// Makes a point where the selected lines aim, and gives them to it.
+pub fn make_point(scene: Scene, selected: [Size]) -> Sketch {
+  var sketch = scene.sketch
+  (strokes, families) = (lines_among(sketch, selected).sorted(), scene.perspective.families)
+  if strokes.size < fewest_strokes { fail Refusal.too_few_lines }
+  if families.size == most_points { fail Refusal.no_room }
+  lines = strokes.filter_map(s => sketch.drawn_shape(s).as_line())
+  point = common_point(lines, families.map(family => family.home)) else fail Refusal.no_common_point
+
+  made = Landmark { place: Dot.at(point), bearing: Bearing.of(lines, point), origin: :made }
+  landmark = sketch.add_landmark(made, none)
+  for s in strokes { sketch.choose(s, some(:give(landmark)), none) }
+  remember(edit sketch, families_without(scene, strokes))
+  sketch
 }
 
 fn families_without(scene: Scene, strokes: [Size]) -> List<Family> {

@@ -1,9 +1,9 @@
 import ./edit_helpers {
-  dragged, drawing_of, drawn_on, forgotten, given, groups, kept, picture, reset,
+  dragged, drawing_of, drawn_on, forgotten, given, groups, kept, picture, reset, with_new_point,
 }
 import ./examples { Example }
 import ./geometry { vec }
-import ./helpers { legs, room }
+import ./helpers { aimed, legs, room, sketch_of }
 import ./legend
 import ./sketch { Choice }
 
@@ -67,4 +67,28 @@ test "a given line that's let go while points are pinned takes the one that it f
   leaning = dragged(sketch, "Right", vec(1150.0, 300.0))
   expect groups(leaning) == "Left 3 4 5, Right 6 7 8 9, Upright 0 1 2"
   expect groups(forgotten(leaning, [9])) == "Left 3 4 5 9, Right 6 7 8, Upright 0 1 2"
+}
+
+test "there's no room for a seventh point" {
+  var sketch = sketch_of(List.filled_by(21, i => {
+    center = vec(1000.0 * F64(i / 3), 0.0)
+    aimed(
+      center.x + 40.0 * F64(i % 3),
+      70.0 * F64(i % 3),
+      center + geometry.heading(0.45 * F64(i / 3)) * 5000.0,
+    )
+  }))
+
+  sketch = kept(sketch, List.filled_by(21, s => Size(s)))
+  for first in 0..18 by 3 {
+    sketch = with_new_point(sketch, [first, first + 1, first + 2])
+  }
+
+  expect Scene.of(sketch).perspective.families.size == 6
+  expect with_new_point(sketch, [18, 19, 20]) fails Refusal.no_room
+}
+
+test "the lines of any point that the page found can have a new one" (seed: u8) {
+  scene = Scene.of(helpers.three_chairs(seed))
+  for family in scene.perspective.families { expect make_point(scene, family.strokes) succeeds }
 }

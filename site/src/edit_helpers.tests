@@ -1,5 +1,5 @@
 // Each change that the page can make to a sketch, made as the page makes it.
-import ./choosing { give, keep_as_drawn, let_page_decide }
+import ./choosing { give, keep_as_drawn, let_page_decide, make_point }
 import ./geometry { Dot, Vec }
 import ./helpers { Ends, add_trace, ruled_between, sketch_of }
 import ./landmarks { remember }
@@ -43,6 +43,10 @@ pub fn erased(take sketch: Sketch, stroke: Size) -> Sketch {
 pub fn given(sketch: Sketch, selected: [Size], name: Str) -> Sketch {
   scene = Scene.of(sketch)
   give(scene, selected, family_named(scene, name))
+}
+
+pub fn with_new_point(sketch: Sketch, selected: [Size]) -> Sketch {
+  make_point(Scene.of(sketch), selected)
 }
 
 pub fn drawn_on(take sketch: Sketch, strokes: [Ends]) -> Sketch {

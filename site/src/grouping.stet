@@ -1,5 +1,5 @@
 // Groups lines by the points that they aim at.
-import ./convergence { crossing, fits, meeting_point, miss, weight, widest_miss }
+import ./convergence { crossing, fits, meeting_point, miss, total_miss, weight, widest_miss }
 import ./geometry { Vec, distance }
 import ./perspective { fewest_strokes, most_points }
 import ./shapes { Line }
@@ -7,9 +7,11 @@ import ./shapes { Line }
 // Only the crossings of this many of the longest lines are tried as vanishing points.
 const most_voters = 32
 
+const most_refits = 24
+
 // A box has three directions. Any more need more strokes, so that a few strays don't make one up.
 pub const usual_points = 3
-const fewest_for_extra_point = 5
+pub const fewest_for_extra_point = 5
 
 // Finds the vanishing points, best supported first. `known` is how many the sketch already has,
 // and `unusual` is how many of those leave room for the usual three.
@@ -30,6 +32,25 @@ pub fn find_points(lines: [Line], known: Int = 0, unusual: Int = 0) -> List<Vec>
   // The first point took every line that it could, so let each line choose again.
   for _ in 0..2 { points = refit(lines, points) }
   points
+}
+
+// A point that every one of the lines fits. The `known` points are tried if no better one turns up.
+pub fn common_point(lines: [Line], known: [Vec]) -> Vec? {
+  claim if result is some(point) {
+    every line in lines { fits(line, point) }
+  }
+
+  guesses = (crossings(lines) + known).sorted_by(point => total_miss(lines, point))
+  var point = try guesses.first(), weighted: List<Line> = lines
+
+  // The best point on the whole can be too far from some line, so those count again and again.
+  for _ in 0..most_refits {
+    point = meeting_point(weighted, point)
+    if lines.all(line => fits(line, point)) { return point }
+    weighted += lines.filter(line => not fits(line, point))
+  }
+
+  guesses.first_where(guess => lines.all(line => fits(line, guess)))
 }
 
 // The point that the line aims at most nearly, among those that it fits.
@@ -84,18 +105,22 @@ fn improve(members: [Line], guess: Vec) -> Vec {
   if members.count(line => fits(line, point)) >= fewest_strokes { point } else { guess }
 }
 
-fn strongest_point(lines: [Line], fewest: Int) -> Vec? {
-  var voters = lines.sorted_by(line => -line.length)
+fn crossings(lines: [Line]) -> List<Vec> {
+  var voters = lines.sorted_by(line => -line.length), points = List<Vec>()
   voters.truncate(most_voters)
-
-  var best: Vec? = none, best_support = 0.0
   for i, a in voters {
-    for b in voters[..i] {
-      point = crossing(a, b)
-      votes = support(lines, point)
-      if votes > best_support and lines.count(line => fits(line, point)) >= fewest {
-        (best, best_support) = (point, votes)
-      }
+    for b in voters[..i] { points.push(crossing(a, b)) }
+  }
+
+  points
+}
+
+fn strongest_point(lines: [Line], fewest: Int) -> Vec? {
+  var best: Vec? = none, best_support = 0.0
+  for point in crossings(lines) {
+    votes = support(lines, point)
+    if votes > best_support and lines.count(line => fits(line, point)) >= fewest {
+      (best, best_support) = (point, votes)
     }
   }
 

@@ -132,3 +132,6 @@ pub const room: List<Ends> = [
   (300, 250, 400, 300), (250, 300, 350, 400), (300, 200, 420, 230),
   (950, 250, 850, 300), (1000, 300, 900, 400), (950, 200, 830, 230),
 ]
+
+// These run to (640, 150), and fit none of the room's points.
+pub const strays: List<Ends> = [(540, 350, 490, 450), (740, 350, 790, 450), (730, 450, 760, 550)]

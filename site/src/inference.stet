@@ -227,7 +227,8 @@ fn carried_family(
 ) -> Family {
   claim is_earned(result, sketch, shapes) and result.pin is none
 
-  (point, bearing) = (sketch.landmarks[landmark].place.vec(), sketch.landmarks[landmark].bearing)
+  (point, bearing) =
+    (landmarks.place_of(sketch, shapes, landmark), sketch.landmarks[landmark].bearing)
   strokes = strokes_where(shapes.size, s => {
     shapes[s] is :line(line)
       and if sketch.given_to(s) is some(own) {

@@ -1,22 +1,39 @@
 // Keeps track of the points that lines have been given to. The points are found afresh after every
 // change, so each line remembers the one that it had, and those votes say which is which.
-import ./convergence { fits }
+import ./convergence { fits, miss }
 import ./geometry { Dot, Vec }
-import ./grouping { best_point, usual_points }
+import ./grouping { best_point, common_point, fewest_for_extra_point, usual_points }
 import ./leaning { places_of }
-import ./perspective { Family, most_points }
-import ./shapes { Shape }
+import ./perspective { Family, fewest_strokes, most_points }
+import ./shapes { Line, Shape }
 import ./sketch { Landmark, Origin, Sketch, Stroke, Vote }
 
 // One line aims at any number of points, and two at just one.
 const fewest_votes = 2
 
+// A point that was made by hand is never looked for, so that it can't take another's turn.
 pub fn can_be_found(sketch: Sketch, landmark: Size) -> Bool {
-  sketch.strokes.count(stroke => stroke.vote == some(:landmark(landmark))) >= fewest_votes
+  sketch.landmarks[landmark].origin != :made
+    and sketch.strokes.count(stroke => stroke.vote == some(:landmark(landmark))) >= fewest_votes
 }
 
 pub fn origin_of(sketch: Sketch, family: Family) -> Origin {
   sketch.landmarks.get(family.landmark else return :usual)?.origin else :usual
+}
+
+// Where a landmark is that hasn't been found. One that was made by hand goes by its given lines.
+pub fn place_of(sketch: Sketch, shapes: [Shape], landmark: Size) -> Vec {
+  last = sketch.landmarks[landmark].place.vec()
+  if sketch.landmarks[landmark].origin != :made { return last }
+  var lines = List<Line>()
+  for s, shape in shapes {
+    if sketch.given_to(s) == landmark and shape is :line(line) and fits(line, last) {
+      lines.push(line)
+    }
+  }
+
+  if lines.size < fewest_strokes { return last }
+  common_point(lines, [last]) else panic("they all fit its last place")
 }
 
 // Which of the `sought` landmarks each point is, if any. It's the one that more than half of its
@@ -50,7 +67,7 @@ pub fn recognize_points(
 }
 
 // A point that a line can vote for, and the strokes that it has.
-data Candidate { place: Vec, vote: Vote, strokes: List<Size> = [] }
+data Candidate { place: Vec, vote: Vote, origin: Origin, strokes: List<Size> = [] }
 
 // Notes where the landmarks are, and each line's vote. This is a part of every change that has the
 // points looked for again. `families` are those that showed before it, and their strokes have to
@@ -65,26 +82,28 @@ pub fn remember(edit sketch: Sketch, families: [Family]) {
   if in_use.is_empty() { return }
   shapes = List.filled_by(sketch.strokes.size, s => sketch.shape(s))
   var landmarks = sketch.landmarks, candidates = List<Candidate>()
-  for f, family in families {
+  for family in families {
     place = place_by_ink(sketch, shapes, family)
+    origin = match origin_of(sketch, family) {
+      :made => Origin.made
+      _ if candidates.count(it => it.origin != :made) < usual_points => :usual
+      else => :extra
+    }
+
     var vote = Vote.other
     if family.landmark is some(landmark) and in_use.has(landmark) {
-      origin = if f < usual_points { Origin.usual } else { Origin.extra }
       landmarks[landmark] = Landmark { place: Dot.at(place), bearing: family.bearing, origin }
       vote = :landmark(landmark)
     }
 
-    candidates.push(Candidate { place, vote, strokes: family.strokes })
+    candidates.push(Candidate { place, vote, origin, strokes: family.strokes })
   }
 
-  // A point that has gone gathers votes too, if there's room for it to come back.
+  // A point that doesn't show gathers votes too, if there's room for it.
   for landmark in in_use {
-    if families.size < most_points and not families.any(it => it.landmark == landmark) {
-      candidates.push(Candidate {
-        place: landmarks[landmark].place.vec(),
-        vote: :landmark(landmark),
-      })
-    }
+    if families.size >= most_points or families.any(it => it.landmark == landmark) { continue }
+    Landmark { place, origin, .. } = landmarks[landmark]
+    candidates.push(Candidate { place: place.vec(), vote: :landmark(landmark), origin })
   }
 
   votes = cast_votes(sketch, shapes, candidates)
@@ -99,12 +118,33 @@ fn place_by_ink(sketch: Sketch, shapes: [Shape], family: Family) -> Vec {
     else panic("a point has a home")
 }
 
-// A line votes for the point that the page found for it, or else for the one that it fits best.
+// A line votes for the point that the page found for it, or else for the one that it fits best. The
+// search doesn't weigh a point that was made by hand against the others, so that's done here: a
+// line crosses to or from one if it fits better there, and its own point can spare it.
 fn cast_votes(sketch: Sketch, shapes: [Shape], candidates: [Candidate]) -> List<Vote?> {
   places = candidates.map(it => it.place)
-  List.filled_by(shapes.size, s => {
-    line = try shapes[s].as_line()
+  var votes: List<Vote?> = List.filled(shapes.size, none)
+  var crossers = List<(F64, Size, Size, Size)>()
+  for s, shape in shapes {
+    line = shape.as_line() else continue
+    best = best_point(line, places)
     own = candidates.find_where(it => it.strokes.has(s) and sketch.given_to(s) is none)
-    some(candidates[own else try best_point(line, places)].vote)
+    from = own else best else continue
+    votes[s] = candidates[from].vote
+    if best is some(to) and to != from and [from, to].any(it => candidates[it].origin == :made) {
+      crossers.push((miss(line, places[to]) - miss(line, places[from]), s, from, to))
+    }
+  }
+
+  var spare = candidates.map(it => {
+    it.strokes.size - (if it.origin == :extra { fewest_for_extra_point } else { fewest_strokes })
   })
+
+  for (_, s, from, to) in crossers.sorted_by(it => it.0) {
+    if spare[from] <= 0 { continue }
+    spare[from] -= 1
+    votes[s] = candidates[to].vote
+  }
+
+  votes
 }

@@ -1,10 +1,10 @@
 import ./edit_helpers {
   dragged, drawing_of, drawn_on, erased, family_named, forgotten, given, groups, kept, picture,
-  reset,
+  reset, with_new_point,
 }
 import ./examples { Example }
 import ./geometry { distance, vec }
-import ./helpers { Ends, legs, room, ruled }
+import ./helpers { Ends, legs, room, ruled, strays }
 import ./pen
 import ./scene { Scene }
 
@@ -46,7 +46,6 @@ test "given lines count toward three, even if they're all that a point has" {
 }
 
 test "a point that's short of lines still counts as one of the usual three" {
-  strays: List<Ends> = [(540, 350, 490, 450), (740, 350, 790, 450), (730, 450, 760, 550)]
   sketch = drawn_on(erased(room_with_stray_given(), 8), strays)
   expect groups(sketch) == "Left 3 4 5, Right 6 7 8, Upright 0 1 2"
 }
@@ -92,4 +91,47 @@ test "giving a line to a point that has come back unpinned doesn't pin it" {
   sketch = drawn_on(erased(sketch, 2), [(500, 300, 500, 500), (600, 300, 630, 400)])
   sketch = given(sketch, [3], "Upright")
   expect groups(sketch) == "Upright 0 1 2 3" and not Scene.of(sketch).perspective.is_pinned()
+}
+
+test "a point that was made by hand leaves room for the usual three" {
+  sketch = drawn_on(with_new_point(drawing_of(strays), [0, 1, 2]), room)
+  expect groups(sketch) == "Left 6 7 8, Middle 0 1 2, Right 9 10 11, Upright 3 4 5"
+}
+
+// It runs to the strays' point, and is also within 6 degrees of plumb.
+const steep: Ends = (620, 350, 610, 450)
+
+test "a line takes a new point that it fits better, whichever came first" {
+  first = drawn_on(with_new_point(drawing_of(room + strays), [9, 10, 11]), [steep])
+  second = with_new_point(drawing_of(room + strays + [steep]), [9, 10, 11])
+  for sketch in [first, second] {
+    expect groups(sketch) == "Left 3 4 5, Middle 9 10 11 12, Right 6 7 8, Upright 0 1 2"
+  }
+}
+
+test "a new point takes no line that another can't spare" {
+  before = drawing_of(room[1..].list() + strays + [steep])
+  var sketch = with_new_point(before, [8, 9, 10])
+  for x in [0, 20, 40] {
+    expect groups(sketch) == "Left 2 3 4, Middle 8 9 10, Right 5 6 7, Upright 0 1 11"
+    sketch = drawn_on(sketch, [(x, 0, x + 5, 5)])
+  }
+}
+
+test "lines that all fit an old point can have a new one, and the old one keeps its name" {
+  cafe = Example.cafe.sketch()
+  scene = Scene.of(cafe)
+  own = scene.perspective.families[family_named(scene, "Left")].strokes
+  after = Scene.of(with_new_point(cafe, own[..3]))
+  expect after.perspective.families.size == 4
+  expect after.perspective.family_of(own[0]) == family_named(after, "Left 2")
+  expect after.perspective.families[family_named(after, "Left")].landmark is none
+}
+
+test "a point that's made while the others are pinned isn't, and outlasts their reset" {
+  leaning = dragged(drawing_of(room + strays), "Right", vec(1150.0, 250.0))
+  sketch = with_new_point(leaning, [9, 10, 11])
+  expect Scene.of(sketch).perspective.families.map(it => it.pin is none)
+    == [false, false, false, true]
+  expect picture(reset(sketch)) == picture(with_new_point(drawing_of(room + strays), [9, 10, 11]))
 }

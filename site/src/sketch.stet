@@ -10,8 +10,9 @@ pub data Mark { stroke: Size, dot: Size }
 // A vanishing point that's kept `at` a place by hand. `home` is where the strokes had put it.
 pub data Pin { home: Dot, at: Dot, bearing: Bearing, landmark: Size? = none }
 
-// A point is one of the three that a box has, or an extra one that needed more strokes to be found.
-pub type Origin = usual | extra
+// A point is one of the three that a box has, an extra one that needed more strokes to be found, or
+// one that was made by hand.
+pub type Origin = usual | extra | made
 
 // A vanishing point that lines have been given to, as it last showed. It keeps its number among the
 // sketch's landmarks for good, whatever its place and its name.
