@@ -8,7 +8,7 @@
   padding: 0.35rem;
   border: 0;
   border-radius: 10px;
-  background: var(--desk);
+  background: var(--paper);
   box-shadow: 0 0 0 1px #8884, 0 2px 8px #0002;
   pointer-events: auto;
 
@@ -28,4 +28,9 @@
   color: var(--hue);
 
   &::before { content: ""; width: 10px; height: 10px; border-radius: 50%; background: var(--hue) }
+}
+
+/* Two rows leave most of a phone's paper clear. */
+@media (max-width: 40rem) {
+  .choices button { padding-inline: 0.45rem; font-size: 0.85rem }
 }

@@ -1,5 +1,5 @@
 import math { pi }
-import test_tabs { BrowserTab, css, open_tab, wait }
+import test_tabs { BrowserTab, css, open_blank_tab, open_tab, wait }
 import ./examples { Example }
 import ./geometry { Dot, Vec, distance, heading, vec }
 import ./helpers { Ends, legs, room, strays, trace_of }
@@ -275,4 +275,70 @@ test "a new point takes three lines that fit one, goes with them and comes back"
     points = shown_stroke(tab, s).reversed()
     expect miss(points, vec(740.0, 150.0)) < 0.5 and miss(points, vec(640.0, 150.0)) > 10.0
   }
+}
+
+test "the keyboard reaches each choice, and keeps its place after one" {
+  tab = open_with(legs + [(600, 300, 630, 400)])
+  for key in ["shift+n", "x"] { tab.press(key) }
+  tab.focus("Upright vanishing point")
+  for (choice, told) in [
+    ("Give to Upright", "You gave"),
+    ("New point", "A new point takes"),
+    ("Keep as drawn", "You chose to keep"),
+    ("Let the page decide", "This line fits no point"),
+  ] {
+    tab.press("tab")
+    expect tab.is_focused(choice)
+    tab.press("enter")
+    expect hint(tab).starts_with(told)
+  }
+}
+
+test "on a phone, a finger can select a leg and reach all four choices" {
+  set_time_limit(2m)
+  tab = open_blank_tab()
+  tab.add_touch_screen()
+  tab.resize(390, 800)
+  tab.visit("/")
+  tab.type("Wobble", "0")
+  tab.tap("Select")
+  leg = middle_of(tab, 4)
+  tab.finger_down(paper(), leg.x, leg.y)
+  tab.finger_up()
+  expect hint(tab) == "This line's point is Upright."
+
+  expect not tab.overflows_horizontally(css("html"))
+  for box in tab.bounding_boxes(css("button")) {
+    expect box.x >= 0.0 and box.x + box.width <= 390.0 and box.y + box.height <= 800.0
+  }
+
+  for (choice, told) in [
+    ("Give to Left", "You gave this line to Left"),
+    ("New point", "A new point takes"),
+    ("Keep as drawn", "You chose to keep"),
+    ("Let the page decide", "This line's point is Upright."),
+  ] {
+    tab.tap(choice)
+    expect hint(tab).starts_with(told)
+  }
+}
+
+test "a tap that brings up the choices doesn't press the one that appears under it" {
+  tab = open_blank_tab()
+  tab.add_touch_screen()
+  tab.resize(390, 800)
+  tab.store(:local, "sketch", `{"sketch": {"strokes": []}}`)
+  tab.visit("/")
+  draw(tab, trace_of((20, 100, 20, 200)))
+  select(tab, [0])
+  (box, sheet) = (tab.bounding_box("Keep as drawn"), tab.bounding_box(paper()))
+  spot = vec(box.x + box.width / 2.0 - sheet.x, box.y + box.height / 2.0 - sheet.y)
+  tab.press("p")
+  draw(tab, [spot - vec(0.0, 100.0), spot])
+
+  tab.press("s")
+  tab.finger_down(paper(), spot.x, spot.y)
+  tab.finger_up()
+  settle()
+  expect hint(tab) == "This line fits no point, so it's left as drawn."
 }

@@ -12,6 +12,9 @@ pub table Command | label: Str                  | keys: Str {
   pencil          | "Pencil"                    | "p"
   eraser          | "Eraser"                    | "e"
   select          | "Select"                    | "s"
+  next_stroke | "Go to the next stroke" | "n"
+  previous_stroke | "Go to the stroke before" | "shift+n"
+  toggle_stroke | "Select or deselect it" | "x"
   undo            | "Undo"                      | "mod+z"
   redo            | "Redo"                      | "mod+shift+z"
   guides          | "Guides"                    | "g"
@@ -43,6 +46,11 @@ pub fn run(command: Command) {
     :pencil => paper.pick_up(:pencil)
     :eraser => paper.pick_up(:eraser)
     :select => paper.pick_up(:select)
+    :next_stroke | :previous_stroke => {
+      paper.pick_up(:select)
+      selection.step(if command == :next_stroke { 1 } else { -1 })
+    }
+    :toggle_stroke => selection.toggle_at_cursor()
     :undo => camera.follow_sheet(() => studio.step_back())
     :redo => camera.follow_sheet(() => studio.step_forward())
     :guides => studio.toggle_guides()

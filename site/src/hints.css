@@ -10,6 +10,8 @@
 }
 
 .help { width: min(42rem, 100vw - 2rem); max-width: none }
+h2:focus { outline: none }
+h3 { margin-block: 0.5rem 0 }
 ul { font-size: 0.875rem }
 .keys { display: block; columns: 2; column-gap: 2rem }
 .keys > :global(*) { break-inside: avoid }

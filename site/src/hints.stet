@@ -23,6 +23,8 @@ pub view Hint() {
       {text}
     } else if not selection.strokes.is_empty() {
       {reasons.describe(scene, selection.strokes)}
+    } else if selection.cursor is some(stroke) {
+      "Press X to select stroke {stroke + 1}, or N for the next."
     } else if reasons.warning(scene, scene.perspective.given_up) is some(text) {
       {text}
     } else if paper.tool == :select {
@@ -41,7 +43,7 @@ pub view Hint() {
 
 pub view Help(on.close) {
   <dialog.Dialog class="help" aria-label="How it works" on.close={on.close()}>
-    <h2>"How it works"</h2>
+    <h2 tabindex="-1" autofocus>"How it works"</h2>
     <p>
       "Edges that are parallel in a room seem to meet at a "
       <em>"vanishing point"</em>
@@ -60,6 +62,24 @@ pub view Help(on.close) {
       </li>
       <li>"Scroll, use two fingers, or press the arrow keys on the paper to move it."</li>
     </ul>
+    <h3>"When the page guesses wrong"</h3>
+    <p>
+      "Take "
+      <b>"Select"</b>
+      ", and click or tap a stroke, or drag a box round several. The page names a stroke's point, or says why it has none. Then you can choose:"
+    </p>
+    <ul>
+      <li>
+        <b>"Give to"</b>
+        " a point, even one that the lines don't fit. A line that would have to move too far is left as drawn."
+      </li>
+      <li><b>"New point"</b>" makes one where three or more lines aim."</li>
+      <li><b>"Keep as drawn"</b>" leaves any stroke just as you drew it."</li>
+      <li><b>"Let the page decide"</b>" forgets your choice."</li>
+    </ul>
+    <p>
+      "While Select is in hand, a spot marks each line that you gave, and a square each stroke that you kept."
+    </p>
     <shortcuts.Sheet class="keys" commands={commands.keyed}/>
     <footer><button class="primary" on.click={on.close()}>"Back to the sketch"</button></footer>
   </dialog.Dialog>

@@ -20,6 +20,7 @@ test "the help opens by its key, and closes" {
   tab = open_blank_sheet()
   tab.press("?")
   expect tab.has_text(role(:dialog), "Reset points")
+  expect tab.has_text(role(:dialog), "Let the page decide")
   tab.click("Back to the sketch")
   expect tab.count(role(:dialog)) == 0
 }

@@ -10,6 +10,7 @@ path {
 .tinted .stroke { stroke: var(--hue, var(--ink)) }
 .selected { stroke-width: calc(var(--nib) + 1px) }
 .halo { stroke: var(--glow); stroke-width: calc(var(--nib) + 10px) }
+.cursor { stroke: var(--ink); stroke-width: calc(var(--nib) + 18px); opacity: 0.25 }
 .box { stroke: var(--ink); stroke-dasharray: 5 4; fill: var(--glow); fill-opacity: 0.15 }
 .badge-kept { stroke: var(--ink); stroke-width: 9px; stroke-linecap: square }
 .badge-given { stroke: var(--hue, var(--ink)); stroke-width: 11px }

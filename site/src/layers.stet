@@ -47,9 +47,12 @@ pub view Tops() {
   </g>
 }
 
-// A glow behind each selected stroke.
+// A glow behind each selected stroke, and a wider one behind the one that the keyboard is on.
 pub view Halos() {
   <g>
+    if selection.cursor is some(s) and studio.shown.get(s) is some(dots) {
+      <path class="cursor" d={path_through(dots)}/>
+    }
     for s in selection.strokes {
       dots = studio.shown.get(s) else continue
       <path class="halo" d={path_through(dots)}/>

@@ -137,6 +137,8 @@ pub view Paper() {
       on.pointerdown={press(event)}
       on.pointermove={move(event)}
       on.pointerup={lift(event)}
+      // The click that follows a tap would land on any choice that has just appeared there.
+      on.touchend={if @tool == :select { event.prevent_default() }}
       on.pointercancel={interrupt(event)}
       on.pointerleave={@hover = none}
       on.wheel={scroll(event)}

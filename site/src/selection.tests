@@ -90,3 +90,15 @@ test "a finger that slips a little has still tapped" {
   tab.finger_up()
   expect selected(tab) == [0] and hint(tab) == "This line's point is Upright."
 }
+
+test "the keyboard goes from stroke to stroke, and selects them" {
+  tab = open_with(legs)
+  tab.press("x")
+  tab.press("shift+n")
+  expect tab.attribute("Select", "aria-pressed") == "true" and selected(tab) == []
+  expect tab.attribute(css(".cursor"), "d") == "M500,300 500,500"
+  for key in ["x", "n", "x", "n", "x", "x"] { tab.press(key) }
+  expect selected(tab) == [0, 2]
+  tab.press("p")
+  expect tab.count(css(".cursor")) == 0
+}
