@@ -2,7 +2,7 @@
 // that choice made for the `selected` strokes. One that changes nothing gives it back as it is.
 import ./bearing { Bearing }
 import ./geometry { Dot }
-import ./grouping { common_point }
+import ./grouping { best_point, common_point }
 import ./landmarks { remember }
 import ./leaning { hold_for }
 import ./perspective { Family, fewest_strokes, most_points }
@@ -94,6 +94,15 @@ pub fn make_point(scene: Scene, selected: [Size]) -> Sketch {
   made = Landmark { place: Dot.at(point), bearing: Bearing.of(lines, point), origin: :made }
   landmark = sketch.add_landmark(made, none)
   for s in strokes { sketch.choose(s, some(:give(landmark)), none) }
+
+  // Lines that fit the new point better take it too, unless that would crowd out another.
+  attracted = families.flat_map(family => family.strokes.filter(s => {
+    scene.shapes[s] is :line(line) and best_point(line, [family.home, point]) == 1
+  }))
+
+  var shared = copy sketch
+  remember(edit shared, families_without(scene, strokes + attracted))
+  if Scene.of(shared).perspective.families.size > families.size { return shared }
   remember(edit sketch, families_without(scene, strokes))
   sketch
 }

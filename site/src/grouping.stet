@@ -11,7 +11,7 @@ const most_refits = 24
 
 // A box has three directions. Any more need more strokes, so that a few strays don't make one up.
 pub const usual_points = 3
-pub const fewest_for_extra_point = 5
+const fewest_for_extra_point = 5
 
 // Finds the vanishing points, best supported first. `known` is how many the sketch already has,
 // and `unusual` is how many of those leave room for the usual three.

@@ -86,14 +86,15 @@ fn find_more(
   claim is_of(result, sketch, shapes)
 
   missing = sketch.landmarks_in_use().filter(it => not perspective.has_landmark(it))
-  var sought = missing.filter(it => landmarks.can_be_found(sketch, it))
+  var sought = missing.filter(it => landmarks.can_be_found(sketch, it)), misplaced = List<Size>()
   loop {
     carried = missing.filter(it => not sought.has(it))
     var found = copy perspective
     for landmark in carried {
       invariant is_of(found, sketch, shapes)
 
-      found.admit(carried_family(sketch, shapes, landmark, only_voters: true))
+      called = strokes_where(shapes.size, s => sketch.votes_for(s, landmark) and not misplaced.has(s))
+      found.admit(carried_family(sketch, shapes, landmark, called))
     }
 
     found = search(found, sketch, shapes, follows, sought)
@@ -102,12 +103,16 @@ fn find_more(
       continue
     }
 
+    more = landmarks.find_misplaced(sketch, shapes, found.families).filter(s => not misplaced.has(s))
+    misplaced += more
+    if not more.is_empty() { continue }
+
     // The carried points take any lines that are left over, and are listed last.
     for landmark in carried {
       invariant is_of(found, sketch, shapes)
 
       found.withdraw(landmark)
-      found.admit(carried_family(sketch, shapes, landmark))
+      found.admit(carried_family(sketch, shapes, landmark, strokes_where(shapes.size, _ => true)))
     }
 
     return found
@@ -218,12 +223,12 @@ fn found_family(
   Family { point: points[point], home: points[point], bearing, strokes, landmark }
 }
 
-// The lines that were given to a landmark, and those that fit it where it last was.
+// The lines that were given to a landmark, and those that are `called` and fit it where it last was.
 fn carried_family(
   sketch: Sketch,
   shapes: [Shape],
   landmark: Size,
-  only_voters: Bool = false,
+  called: [Size],
 ) -> Family {
   claim is_earned(result, sketch, shapes) and result.pin is none
 
@@ -234,7 +239,7 @@ fn carried_family(
       and if sketch.given_to(s) is some(own) {
         landmark == own
       } else {
-        fits(line, point) and (not only_voters or sketch.votes_for(s, landmark))
+        fits(line, point) and called.has(s)
       }
   })
 

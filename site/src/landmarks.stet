@@ -1,8 +1,8 @@
 // Keeps track of the points that lines have been given to. The points are found afresh after every
 // change, so each line remembers the one that it had, and those votes say which is which.
-import ./convergence { fits, miss }
+import ./convergence { fits }
 import ./geometry { Dot, Vec }
-import ./grouping { best_point, common_point, fewest_for_extra_point, usual_points }
+import ./grouping { best_point, common_point, usual_points }
 import ./leaning { places_of }
 import ./perspective { Family, fewest_strokes, most_points }
 import ./shapes { Line, Shape }
@@ -34,6 +34,21 @@ pub fn place_of(sketch: Sketch, shapes: [Shape], landmark: Size) -> Vec {
 
   if lines.size < fewest_strokes { return last }
   common_point(lines, [last]) else panic("they all fit its last place")
+}
+
+// The lines that have only taken a point that was made by hand, and fit another family's better.
+// One that's short of given lines can't spare them.
+pub fn find_misplaced(sketch: Sketch, shapes: [Shape], families: [Family]) -> List<Size> {
+  found =
+    families.filter(it => it.pin is none and origin_of(sketch, it) != :made).map(it => it.point)
+  families.flat_map(family => {
+    takers = family.strokes.filter(s => sketch.given_to(s) is none)
+    can_spare = family.strokes.size - takers.size >= fewest_strokes
+    if family.pin is not none or origin_of(sketch, family) != :made or not can_spare { return [] }
+    takers.filter(s => {
+      shapes[s] is :line(line) and found.any(other => best_point(line, [family.point, other]) == 1)
+    })
+  })
 }
 
 // Which of the `sought` landmarks each point is, if any. It's the one that more than half of its
@@ -118,33 +133,12 @@ fn place_by_ink(sketch: Sketch, shapes: [Shape], family: Family) -> Vec {
     else panic("a point has a home")
 }
 
-// A line votes for the point that the page found for it, or else for the one that it fits best. The
-// search doesn't weigh a point that was made by hand against the others, so that's done here: a
-// line crosses to or from one if it fits better there, and its own point can spare it.
+// A line votes for the point that the page found for it, or else for the one that it fits best.
 fn cast_votes(sketch: Sketch, shapes: [Shape], candidates: [Candidate]) -> List<Vote?> {
   places = candidates.map(it => it.place)
-  var votes: List<Vote?> = List.filled(shapes.size, none)
-  var crossers = List<(F64, Size, Size, Size)>()
-  for s, shape in shapes {
-    line = shape.as_line() else continue
-    best = best_point(line, places)
+  List.filled_by(shapes.size, s => {
+    line = try shapes[s].as_line()
     own = candidates.find_where(it => it.strokes.has(s) and sketch.given_to(s) is none)
-    from = own else best else continue
-    votes[s] = candidates[from].vote
-    if best is some(to) and to != from and [from, to].any(it => candidates[it].origin == :made) {
-      crossers.push((miss(line, places[to]) - miss(line, places[from]), s, from, to))
-    }
-  }
-
-  var spare = candidates.map(it => {
-    it.strokes.size - (if it.origin == :extra { fewest_for_extra_point } else { fewest_strokes })
+    some(candidates[own else try best_point(line, places)].vote)
   })
-
-  for (_, s, from, to) in crossers.sorted_by(it => it.0) {
-    if spare[from] <= 0 { continue }
-    spare[from] -= 1
-    votes[s] = candidates[to].vote
-  }
-
-  votes
 }

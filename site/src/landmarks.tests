@@ -4,7 +4,7 @@ import ./edit_helpers {
 }
 import ./examples { Example }
 import ./geometry { distance, vec }
-import ./helpers { Ends, legs, room, ruled, strays }
+import ./helpers { Ends, legs, room, ruled, strays, three_chairs }
 import ./pen
 import ./scene { Scene }
 
@@ -109,6 +109,12 @@ test "a line takes a new point that it fits better, whichever came first" {
   }
 }
 
+test "a leg that has taken a new point leaves it for Upright, once there is one" {
+  sketch = drawn_on(with_new_point(drawing_of(strays), [0, 1, 2]), [(610, 350, 610, 450)])
+  expect groups(sketch) == "Middle 0 1 2 3"
+  expect groups(drawn_on(sketch, legs)) == "Middle 0 1 2, Upright 3 4 5 6"
+}
+
 test "a new point takes no line that another can't spare" {
   before = drawing_of(room[1..].list() + strays + [steep])
   var sketch = with_new_point(before, [8, 9, 10])
@@ -134,4 +140,16 @@ test "a point that's made while the others are pinned isn't, and outlasts their 
   expect Scene.of(sketch).perspective.families.map(it => it.pin is none)
     == [false, false, false, true]
   expect picture(reset(sketch)) == picture(with_new_point(drawing_of(room + strays), [9, 10, 11]))
+}
+
+// In each of these, the old point would be left with too little to be found by.
+test "a new point leaves other lines alone, if taking them would crowd out their point" {
+  sketch = three_chairs(each(12, 21, 51, 124, 187))
+  families = Scene.of(sketch).perspective.families
+  for family in families.filter(it => it.strokes.size >= 7) {
+    for first in 0..=family.strokes.size - 3 {
+      after = Scene.of(with_new_point(sketch, family.strokes[first..first + 3]))
+      expect after.perspective.families.count(it => it.landmark is none) >= families.size
+    }
+  }
 }
