@@ -1,9 +1,13 @@
+import json
+import random
 import ./edit_helpers {
-  dragged, drawing_of, drawn_on, forgotten, given, groups, kept, picture, reset, with_new_point,
+  dragged, drawing_of, drawn_on, erased, forgotten, given, groups, kept, picture, reset,
+  with_new_point,
 }
 import ./examples { Example }
 import ./geometry { vec }
-import ./helpers { aimed, legs, room, sketch_of }
+import ./helpers { add_trace, aimed, legs, room, sketch_of, three_chairs }
+import ./leaning { move_point }
 import ./legend
 import ./sketch { Choice }
 
@@ -89,6 +93,104 @@ test "there's no room for a seventh point" {
 }
 
 test "the lines of any point that the page found can have a new one" (seed: u8) {
-  scene = Scene.of(helpers.three_chairs(seed))
+  scene = Scene.of(three_chairs(seed))
   for family in scene.perspective.families { expect make_point(scene, family.strokes) succeeds }
+}
+
+// What a person has asked of a stroke. Lines that were given together share a `party`.
+type Wish = nothing | kept_as_drawn | gave(party: Int)
+
+// A sketch, and the choices in it as the person would remember them.
+data Session { sketch: Sketch, wishes: List<Wish>, parties: Int = 0 }
+
+fn Session.give(edit self, scene: Scene, selected: [Size], company: [Size]) {
+  @parties += 1
+  wish = company.map(s => @wishes[s]).first_where(it => it is :gave(_)) else :gave(@parties)
+  for s in lines_among(scene.sketch, selected) { @wishes[s] = wish }
+}
+
+fn Session.take_step(edit self, edit rng: random.Rng, more_ink: [List<Dot>]) {
+  scene = Scene.of(@sketch)
+  (families, first) = (scene.perspective.families, rng.below(@wishes.size))
+  family = if families.is_empty() { none } else { some(Size(rng.below(families.size))) }
+  pool = if family is some(f) and rng.below(2) == 0 {
+    families[f].strokes
+  } else {
+    List.filled_by(@wishes.size, s => Size(s))
+  }
+
+  selected = Set.of(List.filled_by(1 + rng.below(4), _ => pool[rng.below(pool.size)])).keys()
+  match rng.below(10) {
+    0 | 1 if family is some(f) => {
+      @sketch = give(scene, selected, f)
+      @give(scene, selected, families[f].strokes)
+    }
+    2 | 3 => {
+      @sketch = make_point(scene, selected) catch _ { return }
+      @give(scene, selected, [])
+    }
+    4 => {
+      @sketch = keep_as_drawn(scene, selected)
+      for s in selected { @wishes[s] = :kept_as_drawn }
+    }
+    5 => {
+      @sketch = let_page_decide(scene, selected)
+      for s in selected { @wishes[s] = :nothing }
+    }
+    6 if family is some(f) => {
+      to = families[f].point + vec(rng.float() - 0.5, rng.float() - 0.5) * 300.0
+      return move_point(edit @sketch, scene.perspective, f, to)
+    }
+    7 => @sketch = reset(@sketch)
+    8 if @wishes.size > 1 => {
+      @sketch = erased(@sketch, first)
+      _ = @wishes.remove(first)
+    }
+    else => {
+      add_trace(edit @sketch, more_ink[rng.below(more_ink.size)].map(dot => dot.vec()))
+      @wishes.push(:nothing)
+    }
+  }
+
+  // Only a drag pins a point.
+  pins = families.filter_map(it => it.pin)
+  expect Scene.of(@sketch).perspective.families.filter_map(it => it.pin).all(it => pins.has(it))
+}
+
+fn Session.expect_wishes_stand(self) {
+  saved = json.decode<Sketch>(json.encode(@sketch))
+  scene = Scene.of(saved)
+  perspective = scene.perspective
+  for s, wish in @wishes {
+    expect (wish is :nothing) == (saved.strokes[s].choice is none)
+    if wish is :kept_as_drawn { expect scene.is_fixed[s] }
+    if wish is not :gave(_) { continue }
+
+    // Those of a party that can stand have one point or none, and three of them are enough for it.
+    party = List
+      .filled_by(@wishes.size, it => Size(it))
+      .filter(it => @wishes[it] == wish and not perspective.given_up.has(it))
+    points = Set.of(party.map(it => perspective.family_of(it)))
+    expect points.size <= 1
+    if party.size >= 3 and perspective.families.size < 6 { expect not points.has(none) }
+  }
+
+  // A nudge changes no stroke's point.
+  first = perspective.families.first() else return
+  var nudged = copy saved
+  move_point(edit nudged, perspective, 0, first.point + vec(1.0, 0.0))
+  expect Scene.of(nudged).perspective.families.map(it => it.strokes)
+    == perspective.families.map(it => it.strokes)
+}
+
+test "choices stand through any drawing, erasing, dragging and saving" (seed: u16) {
+  set_time_limit(3m)
+  var rng = random.new(seed)
+  ink = three_chairs(seed).ink()
+  sketch = sketch_of(ink[..6 + Int(seed) % 20].map(dots => dots.map(dot => dot.vec())))
+  var session = Session { sketch, wishes: List.filled(sketch.strokes.size, :nothing) }
+  for _ in 0..20 {
+    session.take_step(edit rng, ink)
+    session.expect_wishes_stand()
+  }
 }
