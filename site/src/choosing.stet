@@ -7,30 +7,42 @@ import ./landmarks { remember }
 import ./leaning { hold_for }
 import ./perspective { Family, fewest_strokes, most_points }
 import ./scene { Scene }
-import ./sketch { Hold, Landmark, Sketch }
+import ./sketch { Choice, Hold, Landmark, Sketch }
+
+// Just these strokes have been given the choice, and no stroke's ink, joints or gaps have changed.
+// Nor has a point been pinned.
+spec fn is_chosen(before: Sketch, after: Sketch, strokes: [Size], choice: Choice?) -> Bool {
+  after.pins.size == before.pins.size
+    and after.strokes.size == before.strokes.size
+    and every s, stroke in after.strokes {
+      was = before.strokes[s]
+      (stroke.dots, stroke.joints, stroke.ties) == (was.dots, was.joints, was.ties)
+        and stroke.choice == if strokes.has(s) { choice } else { was.choice }
+    }
+}
 
 pub fn keep_as_drawn(scene: Scene, selected: [Size]) -> Sketch {
+  claim is_chosen(scene.sketch, result, selected, some(:keep))
+
   var sketch = scene.sketch
   changed = selected.filter(s => sketch.strokes[s].choice is not some(:keep))
   if changed.is_empty() { return sketch }
-  for s in changed { sketch.choose(s, some(:keep), none) }
+  sketch.choose(changed, some(:keep), _ => none)
   remember(edit sketch, families_without(scene, changed))
   sketch
 }
 
 // While points are pinned, the page doesn't look for their lines again, so this does.
 pub fn let_page_decide(scene: Scene, selected: [Size]) -> Sketch {
+  claim is_chosen(scene.sketch, result, selected, none)
+
   var sketch = scene.sketch
   changed = selected.filter(s => sketch.strokes[s].choice is not none)
   if changed.is_empty() { return sketch }
-  for s in changed {
-    hold = match sketch.drawn_shape(s) {
-      :line(line) => hold_for(line, scene.sketch, scene.perspective.families)
-      else => none
-    }
-
-    sketch.choose(s, none, hold)
-  }
+  sketch.choose(changed, none, s => {
+    line = try scene.sketch.drawn_shape(s).as_line()
+    hold_for(line, scene.sketch, scene.perspective.families)
+  })
 
   remember(edit sketch, families_without(scene, changed))
   sketch
@@ -43,6 +55,9 @@ pub fn lines_among(sketch: Sketch, selected: [Size]) -> List<Size> {
 
 // `to` is the number of one of the scene's families.
 pub fn give(scene: Scene, selected: [Size], to: Size) -> Sketch {
+  spec own = scene.perspective.families[to].landmark else scene.sketch.landmarks.size
+  claim is_chosen(scene.sketch, result, lines_among(scene.sketch, selected), some(:give(own)))
+
   family = scene.perspective.families[to]
   var sketch = scene.sketch
 
@@ -59,10 +74,7 @@ pub fn give(scene: Scene, selected: [Size], to: Size) -> Sketch {
     family.pin,
   )
 
-  for s in changed {
-    sketch.choose(s, some(:give(landmark)), hold_to(scene.sketch, s, family))
-  }
-
+  sketch.choose(changed, some(:give(landmark)), s => hold_to(scene.sketch, s, family))
   var families = families_without(scene, changed)
   families[to].landmark = landmark
   remember(edit sketch, families)
@@ -84,6 +96,12 @@ pub table Refusal | message: Str {
 
 // Makes a point where the selected lines aim, and gives them to it.
 pub fn make_point(scene: Scene, selected: [Size]) -> Sketch {
+  spec chosen = lines_among(scene.sketch, selected)
+  claim if succeeds { chosen.size >= 3 and scene.perspective.families.size < 6 }
+  claim if succeeds {
+    is_chosen(scene.sketch, result, chosen, some(:give(scene.sketch.landmarks.size)))
+  }
+
   var sketch = scene.sketch
   (strokes, families) = (lines_among(sketch, selected).sorted(), scene.perspective.families)
   if strokes.size < fewest_strokes { fail Refusal.too_few_lines }
@@ -93,7 +111,7 @@ pub fn make_point(scene: Scene, selected: [Size]) -> Sketch {
 
   made = Landmark { place: Dot.at(point), bearing: Bearing.of(lines, point), origin: :made }
   landmark = sketch.add_landmark(made, none)
-  for s in strokes { sketch.choose(s, some(:give(landmark)), none) }
+  sketch.choose(strokes, some(:give(landmark)), _ => none)
 
   // Lines that fit the new point better take it too, unless that would crowd out another.
   attracted = families.flat_map(family => family.strokes.filter(s => {

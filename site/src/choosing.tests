@@ -9,7 +9,6 @@ import ./geometry { vec }
 import ./helpers { add_trace, aimed, legs, room, sketch_of, three_chairs }
 import ./leaning { move_point }
 import ./legend
-import ./sketch { Choice }
 
 test "a kept oval has no say in the seats, and a kept line has none in the points" {
   cafe = Example.cafe.sketch()

@@ -12,9 +12,9 @@ pub table Command | label: Str                  | keys: Str {
   pencil          | "Pencil"                    | "p"
   eraser          | "Eraser"                    | "e"
   select          | "Select"                    | "s"
-  next_stroke | "Go to the next stroke" | "n"
-  previous_stroke | "Go to the stroke before" | "shift+n"
-  toggle_stroke | "Select or deselect it" | "x"
+  next_stroke     | "Go to the next stroke"     | "n"
+  previous_stroke | "Go to the stroke before"   | "shift+n"
+  toggle_stroke   | "Select or deselect it"     | "x"
   undo            | "Undo"                      | "mod+z"
   redo            | "Redo"                      | "mod+shift+z"
   guides          | "Guides"                    | "g"

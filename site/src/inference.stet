@@ -93,7 +93,8 @@ fn find_more(
     for landmark in carried {
       invariant is_of(found, sketch, shapes)
 
-      called = strokes_where(shapes.size, s => sketch.votes_for(s, landmark) and not misplaced.has(s))
+      called =
+        strokes_where(shapes.size, s => sketch.votes_for(s, landmark) and not misplaced.has(s))
       found.admit(carried_family(sketch, shapes, landmark, called))
     }
 
@@ -103,7 +104,8 @@ fn find_more(
       continue
     }
 
-    more = landmarks.find_misplaced(sketch, shapes, found.families).filter(s => not misplaced.has(s))
+    more =
+      landmarks.find_misplaced(sketch, shapes, found.families).filter(s => not misplaced.has(s))
     misplaced += more
     if not more.is_empty() { continue }
 
@@ -223,13 +225,9 @@ fn found_family(
   Family { point: points[point], home: points[point], bearing, strokes, landmark }
 }
 
-// The lines that were given to a landmark, and those that are `called` and fit it where it last was.
-fn carried_family(
-  sketch: Sketch,
-  shapes: [Shape],
-  landmark: Size,
-  called: [Size],
-) -> Family {
+// The lines that were given to a landmark, and those that are `called` and fit it where it last
+// was.
+fn carried_family(sketch: Sketch, shapes: [Shape], landmark: Size, called: [Size]) -> Family {
   claim is_earned(result, sketch, shapes) and result.pin is none
 
   (point, bearing) =

@@ -54,6 +54,8 @@ pub fn hold_new_strokes(edit sketch: Sketch, perspective: Perspective, first: Si
       or (s >= first and is_rightly_held(stroke, perspective))
   }
 
+  claim keeps_choices(old sketch, sketch)
+
   families = perspective.families
   for s in first..sketch.strokes.size {
     invariant every t, stroke in sketch.strokes {
@@ -99,8 +101,13 @@ pub fn hold_for(line: Line, sketch: Sketch, families: [Family]) -> Hold? {
   Hold { pin: try pins[best], drawn_toward: Dot.at(places[best]) }
 }
 
+spec fn keeps_choices(before: Sketch, after: Sketch) -> Bool {
+  after.strokes.size == before.strokes.size
+    and every s, stroke in after.strokes { stroke.choice == before.strokes[s].choice }
+}
+
 pub fn release(edit sketch: Sketch) {
-  claim sketch.pins.is_empty()
+  claim sketch.pins.is_empty() and keeps_choices(old sketch, sketch)
 
   sketch.set_pins([], List.filled(sketch.strokes.size, none))
 }

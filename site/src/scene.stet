@@ -47,6 +47,20 @@ pub type Scene {
       == (@shapes[s] is not :oval(_)
         and every family in @perspective.families { not family.strokes.has(s) })
   }
+  // A stroke that's kept as drawn is one of them, whatever its shape.
+  claim every s, stroke in @sketch.strokes {
+    if stroke.choice is some(:keep) { @is_fixed[s] }
+  }
+  // Lines that were given to one point never show with different ones.
+  claim every i, family in @perspective.families {
+    every j, other in @perspective.families {
+      i == j or every a in family.strokes {
+        every b in other.strokes {
+          @sketch.given_to(a) is none or @sketch.given_to(a) != @sketch.given_to(b)
+        }
+      }
+    }
+  }
   claim is_welded(@sketch, @is_fixed, @follows, @straight, 0)
   claim @perspective.is_pinned() or all_stand_true(@sketch, @follows, @perspective, @straight)
 

@@ -270,20 +270,28 @@ pub fn Sketch.hold(edit self, stroke: Size, hold: Hold) {
 }
 
 // A stroke starts afresh with each choice, so it's no longer given up or held as it was.
-pub fn Sketch.choose(edit self, stroke: Size, choice: Choice?, hold: Hold?) {
+pub fn Sketch.choose(edit self, chosen: [Size], choice: Choice?, hold_of: fn(Size) -> Hold?) {
   claim @strokes.size == old @strokes.size and @pins == old @pins
   claim every s, before in old @strokes {
     @strokes[s]
-      == if s == stroke { Stroke { ..before, choice, hold, is_given_up: false } } else { before }
+      == if chosen.has(s) {
+        Stroke { ..before, choice, hold: @strokes[s].hold, is_given_up: false }
+      } else {
+        before
+      }
   }
 
-  @strokes[stroke].choice = choice
-  @strokes[stroke].hold = hold
-  @strokes[stroke].is_given_up = false
+  for s, edit stroke in @strokes {
+    if not chosen.has(s) { continue }
+    stroke.hold = hold_of(s)
+    stroke.choice = choice
+    stroke.is_given_up = false
+  }
 }
 
 // Returns the new landmark's number. If its point is pinned, that's by `pin`.
 pub fn Sketch.add_landmark(edit self, landmark: Landmark, pin: Size?) -> Size {
+  claim result == old @landmarks.size
   claim @strokes == old @strokes and @pins.size == old @pins.size
 
   number = @landmarks.size
