@@ -88,6 +88,27 @@ test "two tabs add to one sketch, and neither can undo the other's stroke" {
   expect first.is_disabled("Undo")
 }
 
+test "a leaning sketch that was saved before there were choices opens, and takes one" {
+  held = `"joints":[null,null],"hold":{"pin":0,"drawn_toward":{"x":300,"y":-9999900}},"ties":[],"is_given_up":false`
+  strokes = [3000, 3300, 3600].map(x => {
+    "\{\"dots\":[\{\"x\":{x},\"y\":3000\},\{\"x\":{x},\"y\":3400\}],{held}\}"
+  })
+
+  pins = `"pins":[{"home":{"x":300,"y":-9999900},"at":{"x":6000,"y":0},"bearing":"upright"}]`
+  tab = open_blank_sheet()
+  tab.store(
+    :local,
+    "sketch",
+    "\{\"sketch\":\{\"strokes\":[{strokes.join(",")}],{pins},\"joints_made\":0\}\}",
+  )
+  tab.reload()
+  wait(3s)
+  expect legend(tab) == ["Upright 3 strokes"] and tab.is_enabled("Reset points")
+  before = shown_stroke(tab, 0)
+  page_helpers.overrule(tab, [0], "Give to Upright")
+  expect tab.count(css(".badge-given")) == 1 and shown_stroke(tab, 0) == before
+}
+
 test "a saved sketch that's damaged gives way to the café" {
   tab = open_fan()
   tab.store(:local, "sketch", `{"sketch": {"strokes": [{"dots": [], "joints": [1]}]}}`)
