@@ -19,9 +19,10 @@ It opens on a beginner's café. **New** has a blank sheet and two more examples.
   A handle with an arrow stands for a point that's off the screen. Handles that would overlap move
   apart once you let go. A drag pins all the points that there are, and new strokes can aim at
   them, until you press **Reset points**. One that's found later is pinned by the next drag.
-- **Select** strokes with a click, a tap or a box, to see what the page made of them and overrule it.
-  **Give to** gives lines to a point, **New point** makes one where they aim, **Keep as drawn** treats
-  any stroke like a doodle, and **Let the page decide** forgets your choice.
+- **Select** strokes with a click, a tap or a box, or with the keys N and X, to see what the page
+  made of them and overrule it. **Give to** gives lines to a point, **New point** makes one where
+  they aim, **Keep as drawn** treats any stroke like a doodle, and **Let the page decide** forgets
+  your choice. Under Select, a spot marks each line that you gave, and a square each kept stroke.
 - **Slide** from Straight to As drawn to bring the wobble back.
 - There's an eraser, undo, zoom and an SVG download, and `?` lists the keys. The arrow keys move the
   paper while it has the focus. It holds still during a stroke. The sketch is saved in the browser.
@@ -29,11 +30,12 @@ It opens on a beginner's café. **New** has a blank sheet and two more examples.
 ## The rules, and what's proved
 
 **Each stroke belongs to at most one vanishing point, and no point has fewer than three strokes.**
-Both are proved (perspective.stet), also after erasing and dragging. It's proved too that those
-strokes were recognized as straight lines and, until the points are pinned by a drag, that each
-passes the test for fitting its point (inference.stet, scene.stet). A drag holds each stroke to the
-point that it had, and a later one is only held to a point that it fits best (leaning.stet). That a
-stroke which fits a point does get one is only tested, and so is that a drag finds no new point.
+Both are proved (perspective.stet), also after erasing, dragging and any choice, and so is that
+there are at most six points. It's proved too that those strokes were recognized as straight lines
+and, until the points are pinned by a drag, that each passes the test for fitting its point, unless
+you gave it (inference.stet, scene.stet). A drag holds each stroke to the point that it had, and one
+that's drawn later is only held to a point that it fits best (leaning.stet). That a stroke which
+fits a point does get one is only tested, and so is that a drag finds no new point.
 
 **Until you drag a point, a line only has one if it stands true.** This leaves out followers, which
 are described below. At Straight, a line stands true if all of these hold:
@@ -45,19 +47,36 @@ are described below. At Straight, a line stands true if all of these hold:
 
 The page checks this of every sketch, and it's proved that the picture at Straight has passed that
 check (standing.stet, scene.stet). The check's own measuring, and that of the pieces, is only
-tested. A drag ends the check, and eases the limit little by little as the piece leans.
+tested. A drag ends the check, and eases the limit little by little as the piece leans. It's only
+tested that a line in a chair is straight to half a pixel unless the places where it's held bend it.
+In a crowded piece, one that has a joint on its side can use the whole 2 pixels.
 
 **A line whose joints don't let it stand true is *given up*, and left as drawn.** A point that's
 then left with two strokes goes. A line that it had only dragged out of place keeps its point, and
 it gets its own back when what held it is erased, unless a point is pinned. It's proved that a
 given-up line has no point, and that one which was given up at a drag stays so while a point is
-pinned (perspective.stet, leaning.stet, scene.stet). Which lines are given up, that they're no more
-than is needed, and that the search for them ends, are only tested (giving_up.stet).
+pinned, unless you make a new choice for it (perspective.stet, leaning.stet, scene.stet). Which
+lines are given up, that they're no more than is needed, and that the search for them ends, are only
+tested (giving_up.stet).
 
-**Your choice stands until you change or undo it.** A stroke that you keep is never straightened, a
-line that you gave has that point or none, and lines that you gave to one point never show with
-different ones. A given line counts toward its point's three strokes, and has to stand true like any
-other. If its point goes, it's left as drawn until that has three again.
+**Your choice stands until you change or undo it.** It's proved that a choice is recorded for just
+the selected strokes, passing over ovals and doodles where it gives lines, and that it changes no
+ink or joint and adds no pin (choosing.stet). It's proved that adding, erasing, dragging and
+resetting keep every choice (sketch.stet, leaning.stet), and that in any sketch (scene.stet):
+
+- A stroke that you keep has no point and isn't a seat, so it's left as drawn, as described below.
+- A line that you gave has the point that the page counts as that one, or none.
+- Lines that you gave to one point never show with different ones.
+
+Which point counts as that one is only tested (landmarks.stet). So is that a given line does take
+its point, that it counts toward the three, that one which doesn't fit doesn't pull, and that a new
+point crowds out no other.
+
+**A point is the same one as before if most of its lines had it.** The page finds the points afresh
+after each change, and each line votes for the point that it had, or if it had none, for the one
+that it fitted best. A point is the same if more than half of its lines' votes, and at least two,
+are for the old one. If none is, or if you made the point, it stays where it last was, with the
+lines that you gave it and those that fit it there. It shows whenever those come to three.
 
 **A later stroke gives way to the corner that it's drawn on.** A stroke is a *follower* if it's
 joined more than 20 pixels, across or down, from the earlier ink there, as when the corner was
@@ -145,13 +164,27 @@ second in which strokes ease there.
 - Circles and upright ovals aren't seats, and are left as drawn. So is a four-sided loop that can't
   be cut, as when a side is under 22 pixels, and a long one with straight sides and round ends.
 - There are at most six vanishing points, and those after the third need five strokes to be found.
-- One earlier sketch is kept. A browser that's killed can lose its last minute of saves.
+  One that you made doesn't count toward the first three. With six showing, New point is refused.
+- A given line pulls on its point only if that's the one that it fits best. A point that you made is
+  placed by its given lines alone, and isn't stood plumb or leveled. It lasts while it has any.
+- Lines that fit a new point better than their own take it as it's made, unless that would crowd out
+  a point. The lines that you selected leave their old point anyway, which can then go.
+- While points are pinned, a line that you give swings all the way to its point, even if it had been
+  given up. One that you let the page decide takes the point that it fits best, at any place where
+  that has been. A pinned point that goes comes back unpinned, and a new line prefers one that
+  shows.
+- A kept stroke that's a follower goes along with its corner, as a doodle does.
+- The selection outlasts a choice, and the undoing of one, but not a change to the ink. A click
+  takes the nearest stroke within 8 pixels, or 14 for a finger.
+- One earlier sketch is kept, and choices alone don't make an example count as one. A browser that's
+  killed can lose its last minute of saves.
 - The keyboard does everything but draw and erase.
 
 With no GPU, dragging a point ran at 30 to 70 frames a second in the café, which has about 125
 strokes, and at under 20 in a tangle of 500 that nearly all touch. Until a point is pinned, each
 stroke looks again for the lines to give up. That makes no difference in the café, but a stroke took
-a quarter of a second among 39 chairs, and up to 2 seconds in that tangle.
+a quarter of a second among 39 chairs, and up to 2 seconds in that tangle. A choice takes about as
+long as a stroke, and New point twice that.
 
 ## The code
 
@@ -164,13 +197,16 @@ It's all in site/src. A trace goes through these in order, and none of them has 
 | shapes | Tell lines and ovals from doodles |
 | convergence, grouping, horizon, inference, perspective | Find the vanishing points |
 | leaning | Pin the points that are moved by hand |
+| choosing, landmarks | Overrule the page, and keep track of the points that lines were given to |
 | seats, frame, rails, leash, least_squares, straighten | Propose a straightened picture |
 | standing, giving_up | Check its lines, and choose which to leave as drawn |
 | weld, scene | Hold any proposal to the rules |
 
-studio, camera and easing have the page's state, and app is the top of its views. The examples are
-drawn by a simulated shaky hand (hand, easel, furniture), and get no help with their perspective.
+studio, selection, camera and easing have the page's state, and app is the top of its views. The
+examples are drawn by a simulated shaky hand (hand, easel, furniture), and get no help with their
+perspective.
 
 Of Stet's parts it uses the look, icons, menus, dialog, tooltips, shortcuts, undo, gestures and
 zoomable's buttons. It leaves out `Zoomable` itself, which is for a picture that has edges and pans
-on a drag. This paper has no edges, and a drag draws on it.
+on a drag. This paper has no edges, and a drag draws on it. The choices are plain buttons and not a
+menu, so that each takes one tap and the points' colors show.
