@@ -171,8 +171,8 @@ second in which strokes ease there.
   a point. The lines that you selected leave their old point anyway, which can then go.
 - While points are pinned, a line that you give swings all the way to its point, even if it had been
   given up. One that you let the page decide takes the point that it fits best, at any place where
-  that has been. A pinned point that goes comes back unpinned, and a new line prefers one that
-  shows.
+  that has been. A pinned point that goes comes back unpinned, and a new line that also fits a point
+  which is still pinned takes that one instead.
 - A kept stroke that's a follower goes along with its corner, as a doodle does.
 - The selection outlasts a choice, and the undoing of one, but not a change to the ink. A click
   takes the nearest stroke within 8 pixels, or 14 for a finger.
