@@ -23,11 +23,12 @@ test "a line that doesn't fit takes its point, and doesn't pull on any" {
 }
 
 test "giving lines to the point that they have moves nothing" {
+  count = each(1, 3)
   for sketch in [Example.cafe.sketch(), Example.chair.sketch(), drawing_of(room)] {
     scene = Scene.of(sketch)
     for name in ["Upright", "Left", "Right"] {
       own = scene.perspective.families[family_named(scene, name)].strokes
-      expect picture(given(sketch, own[..each(1, 3)], name)) == scene.picture(0)
+      expect picture(given(sketch, own[..count], name)) == scene.picture(0)
     }
   }
 }
