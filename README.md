@@ -8,6 +8,13 @@ experimental. It has only been tried in Chromium.
     stet test --scripts    # runs the tests, of which the page's need Chromium
     stet prove             # proves the claims
 
+## A question for the owner
+
+**What should a move do to a stroke that's joined to one that isn't selected?** Corners have to stay
+joined and ink has to keep its shape, so for now the whole piece comes along, and the page says so.
+That means you can't move one rung of a chair, or pull a stool away from a table that it's joined
+to. To allow those, a move would have to undo joints, which the brief rules out.
+
 ## Using it
 
 It opens on a beginner's café. **New** has a blank sheet and two more examples. It also has
@@ -23,9 +30,12 @@ It opens on a beginner's café. **New** has a blank sheet and two more examples.
   made of them and overrule it. **Give to** gives lines to a point, **New point** makes one where
   they aim, **Keep as drawn** treats any stroke like a doodle, and **Let the page decide** forgets
   your choice. Under Select, a spot marks each line that you gave, and a square each kept stroke.
+- **Move** the selection by dragging one of its strokes, or with the arrow keys, which move it by 1
+  paper pixel, or 10 with Shift. Escape puts back a drag.
 - **Slide** from Straight to As drawn to bring the wobble back.
-- There's an eraser, undo, zoom and an SVG download, and `?` lists the keys. The arrow keys move the
-  paper while it has the focus. It holds still during a stroke. The sketch is saved in the browser.
+- There's an eraser, undo, zoom and an SVG download, and `?` lists the keys. With nothing selected,
+  the arrow keys move the paper while it has the focus. It holds still during a stroke. The sketch
+  is saved in the browser.
 
 ## The rules, and what's proved
 
@@ -77,6 +87,10 @@ after each change, and each line votes for the point that it had, or if it had n
 that it fitted best. A point is the same if more than half of its lines' votes, and at least two,
 are for the old one. If none is, or if you made the point, it stays where it last was, with the
 lines that you gave it and those that fit it there. It shows whenever those come to three.
+
+**A move shifts the ink, and never changes its shape or size.** Whatever is joined to the selection
+comes along. It keeps every choice, joins nothing and pins nothing. While no point is pinned, the
+points are found afresh. While one is, a moved line keeps the point that it had, and aims at it.
 
 **A later stroke gives way to the corner that it's drawn on.** A stroke is a *follower* if it's
 joined more than 20 pixels, across or down, from the earlier ink there, as when the corner was
@@ -174,8 +188,8 @@ second in which strokes ease there.
   that has been. A pinned point that goes comes back unpinned, and a new line that also fits a point
   which is still pinned takes that one instead.
 - A kept stroke that's a follower goes along with its corner, as a doodle does.
-- The selection outlasts a choice, and the undoing of one, but not a change to the ink. A click
-  takes the nearest stroke within 8 pixels, or 14 for a finger.
+- The selection outlasts a choice or a move, and the undoing of one, but no other change to the ink.
+  A click takes the nearest stroke within 8 pixels, or 14 for a finger.
 - One earlier sketch is kept, and choices alone don't make an example count as one. A browser that's
   killed can lose its last minute of saves.
 - The keyboard does everything but draw and erase.
