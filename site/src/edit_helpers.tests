@@ -1,10 +1,11 @@
 // Each change that the page can make to a sketch, made as the page makes it.
 import ./choosing { give, keep_as_drawn, let_page_decide, make_point }
-import ./geometry { Dot, Vec }
+import ./geometry { Dot, Shift, Vec }
 import ./helpers { Ends, add_trace, ruled_between, sketch_of }
 import ./landmarks { remember }
 import ./leaning { move_point, release }
 import ./legend
+import ./moving
 import ./scene { Scene }
 import ./sketch { Sketch }
 
@@ -47,6 +48,10 @@ pub fn given(sketch: Sketch, selected: [Size], name: Str) -> Sketch {
 
 pub fn with_new_point(sketch: Sketch, selected: [Size]) -> Sketch {
   make_point(Scene.of(sketch), selected)
+}
+
+pub fn moved(sketch: Sketch, selected: [Size], across: Int, down: Int) -> Sketch {
+  moving.move(Scene.of(sketch), selected, Shift { x: 10 * across, y: 10 * down })
 }
 
 pub fn drawn_on(take sketch: Sketch, strokes: [Ends]) -> Sketch {

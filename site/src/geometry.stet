@@ -52,6 +52,30 @@ pub fn Dot.shifted(self, x: Int, y: Int) -> Dot {
 
 pub fn Dot.moved_as(self, from: Dot, to: Dot) -> Dot { @shifted(to.x - from.x, to.y - from.y) }
 
+// A move across and down, in tenths of a pixel.
+pub data Shift { x: Int = 0, y: Int = 0 }
+
+pub fn Shift.of(way: Vec) -> Shift { Shift { x: coordinate(way.x), y: coordinate(way.y) } }
+
+// Whether the dot would still be on the paper.
+pub fn Dot.has_room(self, by: Shift) -> Bool {
+  (@x + by.x).abs() <= paper_edge and (@y + by.y).abs() <= paper_edge
+}
+
+// Whether `after` has the very shape and size of `before`, and is that far from it.
+pub fn is_shifted_by(before: [Dot], after: [Dot], by: Shift) -> Bool {
+  claim result
+    == (after.size == before.size
+      and every d, dot in after { dot.x == before[d].x + by.x and dot.y == before[d].y + by.y })
+
+  if after.size != before.size { return false }
+  for d, dot in after {
+    if dot.x != before[d].x + by.x or dot.y != before[d].y + by.y { return false }
+  }
+
+  true
+}
+
 // Whether the dots are no more than `slack` apart, across and down.
 pub fn are_within(a: Dot, b: Dot, slack: Size) -> Bool {
   -slack <= a.x - b.x <= slack and -slack <= a.y - b.y <= slack

@@ -135,3 +135,10 @@ pub const room: List<Ends> = [
 
 // These run to (640, 150), and fit none of the room's points.
 pub const strays: List<Ends> = [(540, 350, 490, 450), (740, 350, 790, 450), (730, 450, 760, 550)]
+
+// A seat, four legs and a back, all joined together.
+pub const chair: List<Ends> = [
+  (270, 445, 376, 399), (376, 399, 297, 383), (297, 383, 189, 417), (189, 417, 270, 445),
+  (270, 445, 269, 579), (189, 417, 188, 541), (376, 399, 374, 512), (297, 383, 297, 484),
+  (189, 417, 189, 292), (297, 383, 297, 271), (189, 292, 297, 271),
+]

@@ -1,7 +1,7 @@
 // The ink as it was drawn, and the joints where its strokes meet.
 import json { Json }
 import ./bearing { Bearing }
-import ./geometry { Dot, are_within }
+import ./geometry { Dot, Shift, are_within, is_shifted_by }
 import ./shapes { Shape, shape_of }
 
 // One dot of one stroke, by their positions in their lists.
@@ -242,6 +242,33 @@ fn Sketch.join(edit self, a: Mark, b: Mark) {
 
   @strokes[a.stroke].joints[a.dot] = joint
   @strokes[b.stroke].joints[b.dot] = joint
+}
+
+// Whether the `strokes` can be moved that far without passing the edge of the paper.
+pub fn Sketch.has_room(self, strokes: [Size], by: Shift) -> Bool {
+  strokes.all(s => @strokes[s].dots.all(dot => dot.has_room(by)))
+}
+
+// Whether none of the `strokes` is joined to a stroke that isn't among them.
+pub spec fn Sketch.are_whole_pieces(self, strokes: [Size]) -> Bool {
+  every a: Mark, b: Mark {
+    if @are_joined(a, b) { strokes.has(a.stroke) == strokes.has(b.stroke) }
+  }
+}
+
+// Shifts the ink of the `moved` strokes, and changes nothing else.
+pub fn Sketch.move(edit self, moved: [Size], by: Shift) {
+  proved require @has_room(moved, by) and @are_whole_pieces(moved)
+
+  claim @strokes.size == old @strokes.size and @pins == old @pins
+  claim every s, before in old @strokes {
+    is_shifted_by(before.dots, @strokes[s].dots, if moved.has(s) { by } else { Shift {} })
+      and @strokes[s] == Stroke { ..before, dots: @strokes[s].dots }
+  }
+
+  for s, edit stroke in @strokes {
+    if moved.has(s) { stroke.dots = stroke.dots.map(dot => dot.shifted(by.x, by.y)) }
+  }
 }
 
 // Pins and holds never touch the ink or the joints.

@@ -1,0 +1,63 @@
+import ./edit_helpers { dragged, drawing_of, drawn_on, groups, moved, picture, reset }
+import ./examples { Example }
+import ./frame { find_pieces }
+import ./geometry { Dot, are_within, vec }
+import ./helpers { chair, legs, room, tangle }
+
+// Whether each dot is within a pixel of where the move would have taken it.
+fn looks_moved(before: [List<Dot>], after: [List<Dot>], across: Int, down: Int) -> Bool {
+  (was, now) = (before.flat_map(dots => dots), after.flat_map(dots => dots))
+  List
+    .filled_by(was.size, d => are_within(was[d].shifted(10 * across, 10 * down), now[d], 10))
+    .all(it => it)
+}
+
+test "a moved line loses its point, and gains it again" {
+  sketch = drawing_of(room + [(560, 170, 680, 176)])
+  lowered = moved(sketch, [9], 0, 300)
+  expect lowered.ink() == drawing_of(room + [(560, 470, 680, 476)]).ink()
+  expect groups(lowered) == "Left 3 4 5, Right 6 7 8, Upright 0 1 2"
+  expect moved(lowered, [9], 0, -300) == sketch
+}
+
+test "a whole chair comes along with any one of its strokes, and nothing else does" {
+  sketch = drawing_of(chair + [(800, 300, 800, 500)])
+  after = moved(sketch, [each(0, 4, 10)], 100, -50)
+  shifted = chair.map(((x1, y1, x2, y2)) => (x1 + 100, y1 - 50, x2 + 100, y2 - 50))
+  expect looks_moved(picture(sketch)[..11], picture(after)[..11], 100, -50)
+  expect after.ink() == drawing_of(shifted + [(800, 300, 800, 500)]).ink()
+}
+
+test "the strokes that come along are just those of the selected pieces" (seed: u8, picks: [u8]) {
+  sketch = tangle(seed, 12)
+  selected = picks[..min(picks.size, 2)].map(it => Size(it % 12))
+  pieces = find_pieces(sketch.strokes.map(stroke => stroke.joints.filter_map(joint => joint)))
+  expect with_joined(sketch, selected)
+    == pieces.filter(piece => piece.any(s => selected.has(s))).flat_map(piece => piece).sorted()
+}
+
+test "a stroke that lands on another isn't joined to it" {
+  piled = moved(drawing_of(legs), [2], -100, 0)
+  expect piled.ink()[2] == piled.ink()[1] and with_joined(piled, [2]) == [2]
+}
+
+test "a follower comes along with its corner, and still goes back with it" {
+  leaning = dragged(drawing_of(legs), "Upright", vec(900.0, -100.0))
+  top = picture(leaning)[0][0]
+  sketch = reset(drawn_on(leaning, [(top.x / 10, top.y / 10, 200, 250)]))
+  after = moved(sketch, [each(0, 3)], -40, 70)
+  expect picture(sketch)[3] != sketch.ink()[3]
+  expect [0, 3].all(s => looks_moved([picture(sketch)[s]], [picture(after)[s]], -40, 70))
+}
+
+test "an example that's moved as a whole looks as it did" {
+  sketch = each(Example.cafe, Example.hall, Example.chair).sketch()
+  after = moved(sketch, List.filled_by(sketch.strokes.size, s => Size(s)), 1234, -567)
+  expect groups(after) == groups(sketch)
+  expect looks_moved(picture(sketch), picture(after), 1234, -567)
+}
+
+test "ink can go right up to the edge of the paper, and isn't squashed against it" {
+  at_edge = moved(drawing_of([(0, 0, 100, 0)]), [0], 1_999_900, 0)
+  expect at_edge.ink()[0].last()?.x == 20_000_000 and moved(at_edge, [0], 1, 0) == at_edge
+}
