@@ -1,6 +1,6 @@
 #!/usr/bin/env node
 // A stylus takes over from a hand that has landed on a handle or on the paper. A page test has no
-// stylus, so this drives the built site in Chromium, through its DevTools pipe.
+// stylus and no key that repeats, so this drives the built site in Chromium, through its DevTools pipe.
 import assert from "node:assert/strict";
 import { spawn } from "node:child_process";
 import { once } from "node:events";
@@ -86,6 +86,15 @@ async function restFinger(from, across) {
 
 const liftFinger = () => send("Input.dispatchTouchEvent", { type: "touchEnd", touchPoints: [] });
 
+async function holdKey(key, times = 1, modifiers = 0) {
+  for (let n = 0; n < times; n++) {
+    await send("Input.dispatchKeyEvent", { type: "keyDown", key, modifiers, autoRepeat: n > 0 });
+  }
+  await send("Input.dispatchKeyEvent", { type: "keyUp", key, modifiers });
+}
+
+const undo = () => holdKey("z", 1, 2);
+
 const plumb = (x) => `M${x},300 ${x},500`;
 
 async function openThreeLegs() {
@@ -132,9 +141,22 @@ async function dragsThoughAFingerIsOnThePaper() {
   }
 }
 
+async function undoesAHeldKeyInOneStep() {
+  await openThreeLegs();
+  await holdKey("s");
+  await slide("pen", await onPaper(500, 400), 0, 0);
+  await holdKey("ArrowRight", 2);
+  await holdKey("ArrowRight", 5);
+  for (const x of [507, 502, 500]) {
+    assert.deepEqual(await strokes(), [300, 400, x].map(plumb));
+    await undo();
+  }
+}
+
 try {
   await drawsThoughAFingerHasAHandle();
   await dragsThoughAFingerIsOnThePaper();
+  await undoesAHeldKeyInOneStep();
 } finally {
   chromium.kill();
   await exited;

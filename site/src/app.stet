@@ -1,5 +1,6 @@
 // A sketchpad that works out the perspective you were aiming for, and eases your strokes into it.
 import widgets/tooltips
+import ./arrows
 import ./choices { Choices }
 import ./commands
 import ./easing
@@ -36,6 +37,7 @@ view WobbleSlider() {
       max="100"
       value={easing.wobble}
       on.input={easing.set_wobble(value)}
+      on.keydown={arrows.keep(event)}
     />
     <span>"As drawn"</span>
   </div>

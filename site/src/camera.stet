@@ -47,7 +47,9 @@ pub fn show_new_sheet() {
 // Makes a change that may bring back another sheet, and if it does, goes to look at that.
 pub fn follow_sheet(change: fn()) {
   before = studio.scene.sketch.strokes.map(stroke => stroke.dots[0])
+  numbering = studio.numbering
   change()
+  if studio.numbering == numbering { return }
   after = studio.scene.sketch.strokes
   if after.size > 1 and not after.any(stroke => before.has(stroke.dots[0])) { show_new_sheet() }
 }

@@ -5,7 +5,7 @@ import ./studio
 
 fn give(family: Size) {
   if choosing.lines_among(studio.scene.sketch, selection.strokes).is_empty() {
-    return selection.refuse("Only a straight line can be given to a point.")
+    return selection.tell("Only a straight line can be given to a point.")
   }
 
   studio.overrule(choosing.give(studio.scene, selection.strokes, family))
@@ -13,7 +13,7 @@ fn give(family: Size) {
 
 fn make_point() {
   chosen = choosing.make_point(studio.scene, selection.strokes) catch refusal {
-    return selection.refuse(refusal.message)
+    return selection.tell(refusal.message)
   }
 
   studio.overrule(chosen)

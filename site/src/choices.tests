@@ -4,30 +4,13 @@ import ./examples { Example }
 import ./geometry { Dot, Vec, distance, heading, vec }
 import ./helpers { Ends, legs, room, strays, trace_of }
 import ./page_helpers {
-  drag_box, drag_handle, draw, handle_place, has_hue, hint, middle_of, miss, is_plumb, legend,
-  open_with, overrule, paper, points_of, select, settle, shown_stroke, shows_ink,
+  drag_box, drag_by, draw, handle_place, has_hue, hint, middle_of, miss, is_plumb, legend,
+  open_with, overrule, paper, points_of, press, reload, select, settle, shown_stroke, shown_strokes,
+  shows_ink,
 }
 import ./paths { path_through }
 
 with test_tabs
-
-fn shown_strokes(tab: BrowserTab) -> List<List<Vec>> {
-  List.filled_by(tab.count(css(".stroke")), s => shown_stroke(tab, s))
-}
-
-fn drag_by(tab: BrowserTab, name: Str, across: F64, down: F64) {
-  drag_handle(tab, name, handle_place(tab, name) + vec(across, down))
-}
-
-fn press(tab: BrowserTab, button: Str) {
-  tab.click(button)
-  settle()
-}
-
-fn reload(tab: BrowserTab) {
-  tab.reload()
-  wait(3s)
-}
 
 test "kept strokes show their ink through a drag, a reset, a reload and a download" {
   set_time_limit(2m)

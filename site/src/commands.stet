@@ -1,8 +1,10 @@
 // What the toolbar's buttons and the keyboard's shortcuts do.
 import browser
 import widgets/shortcuts
+import ./arrows
 import ./camera
 import ./export { svg_file }
+import ./geometry { Shift }
 import ./handles
 import ./paper
 import ./selection
@@ -37,6 +39,16 @@ var listener = shortcuts.Listener()
 
 pub fn press(event: KeyEvent) {
   if @listener.press(event, @heard) is some(command) { run(command) }
+  nudge_selection(event)
+}
+
+// With Ctrl, Alt or Meta, an arrow key is the browser's.
+fn nudge_selection(event: KeyEvent) {
+  way = arrows.way_of(event) else return
+  if selection.strokes.is_empty() or event.ctrl or event.alt or event.meta { return }
+  event.prevent_default()
+  if paper.is_in_use or handles.is_dragging { return }
+  selection.move(Shift.of(way * (if event.shift { 10.0 } else { 1.0 })), goes_on: event.repeat)
 }
 
 pub fn close_help() { @shows_help = false }

@@ -1,10 +1,6 @@
-import test_tabs { BrowserTab, css }
+import test_tabs { css }
 import ./geometry { vec }
-import ./page_helpers { draw, draw_fan, open_blank_sheet }
-
-fn view_of(tab: BrowserTab) -> Text {
-  tab.attribute(css("#paper > g[transform]"), "transform") else panic("no paper")
-}
+import ./page_helpers { draw, draw_fan, open_blank_sheet, view_of }
 
 test "the plus key zooms in, where it's typed with Shift" with test_tabs {
   tab = open_blank_sheet()

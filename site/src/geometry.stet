@@ -57,6 +57,8 @@ pub data Shift { x: Int = 0, y: Int = 0 }
 
 pub fn Shift.of(way: Vec) -> Shift { Shift { x: coordinate(way.x), y: coordinate(way.y) } }
 
+pub fn Shift.between(from: Dot, to: Dot) -> Shift { Shift { x: to.x - from.x, y: to.y - from.y } }
+
 // Whether the dot would still be on the paper.
 pub fn Dot.has_room(self, by: Shift) -> Bool {
   (@x + by.x).abs() <= paper_edge and (@y + by.y).abs() <= paper_edge

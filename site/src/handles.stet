@@ -1,5 +1,6 @@
 // A handle for each vanishing point.
 import icons { Icon }
+import ./arrows
 import ./camera
 import ./geometry { Vec, vec }
 import ./legend { Entry }
@@ -62,15 +63,9 @@ pub fn cancel() {
 }
 
 fn nudge(event: KeyEvent, family: Size, from: Vec) {
-  way = match event.key {
-    "ArrowLeft" => vec(-1.0, 0.0)
-    "ArrowRight" => vec(1.0, 0.0)
-    "ArrowUp" => vec(0.0, -1.0)
-    "ArrowDown" => vec(0.0, 1.0)
-    else => return
-  }
-
+  way = arrows.way_of(event) else return
   event.prevent_default()
+  arrows.keep(event)
   if @is_dragging or paper.is_in_use { return }
   studio.move_point(
     family,

@@ -19,7 +19,7 @@ pub view Hint() {
     if scene.sketch.strokes.is_empty() {
       <strong>"Draw a chair."</strong>
       " Start with its legs, and don't worry about the wobble."
-    } else if selection.refusal is some(text) {
+    } else if selection.notice is some(text) {
       {text}
     } else if not selection.strokes.is_empty() {
       {reasons.describe(scene, selection.strokes)}

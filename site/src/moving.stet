@@ -1,9 +1,9 @@
 // Moves strokes about the paper. Corners have to stay joined and ink has to keep its shape, so
 // whatever is joined to a stroke comes along with it.
-import ./geometry { Shift }
+import ./geometry { Shift, is_shifted_by }
 import ./landmarks { remember }
 import ./scene { Scene }
-import ./sketch { Sketch }
+import ./sketch { Picture, Sketch }
 
 // The `selected` strokes and all the others of their pieces, in the order that they were drawn.
 pub fn with_joined(sketch: Sketch, selected: [Size]) -> List<Size> {
@@ -27,4 +27,20 @@ pub fn move(scene: Scene, selected: [Size], by: Shift) -> Sketch {
   sketch.move(moved, by)
   remember(edit sketch, scene.perspective.families)
   sketch
+}
+
+pub fn shifted(take picture: Picture, strokes: [Size], by: Shift) -> Picture {
+  for s in strokes { picture[s] = picture[s].map(dot => dot.shifted(by.x, by.y)) }
+  picture
+}
+
+// Whether the sketches have the same strokes in the same order, wherever those have been moved.
+pub fn has_same_strokes(before: Sketch, after: Sketch) -> Bool {
+  if after.strokes.size != before.strokes.size { return false }
+  for s, stroke in after.strokes {
+    was = before.strokes[s].dots
+    if not is_shifted_by(was, stroke.dots, Shift.between(was[0], stroke.dots[0])) { return false }
+  }
+
+  true
 }

@@ -144,3 +144,42 @@ pub fn overrule(tab: BrowserTab, strokes: [Int], choice: Str) {
 }
 
 pub fn hint(tab: BrowserTab) -> Text { tab.texts(css(".hint")).join("") }
+
+pub fn shown_strokes(tab: BrowserTab) -> List<List<Vec>> {
+  List.filled_by(tab.count(css(".stroke")), s => shown_stroke(tab, s))
+}
+
+pub fn drag_by(tab: BrowserTab, name: Str, across: F64, down: F64) {
+  drag_handle(tab, name, handle_place(tab, name) + vec(across, down))
+}
+
+pub fn press(tab: BrowserTab, button: Str) {
+  tab.click(button)
+  settle()
+}
+
+pub fn reload(tab: BrowserTab) {
+  tab.reload()
+  wait(3s)
+}
+
+pub fn selected(tab: BrowserTab) -> List<Int> {
+  found = List
+    .filled_by(tab.count(css(".stroke")), s => Int(s))
+    .filter(s => tab.count(css(".stroke.selected:nth-of-type({s + 1})")) == 1)
+  expect tab.count(css(".halo")) == found.size
+  found
+}
+
+pub fn view_of(tab: BrowserTab) -> Text {
+  tab.attribute(css("#paper > g[transform]"), "transform") else panic("no paper")
+}
+
+pub fn ends_of(tab: BrowserTab, stroke: Int) -> List<Vec> {
+  shown = shown_stroke(tab, stroke)
+  [shown[0], shown[shown.size - 1]]
+}
+
+pub fn shows_at(tab: BrowserTab, strokes: [Ends]) -> Bool {
+  List.filled_by(tab.count(css(".stroke")), s => ends_of(tab, s)) == strokes.map(trace_of)
+}

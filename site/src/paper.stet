@@ -114,8 +114,9 @@ fn scroll(event: PointerEvent) {
   camera.follow(gestures.wheel(event))
 }
 
-// The keys that zoom are among the page's commands.
+// The keys that zoom are among the page's commands, and so are the arrows if there's a selection.
 fn pan(event: KeyEvent) {
+  if not selection.strokes.is_empty() { return }
   size = camera.viewport.size
   if event.key.starts_with("Arrow") and gestures.key(event, size.x, size.y) is some(motion) {
     event.prevent_default()
@@ -124,6 +125,8 @@ fn pan(event: KeyEvent) {
 }
 
 pub view Paper() {
+  movable = if selection.strokes.is_empty() { "paper" } else { "selection" }
+
   <div class="paper" style.--nib="{(2.5 * camera.viewport.place.scale.sqrt()).round_to(2)}px">
     <svg
       id="paper"
@@ -131,14 +134,19 @@ pub view Paper() {
       class.selecting={@tool == :select}
       role="img"
       aria-label="Your sketch"
-      aria-description="The arrow keys move the paper."
+      aria-description="The arrow keys move the {movable}."
       tabindex="0"
       on.keydown={pan(event)}
       on.pointerdown={press(event)}
       on.pointermove={move(event)}
       on.pointerup={lift(event)}
-      // The click that follows a tap would land on any choice that has just appeared there.
-      on.touchend={if @tool == :select { event.prevent_default() }}
+      // The click that follows a tap would land on any choice that has just appeared there. Without
+      // it, a handle or the slider would keep the focus, and the arrow keys.
+      on.touchend={
+        if @tool != :select { return }
+        event.prevent_default()
+        Window.focus("paper")
+      }
       on.pointercancel={interrupt(event)}
       on.pointerleave={@hover = none}
       on.wheel={scroll(event)}

@@ -1,35 +1,34 @@
 // The strokes that are selected. They're no part of the sketch.
-import ./geometry { Vec, distance }
+import ./geometry { Shift, Vec, distance }
+import ./moving
+import ./reasons
 import ./selecting { stroke_at, strokes_inside }
 import ./studio
 
-// The strokes' numbers are those of one revision of the ink, and mean nothing in another. The
+// The strokes' numbers are those of one numbering of the sketch, and mean nothing in another. The
 // `cursor` is the stroke that the keyboard has come to.
-data Selection { strokes: List<Size> = [], cursor: Size? = none, ink_revision: Int = 0 }
+data Selection { strokes: List<Size> = [], cursor: Size? = none, numbering: Int = 0 }
 
 var selection = Selection {}
 
-live current = if @selection.ink_revision == studio.ink_revision {
-  @selection
-} else {
-  Selection {}
-}
+live current = if @selection.numbering == studio.numbering { @selection } else { Selection {} }
 
 pub live strokes = @current.strokes
 pub live cursor = @current.cursor
 
-// Why the latest choice couldn't be made. It's shown until the selection or the sketch changes.
-data Refusal { text: Text, revision: Int }
+// Why the latest choice couldn't be made, or what else a move took along. It's shown until the
+// selection or the sketch changes.
+data Notice { text: Text, revision: Int }
 
-var refused: Refusal? = none
+var told: Notice? = none
 
-pub live refusal = if @refused?.revision == studio.revision { @refused?.text } else { none }
+pub live notice = if @told?.revision == studio.revision { @told?.text } else { none }
 
-pub fn refuse(text: Str) { @refused = Refusal { text, revision: studio.revision } }
+pub fn tell(text: Str) { @told = Notice { text, revision: studio.revision } }
 
 fn replace_with(take strokes: List<Size>, cursor: Size? = none) {
-  @refused = none
-  @selection = Selection { strokes, cursor, ink_revision: studio.ink_revision }
+  @told = none
+  @selection = Selection { strokes, cursor, numbering: studio.numbering }
 }
 
 pub fn clear() { replace_with([]) }
@@ -59,5 +58,15 @@ pub fn sweep(trace: [Vec], reach: F64) {
     replace_with(toggled(stroke))
   } else {
     clear()
+  }
+}
+
+pub fn move(by: Shift, goes_on: Bool = false) {
+  revision = studio.revision
+  studio.move_strokes(@strokes, by, goes_on: goes_on)
+  others = moving.with_joined(studio.scene.sketch, @strokes).size - @strokes.size
+  if studio.revision != revision and others > 0 {
+    joined = others.with_noun("joined stroke", "joined strokes")
+    tell("{reasons.describe(studio.scene, @strokes)} {joined} came along.")
   }
 }

@@ -1,19 +1,12 @@
-import test_tabs { BrowserTab, css, open_tab }
+import test_tabs { css, open_tab }
 import ./geometry { vec }
 import ./helpers { legs }
 import ./page_helpers {
   begin_stroke, click_at, drag_box, drag_handle, draw, hint, legend, open_with, paper, select,
+  selected,
 }
 
 with test_tabs
-
-fn selected(tab: BrowserTab) -> List<Int> {
-  found = List
-    .filled_by(tab.count(css(".stroke")), s => Int(s))
-    .filter(s => tab.count(css(".stroke.selected:nth-of-type({s + 1})")) == 1)
-  expect tab.count(css(".halo")) == found.size
-  found
-}
 
 test "a click selects or deselects the nearest stroke, and changes nothing in the sketch" {
   tab = open_with(legs + [(406, 350, 406, 450)])

@@ -267,7 +267,9 @@ pub fn Sketch.move(edit self, moved: [Size], by: Shift) {
   }
 
   for s, edit stroke in @strokes {
-    if moved.has(s) { stroke.dots = stroke.dots.map(dot => dot.shifted(by.x, by.y)) }
+    if moved.has(s) {
+      stroke.dots = stroke.dots.map(dot => dot.shifted(by.x, by.y))
+    }
   }
 }
 

@@ -4,10 +4,11 @@ import storage
 import extra/undo
 import ./easing
 import ./examples { Example }
-import ./geometry { Vec }
+import ./geometry { Shift, Vec }
 import ./landmarks
 import ./leaning
 import ./legend { Hue }
+import ./moving
 import ./pen
 import ./scene { Scene }
 import ./sides
@@ -31,8 +32,11 @@ var history = undo.History<Sketch>.new(max_steps: 200)
 // This goes up whenever the sketch is replaced, so that a gesture on the old one can be dropped.
 pub var revision = 0
 
-// This only goes up when the ink changes, after which a stroke's number may be another's.
-pub var ink_revision = 0
+// This only goes up when strokes come or go, after which a stroke's number may be another's.
+pub var numbering = 0
+
+// The revision that the latest move of some strokes made.
+var moved_revision: Int? = none
 
 // The sketch as it would be if the point that's being dragged were let go.
 var draft: Sketch? = none
@@ -66,7 +70,7 @@ fn keep(take sketch: Sketch) {
 
 fn save(sketch: Sketch) {
   drop_unfinished()
-  if sketch.ink() != @kept.ink() { @ink_revision += 1 }
+  if not moving.has_same_strokes(@kept, sketch) { @numbering += 1 }
   @saved.set(Saved { sketch })
 }
 
@@ -79,7 +83,7 @@ fn drop_unfinished() {
 // Undo would erase what another tab has drawn.
 fn take_outside_change() {
   drop_unfinished()
-  @ink_revision += 1
+  @numbering += 1
   @history.clear()
 }
 
@@ -129,6 +133,16 @@ pub fn erase(strokes: [Size]) {
 pub fn overrule(take chosen: Sketch) {
   picture = @shown
   keep(chosen)
+  easing.start(picture)
+}
+
+// A move that `goes_on` from the last, as when a key is held down, shares its step of undo.
+pub fn move_strokes(selected: [Size], by: Shift, goes_on: Bool = false) {
+  sketch = moving.move(@scene, selected, by)
+  if sketch == @kept { return }
+  picture = moving.shifted(@shown, moving.with_joined(sketch, selected), by)
+  if goes_on and @moved_revision == @revision { save(sketch) } else { keep(sketch) }
+  @moved_revision = @revision
   easing.start(picture)
 }
 
