@@ -141,6 +141,20 @@ async function dragsThoughAFingerIsOnThePaper() {
   }
 }
 
+async function movesALegThoughAFingerIsDraggingIt() {
+  await openThreeLegs();
+  await holdKey("s");
+  await slide("pen", await onPaper(500, 400), 0, 0);
+  await restFinger(await onPaper(500, 350), 200);
+  assert.deepEqual(await strokes(), [300, 400, 700].map(plumb));
+
+  await slide("pen", await onPaper(500, 400), 60, 0);
+  for (const step of [() => {}, liftFinger]) {
+    await step();
+    assert.deepEqual(await strokes(), [300, 400, 560].map(plumb));
+  }
+}
+
 async function undoesAHeldKeyInOneStep() {
   await openThreeLegs();
   await holdKey("s");
@@ -156,6 +170,7 @@ async function undoesAHeldKeyInOneStep() {
 try {
   await drawsThoughAFingerHasAHandle();
   await dragsThoughAFingerIsOnThePaper();
+  await movesALegThoughAFingerIsDraggingIt();
   await undoesAHeldKeyInOneStep();
 } finally {
   chromium.kill();

@@ -1,12 +1,11 @@
-import math { pi }
 import test_tabs { BrowserTab, css, open_blank_tab, open_tab, wait }
 import ./examples { Example }
-import ./geometry { Dot, Vec, distance, heading, vec }
+import ./geometry { Dot, Vec, distance, vec }
 import ./helpers { Ends, legs, room, strays, trace_of }
 import ./page_helpers {
   drag_box, drag_by, draw, handle_place, has_hue, hint, middle_of, miss, is_plumb, legend,
-  open_with, overrule, paper, points_of, press, reload, select, settle, shown_stroke, shown_strokes,
-  shows_ink,
+  open_with, oval_round, overrule, paper, points_of, press, reload, select, settle, shown_stroke,
+  shown_strokes, shows_ink,
 }
 import ./paths { path_through }
 
@@ -15,10 +14,7 @@ with test_tabs
 test "kept strokes show their ink through a drag, a reset, a reload and a download" {
   set_time_limit(2m)
   tab = open_with(legs + [(700, 300, 675, 500), (760, 300, 785, 500)])
-  draw(
-    tab,
-    List.filled_by(41, i => vec(900.0, 400.0) + heading(pi * F64(i) / 20.0) * vec(60.0, 22.0)),
-  )
+  draw(tab, oval_round(vec(900.0, 400.0)))
   expect legend(tab) == ["Upright 5 strokes", "1 oval"] and tab.count(css(".seat")) == 1
   tab.type("Wobble", "100")
   ink = shown_strokes(tab)[3..].list()

@@ -1,3 +1,4 @@
+import math
 import test_tabs { BrowserTab, css, open_blank_tab, wait }
 import ./geometry { Vec, vec }
 import ./helpers { Ends, trace_of }
@@ -173,6 +174,11 @@ pub fn selected(tab: BrowserTab) -> List<Int> {
 
 pub fn view_of(tab: BrowserTab) -> Text {
   tab.attribute(css("#paper > g[transform]"), "transform") else panic("no paper")
+}
+
+// An oval of 120 by 44.
+pub fn oval_round(center: Vec) -> List<Vec> {
+  List.filled_by(41, i => center + geometry.heading(math.pi * F64(i) / 20.0) * vec(60.0, 22.0))
 }
 
 pub fn ends_of(tab: BrowserTab, stroke: Int) -> List<Vec> {

@@ -4,7 +4,7 @@ import extra/zoomable/buttons
 import ./camera
 import ./easing
 import ./eraser
-import ./geometry { Vec, vec }
+import ./geometry { Shift, Vec, vec }
 import ./handles { Handles }
 import ./layers { Badges, Guides, Halos, SelectionBox, Sights, Strokes, Tops, Trace }
 import ./pen
@@ -16,8 +16,8 @@ import ./viewport { least_zoom, most_zoom }
 
 pub type Tool = pencil | eraser | select
 
-// `rubbed` has the strokes that will be erased.
-data Gesture { tool: Tool, trace: List<Vec>, rubbed: List<Size> = [] }
+// `rubbed` has the strokes that will be erased. A drag that begins on the selection moves that.
+data Gesture { tool: Tool, trace: List<Vec>, rubbed: List<Size> = [], is_on_selection: Bool }
 
 pub var tool = Tool.pencil
 var gesture: Gesture? = none
@@ -51,12 +51,22 @@ pub fn pick_up(tool: Tool) {
 pub fn cancel() {
   @pointers.drop_tool()
   @gesture = none
+  studio.put_back()
 }
 
 fn on_paper(event: PointerEvent) -> Vec { camera.viewport.to_paper(vec(event.x, event.y)) }
 
 // How long a length on the screen is on the paper.
 fn unzoomed(pixels: F64) -> F64 { pixels / camera.viewport.place.scale }
+
+fn reach_of(event: PointerEvent) -> F64 { unzoomed(selecting.reach(event.touch)) }
+
+// How far this pointer has dragged the selection. It's none for a box, or what may yet be a click.
+fn travel_of(event: PointerEvent) -> Shift? {
+  Gesture { trace, is_on_selection, .. } = try @gesture
+  if not is_on_selection or not selecting.is_drag(trace, reach_of(event)) { return none }
+  Shift.of(on_paper(event) - trace[0])
+}
 
 fn press(event: PointerEvent) {
   // A stylus takes over from a hand that has landed on a handle, and nothing else does.
@@ -65,7 +75,9 @@ fn press(event: PointerEvent) {
   if event.pen { handles.cancel() }
   if handles.is_dragging { return }
   if @pointers.press(event) {
-    @gesture = Gesture { tool: @tool, trace: [on_paper(event)] }
+    studio.put_back()
+    is_on_selection = selection.is_at(on_paper(event), reach_of(event))
+    @gesture = Gesture { tool: @tool, trace: [on_paper(event)], is_on_selection }
     use_tool(event)
   } else if @pointers.holder is none {
     cancel()
@@ -91,6 +103,8 @@ fn use_tool(event: PointerEvent) {
 
     pen.extend(edit gesture.trace, point, jitter)
   }
+
+  if travel_of(event) is some(by) { studio.carry(selection.strokes, by) }
 }
 
 fn lift(event: PointerEvent) {
@@ -98,7 +112,11 @@ fn lift(event: PointerEvent) {
     match gesture.tool {
       :pencil => studio.add_trace(gesture.trace, min(unzoomed(pen.reach), pen.longest_reach))
       :eraser => studio.erase(gesture.rubbed)
-      :select => selection.sweep(gesture.trace, unzoomed(selecting.reach(event.touch)))
+      :select if travel_of(event) is some(by) => {
+        studio.put_back()
+        selection.move(by)
+      }
+      :select => selection.sweep(gesture.trace, reach_of(event))
     }
 
     @gesture = none
@@ -162,7 +180,7 @@ pub view Paper() {
         <Strokes rubbed={@gesture?.rubbed else []}/>
         if @tool == :select { <Badges/> }
         if @gesture is some(gesture) and gesture.tool == :pencil { <Trace points={gesture.trace}/> }
-        if @gesture is some(gesture) and gesture.tool == :select {
+        if @gesture is some(gesture) and gesture.tool == :select and not gesture.is_on_selection {
           <SelectionBox trace={gesture.trace}/>
         }
       </g>

@@ -1,9 +1,13 @@
 // Finds the strokes that a click or a box selects.
-import ./geometry { Dot, Vec, distance_to_segment }
+import ./geometry { Dot, Vec, distance, distance_to_segment }
 
 // How far from a stroke a click may land, and how far it may slip, in pixels on the screen.
 pub fn reach(is_finger: Bool) -> F64 {
   if is_finger { 14.0 } else { 8.0 }
+}
+
+pub fn is_drag(trace: [Vec], reach: F64) -> Bool {
+  trace.any(point => distance(point, trace[0]) > reach)
 }
 
 // The stroke that passes nearest to the point. Of those that are as near, it's the one on top.

@@ -1,8 +1,8 @@
 // The strokes that are selected. They're no part of the sketch.
-import ./geometry { Shift, Vec, distance }
+import ./geometry { Shift, Vec }
 import ./moving
 import ./reasons
-import ./selecting { stroke_at, strokes_inside }
+import ./selecting { is_drag, stroke_at, strokes_inside }
 import ./studio
 
 // The strokes' numbers are those of one numbering of the sketch, and mean nothing in another. The
@@ -52,13 +52,18 @@ pub fn toggle_at_cursor() {
 // A pointer that stayed within `reach` of where it landed has clicked, and any other drew a box.
 pub fn sweep(trace: [Vec], reach: F64) {
   (from, to) = (trace[0], trace[trace.size - 1])
-  if trace.any(point => distance(point, from) > reach) {
+  if is_drag(trace, reach) {
     replace_with(@strokes + strokes_inside(studio.shown, from, to).filter(s => not @strokes.has(s)))
   } else if stroke_at(studio.shown, from, reach) is some(stroke) {
     replace_with(toggled(stroke))
   } else {
     clear()
   }
+}
+
+// Whether a selected stroke is within reach, even if another lies over it.
+pub fn is_at(point: Vec, reach: F64) -> Bool {
+  stroke_at(@strokes.map(s => studio.shown[s]), point, reach) is not none
 }
 
 pub fn move(by: Shift, goes_on: Bool = false) {

@@ -41,10 +41,20 @@ var moved_revision: Int? = none
 // The sketch as it would be if the point that's being dragged were let go.
 var draft: Sketch? = none
 
+// The strokes that are being dragged, and how far they've come. Only their picture moves until
+// they're let go.
+var carried: (List<Size>, Shift)? = none
+
 pub var shows_guides = true
 
 pub live scene = Scene.of(@draft else @kept)
-pub live shown = easing.toward(@scene.picture(easing.wobble))
+live in_place = easing.toward(@scene.picture(easing.wobble))
+
+pub live shown = match @carried {
+  some((strokes, by)) => moving.shifted(@in_place, strokes, by)
+  none => @in_place
+}
+
 pub live tops = find_tops(@scene)
 pub live entries = legend.entries(@scene.perspective)
 pub live can_undo = @history.can_undo()
@@ -77,6 +87,7 @@ fn save(sketch: Sketch) {
 fn drop_unfinished() {
   easing.stop()
   @draft = none
+  put_back()
   @revision += 1
 }
 
@@ -135,6 +146,10 @@ pub fn overrule(take chosen: Sketch) {
   keep(chosen)
   easing.start(picture)
 }
+
+pub fn carry(selected: [Size], by: Shift) { @carried = (moving.with_joined(@kept, selected), by) }
+
+pub fn put_back() { @carried = none }
 
 // A move that `goes_on` from the last, as when a key is held down, shares its step of undo.
 pub fn move_strokes(selected: [Size], by: Shift, goes_on: Bool = false) {
