@@ -1,10 +1,13 @@
+import json { Json }
 import test_tabs { BrowserTab, open_tab }
-import ./geometry { vec }
+import ./geometry { Vec, vec }
 import ./helpers { legs, trace_of }
 import ./page_helpers {
-  begin_stroke, choose, click_at, drag_box, ends_of, handle_place, hint, legend, open_with,
-  overrule, paper, press, pull_handle, select, selected, settle, shown_strokes, shows_at, view_of,
+  begin_stroke, choose, click_at, drag_box, drag_by, ends_of, handle_place, hint, legend, miss,
+  open_with, overrule, paper, press, pull_handle, select, selected, settle, shown_stroke,
+  shown_strokes, shows_at, view_of,
 }
+import ./sketch { Sketch }
 
 with test_tabs
 
@@ -40,6 +43,27 @@ test "after a box and a zoom, a key still moves the selection by paper pixels" {
   press(tab, "Zoom in")
   press_keys(tab, ["shift+right"])
   expect shows_at(tab, [legs[0], (410, 300, 410, 500), (510, 300, 510, 500)])
+}
+
+data Saved { sketch: Sketch }
+Saved is Json
+
+// The handle of a point that's off the screen doesn't show where that is.
+fn pinned_place(tab: BrowserTab) -> Vec {
+  json.decode<Saved>(tab.stored(:local, "sketch") else "").sketch.pins[0].at.vec()
+}
+
+test "a leg that's moved while its point is pinned aims at that, and stands plumb after a reset" {
+  tab = open_with(legs)
+  drag_by(tab, "Upright", 300.0, 0.0)
+  (point, before) = (pinned_place(tab), shown_strokes(tab))
+  select(tab, [2])
+  press_keys(tab, List.filled(10, "shift+right"))
+  expect legend(tab) == ["Upright 3 strokes"] and pinned_place(tab) == point
+  expect shown_strokes(tab)[..2] == before[..2]
+  expect miss(shown_stroke(tab, 2).reversed(), point) < 0.5
+  press(tab, "Reset points")
+  expect shows_at(tab, legs[..2] + [(600, 300, 600, 500)])
 }
 
 test "the keys work straight after a choice, even one whose button has gone" {

@@ -1,7 +1,7 @@
 import ./edit_helpers { dragged, drawing_of, drawn_on, groups, moved, picture, reset }
 import ./examples { Example }
 import ./frame { find_pieces }
-import ./geometry { Dot, are_within, vec }
+import ./geometry { Dot, are_within, direction, distance, vec }
 import ./helpers { chair, legs, room, tangle }
 
 // Whether each dot is within a pixel of where the move would have taken it.
@@ -60,4 +60,42 @@ test "an example that's moved as a whole looks as it did" {
 test "ink can go right up to the edge of the paper, and isn't squashed against it" {
   at_edge = moved(drawing_of([(0, 0, 100, 0)]), [0], 1_999_900, 0)
   expect at_edge.ink()[0].last()?.x == 20_000_000 and moved(at_edge, [0], 1, 0) == at_edge
+}
+
+const flat_line = (560, 170, 680, 176)
+
+// A line's length at Straight, and by how many pixels it would miss its point if it ran on.
+fn length_and_miss(sketch: Sketch, stroke: Size) -> (F64, F64) {
+  (perspective, dots) = (Scene.of(sketch).perspective, picture(sketch)[stroke])
+  point = perspective.families[perspective.family_of(stroke) else panic("no point")].point
+  (from, to) = (dots[0].vec(), dots[dots.size - 1].vec())
+  (distance(from, to), direction(from, to).cross(point - from).abs())
+}
+
+test "while points are pinned, a moved line swings all the way to its point and doesn't shrink" {
+  sketch = dragged(drawing_of(room + [flat_line]), "Right", vec(1150.0, 300.0))
+
+  // The line goes lower, under its point, and past it.
+  (across, down) = each((0, 300), (-520, 300), (-1000, 50))
+  after = moved(sketch, [9], across, down)
+  expect groups(after) == groups(sketch) and after.pins == sketch.pins
+  expect picture(after)[..9] == picture(sketch)[..9]
+  (length, miss) = length_and_miss(after, 9)
+  expect (length - 120.0).abs() < 2.0 and miss < 1.0
+  expect picture(moved(after, [9], -across, -down)) == picture(sketch)
+}
+
+// So near the point, it slides as well as swinging, and that stretches it a little.
+test "a line that's moved onto its pinned point, or next to it, aims at it too" {
+  sketch = dragged(drawing_of(room + [flat_line]), "Right", vec(1150.0, 300.0))
+  (across, down) = each((-520, -23), (-490, 0))
+  (length, miss) = length_and_miss(moved(sketch, [9], across, down), 9)
+  expect 118.0 < length < 140.0 and miss < 1.0
+}
+
+test "while points are pinned, a moved line that has no point takes none of them" {
+  sketch = dragged(drawing_of(room + [(560, 470, 680, 476)]), "Right", vec(1150.0, 300.0))
+  after = moved(sketch, [9], 0, -300)
+  expect groups(after) == groups(sketch)
+  expect groups(reset(after)) == "Left 3 4 5 9, Right 6 7 8, Upright 0 1 2"
 }

@@ -177,10 +177,14 @@ fn plans_for(
     family = perspective.family_of(s) else return Plan.keep
     own = perspective.families[family]
     var aim = Aim { point: own.point, drawn_toward: drawn_toward(sketch, own, s) }
-    if sketch.given_to(s) is not none and shapes[s] is :line(line) {
+    line = shapes[s].as_line() else panic("only a line has a point")
+
+    // A line that misses the place it was drawn toward has been given to that point, or moved.
+    misses = not fits(line, aim.drawn_toward)
+    if misses or sketch.given_to(s) is not none {
       // While points are pinned, no line has to stand true, so this goes as far as it has to.
       aim.is_free = perspective.is_pinned()
-      if not fits(line, aim.drawn_toward) { aim.as_if = way_along(line, aim.drawn_toward) }
+      if misses { aim.as_if = way_along(line, aim.drawn_toward) }
     }
 
     Plan.aim(aim)

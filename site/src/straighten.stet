@@ -9,9 +9,9 @@ import ./least_squares { Term, Wishes }
 import ./rails { Rail, Rod, find_rods }
 import ./sketch { Mark, Picture, Sketch }
 
-// A line's vanishing point now, and where that was when the line was drawn. A line that's given to
-// a point which it doesn't fit keeps its length, as if it had been drawn `as_if` that way. If it
-// `is_free`, its leash lets it swing all the way from its ink to its point.
+// A line's vanishing point now, and where that was when the line was drawn. A line that's given or
+// moved, and doesn't fit its point, keeps its length, as if it had been drawn `as_if` that way. If
+// it `is_free`, its leash lets it swing all the way from its ink to its point.
 pub data Aim { point: Vec, drawn_toward: Vec, as_if: Vec? = none, is_free: Bool = false }
 
 // What is to become of a stroke.
