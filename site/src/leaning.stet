@@ -17,6 +17,7 @@ pub fn move_point(edit sketch: Sketch, perspective: Perspective, moved: Size, to
       ..(old sketch).strokes[s],
       hold: stroke.hold,
       is_given_up: perspective.given_up.has(s),
+      moved_from: stroke.moved_from,
     } and stroke.hold?.pin == perspective.family_of(s)
   }
 
@@ -34,6 +35,9 @@ pub fn move_point(edit sketch: Sketch, perspective: Perspective, moved: Size, to
   })
 
   sketch.set_pins(pins, holds, given_up: perspective.given_up)
+
+  // Moves that were made under pins which have since gone mustn't begin to count again.
+  if not perspective.is_pinned() { sketch.forget_moves() }
 }
 
 // Where a family's point was when one of its strokes was drawn.
@@ -110,4 +114,5 @@ pub fn release(edit sketch: Sketch) {
   claim sketch.pins.is_empty() and keeps_choices(old sketch, sketch)
 
   sketch.set_pins([], List.filled(sketch.strokes.size, none))
+  sketch.forget_moves()
 }

@@ -25,8 +25,23 @@ pub fn move(scene: Scene, selected: [Size], by: Shift) -> Sketch {
   moved = with_joined(sketch, selected)
   if by == Shift {} or not sketch.has_room(moved, by) { return sketch }
   sketch.move(moved, by)
+  if scene.perspective.is_pinned() { return keeping_points(scene, sketch) }
+  sketch.forget_moves()
   remember(edit sketch, scene.perspective.families)
   sketch
+}
+
+// A pinned point holds its lines. One that was found since the drag keeps them because they're
+// judged where they were. A line with no point starts afresh, unless that would cost another its.
+fn keeping_points(before: Scene, take sketch: Sketch) -> Sketch {
+  families = before.perspective.families
+  var afresh = copy sketch
+  afresh.forget_moves(spared: families.flat_map(family => family.strokes))
+  if afresh == sketch or families.all(family => family.pin is not none) { return afresh }
+
+  after = Scene.of(afresh).perspective.families
+  are_kept = families.all(was => after.any(now => was.strokes.all(s => now.strokes.has(s))))
+  if are_kept { afresh } else { sketch }
 }
 
 pub fn shifted(take picture: Picture, strokes: [Size], by: Shift) -> Picture {

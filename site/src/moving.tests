@@ -1,4 +1,5 @@
-import ./edit_helpers { dragged, drawing_of, drawn_on, groups, moved, picture, reset }
+import json
+import ./edit_helpers { dragged, drawing_of, drawn_on, erased, groups, kept, moved, picture, reset }
 import ./examples { Example }
 import ./frame { find_pieces }
 import ./geometry { Dot, are_within, direction, distance, vec }
@@ -98,4 +99,42 @@ test "while points are pinned, a moved line that has no point takes none of them
   after = moved(sketch, [9], 0, -300)
   expect groups(after) == groups(sketch)
   expect groups(reset(after)) == "Left 3 4 5 9, Right 6 7 8, Upright 0 1 2"
+}
+
+// Upright is pinned, and Left has been found since.
+fn with_late_point() -> Sketch {
+  drawn_on(dragged(drawing_of(room[..3]), "Upright", vec(900.0, -2000.0)), room[3..6])
+}
+
+test "a point that was found since the drag keeps a moved line too, and isn't pinned by that" {
+  sketch = with_late_point()
+  after = json.decode<Sketch>(json.encode(moved(moved(sketch, [5], 300, 0), [5], 0, 300)))
+  expect groups(after) == "Left 3 4 5, Upright 0 1 2" and after.pins == sketch.pins
+  expect length_and_miss(after, 5).1 < 1.0 and picture(after)[..5] == picture(sketch)[..5]
+  expect groups(drawn_on(after, [flat_line])) == "Left 3 4 5 6, Upright 0 1 2"
+  expect groups(dragged(after, each("Left", "Upright"), vec(0.0, 0.0))) == groups(after)
+}
+
+test "once no point is pinned, a moved line is judged where it is" {
+  after = moved(with_late_point(), [5], 300, 300)
+  expect groups(reset(after)) == "Upright 0 1 2"
+  expect groups(kept(after, [0])) == "" and groups(erased(after, 0)) == ""
+
+  // Nor does a new drag bring back the place where it was.
+  redrawn = drawn_on(erased(after, 0), [room[0]])
+  expect groups(dragged(redrawn, "Upright", vec(900.0, -2000.0))) == "Upright 0 1 5"
+}
+
+test "while points are pinned, a line with no point can be moved to complete a new one" {
+  sketch = drawn_on(with_late_point(), room[6..8] + [(950, 500, 830, 530)])
+  expect groups(sketch) == "Left 3 4 5, Upright 0 1 2"
+  expect groups(moved(sketch, [8], 0, -300)) == "Left 3 4 5, Right 6 7 8, Upright 0 1 2"
+}
+
+test "but not if the new point would take the lines of another" {
+  // Once they're moved, these two meet the last of Left's lines at (900, 350).
+  sketch = drawn_on(with_late_point(), [(600, -350, 750, -200), (1200, -350, 1050, -200)])
+  after = moved(sketch, [6, 7], 0, 400)
+  expect groups(sketch) == "Left 3 4 5, Upright 0 1 2" and groups(after) == groups(sketch)
+  expect groups(reset(after)) == "Middle 5 6 7, Upright 0 1 2"
 }

@@ -25,16 +25,25 @@ pub type Scene {
   pub readonly shapes: List<Shape>,
   pub readonly perspective: Perspective,
   pub readonly is_fixed: List<Bool>,
+  judged: List<Shape>,
   follows: List<Bool>,
   straight: Picture,
   rough: Picture,
 }
   claim @shapes.size == @sketch.strokes.size and @is_fixed.size == @sketch.strokes.size
   claim every s, shape in @shapes { identical(shape, @sketch.shape(s)) }
+  // While a point is pinned, a moved line is judged where it was, so that it keeps its point.
+  claim @judged.size == @shapes.size and every s, shape in @shapes {
+    identical(@judged[s], shape)
+      or (@perspective.is_pinned()
+        and @sketch.strokes[s].moved_from is not none
+        and shape is :line(_)
+        and @judged[s] is :line(_))
+  }
   claim are_followers(@sketch, @is_fixed, @perspective.given_up, @follows)
   claim enough_follow(@sketch, @is_fixed, @follows)
   claim every family in @perspective.families {
-    is_earned(family, @sketch, @shapes) and is_held(family, @sketch)
+    is_earned(family, @sketch, @judged) and is_held(family, @sketch)
   }
   claim stay_given_up(@perspective, @sketch)
   // No line is straightened between a joint and itself, which would leave only a dot.
@@ -68,15 +77,24 @@ pub fn Scene.of(take sketch: Sketch) -> Scene {
   claim result.sketch == sketch
 
   shapes = List.filled_by(sketch.strokes.size, s => sketch.shape(s))
+  var judged = sketch.unmoved(shapes)
+  var has_moves = sketch.strokes.any(it => it.moved_from is not none)
   var search = Search(), inferred = Inferred()
   loop {
     (perspective, is_fixed, follows) =
-      sort_strokes(sketch, shapes, search.given_up(), edit inferred)
+      sort_strokes(sketch, judged, search.given_up(), edit inferred)
+
+    // The last pinned point has gone since the moves.
+    if has_moves and not perspective.is_pinned() {
+      (judged, has_moves, inferred) = (shapes, false, Inferred())
+      continue
+    }
+
     straight = straight_picture(sketch, shapes, perspective, is_fixed, follows)
     faulty = lines_in_trouble(sketch, perspective, is_fixed, follows, straight)
     if search.revise(sketch, is_fixed, follows, faulty) { continue }
     rough = as_drawn(sketch, is_fixed, follows)
-    return Scene { sketch, shapes, perspective, is_fixed, follows, straight, rough }
+    return Scene { sketch, shapes, perspective, is_fixed, judged, follows, straight, rough }
   }
 }
 

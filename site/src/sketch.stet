@@ -35,7 +35,8 @@ pub type Choice = keep | give(landmark: Size)
 
 // `joints` has an entry for each dot. Dots that have the same number there are joined. `ties` has
 // the narrowest gaps first, and is none if the stroke was saved without them. `is_given_up`
-// says how the stroke was at the latest drag, and only counts while a point is pinned.
+// says how the stroke was at the latest drag, and only counts while a point is pinned. So does
+// `moved_from`, which is where its first dot was before it was moved.
 pub data Stroke {
   dots: List<Dot>,
   joints: List<Int?>,
@@ -44,6 +45,7 @@ pub data Stroke {
   is_given_up: Bool = false,
   choice: Choice? = none,
   vote: Vote? = none,
+  moved_from: Dot? = none,
 } where dots.size >= 1 and joints.size == dots.size
 
 pub type Sketch {
@@ -164,6 +166,26 @@ pub fn Sketch.drawn_shape(self, stroke: Size) -> Shape {
   if shape is :line(_) and @is_tied_shut(stroke) { :doodle } else { shape }
 }
 
+// The strokes' `shapes`, with each line where it was before it was moved.
+pub fn Sketch.unmoved(self, shapes: [Shape]) -> List<Shape> {
+  claim result.size == shapes.size
+  claim every s, shape in shapes {
+    identical(result[s], shape)
+      or (@strokes[s].moved_from is not none and shape is :line(_) and result[s] is :line(_))
+  }
+
+  List.filled_by(shapes.size, s => {
+    Stroke { dots, moved_from, .. } = @strokes[s]
+    if shapes[s] is :line(_)
+        and moved_from is some(start)
+        and shape_of(dots.map(dot => dot.moved_as(dots[0], start))) is :line(line) {
+      return Shape.line(line)
+    }
+
+    shapes[s]
+  })
+}
+
 // Whether no dot of the group is joined to one outside it.
 pub spec fn Sketch.keeps_apart(self, group: Set<Mark>) -> Bool {
   every a: Mark, b: Mark {
@@ -207,7 +229,7 @@ pub fn Sketch.add(edit self, dots: [Dot], contacts: [(Mark, Mark)], ties: [Tie] 
 
 pub spec fn differs_only_in_joints(a: Stroke, b: Stroke) -> Bool {
   (a.dots, a.hold, a.ties, a.is_given_up) == (b.dots, b.hold, b.ties, b.is_given_up)
-    and (a.choice, a.vote) == (b.choice, b.vote)
+    and (a.choice, a.vote, a.moved_from) == (b.choice, b.vote, b.moved_from)
 }
 
 // Whatever was joined to either mark becomes part of the new joint.
@@ -256,20 +278,33 @@ pub spec fn Sketch.are_whole_pieces(self, strokes: [Size]) -> Bool {
   }
 }
 
-// Shifts the ink of the `moved` strokes, and changes nothing else.
+// Shifts the ink of the `moved` strokes, and notes where they were.
 pub fn Sketch.move(edit self, moved: [Size], by: Shift) {
   proved require @has_room(moved, by) and @are_whole_pieces(moved)
 
   claim @strokes.size == old @strokes.size and @pins == old @pins
   claim every s, before in old @strokes {
     is_shifted_by(before.dots, @strokes[s].dots, if moved.has(s) { by } else { Shift {} })
-      and @strokes[s] == Stroke { ..before, dots: @strokes[s].dots }
+      and @strokes[s]
+        == Stroke { ..before, dots: @strokes[s].dots, moved_from: @strokes[s].moved_from }
   }
 
   for s, edit stroke in @strokes {
-    if moved.has(s) {
-      stroke.dots = stroke.dots.map(dot => dot.shifted(by.x, by.y))
-    }
+    if not moved.has(s) { continue }
+    stroke.moved_from = stroke.moved_from else stroke.dots[0]
+    stroke.dots = stroke.dots.map(dot => dot.shifted(by.x, by.y))
+  }
+}
+
+// From now on, all but the `spared` strokes count as if they had been drawn where they are.
+pub fn Sketch.forget_moves(edit self, spared: [Size] = []) {
+  claim @strokes.size == old @strokes.size and @pins == old @pins
+  claim every s, before in old @strokes {
+    @strokes[s] == if spared.has(s) { before } else { Stroke { ..before, moved_from: none } }
+  }
+
+  for s, edit stroke in @strokes {
+    if not spared.has(s) { stroke.moved_from = none }
   }
 }
 
@@ -298,13 +333,13 @@ pub fn Sketch.hold(edit self, stroke: Size, hold: Hold) {
   @strokes[stroke].hold = hold
 }
 
-// A stroke starts afresh with each choice, so it's no longer given up or held as it was.
+// A stroke starts afresh with each choice, so it's no longer given up, held or moved.
 pub fn Sketch.choose(edit self, chosen: [Size], choice: Choice?, hold_of: fn(Size) -> Hold?) {
   claim @strokes.size == old @strokes.size and @pins == old @pins
   claim every s, before in old @strokes {
     @strokes[s]
       == if chosen.has(s) {
-        Stroke { ..before, choice, hold: @strokes[s].hold, is_given_up: false }
+        Stroke { ..before, choice, hold: @strokes[s].hold, is_given_up: false, moved_from: none }
       } else {
         before
       }
@@ -315,6 +350,7 @@ pub fn Sketch.choose(edit self, chosen: [Size], choice: Choice?, hold_of: fn(Siz
     stroke.hold = hold_of(s)
     stroke.choice = choice
     stroke.is_given_up = false
+    stroke.moved_from = none
   }
 }
 
