@@ -2,7 +2,7 @@
 import ./choosing { give, keep_as_drawn, let_page_decide, make_point }
 import ./geometry { Dot, Shift, Vec }
 import ./helpers { Ends, add_trace, ruled_between, sketch_of }
-import ./landmarks { remember }
+import ./landmarks { remember, remember_moves }
 import ./leaning { move_point, release }
 import ./legend
 import ./moving
@@ -30,7 +30,7 @@ pub fn dragged(take sketch: Sketch, name: Str, to: Vec) -> Sketch {
 }
 
 pub fn reset(take sketch: Sketch) -> Sketch {
-  remember(edit sketch, Scene.of(sketch).perspective.families)
+  remember_moves(edit sketch, Scene.of(sketch).perspective.families)
   release(edit sketch)
   sketch
 }

@@ -59,6 +59,8 @@ pub fn Shift.of(way: Vec) -> Shift { Shift { x: coordinate(way.x), y: coordinate
 
 pub fn Shift.between(from: Dot, to: Dot) -> Shift { Shift { x: to.x - from.x, y: to.y - from.y } }
 
+pub fn Shift.vec(self) -> Vec { vec(F64(@x), F64(@y)) / F64(dots_per_pixel) }
+
 // Whether the dot would still be on the paper.
 pub fn Dot.has_room(self, by: Shift) -> Bool {
   (@x + by.x).abs() <= paper_edge and (@y + by.y).abs() <= paper_edge

@@ -125,6 +125,42 @@ pub fn remember(edit sketch: Sketch, families: [Family]) {
   sketch.update_landmarks(landmarks, votes)
 }
 
+// Takes the place of `remember` where moved lines are about to be judged where they now are. Each
+// point goes along with its lines, or a piece of furniture would leave its own points behind.
+pub fn remember_moves(edit sketch: Sketch, families: [Family]) {
+  claim sketch.strokes.size == old sketch.strokes.size and sketch.pins == old sketch.pins
+  claim every s, stroke in sketch.strokes {
+    stroke == Stroke { ..(old sketch).strokes[s], vote: stroke.vote, moved_from: none }
+  }
+
+  strokes = List.filled_by(sketch.strokes.size, s => Size(s))
+  shapes = sketch.unmoved(strokes.map(s => sketch.shape(s)))
+  taken_along = families.map(family => {
+    place = place_by_ink(sketch, shapes, family)
+    Family { ..family, home: place_after_moves(sketch, shapes, family.strokes, place), pin: none }
+  })
+
+  // This is for the points that don't show.
+  var landmarks = sketch.landmarks
+  for it in sketch.landmarks_in_use() {
+    own = strokes.filter(s => sketch.given_to(s) == it or sketch.votes_for(s, it))
+    landmarks[it].place = Dot.at(place_after_moves(sketch, shapes, own, landmarks[it].place.vec()))
+  }
+
+  sketch.update_landmarks(landmarks, sketch.strokes.map(stroke => stroke.vote))
+  sketch.forget_moves()
+  remember(edit sketch, taken_along)
+}
+
+// A point moves as more than half of its lines have. Those that didn't fit it only count if none
+// did. `shapes` has the lines where they were.
+fn place_after_moves(sketch: Sketch, shapes: [Shape], own: [Size], place: Vec) -> Vec {
+  fitting = own.filter(s => shapes[s] is :line(line) and fits(line, place))
+  moves = (if fitting.is_empty() { own } else { fitting[..] }).map(s => sketch.travel_of(s))
+  most = moves.first_where(move => 2 * moves.count(it => it == move) > moves.size) else return place
+  place + most.vec()
+}
+
 // A pinned point's lines may have been drawn toward any of the places where it has been.
 fn place_by_ink(sketch: Sketch, shapes: [Shape], family: Family) -> Vec {
   if family.pin is none { return family.home }

@@ -1,7 +1,7 @@
 // Moves strokes about the paper. Corners have to stay joined and ink has to keep its shape, so
 // whatever is joined to a stroke comes along with it.
 import ./geometry { Shift, is_shifted_by }
-import ./landmarks { remember }
+import ./landmarks { remember_moves }
 import ./scene { Scene }
 import ./sketch { Picture, Sketch }
 
@@ -24,10 +24,15 @@ pub fn move(scene: Scene, selected: [Size], by: Shift) -> Sketch {
   var sketch = scene.sketch
   moved = with_joined(sketch, selected)
   if by == Shift {} or not sketch.has_room(moved, by) { return sketch }
-  sketch.move(moved, by)
-  if scene.perspective.is_pinned() { return keeping_points(scene, sketch) }
+  if scene.perspective.is_pinned() {
+    sketch.move(moved, by)
+    return keeping_points(scene, sketch)
+  }
+
+  // Any earlier moves were made under pins that have since gone, and no longer count.
   sketch.forget_moves()
-  remember(edit sketch, scene.perspective.families)
+  sketch.move(moved, by)
+  remember_moves(edit sketch, scene.perspective.families)
   sketch
 }
 

@@ -1,9 +1,11 @@
 import json
-import ./edit_helpers { dragged, drawing_of, drawn_on, erased, groups, kept, moved, picture, reset }
+import ./edit_helpers {
+  dragged, drawing_of, drawn_on, erased, given, groups, kept, moved, picture, reset, with_new_point,
+}
 import ./examples { Example }
 import ./frame { find_pieces }
 import ./geometry { Dot, are_within, direction, distance, vec }
-import ./helpers { chair, legs, room, tangle }
+import ./helpers { chair, legs, room, strays, tangle }
 
 // Whether each dot is within a pixel of where the move would have taken it.
 fn looks_moved(before: [List<Dot>], after: [List<Dot>], across: Int, down: Int) -> Bool {
@@ -137,4 +139,45 @@ test "but not if the new point would take the lines of another" {
   after = moved(sketch, [6, 7], 0, 400)
   expect groups(sketch) == "Left 3 4 5, Upright 0 1 2" and groups(after) == groups(sketch)
   expect groups(reset(after)) == "Middle 5 6 7, Upright 0 1 2"
+}
+
+const with_middle = "Left 3 4 5, Middle 9 10 11, Right 6 7 8, Upright 0 1 2"
+
+test "a point that was made by hand goes along with its lines" {
+  sketch = with_new_point(drawing_of(room + strays), [9, 10, 11])
+  after = moved(sketch, [9, 10, 11], 900, 400)
+  expect groups(after) == with_middle
+  expect looks_moved(picture(sketch)[9..], picture(after)[9..], 900, 400)
+}
+
+test "while points are pinned it stays, and it catches up with them at the reset" {
+  made = with_new_point(drawing_of(room + strays), [9, 10, 11])
+  pinned = dragged(made, "Right", vec(1150.0, 300.0))
+  made_since =
+    with_new_point(dragged(drawing_of(room + strays), "Right", vec(1150.0, 300.0)), [9, 10, 11])
+  after = moved(each(pinned, made_since), [9, 10, 11], 900, 400)
+  expect Scene.of(after).perspective.families.any(it => distance(it.point, vec(640.0, 150.0)) < 1.0)
+  expect length_and_miss(after, 9).1 < 2.0
+  expect picture(reset(after)) == picture(moved(made, [9, 10, 11], 900, 400))
+}
+
+test "a point that doesn't show goes along too, and comes back with a third line there" {
+  sketch = erased(with_new_point(drawing_of(room + strays), [9, 10, 11]), 11)
+  expect groups(drawn_on(moved(sketch, [9, 10], 0, 600), [(730, 1050, 760, 1150)])) == with_middle
+}
+
+test "a point that only shows thanks to a given line goes along with the two that fit it" {
+  sketch = erased(given(drawing_of(room + [flat_line]), [9], "Right"), 8)
+  after = moved(sketch, [6, 7, 8], 500, -500)
+  expect groups(after) == groups(sketch)
+  expect looks_moved(picture(sketch)[6..], picture(after)[6..], 500, -500)
+}
+
+test "a given line that's moved alone leaves the points where they are, and takes no other" {
+  sketch = given(drawing_of(room + [flat_line]), [9], "Left")
+
+  // It fits Right there.
+  after = moved(sketch, [9], 100, -40)
+  expect after.given_to(9) == sketch.given_to(9) and groups(after) == groups(sketch)
+  expect picture(after)[..9] == picture(drawing_of(room))
 }

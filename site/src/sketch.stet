@@ -296,6 +296,11 @@ pub fn Sketch.move(edit self, moved: [Size], by: Shift) {
   }
 }
 
+pub fn Sketch.travel_of(self, stroke: Size) -> Shift {
+  Stroke { dots, moved_from, .. } = @strokes[stroke]
+  Shift.between(moved_from else dots[0], dots[0])
+}
+
 // From now on, all but the `spared` strokes count as if they had been drawn where they are.
 pub fn Sketch.forget_moves(edit self, spared: [Size] = []) {
   claim @strokes.size == old @strokes.size and @pins == old @pins

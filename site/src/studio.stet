@@ -180,7 +180,7 @@ pub fn reset_points() {
   if not @is_leaning { return }
   var sketch = @scene.sketch
   picture = @shown
-  landmarks.remember(edit sketch, @scene.perspective.families)
+  landmarks.remember_moves(edit sketch, @scene.perspective.families)
   leaning.release(edit sketch)
   keep(sketch)
   easing.start(picture)
