@@ -1,7 +1,7 @@
 import json
 import random
 import ./edit_helpers {
-  dragged, drawing_of, drawn_on, erased, forgotten, given, groups, kept, picture, reset,
+  dragged, drawing_of, drawn_on, erased, forgotten, given, groups, kept, moved, picture, reset,
   with_new_point,
 }
 import ./examples { Example }
@@ -108,6 +108,25 @@ fn Session.give(edit self, scene: Scene, selected: [Size], company: [Size]) {
   for s in lines_among(scene.sketch, selected) { @wishes[s] = wish }
 }
 
+fn expect_only_moved(before: Scene, after: Scene, selected: [Size], across: Int, down: Int) {
+  for s, stroke in before.sketch.strokes {
+    now = after.sketch.strokes[s]
+    expect now.joints == stroke.joints
+    expect now.dots == stroke.dots.map(dot => dot.shifted(10 * across, 10 * down))
+      or (now.dots == stroke.dots and not selected.has(s))
+  }
+
+  // While points are pinned, each one keeps its lines, and a pinned one keeps its place.
+  if not before.perspective.is_pinned() { return }
+  for was in before.perspective.families {
+    expect after.perspective.families.any(now => {
+      now.pin == was.pin
+        and (was.pin is none or now.point == was.point)
+        and was.strokes.all(s => now.strokes.has(s))
+    })
+  }
+}
+
 fn Session.take_step(edit self, edit rng: random.Rng, more_ink: [List<Dot>]) {
   scene = Scene.of(@sketch)
   (families, first) = (scene.perspective.families, rng.below(@wishes.size))
@@ -119,7 +138,7 @@ fn Session.take_step(edit self, edit rng: random.Rng, more_ink: [List<Dot>]) {
   }
 
   selected = Set.of(List.filled_by(1 + rng.below(4), _ => pool[rng.below(pool.size)])).keys()
-  match rng.below(10) {
+  match rng.below(13) {
     0 | 1 if family is some(f) => {
       @sketch = give(scene, selected, f)
       @give(scene, selected, families[f].strokes)
@@ -144,6 +163,12 @@ fn Session.take_step(edit self, edit rng: random.Rng, more_ink: [List<Dot>]) {
     8 if @wishes.size > 1 => {
       @sketch = erased(@sketch, first)
       _ = @wishes.remove(first)
+    }
+    9..=11 => {
+      farthest = [3, 40, 600][rng.below(3)]
+      (across, down) = (rng.below(2 * farthest) - farthest, rng.below(2 * farthest) - farthest)
+      @sketch = moved(@sketch, selected, across, down)
+      expect_only_moved(scene, Scene.of(@sketch), selected, across, down)
     }
     else => {
       add_trace(edit @sketch, more_ink[rng.below(more_ink.size)].map(dot => dot.vec()))
@@ -182,13 +207,13 @@ fn Session.expect_wishes_stand(self) {
     == perspective.families.map(it => it.strokes)
 }
 
-test "choices stand through any drawing, erasing, dragging and saving" (seed: u16) {
+test "choices stand through any drawing, erasing, dragging, moving and saving" (seed: u16) {
   set_time_limit(3m)
   var rng = random.new(seed)
   ink = three_chairs(seed).ink()
   sketch = sketch_of(ink[..6 + Int(seed) % 20].map(dots => dots.map(dot => dot.vec())))
   var session = Session { sketch, wishes: List.filled(sketch.strokes.size, :nothing) }
-  for _ in 0..20 {
+  for _ in 0..26 {
     session.take_step(edit rng, ink)
     session.expect_wishes_stand()
   }
