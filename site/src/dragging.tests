@@ -169,3 +169,11 @@ test "on a phone, a finger drags an oval by its edge, and the paper holds still"
   expect is_round(shown_stroke(tab, 0), vec(200.0, 300.0))
   expect view_of(tab) == view and selected(tab) == [0]
 }
+
+test "the help says how to move things" {
+  tab = open_with([])
+  tab.click("How it works")
+  for words in ["drag one of them", "An arrow key moves them by 1 pixel, or 10 with Shift"] {
+    expect tab.has_text(css(".help"), words)
+  }
+}

@@ -60,8 +60,16 @@ pub view Help(on.close) {
       <li>
         "A handle with an arrow stands for a point that's off the screen. You can drag that too."
       </li>
-      <li>"Scroll, use two fingers, or press the arrow keys on the paper to move it."</li>
+      <li>
+        "Scroll or use two fingers to move the paper. With nothing selected, the arrow keys move it too."
+      </li>
     </ul>
+    <h3>"Moving things"</h3>
+    <p>
+      "Take "
+      <b>"Select"</b>
+      ", pick some strokes, and drag one of them. Escape puts them back until you let go. An arrow key moves them by 1 pixel, or 10 with Shift. Whatever is joined to them comes along."
+    </p>
     <h3>"When the page guesses wrong"</h3>
     <p>
       "Take "
