@@ -63,7 +63,7 @@ pub fn Shift.vec(self) -> Vec { vec(F64(@x), F64(@y)) / F64(dots_per_pixel) }
 
 // Whether the dot would still be on the paper.
 pub fn Dot.has_room(self, by: Shift) -> Bool {
-  (@x + by.x).abs() <= paper_edge and (@y + by.y).abs() <= paper_edge
+  -paper_edge - @x <= by.x <= paper_edge - @x and -paper_edge - @y <= by.y <= paper_edge - @y
 }
 
 // Whether `after` has the very shape and size of `before`, and is that far from it.

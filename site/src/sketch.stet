@@ -268,7 +268,15 @@ fn Sketch.join(edit self, a: Mark, b: Mark) {
 
 // Whether the `strokes` can be moved that far without passing the edge of the paper.
 pub fn Sketch.has_room(self, strokes: [Size], by: Shift) -> Bool {
-  strokes.all(s => @strokes[s].dots.all(dot => dot.has_room(by)))
+  claim result == every s, stroke in @strokes {
+    not strokes.has(s) or every dot in stroke.dots { dot.has_room(by) }
+  }
+
+  for s, stroke in @strokes {
+    if strokes.has(s) and not stroke.dots.all(dot => dot.has_room(by)) { return false }
+  }
+
+  true
 }
 
 // Whether none of the `strokes` is joined to a stroke that isn't among them.
