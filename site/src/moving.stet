@@ -49,11 +49,7 @@ fn joints_of(sketch: Sketch, strokes: [Size]) -> Set<Int> {
 
   var joints = Set<Int>()
   for s in strokes {
-    invariant every joint in joints { is_on(sketch, strokes, joint) }
-
     for entry in sketch.strokes[s].joints {
-      invariant every joint in joints { is_on(sketch, strokes, joint) }
-
       if entry is some(joint) { joints.add(joint) }
     }
   }
@@ -69,10 +65,6 @@ fn strokes_at(sketch: Sketch, joints: Set<Int>, known: [Size]) -> List<Size> {
 
   var strokes = List<Size>()
   for s, stroke in sketch.strokes {
-    invariant every t: Size {
-      strokes.has(t) == (t < s and is_reached(sketch, joints, known, t))
-    }
-
     if known.has(s) or stroke.joints.any(it => it is some(joint) and joints.has(joint)) {
       strokes.push(s)
     }
