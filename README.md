@@ -18,7 +18,8 @@ to. To allow those, a move would have to undo joints, which the brief rules out.
 ## Using it
 
 It opens on a beginner's café. **New** has a blank sheet and two more examples. It also has
-**Your last sketch**, which is the latest sheet that you drew or erased on and then replaced.
+**Your last sketch**, which is the latest sheet that you drew, erased or moved something on, and then
+replaced.
 
 - **Draw** with a mouse, a stylus or a finger. Three straight strokes that run the same way get a
   vanishing point, take its color and straighten toward it. Flat ovals become matching seats.
@@ -88,9 +89,14 @@ that it fitted best. A point is the same if more than half of its lines' votes, 
 are for the old one. If none is, or if you made the point, it stays where it last was, with the
 lines that you gave it and those that fit it there. It shows whenever those come to three.
 
-**A move shifts the ink, and never changes its shape or size.** Whatever is joined to the selection
-comes along. It keeps every choice, joins nothing and pins nothing. While no point is pinned, the
-points are found afresh. While one is, a moved line keeps the point that it had, and aims at it.
+**A move shifts the ink, and never changes its shape or size.** It's proved that a move shifts just
+the selection and whatever is joined to it, and every dot by the same amount, so that no corner's
+ink is pulled apart. One that would pass the paper's edge, 2 million pixels out, moves nothing. It's
+proved too that every choice, joint and pin is as it was, and that each line is held to the pinned
+point that it had (moving.stet). While no point is pinned, the points are found afresh, and all the
+rules above hold in the new place. While one is, a moved line keeps its point and aims at it, as far
+as its joints allow. That aim is only tested, and so is that it keeps a point which was found since
+the drag. How far a drag or a key asks to move is only tested too.
 
 **A later stroke gives way to the corner that it's drawn on.** A stroke is a *follower* if it's
 joined more than 20 pixels, across or down, from the earlier ink there, as when the corner was
@@ -190,6 +196,16 @@ second in which strokes ease there.
 - A kept stroke that's a follower goes along with its corner, as a doodle does.
 - The selection outlasts a choice or a move, and the undoing of one, but no other change to the ink.
   A click takes the nearest stroke within 8 pixels, or 14 for a finger.
+- A drag moves the selection if it begins that near to a selected stroke, even one under another,
+  and once it has gone that far. Escape also clears the selection, as it always does.
+- A key that's held down is one step of undo. An arrow with Ctrl, Alt or Meta moves nothing, and the
+  New menu keeps the arrow keys that it uses.
+- While points are pinned, a moved line that has no point takes none of the pinned ones. It can take
+  another or complete a new one, unless that would cost some line the point that it had.
+- A point that was found since the drag goes on counting its moved lines as if they were where they
+  had been, until the pins go or you make a choice for them. So a move neither pins it nor loses it.
+- A point that you made, or gave lines to, goes along if you move more than half of the lines that
+  fit it. While points are pinned it stays put, and catches up when you reset them.
 - One earlier sketch is kept, and choices alone don't make an example count as one. A browser that's
   killed can lose its last minute of saves.
 - The keyboard does everything but draw and erase.
@@ -198,7 +214,8 @@ With no GPU, dragging a point ran at 30 to 70 frames a second in the café, whic
 strokes, and at under 20 in a tangle of 500 that nearly all touch. Until a point is pinned, each
 stroke looks again for the lines to give up. That makes no difference in the café, but a stroke took
 a quarter of a second among 39 chairs, and up to 2 seconds in that tangle. A choice takes about as
-long as a stroke, and New point twice that.
+long as a stroke, and New point twice that. A move takes as long as a stroke when you let go or
+press a key, but the drag itself only shifts the picture.
 
 ## The code
 
@@ -212,6 +229,7 @@ It's all in site/src. A trace goes through these in order, and none of them has 
 | convergence, grouping, horizon, inference, perspective | Find the vanishing points |
 | leaning | Pin the points that are moved by hand |
 | choosing, landmarks | Overrule the page, and keep track of the points that lines were given to |
+| moving | Shift the selected strokes, and those that are joined to them |
 | seats, frame, rails, leash, least_squares, straighten | Propose a straightened picture |
 | standing, giving_up | Check its lines, and choose which to leave as drawn |
 | weld, scene | Hold any proposal to the rules |
