@@ -161,8 +161,12 @@ fn keeping_points(before: Scene, take sketch: Sketch) -> Sketch {
   }
 
   families = before.perspective.families
+
+  // A given line's move is kept even if its point doesn't show, so that the point can catch up.
+  given =
+    List.filled_by(sketch.strokes.size, s => Size(s)).filter(s => sketch.given_to(s) is not none)
   var afresh = copy sketch
-  afresh.forget_moves(spared: families.flat_map(family => family.strokes))
+  afresh.forget_moves(spared: families.flat_map(family => family.strokes) + given)
   if afresh == sketch or families.all(family => family.pin is not none) { return afresh }
 
   after = Scene.of(afresh).perspective.families

@@ -163,7 +163,9 @@ test "while points are pinned it stays, and it catches up with them at the reset
 
 test "a point that doesn't show goes along too, and comes back with a third line there" {
   sketch = erased(with_new_point(drawing_of(room + strays), [9, 10, 11]), 11)
-  expect groups(drawn_on(moved(sketch, [9, 10], 0, 600), [(730, 1050, 760, 1150)])) == with_middle
+  pinned = dragged(sketch, "Right", vec(1150.0, 300.0))
+  after = each(moved(sketch, [9, 10], 0, 600), reset(moved(pinned, [9, 10], 0, 600)))
+  expect groups(drawn_on(after, [(730, 1050, 760, 1150)])) == with_middle
 }
 
 test "a point that only shows thanks to a given line goes along with the two that fit it" {
