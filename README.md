@@ -17,8 +17,8 @@ to. To allow those, a move would have to undo joints, which the brief rules out.
 
 ## Using it
 
-It opens on a beginner's café. **New** has a blank sheet and two more examples. It also has
-**Your last sketch**, which is the latest sheet that you drew, erased or moved something on, and then
+It opens on a beginner's café. **New** has a blank sheet and two more examples. It also has **Your
+last sketch**, which is the latest sheet that you drew, erased or moved something on, and then
 replaced.
 
 - **Draw** with a mouse, a stylus or a finger. Three straight strokes that run the same way get a
