@@ -1,0 +1,79 @@
+# Reviews
+
+## 2027-01-09, after "Let me move what I've selected"
+
+**Tried,** on the built page in Chromium: moves by mouse, finger and keys, with and without pins and
+choices; the arrow keys with the help or the menu open, after a choice and after Undo; a held key in
+up to four cafés; two tabs, reloads and full storage. About 120 random sessions, with keys pressed
+in mid-drag, raised no error. Through 152 random drags in the café the ink kept its shape, corners
+stayed joined, and no point had under three strokes. Through the rules alone, I moved each piece of
+each example, and made 6,000 moves there and back after a choice.
+
+Positions are paper pixels on a blank sheet, in a window of 1280 by 800, and strokes are ruled.
+These are the strokes of the ticket's case 3:
+
+- The legs: (200,500)-(200,650), (300,500)-(300,650) and (1000,500)-(1000,650).
+- A (300,250)-(400,300), B (250,300)-(350,400) and C (300,200)-(420,230), which run to Left.
+- D (950,250)-(850,300), E (1000,300)-(900,400) and F (950,200)-(830,230), which run to Right.
+- G (560,170)-(680,176), which runs to Left too.
+
+### Bugs, worst first
+
+**1. After a choice, moving two lines away and back loses a point, and the choice stops working.**
+Draw the legs and A to G, in that order. Give D to Right, which it already has. Select just A and E,
+drag them 100 left and 100 up, and then drag them back. The saved ink is exactly as it was.
+
+- Right answer: Upright 3, Left 4 and Right 3, which is what the same drags give without the choice.
+  No point is pinned, so the ticket says that the page looks afresh, and that choices outlast a
+  move. D, E and F all aim at (1150,150).
+- What it did: Upright 3, Left 3 and 4 left as drawn, also after a reload. Right has gone, and A has
+  no point. The page says that D "can't stand true", though D has no joints and never moved.
+- Likewise, give A to Left, and drag A and C 100 right and 100 down, and back. Upright has gone, A
+  is about 15 pixels off its ink at each end, and the counts are Right 4, Left 3 and 3 left as
+  drawn. Of 5,500 such trips with one or two of these strokes, 44 ended with other groups, all with
+  two.
+
+**2. While a point is pinned, moved lines go on counting at their old place after their own point
+has gone.** Draw the legs, A, B and C, and drag Upright 10 to the right. Select A, B and C, and drag
+them 300 right and 200 down. Erase C, so that Left goes, and draw it again where its ink was, at
+(600,400)-(720,430).
+
+- Right answer: Upright 3 and Left 3, since the three aim at (400,350). README.md says that a pinned
+  point which goes comes back unpinned, and it does if they're drawn there in the first place.
+- What it did: Upright 3 and 3 left as drawn, with "This line fits no point", until Reset points.
+  Keep as drawn and then Let the page decide, in place of erasing and drawing C, ends the same way.
+- If they're dragged 500 right instead, and C is drawn again at (800,200)-(920,230), Left comes back
+  in a wrong place. B swings from (750,300)-(850,400) to (734,326)-(865,378), which is 23 degrees.
+
+**3. Shading is taken for a straight line, and flattened.** Without lifting the pen, draw a zigzag
+through (300,200), (600,206), (300,212), (600,218), (300,224) and (600,230), as for a shadow on the
+floor. Draw two more, 100 and 200 lower.
+
+- Right answer: 3 left as drawn. README.md says that a straight stroke may bow once to each side,
+  and that a wave isn't one. This goes to and fro five times over a patch that's 30 pixels tall.
+- What it did: Left 3, and each patch shows as one ruled line, such as (300,200)-(600,230). Drawn
+  below three level lines, four such patches joined their point, and tilted one line by 10 pixels.
+
+**4. New loses a very large sketch that had been saved.** Zoom right out, and scribble until the
+saved sketch passes half of the browser's 5 MB. That took 11 scribbles, each of 19 passes over 500
+pixels of the screen, or the ink of about 29 cafés. It saves with no warning. Choose Blank sheet,
+and reload.
+
+- Right answer: Your last sketch brings it back, as README.md says. There's room for it and the
+  blank.
+- What it did: it saved the blank sheet over it, and the menu has no Your last sketch. It did say
+  "Your changes couldn't be saved on this device", but only once the saved sketch had gone.
+
+### For the owner to decide
+
+README.md or the last closing note names each of these, so they may be deliberate.
+
+- **A stool that's drawn too close to its table can't be moved away from it,** though that's the
+  ticket's first example. A seat that begins 8 pixels from a table's leg is joined to it, so the
+  table comes along. The only way to part them is to erase the stroke that touches.
+- **A move can change furniture that didn't move.** With no pin, moving one piece of the café split
+  Right in two, and shifted other strokes by up to 12 pixels. After a choice, even a move of 1 pixel
+  changed some line's point in 7 of 500 random sketches.
+- **Only one earlier sketch is kept, and an arrow key now counts as drawing.** If you open an
+  example over your own sketch and nudge a stroke in it, the next New puts that example in place of
+  yours.
