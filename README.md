@@ -40,13 +40,21 @@ replaced.
 
 ## The rules, and what's proved
 
+A stroke's *ink* is its dots as you drew them. A *joint* is where strokes are joined, and its *hub*
+is the dot that they gather at.
+
 **Each stroke belongs to at most one vanishing point, and no point has fewer than three strokes.**
-Both are proved (perspective.stet), also after erasing, dragging and any choice, and so is that
-there are at most six points. It's proved too that those strokes were recognized as straight lines
-and, until the points are pinned by a drag, that each passes the test for fitting its point, unless
-you gave it (inference.stet, scene.stet). A drag holds each stroke to the point that it had, and one
-that's drawn later is only held to a point that it fits best (leaning.stet). That a stroke which
-fits a point does get one is only tested, and so is that a drag finds no new point.
+Both are proved (perspective.stet), also after erasing, dragging, moving and any choice, and so is
+that there are at most six points. It's proved too that those strokes were recognized as straight
+lines. While no point is pinned, it's proved that each passes the test for fitting its point, unless
+you gave it (inference.stet, scene.stet). That a stroke which fits a point does get one is only
+tested.
+
+**While points are pinned, a line keeps the one that it had.** It's proved that dragging a point
+notes which one each line had, that a line which is drawn later is only noted for one that it fits
+best, and that a pinned point only has lines that are noted for it (leaning.stet, scene.stet). That
+it does keep those lines, after a drag or a move, is only tested. So is that it goes where you drag
+it, and that a drag finds no new point.
 
 **Until you drag a point, a line only has one if it stands true.** This leaves out followers, which
 are described below. At Straight, a line stands true if all of these hold:
@@ -72,16 +80,18 @@ tested (giving_up.stet).
 
 **Your choice stands until you change or undo it.** It's proved that a choice is recorded for just
 the selected strokes, passing over ovals and doodles where it gives lines, and that it changes no
-ink or joint and adds no pin (choosing.stet). It's proved that adding, erasing, dragging and
-resetting keep every choice (sketch.stet, leaning.stet), and that in any sketch (scene.stet):
+ink or joint and adds no pin (choosing.stet). It's proved that adding, erasing, dragging, moving and
+resetting keep that record (sketch.stet, leaning.stet, moving.stet), and that in any sketch
+(scene.stet):
 
 - A stroke that you keep has no point and isn't a seat, so it's left as drawn, as described below.
-- A line that you gave has the point that the page counts as that one, or none.
+- A line that you gave has either no point, or the one that the page takes for the one you chose.
 - Lines that you gave to one point never show with different ones.
 
-Which point counts as that one is only tested (landmarks.stet). So is that a given line does take
-its point, that it counts toward the three, that one which doesn't fit doesn't pull, and that a new
-point crowds out no other.
+So it isn't proved that a given line gets a point at all, or that the page picks the right one
+(landmarks.stet). Those are only tested, and a move can cost a given line its point (REVIEWS.md).
+It's also only tested that a given line counts toward the three, that one which doesn't fit doesn't
+pull on the point, and that a new point crowds out no other.
 
 **A point is the same one as before if most of its lines had it.** The page finds the points afresh
 after each change, and each line votes for the point that it had, or if it had none, for the one
@@ -92,27 +102,29 @@ lines that you gave it and those that fit it there. It shows whenever those come
 **A move shifts the ink, and never changes its shape or size.** It's proved that a move shifts just
 the selection and whatever is joined to it, and every dot by the same amount, so that no corner's
 ink is pulled apart. One that would pass the paper's edge, 2 million pixels out, moves nothing. It's
-proved too that every choice, joint and pin is as it was, and that each line is held to the pinned
-point that it had (moving.stet). While no point is pinned, the points are found afresh, and all the
-rules above hold in the new place. While one is, a moved line keeps its point and aims at it, as far
-as its joints allow. That aim is only tested, and so is that it keeps a point which was found since
-the drag. How far a drag or a key asks to move is only tested too.
+proved too that every joint and pin is as it was (moving.stet). That's all about the ink: at
+Straight, lines and seats can change shape, even those that didn't move. While no point is pinned,
+the points are found afresh. While one is, a moved line keeps its point and aims at it, as far as
+its joints allow. What becomes of the points is only tested, and so is how far a drag or a key asks
+to move.
 
 **A later stroke gives way to the corner that it's drawn on.** A stroke is a *follower* if it's
 joined more than 20 pixels, across or down, from the earlier ink there, as when the corner was
-leaning, or if it's joined to a corner that a follower began. It's proved that just those strokes
-follow (following.stet). A follower goes wherever its corner goes, with no wider gap than you left,
-and the earlier strokes go as if it weren't there. If it has no point, it stays where you drew it
-when you lift the pen. It's proved that the pen saves the gaps that were shown, that erasing keeps
-them, and that a follower with no point keeps them exactly, and stays put until what it was drawn on
-moves (pen.stet, sketch.stet, scene.stet). It's proved that a straightened one never widens them,
-except from a stroke left as drawn in a shared corner, which it may leave for the hub. That earlier
-strokes ignore it is proved of the weld and the solver's turns, and only tested as a whole.
+leaning, or if it's joined to a corner that a follower began. A follower goes wherever its corner
+goes. It's only tested that the earlier strokes go as if it weren't there. These are proved
+(following.stet, pen.stet, sketch.stet, scene.stet):
 
-**A stroke that has no point is left as drawn, and at As drawn so is every stroke.** It's proved
-that such a stroke keeps every dot of its ink, wherever the points are, unless it's a follower. It's
-proved that a follower which joins earlier strokes at just one dot is then only shifted, with the
-same shape and size (scene.stet). One that joins them at several bends if those move differently.
+- The followers are just the strokes described here.
+- The gap that you left at the corner is saved as it showed, and erasing other strokes keeps it.
+- A follower that's left as drawn keeps that gap exactly, and stays put until its corner moves.
+- One that's straightened never widens the gap. The exception is a corner of several strokes, where
+  it may leave one that's left as drawn for the hub.
+
+**A stroke that has no point and isn't a seat is left as drawn, and at As drawn so is every
+stroke.** It's proved that such a stroke keeps every dot of its ink, wherever the points are, unless
+it's a follower. It's proved that a follower which joins earlier strokes at just one dot is then
+only shifted, with the same shape and size (scene.stet). One that joins them at several bends if
+those move differently.
 
 **Corners that were joined stay joined.** It's proved that adding, erasing and dragging never undo a
 joint between the strokes that remain (sketch.stet), and that these hold of every joint (scene.stet,
@@ -125,11 +137,11 @@ weld.stet):
 - Wherever the slider is, no stroke hangs clear, even one that's left as drawn. Each is within 20
   pixels, across and down, of the hub or of an earlier stroke in that joint.
 
-It's also proved that the search for contacts misses no end that's within reach of an end or a side,
-and finds nothing out of reach (contacts.stet), and that adding a stroke joins nothing else
-(sketch.stet, pen.stet). An oval's ends don't count. Of all that one end reaches, it's only proved
-to be joined to one, and measuring the distance to a side is only tested. It's proved that no line
-with both ends in one joint is straightened, which would leave just a dot (scene.stet).
+A move joins nothing. When you draw a stroke, it's proved that the page misses no end that's within
+reach of an end or a side, and joins nothing out of reach (contacts.stet, sketch.stet, pen.stet). An
+oval's ends don't count. If an end reaches several strokes, it's only proved to be joined to one of
+them. Measuring the distance to a side is only tested. It's proved that no line with both ends in
+one joint is straightened, which would leave just a dot (scene.stet).
 
 **The rest is only tested.** That includes telling lines from ovals and doodles, the test for
 fitting (about 11 degrees), a short stroke's reach, which lines count as parallel, finding the
