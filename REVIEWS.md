@@ -77,3 +77,81 @@ README.md or the last closing note names each of these, so they may be deliberat
 - **Only one earlier sketch is kept, and an arrow key now counts as drawing.** If you open an
   example over your own sketch and nudge a stroke in it, the next New puts that example in place of
   yours.
+
+## 2027-01-09, a second look, away from moving
+
+**Tried,** on the built page in Chromium: seats under dragged points, shapes that resemble ovals,
+long lines, Undo across New, keys on the handles, drawing zoomed in, the download, and a phone's
+layout both ways up. These were fine: 90 boxes that were ruled in exact perspective all got their
+three points and moved by under 3 pixels, and 162 legs that were added to the leaning One chair
+moved it by 4 at most.
+
+Through the rules alone, I nudged a point and the slider in 300 shaky sketches of three chairs, with
+no jump. In 6 of 100 longer drags, one step of 6 pixels made a stroke jump by 29 to 60, and 9 of 900
+strokes that were added to leaning chairs shifted others by 27 to 84. I didn't see either on the
+page, so they aren't counted. I didn't try a stylus, or repeat the first review's cases.
+
+Positions are as above, and so are A, B and C. Here "the legs" are the ticket's, from y = 300 to
+y = 500 at x = 300, 400 and 500.
+
+### Bugs, worst first
+
+**1. Looking at Your last sketch, and going back with Undo, loses that sketch.** Draw the legs.
+Choose Blank sheet, and draw an oval. Choose Your last sketch, which shows the legs, and press Undo,
+which shows the oval. Then reload, or draw a stroke.
+
+- Right answer: Your last sketch still brings back the legs. README.md says that it's the latest
+  sheet that you drew on and then replaced, and Undo should leave things as they were before the
+  look. There are only two sketches, and the page keeps two.
+- What it did: Your last sketch is a second copy of the oval. After a reload the legs are gone for
+  good, with no warning. Until then, Undo can still go back to them.
+
+**2. An oval that's drawn after a drag swells at once, and so does every other seat.** Draw A, B and
+C, and an oval of 120 by 30 around (600,250). Drag Left 100 up, which opens the seat to 120 by 54.
+Draw an oval to match it, of 120 by 54 around (800,250), and then another around (1000,250).
+
+- Right answer: three seats of about 120 by 54. Each new oval already matches the seat beside it, in
+  the perspective that shows. A line that's drawn toward a dragged point isn't stretched again.
+- What it did: both seats became 120 by 76, and then all three 120 by 84.
+- With no earlier seat, an oval of 120 by 40 around (600,250) shows as 120 by 72. It stays 120 by 40
+  if Left is in the same place because A, B and C were drawn 100 higher.
+
+**3. In a view from the front, a small drag of Across blows the seats up into near circles.** Draw
+three lines from x = 600 to x = 800, at y = 300, 400 and 500, and an oval of 120 by 40 around
+(400,400). Drag Across 20 up.
+
+- Right answer: the seat changes about as little as the lines, which tilt by 2 degrees. In the
+  examples, one arrow key on any point changes a seat's height by 2 pixels at most.
+- What it did: the seat became 120 by 102, which is rounder than the page would take for a seat. A
+  drag of 10, up or down, or one press of Up, makes it 120 by 73. A stool's seat does the same.
+
+**4. Long lines that meet exactly get no point, and New point refuses them.** Draw three floorboards:
+(240,600)-(560,280), (640,600)-(640,280) and (1040,600)-(720,280). Select them, and press New point.
+
+- Right answer: Middle 3, at (640,200), before any choice. All three aim exactly there, and stop at
+  least 80 pixels short, so it isn't a corner. The only test for fitting that README.md gives is
+  about 11 degrees.
+- What it did: 3 left as drawn, and then "These lines don't all fit one point."
+- Five such lines got their point when they went 70% of the way to it, and none at 72%. In A dining
+  hall, a line that goes 80% of the way to Middle is left as drawn, and one that goes 60% takes it.
+
+**5. An arrow key that's held on a handle takes a step of undo for each repeat, and can push out all
+the others.** Draw the legs and an oval, and erase the oval. Click Upright's handle, hold Right for
+ten repeats, and press Undo.
+
+- Right answer: the legs stand plumb again. README.md says that a key that's held down is one step
+  of undo, as it is for a selection.
+- What it did: it took back one repeat of the ten. After holding Right and then Left for 105 repeats
+  each, which is about 7 seconds in all, Undo ran out 200 presses later, and the oval couldn't be
+  brought back.
+
+### For the owner to decide
+
+README.md says that telling lines from ovals and doodles is only tested, and gives neither of these.
+
+- **A dome, a bowl or a cloud that's drawn in one go becomes a seat.** A half circle of radius 80,
+  closed by its flat side as for a lampshade, shows as an ellipse of 160 by 85. It has its say in
+  the real seats too, and opened one of 120 by 30 to 120 by 47. Keep as drawn is the way out.
+- **Zoomed in, small details are never straightened.** At the most zoom, three ruled lines of 60
+  pixels on the screen and an oval of 90 by 30 are all left as drawn. The page says of such a line
+  that it "isn't a straight line", and not that it's too short.
