@@ -8,13 +8,6 @@ experimental. It has only been tried in Chromium.
     stet test --scripts    # runs the tests, of which the page's need Chromium
     stet prove             # proves the claims
 
-## A question for the owner
-
-**What should a move do to a stroke that's joined to one that isn't selected?** Corners have to stay
-joined and ink has to keep its shape, so for now the whole piece comes along, and the page says so.
-That means you can't move one rung of a chair, or pull a stool away from a table that it's joined
-to. To allow those, a move would have to undo joints, which the brief rules out.
-
 ## Using it
 
 It opens on a beginner's café. **New** has a blank sheet and two more examples. It also has **Your
@@ -32,7 +25,7 @@ replaced.
   they aim, **Keep as drawn** treats any stroke like a doodle, and **Let the page decide** forgets
   your choice. Under Select, a spot marks each line that you gave, and a square each kept stroke.
 - **Move** the selection by dragging one of its strokes, or with the arrow keys, which move it by 1
-  paper pixel, or 10 with Shift. Escape puts back a drag.
+  paper pixel, or 10 with Shift. Whatever is joined to it comes along. Escape puts back a drag.
 - **Slide** from Straight to As drawn to bring the wobble back.
 - There's an eraser, undo, zoom and an SVG download, and `?` lists the keys. With nothing selected,
   the arrow keys move the paper while it has the focus. It holds still during a stroke. The sketch
@@ -193,8 +186,11 @@ second in which strokes ease there.
 - A follower goes back to its own ink when the strokes that it follows are erased, however far.
 - Legs are stood plumb and the horizon is leveled, unless the strokes clearly say otherwise.
 - A straight stroke may bow by 9% of its length, once to each side. A wave or a coil isn't one.
+- A stroke can be too small to straighten, however far you've zoomed in. A line has to be 16 paper
+  pixels long, and a seat 24 wide.
 - Circles and upright ovals aren't seats, and are left as drawn. So is a four-sided loop that can't
   be cut, as when a side is under 22 pixels, and a long one with straight sides and round ends.
+- A closed dome, bowl or cloud can become a seat. Keep as drawn is the way out.
 - There are at most six vanishing points, and those after the third need five strokes to be found.
   One that you made doesn't count toward the first three. With six showing, New point is refused.
 - A given line pulls on its point only if that's the one that it fits best. A point that you made is
@@ -210,8 +206,8 @@ second in which strokes ease there.
   A click takes the nearest stroke within 8 pixels, or 14 for a finger.
 - A drag moves the selection if it begins that near to a selected stroke, even one under another,
   and once it has gone that far. Escape also clears the selection, as it always does.
-- A key that's held down is one step of undo. An arrow with Ctrl, Alt or Meta moves nothing, and the
-  New menu keeps the arrow keys that it uses.
+- A key that's held down to move the selection is one step of undo. An arrow with Ctrl, Alt or Meta
+  moves nothing, and the New menu keeps the arrow keys that it uses.
 - While points are pinned, a moved line that has no point takes none of the pinned ones. It can take
   another or complete a new one, unless that would cost some line the point that it had.
 - A point that was found since the drag goes on counting its moved lines as if they were where they

@@ -64,9 +64,7 @@ and reload.
 - What it did: it saved the blank sheet over it, and the menu has no Your last sketch. It did say
   "Your changes couldn't be saved on this device", but only once the saved sketch had gone.
 
-### For the owner to decide
-
-README.md or the last closing note names each of these, so they may be deliberate.
+### Settled by the owner, as the page stands
 
 - **A stool that's drawn too close to its table can't be moved away from it,** though that's the
   ticket's first example. A seat that begins 8 pixels from a table's leg is joined to it, so the
@@ -145,9 +143,7 @@ ten repeats, and press Undo.
   each, which is about 7 seconds in all, Undo ran out 200 presses later, and the oval couldn't be
   brought back.
 
-### For the owner to decide
-
-README.md says that telling lines from ovals and doodles is only tested, and gives neither of these.
+### Settled by the owner, as the page stands
 
 - **A dome, a bowl or a cloud that's drawn in one go becomes a seat.** A half circle of radius 80,
   closed by its flat side as for a lampshade, shows as an ellipse of 160 by 85. It has its say in
