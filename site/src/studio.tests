@@ -1,8 +1,9 @@
 import test_tabs { BrowserTab, css, open_tab, wait }
 import ./geometry { vec }
+import ./helpers { legs }
 import ./page_helpers {
-  begin_stroke, choose, drag_handle, draw, draw_fan, legend, open_blank_sheet, pull_handle,
-  shown_stroke,
+  begin_stroke, choose, drag_handle, draw, draw_fan, legend, open_blank_sheet, open_with,
+  oval_round, pull_handle, reload, shown_stroke,
 }
 
 with test_tabs
@@ -156,4 +157,40 @@ test "whichever sheets are opened, in whichever tab, the last one that was drawn
     choose(first, "Your last sketch")
     expect legend(first) == [expected]
   }
+}
+
+// The legs are the last sketch, and the sheet has an oval.
+fn open_oval_after_legs() -> BrowserTab {
+  tab = open_with(legs)
+  choose(tab, "Blank sheet")
+  draw(tab, oval_round(vec(600.0, 400.0)))
+  tab
+}
+
+test "undoing a look at another sheet puts back the last sketch too" {
+  set_time_limit(2m)
+  tab = open_oval_after_legs()
+  choose(tab, each("Your last sketch", "Blank sheet", "One chair"))
+  tab.click("Undo")
+  expect legend(tab) == ["1 oval"]
+  if each(true, false) {
+    reload(tab)
+    expect legend(tab) == ["1 oval"]
+  } else {
+    draw(tab, [vec(100.0, 100.0), vec(100.0, 200.0)])
+  }
+
+  choose(tab, "Your last sketch")
+  expect legend(tab) == ["Upright 3 strokes"]
+}
+
+test "redoing a look at the last sketch sets the other aside again" {
+  set_time_limit(2m)
+  tab = open_oval_after_legs()
+  choose(tab, "Your last sketch")
+  tab.click("Undo")
+  tab.click("Redo")
+  expect legend(tab) == ["Upright 3 strokes"]
+  choose(tab, "Your last sketch")
+  expect legend(tab) == ["1 oval"]
 }
