@@ -1,3 +1,4 @@
+import random
 import test_tabs { BrowserTab, css, open_tab, wait }
 import ./geometry { vec }
 import ./helpers { legs }
@@ -193,4 +194,45 @@ test "redoing a look at the last sketch sets the other aside again" {
   expect legend(tab) == ["Upright 3 strokes"]
   choose(tab, "Your last sketch")
   expect legend(tab) == ["1 oval"]
+}
+
+// The sheet and the last sketch, as a reload would find them.
+fn stored_sketches(tab: BrowserTab) -> List<Sketch?> {
+  ["sketch", "last_sketch"].map(
+    key => json.decode<Saved>(tab.stored(:local, key) else "\{\}").sketch
+  )
+}
+
+test "in any session, Undo and Redo put back both sketches just as they were" (seed: u16) {
+  set_time_limit(3m)
+  var rng = random.new(seed)
+  tab = open_oval_after_legs()
+  reload(tab)
+  var states = [stored_sketches(tab)].list(), at = 0
+  for step in 0..24 {
+    match rng.below(8) {
+      0..=2 if at > 0 => {
+        tab.click("Undo")
+        at -= 1
+      }
+      3 | 4 if at < states.size - 1 => {
+        tab.click("Redo")
+        at += 1
+      }
+      else => {
+        if ["Your last sketch", "Blank sheet", "One chair"].get(rng.below(4)) is some(sheet) {
+          choose(tab, sheet)
+        } else {
+          draw(tab, [vec(100.0 + 30.0 * F64(step), 100.0), vec(100.0 + 30.0 * F64(step), 140.0)])
+        }
+
+        if stored_sketches(tab) == states[at] { continue }
+        at += 1
+        states.truncate(at)
+        states.push(stored_sketches(tab))
+      }
+    }
+
+    expect stored_sketches(tab) == states[at]
+  }
 }
