@@ -12,7 +12,8 @@ experimental. It has only been tried in Chromium.
 
 It opens on a beginner's café. **New** has a blank sheet and two more examples. It also has **Your
 last sketch**, which is the latest sheet that you drew, erased or moved something on, and then
-replaced.
+replaced. Undoing anything in that menu puts back both the sheet and Your last sketch, and Redo does
+it again.
 
 - **Draw** with a mouse, a stylus or a finger. Three straight strokes that run the same way get a
   vanishing point, take its color and straighten toward it. Flat ovals become matching seats.

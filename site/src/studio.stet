@@ -24,10 +24,17 @@ live kept = @saved.value.sketch else Example.cafe.sketch()
 
 // Undo doesn't outlast the visit, so the last sheet that was drawn on and then replaced is saved
 // too.
-live set_aside = storage.slot("last_sketch", Saved {})
+live set_aside = storage.slot("last_sketch", Saved {}, on.outside_change: @history.clear())
 pub live last_sketch = @set_aside.value.sketch
 
-var history = undo.History<Sketch>.new(max_steps: 200)
+// All that a step of undo puts back. Most steps leave the last sketch alone, so they share it.
+data Sheets { current: Sketch, last: Frozen<Sketch?> }
+
+live shared_last = Frozen.of(@last_sketch)
+
+fn sheets() -> Sheets { Sheets { current: @kept, last: @shared_last } }
+
+var history = undo.History<Sheets>.new(max_steps: 200)
 
 // This goes up whenever the sketch is replaced, so that a gesture on the old one can be dropped.
 pub var revision = 0
@@ -74,7 +81,7 @@ fn introduce(sketch: Sketch) {
 
 // Makes a change that can be undone.
 fn keep(take sketch: Sketch) {
-  if sketch != @kept { @history.record(@kept) }
+  if sketch != @kept { @history.record(sheets()) }
   save(sketch)
 }
 
@@ -82,6 +89,11 @@ fn save(sketch: Sketch) {
   drop_unfinished()
   if not moving.has_same_strokes(@kept, sketch) { @numbering += 1 }
   @saved.set(Saved { sketch })
+}
+
+fn save_both(step: Sheets) {
+  if step.last.value != @last_sketch { @set_aside.set(Saved { sketch: step.last.value }) }
+  save(step.current)
 }
 
 fn drop_unfinished() {
@@ -99,19 +111,20 @@ fn take_outside_change() {
 }
 
 pub fn step_back() {
-  var sketch = copy @kept
-  if @history.undo(edit sketch) { save(sketch) }
+  var step = sheets()
+  if @history.undo(edit step) { save_both(step) }
 }
 
 pub fn step_forward() {
-  var sketch = copy @kept
-  if @history.redo(edit sketch) { save(sketch) }
+  var step = sheets()
+  if @history.redo(edit step) { save_both(step) }
 }
 
 pub fn open(take sketch: Sketch) {
-  if is_drawn_by_hand(@kept) { @set_aside.set(Saved { sketch: @kept }) }
   introduce(sketch)
-  keep(sketch)
+  if sketch != @kept { @history.record(sheets()) }
+  last = if is_drawn_by_hand(@kept) { Frozen.of(some(@kept)) } else { @shared_last }
+  save_both(Sheets { current: sketch, last })
 }
 
 fn is_drawn_by_hand(sketch: Sketch) -> Bool {

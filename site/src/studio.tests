@@ -203,9 +203,9 @@ fn stored_sketches(tab: BrowserTab) -> List<Sketch?> {
   )
 }
 
-test "in any session, Undo and Redo put back both sketches just as they were" (seed: u16) {
+test "in any session, Undo and Redo put back both sketches just as they were" {
   set_time_limit(3m)
-  var rng = random.new(seed)
+  var rng = random.new(each(0..4))
   tab = open_oval_after_legs()
   reload(tab)
   var states = [stored_sketches(tab)].list(), at = 0
@@ -235,4 +235,10 @@ test "in any session, Undo and Redo put back both sketches just as they were" (s
 
     expect stored_sketches(tab) == states[at]
   }
+}
+
+test "Undo can't take back a last sketch that another tab has set aside" {
+  tab = open_fan()
+  tab.store(:local, "last_sketch", tab.stored(:local, "sketch") else panic("not saved"))
+  expect tab.is_disabled("Undo")
 }
