@@ -9,6 +9,7 @@ import ./inference { give_up, infer, is_earned, is_held, is_of, stay_given_up }
 import ./leaning { drawn_toward }
 import ./perspective { Perspective }
 import ./seats { Seating, outline }
+import ./shading { is_shading }
 import ./shapes { Line, Shape }
 import ./sketch { Mark, Picture, Sketch }
 import ./standing { all_stand_true, find_faulty }
@@ -59,6 +60,10 @@ pub type Scene {
   // A stroke that's kept as drawn is one of them, whatever its shape.
   claim every s, stroke in @sketch.strokes {
     if stroke.choice is some(:keep) { @is_fixed[s] }
+  }
+  // So is shading. It isn't a line either, and only lines have a say in the points.
+  claim every s, stroke in @sketch.strokes {
+    if is_shading(stroke.dots.map(dot => dot.vec())) { @is_fixed[s] and @shapes[s] is :doodle }
   }
   // Lines that were given to one point never show with different ones.
   claim every i, family in @perspective.families {

@@ -11,7 +11,7 @@ const narrowest_seat = 24.0
 const most_bow = 0.09
 
 // A move back and forth of no more than this many pixels each way is only a tremor.
-const tremor = 2.0
+pub const tremor = 2.0
 
 // How far an oval may typically stray from an ellipse, as a share of its radius.
 const most_lumpiness = 0.15
@@ -77,7 +77,7 @@ fn travel(points: [Vec], way: Vec) -> F64 {
   total
 }
 
-fn fit_oval(points: [Vec]) -> Oval? {
+pub fn fit_oval(points: [Vec]) -> Oval? {
   size = (try Bounds.of(points)).size()
   if size.x < narrowest_seat { return none }
 

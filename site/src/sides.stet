@@ -1,6 +1,7 @@
 // People often draw a whole seat, or a leg and a rail, without lifting the pen. This cuts such a
 // trace into a stroke for each side, so that each can find its own vanishing point.
 import ./geometry { Vec, distance, distance_to_segment, turn }
+import ./shading { is_shading }
 import ./shapes { is_straight, recognize }
 
 const most_sides = 8
@@ -12,6 +13,8 @@ const corner_radius = 8.0
 
 // Gives the trace back whole, unless it's all straight sides with sharp corners between them.
 pub fn cut(trace: [Vec]) -> List<List<Vec>> {
+  claim if is_shading(trace) { result.size == 1 and identical(result[0][..], trace) }
+
   breaks = find_breaks(trace) else return [trace]
   sides = List.filled_by(breaks.size - 1, i => trace[breaks[i]..=breaks[i + 1]].list())
 
