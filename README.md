@@ -120,6 +120,12 @@ it's a follower. It's proved that a follower which joins earlier strokes at just
 only shifted, with the same shape and size (scene.stet). One that joins them at several bends if
 those move differently.
 
+**Shading stays one stroke, is left as drawn like any doodle, and counts toward no point.** A trace
+is *shading* if it doubles back, which is to turn by over 160 degrees, three times or more, and its
+patch is over 10 pixels across at its narrowest. So a leg that you go over again is still a leg.
+It's proved that shading is never cut into sides, and is never taken for a line or a seat
+(sides.stet, scene.stet). Measuring the turns and the patch is only tested (shading.stet).
+
 **Corners that were joined stay joined.** It's proved that adding, erasing and dragging never undo a
 joint between the strokes that remain (sketch.stet), and that these hold of every joint (scene.stet,
 weld.stet):
@@ -149,8 +155,10 @@ second in which strokes ease there.
 
 ## What's decided where the brief is silent
 
-- A trace that's all straight sides and sharp corners is cut into one stroke for each side, as if
-  the pen had lifted. The rules count those strokes, so a single square wave can make a point.
+- A trace that's all straight sides and sharp corners, and isn't shading, is cut into one stroke for
+  each side. The rules count those strokes, so a single square wave can make a point.
+- Shading's turns may be rounded, if they're no wider than about 20 pixels. Going round an oval again
+  isn't doubling back, and nor is a tremor of up to 4 pixels.
 - An end joins what's shown within about 12 pixels of it, whether that's another end or a side.
   Those are pixels on the screen, and never more than 20 on the paper. Strokes that only cross
   aren't joined, and an oval has no ends.
@@ -234,7 +242,7 @@ It's all in site/src. A trace goes through these in order, and none of them has 
 |-|-|
 | pen, sides, contacts, sketch | Turn a trace into strokes, and join them |
 | following | Find the followers, and take them along with their corners |
-| shapes | Tell lines and ovals from doodles |
+| shapes, shading | Tell lines and ovals from doodles |
 | convergence, grouping, horizon, inference, perspective | Find the vanishing points |
 | leaning | Pin the points that are moved by hand |
 | choosing, landmarks | Overrule the page, and keep track of the points that lines were given to |

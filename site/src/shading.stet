@@ -11,8 +11,13 @@ const sharp_span = 15.0
 const round_span = 60.0
 
 pub fn is_shading(points: [Vec]) -> Bool {
-  // Ink is kept to a tenth of a pixel, and rounding errors mustn't tip the answer.
-  if narrowest_width(points).round_to(1) <= least_width { return false }
+  // Ink is kept to a tenth of a pixel, and a rounding error mustn't tip the answer.
+  doubles_back_enough(points) and narrowest_width(points).round_to(1) > least_width
+}
+
+fn doubles_back_enough(points: [Vec]) -> Bool {
+  // This spares most lines the search.
+  if detour(points) <= 2.0 * tremor { return false }
 
   // An oval that's gone round again has round turns too.
   spans: List<F64> = if fit_oval(points) is none { [sharp_span, round_span] } else { [sharp_span] }
@@ -24,6 +29,14 @@ pub fn is_shading(points: [Vec]) -> Bool {
   }
 
   turns == fewest_turns
+}
+
+// How much longer the trace is than the straight way between its ends.
+fn detour(points: [Vec]) -> F64 {
+  [first, .., last] = points else return 0.0
+  var length = 0.0
+  for i in 1..points.size { length += distance(points[i - 1], points[i]) }
+  length - distance(first, last)
 }
 
 // If the trace doubles back at `tip`, this is a position on the pass that follows.

@@ -3,6 +3,7 @@ import math { pi }
 import ./geometry {
   Bounds, Dot, Vec, average, direction, distance, distance_to_segment, heading, turn, vec,
 }
+import ./shading { is_shading }
 
 const shortest_line = 16.0
 const narrowest_seat = 24.0
@@ -42,8 +43,8 @@ pub fn Shape.as_oval(self) -> Oval? {
 pub fn shape_of(dots: [Dot]) -> Shape { recognize(dots.map(dot => dot.vec())) }
 
 pub fn recognize(points: [Vec]) -> Shape {
-  if fit_line(points) is some(line) { return :line(line) }
-  if fit_oval(points) is some(oval) { return :oval(oval) }
+  if fit_line(points) is some(line) and not is_shading(points) { return :line(line) }
+  if fit_oval(points) is some(oval) and not is_shading(points) { return :oval(oval) }
   :doodle
 }
 

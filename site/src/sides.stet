@@ -12,9 +12,11 @@ const least_turn = 0.4
 const corner_radius = 8.0
 
 // Gives the trace back whole, unless it's all straight sides with sharp corners between them.
+// Shading may be that too, but it stays whole.
 pub fn cut(trace: [Vec]) -> List<List<Vec>> {
   claim if is_shading(trace) { result.size == 1 and identical(result[0][..], trace) }
 
+  if is_shading(trace) { return [trace] }
   breaks = find_breaks(trace) else return [trace]
   sides = List.filled_by(breaks.size - 1, i => trace[breaks[i]..=breaks[i + 1]].list())
 
