@@ -1,6 +1,7 @@
 import ./bearing
 import ./easel { focal_length }
 import ./geometry { Vec, distance, vec }
+import ./legend
 import ./scene { Scene }
 
 fn point_of(scene: Scene, bearing: bearing.Bearing) -> Vec {
@@ -24,4 +25,16 @@ test "the hall's depth runs to the middle of the paper" {
   expect scene.perspective.families.size == 3
   expect distance(point_of(scene, :middle), vec(0.0, 0.0)) < 30.0
   expect point_of(scene, :across).x > 500_000.0
+}
+
+test "each example has the points and the counts that it's known by" {
+  counts = Example.all.map(example => {
+    scene = Scene.of(example.sketch())
+    points = legend.entries(scene.perspective).map(it => "{it.name} {it.strokes}").join(", ")
+    (points, legend.seat_count(scene), legend.untouched_count(scene))
+  })
+
+  expect counts[0] == ("Upright 57, Left 28, Right 25", 9, 8)
+  expect counts[1] == ("Upright 40, Middle 28, Across 10", 4, 0)
+  expect counts[2] == ("Left 5, Upright 6, Right 4", 0, 0)
 }
