@@ -44,6 +44,12 @@ lines. While no point is pinned, it's proved that each passes the test for fitti
 you gave it (inference.stet, scene.stet). That a stroke which fits a point does get one is only
 tested.
 
+**A line that stops 60 pixels or more short of a point is never too near it.** A line *fits* a point
+if it aims within about 11 degrees of it and stops short, so lines that meet in a corner make no
+point there. Since the point's place is an estimate, the page only asks for 55 pixels, or for 0.4 of
+the line's length if that's less. It's the same for a point that's found, pinned or made by New
+point, and it's only tested (convergence.tests).
+
 **While points are pinned, a line keeps the one that it had.** It's proved that dragging a point
 notes which one each line had, that a line which is drawn later is only noted for one that it fits
 best, and that a pinned point only has lines that are noted for it (leaning.stet, scene.stet). That
@@ -143,11 +149,10 @@ oval's ends don't count. If an end reaches several strokes, it's only proved to 
 them. Measuring the distance to a side is only tested. It's proved that no line with both ends in
 one joint is straightened, which would leave just a dot (scene.stet).
 
-**The rest is only tested.** That includes telling lines from ovals and doodles, the test for
-fitting (about 11 degrees), a short stroke's reach, which lines count as parallel, finding the
-vanishing points at all and in the right places, the aim of the straightened strokes within those 12
-degrees, and the seats. So is all that the page itself does with these: drawing them, the gestures,
-undo and saving. A stylus, a resting hand and the middle button are tested without a browser
+**The rest is only tested.** That includes telling lines from ovals and doodles, a short stroke's
+reach, which lines count as parallel, finding the vanishing points at all and in the right places,
+the aim of the straightened strokes within those 12 degrees, and the seats. So is all that the page
+itself does with these: drawing them, the gestures, undo and saving. A stylus, a resting hand and the middle button are tested without a browser
 (pointing.tests). It's proved that a stylus which lands on the paper or a free handle cancels what a
 hand was doing on the other (paper.stet, handles.stet), and what you then see is tested in Chromium
 (test/stylus.mjs). The proofs are about the picture that the page settles on, and not the half
