@@ -176,9 +176,9 @@ pub fn view_of(tab: BrowserTab) -> Text {
   tab.attribute(css("#paper > g[transform]"), "transform") else panic("no paper")
 }
 
-// An oval of 120 by 44.
-pub fn oval_round(center: Vec) -> List<Vec> {
-  List.filled_by(41, i => center + geometry.heading(math.pi * F64(i) / 20.0) * vec(60.0, 22.0))
+// An oval that's 120 wide.
+pub fn oval_round(center: Vec, height: F64 = 44.0) -> List<Vec> {
+  List.filled_by(41, i => center + geometry.heading(math.pi * F64(i) / 20.0) * vec(60.0, height / 2.0))
 }
 
 pub fn ends_of(tab: BrowserTab, stroke: Int) -> List<Vec> {

@@ -1,6 +1,8 @@
+import test_tabs { BrowserTab }
 import ./geometry { Bounds, Dot, vec }
 import ./hand { Hand }
-import ./helpers { aimed, ruled, sketch_of }
+import ./helpers { aimed, room, ruled, sketch_of }
+import ./page_helpers { drag_by, draw, legend, open_with, oval_round, reload, shown_stroke }
 import ./scene { Scene }
 
 fn oval(x: F64, y: F64, openness: F64) -> Oval {
@@ -51,4 +53,42 @@ test "a stool's legs stay on its seat, without denting it" (seed: u16) {
   picture = Scene.of(sketch_of([seat] + legs)).picture(0)
   expect is_level_ellipse(picture[0])
   for leg in picture[1..] { expect picture[0].has(leg[0]) }
+}
+
+fn shown_size(tab: BrowserTab, stroke: Int) -> Vec {
+  Bounds.of(shown_stroke(tab, stroke))?.size() else panic("no points")
+}
+
+fn is_120_by(tab: BrowserTab, stroke: Int, height: F64, within: F64 = 3.0) -> Bool {
+  (shown_size(tab, stroke) - vec(120.0, height)).max_abs_component() <= within
+}
+
+test "ovals that match a seat which a drag has opened leave it as it is" with test_tabs {
+  set_time_limit(2m)
+  tab = open_with(room[3..6])
+  draw(tab, oval_round(vec(600.0, 250.0), height: 30.0))
+  drag_by(tab, "Left", 0.0, -100.0)
+  expect is_120_by(tab, 3, 54.0)
+  for newest in 4..=5 {
+    draw(tab, oval_round(vec(200.0 * F64(newest), 250.0), height: 54.0))
+    for seat in 3..=newest { expect is_120_by(tab, seat, 54.0) }
+  }
+
+  reload(tab)
+  expect legend(tab) == ["Left 3 strokes", "3 ovals"]
+  for seat in 3..=5 { expect is_120_by(tab, seat, 54.0) }
+  drag_by(tab, "Left", 0.0, 100.0)
+  for seat in 3..=5 { expect is_120_by(tab, seat, 30.0, within: 1.5) }
+  tab.type("Wobble", "100")
+  for (seat, ink) in [(3, 30.0), (4, 54.0), (5, 54.0)] {
+    expect is_120_by(tab, seat, ink, within: 0.2)
+  }
+}
+
+test "the first oval isn't reshaped by a drag that came before it" with test_tabs {
+  set_time_limit(2m)
+  tab = open_with(room[3..6])
+  drag_by(tab, "Left", 0.0, -100.0)
+  draw(tab, oval_round(vec(600.0, 250.0), height: 40.0))
+  expect legend(tab) == ["Left 3 strokes", "1 oval"] and is_120_by(tab, 3, 40.0)
 }
