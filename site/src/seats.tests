@@ -1,9 +1,13 @@
 import test_tabs { BrowserTab }
+import ./edit_helpers { dragged, drawing_of, erased, picture, reset }
 import ./geometry { Bounds, Dot, vec }
 import ./hand { Hand }
-import ./helpers { aimed, room, ruled, sketch_of }
+import ./helpers { add_trace, aimed, room, ruled, sketch_of }
 import ./page_helpers { drag_by, draw, legend, open_with, oval_round, reload, shown_stroke }
+import ./leaning { move_point }
 import ./scene { Scene }
+import ./shapes { shape_of }
+import ./sketch { Sketch }
 
 fn oval(x: F64, y: F64, openness: F64) -> Oval {
   Oval { center: vec(x, y), radius: 50.0, openness, tilt: 0.0 }
@@ -91,4 +95,82 @@ test "the first oval isn't reshaped by a drag that came before it" with test_tab
   drag_by(tab, "Left", 0.0, -100.0)
   draw(tab, oval_round(vec(600.0, 250.0), height: 40.0))
   expect legend(tab) == ["Left 3 strokes", "1 oval"] and is_120_by(tab, 3, 40.0)
+}
+
+data Drag { point: u8, x: i8, y: i8 }
+
+// A point moves by up to 1,000 pixels across and 250 down.
+fn after_drag(take sketch: Sketch, drag: Drag) -> Sketch {
+  perspective = Scene.of(sketch).perspective
+  family = Int(drag.point) % perspective.families.size
+  to = perspective.families[family].point + vec(8.0 * F64(drag.x), 2.0 * F64(drag.y))
+  move_point(edit sketch, perspective, family, to)
+  sketch
+}
+
+fn with_oval(take sketch: Sketch, meant: Oval) -> Sketch {
+  var hand = Hand(0, shake: 0.0)
+  add_trace(edit sketch, hand.oval(meant))
+  sketch
+}
+
+// Whether the seats have one size and tilt, to a pixel and a half.
+fn look_alike(a: [Dot], b: [Dot]) -> Bool {
+  slant = [a, b].map(dots => {
+    middle = bounds(dots).middle()
+    dots.map(dot => (dot.vec() - middle).dot(vec(0.6, 0.8))).max() else panic("no dots")
+  })
+
+  (bounds(a).size() - bounds(b).size()).max_abs_component() <= 1.5
+    and slant[0].is_near(slant[1], 1.5)
+}
+
+test "whatever was dragged before it, the first oval shows as it's drawn" (
+  has_right: Bool,
+  drags: [Drag; 3],
+  place: (u8, u8),
+  height: u8,
+) {
+  var sketch = drawing_of(if has_right { room[..] } else { room[..6] })
+  for drag in drags { sketch = after_drag(sketch, drag) }
+  center = vec(2000.0 + 4.0 * F64(place.0), 3.0 * F64(place.1))
+  sketch = with_oval(sketch, oval(center.x, center.y, 0.1 + F64(height) / 400.0))
+  last = sketch.strokes.size - 1
+  expect look_alike(picture(sketch)[last], sketch.ink()[last])
+}
+
+type Step = drag(Drag) | draw(y: u8, height: u8) | copy_seat(which: u8)
+type Steps = List<Step> where it.size <= 10
+
+test "in any session, a copy of a seat changes none, and goes on matching it" (
+  has_right: Bool,
+  steps: Steps,
+) {
+  set_time_limit(2m)
+  var sketch = drawing_of(if has_right { room[..] } else { room[..6] })
+  var twins = List<(Int, Int)>()
+  first = sketch.strokes.size
+  for step in [Step.draw(40, 60)] + steps + [Step.copy_seat(0)] {
+    (before, next) = (picture(sketch), sketch.strokes.size)
+
+    // No two ovals touch, and nor do they touch a line.
+    x = 500.0 + 300.0 * F64(next - first)
+    match step {
+      :drag(drag) => sketch = after_drag(sketch, drag)
+      :draw(y, height) =>
+        sketch = with_oval(sketch, oval(x, 3.0 * F64(y), 0.1 + F64(height) / 400.0))
+      :copy_seat(which) => {
+        model = first + Int(which) % (next - first)
+        seat = shape_of(before[model]).as_oval() else continue
+        sketch = with_oval(sketch, Oval { ..seat, center: vec(x, seat.center.y) })
+        if sketch.shape(next) is not :oval(_) { return }
+        twins.push((model, next))
+        after = picture(sketch)
+        for s in first..next { expect look_alike(after[s], before[s]) }
+      }
+    }
+
+    shown = picture(sketch)
+    for (model, twin) in twins { expect look_alike(shown[model], shown[twin]) }
+  }
 }
