@@ -132,6 +132,12 @@ patch is over 10 pixels across at its narrowest. So a leg that you go over again
 It's proved that shading is never cut into sides, and is never taken for a line or a seat
 (sides.stet, scene.stet). Measuring the turns and the patch is only tested (shading.stet).
 
+**Drawing a seat that matches the others leaves them as they look.** An oval that's drawn while
+points are pinned is meant in the perspective that shows, so earlier drags don't reshape it again.
+It still matches the other seats, later drags reshape it with them, and As drawn shows its ink. Seats
+match if they're equally open at the same height, and flatter nearer to eye level. All of this is
+only tested (seats.tests).
+
 **Corners that were joined stay joined.** It's proved that adding, erasing and dragging never undo a
 joint between the strokes that remain (sketch.stet), and that these hold of every joint (scene.stet,
 weld.stet):
@@ -204,6 +210,9 @@ second in which strokes ease there.
   pixels long, and a seat 24 wide.
 - Circles and upright ovals aren't seats, and are left as drawn. So is a four-sided loop that can't
   be cut, as when a side is under 22 pixels, and a long one with straight sides and round ends.
+- Once the points are reset, an oval that was drawn after a drag counts by its ink, as a line does.
+- Seats are level until a drag tilts the horizon. If the first oval is drawn after that, they keep
+  as much of the horizon's tilt as it has.
 - A closed dome, bowl or cloud can become a seat. Keep as drawn is the way out.
 - There are at most six vanishing points, and those after the third need five strokes to be found.
   One that you made doesn't count toward the first three. With six showing, New point is refused.

@@ -18,6 +18,7 @@ pub fn move_point(edit sketch: Sketch, perspective: Perspective, moved: Size, to
       hold: stroke.hold,
       is_given_up: perspective.given_up.has(s),
       moved_from: stroke.moved_from,
+      drawn_under: stroke.drawn_under,
     } and stroke.hold?.pin == perspective.family_of(s)
   }
 
@@ -34,7 +35,13 @@ pub fn move_point(edit sketch: Sketch, perspective: Perspective, moved: Size, to
     some(Hold { pin, drawn_toward: Dot.at(drawn_toward(sketch, families[pin], s)) })
   })
 
+  // The pins have new numbers, and any that had gone are forgotten.
+  drawn_under = sketch.strokes.map(stroke => stroke.drawn_under.filter_map(hold => {
+    some(Hold { ..hold, pin: try families.find_where(family => family.pin == hold.pin) })
+  }))
+
   sketch.set_pins(pins, holds, given_up: perspective.given_up)
+  sketch.set_drawn_under(drawn_under)
 
   // Moves that were made under pins which have since gone mustn't begin to count again.
   if not perspective.is_pinned() { sketch.forget_moves() }
@@ -49,7 +56,8 @@ pub fn drawn_toward(sketch: Sketch, family: Family, stroke: Size) -> Vec {
   family.home
 }
 
-// Holds each stroke from `first` on to the point that it aims at, if that one is pinned.
+// Holds each line from `first` on to the point that it aims at, if that one is pinned, and each
+// oval to all that are.
 pub fn hold_new_strokes(edit sketch: Sketch, perspective: Perspective, first: Size) {
   // Only a line is held, and only to a point that it fits and aims at as nearly as any.
   claim sketch.strokes.size == old sketch.strokes.size
@@ -61,6 +69,11 @@ pub fn hold_new_strokes(edit sketch: Sketch, perspective: Perspective, first: Si
   claim keeps_choices(old sketch, sketch)
 
   families = perspective.families
+  pinned = families.filter_map(it => some(Hold { pin: try it.pin, drawn_toward: Dot.at(it.point) }))
+  sketch.set_drawn_under(List.filled_by(sketch.strokes.size, s => {
+    if s >= first and sketch.shape(s) is :oval(_) { pinned } else { sketch.strokes[s].drawn_under }
+  }))
+
   for s in first..sketch.strokes.size {
     invariant every t, stroke in sketch.strokes {
       stroke.hold == (old sketch).strokes[t].hold
@@ -114,5 +127,6 @@ pub fn release(edit sketch: Sketch) {
   claim sketch.pins.is_empty() and keeps_choices(old sketch, sketch)
 
   sketch.set_pins([], List.filled(sketch.strokes.size, none))
+  sketch.set_drawn_under(List.filled(sketch.strokes.size, []))
   sketch.forget_moves()
 }

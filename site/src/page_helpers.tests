@@ -178,7 +178,10 @@ pub fn view_of(tab: BrowserTab) -> Text {
 
 // An oval that's 120 wide.
 pub fn oval_round(center: Vec, height: F64 = 44.0) -> List<Vec> {
-  List.filled_by(41, i => center + geometry.heading(math.pi * F64(i) / 20.0) * vec(60.0, height / 2.0))
+  List.filled_by(
+    41,
+    i => center + geometry.heading(math.pi * F64(i) / 20.0) * vec(60.0, height / 2.0),
+  )
 }
 
 pub fn ends_of(tab: BrowserTab, stroke: Int) -> List<Vec> {

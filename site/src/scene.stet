@@ -8,7 +8,7 @@ import ./giving_up { Search }
 import ./inference { give_up, infer, is_earned, is_held, is_of, stay_given_up }
 import ./leaning { drawn_toward }
 import ./perspective { Perspective }
-import ./seats { Seating, outline }
+import ./seats { Model, Seating, outline }
 import ./shading { is_shading }
 import ./shapes { Line, Shape }
 import ./sketch { Mark, Picture, Sketch }
@@ -186,15 +186,21 @@ fn plans_for(
   perspective: Perspective,
 ) -> List<Plan> {
   // A seat that follows takes its look from those that don't, or else from the first.
-  ovals = shapes.filter_map(shape => shape.as_oval())
-  leading = List
-    .filled_by(shapes.size, s => if follows[s] { none } else { shapes[s].as_oval() })
-    .filter_map(oval => oval)
+  ovals = List.filled_by(shapes.size, s => Size(s)).filter(s => shapes[s] is :oval(_))
+  leading = ovals.filter(s => not follows[s])
   models = if leading.is_empty() { ovals[..min(ovals.size, 1)] } else { leading[..] }
-  seating = Seating.of(models, perspective.level_families())
+  seating = Seating.of(
+    models.filter_map(s => some(Model {
+      oval: try shapes[s].as_oval(),
+      drawn_under: sketch.strokes[s].drawn_under,
+    })),
+    perspective.level_families(),
+  )
+
   List.filled_by(shapes.size, s => {
     if shapes[s] is :oval(oval) {
-      return Plan.follow(outline(sketch.strokes[s], oval, seating.seat_for(oval)))
+      seat = seating?.seat_for(oval) else panic("some oval is a model")
+      return Plan.follow(outline(sketch.strokes[s], oval, seat))
     }
 
     family = perspective.family_of(s) else return Plan.keep

@@ -3,24 +3,74 @@ import math { pi }
 import ./geometry { Vec, average, direction, distance }
 import ./perspective { Family }
 import ./shapes { Oval }
-import ./sketch { Stroke }
+import ./sketch { Hold, Stroke }
 
-// How a level circle looks in this sketch. `points` are the vanishing points on its horizon.
-pub type Seating { center: Vec, points: List<Vec>, openness: F64, tilt: F64 }
+const flattest = 0.07
+const roundest = 0.85
 
-// Until a point is moved, the seats are level, and as open on average as the ovals were drawn.
-pub fn Seating.of(ovals: [Oval], level: [Family]) -> Seating {
-  (points, homes) = (level.map(family => family.point), level.map(family => family.home))
-  center = average(ovals.map(oval => oval.center))
-  steepness = ovals.sum(oval => steepness_at(oval.center, center, homes))
-  openness = if ovals.is_empty() { 0.0 } else { ovals.sum(oval => oval.openness) / steepness }
-  Seating { center, points, openness, tilt: tilt_of(points) - tilt_of(homes) }
+// An oval that the seats take their look from.
+pub data Model { oval: Oval, drawn_under: List<Hold> }
+
+// Where the points were when it was drawn.
+fn Model.points_then(self, families: [Family]) -> List<Vec> {
+  families.map(family => {
+    @drawn_under.first_where(hold => family.pin == hold.pin)?.drawn_toward.vec() else family.home
+  })
+}
+
+// How a level circle looks in this sketch. `points` are the vanishing points on its horizon. The
+// way to their `homes` is measured from the `first` oval, and what a drag does from the `center` of
+// those that were there before it. So a new oval shifts neither.
+pub type Seating {
+  first: Vec,
+  center: Vec,
+  homes: List<Vec>,
+  points: List<Vec>,
+  openness: F64 = 0.0,
+  tilt: F64 = 0.0,
+}
+
+// The seats are as open on average as the ovals were, each in the perspective that it was drawn in.
+// They're level until a point is moved.
+pub fn Seating.of(models: [Model], level: [Family]) -> Seating? {
+  first = try models.first()
+  early = models.filter(model => model.drawn_under.is_empty()).map(model => model.oval.center)
+  var seating = Seating {
+    first: first.oval.center,
+    center: if early.is_empty() { first.oval.center } else { average(early) },
+    homes: level.map(family => family.home),
+    points: level.map(family => family.point),
+  }
+
+  var drawn = 0.0, steepness = 0.0
+  for model in models {
+    own = seating.steepness(model.oval.center, model.points_then(level))
+
+    // Where seats are as flat as they can be, an oval that matches them says nothing of the rest.
+    if model.oval.openness < flattest + 0.01 and drawn * own < flattest * steepness { continue }
+    drawn += model.oval.openness
+    steepness += own
+  }
+
+  seating.openness = drawn / steepness
+
+  // If a drag had already tilted the horizon, the first oval may or may not have gone along with
+  // it.
+  lean = tilt_of(first.points_then(level)) - tilt_of(seating.homes)
+  meant = first.oval.tilt.clamp(min(lean, 0.0), max(lean, 0.0))
+  seating.tilt = meant + tilt_of(seating.points) - tilt_of(first.points_then(level))
+  seating
 }
 
 // A seat keeps its oval's place and width. It's flatter the nearer it is to eye level.
 pub fn Seating.seat_for(self, oval: Oval) -> Oval {
-  openness = @openness * steepness_at(oval.center, @center, @points)
-  Oval { ..oval, openness: openness.clamp(0.07, 0.85), tilt: @tilt }
+  openness = @openness * @steepness(oval.center, @points)
+  Oval { ..oval, openness: openness.clamp(flattest, roundest), tilt: @tilt }
+}
+
+fn Seating.steepness(self, place: Vec, points: [Vec]) -> F64 {
+  by_drags = steepness_at(place, @center, points) / steepness_at(place, @center, @homes)
+  steepness_at(place, @first, @homes) * by_drags
 }
 
 // The horizon's angle, while that's small. It eases back to 0 as one point passes over the other.

@@ -1,5 +1,5 @@
 import test_tabs { BrowserTab }
-import ./edit_helpers { dragged, drawing_of, erased, picture, reset }
+import ./edit_helpers { dragged, drawing_of, drawn_on, erased, picture, reset }
 import ./geometry { Bounds, Dot, vec }
 import ./hand { Hand }
 import ./helpers { add_trace, aimed, room, ruled, sketch_of }
@@ -162,7 +162,10 @@ test "in any session, a copy of a seat changes none, and goes on matching it" (
       :copy_seat(which) => {
         model = first + Int(which) % (next - first)
         seat = shape_of(before[model]).as_oval() else continue
-        sketch = with_oval(sketch, Oval { ..seat, center: vec(x, seat.center.y) })
+
+        // A seat can show a little off its ink, and it's the ink's height that counts.
+        ink = sketch.shape(model).as_oval() else panic("not an oval")
+        sketch = with_oval(sketch, Oval { ..seat, center: vec(x, ink.center.y) })
         if sketch.shape(next) is not :oval(_) { return }
         twins.push((model, next))
         after = picture(sketch)
@@ -173,4 +176,57 @@ test "in any session, a copy of a seat changes none, and goes on matching it" (
     shown = picture(sketch)
     for (model, twin) in twins { expect look_alike(shown[model], shown[twin]) }
   }
+}
+
+test "copies of a seat that are drawn far to its side change none, with no drag at all" {
+  var sketch =
+    with_oval(with_oval(drawing_of(room[3..6]), oval(500.0, 190.0, 0.1)), oval(500.0, 600.0, 0.7))
+  before = picture(sketch)
+  seat = shape_of(before[4]).as_oval() else panic("not an oval")
+  for x in [1500.0, 2500.0] {
+    sketch = with_oval(sketch, Oval { ..seat, center: vec(x, 600.0) })
+  }
+
+  for s in 3..5 { expect look_alike(picture(sketch)[s], before[s]) }
+}
+
+test "a copy of a seat that a drag has brought to eye level doesn't open the others" {
+  var sketch =
+    with_oval(with_oval(drawing_of(room[3..6]), oval(600.0, 250.0, 0.15)), oval(600.0, 500.0, 0.5))
+  sketch = dragged(sketch, "Left", vec(100.0, 500.0))
+  before = picture(sketch)
+  for x in [800.0, 1000.0, 1200.0] { sketch = with_oval(sketch, oval(x, 500.0, 0.07)) }
+  expect sketch.shape(7) is :oval(_) and look_alike(picture(sketch)[7], before[4])
+  expect picture(sketch)[..5] == before
+}
+
+test "the first oval may go along with a horizon that a drag has tilted" {
+  leaning = dragged(drawing_of(room), "Left", vec(100.0, -100.0))
+  sketch = with_oval(leaning, Oval { ..oval(600.0, 500.0, 0.2), tilt: each(0.0, 0.1, 0.22) })
+  expect look_alike(picture(sketch)[9], sketch.ink()[9])
+}
+
+test "an oval remembers the drag before it when the pins get new numbers" {
+  var sketch =
+    with_oval(dragged(drawing_of(room), "Left", vec(100.0, 0.0)), oval(600.0, 500.0, 0.3))
+  (lost, name, to) = each(
+    (0, "Left", vec(100.0, 0.0)),
+    (3, "Right", vec(1150.0, 150.0)),
+    (6, "Left", vec(100.0, 0.0)),
+  )
+  sketch = dragged(erased(sketch, lost), name, to)
+  expect sketch.pins.size == 2 and look_alike(picture(sketch)[8], sketch.ink()[8])
+}
+
+test "once the pins have gone, an oval counts as if there had been no drag" {
+  (lines, seat) = (drawing_of(room[3..6]), oval(600.0, 250.0, 0.3))
+  late = with_oval(dragged(lines, "Left", vec(100.0, 50.0)), seat)
+  expect reset(late) == with_oval(lines, seat)
+
+  // Left comes back unpinned, and is dragged again.
+  [after, expected] = [late, with_oval(lines, seat)].map(sketch => {
+    dragged(drawn_on(erased(sketch, 2), [room[5]]), "Left", vec(100.0, 50.0))
+  }) else panic("two sketches")
+
+  expect picture(after) == picture(expected)
 }

@@ -36,7 +36,8 @@ pub type Choice = keep | give(landmark: Size)
 // `joints` has an entry for each dot. Dots that have the same number there are joined. `ties` has
 // the narrowest gaps first, and is none if the stroke was saved without them. `is_given_up`
 // says how the stroke was at the latest drag, and only counts while a point is pinned. So does
-// `moved_from`, which is where its first dot was before it was moved.
+// `moved_from`, which is where its first dot was before it was moved. A seat goes by several
+// points, so an oval that's drawn while any are pinned has a hold on each, in `drawn_under`.
 pub data Stroke {
   dots: List<Dot>,
   joints: List<Int?>,
@@ -46,6 +47,7 @@ pub data Stroke {
   choice: Choice? = none,
   vote: Vote? = none,
   moved_from: Dot? = none,
+  drawn_under: List<Hold> = [],
 } where dots.size >= 1 and joints.size == dots.size
 
 pub type Sketch {
@@ -230,6 +232,7 @@ pub fn Sketch.add(edit self, dots: [Dot], contacts: [(Mark, Mark)], ties: [Tie] 
 pub spec fn differs_only_in_joints(a: Stroke, b: Stroke) -> Bool {
   (a.dots, a.hold, a.ties, a.is_given_up) == (b.dots, b.hold, b.ties, b.is_given_up)
     and (a.choice, a.vote, a.moved_from) == (b.choice, b.vote, b.moved_from)
+    and a.drawn_under == b.drawn_under
 }
 
 // Whatever was joined to either mark becomes part of the new joint.
@@ -344,6 +347,17 @@ pub fn Sketch.hold(edit self, stroke: Size, hold: Hold) {
   }
 
   @strokes[stroke].hold = hold
+}
+
+pub fn Sketch.set_drawn_under(edit self, holds: [List<Hold>]) {
+  require holds.size == @strokes.size
+
+  claim @strokes.size == old @strokes.size and @pins == old @pins
+  claim every s, stroke in old @strokes {
+    @strokes[s] == Stroke { ..stroke, drawn_under: holds[s] }
+  }
+
+  for s, edit stroke in @strokes { stroke.drawn_under = holds[s] }
 }
 
 // A stroke starts afresh with each choice, so it's no longer given up, held or moved.
