@@ -2,7 +2,7 @@ import test_tabs { BrowserTab }
 import ./edit_helpers { dragged, drawing_of, drawn_on, erased, picture, reset }
 import ./geometry { Bounds, Dot, vec }
 import ./hand { Hand }
-import ./helpers { add_trace, aimed, room, ruled, sketch_of }
+import ./helpers { Ends, add_trace, aimed, room, ruled, sketch_of }
 import ./page_helpers { drag_by, draw, legend, open_with, oval_round, reload, shown_stroke }
 import ./leaning { move_point }
 import ./scene { Scene }
@@ -229,4 +229,22 @@ test "once the pins have gone, an oval counts as if there had been no drag" {
   }) else panic("two sketches")
 
   expect picture(after) == picture(expected)
+}
+
+const level_lines: List<Ends> = [(600, 300, 800, 300), (600, 400, 800, 400), (600, 500, 800, 500)]
+
+test "a nudge of Across tilts the lines, and hardly changes the seat" with test_tabs {
+  set_time_limit(2m)
+  tab = open_with(level_lines)
+  draw(tab, oval_round(vec(400.0, 400.0), height: 40.0))
+  expect legend(tab) == ["Across 3 strokes", "1 oval"]
+  for down in [some(-20.0), some(-10.0), some(10.0), some(20.0), none] {
+    match down {
+      some(pixels) => drag_by(tab, "Across", 0.0, pixels)
+      none => tab.press_in("Across vanishing point", "up")
+    }
+
+    expect shown_size(tab, 0).y > 2.0 and is_120_by(tab, 3, 40.0, within: 5.0)
+    tab.click("Undo")
+  }
 }
