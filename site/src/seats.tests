@@ -8,6 +8,7 @@ import ./leaning { move_point }
 import ./scene { Scene }
 import ./shapes { shape_of }
 import ./sketch { Sketch }
+import ./viewport { Viewport }
 
 fn oval(x: F64, y: F64, openness: F64) -> Oval {
   Oval { center: vec(x, y), radius: 50.0, openness, tilt: 0.0 }
@@ -247,4 +248,39 @@ test "a nudge of Across tilts the lines, and hardly changes the seat" with test_
     expect shown_size(tab, 0).y > 2.0 and is_120_by(tab, 3, 40.0, within: 5.0)
     tab.click("Undo")
   }
+}
+
+// A hand's level lines seldom come out quite level, and then their point is Left or Right.
+test "in a view from the front, 20 pixels of any drag change a seat by 5 at most" (
+  slips: [i8; 3],
+  has_legs: Bool,
+  place: (u8, u8),
+  earlier: (i8, i8)?,
+  degrees: u8,
+  pixels: u8,
+) {
+  viewport = Viewport {}
+  seat = Oval { ..oval(5.0 * F64(place.0), 2.5 * F64(place.1), 1.0 / 3.0), radius: 60.0 }
+
+  // The lines are out of the seat's way.
+  var lines = List.filled_by(3, i => (600, 700 + 100 * i, 800, 700 + 100 * i + Int(slips[i]) / 40))
+  if has_legs {
+    lines += helpers.legs.map(((x, top, _, foot)) => (x, top + 400, x, foot + 400))
+  }
+
+  var sketch = with_oval(drawing_of(lines), seat)
+  level = Scene.of(sketch).perspective.level_families()[0]
+  name = level.bearing.label
+  var point = level.point
+  if earlier is some((x, y)) {
+    point = viewport.drag(point, vec(8.0 * F64(x), 2.5 * F64(y)))
+    sketch = dragged(sketch, name, point)
+  }
+
+  travel = geometry.heading(F64(degrees) / 40.0) * (20.0 - F64(pixels) / 15.0)
+  [before, after] = [sketch, dragged(sketch, name, viewport.drag(point, travel))].map(it => {
+    bounds(picture(it)[lines.size]).size()
+  }) else panic("two sketches")
+
+  expect (after - before).max_abs_component() <= 5.0
 }
