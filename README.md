@@ -138,6 +138,12 @@ It still matches the other seats, later drags reshape it with them, and As drawn
 match if they're equally open at the same height, and flatter nearer to eye level. All of this is
 only tested (seats.tests).
 
+**Where Across is the only level point, seats change as gently as the lines do.** Dragging it tilts
+them with the lines, by up to 10 degrees, and doesn't open them. So a drag of up to 20 pixels changes
+a seat of 120 by 40 by 5 pixels at most. The same goes for a lone Left or Right that was found over
+2,000 pixels from its lines and within 6 degrees of level, since a hand's level lines often come out so. This is
+only tested too.
+
 **Corners that were joined stay joined.** It's proved that adding, erasing and dragging never undo a
 joint between the strokes that remain (sketch.stet), and that these hold of every joint (scene.stet,
 weld.stet):

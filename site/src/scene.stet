@@ -195,6 +195,7 @@ fn plans_for(
       drawn_under: sketch.strokes[s].drawn_under,
     })),
     perspective.level_families(),
+    shapes,
   )
 
   List.filled_by(shapes.size, s => {

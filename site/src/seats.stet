@@ -1,12 +1,23 @@
 // Turns rough ovals into seats that match each other and the perspective.
 import math { pi }
+import ./convergence
 import ./geometry { Vec, average, direction, distance }
 import ./perspective { Family }
-import ./shapes { Oval }
+import ./shapes { Oval, Shape }
 import ./sketch { Hold, Stroke }
 
 const flattest = 0.07
 const roundest = 0.85
+
+// A point that's nearer to the seats than this counts as being this far away.
+const nearest_point = 400.0
+
+// Seen from the front, level lines meet at least this far off, and at no steeper a slope than this.
+const front_distance = 2000.0
+const front_slope = 0.1
+
+// This is about 10 degrees. Past that, a little more tilt would make a seat much taller.
+const most_front_tilt = 0.17
 
 // An oval that the seats take their look from.
 pub data Model { oval: Oval, drawn_under: List<Hold> }
@@ -26,13 +37,14 @@ pub type Seating {
   center: Vec,
   homes: List<Vec>,
   points: List<Vec>,
+  is_from_front: Bool,
   openness: F64 = 0.0,
   tilt: F64 = 0.0,
 }
 
 // The seats are as open on average as the ovals were, each in the perspective that it was drawn in.
 // They're level until a point is moved.
-pub fn Seating.of(models: [Model], level: [Family]) -> Seating? {
+pub fn Seating.of(models: [Model], level: [Family], shapes: [Shape]) -> Seating? {
   first = try models.first()
   early = models.filter(model => model.drawn_under.is_empty()).map(model => model.oval.center)
   var seating = Seating {
@@ -40,6 +52,7 @@ pub fn Seating.of(models: [Model], level: [Family]) -> Seating? {
     center: if early.is_empty() { first.oval.center } else { average(early) },
     homes: level.map(family => family.home),
     points: level.map(family => family.point),
+    is_from_front: is_from_front(level, shapes),
   }
 
   var drawn = 0.0, steepness = 0.0
@@ -54,11 +67,11 @@ pub fn Seating.of(models: [Model], level: [Family]) -> Seating? {
 
   seating.openness = drawn / steepness
 
-  // If a drag had already tilted the horizon, the first oval may or may not have gone along with
-  // it.
-  lean = tilt_of(first.points_then(level)) - tilt_of(seating.homes)
+  // If a drag had already tilted the horizon, the first oval may or may not have gone with it.
+  tilt_then = seating.tilt_of(first.points_then(level))
+  lean = tilt_then - seating.tilt_of(seating.homes)
   meant = first.oval.tilt.clamp(min(lean, 0.0), max(lean, 0.0))
-  seating.tilt = meant + tilt_of(seating.points) - tilt_of(first.points_then(level))
+  seating.tilt = meant + seating.tilt_of(seating.points) - tilt_then
   seating
 }
 
@@ -70,19 +83,33 @@ pub fn Seating.seat_for(self, oval: Oval) -> Oval {
 
 fn Seating.steepness(self, place: Vec, points: [Vec]) -> F64 {
   by_drags = steepness_at(place, @center, points) / steepness_at(place, @center, @homes)
-  steepness_at(place, @first, @homes) * by_drags
+  steepness_at(place, @first, @homes) * (if @is_from_front { 1.0 } else { by_drags })
+}
+
+// Whether the only level point is Across, or as good as. That says next to nothing about eye level,
+// so dragging it only tilts the seats, as it does the lines.
+fn is_from_front(level: [Family], shapes: [Shape]) -> Bool {
+  [only] = level else return false
+  way = (only.home - convergence.center(only.strokes.filter_map(s => shapes[s].as_line()))).abs()
+  way.x >= front_distance and way.y <= front_slope * way.x
 }
 
 // The horizon's angle, while that's small. It eases back to 0 as one point passes over the other.
-fn tilt_of(points: [Vec]) -> F64 {
-  [first, second, ..] = points else return 0.0
-  way = direction(first, second)
+fn Seating.tilt_of(self, points: [Vec]) -> F64 {
+  if @is_from_front {
+    way = (points[0] - @first) / max(distance(@first, points[0]), nearest_point)
+    return (way.x * way.y).clamp(-most_front_tilt, most_front_tilt)
+  }
+
+  [one, other, ..] = points else return 0.0
+  way = direction(one, other)
   way.x * way.y
 }
 
 // How steeply one looks down, or up, at something that's drawn here.
 fn steepness_at(place: Vec, center: Vec, points: [Vec]) -> F64 {
-  slopes = points.sum(point => (place.y - point.y).abs() / max(distance(center, point), 400.0))
+  slopes =
+    points.sum(point => (place.y - point.y).abs() / max(distance(center, point), nearest_point))
   0.02 + slopes / F64(max(points.size, 1))
 }
 

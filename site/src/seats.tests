@@ -251,7 +251,7 @@ test "a nudge of Across tilts the lines, and hardly changes the seat" with test_
 }
 
 // A hand's level lines seldom come out quite level, and then their point is Left or Right.
-test "in a view from the front, 20 pixels of any drag change a seat by 5 at most" (
+fn expect_gentle_nudge(
   slips: [i8; 3],
   has_legs: Bool,
   place: (u8, u8),
@@ -283,4 +283,27 @@ test "in a view from the front, 20 pixels of any drag change a seat by 5 at most
   }) else panic("two sketches")
 
   expect (after - before).max_abs_component() <= 5.0
+}
+
+test "in a view from the front, 20 pixels of any drag change a seat by 5 at most" (
+  slips: [i8; 3],
+  has_legs: Bool,
+  place: (u8, u8),
+  earlier: (i8, i8)?,
+  degrees: u8,
+  pixels: u8,
+) {
+  expect_gentle_nudge(slips, has_legs, place, earlier, degrees, pixels)
+}
+
+test "in a view from the front, a seat tilts as the lines do" {
+  sketch = with_oval(drawing_of(level_lines), oval(400.0, 400.0, 0.3))
+  seat = shape_of(picture(dragged(sketch, "Across", vec(10_400.0, -600.0)))[3]).as_oval()
+    else panic("not an oval")
+  expect seat.tilt.is_near(-0.1, 0.01) and seat.openness.is_near(0.3, 0.01)
+}
+
+test "a nudge is gentle after a long drag, and on a seat that's far above the lines" {
+  expect_gentle_nudge([0, 0, 0], false, (48, 25), some((-26, -88)), 173, 0)
+  expect_gentle_nudge([-80, 0, 120], false, (0, 0), none, 0, 0)
 }
