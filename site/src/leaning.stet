@@ -81,21 +81,32 @@ pub fn hold_new_strokes(edit sketch: Sketch, perspective: Perspective, first: Si
     }
 
     line = sketch.shape(s).as_line() else continue
-    family = families[best_point(line, families.map(family => family.point)) else continue]
-    if family.pin is some(pin) {
-      sketch.hold(s, Hold { pin, drawn_toward: Dot.at(family.point) })
-    }
+    if best_hold(line, families) is some(hold) { sketch.hold(s, hold) }
   }
 }
 
+fn best_hold(line: Line, families: [Family]) -> Hold? {
+  claim if result is some(hold) { is_best_pin(line, families, hold.pin) }
+
+  points = families.map(family => family.point)
+  best = try best_point(line, points)
+  prove every i, other in families { identical(points[i], other.point) }
+  Hold { pin: try families[best].pin, drawn_toward: Dot.at(points[best]) }
+}
+
 spec fn is_rightly_held(stroke: Stroke, perspective: Perspective) -> Bool {
-  shape_of(stroke.dots) is :line(line) and any own in perspective.families {
-    own.pin is not none
-      and stroke.hold?.pin == own.pin
-      and fits(line, own.point)
-      and every other in perspective.families {
-        not (fits(line, other.point) and miss(line, other.point) < miss(line, own.point))
-      }
+  shape_of(stroke.dots) is :line(line)
+    and stroke.hold is some(hold)
+    and is_best_pin(line, perspective.families, hold.pin)
+}
+
+spec fn is_best_pin(line: Line, families: [Family], pin: Size) -> Bool {
+  opaque
+
+  any own in families {
+    own.pin == pin and fits(line, own.point) and every other in families {
+      not (fits(line, other.point) and miss(line, other.point) < miss(line, own.point))
+    }
   }
 }
 
