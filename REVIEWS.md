@@ -1,5 +1,8 @@
 # Reviews
 
+Bugs 1, 2 and 4 of the first review are still open, and so is bug 5 of the second. The others have
+been fixed.
+
 ## 2027-01-09, after "Let me move what I've selected"
 
 **Tried,** on the built page in Chromium: moves by mouse, finger and keys, with and without pins and

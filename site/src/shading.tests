@@ -112,6 +112,19 @@ test "shading takes three turns of over 160 degrees, and over 10 pixels, whichev
   }
 }
 
+test "a turn counts once, however round it is and however close its dots are" (
+  style: Style,
+  seed: u8,
+  size: (u8, u8),
+  degrees: u8,
+) {
+  (length, pitch) = (30.0 + F64(size.0), 5.0 + F64(size.1) / 16.0)
+  trace = traced(patch(style, seed, 3, length, pitch), degrees: Int(degrees))
+  close =
+    List.filled_by(8 * (trace.size - 1), i => trace[i / 8].mix(trace[i / 8 + 1], F64(i % 8) / 8.0))
+  expect not is_shading(trace) and not is_shading(close)
+}
+
 test "turns count wherever they are in a trace" {
   comb = [0.0, 80.0, 160.0].flat_map(x => [vec(x, 0.0), vec(x, 30.0), vec(x, 0.0)])
   expect is_shading(traced(comb)) and not is_shading(traced(comb[..8]))
