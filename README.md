@@ -134,15 +134,15 @@ It's proved that shading is never cut into sides, and is never taken for a line 
 
 **Drawing a seat that matches the others leaves them as they look.** An oval that's drawn while
 points are pinned is meant in the perspective that shows, so earlier drags don't reshape it again.
-It still matches the other seats, later drags reshape it with them, and As drawn shows its ink. Seats
-match if they're equally open at the same height, and flatter nearer to eye level. All of this is
-only tested (seats.tests).
+It still matches the other seats, later drags reshape it with them, and As drawn shows its ink.
+Seats match if they're equally open at the same height, and flatter nearer to eye level. All of this
+is only tested (seats.tests).
 
 **Where Across is the only level point, seats change as gently as the lines do.** Dragging it tilts
-them with the lines, by up to 10 degrees, and doesn't open them. So a drag of up to 20 pixels changes
-a seat of 120 by 40 by 5 pixels at most. The same goes for a lone Left or Right that was found over
-2,000 pixels from its lines and within 6 degrees of level, since a hand's level lines often come out so. This is
-only tested too.
+them with the lines, by up to 10 degrees, and doesn't open them. So a drag of up to 20 pixels
+changes a seat of 120 by 40 by 5 pixels at most. The same goes for a lone Left or Right that was
+found over 2,000 pixels from its lines and within 6 degrees of level, since a hand's level lines
+often come out so. This is only tested too.
 
 **Corners that were joined stay joined.** It's proved that adding, erasing and dragging never undo a
 joint between the strokes that remain (sketch.stet), and that these hold of every joint (scene.stet,
@@ -164,18 +164,18 @@ one joint is straightened, which would leave just a dot (scene.stet).
 **The rest is only tested.** That includes telling lines from ovals and doodles, a short stroke's
 reach, which lines count as parallel, finding the vanishing points at all and in the right places,
 the aim of the straightened strokes within those 12 degrees, and the seats. So is all that the page
-itself does with these: drawing them, the gestures, undo and saving. A stylus, a resting hand and the middle button are tested without a browser
-(pointing.tests). It's proved that a stylus which lands on the paper or a free handle cancels what a
-hand was doing on the other (paper.stet, handles.stet), and what you then see is tested in Chromium
-(test/stylus.mjs). The proofs are about the picture that the page settles on, and not the half
-second in which strokes ease there.
+itself does with these: drawing them, the gestures, undo and saving. A stylus, a resting hand and
+the middle button are tested without a browser (pointing.tests). It's proved that a stylus which
+lands on the paper or a free handle cancels what a hand was doing on the other (paper.stet,
+handles.stet), and what you then see is tested in Chromium (test/stylus.mjs). The proofs are about
+the picture that the page settles on, and not the half second in which strokes ease there.
 
 ## What's decided where the brief is silent
 
 - A trace that's all straight sides and sharp corners, and isn't shading, is cut into one stroke for
   each side. The rules count those strokes, so a single square wave can make a point.
-- Shading's turns may be rounded, if they're no wider than about 20 pixels. Going round an oval again
-  isn't doubling back, and nor is a tremor of up to 4 pixels.
+- Shading's turns may be rounded, if they're no wider than about 20 pixels. Going round an oval
+  again isn't doubling back, and nor is a tremor of up to 4 pixels.
 - An end joins what's shown within about 12 pixels of it, whether that's another end or a side.
   Those are pixels on the screen, and never more than 20 on the paper. Strokes that only cross
   aren't joined, and an oval has no ends.
