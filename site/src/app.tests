@@ -2,7 +2,8 @@ import test_tabs { BrowserTab, css, open_blank_tab, open_tab }
 import ./geometry { vec }
 import ./helpers { box_edges }
 import ./page_helpers {
-  bow, bowed, drag_handle, draw, legend, open_blank_sheet, paper, points_of, shown_stroke,
+  bow, bowed, drag_handle, draw, legend, open_blank_sheet, open_with, oval_round, paper, points_of,
+  shown_stroke,
 }
 
 with test_tabs
@@ -28,6 +29,15 @@ test "a table that's drawn with few lifts of the pen stays in one piece, and und
 
   tab.click("Undo")
   expect legend(tab) == ["3 left as drawn"]
+}
+
+test "lines and ovals that are too small to straighten are left as drawn" {
+  set_time_limit(2m)
+  (foot, width, height) = each((315, 22.0, 8.0), (317, 26.0, 10.0))
+  tab = open_with([300, 400, 500].map(x => (x, 300, x, foot)))
+  draw(tab, oval_round(vec(700.0, 400.0), width: width, height: height))
+  expect legend(tab).join(", ")
+    == if foot == 315 { "4 left as drawn" } else { "Upright 3 strokes, 1 oval" }
 }
 
 test "the slider brings the wobble back" {

@@ -26,6 +26,12 @@ test "long floorboards get their point, can have a new one, and take a fourth" w
   expect legend(tab) == ["Middle 4 strokes"]
 }
 
+test "long lines have a point that they stop 56 pixels short of, and not 50" with test_tabs {
+  (short, expected) = each((56, "Middle 3 strokes"), (50, "3 left as drawn"))
+  tab = open_with([-1, 0, 1].map(side => (640 + 400 * side, 600, 640 + short * side, 200 + short)))
+  expect legend(tab) == [expected]
+}
+
 test "long lines that meet in a corner have no point, and can't be given one" with test_tabs {
   set_time_limit(2m)
   tab = open_with([(640, 400, 640, 600), (640, 400, 440, 320), (640, 400, 840, 320)])

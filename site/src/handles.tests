@@ -2,10 +2,10 @@ import json
 import test_tabs { BrowserTab, css, open_tab }
 import ./geometry { Dot, distance }
 import ./hand { Hand }
-import ./helpers { ruled, sketch_of }
+import ./helpers { legs, ruled, sketch_of, trace_of }
 import ./page_helpers {
-  bowed, choose, drag_handle, draw, draw_fan, handle_place, legend, miss, open_blank_sheet, paper,
-  settle, shown_stroke,
+  bowed, choose, drag_by, drag_handle, draw, draw_fan, handle_place, legend, miss, open_blank_sheet,
+  open_with, paper, settle, shown_stroke,
 }
 import ./sketch { Hold, Pin }
 
@@ -39,6 +39,13 @@ test "a stroke that's drawn toward a moved point is straightened to it" {
   draw(tab, bowed(vec(200.0, 100.0), vec(300.0, 175.0)))
   expect legend(tab) == ["Right 4 strokes"]
   expect miss(shown_stroke(tab, 3), elsewhere) < 0.3
+}
+
+test "a plumb line misses Upright once that has been dragged aside" {
+  tab = open_with(legs)
+  drag_by(tab, "Upright", 100.0, 0.0)
+  draw(tab, trace_of((600, 300, 600, 500)))
+  expect legend(tab) == ["Upright 3 strokes", "1 left as drawn"]
 }
 
 test "a click on a handle moves nothing" {

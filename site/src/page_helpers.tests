@@ -176,12 +176,9 @@ pub fn view_of(tab: BrowserTab) -> Text {
   tab.attribute(css("#paper > g[transform]"), "transform") else panic("no paper")
 }
 
-// An oval that's 120 wide.
-pub fn oval_round(center: Vec, height: F64 = 44.0) -> List<Vec> {
-  List.filled_by(
-    41,
-    i => center + geometry.heading(math.pi * F64(i) / 20.0) * vec(60.0, height / 2.0),
-  )
+pub fn oval_round(center: Vec, width: F64 = 120.0, height: F64 = 44.0) -> List<Vec> {
+  radii = vec(width, height) / 2.0
+  List.filled_by(41, i => center + geometry.heading(math.pi * F64(i) / 20.0) * radii)
 }
 
 pub fn ends_of(tab: BrowserTab, stroke: Int) -> List<Vec> {

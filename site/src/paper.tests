@@ -1,6 +1,7 @@
 import test_tabs { BrowserTab, css }
+import ./helpers { legs }
 import ./page_helpers {
-  begin_stroke, draw, handle_place, legend, open_blank_sheet, paper, pull_handle, settle,
+  begin_stroke, draw, handle_place, legend, open_blank_sheet, open_with, paper, pull_handle, settle,
   shown_stroke,
 }
 
@@ -22,6 +23,16 @@ test "one quick sweep of the eraser takes every stroke that it crosses, as one s
   expect legend(tab) == ["2 left as drawn"]
   expect [0, 1].map(stroke => shown_stroke(tab, stroke)[0].x) == [300.0, 600.0]
 
+  tab.click("Undo")
+  expect legend(tab) == ["Upright 4 strokes"]
+}
+
+test "a sweep that leaves two legs takes their point, and one undo brings it back" {
+  tab = open_with(legs + [(600, 300, 600, 500)])
+  expect legend(tab) == ["Upright 4 strokes"]
+  tab.click("Eraser")
+  draw(tab, [vec(250.0, 400.0), vec(450.0, 400.0)])
+  expect legend(tab) == ["2 left as drawn"]
   tab.click("Undo")
   expect legend(tab) == ["Upright 4 strokes"]
 }

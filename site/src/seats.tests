@@ -3,7 +3,7 @@ import ./edit_helpers { dragged, drawing_of, drawn_on, erased, picture, reset }
 import ./geometry { Bounds, Dot, vec }
 import ./hand { Hand }
 import ./helpers { Ends, add_trace, aimed, room, ruled, sketch_of }
-import ./page_helpers { drag_by, draw, legend, open_with, oval_round, reload, shown_stroke }
+import ./page_helpers { drag_by, draw, legend, open_with, oval_round, press, reload, shown_stroke }
 import ./leaning { move_point }
 import ./scene { Scene }
 import ./shapes { shape_of }
@@ -87,6 +87,18 @@ test "ovals that match a seat which a drag has opened leave it as it is" with te
   tab.type("Wobble", "100")
   for (seat, ink) in [(3, 30.0), (4, 54.0), (5, 54.0)] {
     expect is_120_by(tab, seat, ink, within: 0.2)
+  }
+}
+
+test "a reset judges an oval that was drawn after a drag by its ink, until undo" with test_tabs {
+  set_time_limit(2m)
+  tab = open_with(room[3..6])
+  draw(tab, oval_round(vec(600.0, 250.0), height: 30.0))
+  drag_by(tab, "Left", 0.0, -100.0)
+  draw(tab, oval_round(vec(800.0, 250.0), height: 54.0))
+  for (button, height) in [("Reset points", 42.0), ("Undo", 54.0)] {
+    press(tab, button)
+    for seat in 3..=4 { expect is_120_by(tab, seat, height, within: 2.0) }
   }
 }
 
@@ -248,6 +260,19 @@ test "a nudge of Across tilts the lines, and hardly changes the seat" with test_
     expect shown_size(tab, 0).y > 2.0 and is_120_by(tab, 3, 40.0, within: 5.0)
     tab.click("Undo")
   }
+}
+
+test "a long drag of Across tilts a seat only so far, and a reset levels it" with test_tabs {
+  set_time_limit(2m)
+  tab = open_with(level_lines)
+  draw(tab, oval_round(vec(400.0, 400.0), height: 40.0))
+  for _ in 0..2 {
+    drag_by(tab, "Across", 0.0, -100.0)
+    expect distance(shown_size(tab, 3), vec(118.0, 44.0)) < 0.5
+  }
+
+  press(tab, "Reset points")
+  expect is_120_by(tab, 3, 40.0, within: 2.0)
 }
 
 // A hand's level lines seldom come out quite level, and then their point is Left or Right.

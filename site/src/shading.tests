@@ -1,9 +1,11 @@
 import math { pi }
 import test_tabs { BrowserTab }
-import ./geometry { distance_to_segment, heading, vec }
+import ./geometry { Dot, distance_to_segment, heading, vec }
 import ./hand { Hand }
 import ./helpers { legs, sketch_of }
-import ./page_helpers { drag_by, draw, legend, open_with, reload, shown_stroke }
+import ./page_helpers {
+  drag_by, draw, hint, legend, open_with, press, reload, select, settle, shown_stroke,
+}
 import ./pen
 import ./scene { Scene }
 import ./shapes { Oval }
@@ -40,6 +42,23 @@ test "a shadow beside the legs is one stroke, and outlasts a drag and a reload" 
   expect tab.is_enabled("Reset points") and shows_zigzag(tab, 3, shadow)
   reload(tab)
   expect legend(tab) == ["Upright 3 strokes", "1 left as drawn"] and shows_zigzag(tab, 3, shadow)
+}
+
+test "shading can't be given to a point, and moves as one stroke" with test_tabs {
+  set_time_limit(2m)
+  (tab, shadow) = (open_with(legs), zigzag(vec(650.0, 300.0), 9, 200.0, 4.0))
+  counts: List<Text> = ["Upright 3 strokes", "1 left as drawn"]
+  draw(tab, shadow)
+  select(tab, [3])
+  expect hint(tab) == "This isn't a straight line, so it has no point." and legend(tab) == counts
+  press(tab, "Give to Upright")
+  expect hint(tab) == "Only a straight line can be given to a point." and legend(tab) == counts
+
+  before = shown_stroke(tab, 3)
+  tab.press("shift+right")
+  settle()
+  expect shown_stroke(tab, 3).map(Dot.at) == before.map(it => Dot.at(it + vec(10.0, 0.0)))
+  expect legend(tab) == counts
 }
 
 test "a retraced leg is a leg, and a W is four strokes" with test_tabs {
