@@ -3,8 +3,8 @@
 import ./bearing { Bearing }
 import ./geometry { Dot }
 import ./grouping { best_point, common_point }
+import ./holding { hold_for }
 import ./landmarks { remember }
-import ./leaning { hold_for }
 import ./perspective { Family, fewest_strokes, most_points }
 import ./scene { Scene }
 import ./sketch { Choice, Hold, Landmark, Sketch }

@@ -2,21 +2,19 @@ import json
 import random
 import ./edit_helpers {
   dragged, drawing_of, drawn_on, erased, forgotten, given, groups, kept, moved, picture, reset,
-  with_new_point,
+  with_new_point, with_trace,
 }
 import ./examples { Example }
 import ./geometry { vec }
-import ./helpers { add_trace, aimed, legs, room, sketch_of, three_chairs }
-import ./leaning { move_point }
+import ./helpers { aimed, legs, room, sketch_of, three_chairs }
+import ./leaning { drag_point }
 import ./legend
 
 test "a kept oval has no say in the seats, and a kept line has none in the points" {
   cafe = Example.cafe.sketch()
   scene = Scene.of(cafe)
   loose = List.filled_by(cafe.strokes.size, s => Size(s)).filter(s => s % 3 == 0)
-  var without = copy cafe
-  for s in reverse loose { without.erase(s) }
-  (with_kept, with_none) = (Scene.of(kept(cafe, loose)), Scene.of(without))
+  (with_kept, with_none) = (Scene.of(kept(cafe, loose)), Scene.of(erased(cafe, loose)))
   expect loose.any(s => scene.shapes[s] is :oval(_))
   expect legend.seat_count(with_kept) == legend.seat_count(with_none)
   expect with_kept.perspective.families.map(it => it.point)
@@ -157,11 +155,12 @@ fn Session.take_step(edit self, edit rng: random.Rng, more_ink: [List<Dot>]) {
     }
     6 if family is some(f) => {
       to = families[f].point + vec(rng.float() - 0.5, rng.float() - 0.5) * 300.0
-      return move_point(edit @sketch, scene.perspective, f, to)
+      @sketch = drag_point(scene, f, to)
+      return
     }
     7 => @sketch = reset(@sketch)
     8 if @wishes.size > 1 => {
-      @sketch = erased(@sketch, first)
+      @sketch = erased(@sketch, [first])
       _ = @wishes.remove(first)
     }
     9..=11 => {
@@ -171,7 +170,7 @@ fn Session.take_step(edit self, edit rng: random.Rng, more_ink: [List<Dot>]) {
       expect_only_moved(scene, Scene.of(@sketch), selected, across, down)
     }
     else => {
-      add_trace(edit @sketch, more_ink[rng.below(more_ink.size)].map(dot => dot.vec()))
+      @sketch = with_trace(@sketch, more_ink[rng.below(more_ink.size)].map(dot => dot.vec()))
       @wishes.push(:nothing)
     }
   }
@@ -201,8 +200,7 @@ fn Session.expect_wishes_stand(self) {
 
   // A nudge changes no stroke's point.
   first = perspective.families.first() else return
-  var nudged = copy saved
-  move_point(edit nudged, perspective, 0, first.point + vec(1.0, 0.0))
+  nudged = drag_point(scene, 0, first.point + vec(1.0, 0.0))
   expect Scene.of(nudged).perspective.families.map(it => it.strokes)
     == perspective.families.map(it => it.strokes)
 }

@@ -1,6 +1,6 @@
-import ./helpers { end_of, ruled, sketch_of, start_of }
+import ./edit_helpers { dragged, drawing_of, erased }
+import ./helpers { end_of, legs, ruled, sketch_of, start_of }
 import ./geometry { heading, vec }
-import ./leaning { move_point }
 import ./pen
 import ./scene { Scene }
 import ./sketch { Picture, Sketch }
@@ -59,9 +59,7 @@ test "a short stroke isn't swallowed by a corner" {
 }
 
 test "a short stroke that's begun near a leg's top isn't left behind by a drag" {
-  legs = [300.0, 400.0, 500.0].map(x => ruled(x, 300.0, x, 500.0))
-  var sketch = sketch_of(legs + [ruled(293.0, 300.0, 278.0, 300.0)])
-  move_point(edit sketch, Scene.of(sketch).perspective, 0, vec(1100.0, -400.0))
+  sketch = dragged(drawing_of(legs + [(293, 300, 278, 300)]), "Upright", vec(1100.0, -400.0))
   shown = Scene.of(sketch).picture(0)
   expect shown[3] == sketch.ink()[3] and shown[0][0] == shown[3][0]
 }
@@ -100,7 +98,7 @@ test "a corner outlasts the erasing of one of its strokes" {
     ruled(0.0, 0.0, -70.0, -70.0),
   ])
 
-  sketch.erase(0)
+  sketch = erased(sketch, [0])
   expect sketch.are_joined(start_of(0), start_of(1))
 }
 

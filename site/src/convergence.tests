@@ -1,7 +1,7 @@
 import test_tabs
 import ./choosing { Refusal }
-import ./edit_helpers { dragged, with_new_point }
-import ./helpers { Ends, add_trace, ruled, sketch_of, trace_of }
+import ./edit_helpers { dragged, with_new_point, with_trace }
+import ./helpers { Ends, ruled, sketch_of, trace_of }
 import ./legend as names
 import ./scene { Scene }
 import ./sketch { Sketch }
@@ -72,7 +72,7 @@ test "lines that stop 60 pixels short or more take their point, however long the
   expect lines_at_spot(with_new_point(three, [0, 1, 2])) == [0, 1, 2]
 
   var pinned = dragged(three, names.entries(Scene.of(three).perspective)[0].name, spot)
-  add_trace(edit pinned, lines[3])
+  pinned = with_trace(pinned, lines[3])
   expect lines_at_spot(pinned) == [0, 1, 2, 3]
 }
 

@@ -1,12 +1,13 @@
-// Each change that the page can make to a sketch, made as the page makes it.
+// Each change that the page can make to a sketch, by the function that the page calls.
 import ./choosing { give, keep_as_drawn, let_page_decide, make_point }
+import ./drawing { add_trace, erase }
 import ./geometry { Dot, Shift, Vec }
-import ./helpers { Ends, add_trace, ruled_between, sketch_of }
-import ./landmarks { remember, remember_moves }
-import ./leaning { move_point, release }
+import ./helpers { Ends, ruled_between, sketch_of }
+import ./leaning { drag_point, reset_points }
 import ./legend
 import ./moving
-import ./scene { Scene }
+import ./pen
+import ./scene { Scene, Wobble }
 import ./sketch { Sketch }
 
 pub fn drawing_of(strokes: [Ends]) -> Sketch { sketch_of(strokes.map(ruled_between)) }
@@ -23,23 +24,14 @@ pub fn family_named(scene: Scene, name: Str) -> Size {
   legend.entries(scene.perspective).find_where(it => it.name == name) else panic("no such point")
 }
 
-pub fn dragged(take sketch: Sketch, name: Str, to: Vec) -> Sketch {
+pub fn dragged(sketch: Sketch, name: Str, to: Vec) -> Sketch {
   scene = Scene.of(sketch)
-  move_point(edit sketch, scene.perspective, family_named(scene, name), to)
-  sketch
+  drag_point(scene, family_named(scene, name), to)
 }
 
-pub fn reset(take sketch: Sketch) -> Sketch {
-  remember_moves(edit sketch, Scene.of(sketch).perspective.families)
-  release(edit sketch)
-  sketch
-}
+pub fn reset(sketch: Sketch) -> Sketch { reset_points(Scene.of(sketch)) }
 
-pub fn erased(take sketch: Sketch, stroke: Size) -> Sketch {
-  remember(edit sketch, Scene.of(sketch).perspective.families)
-  sketch.erase(stroke)
-  sketch
-}
+pub fn erased(sketch: Sketch, strokes: [Size]) -> Sketch { erase(Scene.of(sketch), strokes) }
 
 pub fn given(sketch: Sketch, selected: [Size], name: Str) -> Sketch {
   scene = Scene.of(sketch)
@@ -54,8 +46,15 @@ pub fn moved(sketch: Sketch, selected: [Size], across: Int, down: Int) -> Sketch
   moving.move(Scene.of(sketch), selected, Shift { x: 10 * across, y: 10 * down })
 }
 
+// The trace is drawn onto the picture that shows with this much wobble.
+pub fn with_trace(sketch: Sketch, trace: [Vec], wobble: Wobble = 0) -> Sketch {
+  scene = Scene.of(sketch)
+  var shown = scene.picture(wobble)
+  add_trace(scene, edit shown, trace, pen.reach)
+}
+
 pub fn drawn_on(take sketch: Sketch, strokes: [Ends]) -> Sketch {
-  for ends in strokes { add_trace(edit sketch, ruled_between(ends)) }
+  for ends in strokes { sketch = with_trace(sketch, ruled_between(ends)) }
   sketch
 }
 

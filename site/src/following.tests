@@ -1,9 +1,10 @@
 import random
 import test_tabs { BrowserTab, wait }
+import ./edit_helpers { dragged, erased, reset, with_trace }
 import ./geometry { Dot, Vec, direction, distance, heading, vec }
 import ./hand { Hand }
-import ./helpers { add_trace, aimed, ruled, shaky_box, sketch_of, worst_stray }
-import ./leaning { move_point, release }
+import ./helpers { aimed, ruled, shaky_box, sketch_of, worst_stray }
+import ./leaning { drag_point }
 import ./page_helpers {
   bow, drag_handle, draw, handle_place, legend, open_blank_sheet, settle, shown_stroke,
 }
@@ -121,30 +122,26 @@ fn add_drawing(edit sketch: Sketch, drawing: Drawing) {
   shown = scene.picture(drawing.wobble)
   slip = vec(F64(drawing.slip.0), F64(drawing.slip.1)) / 32.0
   trace = trace_of(scene, place(shown, aimed_end(shown, drawing)) + slip, drawing)
-  add_trace(edit sketch, trace, wobble: drawing.wobble)
+  sketch = with_trace(sketch, trace, wobble: drawing.wobble)
 }
 
 // It erases among the first `earlier` strokes.
 fn apply(edit sketch: Sketch, change: Change, earlier: Size) {
   match change {
     :slide => {}
-    :reset => release(edit sketch)
-    :erase(stroke) => if earlier > 1 { sketch.erase(Int(stroke) % earlier) }
+    :reset => sketch = reset(sketch)
+    :erase(stroke) => if earlier > 1 { sketch = erased(sketch, [Int(stroke) % earlier]) }
     :drag(point, x, y) => {
-      perspective = Scene.of(sketch).perspective
-      if perspective.families.is_empty() { return }
+      scene = Scene.of(sketch)
+      count = scene.perspective.families.size
       to = vec(400.0 + 6.0 * F64(x), -300.0 + 2.0 * F64(y))
-      move_point(edit sketch, perspective, Int(point) % perspective.families.size, to)
+      if count > 0 { sketch = drag_point(scene, Int(point) % count, to) }
     }
   }
 }
 
 fn leaning_box(seed: Int) -> Sketch {
-  var sketch = sketch_of(shaky_box(seed))
-  perspective = Scene.of(sketch).perspective
-  upright = perspective.family_of(0) else panic("the legs have no point")
-  move_point(edit sketch, perspective, upright, vec(1100.0, -400.0))
-  sketch
+  dragged(sketch_of(shaky_box(seed)), "Upright", vec(1100.0, -400.0))
 }
 
 // Each dot of the stroke that's joined to an earlier stroke, with all the dots that it joins.
@@ -353,14 +350,8 @@ test "followers keep their gaps beside a given-up line that holds a wide corner"
   expect_followers_to_give_way(68)
 }
 
-fn lean(edit sketch: Sketch, to: Vec) {
-  move_point(edit sketch, Scene.of(sketch).perspective, 0, to)
-}
-
 fn leaning_legs() -> Sketch {
-  var sketch = sketch_of(legs.map(x => ruled(x, 300.0, x, 500.0)))
-  lean(edit sketch, vec(1100.0, -400.0))
-  sketch
+  dragged(sketch_of(legs.map(x => ruled(x, 300.0, x, 500.0))), "Upright", vec(1100.0, -400.0))
 }
 
 fn straight(sketch: Sketch, stroke: Size) -> List<Vec> {
@@ -371,15 +362,13 @@ fn last_of(points: [Vec]) -> Vec { points[points.size - 1] }
 
 test "a wave on a wave goes along too, and each keeps its gap when a leg is erased" {
   var sketch = leaning_legs()
-  add_trace(edit sketch, wave_from(straight(sketch, 1)[0] + vec(3.0, -5.0)))
+  sketch = with_trace(sketch, wave_from(straight(sketch, 1)[0] + vec(3.0, -5.0)))
   first = straight(sketch, 3)
-  add_trace(
-    edit sketch,
-    wave_from(vec(0.0, 0.0)).map(it => last_of(first) + vec(-it.y, it.x - 2.0)),
-  )
+  sketch =
+    with_trace(sketch, wave_from(vec(0.0, 0.0)).map(it => last_of(first) + vec(-it.y, it.x - 2.0)))
   second = straight(sketch, 4)
 
-  sketch.erase(0)
+  sketch = erased(sketch, [0])
   expect is_shifted_to(straight(sketch, 2), first, vec(403.0, 295.0))
   expect is_shifted_to(straight(sketch, 3), second, last_of(straight(sketch, 2)) - vec(0.0, 2.0))
 }
@@ -387,8 +376,8 @@ test "a wave on a wave goes along too, and each keeps its gap when a leg is eras
 test "a rail with no point stretches between corners that go back differently, and stays ruled" {
   var sketch = leaning_legs()
   (top, foot) = (straight(sketch, 0)[0], last_of(straight(sketch, 2)))
-  add_trace(edit sketch, ruled(top.x, top.y, foot.x, foot.y))
-  release(edit sketch)
+  sketch = with_trace(sketch, ruled(top.x, top.y, foot.x, foot.y))
+  sketch = reset(sketch)
   rail = straight(sketch, 3)
   expect rail[0] == vec(300.0, 300.0) and last_of(rail) == vec(500.0, 500.0)
   expect bow(rail) < 0.15
@@ -397,9 +386,9 @@ test "a rail with no point stretches between corners that go back differently, a
 test "a stroke that's joined within 20 pixels of the ink keeps every dot, and holds its corner" {
   for (start, is_held) in [(320.0, true), (320.1, false)] {
     var sketch = sketch_of(legs.map(x => ruled(x, 300.0, x, 500.0)))
-    lean(edit sketch, vec(4300.0, -19_600.0))
-    add_trace(edit sketch, wave_from(vec(start, 300.0)))
-    lean(edit sketch, vec(-500.0, -400.0))
+    sketch = dragged(sketch, "Upright", vec(4300.0, -19_600.0))
+    sketch = with_trace(sketch, wave_from(vec(start, 300.0)))
+    sketch = dragged(sketch, "Upright", vec(-500.0, -400.0))
     expect (Scene.of(sketch).picture(0)[3] == sketch.ink()[3]) == is_held
     expect (straight(sketch, 0)[0] == vec(start, 300.0)) == is_held
     expect distance(straight(sketch, 0)[0], straight(sketch, 3)[0]) < 12.0
@@ -409,11 +398,11 @@ test "a stroke that's joined within 20 pixels of the ink keeps every dot, and ho
 test "a stroke doesn't tie together two corners that only meet as they lean" {
   var sketch = leaning_legs()
   top = straight(sketch, 0)[0]
-  lean(edit sketch, vec(400.0, -9000.0))
-  add_trace(edit sketch, wave_from(vec(0.0, 0.0)).map(it => top + vec(it.y + 4.0, it.x)))
-  lean(edit sketch, vec(1100.0, -400.0))
-  add_trace(edit sketch, wave_from(top))
-  release(edit sketch)
+  sketch = dragged(sketch, "Upright", vec(400.0, -9000.0))
+  sketch = with_trace(sketch, wave_from(vec(0.0, 0.0)).map(it => top + vec(it.y + 4.0, it.x)))
+  sketch = dragged(sketch, "Upright", vec(1100.0, -400.0))
+  sketch = with_trace(sketch, wave_from(top))
+  sketch = reset(sketch)
   expect Scene.of(sketch).picture(0)[3] == sketch.ink()[3]
   expect straight(sketch, 0)[0] == vec(300.0, 300.0) and straight(sketch, 4)[0] == vec(300.0, 300.0)
 }
@@ -430,7 +419,7 @@ test "a rough panel that's added to a leaning corner is still ruled toward its p
   corners = [start, start + along, start + along + down + vec(4.0, -9.0), start + down]
   for i, from in corners {
     to = corners[(i + 1) % 4]
-    add_trace(edit sketch, ruled(from.x, from.y, to.x, to.y))
+    sketch = with_trace(sketch, ruled(from.x, from.y, to.x, to.y))
   }
 
   expect not Scene.of(sketch).is_fixed.has(true) and worst_stray(Scene.of(sketch)) < 0.4
@@ -460,12 +449,12 @@ test "followers can make a point, which a later follower takes without moving it
   point = vec(1300.0, 500.0)
   for leg in 0..3 {
     top = straight(sketch, leg)[0]
-    add_trace(edit sketch, aimed(top.x, top.y, point, length: 60.0))
+    sketch = with_trace(sketch, aimed(top.x, top.y, point, length: 60.0))
   }
 
   [_, made] = Scene.of(sketch).perspective.families else panic("not two points")
   foot = last_of(straight(sketch, 2))
-  add_trace(edit sketch, aimed(foot.x, foot.y, point + vec(0.0, 80.0)))
+  sketch = with_trace(sketch, aimed(foot.x, foot.y, point + vec(0.0, 80.0)))
   [_, taken] = Scene.of(sketch).perspective.families else panic("not two points")
   expect taken.strokes == [3, 4, 5, 6] and taken.point == made.point
 }

@@ -1,8 +1,8 @@
 import math { pi }
 import test_tabs { BrowserTab, css, wait }
+import ./edit_helpers { dragged, erased, reset, with_trace }
 import ./geometry { Vec, distance, heading, vec }
-import ./helpers { Ends, add_trace, ruled, sketch_of, three_chairs, trace_of }
-import ./leaning { move_point, release }
+import ./helpers { Ends, ruled, sketch_of, three_chairs, trace_of }
 import ./page_helpers {
   bow, drag_handle, draw, handle_place, has_hue, is_plumb, legend, open_with, settle, shown_stroke,
   shows_ink,
@@ -148,12 +148,7 @@ fn groups(sketch: Sketch) -> List<List<Size>> {
 // Strokes 0 to 2 are rails, whose point has been dragged twice, and the `others` come after them.
 fn beside_pinned_rails(others: [List<Vec>]) -> Sketch {
   var sketch = sketch_of([0.0, 60.0, 120.0].map(y => ruled(0.0, y, 200.0, y)) + others)
-  for y in [0.0, 90.0] {
-    perspective = Scene.of(sketch).perspective
-    rails = perspective.family_of(0) else panic("the rails have no point")
-    move_point(edit sketch, perspective, rails, vec(3000.0, y))
-  }
-
+  for y in [0.0, 90.0] { sketch = dragged(sketch, "Across", vec(3000.0, y)) }
   sketch
 }
 
@@ -170,34 +165,34 @@ test "dragging another point doesn't bring back one that went with its legs" {
 
 test "while a point is pinned, a leg stays given up though its hook is erased" {
   var sketch = beside_pinned_rails([leg_at(0.0), leg_at(100.0)] + hooked_leg_at(200.0))
-  sketch.erase(5)
+  sketch = erased(sketch, [5])
   expect groups(sketch) == [[0, 1, 2]]
 
   // The other two are only short of a third.
-  add_trace(edit sketch, leg_at(300.0))
+  sketch = with_trace(sketch, leg_at(300.0))
   expect groups(sketch) == [[0, 1, 2], [3, 4, 6]]
-  release(edit sketch)
+  sketch = reset(sketch)
   expect groups(sketch).sorted() == [[0, 1, 2], [3, 4, 5, 6]]
 }
 
 test "a hooked leg that's drawn while a point is pinned has a point until none is" {
   var sketch = beside_pinned_rails([leg_at(0.0), leg_at(100.0), leg_at(200.0)])
-  for trace in hooked_leg_at(300.0) { add_trace(edit sketch, trace) }
+  for trace in hooked_leg_at(300.0) { sketch = with_trace(sketch, trace) }
   expect groups(sketch).has([3, 4, 5, 7])
 
   // It goes just as far as it takes to stay straight.
   leg = Scene.of(sketch).picture(0)[7].map(dot => dot.vec())
   expect bow(leg) < 0.2 and distance(leg[leg.size - 1], vec(345.0, 435.0)) < 2.0
-  release(edit sketch)
+  sketch = reset(sketch)
   expect groups(sketch).has([3, 4, 5])
 }
 
 // There's nothing to reset then, so it's as if there had been no drag.
 test "once the only pinned point has gone, lines are given up and given back again" {
   var sketch = beside_pinned_rails([leg_at(0.0), leg_at(100.0)] + hooked_leg_at(200.0))
-  sketch.erase(5)
-  for trace in hooked_leg_at(300.0) { add_trace(edit sketch, trace) }
-  sketch.erase(0)
+  sketch = erased(sketch, [5])
+  for trace in hooked_leg_at(300.0) { sketch = with_trace(sketch, trace) }
+  sketch = erased(sketch, [0])
   expect groups(sketch) == [[2, 3, 4]]
 }
 
@@ -218,7 +213,7 @@ test "a rail that was only dragged aside by a hooked leg keeps its point" {
 test "a line that's given up keeps every dot, even in a wide corner" {
   var sketch = Sketch()
   for dots in three_chairs(each(171, 679, 991, 947, 1353, 2220)).ink() {
-    add_trace(edit sketch, dots.map(dot => dot.vec()))
+    sketch = with_trace(sketch, dots.map(dot => dot.vec()))
   }
 
   scene = Scene.of(sketch)

@@ -3,10 +3,8 @@ import ./examples { room_angle }
 import ./furniture
 import ./geometry { Bounds, Dot, Vec, vec }
 import ./hand { Hand }
-import ./landmarks { remember }
-import ./leaning { hold_new_strokes }
 import ./pen
-import ./scene { Scene, Wobble }
+import ./scene { Scene }
 import ./sketch { Mark, Picture, Sketch }
 
 // A straight stroke, with a dot every four pixels.
@@ -15,19 +13,11 @@ pub fn ruled(x1: F64, y1: F64, x2: F64, y2: F64) -> List<Vec> {
   hand.line(vec(x1, y1), vec(x2, y2))
 }
 
+// Each trace is one stroke, and is joined to the ink of those before it, as in the examples.
 pub fn sketch_of(strokes: [List<Vec>]) -> Sketch {
   var sketch = Sketch(), ink: Picture = []
   for points in strokes { pen.commit(edit sketch, edit ink, points) }
   sketch
-}
-
-// Adds a stroke as the page does.
-pub fn add_trace(edit sketch: Sketch, trace: [Vec], wobble: Wobble = 0) {
-  scene = Scene.of(sketch)
-  var shown = scene.picture(wobble)
-  pen.commit(edit sketch, edit shown, trace)
-  hold_new_strokes(edit sketch, scene.perspective, shown.size - 1)
-  remember(edit sketch, scene.perspective.families)
 }
 
 pub fn start_of(stroke: Size) -> Mark { Mark { stroke, dot: 0 } }

@@ -3,7 +3,7 @@
 import ./convergence { fits }
 import ./geometry { Dot, Vec }
 import ./grouping { best_point, common_point, usual_points }
-import ./leaning { places_of }
+import ./holding { places_of }
 import ./perspective { Family, fewest_strokes, most_points }
 import ./shapes { Line, Shape }
 import ./sketch { Landmark, Origin, Sketch, Stroke, Vote }

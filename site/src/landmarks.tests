@@ -1,11 +1,10 @@
 import ./edit_helpers {
   dragged, drawing_of, drawn_on, erased, family_named, forgotten, given, groups, kept, picture,
-  reset, with_new_point,
+  reset, with_new_point, with_trace,
 }
 import ./examples { Example }
 import ./geometry { distance, vec }
-import ./helpers { Ends, legs, room, ruled, strays, three_chairs }
-import ./pen
+import ./helpers { Ends, legs, room, ruled_between, strays, three_chairs }
 import ./scene { Scene }
 
 fn points(sketch: Sketch) -> List<Vec> { Scene.of(sketch).perspective.families.map(it => it.point) }
@@ -38,7 +37,7 @@ test "given lines count toward three, even if they're all that a point has" {
   var sketch = given(drawing_of(legs + leaning[..2]), [3, 4], "Upright")
   sketch = given(drawn_on(sketch, leaning[2..]), [5], "Upright")
   for expected in ["Upright 0 1 2 3 4", "Upright 0 1 2 3", "Upright 0 1 2", ""] {
-    sketch = erased(sketch, 0)
+    sketch = erased(sketch, [0])
     expect groups(sketch) == expected
     expect points(sketch).all(point => distance(point, vec(400.0, -999_600.0)) < 1.0)
   }
@@ -47,7 +46,7 @@ test "given lines count toward three, even if they're all that a point has" {
 }
 
 test "a point that's short of lines still counts as one of the usual three" {
-  sketch = drawn_on(erased(room_with_stray_given(), 8), strays)
+  sketch = drawn_on(erased(room_with_stray_given(), [8]), strays)
   expect groups(sketch) == "Left 3 4 5, Right 6 7 8, Upright 0 1 2"
 }
 
@@ -73,23 +72,27 @@ test "a point comes back for the lines that were kept, and for several that are 
     (300, 300, 300, 500), (400, 300, 400, 500), (500, 300, 500, 500), (600, 300, 630, 400),
   ])
   sketch = kept(given(sketch, [3], "Upright"), [0, 1, 2])
-  var ink = sketch.ink()
-  for x in [700.0, 800.0, 900.0] { pen.commit(edit sketch, edit ink, ruled(x, 300.0, x, 500.0)) }
-  remember(edit sketch, [])
-  expect groups(sketch) == "Upright 3 4 5 6"
+
+  // One trace of a square wave, which is cut into three legs and two rails.
+  wave = [
+    (700, 300, 700, 500), (700, 500, 800, 500), (800, 500, 800, 300), (800, 300, 900, 300),
+    (900, 300, 900, 500),
+  ].flat_map(ruled_between)
+
+  expect groups(with_trace(sketch, wave)) == "Upright 3 4 6 8"
 }
 
 test "a line stays with the lines that were drawn toward its dragged point, after a reset" {
   var sketch = dragged(room_with_stray_given(), "Right", vec(1150.0, -100.0))
   sketch = drawn_on(sketch, [(750, 100, 850, 50), (950, 100, 1000, 50)])
-  for _ in 0..3 { sketch = erased(sketch, 6) }
+  for _ in 0..3 { sketch = erased(sketch, [6]) }
   expect groups(sketch) == "Left 3 4 5, Right 6 7 8, Upright 0 1 2"
   expect groups(reset(sketch)) == groups(sketch)
 }
 
 test "giving a line to a point that has come back unpinned doesn't pin it" {
   var sketch = dragged(given(drawing_of(legs), [0], "Upright"), "Upright", vec(900.0, 0.0))
-  sketch = drawn_on(erased(sketch, 2), [(500, 300, 500, 500), (600, 300, 630, 400)])
+  sketch = drawn_on(erased(sketch, [2]), [(500, 300, 500, 500), (600, 300, 630, 400)])
   sketch = given(sketch, [3], "Upright")
   expect groups(sketch) == "Upright 0 1 2 3" and not Scene.of(sketch).perspective.is_pinned()
 }

@@ -1,22 +1,13 @@
 import ./bearing { Bearing }
+import ./edit_helpers { dragged, erased, reset, with_trace }
 import ./examples { Example }
 import ./geometry { Bounds, distance, vec }
 import ./hand { Hand }
-import ./helpers {
-  add_trace, aimed, box_edges, ruled, sketch_of, tangle, three_chairs, worst_stray,
-}
-import ./pen
-import ./scene { Scene }
+import ./helpers { aimed, box_edges, ruled, sketch_of, tangle, three_chairs, worst_stray }
+import ./shapes { shape_of }
 
 fn box() -> Sketch {
   sketch_of(box_edges().map(((a, b)) => ruled(a.x, a.y, b.x, b.y)))
-}
-
-fn moved(take sketch: Sketch, bearing: Bearing, to: Vec) -> Sketch {
-  perspective = Scene.of(sketch).perspective
-  family = perspective.families.find_where(it => it.bearing == bearing) else panic("no such point")
-  move_point(edit sketch, perspective, family, to)
-  sketch
 }
 
 fn groups(sketch: Sketch) -> List<List<Size>> {
@@ -29,25 +20,25 @@ fn length(sketch: Sketch, stroke: Int) -> F64 {
 }
 
 test "strokes keep their point and follow it, wherever it's moved" (x: u8, y: u8) {
-  sketch = moved(box(), :right, vec(700.0 + F64(x) * 4.0, 250.0 - F64(y) * 2.0))
+  sketch = dragged(box(), "Right", vec(700.0 + F64(x) * 4.0, 250.0 - F64(y) * 2.0))
   expect groups(sketch) == groups(box())
   expect worst_stray(Scene.of(sketch)) < 0.4
 }
 
 test "the whole café follows its points" {
-  for (bearing, to) in [
-    (Bearing.left, vec(-700.0, -200.0)),
-    (Bearing.right, vec(1500.0, 100.0)),
-    (Bearing.upright, vec(300.0, -900.0)),
-    (Bearing.upright, vec(0.0, 1200.0)),
+  for (name, to) in [
+    ("Left", vec(-700.0, -200.0)),
+    ("Right", vec(1500.0, 100.0)),
+    ("Upright", vec(300.0, -900.0)),
+    ("Upright", vec(0.0, 1200.0)),
   ] {
-    expect worst_stray(Scene.of(moved(Example.cafe.sketch(), bearing, to))) < 1.0
+    expect worst_stray(Scene.of(dragged(Example.cafe.sketch(), name, to))) < 1.0
   }
 }
 
 test "edges stretch as their point goes away, and shrink as it comes near" {
-  expect length(moved(box(), :right, vec(2500.0, -560.0)), 6) > 1.2 * length(box(), 6)
-  expect length(moved(box(), :right, vec(700.0, 160.0)), 6) < 0.8 * length(box(), 6)
+  expect length(dragged(box(), "Right", vec(2500.0, -560.0)), 6) > 1.2 * length(box(), 6)
+  expect length(dragged(box(), "Right", vec(700.0, 160.0)), 6) < 0.8 * length(box(), 6)
 }
 
 test "a point can be dropped anywhere without flinging the box away" (
@@ -56,7 +47,7 @@ test "a point can be dropped anywhere without flinging the box away" (
   which: Bearing,
 ) {
   if which is :middle | :across { return }  // The box has neither.
-  sketch = moved(box(), which, vec(272.0 + F64(x), 190.0 + F64(y)))
+  sketch = dragged(box(), which.label, vec(272.0 + F64(x), 190.0 + F64(y)))
   for dots in Scene.of(sketch).picture(0) {
     expect dots.all(dot => distance(dot.vec(), vec(400.0, 300.0)) < 400.0)
   }
@@ -64,7 +55,7 @@ test "a point can be dropped anywhere without flinging the box away" (
 
 test "seats open as the horizon is raised" {
   cafe = Example.cafe.sketch()
-  raised = moved(moved(cafe, :left, vec(-620.0, -150.0)), :right, vec(620.0, -150.0))
+  raised = dragged(dragged(cafe, "Left", vec(-620.0, -150.0)), "Right", vec(620.0, -150.0))
   seat = Scene.of(cafe).shapes.find_where(shape => shape is :oval(_)) else panic("no seat")
   [before, after] = [cafe, raised].map(sketch => {
     Bounds.of(Scene.of(sketch).picture(0)[seat].map(dot => dot.vec()))?.size().y else 0.0
@@ -74,7 +65,7 @@ test "seats open as the horizon is raised" {
 }
 
 test "seats tilt the same way as the horizon" {
-  scene = Scene.of(moved(Example.cafe.sketch(), :left, vec(-620.0, -250.0)))
+  scene = Scene.of(dragged(Example.cafe.sketch(), "Left", vec(-620.0, -250.0)))
   seat = scene.shapes.find_where(shape => shape is :oval(_)) else panic("no seat")
   oval = shape_of(scene.picture(0)[seat]).as_oval() else panic("not an oval")
   expect oval.tilt.is_near(250.0 / 1240.0, 0.03)
@@ -82,23 +73,18 @@ test "seats tilt the same way as the horizon" {
 
 test "a new stroke that aims at a moved point joins it, and isn't stretched" {
   point = vec(700.0, 100.0)
-  var sketch = moved(box(), :right, point)
-  scene = Scene.of(sketch)
-  var shown = scene.picture(0)
-  pen.commit(edit sketch, edit shown, aimed(950.0, 400.0, point + vec(20.0, 0.0)))
-  hold_new_strokes(edit sketch, scene.perspective, 9)
+  var sketch = dragged(box(), "Right", point)
+  sketch = with_trace(sketch, aimed(950.0, 400.0, point + vec(20.0, 0.0)))
   expect groups(sketch).has([6, 7, 8, 9])
-  expect length(moved(sketch, :left, vec(-400.0, 0.0)), 9).is_near(100.0, 1.0)
+  expect length(dragged(sketch, "Left", vec(-400.0, 0.0)), 9).is_near(100.0, 1.0)
 }
 
 test "a leg that's added to a leaning corner follows it back as the wobble returns" {
-  var sketch = moved(box(), :upright, vec(900.0, -500.0))
-  scene = Scene.of(sketch)
-  var shown = scene.picture(0)
+  var sketch = dragged(box(), "Upright", vec(900.0, -500.0))
+  shown = Scene.of(sketch).picture(0)
   corner = shown[0][shown[0].size - 1].vec()
   expect distance(corner, vec(400.0, 420.0)) > 40.0
-  pen.commit(edit sketch, edit shown, aimed(corner.x, corner.y, corner * 2.0 - vec(900.0, -500.0)))
-  hold_new_strokes(edit sketch, scene.perspective, 9)
+  sketch = with_trace(sketch, aimed(corner.x, corner.y, corner * 2.0 - vec(900.0, -500.0)))
 
   rough = Scene.of(sketch).picture(100)
   expect rough[..9] == box().ink()
@@ -107,34 +93,33 @@ test "a leg that's added to a leaning corner follows it back as the wobble retur
 }
 
 test "a moved point goes when it's down to two strokes, and they're left as drawn" {
-  var sketch = moved(box(), :right, vec(700.0, 100.0))
-  sketch.erase(8)
+  var sketch = dragged(box(), "Right", vec(700.0, 100.0))
+  sketch = erased(sketch, [8])
   expect groups(sketch).sorted() == [[0, 1, 2], [3, 4, 5]]
   expect Scene.of(sketch).picture(0)[6..] == sketch.ink()[6..]
 }
 
 test "releasing the points undoes every move" {
-  var sketch = moved(moved(box(), :right, vec(700.0, 100.0)), :left, vec(0.0, 0.0))
-  release(edit sketch)
+  var sketch = dragged(dragged(box(), "Right", vec(700.0, 100.0)), "Left", vec(0.0, 0.0))
+  sketch = reset(sketch)
   expect sketch == box()
 }
 
 test "a line that aims at a point that was found after a drag isn't taken by a pinned one" {
   (left, right) = (vec(-300.0, 100.0), vec(1100.0, 100.0))
   heights = [300.0, 400.0, 500.0]
-  var sketch = moved(sketch_of(heights.map(y => aimed(400.0, y, left))), :left, left)
+  var sketch = dragged(sketch_of(heights.map(y => aimed(400.0, y, left))), "Left", left)
   for trace in heights.map(y => aimed(600.0, y, right)) + [aimed(400.0, 160.0, right)] {
-    add_trace(edit sketch, trace)
+    sketch = with_trace(sketch, trace)
   }
 
   expect groups(sketch) == [[0, 1, 2], [3, 4, 5, 6]]
 }
 
 fn expect_same_groups_once_pinned(sketch: Sketch) {
-  perspective = Scene.of(sketch).perspective
-  first = perspective.families.first() else return
-  var pinned = copy sketch
-  move_point(edit pinned, perspective, 0, first.point + vec(1.0, 0.0))
+  scene = Scene.of(sketch)
+  first = scene.perspective.families.first() else return
+  pinned = drag_point(scene, 0, first.point + vec(1.0, 0.0))
   expect groups(pinned) == groups(sketch)
 }
 

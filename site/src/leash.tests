@@ -2,7 +2,7 @@ import test_tabs { BrowserTab }
 import ./examples { Example }
 import ./geometry { Dot, Vec, distance, vec }
 import ./helpers { limit_of, three_chairs, worst_stray }
-import ./leaning { move_point }
+import ./leaning { drag_point }
 import ./page_helpers { bow, draw, open_blank_sheet, shown_stroke }
 import ./scene { Scene }
 import ./sketch { Mark }
@@ -72,9 +72,8 @@ test "a rung that meets a held leg twice isn't swung round to lie along it" {
 test "moving any point by a hundredth of its distance makes no end jump" (seed: u8) {
   scene = Scene.of(three_chairs(seed))
   for f, family in scene.perspective.families {
-    var sketch = scene.sketch
     step = geometry.heading(F64(seed)) * (distance(family.point, vec(0.0, 350.0)) / 100.0)
-    move_point(edit sketch, scene.perspective, f, family.point + step)
+    sketch = drag_point(scene, f, family.point + step)
     (before, after) = (scene.picture(0), Scene.of(sketch).picture(0))
     for end in line_ends(scene) {
       expect moved_by(before, after, end) <= limit_of(sketch, end.stroke)

@@ -120,10 +120,10 @@ test "a point that was found since the drag keeps a moved line too, and isn't pi
 test "once no point is pinned, a moved line is judged where it is" {
   after = moved(with_late_point(), [5], 300, 300)
   expect groups(reset(after)) == "Upright 0 1 2"
-  expect groups(kept(after, [0])) == "" and groups(erased(after, 0)) == ""
+  expect groups(kept(after, [0])) == "" and groups(erased(after, [0])) == ""
 
   // Nor does a new drag bring back the place where it was.
-  redrawn = drawn_on(erased(after, 0), [room[0]])
+  redrawn = drawn_on(erased(after, [0]), [room[0]])
   expect groups(dragged(redrawn, "Upright", vec(900.0, -2000.0))) == "Upright 0 1 5"
 }
 
@@ -162,14 +162,14 @@ test "while points are pinned it stays, and it catches up with them at the reset
 }
 
 test "a point that doesn't show goes along too, and comes back with a third line there" {
-  sketch = erased(with_new_point(drawing_of(room + strays), [9, 10, 11]), 11)
+  sketch = erased(with_new_point(drawing_of(room + strays), [9, 10, 11]), [11])
   pinned = dragged(sketch, "Right", vec(1150.0, 300.0))
   after = each(moved(sketch, [9, 10], 0, 600), reset(moved(pinned, [9, 10], 0, 600)))
   expect groups(drawn_on(after, [(730, 1050, 760, 1150)])) == with_middle
 }
 
 test "a point that only shows thanks to a given line goes along with the two that fit it" {
-  sketch = erased(given(drawing_of(room + [flat_line]), [9], "Right"), 8)
+  sketch = erased(given(drawing_of(room + [flat_line]), [9], "Right"), [8])
   after = moved(sketch, [6, 7, 8], 500, -500)
   expect groups(after) == groups(sketch)
   expect looks_moved(picture(sketch)[6..], picture(after)[6..], 500, -500)

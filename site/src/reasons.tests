@@ -1,7 +1,7 @@
 import ./choosing { keep_as_drawn }
 import ./geometry { heading, vec }
 import ./helpers { legs, ruled, ruled_between, sketch_of }
-import ./leaning { move_point }
+import ./leaning { drag_point }
 
 test "each stroke's point is named, or else the reason that it has none" {
   oval = List.filled_by(25, i => vec(900.0, 400.0) + heading(F64(i) * 0.26) * vec(60.0, 22.0))
@@ -18,7 +18,6 @@ test "each stroke's point is named, or else the reason that it has none" {
   ]
 
   expect describe(Scene.of(keep_as_drawn(scene, [4])), [4]).starts_with("You chose to keep")
-  var pinned = scene.sketch
-  move_point(edit pinned, scene.perspective, 0, vec(300.0, 0.0))
+  pinned = drag_point(scene, 0, vec(300.0, 0.0))
   expect describe(Scene.of(pinned), [3]).contains("when the points were pinned")
 }

@@ -5,8 +5,8 @@ import ./following {
 }
 import ./geometry { Dot, Vec, direction }
 import ./giving_up { Search }
+import ./holding { drawn_toward }
 import ./inference { give_up, infer, is_earned, is_held, is_of, stay_given_up }
-import ./leaning { drawn_toward }
 import ./perspective { Perspective }
 import ./seats { Model, Seating, outline }
 import ./shading { is_shading }

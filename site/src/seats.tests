@@ -1,10 +1,10 @@
 import test_tabs { BrowserTab }
-import ./edit_helpers { dragged, drawing_of, drawn_on, erased, picture, reset }
+import ./edit_helpers { dragged, drawing_of, drawn_on, erased, picture, reset, with_trace }
 import ./geometry { Bounds, Dot, vec }
 import ./hand { Hand }
-import ./helpers { Ends, add_trace, aimed, room, ruled, sketch_of }
+import ./helpers { Ends, aimed, room, ruled, sketch_of }
+import ./leaning { drag_point }
 import ./page_helpers { drag_by, draw, legend, open_with, oval_round, press, reload, shown_stroke }
-import ./leaning { move_point }
 import ./scene { Scene }
 import ./shapes { shape_of }
 import ./sketch { Sketch }
@@ -110,21 +110,18 @@ test "the first oval isn't reshaped by a drag that came before it" with test_tab
   expect legend(tab) == ["Left 3 strokes", "1 oval"] and is_120_by(tab, 3, 40.0)
 }
 
+// A drag of any of the points, by up to 1,000 pixels across and 250 down.
 data Drag { point: u8, x: i8, y: i8 }
 
-// A point moves by up to 1,000 pixels across and 250 down.
-fn after_drag(take sketch: Sketch, drag: Drag) -> Sketch {
-  perspective = Scene.of(sketch).perspective
-  family = Int(drag.point) % perspective.families.size
-  to = perspective.families[family].point + vec(8.0 * F64(drag.x), 2.0 * F64(drag.y))
-  move_point(edit sketch, perspective, family, to)
-  sketch
+fn Drag.made_in(self, scene: Scene) -> Sketch {
+  families = scene.perspective.families
+  family = Int(@point) % families.size
+  drag_point(scene, family, families[family].point + vec(8.0 * F64(@x), 2.0 * F64(@y)))
 }
 
-fn with_oval(take sketch: Sketch, meant: Oval) -> Sketch {
+fn with_oval(sketch: Sketch, meant: Oval) -> Sketch {
   var hand = Hand(0, shake: 0.0)
-  add_trace(edit sketch, hand.oval(meant))
-  sketch
+  with_trace(sketch, hand.oval(meant))
 }
 
 // Whether the seats have one size and tilt, to a pixel and a half.
@@ -145,7 +142,7 @@ test "whatever was dragged before it, the first oval shows as it's drawn" (
   height: u8,
 ) {
   var sketch = drawing_of(if has_right { room[..] } else { room[..6] })
-  for drag in drags { sketch = after_drag(sketch, drag) }
+  for drag in drags { sketch = drag.made_in(Scene.of(sketch)) }
   center = vec(2000.0 + 4.0 * F64(place.0), 3.0 * F64(place.1))
   sketch = with_oval(sketch, oval(center.x, center.y, 0.1 + F64(height) / 400.0))
   last = sketch.strokes.size - 1
@@ -169,7 +166,7 @@ test "in any session, a copy of a seat changes none, and goes on matching it" (
     // No two ovals touch, and nor do they touch a line.
     x = 500.0 + 300.0 * F64(next - first)
     match step {
-      :drag(drag) => sketch = after_drag(sketch, drag)
+      :drag(drag) => sketch = drag.made_in(Scene.of(sketch))
       :draw(y, height) =>
         sketch = with_oval(sketch, oval(x, 3.0 * F64(y), 0.1 + F64(height) / 400.0))
       :copy_seat(which) => {
@@ -227,7 +224,7 @@ test "an oval remembers the drag before it when the pins get new numbers" {
     (3, "Right", vec(1150.0, 150.0)),
     (6, "Left", vec(100.0, 0.0)),
   )
-  sketch = dragged(erased(sketch, lost), name, to)
+  sketch = dragged(erased(sketch, [lost]), name, to)
   expect sketch.pins.size == 2 and look_alike(picture(sketch)[8], sketch.ink()[8])
 }
 
@@ -238,7 +235,7 @@ test "once the pins have gone, an oval counts as if there had been no drag" {
 
   // Left comes back unpinned, and is dragged again.
   [after, expected] = [late, with_oval(lines, seat)].map(sketch => {
-    dragged(drawn_on(erased(sketch, 2), [room[5]]), "Left", vec(100.0, 50.0))
+    dragged(drawn_on(erased(sketch, [2]), [room[5]]), "Left", vec(100.0, 50.0))
   }) else panic("two sketches")
 
   expect picture(after) == picture(expected)

@@ -235,6 +235,11 @@ pub spec fn differs_only_in_joints(a: Stroke, b: Stroke) -> Bool {
     and a.drawn_under == b.drawn_under
 }
 
+pub spec fn keeps_choices(before: Sketch, after: Sketch) -> Bool {
+  after.strokes.size == before.strokes.size
+    and every s, stroke in after.strokes { stroke.choice == before.strokes[s].choice }
+}
+
 // Whatever was joined to either mark becomes part of the new joint.
 fn Sketch.join(edit self, a: Mark, b: Mark) {
   require @has(a) and @has(b)

@@ -1,6 +1,7 @@
+import ./edit_helpers { with_trace }
 import ./following { find_followers }
 import ./geometry { turn, vec }
-import ./helpers { add_trace, limit_of, ruled, sketch_of, tangle, three_chairs }
+import ./helpers { limit_of, ruled, sketch_of, tangle, three_chairs }
 import ./page_helpers { bow }
 import ./scene { Scene }
 
@@ -106,7 +107,7 @@ test "so it does after each stroke, as chairs are drawn onto what shows" (seed: 
   set_time_limit(2m)
   var sketch = Sketch()
   for trace in with_a_ruler(three_chairs(seed))[..16] {
-    add_trace(edit sketch, trace)
+    sketch = with_trace(sketch, trace)
     expect_true_or_as_drawn(Scene.of(sketch))
   }
 }

@@ -2,17 +2,15 @@
 import json { Json }
 import storage
 import extra/undo
+import ./drawing
 import ./easing
 import ./examples { Example }
 import ./geometry { Shift, Vec }
-import ./landmarks
 import ./leaning
 import ./legend { Hue }
 import ./moving
-import ./pen
 import ./scene { Scene }
-import ./sides
-import ./sketch { Sketch }
+import ./sketch { Picture, Sketch }
 import ./tops { find_tops }
 
 // There's no sketch until the first change, and the café shows in its place.
@@ -131,34 +129,27 @@ fn is_drawn_by_hand(sketch: Sketch) -> Bool {
   not sketch.strokes.is_empty() and Example.all.all(it => it.sketch().ink() != sketch.ink())
 }
 
-pub fn add_trace(trace: [Vec], reach: F64) {
-  var sketch = @scene.sketch, picture = copy @shown
-  for side in sides.cut(trace) { pen.commit(edit sketch, edit picture, side, within: reach) }
-  leaning.hold_new_strokes(edit sketch, @scene.perspective, @scene.sketch.strokes.size)
-  landmarks.remember(edit sketch, @scene.perspective.families)
+// Makes a change, and eases the strokes to their new places `from` those in a picture.
+fn ease_to(take sketch: Sketch, take from: Picture) {
   keep(sketch)
-  easing.start(picture)
+  easing.start(from)
+}
+
+pub fn add_trace(trace: [Vec], reach: F64) {
+  var picture = copy @shown
+  sketch = drawing.add_trace(@scene, edit picture, trace, reach)
+  ease_to(sketch, picture)
 }
 
 pub fn erase(strokes: [Size]) {
   if strokes.is_empty() { return }
-  var sketch = @scene.sketch, picture = copy @shown
-  landmarks.remember(edit sketch, @scene.perspective.families)
-  for stroke in reverse strokes.sorted() {
-    sketch.erase(stroke)
-    _ = picture.remove(stroke)
-  }
-
-  keep(sketch)
-  easing.start(picture)
+  var picture = copy @shown
+  for stroke in reverse strokes.sorted() { _ = picture.remove(stroke) }
+  ease_to(drawing.erase(@scene, strokes), picture)
 }
 
 // `chosen` is the sketch with a choice made in it, which leaves the ink as it is.
-pub fn overrule(take chosen: Sketch) {
-  picture = @shown
-  keep(chosen)
-  easing.start(picture)
-}
+pub fn overrule(take chosen: Sketch) { ease_to(chosen, @shown) }
 
 pub fn carry(selected: [Size], by: Shift) { @carried = (moving.with_joined(@kept, selected), by) }
 
@@ -178,9 +169,7 @@ pub fn move_point(family: Size, to: Vec) {
   // Near "As drawn", the furniture would hardly follow.
   if easing.wobble > 60 { easing.set_wobble(0) }
   easing.stop()
-  var sketch = @scene.sketch
-  leaning.move_point(edit sketch, @scene.perspective, family, to)
-  @draft = sketch
+  @draft = leaning.drag_point(@scene, family, to)
 }
 
 pub fn finish_move() {
@@ -190,11 +179,5 @@ pub fn finish_move() {
 pub fn cancel_move() { @draft = none }
 
 pub fn reset_points() {
-  if not @is_leaning { return }
-  var sketch = @scene.sketch
-  picture = @shown
-  landmarks.remember_moves(edit sketch, @scene.perspective.families)
-  leaning.release(edit sketch)
-  keep(sketch)
-  easing.start(picture)
+  if @is_leaning { ease_to(leaning.reset_points(@scene), @shown) }
 }
