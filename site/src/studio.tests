@@ -1,7 +1,7 @@
 import random
 import test_tabs { BrowserTab, css, open_tab, wait }
-import ./geometry { vec }
-import ./helpers { legs }
+import ./geometry { Bounds, Dot, distance, vec }
+import ./helpers { legs, room, trace_of }
 import ./page_helpers {
   begin_stroke, choose, drag_handle, draw, draw_fan, legend, open_blank_sheet, open_with,
   oval_round, pull_handle, reload, shown_stroke,
@@ -109,6 +109,38 @@ test "a leaning sketch that was saved before there were choices opens, and takes
   before = shown_stroke(tab, 0)
   page_helpers.overrule(tab, [0], "Give to Upright")
   expect tab.count(css(".badge-given")) == 1 and shown_stroke(tab, 0) == before
+}
+
+// A stroke as it was saved before its holds were one list, with these fields besides.
+fn first_version(trace: [Vec], fields: Str) -> Text {
+  (dots, joints) = (json.encode(trace.map(Dot.at)), trace.map(_ => "null").join(","))
+  "\{\"dots\":{dots},\"joints\":[{joints}],\"ties\":[],{fields}\}"
+}
+
+test "a saved sketch keeps its holds, its given-up lines and its moves, also once it's saved again" {
+  set_time_limit(2m)
+  held = `"hold":{"pin":0,"drawn_toward":{"x":1000,"y":1500}},"is_given_up":false,"drawn_under":[]`
+  late = `"is_given_up":false,"drawn_under":[{"pin":0,"drawn_toward":{"x":1000,"y":500}}]`
+  plain = `"is_given_up":false,"drawn_under":[]`
+
+  // The last four run to Right, though one is given up, and one has since been moved 300 down.
+  strokes = [first_version(oval_round(vec(600.0, 250.0)), late)]
+    + room[3..6].map(ends => first_version(trace_of(ends), held))
+    + [first_version(trace_of((1050, 350, 1000, 450)), plain.replace("false", "true"))]
+    + room[6..8].map(ends => first_version(trace_of(ends), plain))
+    + [first_version(trace_of((950, 500, 830, 530)), plain + `,"moved_from":{"x":9500,"y":2000}`)]
+
+  pins = `"pins":[{"home":{"x":1000,"y":1500},"at":{"x":1000,"y":500},"bearing":"left"}]`
+  tab = open_blank_sheet()
+  tab.store(:local, "sketch", "\{\"sketch\":\{\"strokes\":[{strokes.join(",")}],{pins}\}\}")
+  for _ in 0..2 {
+    reload(tab)
+    expect legend(tab) == ["Left 3 strokes", "Right 3 strokes", "1 oval", "1 left as drawn"]
+    expect Bounds.of(shown_stroke(tab, 0))?.size() is some(size)
+      and distance(size, vec(120.0, 44.0)) < 1.0
+    page_helpers.overrule(tab, [0], "Keep as drawn")
+    tab.click("Let the page decide")
+  }
 }
 
 test "a saved sketch that's damaged gives way to the café" {
