@@ -3,11 +3,11 @@
 import ./bearing { Bearing }
 import ./geometry { Dot }
 import ./grouping { best_point, common_point }
-import ./holding { hold_for }
+import ./holding { hold_at, hold_for_old_line }
 import ./landmarks { remember }
 import ./perspective { Family, fewest_strokes, most_points }
 import ./scene { Scene }
-import ./sketch { Choice, Hold, Landmark, Sketch }
+import ./sketch { Choice, Landmark, Sketch }
 
 // Just these strokes have been given the choice, and no stroke's ink, joints or gaps have changed.
 // Nor has a point been pinned.
@@ -39,11 +39,11 @@ pub fn let_page_decide(scene: Scene, selected: [Size]) -> Sketch {
   var sketch = scene.sketch
   changed = selected.filter(s => sketch.strokes[s].choice is not none)
   if changed.is_empty() { return sketch }
-  sketch.choose(changed, none, s => {
-    line = try scene.sketch.drawn_shape(s).as_line()
-    hold_for(line, scene.sketch, scene.perspective.families)
-  })
-
+  sketch.choose(
+    changed,
+    none,
+    line => hold_for_old_line(line, scene.sketch, scene.perspective.families),
+  )
   remember(edit sketch, families_without(scene, changed))
   sketch
 }
@@ -74,18 +74,15 @@ pub fn give(scene: Scene, selected: [Size], to: Size) -> Sketch {
     family.pin,
   )
 
-  sketch.choose(changed, some(:give(landmark)), s => hold_to(scene.sketch, s, family))
+  // A line that fits no place where its pinned point has been is taken to be drawn for where it is.
+  sketch.choose(changed, some(:give(landmark)), line => {
+    hold_for_old_line(line, scene.sketch, [family]) else hold_at(family, family.point)
+  })
+
   var families = families_without(scene, changed)
   families[to].landmark = landmark
   remember(edit sketch, families)
   sketch
-}
-
-// A line that fits no place where its pinned point has been is taken to be drawn for where it is.
-fn hold_to(sketch: Sketch, stroke: Size, family: Family) -> Hold? {
-  pin = try family.pin
-  line = try sketch.drawn_shape(stroke).as_line()
-  hold_for(line, sketch, [family]) else Hold { pin, drawn_toward: Dot.at(family.point) }
 }
 
 pub table Refusal | message: Str {

@@ -12,7 +12,7 @@ import ./sketch { Picture, Sketch }
 pub fn add_trace(scene: Scene, edit shown: Picture, trace: [Vec], reach: F64) -> Sketch {
   var sketch = scene.sketch
   for side in sides.cut(trace) { pen.commit(edit sketch, edit shown, side, within: reach) }
-  hold_new_strokes(edit sketch, scene.perspective, scene.sketch.strokes.size)
+  hold_new_strokes(edit sketch, scene.perspective.families, scene.sketch.strokes.size)
   remember(edit sketch, scene.perspective.families)
   sketch
 }

@@ -7,7 +7,7 @@ import ./page_helpers {
   bowed, choose, drag_by, drag_handle, draw, draw_fan, handle_place, legend, miss, open_blank_sheet,
   open_with, paper, settle, shown_stroke,
 }
-import ./sketch { Hold, Pin }
+import ./sketch { Hold, Pin, UnderPins }
 
 with test_tabs
 
@@ -123,8 +123,8 @@ test "six points that crowd any part of the screen, or lie beyond it, have clear
         Pin { home: Dot.at(crowd), at: Dot.at(hand.near(crowd, 60.0)), bearing: :upright }
       })
 
-      holds = List.filled_by(18, s => some(Hold { pin: s / 3, drawn_toward: pins[s / 3].at }))
-      sketch.set_pins(pins, holds)
+      holds = List.filled_by(18, s => Hold { pin: s / 3, drawn_toward: pins[s / 3].at })
+      sketch.set_pins(pins, holds.map(hold => UnderPins { holds: [hold] }))
       tab.store(:local, "sketch", "\{\"sketch\": {json.encode(sketch)}}")
       settle()
       expect tab.count(css(".handle")) == 6

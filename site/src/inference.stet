@@ -26,13 +26,15 @@ pub spec fn is_earned(family: Family, sketch: Sketch, shapes: [Shape]) -> Bool {
 // A family is only pinned if the sketch has that pin, and holds each of its strokes to it.
 pub spec fn is_held(family: Family, sketch: Sketch) -> Bool {
   pin = family.pin else return true
-  pin < sketch.pins.size and every s in family.strokes { sketch.strokes.get(s)?.hold?.pin == pin }
+  pin < sketch.pins.size and every s in family.strokes {
+    s < sketch.strokes.size and sketch.strokes[s].under_pins.hold_on(pin) is not none
+  }
 }
 
 // While a point is pinned, the lines that were given up at the drag still are.
 pub spec fn stay_given_up(perspective: Perspective, sketch: Sketch) -> Bool {
   every s, stroke in sketch.strokes {
-    if stroke.is_given_up and perspective.is_pinned() { perspective.given_up.has(s) }
+    if stroke.under_pins.is_given_up and perspective.is_pinned() { perspective.given_up.has(s) }
   }
 }
 
@@ -49,8 +51,9 @@ pub fn infer(sketch: Sketch, shapes: [Shape], follows: [Bool]) -> Perspective {
   var perspective = Perspective()
   for pin in 0..sketch.pins.size { perspective.admit(pinned_family(sketch, shapes, pin)) }
   if perspective.is_pinned() {
-    perspective =
-      perspective.without(strokes_where(sketch.strokes.size, s => sketch.strokes[s].is_given_up))
+    perspective = perspective.without(
+      strokes_where(sketch.strokes.size, s => sketch.strokes[s].under_pins.is_given_up)
+    )
   }
 
   find_more(perspective, sketch, shapes, follows)
@@ -191,7 +194,7 @@ fn pinned_family(sketch: Sketch, shapes: [Shape], pin: Size) -> Family {
   Pin { home, at, bearing, landmark } = sketch.pins[pin]
   strokes = strokes_where(shapes.size, s => {
     shapes[s] is :line(_)
-      and sketch.strokes[s].hold?.pin == pin
+      and sketch.strokes[s].under_pins.hold_on(pin) is not none
       and (sketch.given_to(s) is none or sketch.given_to(s) == landmark)
   })
 

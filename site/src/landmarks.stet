@@ -130,7 +130,7 @@ pub fn remember(edit sketch: Sketch, families: [Family]) {
 pub fn remember_moves(edit sketch: Sketch, families: [Family]) {
   claim sketch.strokes.size == old sketch.strokes.size and sketch.pins == old sketch.pins
   claim every s, stroke in sketch.strokes {
-    stroke == Stroke { ..(old sketch).strokes[s], vote: stroke.vote, moved_from: none }
+    stroke == Stroke { ..(old sketch).strokes[s], vote: stroke.vote }.with_moved_from(none)
   }
 
   strokes = List.filled_by(sketch.strokes.size, s => Size(s))

@@ -149,7 +149,9 @@ pub fn move(scene: Scene, selected: [Size], by: Shift) -> Sketch {
 }
 
 spec fn is_only_moved(before: Stroke, after: Stroke) -> Bool {
-  after == Stroke { ..before, dots: after.dots, vote: after.vote, moved_from: after.moved_from }
+  after == Stroke { ..before, dots: after.dots, vote: after.vote }.with_moved_from(
+    after.under_pins.moved_from
+  )
 }
 
 // A pinned point holds its lines. One that was found since the drag keeps them because they're
@@ -157,7 +159,7 @@ spec fn is_only_moved(before: Stroke, after: Stroke) -> Bool {
 fn keeping_points(before: Scene, take sketch: Sketch) -> Sketch {
   claim result.strokes.size == sketch.strokes.size and result.pins == sketch.pins
   claim every s, stroke in result.strokes {
-    stroke == Stroke { ..sketch.strokes[s], moved_from: stroke.moved_from }
+    stroke == sketch.strokes[s].with_moved_from(stroke.under_pins.moved_from)
   }
 
   families = before.perspective.families

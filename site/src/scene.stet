@@ -37,7 +37,7 @@ pub type Scene {
   claim @judged.size == @shapes.size and every s, shape in @shapes {
     identical(@judged[s], shape)
       or (@perspective.is_pinned()
-        and @sketch.strokes[s].moved_from is not none
+        and @sketch.strokes[s].under_pins.moved_from is not none
         and shape is :line(_)
         and @judged[s] is :line(_))
   }
@@ -83,7 +83,7 @@ pub fn Scene.of(take sketch: Sketch) -> Scene {
 
   shapes = List.filled_by(sketch.strokes.size, s => sketch.shape(s))
   var judged = sketch.unmoved(shapes)
-  var has_moves = sketch.strokes.any(it => it.moved_from is not none)
+  var has_moves = sketch.strokes.any(it => it.under_pins.moved_from is not none)
   var search = Search(), inferred = Inferred()
   loop {
     (perspective, is_fixed, follows) =
@@ -192,7 +192,7 @@ fn plans_for(
   seating = Seating.of(
     models.filter_map(s => some(Model {
       oval: try shapes[s].as_oval(),
-      drawn_under: sketch.strokes[s].drawn_under,
+      under_pins: sketch.strokes[s].under_pins,
     })),
     perspective.level_families(),
     shapes,
@@ -206,7 +206,11 @@ fn plans_for(
 
     family = perspective.family_of(s) else return Plan.keep
     own = perspective.families[family]
-    var aim = Aim { point: own.point, drawn_toward: drawn_toward(sketch, own, s) }
+    var aim = Aim {
+      point: own.point,
+      drawn_toward: drawn_toward(sketch.strokes[s].under_pins, own),
+    }
+
     line = shapes[s].as_line() else panic("only a line has a point")
 
     // A line that misses the place it was drawn toward has been given to that point, or moved.

@@ -2,9 +2,10 @@
 import math { pi }
 import ./convergence
 import ./geometry { Vec, average, direction, distance }
+import ./holding { drawn_toward }
 import ./perspective { Family }
 import ./shapes { Oval, Shape }
-import ./sketch { Hold, Stroke }
+import ./sketch { Stroke, UnderPins }
 
 const flattest = 0.07
 const roundest = 0.85
@@ -20,13 +21,11 @@ const front_slope = 0.1
 const most_front_tilt = 0.17
 
 // An oval that the seats take their look from.
-pub data Model { oval: Oval, drawn_under: List<Hold> }
+pub data Model { oval: Oval, under_pins: UnderPins }
 
 // Where the points were when it was drawn.
 fn Model.points_then(self, families: [Family]) -> List<Vec> {
-  families.map(family => {
-    @drawn_under.first_where(hold => family.pin == hold.pin)?.drawn_toward.vec() else family.home
-  })
+  families.map(family => drawn_toward(@under_pins, family))
 }
 
 // How a level circle looks in this sketch. `points` are the vanishing points on its horizon. The
@@ -46,7 +45,7 @@ pub type Seating {
 // They're level until a point is moved.
 pub fn Seating.of(models: [Model], level: [Family], shapes: [Shape]) -> Seating? {
   first = try models.first()
-  early = models.filter(model => model.drawn_under.is_empty()).map(model => model.oval.center)
+  early = models.filter(model => model.under_pins.holds.is_empty()).map(model => model.oval.center)
   var seating = Seating {
     first: first.oval.center,
     center: if early.is_empty() { first.oval.center } else { average(early) },

@@ -2,7 +2,7 @@
 import json { Json }
 import ./bearing { Bearing }
 import ./geometry { Dot, Shift, are_within, is_shifted_by }
-import ./shapes { Shape, shape_of }
+import ./shapes { Line, Shape, shape_of }
 
 // One dot of one stroke, by their positions in their lists.
 pub data Mark { stroke: Size, dot: Size }
@@ -24,6 +24,17 @@ pub type Vote = landmark(number: Size) | other
 // Ties a stroke to a pin, which was at `drawn_toward` when the stroke was drawn.
 pub data Hold { pin: Size, drawn_toward: Dot }
 
+// What a stroke remembers while points are pinned. None of it counts once they aren't.
+pub data UnderPins {
+  // A line has one hold at most, on its own point. A seat goes by several points, so an oval has a
+  // hold on each that was pinned when it was drawn.
+  holds: List<Hold> = [],
+  // Whether the line was given up at the latest drag.
+  is_given_up: Bool = false,
+  // Where the stroke's first dot was before it was moved.
+  moved_from: Dot? = none,
+}
+
 // The way from one dot to another that's near it, in tenths of a pixel.
 pub data Gap { x: Int, y: Int } where -200 <= x <= 200 and -200 <= y <= 200
 
@@ -34,11 +45,19 @@ pub data Tie { dot: Size, onto: Mark, gap: Gap }
 pub type Choice = keep | give(landmark: Size)
 
 // `joints` has an entry for each dot. Dots that have the same number there are joined. `ties` has
-// the narrowest gaps first, and is none if the stroke was saved without them. `is_given_up`
-// says how the stroke was at the latest drag, and only counts while a point is pinned. So does
-// `moved_from`, which is where its first dot was before it was moved. A seat goes by several
-// points, so an oval that's drawn while any are pinned has a hold on each, in `drawn_under`.
+// the narrowest gaps first, and is none if the stroke was saved without them.
 pub data Stroke {
+  dots: List<Dot>,
+  joints: List<Int?>,
+  ties: List<Tie>? = none,
+  choice: Choice? = none,
+  vote: Vote? = none,
+  under_pins: UnderPins = UnderPins {},
+} where dots.size >= 1 and joints.size == dots.size
+
+// A stroke as it's saved, in the fields that older sketches have. Its holds are in `hold` or else
+// in `drawn_under`.
+pub data SavedStroke {
   dots: List<Dot>,
   joints: List<Int?>,
   hold: Hold? = none,
@@ -72,11 +91,49 @@ pub Hold is Json
 pub Gap is Json
 pub Tie is Json
 pub Choice is Json
+pub SavedStroke is Json
 pub Stroke is Json
 pub Sketch is Json
 
+pub Stroke is StandIn {
+  fn stand_in(self) -> SavedStroke {
+    UnderPins { holds, is_given_up, moved_from } = @under_pins
+    SavedStroke {
+      dots: @dots,
+      joints: @joints,
+      hold: if holds.size == 1 { holds[0] } else { none },
+      ties: @ties,
+      is_given_up,
+      choice: @choice,
+      vote: @vote,
+      moved_from,
+      drawn_under: if holds.size == 1 { [] } else { holds },
+    }
+  }
+
+  fn from_stand_in(take saved: SavedStroke) -> Stroke? {
+    SavedStroke { dots, joints, hold, ties, is_given_up, choice, vote, moved_from, drawn_under } =
+      take saved
+    holds: List<Hold> = if hold is some(own) { [own] } else { drawn_under }
+    Stroke {
+      dots,
+      joints,
+      ties,
+      choice,
+      vote,
+      under_pins: UnderPins { holds, is_given_up, moved_from },
+    }
+  }
+}
+
+pub proof fn saving_loses_nothing(stroke: Stroke) {
+  claim Stroke.from_stand_in(stroke.stand_in()) == stroke
+}
+
 // Where each dot of each stroke is shown.
 pub type Picture = List<List<Dot>>
+
+pub fn UnderPins.hold_on(self, pin: Size?) -> Hold? { @holds.first_where(hold => hold.pin == pin) }
 
 pub fn Gap.between(from: Dot, to: Dot) -> Gap? {
   if are_within(from, to, 200) { Gap { x: to.x - from.x, y: to.y - from.y } } else { none }
@@ -173,13 +230,15 @@ pub fn Sketch.unmoved(self, shapes: [Shape]) -> List<Shape> {
   claim result.size == shapes.size
   claim every s, shape in shapes {
     identical(result[s], shape)
-      or (@strokes[s].moved_from is not none and shape is :line(_) and result[s] is :line(_))
+      or (@strokes[s].under_pins.moved_from is not none
+        and shape is :line(_)
+        and result[s] is :line(_))
   }
 
   List.filled_by(shapes.size, s => {
-    Stroke { dots, moved_from, .. } = @strokes[s]
+    Stroke { dots, under_pins, .. } = @strokes[s]
     if shapes[s] is :line(_)
-        and moved_from is some(start)
+        and under_pins.moved_from is some(start)
         and shape_of(dots.map(dot => dot.moved_as(dots[0], start))) is :line(line) {
       return Shape.line(line)
     }
@@ -230,9 +289,8 @@ pub fn Sketch.add(edit self, dots: [Dot], contacts: [(Mark, Mark)], ties: [Tie] 
 }
 
 pub spec fn differs_only_in_joints(a: Stroke, b: Stroke) -> Bool {
-  (a.dots, a.hold, a.ties, a.is_given_up) == (b.dots, b.hold, b.ties, b.is_given_up)
-    and (a.choice, a.vote, a.moved_from) == (b.choice, b.vote, b.moved_from)
-    and a.drawn_under == b.drawn_under
+  (a.dots, a.ties, a.choice, a.vote, a.under_pins)
+    == (b.dots, b.ties, b.choice, b.vote, b.under_pins)
 }
 
 pub spec fn keeps_choices(before: Sketch, after: Sketch) -> Bool {
@@ -301,88 +359,79 @@ pub fn Sketch.move(edit self, moved: [Size], by: Shift) {
   claim @strokes.size == old @strokes.size and @pins == old @pins
   claim every s, before in old @strokes {
     is_shifted_by(before.dots, @strokes[s].dots, if moved.has(s) { by } else { Shift {} })
-      and @strokes[s]
-        == Stroke { ..before, dots: @strokes[s].dots, moved_from: @strokes[s].moved_from }
+      and @strokes[s] == Stroke { ..before, dots: @strokes[s].dots }.with_moved_from(
+        @strokes[s].under_pins.moved_from
+      )
   }
 
   for s, edit stroke in @strokes {
     if not moved.has(s) { continue }
-    stroke.moved_from = stroke.moved_from else stroke.dots[0]
+    stroke.under_pins.moved_from = stroke.under_pins.moved_from else stroke.dots[0]
     stroke.dots = stroke.dots.map(dot => dot.shifted(by.x, by.y))
   }
 }
 
+pub spec fn Stroke.with_moved_from(self, moved_from: Dot?) -> Stroke {
+  Stroke { ..self, under_pins: UnderPins { ..@under_pins, moved_from } }
+}
+
 pub fn Sketch.travel_of(self, stroke: Size) -> Shift {
-  Stroke { dots, moved_from, .. } = @strokes[stroke]
-  Shift.between(moved_from else dots[0], dots[0])
+  Stroke { dots, under_pins, .. } = @strokes[stroke]
+  Shift.between(under_pins.moved_from else dots[0], dots[0])
 }
 
 // From now on, all but the `spared` strokes count as if they had been drawn where they are.
 pub fn Sketch.forget_moves(edit self, spared: [Size] = []) {
   claim @strokes.size == old @strokes.size and @pins == old @pins
   claim every s, before in old @strokes {
-    @strokes[s] == if spared.has(s) { before } else { Stroke { ..before, moved_from: none } }
+    @strokes[s] == if spared.has(s) { before } else { before.with_moved_from(none) }
   }
 
   for s, edit stroke in @strokes {
-    if not spared.has(s) { stroke.moved_from = none }
+    if not spared.has(s) { stroke.under_pins.moved_from = none }
   }
 }
 
-// Pins and holds never touch the ink or the joints.
-pub fn Sketch.set_pins(edit self, take pins: List<Pin>, holds: [Hold?], given_up: [Size] = []) {
-  require holds.size == @strokes.size
+// Replaces the pins, and all that each stroke remembers under them. That touches no ink or joint.
+pub fn Sketch.set_pins(edit self, take pins: List<Pin>, under_pins: [UnderPins]) {
+  require under_pins.size == @strokes.size
 
   claim @strokes.size == old @strokes.size and @pins == old pins
   claim every s, stroke in old @strokes {
-    @strokes[s] == Stroke { ..stroke, hold: holds[s], is_given_up: given_up.has(s) }
+    @strokes[s] == Stroke { ..stroke, under_pins: under_pins[s] }
   }
 
   @pins = pins
-  for s, edit stroke in @strokes {
-    stroke.hold = holds[s]
-    stroke.is_given_up = given_up.has(s)
-  }
+  for s, edit stroke in @strokes { stroke.under_pins = under_pins[s] }
 }
 
-pub fn Sketch.hold(edit self, stroke: Size, hold: Hold) {
-  claim @strokes.size == old @strokes.size
-  claim every s, before in old @strokes {
-    @strokes[s] == if s == stroke { Stroke { ..before, hold } } else { before }
-  }
-
-  @strokes[stroke].hold = hold
-}
-
-pub fn Sketch.set_drawn_under(edit self, holds: [List<Hold>]) {
-  require holds.size == @strokes.size
-
-  claim @strokes.size == old @strokes.size and @pins == old @pins
-  claim every s, stroke in old @strokes {
-    @strokes[s] == Stroke { ..stroke, drawn_under: holds[s] }
-  }
-
-  for s, edit stroke in @strokes { stroke.drawn_under = holds[s] }
-}
-
-// A stroke starts afresh with each choice, so it's no longer given up, held or moved.
-pub fn Sketch.choose(edit self, chosen: [Size], choice: Choice?, hold_of: fn(Size) -> Hold?) {
+// A stroke starts afresh with each choice. An oval keeps its holds, which only say when it was
+// drawn, and a line has just the one that `hold_of` gives it.
+pub fn Sketch.choose(edit self, chosen: [Size], choice: Choice?, hold_of: fn(Line) -> Hold?) {
   claim @strokes.size == old @strokes.size and @pins == old @pins
   claim every s, before in old @strokes {
-    @strokes[s]
-      == if chosen.has(s) {
-        Stroke { ..before, choice, hold: @strokes[s].hold, is_given_up: false, moved_from: none }
-      } else {
-        before
-      }
+    under_pins = UnderPins { holds: @strokes[s].under_pins.holds }
+    @strokes[s] == if chosen.has(s) { Stroke { ..before, choice, under_pins } } else { before }
   }
+
+  claim every s, before in old @strokes {
+    (old self).drawn_shape(s) is not :oval(_)
+      or @strokes[s].under_pins.holds == before.under_pins.holds
+  }
+
+  holds = List.filled_by(@strokes.size, s => {
+    if not chosen.has(s) { return List<Hold>() }
+    match @drawn_shape(s) {
+      :line(line) => if hold_of(line) is some(hold) { [hold] } else { [] }
+      :oval(_) => @strokes[s].under_pins.holds
+      :doodle => []
+    }
+  })
 
   for s, edit stroke in @strokes {
     if not chosen.has(s) { continue }
-    stroke.hold = hold_of(s)
     stroke.choice = choice
-    stroke.is_given_up = false
-    stroke.moved_from = none
+    stroke.under_pins = UnderPins { holds: holds[s] }
   }
 }
 
@@ -440,6 +489,12 @@ fn ties_left(ties: [Tie], erased: Size) -> List<Tie> {
     if tie.onto.stroke <= erased { return tie }
     Tie { ..tie, onto: Mark { ..tie.onto, stroke: tie.onto.stroke - 1 } }
   })
+}
+
+test "a held line is saved in the form that earlier versions of the page read" {
+  text = `{"dots":[{"x":0,"y":0},{"x":0,"y":900}],"joints":[null,null],`
+    + `"hold":{"pin":1,"drawn_toward":{"x":5,"y":6}},"is_given_up":false,"drawn_under":[]}`
+  expect json.encode(json.decode<Stroke>(text)) == text
 }
 
 test "a saved sketch is refused if its next joint would take a number that's in use" {
