@@ -167,7 +167,7 @@ the aim of the straightened strokes within those 12 degrees, and the seats. So i
 itself does with these: drawing them, the gestures, undo and saving. A stylus, a resting hand and
 the middle button are tested without a browser (pointing.tests). It's proved that a stylus which
 lands on the paper or a free handle cancels what a hand was doing on the other (paper.stet,
-handles.stet), and what you then see is tested in Chromium (test/stylus.mjs). The proofs are about
+handles.stet), and what you then see is tested in Chromium (test/stylus_and_held_key.mjs). The proofs are about
 the picture that the page settles on, and not the half second in which strokes ease there.
 
 ## What's decided where the brief is silent

@@ -37,7 +37,7 @@ view WobbleSlider() {
       max="100"
       value={easing.wobble}
       on.input={easing.set_wobble(value)}
-      on.keydown={arrows.keep(event)}
+      on.keydown={arrows.withhold(event)}
     />
     <span>"As drawn"</span>
   </div>

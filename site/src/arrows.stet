@@ -12,6 +12,6 @@ pub fn way_of(event: KeyEvent) -> Vec? {
 }
 
 // A control that has its own use for them calls this, or they would move the selection too.
-pub fn keep(event: KeyEvent) {
+pub fn withhold(event: KeyEvent) {
   if way_of(event) is not none { event.stop_propagation() }
 }

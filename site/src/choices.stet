@@ -35,7 +35,7 @@ pub view Choices() {
     class="choices"
     role="group"
     aria-label="Choices for the selection"
-    disabled={studio.is_moving}
+    disabled={studio.is_dragging_point}
   >
     if not studio.entries.is_empty() {
       <span class="points">

@@ -6,8 +6,8 @@ import ./weld { find_hubs }
 // The solver can move a stroke that's free. It takes no notice of one that's waiting for its turn.
 pub type Role = placed | free | waiting
 
-// A node is pinned if a placed stroke is joined there.
-pub data Node { drawn: Vec, is_pinned: Bool = false }
+// A node is anchored if a placed stroke is joined there.
+pub data Node { drawn: Vec, is_anchored: Bool = false }
 
 // A dot of a stroke that sits on a node.
 pub data Knot { dot: Size, node: Size, drawn: Vec }
@@ -42,7 +42,7 @@ pub fn Frame.of(sketch: Sketch, picture: [List<Dot>], roles: [Role], are_followe
           and hubs.get(joint) is some(hub) {
         node = Node {
           drawn: picture[hub.stroke][hub.dot].vec(),
-          is_pinned: roles[hub.stroke] == :placed,
+          is_anchored: roles[hub.stroke] == :placed,
         }
 
         number = node_of_joint.get_or_insert(joint, number)

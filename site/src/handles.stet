@@ -45,33 +45,33 @@ fn grab(event: PointerEvent, family: Size, from: Vec, aside: Vec) {
 fn pull(event: PointerEvent) {
   if @drag is some(drag) and drag.pointer == event.id {
     travel = vec(event.client_x, event.client_y) - drag.grabbed
-    if travel.length() < 2.0 and not studio.is_moving { return }
-    studio.move_point(drag.family, camera.viewport.drag(drag.from, travel))
+    if travel.length() < 2.0 and not studio.is_dragging_point { return }
+    studio.drag_point(drag.family, camera.viewport.drag(drag.from, travel))
   }
 }
 
 fn let_go(event: PointerEvent) {
   if @drag?.pointer != event.id { return }
   @drag = none
-  studio.finish_move()
+  studio.finish_point_drag()
 }
 
 // Puts back the point that's being dragged, if there is one.
 pub fn cancel() {
   @drag = none
-  studio.cancel_move()
+  studio.cancel_point_drag()
 }
 
 fn nudge(event: KeyEvent, family: Size, from: Vec) {
   way = arrows.way_of(event) else return
   event.prevent_default()
-  arrows.keep(event)
+  arrows.withhold(event)
   if @is_dragging or paper.is_in_use { return }
-  studio.move_point(
+  studio.drag_point(
     family,
     camera.viewport.drag(from, way * (if event.shift { 50.0 } else { 10.0 })),
   )
-  studio.finish_move()
+  studio.finish_point_drag()
 }
 
 pub view Handles() {

@@ -44,8 +44,9 @@ pub spec fn is_of(perspective: Perspective, sketch: Sketch, shapes: [Shape]) -> 
   }
 }
 
-// `shapes` has the shape of each of the sketch's strokes, and `follows` says which are followers.
-pub fn infer(sketch: Sketch, shapes: [Shape], follows: [Bool]) -> Perspective {
+// `shapes` has the shape of each of the sketch's strokes. One that `is_silent` has no say in where
+// the others' points are.
+pub fn infer(sketch: Sketch, shapes: [Shape], is_silent: [Bool]) -> Perspective {
   claim is_of(result, sketch, shapes)
 
   var perspective = Perspective()
@@ -56,7 +57,7 @@ pub fn infer(sketch: Sketch, shapes: [Shape], follows: [Bool]) -> Perspective {
     )
   }
 
-  find_more(perspective, sketch, shapes, follows)
+  find_more(perspective, sketch, shapes, is_silent)
 }
 
 // The lines that are given up have still had their say in where the points are. If a point goes
@@ -66,14 +67,14 @@ pub fn give_up(
   lines: [Size],
   sketch: Sketch,
   shapes: [Shape],
-  follows: [Bool],
+  is_silent: [Bool],
 ) -> Perspective {
   proved require is_of(perspective, sketch, shapes)
 
   claim is_of(result, sketch, shapes)
 
   if lines.is_empty() { return perspective }
-  find_more(perspective.without(lines), sketch, shapes, follows)
+  find_more(perspective.without(lines), sketch, shapes, is_silent)
 }
 
 // Adds the points that the free lines make. A landmark that isn't found among them is carried: it
@@ -82,7 +83,7 @@ fn find_more(
   perspective: Perspective,
   sketch: Sketch,
   shapes: [Shape],
-  follows: [Bool],
+  is_silent: [Bool],
 ) -> Perspective {
   proved require is_of(perspective, sketch, shapes)
 
@@ -101,7 +102,7 @@ fn find_more(
       found.admit(carried_family(sketch, shapes, landmark, called))
     }
 
-    found = search(found, sketch, shapes, follows, sought)
+    found = search(found, sketch, shapes, is_silent, sought)
     if not sought.all(it => found.has_landmark(it)) {
       sought.retain(it => found.has_landmark(it))
       continue
@@ -129,20 +130,20 @@ fn search(
   take perspective: Perspective,
   sketch: Sketch,
   shapes: [Shape],
-  follows: [Bool],
+  is_silent: [Bool],
   sought: [Size],
 ) -> Perspective {
   proved require is_of(perspective, sketch, shapes)
 
   claim is_of(result, sketch, shapes)
 
-  // A follower may take a point that the others have found, but it doesn't move that point.
+  // A silent line may take a point that the others have found, but it doesn't move that point.
   // Lines that are left over get another try, as they would once these points were pinned.
   for _ in 0..most_points {
     invariant is_of(perspective, sketch, shapes)
 
     known = perspective.families.size
-    for family in find_families(perspective, sketch, shapes, follows.map(it => not it), sought) {
+    for family in find_families(perspective, sketch, shapes, is_silent.map(it => not it), sought) {
       perspective.admit(family)
     }
 
@@ -150,9 +151,9 @@ fn search(
   }
 
   // One that takes none may complete a new point, with the strokes that were there before it.
-  for s, is_follower in follows {
+  for s in 0..is_silent.size {
     if perspective.families.size >= most_points { break }
-    if not is_follower or shapes[s] is not :line(_) or not perspective.is_free(s) { continue }
+    if not is_silent[s] or shapes[s] is not :line(_) or not perspective.is_free(s) { continue }
 
     have_say = List.filled_by(shapes.size, it => it <= s)
     for family in find_families(perspective, sketch, shapes, have_say, sought) {

@@ -12,11 +12,11 @@ pub data Rod { knots: List<Knot>, rail: Rail? = none }
 // Those of the lines that can be straight. One that's held in three places has to bend, and so do
 // lines that lie along each other and are held in three places between them.
 pub fn find_rods(nodes: [Node], all_lines: [List<Knot>]) -> List<Rod> {
-  if all_lines.sum(knots => knots.count(knot => nodes[knot.node].is_pinned)) < 2 {
+  if all_lines.sum(knots => knots.count(knot => nodes[knot.node].is_anchored)) < 2 {
     return all_lines.map(knots => Rod { knots })
   }
 
-  lines = all_lines.filter(knots => pins_among(nodes, Set.of(knots.map(it => it.node))).size < 3)
+  lines = all_lines.filter(knots => anchors_among(nodes, Set.of(knots.map(it => it.node))).size < 3)
   var lines_at = Map<Size, Set<Size>>()
   for line, knots in lines {
     for knot in knots { lines_at.get_or_insert(knot.node, Set()).add(line) }
@@ -26,10 +26,10 @@ pub fn find_rods(nodes: [Node], all_lines: [List<Knot>]) -> List<Rod> {
   for first in 0..lines.size {
     if is_done[first] { continue }
     run = run_of(lines, lines_at, first)
-    pins = pins_among(nodes, run.nodes)
-    rail = rail_through(pins, run.lines.map(line => lines[line]))
+    anchors = anchors_among(nodes, run.nodes)
+    rail = rail_through(anchors, run.lines.map(line => lines[line]))
     for line in run.lines {
-      if pins.size < 3 and not is_done[line] { rods.push(Rod { knots: lines[line], rail }) }
+      if anchors.size < 3 and not is_done[line] { rods.push(Rod { knots: lines[line], rail }) }
       is_done[line] = true
     }
   }
@@ -43,7 +43,7 @@ fn without_clashes(nodes: [Node], rods: [Rod]) -> List<Rod> {
   for rod in rods {
     rail = rod.rail else continue
     for knot in rod.knots {
-      if nodes[knot.node].is_pinned { continue }
+      if nodes[knot.node].is_anchored { continue }
       if rail_at.get_or_insert(knot.node, rail) != rail { clashes.add(knot.node) }
     }
   }
@@ -51,14 +51,14 @@ fn without_clashes(nodes: [Node], rods: [Rod]) -> List<Rod> {
   rods.filter(rod => rod.rail is none or not rod.knots.any(knot => clashes.has(knot.node)))
 }
 
-fn pins_among(nodes: [Node], chosen: Set<Size>) -> List<Vec> {
-  chosen.keys().filter(node => nodes[node].is_pinned).sorted().map(node => nodes[node].drawn)
+fn anchors_among(nodes: [Node], chosen: Set<Size>) -> List<Vec> {
+  chosen.keys().filter(node => nodes[node].is_anchored).sorted().map(node => nodes[node].drawn)
 }
 
 // There's none if a line was drawn more across it than along it. That line's two nodes on the rail
 // can close up, which is better than swinging it round.
-fn rail_through(pins: [Vec], lines: [List<Knot>]) -> Rail? {
-  [from, to] = pins else return none
+fn rail_through(anchors: [Vec], lines: [List<Knot>]) -> Rail? {
+  [from, to] = anchors else return none
   way = direction(from, to)
   is_along =
     lines.all(knots => direction(knots[0].drawn, knots[knots.size - 1].drawn).dot(way).abs() > 0.7)

@@ -201,10 +201,10 @@ fn plans_for(
   List.filled_by(shapes.size, s => {
     if shapes[s] is :oval(oval) {
       seat = seating?.seat_for(oval) else panic("some oval is a model")
-      return Plan.follow(outline(sketch.strokes[s], oval, seat))
+      return Plan.seat(outline(sketch.strokes[s], oval, seat))
     }
 
-    family = perspective.family_of(s) else return Plan.keep
+    family = perspective.family_of(s) else return Plan.leave
     own = perspective.families[family]
     var aim = Aim {
       point: own.point,

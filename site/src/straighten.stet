@@ -14,8 +14,9 @@ import ./sketch { Mark, Picture, Sketch }
 // it `is_free`, its leash lets it swing all the way from its ink to its point.
 pub data Aim { point: Vec, drawn_toward: Vec, as_if: Vec? = none, is_free: Bool = false }
 
-// What is to become of a stroke.
-pub type Plan = aim(Aim) | follow(outline: List<Vec>) | keep
+// What is to become of a stroke. A line aims at its point, an oval takes its seat's outline, and
+// any other is left as drawn.
+pub type Plan = aim(Aim) | seat(outline: List<Vec>) | leave
 
 // What keeps some joined strokes in shape.
 data Piece { rods: List<Rod>, leashes: List<Leash> }
@@ -37,7 +38,7 @@ const straight_weight = 3e4
 const place_weight = 0.02
 const outline_weight = 15.0
 const outline_place_weight = 0.2
-const pin_weight = 1e7
+const anchor_weight = 1e7
 const rein_weight = 100.0
 
 const most_firmness = 10.0
@@ -71,7 +72,7 @@ fn roles_in(turn: Int, turns: [Int], plans: [Plan], follows: [Bool]) -> List<Rol
 
   roles = List.filled_by(plans.size, s => {
     if turns[s] > turn { return Role.waiting }
-    if turns[s] == turn and plans[s] is not :keep { Role.free } else { Role.placed }
+    if turns[s] == turn and plans[s] is not :leave { Role.free } else { Role.placed }
   })
 
   if roles.has(:free) { roles } else { none }
@@ -82,7 +83,7 @@ spec fn are_turns(turns: [Int], follows: [Bool]) -> Bool {
 }
 
 // Followers that were drawn near each other share a turn, so that they're straightened together.
-// One that's kept as drawn has to wait, or it would hold the corner that it should follow.
+// One that's left as drawn has to wait, or it would hold the corner that it should follow.
 fn find_turns(sketch: Sketch, corners: Corners, plans: [Plan], follows: [Bool]) -> List<Int> {
   proved require corners.are_of(sketch)
   require plans.size == follows.size == sketch.strokes.size
@@ -97,7 +98,7 @@ fn find_turns(sketch: Sketch, corners: Corners, plans: [Plan], follows: [Bool]) 
       mark = Mark { stroke: s, dot }
       for other in corners.before(sketch, mark) {
         can_share =
-          plans[other.stroke] is :keep or (plans[s] is not :keep and is_near(sketch, other, mark))
+          plans[other.stroke] is :leave or (plans[s] is not :leave and is_near(sketch, other, mark))
         turns[s] = max(turns[s], turns[other.stroke] + (if can_share { 0 } else { 1 }))
       }
     }
@@ -121,8 +122,8 @@ fn straighten_free(
 
   frame = Frame.of(sketch, picture, roles, are_followers)
   own_plans = List.filled_by(plans.size, s => match plans[s] {
-    _ if roles[s] != :free => Plan.keep
-    :follow(outline) => Plan.follow(moved_along(outline, sketch.strokes[s].dots, picture[s]))
+    _ if roles[s] != :free => Plan.leave
+    :seat(outline) => Plan.seat(moved_along(outline, sketch.strokes[s].dots, picture[s]))
     else => plans[s]
   })
 
@@ -138,9 +139,8 @@ fn straighten_free(
   for s, knots in frame.knots {
     match own_plans[s] {
       :aim(_) => picture[s] = rule_through(knots, places)
-      :follow(outline) =>
-        picture[s] = bend(outline, knots.map(knot => (knot.dot, places[knot.node])))
-      :keep => {}
+      :seat(outline) => picture[s] = bend(outline, knots.map(knot => (knot.dot, places[knot.node])))
+      :leave => {}
     }
   }
 }
@@ -159,7 +159,7 @@ fn leashes_for(sketch: Sketch, frame: Frame, plans: [Plan], piece: [Size]) -> Li
     lean = max(lean, lean_of(ink[0].vec(), ink[ink.size - 1].vec(), aim))
     [first, .., last] = frame.knots[s] else continue
     for end in [first, last] {
-      if not frame.nodes[end.node].is_pinned { ends.push((end, ink[end.dot].vec())) }
+      if not frame.nodes[end.node].is_anchored { ends.push((end, ink[end.dot].vec())) }
     }
   }
 
@@ -191,7 +191,7 @@ fn settle(frame: Frame, plans: [Plan], pieces: [Piece]) -> List<Vec> {
   for round in 0..rounds {
     var wishes = Wishes(places.size)
     for i, node in frame.nodes {
-      weight = if node.is_pinned { pin_weight } else { place_weight }
+      weight = if node.is_anchored { anchor_weight } else { place_weight }
       wishes.add_move(i, node.drawn - places[i], weight)
     }
 
@@ -216,8 +216,8 @@ fn settle(frame: Frame, plans: [Plan], pieces: [Piece]) -> List<Vec> {
             wish_to_aim(edit wishes, places, knots[k - 1], knots[k], aim, round, firmness)
           }
         }
-        :follow(outline) => wish_to_follow(edit wishes, places, knots, outline)
-        :keep => {}
+        :seat(outline) => wish_for_outline(edit wishes, places, knots, outline)
+        :leave => {}
       }
     }
 
@@ -268,7 +268,7 @@ fn rein_in(frame: Frame, pieces: [Piece], take places: List<Vec>) -> List<Vec> {
     if strays.is_empty() { break }
     var wishes = Wishes(places.size)
     for i, node in frame.nodes {
-      wishes.add_move(i, vec(0.0, 0.0), if node.is_pinned { pin_weight } else { 1.0 })
+      wishes.add_move(i, vec(0.0, 0.0), if node.is_anchored { anchor_weight } else { 1.0 })
     }
 
     for stray in strays {
@@ -371,7 +371,7 @@ fn aim_weight(miss: F64, round: Int) -> F64 {
 }
 
 // A seat's knots wish strongly to keep the outline's shape, and mildly to keep its place.
-fn wish_to_follow(edit wishes: Wishes, places: [Vec], knots: [Knot], outline: [Vec]) {
+fn wish_for_outline(edit wishes: Wishes, places: [Vec], knots: [Knot], outline: [Vec]) {
   for k, knot in knots {
     move = outline[knot.dot] - places[knot.node]
     wishes.add_move(knot.node, move, outline_place_weight)

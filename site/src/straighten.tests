@@ -16,7 +16,7 @@ fn chair_scene(seed: Int) -> Scene {
 fn span(dots: [Dot]) -> F64 { distance(dots[0].vec(), dots[dots.size - 1].vec()) }
 
 // In how many places strokes that are left as drawn hold this one.
-fn pin_count(scene: Scene, stroke: Int) -> Int {
+fn anchor_count(scene: Scene, stroke: Int) -> Int {
   Set.of(scene.sketch.strokes[stroke].joints.filter_map(joint => joint)).count(joint => {
     for s, other in scene.sketch.strokes {
       if scene.is_fixed[s] and other.joints.has(joint) { return true }
@@ -36,7 +36,7 @@ test "no chair is crushed or kinked, wherever it stands" {
     for s, dots in scene.picture(0) {
       (first, last) = (dots[0].vec(), dots[dots.size - 1].vec())
       kink = dots.map(dot => geometry.distance_to_segment(dot.vec(), first, last)).max() else 0.0
-      if not scene.is_fixed[s] and pin_count(scene, s) < 3 { expect kink < 0.5 }
+      if not scene.is_fixed[s] and anchor_count(scene, s) < 3 { expect kink < 0.5 }
       expect 0.62 < span(dots) / span(scene.sketch.strokes[s].dots) < longest
     }
 

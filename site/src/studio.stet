@@ -18,7 +18,7 @@ data Saved { sketch: Sketch? = none }
 Saved is Json
 
 live saved = storage.slot("sketch", Saved {}, on.outside_change: take_outside_change())
-live kept = @saved.value.sketch else Example.cafe.sketch()
+live current = @saved.value.sketch else Example.cafe.sketch()
 
 // Undo doesn't outlast the visit, so the last sheet that was drawn on and then replaced is saved
 // too.
@@ -30,7 +30,7 @@ data Sheets { current: Sketch, last: Frozen<Sketch?> }
 
 live shared_last = Frozen.of(@last_sketch)
 
-fn sheets() -> Sheets { Sheets { current: @kept, last: @shared_last } }
+fn sheets() -> Sheets { Sheets { current: @current, last: @shared_last } }
 
 var history = undo.History<Sheets>.new(max_steps: 200)
 
@@ -41,7 +41,7 @@ pub var revision = 0
 pub var numbering = 0
 
 // The revision that the latest move of some strokes made.
-var moved_revision: Int? = none
+var revision_after_move: Int? = none
 
 // The sketch as it would be if the point that's being dragged were let go.
 var draft: Sketch? = none
@@ -52,7 +52,7 @@ var carried: (List<Size>, Shift)? = none
 
 pub var shows_guides = true
 
-pub live scene = Scene.of(@draft else @kept)
+pub live scene = Scene.of(@draft else @current)
 live in_place = easing.toward(@scene.picture(easing.wobble))
 
 pub live shown = match @carried {
@@ -64,28 +64,28 @@ pub live tops = find_tops(@scene)
 pub live entries = legend.entries(@scene.perspective)
 pub live can_undo = @history.can_undo()
 pub live can_redo = @history.can_redo()
-pub live is_moving = @draft is not none
+pub live is_dragging_point = @draft is not none
 pub live is_leaning = @scene.perspective.is_pinned()
 
 pub fn hue_of(stroke: Size) -> Hue? { @entries.get(try @scene.perspective.family_of(stroke))?.hue }
 
 pub fn toggle_guides() { @shows_guides = not @shows_guides }
 
-task introduce_first_sketch { introduce(@kept) }
+task introduce_first_sketch { introduce(@current) }
 
 fn introduce(sketch: Sketch) {
   if sketch.strokes.is_empty() { easing.set_wobble(0) } else { easing.glide() }
 }
 
 // Makes a change that can be undone.
-fn keep(take sketch: Sketch) {
-  if sketch != @kept { @history.record(sheets()) }
+fn save_as_step(take sketch: Sketch) {
+  if sketch != @current { @history.record(sheets()) }
   save(sketch)
 }
 
 fn save(sketch: Sketch) {
   drop_unfinished()
-  if not moving.has_same_strokes(@kept, sketch) { @numbering += 1 }
+  if not moving.has_same_strokes(@current, sketch) { @numbering += 1 }
   @saved.set(Saved { sketch })
 }
 
@@ -120,8 +120,8 @@ pub fn step_forward() {
 
 pub fn open(take sketch: Sketch) {
   introduce(sketch)
-  if sketch != @kept { @history.record(sheets()) }
-  last = if is_drawn_by_hand(@kept) { Frozen.of(some(@kept)) } else { @shared_last }
+  if sketch != @current { @history.record(sheets()) }
+  last = if is_drawn_by_hand(@current) { Frozen.of(some(@current)) } else { @shared_last }
   save_both(Sheets { current: sketch, last })
 }
 
@@ -131,7 +131,7 @@ fn is_drawn_by_hand(sketch: Sketch) -> Bool {
 
 // Makes a change, and eases the strokes to their new places `from` those in a picture.
 fn ease_to(take sketch: Sketch, take from: Picture) {
-  keep(sketch)
+  save_as_step(sketch)
   easing.start(from)
 }
 
@@ -151,32 +151,34 @@ pub fn erase(strokes: [Size]) {
 // `chosen` is the sketch with a choice made in it, which leaves the ink as it is.
 pub fn overrule(take chosen: Sketch) { ease_to(chosen, @shown) }
 
-pub fn carry(selected: [Size], by: Shift) { @carried = (moving.with_joined(@kept, selected), by) }
+pub fn carry(selected: [Size], by: Shift) {
+  @carried = (moving.with_joined(@current, selected), by)
+}
 
 pub fn put_back() { @carried = none }
 
 // A move that `goes_on` from the last, as when a key is held down, shares its step of undo.
 pub fn move_strokes(selected: [Size], by: Shift, goes_on: Bool = false) {
   sketch = moving.move(@scene, selected, by)
-  if sketch == @kept { return }
+  if sketch == @current { return }
   picture = moving.shifted(@shown, moving.with_joined(sketch, selected), by)
-  if goes_on and @moved_revision == @revision { save(sketch) } else { keep(sketch) }
-  @moved_revision = @revision
+  if goes_on and @revision_after_move == @revision { save(sketch) } else { save_as_step(sketch) }
+  @revision_after_move = @revision
   easing.start(picture)
 }
 
-pub fn move_point(family: Size, to: Vec) {
+pub fn drag_point(family: Size, to: Vec) {
   // Near "As drawn", the furniture would hardly follow.
   if easing.wobble > 60 { easing.set_wobble(0) }
   easing.stop()
   @draft = leaning.drag_point(@scene, family, to)
 }
 
-pub fn finish_move() {
-  if @draft is some(draft) { keep(draft) }
+pub fn finish_point_drag() {
+  if @draft is some(draft) { save_as_step(draft) }
 }
 
-pub fn cancel_move() { @draft = none }
+pub fn cancel_point_drag() { @draft = none }
 
 pub fn reset_points() {
   if @is_leaning { ease_to(leaning.reset_points(@scene), @shown) }

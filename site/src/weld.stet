@@ -316,12 +316,13 @@ spec fn is_as_drawn(sketch: Sketch, follows: [Bool], picture: Picture, stroke: S
     }
 }
 
-// The dot that each joint gathers round. That's its oldest fixed one, or else its oldest.
-pub fn find_hubs(sketch: Sketch, is_fixed: [Bool]) -> Map<Int, Mark> {
-  require is_fixed.size == sketch.strokes.size
+// The dot that each joint gathers round. That's its oldest on an anchor, which is a stroke that the
+// caller won't move, or else its oldest.
+pub fn find_hubs(sketch: Sketch, is_anchor: [Bool]) -> Map<Int, Mark> {
+  require is_anchor.size == sketch.strokes.size
 
   claim every joint, hub in result { sketch.joint_at(hub) == joint }
-  claim every mark: Mark { has_hub(sketch, is_fixed, result, mark) }
+  claim every mark: Mark { has_hub(sketch, is_anchor, result, mark) }
 
   var hubs = Map<Int, Mark>()
   for s, stroke in sketch.strokes {
@@ -330,12 +331,12 @@ pub fn find_hubs(sketch: Sketch, is_fixed: [Bool]) -> Map<Int, Mark> {
     for d, entry in stroke.joints {
       invariant every mark: Mark {
         if mark.stroke < s or (mark.stroke == s and mark.dot < d) {
-          has_hub(sketch, is_fixed, hubs, mark)
+          has_hub(sketch, is_anchor, hubs, mark)
         }
       }
 
       joint = entry else continue
-      if hubs.get(joint) is some(hub) and (is_fixed[hub.stroke] or not is_fixed[s]) { continue }
+      if hubs.get(joint) is some(hub) and (is_anchor[hub.stroke] or not is_anchor[s]) { continue }
       hubs[joint] = Mark { stroke: s, dot: d }
     }
   }
@@ -343,13 +344,13 @@ pub fn find_hubs(sketch: Sketch, is_fixed: [Bool]) -> Map<Int, Mark> {
   hubs
 }
 
-spec fn has_hub(sketch: Sketch, is_fixed: [Bool], hubs: Map<Int, Mark>, mark: Mark) -> Bool {
+spec fn has_hub(sketch: Sketch, is_anchor: [Bool], hubs: Map<Int, Mark>, mark: Mark) -> Bool {
   joint = sketch.joint_at(mark) else return true
   hubs.get(joint) is some(hub)
-    and if is_fixed[hub.stroke] == is_fixed[mark.stroke] {
+    and if is_anchor[hub.stroke] == is_anchor[mark.stroke] {
       hub.stroke <= mark.stroke
     } else {
-      is_fixed[hub.stroke]
+      is_anchor[hub.stroke]
     }
 }
 

@@ -1,6 +1,7 @@
 #!/usr/bin/env node
-// A stylus takes over from a hand that has landed on a handle or on the paper. A page test has no
-// stylus and no key that repeats, so this drives the built site in Chromium, through its DevTools pipe.
+// A stylus takes over from a hand that has landed on a handle or on the paper, and a held key moves
+// the selection in one step of undo. A page test has no stylus and no key that repeats, so this
+// drives the built site in Chromium, through its DevTools pipe.
 import assert from "node:assert/strict";
 import { spawn } from "node:child_process";
 import { once } from "node:events";
