@@ -13,7 +13,7 @@ import ./legend
 test "a kept oval has no say in the seats, and a kept line has none in the points" {
   cafe = Example.cafe.sketch()
   scene = Scene.of(cafe)
-  loose = List.filled_by(cafe.strokes.size, s => Size(s)).filter(s => s % 3 == 0)
+  loose = cafe.strokes_where(s => s % 3 == 0)
   (with_kept, with_none) = (Scene.of(kept(cafe, loose)), Scene.of(erased(cafe, loose)))
   expect loose.any(s => scene.shapes[s] is :oval(_))
   expect legend.seat_count(with_kept) == legend.seat_count(with_none)
@@ -46,7 +46,7 @@ test "a pinned point that went with a kept leg isn't pinned when it comes back" 
 
 test "giving passes over ovals and doodles, and replaces a line's old choice" {
   cafe = Example.cafe.sketch()
-  everything = List.filled_by(cafe.strokes.size, s => Size(s))
+  everything = cafe.strokes_where(_ => true)
   sketch = given(kept(cafe, everything.filter(s => s % 2 == 0)), everything, "Left")
   for s, shape in Scene.of(cafe).shapes {
     expected = if shape is :line(_) {
@@ -80,7 +80,7 @@ test "there's no room for a seventh point" {
     )
   }))
 
-  sketch = kept(sketch, List.filled_by(21, s => Size(s)))
+  sketch = kept(sketch, sketch.strokes_where(_ => true))
   for first in 0..18 by 3 {
     sketch = with_new_point(sketch, [first, first + 1, first + 2])
   }
@@ -132,7 +132,7 @@ fn Session.take_step(edit self, edit rng: random.Rng, more_ink: [List<Dot>]) {
   pool = if family is some(f) and rng.below(2) == 0 {
     families[f].strokes
   } else {
-    List.filled_by(@wishes.size, s => Size(s))
+    @sketch.strokes_where(_ => true)
   }
 
   selected = Set.of(List.filled_by(1 + rng.below(4), _ => pool[rng.below(pool.size)])).keys()
@@ -190,9 +190,7 @@ fn Session.expect_wishes_stand(self) {
     if wish is not :gave(_) { continue }
 
     // Those of a party that can stand have one point or none, and three of them are enough for it.
-    party = List
-      .filled_by(@wishes.size, it => Size(it))
-      .filter(it => @wishes[it] == wish and not perspective.given_up.has(it))
+    party = saved.strokes_where(it => @wishes[it] == wish and not perspective.given_up.has(it))
     points = Set.of(party.map(it => perspective.family_of(it)))
     expect points.size <= 1
     if party.size >= 3 and perspective.families.size < 6 { expect not points.has(none) }

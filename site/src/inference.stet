@@ -52,9 +52,8 @@ pub fn infer(sketch: Sketch, shapes: [Shape], is_silent: [Bool]) -> Perspective 
   var perspective = Perspective()
   for pin in 0..sketch.pins.size { perspective.admit(pinned_family(sketch, shapes, pin)) }
   if perspective.is_pinned() {
-    perspective = perspective.without(
-      strokes_where(sketch.strokes.size, s => sketch.strokes[s].under_pins.is_given_up)
-    )
+    perspective =
+      perspective.without(sketch.strokes_where(s => sketch.strokes[s].under_pins.is_given_up))
   }
 
   find_more(perspective, sketch, shapes, is_silent)
@@ -97,8 +96,7 @@ fn find_more(
     for landmark in carried {
       invariant is_of(found, sketch, shapes)
 
-      called =
-        strokes_where(shapes.size, s => sketch.votes_for(s, landmark) and not misplaced.has(s))
+      called = sketch.strokes_where(s => sketch.votes_for(s, landmark) and not misplaced.has(s))
       found.admit(carried_family(sketch, shapes, landmark, called))
     }
 
@@ -118,7 +116,7 @@ fn find_more(
       invariant is_of(found, sketch, shapes)
 
       found.withdraw(landmark)
-      found.admit(carried_family(sketch, shapes, landmark, strokes_where(shapes.size, _ => true)))
+      found.admit(carried_family(sketch, shapes, landmark, sketch.strokes_where(_ => true)))
     }
 
     return found
@@ -176,7 +174,7 @@ fn find_families(
   claim every family in result { is_earned(family, sketch, shapes) and family.pin is none }
 
   unfound = sought.filter(it => not known.has_landmark(it))
-  free = strokes_where(shapes.size, s => known.is_free(s))
+  free = sketch.strokes_where(s => known.is_free(s))
   voters = free.filter(s => {
     landmark = sketch.given_to(s) else return have_say[s]
     have_say[s] and unfound.has(landmark) and sketch.votes_for(s, landmark)
@@ -193,7 +191,7 @@ fn pinned_family(sketch: Sketch, shapes: [Shape], pin: Size) -> Family {
   claim is_earned(result, sketch, shapes) and is_held(result, sketch)
 
   Pin { home, at, bearing, landmark } = sketch.pins[pin]
-  strokes = strokes_where(shapes.size, s => {
+  strokes = sketch.strokes_where(s => {
     shapes[s] is :line(_)
       and sketch.strokes[s].under_pins.hold_on(pin) is not none
       and (sketch.given_to(s) is none or sketch.given_to(s) == landmark)
@@ -213,7 +211,7 @@ fn found_family(
 ) -> Family {
   claim is_earned(result, sketch, shapes) and result.pin is none
 
-  strokes = strokes_where(shapes.size, s => {
+  strokes = sketch.strokes_where(s => {
     free.has(s)
       and shapes[s] is :line(line)
       and if sketch.given_to(s) is some(own) {
@@ -232,11 +230,13 @@ fn found_family(
 // The lines that were given to a landmark, and those that are `called` and fit it where it last
 // was.
 fn carried_family(sketch: Sketch, shapes: [Shape], landmark: Size, called: [Size]) -> Family {
+  require shapes.size == sketch.strokes.size
+
   claim is_earned(result, sketch, shapes) and result.pin is none
 
   (point, bearing) =
     (landmarks.place_of(sketch, shapes, landmark), sketch.landmarks[landmark].bearing)
-  strokes = strokes_where(shapes.size, s => {
+  strokes = sketch.strokes_where(s => {
     shapes[s] is :line(line)
       and if sketch.given_to(s) is some(own) {
         landmark == own
@@ -246,16 +246,4 @@ fn carried_family(sketch: Sketch, shapes: [Shape], landmark: Size, called: [Size
   })
 
   Family { point, home: point, bearing, strokes, landmark }
-}
-
-fn strokes_where(count: Size, is_wanted: fn(Size) -> Bool) -> List<Size> {
-  claim every stroke in result { stroke < count and is_wanted(stroke) }
-  claim every stroke in 0..count { not is_wanted(stroke) or result.has(stroke) }
-
-  var strokes = List<Size>()
-  for stroke in 0..count {
-    if is_wanted(stroke) { strokes.push(stroke) }
-  }
-
-  strokes
 }

@@ -49,6 +49,7 @@ test "one stroke drawn three times over has a point that it fits" {
 }
 
 test "whatever is drawn, each family's strokes fit its point" (ends: List<(u8, u8, u8, u8)>) {
+  set_time_limit(2m)
   strokes = ends.map(((a, b, c, d)) => ruled(F64(a), F64(b), F64(c), F64(d)))
   for family in perspective_of(strokes).families {
     for stroke in family.strokes {

@@ -5,7 +5,7 @@ import ./geometry { Dot, Vec }
 import ./grouping { best_point, common_point, usual_points }
 import ./holding { places_of }
 import ./perspective { Family, fewest_strokes, most_points }
-import ./shapes { Line, Shape }
+import ./shapes { Shape }
 import ./sketch { Landmark, Origin, Sketch, Stroke, Vote }
 
 // One line aims at any number of points, and two at just one.
@@ -25,13 +25,10 @@ pub fn origin_of(sketch: Sketch, family: Family) -> Origin {
 pub fn place_of(sketch: Sketch, shapes: [Shape], landmark: Size) -> Vec {
   last = sketch.landmarks[landmark].place.vec()
   if sketch.landmarks[landmark].origin != :made { return last }
-  var lines = List<Line>()
-  for s, shape in shapes {
-    if sketch.given_to(s) == landmark and shape is :line(line) and fits(line, last) {
-      lines.push(line)
-    }
-  }
-
+  lines = sketch
+    .strokes_where(s => sketch.given_to(s) == landmark)
+    .filter_map(s => shapes[s].as_line())
+    .filter(line => fits(line, last))
   if lines.size < fewest_strokes { return last }
   common_point(lines, [last]) else panic("they all fit its last place")
 }
@@ -95,7 +92,7 @@ pub fn remember(edit sketch: Sketch, families: [Family]) {
 
   in_use = sketch.landmarks_in_use()
   if in_use.is_empty() { return }
-  shapes = List.filled_by(sketch.strokes.size, s => sketch.shape(s))
+  shapes = sketch.shapes()
   var landmarks = sketch.landmarks, candidates = List<Candidate>()
   for family in families {
     place = place_by_ink(sketch, shapes, family)
@@ -133,8 +130,7 @@ pub fn remember_moves(edit sketch: Sketch, families: [Family]) {
     stroke == Stroke { ..(old sketch).strokes[s], vote: stroke.vote }.with_moved_from(none)
   }
 
-  strokes = List.filled_by(sketch.strokes.size, s => Size(s))
-  shapes = sketch.unmoved(strokes.map(s => sketch.shape(s)))
+  shapes = sketch.unmoved(sketch.shapes())
   taken_along = families.map(family => {
     place = place_by_ink(sketch, shapes, family)
     Family { ..family, home: place_after_moves(sketch, shapes, family.strokes, place), pin: none }
@@ -143,7 +139,7 @@ pub fn remember_moves(edit sketch: Sketch, families: [Family]) {
   // This is for the points that don't show.
   var landmarks = sketch.landmarks
   for it in sketch.landmarks_in_use() {
-    own = strokes.filter(s => sketch.given_to(s) == it or sketch.votes_for(s, it))
+    own = sketch.strokes_where(s => sketch.given_to(s) == it or sketch.votes_for(s, it))
     landmarks[it].place = Dot.at(place_after_moves(sketch, shapes, own, landmarks[it].place.vec()))
   }
 

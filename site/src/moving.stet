@@ -63,14 +63,9 @@ fn strokes_at(sketch: Sketch, joints: Set<Int>, known: [Size]) -> List<Size> {
     result.has(s) == (s < sketch.strokes.size and is_reached(sketch, joints, known, s))
   }
 
-  var strokes = List<Size>()
-  for s, stroke in sketch.strokes {
-    if known.has(s) or stroke.joints.any(it => it is some(joint) and joints.has(joint)) {
-      strokes.push(s)
-    }
-  }
-
-  strokes
+  sketch.strokes_where(s => {
+    known.has(s) or sketch.strokes[s].joints.any(it => it is some(joint) and joints.has(joint))
+  })
 }
 
 spec fn is_on(sketch: Sketch, strokes: [Size], joint: Int) -> Bool {
@@ -165,8 +160,7 @@ fn keeping_points(before: Scene, take sketch: Sketch) -> Sketch {
   families = before.perspective.families
 
   // A given line's move is kept even if its point doesn't show, so that the point can catch up.
-  given =
-    List.filled_by(sketch.strokes.size, s => Size(s)).filter(s => sketch.given_to(s) is not none)
+  given = sketch.strokes_where(s => sketch.given_to(s) is not none)
   var afresh = copy sketch
   afresh.forget_moves(spared: families.flat_map(family => family.strokes) + given)
   if afresh == sketch or families.all(family => family.pin is not none) { return afresh }

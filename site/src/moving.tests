@@ -55,7 +55,7 @@ test "a follower comes along with its corner, and still goes back with it" {
 
 test "an example that's moved as a whole looks as it did" {
   sketch = each(Example.cafe, Example.hall, Example.chair).sketch()
-  after = moved(sketch, List.filled_by(sketch.strokes.size, s => Size(s)), 1234, -567)
+  after = moved(sketch, sketch.strokes_where(_ => true), 1234, -567)
   expect groups(after) == groups(sketch)
   expect looks_moved(picture(sketch), picture(after), 1234, -567)
 }

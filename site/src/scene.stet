@@ -81,7 +81,7 @@ pub type Scene {
 pub fn Scene.of(take sketch: Sketch) -> Scene {
   claim result.sketch == sketch
 
-  shapes = List.filled_by(sketch.strokes.size, s => sketch.shape(s))
+  shapes = sketch.shapes()
   var judged = sketch.unmoved(shapes)
   var has_moves = sketch.strokes.any(it => it.under_pins.moved_from is not none)
   var search = Search(), inferred = Inferred()
@@ -186,7 +186,7 @@ fn plans_for(
   perspective: Perspective,
 ) -> List<Plan> {
   // A seat that follows takes its look from those that don't, or else from the first.
-  ovals = List.filled_by(shapes.size, s => Size(s)).filter(s => shapes[s] is :oval(_))
+  ovals = sketch.strokes_where(s => shapes[s] is :oval(_))
   leading = ovals.filter(s => not follows[s])
   models = if leading.is_empty() { ovals[..min(ovals.size, 1)] } else { leading[..] }
   seating = Seating.of(

@@ -160,6 +160,19 @@ pub fn Sketch.new() -> Sketch { Sketch {} }
 
 pub fn Sketch.ink(self) -> Picture { @strokes.map(stroke => stroke.dots) }
 
+// The numbers of the strokes that are wanted, in the order that they were drawn.
+pub fn Sketch.strokes_where(self, is_wanted: fn(Size) -> Bool) -> List<Size> {
+  claim every stroke in result { stroke < @strokes.size and is_wanted(stroke) }
+  claim every stroke in 0..@strokes.size { not is_wanted(stroke) or result.has(stroke) }
+
+  var strokes = List<Size>()
+  for stroke in 0..@strokes.size {
+    if is_wanted(stroke) { strokes.push(stroke) }
+  }
+
+  strokes
+}
+
 pub fn Sketch.ink_at(self, mark: Mark) -> Dot { @strokes[mark.stroke].dots[mark.dot] }
 
 // Whether the picture has a place for every dot, and no others.
@@ -216,6 +229,8 @@ pub fn Sketch.shape(self, stroke: Size) -> Shape {
 
   if @strokes[stroke].choice is some(:keep) { :doodle } else { @drawn_shape(stroke) }
 }
+
+pub fn Sketch.shapes(self) -> List<Shape> { List.filled_by(@strokes.size, s => @shape(s)) }
 
 // A line that's tied shut counts as a doodle, since straightening it would leave only a dot.
 pub fn Sketch.drawn_shape(self, stroke: Size) -> Shape {

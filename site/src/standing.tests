@@ -56,7 +56,7 @@ fn must_bend(runs: Map<Size, Run>, line: Size) -> Bool {
 fn expect_true_or_as_drawn(scene: Scene) {
   (sketch, picture) = (scene.sketch, scene.picture(0))
   follows = find_followers(sketch, scene.is_fixed, given_up: scene.perspective.given_up)
-  followers = List.filled_by(follows.size, s => Size(s)).filter(s => follows[s])
+  followers = sketch.strokes_where(s => follows[s])
   for s, stroke in sketch.strokes {
     if follows[s] or scene.shapes[s] is not :line(_) { continue }
     family = scene.perspective.family_of(s) else {
