@@ -186,7 +186,7 @@ fn Session.expect_wishes_stand(self) {
   perspective = scene.perspective
   for s, wish in @wishes {
     expect (wish is :nothing) == (saved.strokes[s].choice is none)
-    if wish is :kept_as_drawn { expect scene.is_fixed[s] }
+    if wish is :kept_as_drawn { expect scene.is_fixed(s) }
     if wish is not :gave(_) { continue }
 
     // Those of a party that can stand have one point or none, and three of them are enough for it.

@@ -113,7 +113,7 @@ test "a stroke that's begun halfway along a short line doesn't shrink that line 
   scene = Scene.of(sketch_of(slab() + [ruled(700.0, 109.0, 760.0, 160.0)]))
   edge = scene.picture(0)[6]
   expect geometry.distance(edge[0].vec(), edge[edge.size - 1].vec()).is_near(18.0, 2.0)
-  expect not scene.is_fixed[6] and scene.sketch.joint_at(start_of(7)) is not none
+  expect not scene.is_fixed(6) and scene.sketch.joint_at(start_of(7)) is not none
 }
 
 test "a line that was saved with both ends in one joint is left as drawn" {

@@ -7,6 +7,13 @@ import ./sketch { Gap, Mark, Sketch, Tie }
 // Ink that's joined counts as near within 20 pixels, across and down.
 pub const near = 200
 
+// What straightening does with a stroke. One that `is_fixed` has no vanishing point and isn't a
+// seat, so it's left as drawn. Either kind may be a follower.
+pub data Role { is_fixed: Bool, follows: Bool }
+
+// Whether the stroke shows every dot just where it was drawn, and so holds its corners there.
+pub fn Role.is_still(self) -> Bool { @is_fixed and not @follows }
+
 // The dots of each joint.
 pub data Corners { marks: Map<Int, List<Mark>> }
 
@@ -54,122 +61,107 @@ pub fn is_near(sketch: Sketch, a: Mark, b: Mark) -> Bool {
   are_within(sketch.ink_at(a), sketch.ink_at(b), near)
 }
 
-pub spec fn are_followers(
-  sketch: Sketch,
-  is_fixed: [Bool],
-  given_up: [Size],
-  follows: [Bool],
-) -> Bool {
-  follows.size == sketch.strokes.size
-    and is_fixed.size == follows.size
-    and every s in 0..follows.size { is_decided(sketch, is_fixed, given_up, follows, s) }
+pub spec fn are_followers(sketch: Sketch, roles: [Role], given_up: [Size]) -> Bool {
+  roles.size == sketch.strokes.size
+    and every s in 0..roles.size { is_decided(sketch, roles, given_up, s) }
 }
 
-spec fn is_decided(
-  sketch: Sketch,
-  is_fixed: [Bool],
-  given_up: [Size],
-  follows: [Bool],
-  s: Int,
-) -> Bool {
-  follows[s] == any mark: Mark {
-    mark.stroke == s and is_led(sketch, is_fixed, follows, mark, given_up.has(mark.stroke))
+spec fn is_decided(sketch: Sketch, roles: [Role], given_up: [Size], s: Int) -> Bool {
+  roles[s].follows == any mark: Mark {
+    mark.stroke == s and is_led(sketch, roles, mark, given_up.has(mark.stroke))
   }
 }
 
 // Every stroke follows that would have to, even if it were given up. That keeps corners together.
-pub spec fn enough_follow(sketch: Sketch, is_fixed: [Bool], follows: [Bool]) -> Bool {
-  follows.size == sketch.strokes.size and is_fixed.size == follows.size and every mark: Mark {
-    if sketch.has(mark) and is_led(sketch, is_fixed, follows, mark, true) { follows[mark.stroke] }
+pub spec fn enough_follow(sketch: Sketch, roles: [Role]) -> Bool {
+  roles.size == sketch.strokes.size and every mark: Mark {
+    if sketch.has(mark) and is_led(sketch, roles, mark, true) { roles[mark.stroke].follows }
   }
 }
 
 // A dot makes its stroke a follower if a follower began its corner, or if it's near none of the ink
 // that the others have there. A fixed stroke would hold the corner, so it has to be near all of it.
 // One that's given up should keep its dots, so it only has to be near one that's fixed, if any is.
-spec fn is_led(
-  sketch: Sketch,
-  is_fixed: [Bool],
-  follows: [Bool],
-  mark: Mark,
-  is_given_up: Bool,
-) -> Bool {
+spec fn is_led(sketch: Sketch, roles: [Role], mark: Mark, is_given_up: Bool) -> Bool {
   any other: Mark {
     is_before(sketch, other, mark)
-      and if follows[other.stroke] {
+      and if roles[other.stroke].follows {
         every older: Mark { not is_before(sketch, older, other) }
-      } else if is_fixed[mark.stroke] and not is_given_up {
+      } else if roles[mark.stroke].is_fixed and not is_given_up {
         not is_near(sketch, other, mark)
       } else {
         every it: Mark {
           not is_before(sketch, it, mark)
-            or follows[it.stroke]
+            or roles[it.stroke].follows
             or not is_near(sketch, it, mark)
-            or (is_fixed[mark.stroke] and is_fixed[other.stroke] and not is_fixed[it.stroke])
+            or (roles[mark.stroke].is_fixed
+              and roles[other.stroke].is_fixed
+              and not roles[it.stroke].is_fixed)
         }
       }
   }
 }
 
-pub fn find_followers(sketch: Sketch, is_fixed: [Bool], given_up: [Size] = []) -> List<Bool> {
+// Each stroke's role, once it's known which are fixed.
+pub fn find_roles(sketch: Sketch, is_fixed: [Bool], given_up: [Size] = []) -> List<Role> {
   require is_fixed.size == sketch.strokes.size
 
-  claim are_followers(sketch, is_fixed, given_up, result)
-  claim enough_follow(sketch, is_fixed, result)
+  claim are_followers(sketch, result, given_up) and enough_follow(sketch, result)
+  claim every s, role in result { role.is_fixed == is_fixed[s] }
 
   corners = Corners.of(sketch)
-  var follows = List<Bool>()
+  var roles = is_fixed.map(it => Role { is_fixed: it, follows: false })
   for s, stroke in sketch.strokes {
+    invariant roles.size == is_fixed.size
+      and every t, role in roles { role.is_fixed == is_fixed[t] }
+
     // Whether a stroke follows depends only on those before it, so each is decided once.
-    invariant follows.size == s
-      and every t in 0..s { is_decided(sketch, is_fixed, given_up, follows, t) }
+    invariant every t in 0..s { is_decided(sketch, roles, given_up, t) }
 
     is_given_up = given_up.has(s)
     var is_follower = false
     for dot in 0..stroke.dots.size {
       invariant is_follower == any mark: Mark {
-        mark.stroke == s and mark.dot < dot and is_led(sketch, is_fixed, follows, mark, is_given_up)
+        mark.stroke == s and mark.dot < dot and is_led(sketch, roles, mark, is_given_up)
       }
 
       if stroke.joints[dot] is none { continue }
-      if must_follow(sketch, corners, is_fixed, follows, Mark { stroke: s, dot }, is_given_up) {
+      if must_follow(sketch, corners, roles, Mark { stroke: s, dot }, is_given_up) {
         is_follower = true
       }
     }
 
-    spec before = follows
-    follows.push(is_follower)
+    spec before = roles
+    roles[s].follows = is_follower
     prove every mark: Mark, either: Bool {
       if mark.stroke <= s {
-        is_led(sketch, is_fixed, follows, mark, either)
-          == is_led(sketch, is_fixed, before, mark, either)
+        is_led(sketch, roles, mark, either) == is_led(sketch, before, mark, either)
       }
     }
   }
 
-  follows
+  roles
 }
 
 fn must_follow(
   sketch: Sketch,
   corners: Corners,
-  is_fixed: [Bool],
-  follows: [Bool],
+  roles: [Role],
   mark: Mark,
   is_given_up: Bool,
 ) -> Bool {
-  proved require corners.are_of(sketch) and mark.stroke == follows.size < is_fixed.size
+  proved require corners.are_of(sketch) and mark.stroke < roles.size
 
-  claim result == is_led(sketch, is_fixed, follows, mark, is_given_up)
+  claim result == is_led(sketch, roles, mark, is_given_up)
 
   earlier = corners.before(sketch, mark)
   oldest = earlier.min_by(it => it.stroke) else return false
-  if follows[oldest.stroke] { return true }
-  leaders = earlier.filter(it => not follows[it.stroke])
-  if is_fixed[mark.stroke] and not is_given_up {
+  if roles[oldest.stroke].follows { return true }
+  leaders = earlier.filter(it => not roles[it.stroke].follows)
+  if roles[mark.stroke].is_fixed and not is_given_up {
     leaders.any(it => not is_near(sketch, it, mark))
-  } else if is_fixed[mark.stroke] and leaders.any(it => is_fixed[it.stroke]) {
-    leaders.all(it => not is_fixed[it.stroke] or not is_near(sketch, it, mark))
+  } else if roles[mark.stroke].is_fixed and leaders.any(it => roles[it.stroke].is_fixed) {
+    leaders.all(it => not roles[it.stroke].is_fixed or not is_near(sketch, it, mark))
   } else {
     leaders.all(it => not is_near(sketch, it, mark))
   }
@@ -177,22 +169,17 @@ fn must_follow(
 
 // The strokes that a given-up line has to follow, though it's near their ink, because they go to a
 // fixed stroke that's far from it. It would stay put if they did.
-pub fn find_strayed(
-  sketch: Sketch,
-  is_fixed: [Bool],
-  given_up: [Size],
-  follows: [Bool],
-) -> List<Size> {
-  require follows.size == is_fixed.size
-
+pub fn find_strayed(sketch: Sketch, roles: [Role], given_up: [Size]) -> List<Size> {
   corners = Corners.of(sketch)
   var strayed = List<Size>()
-  for line in given_up.filter(s => follows[s]) {
+  for line in given_up.filter(s => roles[s].follows) {
     for dot in 0..sketch.strokes[line].dots.size {
       mark = Mark { stroke: line, dot }
-      if not must_follow(sketch, corners, is_fixed, follows[..line], mark, true) { continue }
+      if not must_follow(sketch, corners, roles, mark, true) { continue }
       for other in corners.before(sketch, mark) {
-        if not follows[other.stroke] and is_near(sketch, other, mark) { strayed.push(other.stroke) }
+        if not roles[other.stroke].follows and is_near(sketch, other, mark) {
+          strayed.push(other.stroke)
+        }
       }
     }
   }
@@ -273,23 +260,23 @@ pub fn follow(sketch: Sketch, corners: Corners, picture: [List<Dot>], stroke: Si
 
 // The dot that `mark` was drawn onto, and the gap that was left. This leaves out one that's fixed
 // and shares its corner, since a straightened stroke may have to leave that for the hub.
-pub fn tie_to_keep(sketch: Sketch, corners: Corners, is_fixed: [Bool], mark: Mark) -> Tie? {
+pub fn tie_to_keep(sketch: Sketch, corners: Corners, roles: [Role], mark: Mark) -> Tie? {
   proved require corners.are_of(sketch)
-  require mark.stroke < sketch.strokes.size == is_fixed.size
+  require mark.stroke < sketch.strokes.size == roles.size
 
-  claim every tie: Tie { (result == tie) == must_keep(sketch, is_fixed, mark, tie) }
+  claim every tie: Tie { (result == tie) == must_keep(sketch, roles, mark, tie) }
 
   tie = try (try sketch.strokes[mark.stroke].ties).first_where(it => it.dot == mark.dot)
   earlier = corners.before(sketch, mark)
   if not earlier.has(tie.onto) { return none }
-  if not is_fixed[tie.onto.stroke] or earlier.all(it => it == tie.onto) { tie } else { none }
+  if not roles[tie.onto.stroke].is_fixed or earlier.all(it => it == tie.onto) { tie } else { none }
 }
 
-pub spec fn must_keep(sketch: Sketch, is_fixed: [Bool], mark: Mark, tie: Tie) -> Bool {
+pub spec fn must_keep(sketch: Sketch, roles: [Role], mark: Mark, tie: Tie) -> Bool {
   is_before(sketch, tie.onto, mark)
     and sketch.strokes[mark.stroke].ties is some(ties)
     and ties.first_where(it => it.dot == mark.dot) == tie
-    and (not is_fixed[tie.onto.stroke]
+    and (not roles[tie.onto.stroke].is_fixed
       or every other: Mark { other == tie.onto or not is_before(sketch, other, mark) })
 }
 

@@ -173,6 +173,8 @@ fn is_joined_far(sketch: Sketch, stroke: Size) -> Bool {
   })
 }
 
+fn fixed_strokes(scene: Scene) -> List<Bool> { scene.roles.map(role => role.is_fixed) }
+
 fn expect_to_give_way(seed: Int, drawing: Drawing, change: Change, wobble: Wobble) {
   var without = leaning_box(seed)
   var sketch = without
@@ -198,7 +200,10 @@ fn expect_to_give_way(seed: Int, drawing: Drawing, change: Change, wobble: Wobbl
   if not is_joined_far(sketch, last) { return }
 
   // A later line can be the third that makes a point, and then the others rightly straighten.
-  if scene.is_fixed[..last] == alone.is_fixed { expect shown[..last] == alone.picture(wobble) }
+  if fixed_strokes(scene)[..last] == fixed_strokes(alone) {
+    expect shown[..last] == alone.picture(wobble)
+  }
+
   expect scene.picture(100)[..last] == without.ink()
 
   corners = corners_of(sketch, last)
@@ -209,7 +214,7 @@ fn expect_to_give_way(seed: Int, drawing: Drawing, change: Change, wobble: Wobbl
     })
   }
 
-  if scene.is_fixed[last] and corners.size == 1 {
+  if scene.is_fixed(last) and corners.size == 1 {
     (dots, ink) = (shown[last].map(dot => dot.vec()), sketch.ink()[last].map(dot => dot.vec()))
     expect is_shifted_to(dots, ink, dots[0])
   }
@@ -237,7 +242,7 @@ test "in any session, a stroke with no point lands where it's drawn, and none co
   for (drawing, change) in steps[..min(steps.size, 8)] {
     add_drawing(edit sketch, drawing)
     (drawn, last) = (Scene.of(sketch), sketch.strokes.size - 1)
-    if drawn.is_fixed[last] {
+    if drawn.is_fixed(last) {
       expect drawn.picture(drawing.wobble)[last] == sketch.ink()[last]
     }
 
@@ -277,13 +282,13 @@ fn session(seed: Int) -> List<(Drawing, Change)> {
 
 fn expect_earlier_strokes_to_stay(before: Scene, after: Scene) {
   (sketch, last) = (after.sketch, before.sketch.strokes.size)
-  follows = find_followers(sketch, after.is_fixed, given_up: after.perspective.given_up)
+  follows = after.roles.map(role => role.follows)
 
   // A later line can be the third that makes a point, and then the others rightly straighten.
-  if not follows[last] or after.is_fixed[..last] != before.is_fixed { return }
+  if not follows[last] or fixed_strokes(after)[..last] != fixed_strokes(before) { return }
 
   // Followers that are joined near each other's ink are straightened together, as a panel is.
-  joins_panel = not after.is_fixed[last] and corners_of(sketch, last).any(((mark, others)) => {
+  joins_panel = not after.is_fixed(last) and corners_of(sketch, last).any(((mark, others)) => {
     others.any(other => follows[other.stroke] and is_near(sketch, other, mark))
   })
 
@@ -298,9 +303,8 @@ fn expect_earlier_strokes_to_stay(before: Scene, after: Scene) {
 // The gaps of followers with no point are proved, so this is about those that are straightened.
 fn expect_no_wider_gaps(scene: Scene, wobble: Wobble) {
   (closed, shown) = (scene.picture(0), scene.picture(wobble))
-  given_up = scene.perspective.given_up
-  for stroke, follows in find_followers(scene.sketch, scene.is_fixed, given_up: given_up) {
-    if not follows or scene.is_fixed[stroke] { continue }
+  for stroke, role in scene.roles {
+    if not role.follows or role.is_fixed { continue }
     ties = scene.sketch.strokes[stroke].ties else panic("no ties")
     for (mark, others) in corners_of(scene.sketch, stroke) {
       tie = ties.first_where(it => it.dot == mark.dot) else continue
@@ -422,7 +426,7 @@ test "a rough panel that's added to a leaning corner is still ruled toward its p
     sketch = with_trace(sketch, ruled(from.x, from.y, to.x, to.y))
   }
 
-  expect not Scene.of(sketch).is_fixed.has(true) and worst_stray(Scene.of(sketch)) < 0.4
+  expect not fixed_strokes(Scene.of(sketch)).has(true) and worst_stray(Scene.of(sketch)) < 0.4
   expect Scene.of(sketch).picture(0)[..9] == scene.picture(0)
 }
 

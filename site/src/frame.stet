@@ -3,8 +3,9 @@ import ./geometry { Dot, Vec }
 import ./sketch { Sketch }
 import ./weld { find_hubs }
 
-// The solver can move a stroke that's free. It takes no notice of one that's waiting for its turn.
-pub type Role = placed | free | waiting
+// A stroke waits for its turn, is free for the solver to move, and is then placed. The solver takes
+// no notice of one that's waiting.
+pub type Stage = waiting | free | placed
 
 // A node is anchored if a placed stroke is joined there.
 pub data Node { drawn: Vec, is_anchored: Bool = false }
@@ -18,23 +19,28 @@ pub data Frame { nodes: List<Node>, knots: List<List<Knot>>, pieces: List<List<S
 // `picture` has where the strokes start from. If the free strokes `are_followers`, their pieces end
 // at the corners that they follow, so that one which is added elsewhere makes no difference to
 // them.
-pub fn Frame.of(sketch: Sketch, picture: [List<Dot>], roles: [Role], are_followers: Bool) -> Frame {
-  joints = List.filled_by(roles.size, s => {
-    if roles[s] == :waiting { [] } else { sketch.strokes[s].joints.filter_map(joint => joint) }
+pub fn Frame.of(
+  sketch: Sketch,
+  picture: [List<Dot>],
+  stages: [Stage],
+  are_followers: Bool,
+) -> Frame {
+  joints = List.filled_by(stages.size, s => {
+    if stages[s] == :waiting { [] } else { sketch.strokes[s].joints.filter_map(joint => joint) }
   })
 
   var dots_at = Map<Int, Int>()
   for joint in joints.flat_map(own => own) { dots_at.get_or_insert(joint, 0) += 1 }
 
-  hubs = find_hubs(sketch, roles.map(role => role == :placed))
+  hubs = find_hubs(sketch, stages.map(stage => stage == :placed))
   pieces = find_pieces(joints.map(own => own.filter(joint => {
-    not are_followers or (hubs.get(joint) is some(hub) and roles[hub.stroke] != :placed)
+    not are_followers or (hubs.get(joint) is some(hub) and stages[hub.stroke] != :placed)
   })))
 
-  var frame = Frame { nodes: [], knots: List.filled(roles.size, []), pieces }
+  var frame = Frame { nodes: [], knots: List.filled(stages.size, []), pieces }
   var node_of_joint = Map<Int, Size>()
   for s in pieces.flat_map(piece => piece) {
-    if roles[s] != :free { continue }
+    if stages[s] != :free { continue }
     for dot, place in picture[s] {
       var node = Node { drawn: place.vec() }, number = frame.nodes.size
       if sketch.strokes[s].joints[dot] is some(joint)
@@ -42,7 +48,7 @@ pub fn Frame.of(sketch: Sketch, picture: [List<Dot>], roles: [Role], are_followe
           and hubs.get(joint) is some(hub) {
         node = Node {
           drawn: picture[hub.stroke][hub.dot].vec(),
-          is_anchored: roles[hub.stroke] == :placed,
+          is_anchored: stages[hub.stroke] == :placed,
         }
 
         number = node_of_joint.get_or_insert(joint, number)

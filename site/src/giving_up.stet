@@ -1,5 +1,6 @@
 // Chooses which lines to leave as drawn, when their joints don't let them all stand true. A line
 // that's given up holds its own corners, so each choice has to be straightened and looked at.
+import ./following { Role }
 import ./sketch { Sketch }
 import ./standing { leading_pieces }
 import ./weld { find_hubs }
@@ -30,21 +31,15 @@ pub fn Search.new() -> Search { Search {} }
 pub fn Search.given_up(self) -> List<Size> { @pieces.flat_map(piece => piece.choice) }
 
 // Hears which lines were `faulty` in that picture, and returns true if there's another to try.
-pub fn Search.revise(
-  edit self,
-  sketch: Sketch,
-  is_fixed: [Bool],
-  follows: [Bool],
-  faulty: [Size],
-) -> Bool {
+pub fn Search.revise(edit self, sketch: Sketch, roles: [Role], faulty: [Size]) -> Bool {
   claim result or faulty.is_empty()
 
   if @pieces.is_empty() {
     if faulty.is_empty() { return false }
-    @pieces = leading_pieces(sketch, follows).map(strokes => Piece { strokes })
+    @pieces = leading_pieces(sketch, roles).map(strokes => Piece { strokes })
   }
 
-  (tried, suspects) = (@given_up(), most_held_first(sketch, is_fixed, follows, faulty))
+  (tried, suspects) = (@given_up(), most_held_first(sketch, roles, faulty))
   for edit piece in @pieces { piece.revise(suspects.filter(s => piece.strokes.has(s))) }
   not faulty.is_empty() or @given_up() != tried
 }
@@ -77,11 +72,10 @@ fn Piece.revise(edit self, suspects: [Size]) {
 }
 
 // A line that's held in more places is likelier to be dragging the others than to be dragged.
-fn most_held_first(sketch: Sketch, is_fixed: [Bool], follows: [Bool], lines: [Size]) -> List<Size> {
-  is_still = List.filled_by(is_fixed.size, s => is_fixed[s] and not follows[s])
-  hubs = find_hubs(sketch, is_still)
+fn most_held_first(sketch: Sketch, roles: [Role], lines: [Size]) -> List<Size> {
+  hubs = find_hubs(sketch, roles.map(role => role.is_still()))
   lines.sorted_by(s => {
     joints = Set.of(sketch.strokes[s].joints.filter_map(joint => joint))
-    (-joints.count(joint => hubs.get(joint) is some(hub) and is_still[hub.stroke]), s)
+    (-joints.count(joint => hubs.get(joint) is some(hub) and roles[hub.stroke].is_still()), s)
   })
 }

@@ -206,7 +206,7 @@ test "a rail that was only dragged aside by a hooked leg keeps its point" {
 
   scene = Scene.of(sketch_of(strokes))
   expect scene.perspective.given_up == List.filled_by(count, i => 8 + 3 * i)
-  expect scene.is_fixed.count(it => it) == 2 * count
+  expect scene.roles.count(role => role.is_fixed) == 2 * count
 }
 
 // In each of these, a slat ends in a corner that has other ink more than 20 pixels away.

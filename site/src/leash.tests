@@ -3,6 +3,7 @@ import ./examples { Example }
 import ./geometry { Dot, Vec, distance, vec }
 import ./helpers { limit_of, three_chairs, worst_stray }
 import ./leaning { drag_point }
+import ./legend { untouched_count }
 import ./page_helpers { bow, draw, open_blank_sheet, shown_stroke }
 import ./scene { Scene }
 import ./sketch { Mark }
@@ -90,7 +91,7 @@ test "the examples are ruled to their points, within 15 pixels of their ink" {
     scene = Scene.of(example.sketch())
     (ink, shown) = (scene.sketch.ink(), scene.picture(0))
     with_points = scene.perspective.families.map(family => family.strokes.size)
-    expect with_points + [scene.is_fixed.count(it => it)] == counts
+    expect with_points + [untouched_count(scene)] == counts
     expect line_ends(scene).all(end => moved_by(ink, shown, end) <= 15.0)
     expect worst_stray(scene) < 0.13
   }

@@ -34,7 +34,7 @@ pub fn entries(perspective: Perspective) -> List<Entry> {
 
 pub fn seat_count(scene: Scene) -> Int { scene.shapes.count(shape => shape is :oval(_)) }
 
-pub fn untouched_count(scene: Scene) -> Int { scene.is_fixed.count(is_fixed => is_fixed) }
+pub fn untouched_count(scene: Scene) -> Int { scene.roles.count(role => role.is_fixed) }
 
 test "a second point on the same side gets its own name and hue" {
   point = geometry.vec(0.0, 0.0)

@@ -1,6 +1,6 @@
 // Turns the pointer's path into strokes.
 import ./contacts { Squared, may_join }
-import ./following { find_followers, is_drawn_on }
+import ./following { find_roles, is_drawn_on }
 import ./geometry { Dot, Vec, distance }
 import ./shapes { shape_of }
 import ./sketch { Gap, Mark, Picture, Sketch, Tie }
@@ -102,9 +102,9 @@ fn can_merge(sketch: Sketch, dots: [Dot], found: [(Mark, Mark)]) -> Bool {
   var merged = sketch
   merged.add(dots, found)
   own = merged.strokes[sketch.strokes.size].joints.filter(joint => joint is not none)
-  for s, follows in find_followers(merged, List.filled(merged.strokes.size, true)) {
+  for s, role in find_roles(merged, List.filled(merged.strokes.size, true)) {
     if not merged.strokes[s].joints.any(joint => own.has(joint)) { continue }
-    if follows or (merged.is_tied_shut(s) and shape_of(merged.strokes[s].dots) is :line(_)) {
+    if role.follows or (merged.is_tied_shut(s) and shape_of(merged.strokes[s].dots) is :line(_)) {
       return false
     }
   }

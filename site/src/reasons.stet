@@ -56,7 +56,7 @@ fn describe_line(scene: Scene, stroke: Size, line: Line) -> Text {
 
 // Tells of any of these lines that were given to a point and don't have it.
 pub fn warning(scene: Scene, strokes: [Size]) -> Text? {
-  left = strokes.filter(s => scene.sketch.given_to(s) is not none and scene.is_fixed[s])
+  left = strokes.filter(s => scene.sketch.given_to(s) is not none and scene.is_fixed(s))
   match left.count(s => scene.perspective.given_up.has(s)) {
     0 if left.is_empty() => none
     0 => "A point that you gave lines to has fewer than three strokes, so they're left as drawn."

@@ -1,7 +1,8 @@
 // Everything that the page works out from a sketch, and the pictures that it shows of it.
 import ./convergence { fits }
 import ./following {
-  are_followers, enough_follow, find_followers, find_strayed, is_drawn_on, keeps_gaps, keeps_shape,
+  Role, are_followers, enough_follow, find_roles, find_strayed, is_drawn_on, keeps_gaps,
+  keeps_shape,
 }
 import ./geometry { Dot, Vec, direction }
 import ./giving_up { Search }
@@ -25,13 +26,12 @@ pub type Scene {
   pub readonly sketch: Sketch,
   pub readonly shapes: List<Shape>,
   pub readonly perspective: Perspective,
-  pub readonly is_fixed: List<Bool>,
+  pub readonly roles: List<Role>,
   judged: List<Shape>,
-  follows: List<Bool>,
   straight: Picture,
   rough: Picture,
 }
-  claim @shapes.size == @sketch.strokes.size and @is_fixed.size == @sketch.strokes.size
+  claim @shapes.size == @sketch.strokes.size and @roles.size == @sketch.strokes.size
   claim every s, shape in @shapes { identical(shape, @sketch.shape(s)) }
   // While a point is pinned, a moved line is judged where it was, so that it keeps its point.
   claim @judged.size == @shapes.size and every s, shape in @shapes {
@@ -41,8 +41,8 @@ pub type Scene {
         and shape is :line(_)
         and @judged[s] is :line(_))
   }
-  claim are_followers(@sketch, @is_fixed, @perspective.given_up, @follows)
-  claim enough_follow(@sketch, @is_fixed, @follows)
+  claim are_followers(@sketch, @roles, @perspective.given_up)
+  claim enough_follow(@sketch, @roles)
   claim every family in @perspective.families {
     is_earned(family, @sketch, @judged) and is_held(family, @sketch)
   }
@@ -52,18 +52,20 @@ pub type Scene {
     every s in family.strokes { not @sketch.is_tied_shut(s) }
   }
   // The fixed strokes are those that have no vanishing point and aren't seats.
-  claim every s, is_fixed in @is_fixed {
-    is_fixed
+  claim every s, role in @roles {
+    role.is_fixed
       == (@shapes[s] is not :oval(_)
         and every family in @perspective.families { not family.strokes.has(s) })
   }
   // A stroke that's kept as drawn is one of them, whatever its shape.
   claim every s, stroke in @sketch.strokes {
-    if stroke.choice is some(:keep) { @is_fixed[s] }
+    if stroke.choice is some(:keep) { @roles[s].is_fixed }
   }
   // So is shading. It isn't a line either, and only lines have a say in the points.
   claim every s, stroke in @sketch.strokes {
-    if is_shading(stroke.dots.map(dot => dot.vec())) { @is_fixed[s] and @shapes[s] is :doodle }
+    if is_shading(stroke.dots.map(dot => dot.vec())) {
+      @roles[s].is_fixed and @shapes[s] is :doodle
+    }
   }
   // Lines that were given to one point never show with different ones.
   claim every i, family in @perspective.families {
@@ -75,8 +77,8 @@ pub type Scene {
       }
     }
   }
-  claim is_welded(@sketch, @is_fixed, @follows, @straight, 0)
-  claim @perspective.is_pinned() or all_stand_true(@sketch, @follows, @perspective, @straight)
+  claim is_welded(@sketch, @roles, @straight, 0)
+  claim @perspective.is_pinned() or all_stand_true(@sketch, @roles, @perspective, @straight)
 
 pub fn Scene.of(take sketch: Sketch) -> Scene {
   claim result.sketch == sketch
@@ -86,8 +88,7 @@ pub fn Scene.of(take sketch: Sketch) -> Scene {
   var has_moves = sketch.strokes.any(it => it.under_pins.moved_from is not none)
   var search = Search(), inferred = Inferred()
   loop {
-    (perspective, is_fixed, follows) =
-      sort_strokes(sketch, judged, search.given_up(), edit inferred)
+    (perspective, roles) = sort_strokes(sketch, judged, search.given_up(), edit inferred)
 
     // The last pinned point has gone since the moves.
     if has_moves and not perspective.is_pinned() {
@@ -95,13 +96,15 @@ pub fn Scene.of(take sketch: Sketch) -> Scene {
       continue
     }
 
-    straight = straight_picture(sketch, shapes, perspective, is_fixed, follows)
-    faulty = lines_in_trouble(sketch, perspective, is_fixed, follows, straight)
-    if search.revise(sketch, is_fixed, follows, faulty) { continue }
-    rough = as_drawn(sketch, is_fixed, follows)
-    return Scene { sketch, shapes, perspective, is_fixed, judged, follows, straight, rough }
+    straight = straight_picture(sketch, shapes, perspective, roles)
+    faulty = lines_in_trouble(sketch, perspective, roles, straight)
+    if search.revise(sketch, roles, faulty) { continue }
+    rough = as_drawn(sketch, roles)
+    return Scene { sketch, shapes, perspective, roles, judged, straight, rough }
   }
 }
+
+pub fn Scene.is_fixed(self, stroke: Size) -> Bool { @roles[stroke].is_fixed }
 
 // What `infer` gave for each set of silent strokes. It's slow, and most pictures share theirs.
 type Inferred = Map<List<Bool>, Perspective>
@@ -112,23 +115,23 @@ fn sort_strokes(
   shapes: [Shape],
   given_up: [Size],
   edit inferred: Inferred,
-) -> (Perspective, List<Bool>, List<Bool>) {
+) -> (Perspective, List<Role>) {
   require shapes.size == sketch.strokes.size
   proved require every _, found in inferred { is_of(found, sketch, shapes) }
 
   claim every _, found in inferred { is_of(found, sketch, shapes) }
   claim is_of(result.0, sketch, shapes)
-  claim are_followers(sketch, result.1, result.0.given_up, result.2)
-  claim enough_follow(sketch, result.1, result.2)
-  claim every s, is_fixed in result.1 {
-    is_fixed
+  claim are_followers(sketch, result.1, result.0.given_up)
+  claim enough_follow(sketch, result.1)
+  claim every s, role in result.1 {
+    role.is_fixed
       == (shapes[s] is not :oval(_)
         and every family in result.0.families { not family.strokes.has(s) })
   }
 
   // Followers have no say in where the points are. Which strokes are fixed isn't known yet, so
   // these are the ones that follow either way, and if more turn up the points are found again.
-  var is_silent = find_followers(sketch, List.filled(shapes.size, false))
+  var is_silent = find_roles(sketch, List.filled(shapes.size, false)).map(role => role.follows)
   loop {
     if not inferred.has(is_silent) { inferred[is_silent] = infer(sketch, shapes, is_silent) }
     found = inferred.get(is_silent) else panic("just added")
@@ -137,10 +140,10 @@ fn sort_strokes(
       shapes.size,
       s => shapes[s] is not :oval(_) and perspective.family_of(s) is none,
     )
-    follows = find_followers(sketch, is_fixed, given_up: perspective.given_up)
+    roles = find_roles(sketch, is_fixed, given_up: perspective.given_up)
     silenced =
-      List.filled_by(shapes.size, s => is_silent[s] or (follows[s] and shapes[s] is :line(_)))
-    if silenced == is_silent { return (perspective, is_fixed, follows) }
+      List.filled_by(shapes.size, s => is_silent[s] or (roles[s].follows and shapes[s] is :line(_)))
+    if silenced == is_silent { return (perspective, roles) }
     is_silent = silenced
   }
 }
@@ -149,30 +152,28 @@ fn straight_picture(
   sketch: Sketch,
   shapes: [Shape],
   perspective: Perspective,
-  is_fixed: [Bool],
-  follows: [Bool],
+  roles: [Role],
 ) -> Picture {
-  proved require enough_follow(sketch, is_fixed, follows)
+  proved require enough_follow(sketch, roles)
 
-  proposed = straighten(sketch, plans_for(sketch, shapes, follows, perspective), follows)
-  weld(sketch, is_fixed, follows, proposed, 0)
+  proposed = straighten(sketch, plans_for(sketch, shapes, roles, perspective), roles)
+  weld(sketch, roles, proposed, 0)
 }
 
 // The lines that don't stand true, or that take one which is given up away from its ink.
 fn lines_in_trouble(
   sketch: Sketch,
   perspective: Perspective,
-  is_fixed: [Bool],
-  follows: [Bool],
+  roles: [Role],
   straight: [List<Dot>],
 ) -> List<Size> {
   claim if result.is_empty() {
-    perspective.is_pinned() or all_stand_true(sketch, follows, perspective, straight)
+    perspective.is_pinned() or all_stand_true(sketch, roles, perspective, straight)
   }
 
   if perspective.is_pinned() { return [] }
-  var lines = find_faulty(sketch, follows, perspective, straight)
-  for s in find_strayed(sketch, is_fixed, perspective.given_up, follows) {
+  var lines = find_faulty(sketch, roles, perspective, straight)
+  for s in find_strayed(sketch, roles, perspective.given_up) {
     if perspective.family_of(s) is not none and not lines.has(s) { lines.push(s) }
   }
 
@@ -182,12 +183,12 @@ fn lines_in_trouble(
 fn plans_for(
   sketch: Sketch,
   shapes: [Shape],
-  follows: [Bool],
+  roles: [Role],
   perspective: Perspective,
 ) -> List<Plan> {
   // A seat that follows takes its look from those that don't, or else from the first.
   ovals = sketch.strokes_where(s => shapes[s] is :oval(_))
-  leading = ovals.filter(s => not follows[s])
+  leading = ovals.filter(s => not roles[s].follows)
   models = if leading.is_empty() { ovals[..min(ovals.size, 1)] } else { leading[..] }
   seating = Seating.of(
     models.filter_map(s => some(Model {
@@ -236,44 +237,46 @@ pub fn Scene.picture(self, wobble: Wobble) -> Picture {
 
   // Until a point is dragged, a line only has one if it's straight, near its ink and aimed at it.
   claim if wobble == 0 and not @perspective.is_pinned() {
-    all_stand_true(@sketch, @follows, @perspective, result)
+    all_stand_true(@sketch, @roles, @perspective, result)
   }
 
   // Unless it's a follower, a stroke that fits no vanishing point is left exactly as it was drawn,
   // and with all the wobble back so is every other.
-  claim every s, stroke in @sketch.strokes {
-    if (@is_fixed[s] or wobble == 100) and not @follows[s] { result[s] == stroke.dots }
+  claim every s, role in @roles {
+    if (role.is_fixed or wobble == 100) and not role.follows {
+      result[s] == @sketch.strokes[s].dots
+    }
   }
 
   // A follower that's joined to earlier strokes in one place is then only shifted.
-  claim every s, dots in result {
-    if (@is_fixed[s] or wobble == 100) and @follows[s] { keeps_shape(@sketch, s, dots) }
+  claim every s, role in @roles {
+    if (role.is_fixed or wobble == 100) and role.follows { keeps_shape(@sketch, s, result[s]) }
   }
 
   // It goes wherever its corners go, with the very gaps that were left.
-  claim every s, dots in result {
-    if (@is_fixed[s] or wobble == 100) and @follows[s] { keeps_gaps(@sketch, result, s, dots) }
+  claim every s, role in @roles {
+    if (role.is_fixed or wobble == 100) and role.follows {
+      keeps_gaps(@sketch, result, s, result[s])
+    }
   }
 
   // A follower that's straightened closes those gaps, and never widens them.
-  claim every s in 0..result.size {
-    if not @is_fixed[s] and wobble < 100 and @follows[s] {
-      keeps_close(@sketch, @is_fixed, result, s)
+  claim every s, role in @roles {
+    if not role.is_fixed and wobble < 100 and role.follows {
+      keeps_close(@sketch, @roles, result, s)
     }
   }
 
   // One that isn't straightened stays where it was drawn until something that it was drawn onto
   // moves.
-  claim every s, stroke in @sketch.strokes {
-    if (@is_fixed[s] or wobble == 100) and is_drawn_on(@sketch, result, s) {
-      result[s] == stroke.dots
+  claim every s, role in @roles {
+    if (role.is_fixed or wobble == 100) and is_drawn_on(@sketch, result, s) {
+      result[s] == @sketch.strokes[s].dots
     }
   }
 
   // Corners stay joined. As the wobble returns, a dot may come to be 20 pixels from its hub.
-  claim if wobble < 100 {
-    is_joined_up(@sketch, @is_fixed, @follows, result, slack_at(wobble))
-  }
+  claim if wobble < 100 { is_joined_up(@sketch, @roles, result, slack_at(wobble)) }
 
   // No stroke hangs clear of its corner, wherever the slider is.
   claim holds_together(@sketch, result)
@@ -282,21 +285,15 @@ pub fn Scene.picture(self, wobble: Wobble) -> Picture {
   claim every a: Mark, b: Mark {
     if wobble == 0
         and @sketch.are_joined(a, b)
-        and not @is_fixed[a.stroke]
-        and not @is_fixed[b.stroke] {
+        and not @roles[a.stroke].is_fixed
+        and not @roles[b.stroke].is_fixed {
       result[a.stroke][a.dot] == result[b.stroke][b.dot]
     }
   }
 
   if wobble == 0 { return @straight }
-  if wobble == 100 { return as_drawn(@sketch, @is_fixed, @follows) }
-  weld(
-    @sketch,
-    @is_fixed,
-    @follows,
-    blend(@straight, @rough, F64(wobble) / 100.0),
-    slack_at(wobble),
-  )
+  if wobble == 100 { return as_drawn(@sketch, @roles) }
+  weld(@sketch, @roles, blend(@straight, @rough, F64(wobble) / 100.0), slack_at(wobble))
 }
 
 // The picture that's `share` of the way from one picture of a sketch to another.

@@ -29,7 +29,7 @@ test "a rung slides along its legs to find its aim" {
   rung = ruled(400.0, 350.0, 500.0, 310.0)
   scene = Scene.of(sketch_of(shaky_box(2) + [rung]))
   picture = scene.picture(0)
-  expect not scene.is_fixed[9]
+  expect not scene.is_fixed(9)
   expect worst_stray(scene) < 0.4
   expect picture[0].has(picture[9][0]) and picture[2].has(picture[9][rung.size - 1])
 }
@@ -58,10 +58,9 @@ test "a long wave beside three level lines is left as drawn" {
 // Whether any line is faulty when just these are given up.
 fn has_faults(scene: Scene, given_up: [Size]) -> Bool {
   var inferred = Inferred()
-  (perspective, is_fixed, follows) =
-    sort_strokes(scene.sketch, scene.shapes, given_up, edit inferred)
-  picture = straight_picture(scene.sketch, scene.shapes, perspective, is_fixed, follows)
-  not lines_in_trouble(scene.sketch, perspective, is_fixed, follows, picture).is_empty()
+  (perspective, roles) = sort_strokes(scene.sketch, scene.shapes, given_up, edit inferred)
+  picture = straight_picture(scene.sketch, scene.shapes, perspective, roles)
+  not lines_in_trouble(scene.sketch, perspective, roles, picture).is_empty()
 }
 
 test "lines are only given up if some would be faulty, and none could be given back" {

@@ -1,4 +1,5 @@
 // How a line has to show at Straight, if it's to have a vanishing point while none is pinned.
+import ./following { Role }
 import ./frame { find_pieces }
 import ./geometry { Bounds, Dot, Vec, direction, distance, distance_to_segment }
 import ./perspective { Perspective }
@@ -26,18 +27,18 @@ pub fn stands_true(ink: [Dot], shown: [Dot], point: Vec, limit: F64) -> Bool {
 // Every line that has a point stands true in the picture, unless it's a follower.
 pub spec fn all_stand_true(
   sketch: Sketch,
-  follows: [Bool],
+  roles: [Role],
   perspective: Perspective,
   picture: [List<Dot>],
 ) -> Bool {
   every family in perspective.families {
     every s in family.strokes {
-      follows[s]
+      roles[s].follows
         or stands_true(
           sketch.strokes[s].dots,
           picture[s],
           family.point,
-          find_limits(sketch, follows)[s],
+          find_limits(sketch, roles)[s],
         )
     }
   }
@@ -46,15 +47,16 @@ pub spec fn all_stand_true(
 // The lines that have a point and don't stand true.
 pub fn find_faulty(
   sketch: Sketch,
-  follows: [Bool],
+  roles: [Role],
   perspective: Perspective,
   picture: [List<Dot>],
 ) -> List<Size> {
-  claim result.is_empty() == all_stand_true(sketch, follows, perspective, picture)
+  claim result.is_empty() == all_stand_true(sketch, roles, perspective, picture)
 
-  limits = find_limits(sketch, follows)
+  limits = find_limits(sketch, roles)
   perspective.families.flat_map(family => family.strokes.filter(s => {
-    not follows[s] and not stands_true(sketch.strokes[s].dots, picture[s], family.point, limits[s])
+    not roles[s].follows
+      and not stands_true(sketch.strokes[s].dots, picture[s], family.point, limits[s])
   }))
 }
 
@@ -62,9 +64,9 @@ pub fn find_faulty(
 pub fn limit_for(size: Vec) -> F64 { max(least_limit, size.max_abs_component() / 10.0) }
 
 // Each stroke's limit.
-fn find_limits(sketch: Sketch, follows: [Bool]) -> List<F64> {
+fn find_limits(sketch: Sketch, roles: [Role]) -> List<F64> {
   var limits = List.filled(sketch.strokes.size, least_limit)
-  for piece in leading_pieces(sketch, follows) {
+  for piece in leading_pieces(sketch, roles) {
     bounds = Bounds.of(piece.flat_map(s => sketch.strokes[s].dots.map(dot => dot.vec())))
       else panic("a piece has dots")
     for s in piece { limits[s] = limit_for(bounds.size()) }
@@ -74,8 +76,8 @@ fn find_limits(sketch: Sketch, follows: [Bool]) -> List<F64> {
 }
 
 // The pieces as they'd be without the followers, of which each is a piece by itself.
-pub fn leading_pieces(sketch: Sketch, follows: [Bool]) -> List<List<Size>> {
-  find_pieces(List.filled_by(follows.size, s => {
-    if follows[s] { [] } else { sketch.strokes[s].joints.filter_map(joint => joint) }
+pub fn leading_pieces(sketch: Sketch, roles: [Role]) -> List<List<Size>> {
+  find_pieces(List.filled_by(roles.size, s => {
+    if roles[s].follows { [] } else { sketch.strokes[s].joints.filter_map(joint => joint) }
   }))
 }

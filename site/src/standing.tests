@@ -1,5 +1,4 @@
 import ./edit_helpers { with_trace }
-import ./following { find_followers }
 import ./geometry { turn, vec }
 import ./helpers { limit_of, ruled, sketch_of, tangle, three_chairs }
 import ./page_helpers { bow }
@@ -18,7 +17,7 @@ fn runs_of(scene: Scene) -> Map<Size, Run> {
   var holds = Map<Int, Vec>()
   for s, stroke in sketch.strokes {
     for d, entry in stroke.joints {
-      if scene.is_fixed[s] and entry is some(joint) and not holds.has(joint) {
+      if scene.is_fixed(s) and entry is some(joint) and not holds.has(joint) {
         holds[joint] = stroke.dots[d].vec()
       }
     }
@@ -55,10 +54,9 @@ fn must_bend(runs: Map<Size, Run>, line: Size) -> Bool {
 // joint on its side may use the 2 pixels, and any other is straight to half of one.
 fn expect_true_or_as_drawn(scene: Scene) {
   (sketch, picture) = (scene.sketch, scene.picture(0))
-  follows = find_followers(sketch, scene.is_fixed, given_up: scene.perspective.given_up)
-  followers = sketch.strokes_where(s => follows[s])
+  followers = sketch.strokes_where(s => scene.roles[s].follows)
   for s, stroke in sketch.strokes {
-    if follows[s] or scene.shapes[s] is not :line(_) { continue }
+    if scene.roles[s].follows or scene.shapes[s] is not :line(_) { continue }
     family = scene.perspective.family_of(s) else {
       expect picture[s] == stroke.dots
       continue
@@ -144,6 +142,8 @@ test "the limit is a tenth of a piece's width or height, and followers don't add
     ruled(0.0, 250.0, 400.0, 250.0),
     ruled(600.0, 0.0, 600.0, 100.0),
   ])
-  expect find_limits(sketch, [false, false, false]) == [40.0, 40.0, 20.0]
-  expect find_limits(sketch, [false, true, false])[0] == 25.0
+  (leader, follower) =
+    (Role { is_fixed: false, follows: false }, Role { is_fixed: false, follows: true })
+  expect find_limits(sketch, [leader, leader, leader]) == [40.0, 40.0, 20.0]
+  expect find_limits(sketch, [leader, follower, leader])[0] == 25.0
 }

@@ -1,8 +1,8 @@
 // Moves a sketch's nodes until its lines run toward their vanishing points. Strokes that meet share
 // a node, so they move together. This only proposes a picture, and weld.stet has the last word.
 import ./bending { bend }
-import ./following { Corners, follow, is_near }
-import ./frame { Frame, Knot, Role }
+import ./following { Corners, Role, follow, is_near }
+import ./frame { Frame, Knot, Stage }
 import ./geometry { Bounds, Dot, Vec, direction, distance, vec }
 import ./leash { Leash, leash_length }
 import ./least_squares { Term, Wishes }
@@ -44,55 +44,57 @@ const rein_weight = 100.0
 const most_firmness = 10.0
 
 // Followers take their turns after the strokes that they follow, which they then can't move.
-pub fn straighten(sketch: Sketch, plans: [Plan], follows: [Bool]) -> Picture {
+pub fn straighten(sketch: Sketch, plans: [Plan], roles: [Role]) -> Picture {
   corners = Corners.of(sketch)
-  turns = find_turns(sketch, corners, plans, follows)
+  turns = find_turns(sketch, corners, plans, roles)
   var picture = sketch.ink()
   for turn in 0..=(turns.max() else 0) {
     for s in 0..plans.size {
-      if follows[s] and turns[s] == turn { picture[s] = follow(sketch, corners, picture, s) }
+      if roles[s].follows and turns[s] == turn { picture[s] = follow(sketch, corners, picture, s) }
     }
 
-    roles = roles_in(turn, turns, plans, follows) else continue
-    straighten_free(edit picture, sketch, plans, roles, turn > 0)
+    stages = stages_in(turn, turns, plans, roles) else continue
+    straighten_free(edit picture, sketch, plans, stages, turn > 0)
   }
 
   picture
 }
 
 // This is none if the turn has nothing to straighten.
-fn roles_in(turn: Int, turns: [Int], plans: [Plan], follows: [Bool]) -> List<Role>? {
-  proved require are_turns(turns, follows)
-  require plans.size == follows.size
+fn stages_in(turn: Int, turns: [Int], plans: [Plan], roles: [Role]) -> List<Stage>? {
+  proved require are_turns(turns, roles)
+  require plans.size == roles.size
 
   // While any stroke that doesn't follow can move, the solver is told to ignore every follower.
-  claim if result is some(roles) and any s, role in roles { role == :free and not follows[s] } {
-    every s, role in roles { (role == :waiting) == follows[s] }
+  claim if result is some(stages)
+      and any s, stage in stages { stage == :free and not roles[s].follows } {
+    every s, stage in stages { (stage == :waiting) == roles[s].follows }
   }
 
-  roles = List.filled_by(plans.size, s => {
-    if turns[s] > turn { return Role.waiting }
-    if turns[s] == turn and plans[s] is not :leave { Role.free } else { Role.placed }
+  stages = List.filled_by(plans.size, s => {
+    if turns[s] > turn { return Stage.waiting }
+    if turns[s] == turn and plans[s] is not :leave { Stage.free } else { Stage.placed }
   })
 
-  if roles.has(:free) { roles } else { none }
+  if stages.has(:free) { stages } else { none }
 }
 
-spec fn are_turns(turns: [Int], follows: [Bool]) -> Bool {
-  turns.size == follows.size and every s, turn in turns { turn >= 0 and (turn > 0) == follows[s] }
+spec fn are_turns(turns: [Int], roles: [Role]) -> Bool {
+  turns.size == roles.size
+    and every s, turn in turns { turn >= 0 and (turn > 0) == roles[s].follows }
 }
 
 // Followers that were drawn near each other share a turn, so that they're straightened together.
 // One that's left as drawn has to wait, or it would hold the corner that it should follow.
-fn find_turns(sketch: Sketch, corners: Corners, plans: [Plan], follows: [Bool]) -> List<Int> {
+fn find_turns(sketch: Sketch, corners: Corners, plans: [Plan], roles: [Role]) -> List<Int> {
   proved require corners.are_of(sketch)
-  require plans.size == follows.size == sketch.strokes.size
+  require plans.size == roles.size == sketch.strokes.size
 
-  claim are_turns(result, follows)
+  claim are_turns(result, roles)
 
   var turns = List.filled(plans.size, 0)
   for s, stroke in sketch.strokes {
-    if not follows[s] { continue }
+    if not roles[s].follows { continue }
     turns[s] = 1
     for dot in 0..stroke.dots.size {
       mark = Mark { stroke: s, dot }
@@ -111,18 +113,18 @@ fn straighten_free(
   edit picture: Picture,
   sketch: Sketch,
   plans: [Plan],
-  roles: [Role],
+  stages: [Stage],
   are_followers: Bool,
 ) {
-  require picture.size == plans.size == roles.size
+  require picture.size == plans.size == stages.size
 
   // A follower's turn can't move the strokes that have had theirs.
-  claim picture.size == roles.size
-    and every s, role in roles { role == :free or picture[s] == (old picture)[s] }
+  claim picture.size == stages.size
+    and every s, stage in stages { stage == :free or picture[s] == (old picture)[s] }
 
-  frame = Frame.of(sketch, picture, roles, are_followers)
+  frame = Frame.of(sketch, picture, stages, are_followers)
   own_plans = List.filled_by(plans.size, s => match plans[s] {
-    _ if roles[s] != :free => Plan.leave
+    _ if stages[s] != :free => Plan.leave
     :seat(outline) => Plan.seat(moved_along(outline, sketch.strokes[s].dots, picture[s]))
     else => plans[s]
   })

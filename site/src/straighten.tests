@@ -19,7 +19,7 @@ fn span(dots: [Dot]) -> F64 { distance(dots[0].vec(), dots[dots.size - 1].vec())
 fn anchor_count(scene: Scene, stroke: Int) -> Int {
   Set.of(scene.sketch.strokes[stroke].joints.filter_map(joint => joint)).count(joint => {
     for s, other in scene.sketch.strokes {
-      if scene.is_fixed[s] and other.joints.has(joint) { return true }
+      if scene.is_fixed(s) and other.joints.has(joint) { return true }
     }
 
     false
@@ -36,7 +36,7 @@ test "no chair is crushed or kinked, wherever it stands" {
     for s, dots in scene.picture(0) {
       (first, last) = (dots[0].vec(), dots[dots.size - 1].vec())
       kink = dots.map(dot => geometry.distance_to_segment(dot.vec(), first, last)).max() else 0.0
-      if not scene.is_fixed[s] and anchor_count(scene, s) < 3 { expect kink < 0.5 }
+      if not scene.is_fixed(s) and anchor_count(scene, s) < 3 { expect kink < 0.5 }
       expect 0.62 < span(dots) / span(scene.sketch.strokes[s].dots) < longest
     }
 
@@ -66,7 +66,7 @@ test "while points are pinned, a given line aims at its point from any angle" {
     scene = Scene.of(given(dragged(sketch, "Upright", point), [3], "Upright"))
 
     // The longest line ends up a fifth of a degree off, when it has to turn through a right angle.
-    expect not scene.is_fixed[3] and worst_stray(scene) < max(0.4, 0.004 * half_length)
+    expect not scene.is_fixed(3) and worst_stray(scene) < max(0.4, 0.004 * half_length)
     expect 0.6 < span(scene.picture(0)[3]) / (2.0 * reach.length()) < 1.1
   }
 }

@@ -1,7 +1,7 @@
 // The last step before a picture is shown. Whatever the solver has proposed, this keeps the corners
 // joined, and leaves the fixed strokes as they were drawn or takes them along with their corners.
 import ./following {
-  Corners, enough_follow, follow, hangs_on, is_before, is_drawn_on, keeps_gaps, keeps_shape,
+  Corners, Role, enough_follow, follow, hangs_on, is_before, is_drawn_on, keeps_gaps, keeps_shape,
   must_keep, near, tie_to_keep,
 }
 import ./geometry { Dot, are_within }
@@ -11,26 +11,20 @@ import ./sketch { Mark, Picture, Sketch, Tie }
 pub type Slack = Int where 0 <= it <= 1000
 
 // Every joint has a hub, which is one of its own dots, and every dot of the joint that isn't fixed
-// is within `slack` of it. If any dot of the joint is fixed and doesn't follow, so is the hub.
-pub spec fn is_joined_up(
-  sketch: Sketch,
-  is_fixed: [Bool],
-  follows: [Bool],
-  picture: Picture,
-  slack: Slack,
-) -> Bool {
+// is within `slack` of it. If any stroke of the joint is still, so is the hub's.
+pub spec fn is_joined_up(sketch: Sketch, roles: [Role], picture: Picture, slack: Slack) -> Bool {
   every a: Mark, b: Mark {
     if sketch.are_joined(a, b) {
       any hub: Mark {
         sketch.are_joined(a, hub)
-          and (if [a, b].any(it => is_fixed[it.stroke] and not follows[it.stroke]) {
-            is_fixed[hub.stroke] and not follows[hub.stroke]
+          and (if [a, b].any(it => roles[it.stroke].is_still()) {
+            roles[hub.stroke].is_still()
           } else {
             true
           })
-          and (is_fixed[a.stroke]
+          and (roles[a.stroke].is_fixed
             or are_within(picture[a.stroke][a.dot], picture[hub.stroke][hub.dot], slack))
-          and (is_fixed[b.stroke]
+          and (roles[b.stroke].is_fixed
             or are_within(picture[b.stroke][b.dot], picture[hub.stroke][hub.dot], slack))
       }
     }
@@ -63,7 +57,7 @@ spec fn holds_on(sketch: Sketch, picture: Picture, mark: Mark, hub: Mark) -> Boo
 // joined to, and that one isn't on a follower.
 spec fn is_let_be(
   sketch: Sketch,
-  follows: [Bool],
+  roles: [Role],
   proposed: [List<Dot>],
   picture: Picture,
   slack: Slack,
@@ -72,78 +66,67 @@ spec fn is_let_be(
   (wanted, place) = (proposed[mark.stroke][mark.dot], picture[mark.stroke][mark.dot])
   place == wanted or any hub: Mark {
     sketch.are_joined(mark, hub)
-      and not follows[hub.stroke]
+      and not roles[hub.stroke].follows
       and place == pull_within(wanted, picture[hub.stroke][hub.dot], slack)
   }
 }
 
 // No dot of the stroke has a wider gap than was left, across or down, from what it was drawn onto.
-pub spec fn keeps_close(sketch: Sketch, is_fixed: [Bool], picture: Picture, stroke: Size) -> Bool {
+pub spec fn keeps_close(sketch: Sketch, roles: [Role], picture: Picture, stroke: Size) -> Bool {
   every mark: Mark, tie: Tie {
-    if mark.stroke == stroke and must_keep(sketch, is_fixed, mark, tie) {
+    if mark.stroke == stroke and must_keep(sketch, roles, mark, tie) {
       tie.gap.spans(picture[stroke][mark.dot], picture[tie.onto.stroke][tie.onto.dot])
     }
   }
 }
 
 // Fixed strokes are as drawn, corners are joined, and no follower has widened its gaps.
-pub spec fn is_welded(
-  sketch: Sketch,
-  is_fixed: [Bool],
-  follows: [Bool],
-  picture: Picture,
-  slack: Slack,
-) -> Bool {
+pub spec fn is_welded(sketch: Sketch, roles: [Role], picture: Picture, slack: Slack) -> Bool {
   sketch.matches(picture)
-    and (every s in 0..picture.size { not is_fixed[s] or is_as_drawn(sketch, follows, picture, s) })
-    and is_joined_up(sketch, is_fixed, follows, picture, slack)
+    and (every s in 0..picture.size {
+      not roles[s].is_fixed or is_as_drawn(sketch, roles, picture, s)
+    })
+    and is_joined_up(sketch, roles, picture, slack)
     and (slack > near or holds_together(sketch, picture))
     and every s in 0..picture.size {
-      if follows[s] and not is_fixed[s] { keeps_close(sketch, is_fixed, picture, s) }
+      if roles[s].follows and not roles[s].is_fixed { keeps_close(sketch, roles, picture, s) }
     }
 }
 
-pub fn weld(
-  sketch: Sketch,
-  is_fixed: [Bool],
-  follows: [Bool],
-  proposed: [List<Dot>],
-  slack: Slack,
-) -> Picture {
-  require is_fixed.size == sketch.strokes.size and sketch.matches(proposed)
-  proved require enough_follow(sketch, is_fixed, follows)
+pub fn weld(sketch: Sketch, roles: [Role], proposed: [List<Dot>], slack: Slack) -> Picture {
+  require roles.size == sketch.strokes.size and sketch.matches(proposed)
+  proved require enough_follow(sketch, roles)
 
-  claim is_welded(sketch, is_fixed, follows, result, slack)
+  claim is_welded(sketch, roles, result, slack)
 
   // A stroke that doesn't follow is never moved on account of one that does.
   claim every mark: Mark {
-    if sketch.has(mark) and not is_fixed[mark.stroke] and not follows[mark.stroke] {
-      is_let_be(sketch, follows, proposed, result, slack, mark)
+    if sketch.has(mark) and not roles[mark.stroke].is_fixed and not roles[mark.stroke].follows {
+      is_let_be(sketch, roles, proposed, result, slack, mark)
     }
   }
 
-  is_still = List.filled_by(is_fixed.size, s => is_fixed[s] and not follows[s])
-  (hubs, corners) = (find_hubs(sketch, is_still), Corners.of(sketch))
+  (hubs, corners) = (find_hubs(sketch, roles.map(role => role.is_still())), Corners.of(sketch))
   var picture: Picture = []
   for s, stroke in sketch.strokes {
     invariant picture.size == s
       and every t in 0..s { picture[t].size == sketch.strokes[t].dots.size }
     invariant every t in 0..s {
-      if is_fixed[t] { is_as_drawn(sketch, follows, picture, t) }
+      if roles[t].is_fixed { is_as_drawn(sketch, roles, picture, t) }
     }
 
     invariant every mark: Mark {
-      if mark.stroke < s and sketch.has(mark) and not is_fixed[mark.stroke] {
+      if mark.stroke < s and sketch.has(mark) and not roles[mark.stroke].is_fixed {
         (wanted, shown) = (proposed[mark.stroke][mark.dot], picture[mark.stroke][mark.dot])
         if sketch.joint_at(mark) is some(joint) and hubs.get(joint) is some(hub) {
-          place = if is_still[hub.stroke] {
+          place = if roles[hub.stroke].is_still() {
             sketch.ink_at(hub)
           } else {
             picture[hub.stroke][hub.dot]
           }
 
           are_within(shown, place, slack)
-            and (follows[mark.stroke] or shown == pull_within(wanted, place, slack))
+            and (roles[mark.stroke].follows or shown == pull_within(wanted, place, slack))
         } else {
           shown == wanted
         }
@@ -151,15 +134,15 @@ pub fn weld(
     }
 
     invariant every t in 0..s {
-      if follows[t] and not is_fixed[t] { keeps_close(sketch, is_fixed, picture, t) }
+      if roles[t].follows and not roles[t].is_fixed { keeps_close(sketch, roles, picture, t) }
     }
 
-    dots = if is_still[s] {
+    dots = if roles[s].is_still() {
       stroke.dots
-    } else if is_fixed[s] {
+    } else if roles[s].is_fixed {
       follow(sketch, corners, picture, s)
     } else {
-      gather(sketch, corners, hubs, is_fixed, follows, picture, proposed[s], slack)
+      gather(sketch, corners, hubs, roles, picture, proposed[s], slack)
     }
 
     picture.push(dots)
@@ -168,11 +151,11 @@ pub fn weld(
   prove every mark: Mark, hub: Mark {
     if is_hub_of(sketch, hubs, hub, mark) {
       sketch.are_joined(mark, hub)
-        and (follows[mark.stroke] or not follows[hub.stroke])
-        and (not is_fixed[mark.stroke] or holds_on(sketch, picture, mark, hub))
+        and (roles[mark.stroke].follows or not roles[hub.stroke].follows)
+        and (not roles[mark.stroke].is_fixed or holds_on(sketch, picture, mark, hub))
     }
   } by {
-    hub_leads(sketch, is_fixed, follows, hubs, picture, mark, hub)
+    hub_leads(sketch, roles, hubs, picture, mark, hub)
   }
 
   prove every mark: Mark, hub: Mark {
@@ -180,7 +163,7 @@ pub fn weld(
   }
 
   proof if slack <= near { hubs_hold(sketch, hubs, picture) }
-  proof hubs_let_be(sketch, is_fixed, follows, hubs, proposed, picture, slack)
+  proof hubs_let_be(sketch, roles, hubs, proposed, picture, slack)
 
   picture
 }
@@ -190,14 +173,13 @@ fn gather(
   sketch: Sketch,
   corners: Corners,
   hubs: Map<Int, Mark>,
-  is_fixed: [Bool],
-  follows: [Bool],
+  roles: [Role],
   picture: [List<Dot>],
   proposed: [Dot],
   slack: Slack,
 ) -> List<Dot> {
-  proved require corners.are_of(sketch) and enough_follow(sketch, is_fixed, follows)
-  proved require are_hubs(sketch, is_fixed, follows, hubs)
+  proved require corners.are_of(sketch) and enough_follow(sketch, roles)
+  proved require are_hubs(sketch, roles, hubs)
   proved require picture.size < sketch.strokes.size
     and proposed.size == sketch.strokes[picture.size].dots.size
   proved require every s, dots in picture { dots.size == sketch.strokes[s].dots.size }
@@ -206,10 +188,10 @@ fn gather(
   claim every dot, shown in result {
     mark = Mark { stroke: picture.size, dot }
     if sketch.joint_at(mark) is some(joint) and hubs.get(joint) is some(hub) {
-      place = hub_place(sketch, is_fixed, follows, picture, proposed, hub)
+      place = hub_place(sketch, roles, picture, proposed, hub)
       are_within(shown, place, slack)
         and (shown == pull_within(proposed[dot], place, slack)
-          or (follows[mark.stroke] and hub != mark))
+          or (roles[mark.stroke].follows and hub != mark))
     } else {
       shown == proposed[dot]
     }
@@ -217,25 +199,21 @@ fn gather(
 
   claim every mark: Mark, tie: Tie {
     if mark.stroke == picture.size
-        and follows[mark.stroke]
-        and must_keep(sketch, is_fixed, mark, tie)
+        and roles[mark.stroke].follows
+        and must_keep(sketch, roles, mark, tie)
         and sketch.joint_at(mark) is some(joint)
         and hubs.get(joint) is some(hub) {
       lead = picture[tie.onto.stroke][tie.onto.dot]
-      (hub == tie.onto or not is_fixed[tie.onto.stroke])
+      (hub == tie.onto or not roles[tie.onto.stroke].is_fixed)
         and (tie.gap.spans(result[mark.dot], lead)
-          or not are_within(
-            lead,
-            hub_place(sketch, is_fixed, follows, picture, proposed, hub),
-            slack,
-          ))
+          or not are_within(lead, hub_place(sketch, roles, picture, proposed, hub), slack))
     }
   }
 
   // A fixed dot that began a joint by itself is its hub.
   prove every mark: Mark, tie: Tie, hub: Mark {
-    if must_keep(sketch, is_fixed, mark, tie)
-        and is_fixed[tie.onto.stroke]
+    if must_keep(sketch, roles, mark, tie)
+        and roles[tie.onto.stroke].is_fixed
         and is_hub_of(sketch, hubs, hub, mark) {
       hub == tie.onto
     }
@@ -248,66 +226,59 @@ fn gather(
 
     // What a follower was drawn onto may have been pulled away from where it was proposed.
     var wanted = proposed[dot]
-    if follows[stroke]
-        and tie_to_keep(sketch, corners, is_fixed, Mark { stroke, dot }) is some(tie) {
+    if roles[stroke].follows
+        and tie_to_keep(sketch, corners, roles, Mark { stroke, dot }) is some(tie) {
       wanted = tie.gap.pull(wanted, picture[tie.onto.stroke][tie.onto.dot])
     }
 
-    pull_within(wanted, hub_place(sketch, is_fixed, follows, picture, proposed, hub), slack)
+    pull_within(wanted, hub_place(sketch, roles, picture, proposed, hub), slack)
   })
 }
 
 // Where a hub will show. `next` is the proposal for the stroke after those in `picture`.
-fn hub_place(
-  sketch: Sketch,
-  is_fixed: [Bool],
-  follows: [Bool],
-  picture: [List<Dot>],
-  next: [Dot],
-  hub: Mark,
-) -> Dot {
-  if is_fixed[hub.stroke] and not follows[hub.stroke] { return sketch.ink_at(hub) }
+fn hub_place(sketch: Sketch, roles: [Role], picture: [List<Dot>], next: [Dot], hub: Mark) -> Dot {
+  if roles[hub.stroke].is_still() { return sketch.ink_at(hub) }
   if hub.stroke < picture.size { picture[hub.stroke][hub.dot] } else { next[hub.dot] }
 }
 
-// Each joint's hub is one of its dots. It's on the oldest stroke there that never moves, or if
+// Each joint's hub is one of its dots. It's on the oldest stroke there that's still, or if
 // there's none, on the oldest.
-spec fn are_hubs(sketch: Sketch, is_fixed: [Bool], follows: [Bool], hubs: Map<Int, Mark>) -> Bool {
+spec fn are_hubs(sketch: Sketch, roles: [Role], hubs: Map<Int, Mark>) -> Bool {
   every mark: Mark {
     if sketch.joint_at(mark) is some(joint) {
       hubs.get(joint) is some(hub)
         and sketch.joint_at(hub) == joint
-        and if is_fixed[mark.stroke] and not follows[mark.stroke] {
-          is_fixed[hub.stroke] and not follows[hub.stroke] and hub.stroke <= mark.stroke
+        and if roles[mark.stroke].is_still() {
+          roles[hub.stroke].is_still() and hub.stroke <= mark.stroke
         } else {
-          (is_fixed[hub.stroke] and not follows[hub.stroke]) or hub.stroke <= mark.stroke
+          roles[hub.stroke].is_still() or hub.stroke <= mark.stroke
         }
     }
   }
 }
 
 // The picture with all its wobble. That's the ink, with each follower taken along to its corners.
-pub fn as_drawn(sketch: Sketch, is_fixed: [Bool], follows: [Bool]) -> Picture {
-  proved require enough_follow(sketch, is_fixed, follows)
+pub fn as_drawn(sketch: Sketch, roles: [Role]) -> Picture {
+  proved require enough_follow(sketch, roles)
 
   claim sketch.matches(result) and holds_together(sketch, result)
-  claim every s in 0..result.size { is_as_drawn(sketch, follows, result, s) }
+  claim every s in 0..result.size { is_as_drawn(sketch, roles, result, s) }
 
   corners = Corners.of(sketch)
   var picture: Picture = []
   for s, stroke in sketch.strokes {
     invariant picture.size == s
       and every t in 0..s { picture[t].size == sketch.strokes[t].dots.size }
-    invariant every t in 0..s { is_as_drawn(sketch, follows, picture, t) }
+    invariant every t in 0..s { is_as_drawn(sketch, roles, picture, t) }
 
-    picture.push(if follows[s] { follow(sketch, corners, picture, s) } else { stroke.dots })
+    picture.push(if roles[s].follows { follow(sketch, corners, picture, s) } else { stroke.dots })
   }
 
   picture
 }
 
-spec fn is_as_drawn(sketch: Sketch, follows: [Bool], picture: Picture, stroke: Size) -> Bool {
-  if not follows[stroke] { return picture[stroke] == sketch.strokes[stroke].dots }
+spec fn is_as_drawn(sketch: Sketch, roles: [Role], picture: Picture, stroke: Size) -> Bool {
+  if not roles[stroke].follows { return picture[stroke] == sketch.strokes[stroke].dots }
   (picture[stroke] == sketch.strokes[stroke].dots or not is_drawn_on(sketch, picture, stroke))
     and keeps_gaps(sketch, picture, stroke, picture[stroke])
     and keeps_shape(sketch, stroke, picture[stroke])
@@ -368,20 +339,22 @@ spec fn is_hub_of(sketch: Sketch, hubs: Map<Int, Mark>, hub: Mark, mark: Mark) -
 // A follower is only the hub of other followers, and a fixed stroke holds on to its joint.
 proof fn hub_leads(
   sketch: Sketch,
-  is_fixed: [Bool],
-  follows: [Bool],
+  roles: [Role],
   hubs: Map<Int, Mark>,
   picture: Picture,
   mark: Mark,
   hub: Mark,
 ) {
-  require enough_follow(sketch, is_fixed, follows) and are_hubs(sketch, is_fixed, follows, hubs)
+  require enough_follow(sketch, roles) and are_hubs(sketch, roles, hubs)
   require is_hub_of(sketch, hubs, hub, mark)
   require sketch.matches(picture)
-  require every s in 0..picture.size { not is_fixed[s] or is_as_drawn(sketch, follows, picture, s) }
+  require every s in 0..picture.size {
+    not roles[s].is_fixed or is_as_drawn(sketch, roles, picture, s)
+  }
 
-  claim sketch.are_joined(mark, hub) and (follows[mark.stroke] or not follows[hub.stroke])
-  claim not is_fixed[mark.stroke] or holds_on(sketch, picture, mark, hub)
+  claim sketch.are_joined(mark, hub)
+    and (roles[mark.stroke].follows or not roles[hub.stroke].follows)
+  claim not roles[mark.stroke].is_fixed or holds_on(sketch, picture, mark, hub)
 }
 
 proof fn hubs_hold(sketch: Sketch, hubs: Map<Int, Mark>, picture: Picture) {
@@ -409,22 +382,21 @@ proof fn hubs_hold(sketch: Sketch, hubs: Map<Int, Mark>, picture: Picture) {
 
 proof fn hubs_let_be(
   sketch: Sketch,
-  is_fixed: [Bool],
-  follows: [Bool],
+  roles: [Role],
   hubs: Map<Int, Mark>,
   proposed: [List<Dot>],
   picture: Picture,
   slack: Slack,
 ) {
   require sketch.matches(picture) and sketch.matches(proposed)
-  require is_fixed.size == follows.size == picture.size
+  require roles.size == picture.size
   require every mark: Mark {
-    if sketch.has(mark) and not is_fixed[mark.stroke] and not follows[mark.stroke] {
+    if sketch.has(mark) and not roles[mark.stroke].is_fixed and not roles[mark.stroke].follows {
       (wanted, shown) = (proposed[mark.stroke][mark.dot], picture[mark.stroke][mark.dot])
       if sketch.joint_at(mark) is some(joint) {
         hubs.get(joint) is some(hub)
           and sketch.are_joined(mark, hub)
-          and not follows[hub.stroke]
+          and not roles[hub.stroke].follows
           and shown == pull_within(wanted, picture[hub.stroke][hub.dot], slack)
       } else {
         shown == wanted
@@ -433,8 +405,8 @@ proof fn hubs_let_be(
   }
 
   claim every mark: Mark {
-    if sketch.has(mark) and not is_fixed[mark.stroke] and not follows[mark.stroke] {
-      is_let_be(sketch, follows, proposed, picture, slack, mark)
+    if sketch.has(mark) and not roles[mark.stroke].is_fixed and not roles[mark.stroke].follows {
+      is_let_be(sketch, roles, proposed, picture, slack, mark)
     }
   }
 }

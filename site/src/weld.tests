@@ -13,7 +13,7 @@ fn torn(sketch: Sketch) -> Picture {
 }
 
 fn welded(is_fixed: [Bool], proposed: [List<Dot>], slack: Slack) -> Picture {
-  weld(corner(), is_fixed, following.find_followers(corner(), is_fixed), proposed, slack)
+  weld(corner(), following.find_roles(corner(), is_fixed), proposed, slack)
 }
 
 test "a corner that the proposal tears apart is closed again" {
