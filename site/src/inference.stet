@@ -44,19 +44,31 @@ pub spec fn is_of(perspective: Perspective, sketch: Sketch, shapes: [Shape]) -> 
   }
 }
 
-// `shapes` has the shape of each of the sketch's strokes. One that `is_silent` has no say in where
-// the others' points are.
-pub fn infer(sketch: Sketch, shapes: [Shape], is_silent: [Bool]) -> Perspective {
+// Finding more points takes no pin away.
+pub spec fn grows_from(
+  found: Perspective,
+  known: Perspective,
+  sketch: Sketch,
+  shapes: [Shape],
+) -> Bool {
+  is_of(found, sketch, shapes) and (found.is_pinned() or not known.is_pinned())
+}
+
+// The pinned points that still have enough lines. `shapes` has the shape of each stroke.
+pub fn find_pinned(sketch: Sketch, shapes: [Shape]) -> Perspective {
   claim is_of(result, sketch, shapes)
 
   var perspective = Perspective()
-  for pin in 0..sketch.pins.size { perspective.admit(pinned_family(sketch, shapes, pin)) }
-  if perspective.is_pinned() {
-    perspective =
-      perspective.without(sketch.strokes_where(s => sketch.strokes[s].under_pins.is_given_up))
+  for pin in 0..sketch.pins.size {
+    invariant every family in perspective.families {
+      is_earned(family, sketch, shapes) and is_held(family, sketch)
+    }
+
+    perspective.admit(pinned_family(sketch, shapes, pin))
   }
 
-  find_more(perspective, sketch, shapes, is_silent)
+  if not perspective.is_pinned() { return perspective }
+  perspective.without(sketch.strokes_where(s => sketch.strokes[s].under_pins.is_given_up))
 }
 
 // The lines that are given up have still had their say in where the points are. If a point goes
@@ -73,12 +85,13 @@ pub fn give_up(
   claim is_of(result, sketch, shapes)
 
   if lines.is_empty() { return perspective }
-  find_more(perspective.without(lines), sketch, shapes, is_silent)
+  infer(perspective.without(lines), sketch, shapes, is_silent)
 }
 
-// Adds the points that the free lines make. A landmark that isn't found among them is carried: it
-// stays where it last was, and has first call on the lines that it had.
-fn find_more(
+// Adds the points that the free lines make. A line that `is_silent` has no say in where the others'
+// points are. A landmark that isn't found is carried: it stays where it last was, and has first
+// call on the lines that it had.
+pub fn infer(
   perspective: Perspective,
   sketch: Sketch,
   shapes: [Shape],
@@ -86,7 +99,7 @@ fn find_more(
 ) -> Perspective {
   proved require is_of(perspective, sketch, shapes)
 
-  claim is_of(result, sketch, shapes)
+  claim grows_from(result, perspective, sketch, shapes)
 
   missing = sketch.landmarks_in_use().filter(it => not perspective.has_landmark(it))
   var sought = missing.filter(it => landmarks.can_be_found(sketch, it)), misplaced = List<Size>()
@@ -94,7 +107,7 @@ fn find_more(
     carried = missing.filter(it => not sought.has(it))
     var found = copy perspective
     for landmark in carried {
-      invariant is_of(found, sketch, shapes)
+      invariant is_of(found, sketch, shapes) and has_all(found, perspective)
 
       called = sketch.strokes_where(s => sketch.votes_for(s, landmark) and not misplaced.has(s))
       found.admit(carried_family(sketch, shapes, landmark, called))
@@ -113,7 +126,7 @@ fn find_more(
 
     // The carried points take any lines that are left over, and are listed last.
     for landmark in carried {
-      invariant is_of(found, sketch, shapes)
+      invariant is_of(found, sketch, shapes) and has_all(found, perspective)
 
       found.withdraw(landmark)
       found.admit(carried_family(sketch, shapes, landmark, sketch.strokes_where(_ => true)))
@@ -121,6 +134,10 @@ fn find_more(
 
     return found
   }
+}
+
+spec fn has_all(found: Perspective, known: Perspective) -> Bool {
+  every family in known.families { found.families.any(it => identical(it, family)) }
 }
 
 // Adds the points that the free lines show by themselves. Some may be the `sought` landmarks.
@@ -133,7 +150,7 @@ fn search(
 ) -> Perspective {
   proved require is_of(perspective, sketch, shapes)
 
-  claim is_of(result, sketch, shapes)
+  claim is_of(result, sketch, shapes) and has_all(result, old perspective)
 
   // A silent line may take a point that the others have found, but it doesn't move that point.
   // Lines that are left over get another try, as they would once these points were pinned.

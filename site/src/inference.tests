@@ -6,7 +6,7 @@ const left = vec(-300.0, 100.0)
 const right = vec(1100.0, 100.0)
 
 fn perspective_of(strokes: [List<Vec>]) -> Perspective {
-  infer(sketch_of(strokes), strokes.map(recognize), List.filled(strokes.size, false))
+  infer(Perspective(), sketch_of(strokes), strokes.map(recognize), List.filled(strokes.size, false))
 }
 
 fn groups(strokes: [List<Vec>]) -> List<List<Size>> {

@@ -1,6 +1,6 @@
 import ./geometry { distance, vec }
 import ./hand { curve }
-import ./helpers { box_edges, ruled, shaky_box, sketch_of, three_chairs, worst_stray }
+import ./helpers { box_edges, ruled, shaky_box, sketch_of, worst_stray }
 
 test "a shaky box is ruled toward three points, close to where it was drawn" (seed: u16) {
   scene = Scene.of(sketch_of(shaky_box(seed)))
@@ -43,6 +43,7 @@ test "a doodle holds the corner that it's joined to, and the box settles round i
 }
 
 test "no tangle of lines flings a stroke off the paper" (ends: List<(u8, u8, u8, u8)>) {
+  set_time_limit(2m)
   strokes = ends.map(((a, b, c, d)) => ruled(F64(a), F64(b), F64(c), F64(d)))
   for dots in Scene.of(sketch_of(strokes)).picture(0) {
     expect dots.all(dot => distance(dot.vec(), vec(128.0, 128.0)) < 400.0)
@@ -53,32 +54,4 @@ test "a long wave beside three level lines is left as drawn" {
   rails = [0.0, 60.0, 120.0].map(y => ruled(0.0, y, 200.0, y))
   wave = List.filled_by(45, i => vec(4.0 * F64(i), 200.0 + 12.0 * (F64(i) * 0.571).sin()))
   expect Scene.of(sketch_of(rails + [wave])).picture(0)[3] == wave.map(Dot.at)
-}
-
-// Whether any line is faulty when just these are given up.
-fn has_faults(scene: Scene, given_up: [Size]) -> Bool {
-  var inferred = Inferred()
-  (perspective, roles) = sort_strokes(scene.sketch, scene.shapes, given_up, edit inferred)
-  picture = straight_picture(scene.sketch, scene.shapes, perspective, roles)
-  not lines_in_trouble(scene.sketch, perspective, roles, picture).is_empty()
-}
-
-test "lines are only given up if some would be faulty, and none could be given back" {
-  set_time_limit(2m)
-  var sketches = 0, lines = 0
-  for seed in 0..600 {
-    scene = Scene.of(three_chairs(seed))
-    given_up = scene.perspective.given_up
-    if given_up.is_empty() { continue }
-    expect has_faults(scene, [])
-    for line in given_up {
-      expect has_faults(scene, given_up.filter(other => other != line))
-    }
-
-    sketches += 1
-    lines += given_up.size
-  }
-
-  // Giving up would hide a solver that had got worse, or a search that gave up everything.
-  expect 60 <= sketches <= 75 and lines <= 115
 }

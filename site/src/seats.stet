@@ -1,11 +1,12 @@
 // Turns rough ovals into seats that match each other and the perspective.
 import math { pi }
 import ./convergence
+import ./following { Role }
 import ./geometry { Vec, average, direction, distance }
 import ./holding { drawn_toward }
 import ./perspective { Family }
 import ./shapes { Oval, Shape }
-import ./sketch { Stroke, UnderPins }
+import ./sketch { Sketch, Stroke, UnderPins }
 
 const flattest = 0.07
 const roundest = 0.85
@@ -22,6 +23,17 @@ const most_front_tilt = 0.17
 
 // An oval that the seats take their look from.
 pub data Model { oval: Oval, under_pins: UnderPins }
+
+// A seat that follows takes its look from those that don't, or else from the first.
+pub fn find_models(sketch: Sketch, shapes: [Shape], roles: [Role]) -> List<Model> {
+  ovals = sketch.strokes_where(s => shapes[s] is :oval(_))
+  leading = ovals.filter(s => not roles[s].follows)
+  models = if leading.is_empty() { ovals[..min(ovals.size, 1)] } else { leading[..] }
+  models.filter_map(s => some(Model {
+    oval: try shapes[s].as_oval(),
+    under_pins: sketch.strokes[s].under_pins,
+  }))
+}
 
 // Where the points were when it was drawn.
 fn Model.points_then(self, families: [Family]) -> List<Vec> {

@@ -7,7 +7,6 @@ import ./leaning { drag_point }
 import ./page_helpers { drag_by, draw, legend, open_with, oval_round, press, reload, shown_stroke }
 import ./scene { Scene }
 import ./shapes { shape_of }
-import ./sketch { Sketch }
 import ./viewport { Viewport }
 
 fn oval(x: F64, y: F64, openness: F64) -> Oval {
