@@ -1,7 +1,7 @@
 import test_tabs { BrowserTab, css, open_blank_tab, open_tab, wait }
 import ./examples { Example }
 import ./geometry { Dot, Vec, distance, vec }
-import ./helpers { Ends, legs, room, strays, trace_of }
+import ./helpers { Ends, chair, flat_line, legs, room, strays, trace_of }
 import ./page_helpers {
   drag_box, drag_by, draw, handle_place, has_hue, hint, middle_of, miss, is_plumb, legend,
   open_with, oval_round, overrule, paper, points_of, press, reload, select, settle, shown_stroke,
@@ -43,11 +43,9 @@ test "kept strokes show their ink through a drag, a reset, a reload and a downlo
   expect legend(tab) == ["6 left as drawn"] and tab.count(css(".handle")) == 0
 }
 
-const raked_chair: List<Ends> = [
-  (270, 445, 376, 399), (376, 399, 297, 383), (297, 383, 189, 417), (189, 417, 270, 445),
-  (270, 445, 269, 579), (189, 417, 188, 541), (376, 399, 374, 512), (297, 383, 297, 484),
-  (189, 417, 172, 292), (297, 383, 282, 271), (172, 292, 282, 271),
-]
+// The chair, with its back leaning to the left.
+const raked_chair: List<Ends> =
+  chair[..8] + [(189, 417, 172, 292), (297, 383, 282, 271), (172, 292, 282, 271)]
 
 test "a back that was raked on purpose stays so, and stays joined to its chair" {
   set_time_limit(2m)
@@ -149,9 +147,6 @@ test "a given line is stood plumb if it can be, and otherwise the page says so" 
   for _ in 0..3 { tab.click("Undo") }
   expect legend(tab) == ["Upright 3 strokes", "2 left as drawn"]
 }
-
-// It fits both Left and Right, and Left the better.
-const flat_line: Ends = (560, 170, 680, 176)
 
 // The page lists the best supported point first.
 fn counts_in_room(tab: BrowserTab) -> Text {

@@ -6,7 +6,7 @@ import ./edit_helpers {
 }
 import ./examples { Example }
 import ./geometry { vec }
-import ./helpers { aimed, legs, room, sketch_of, three_chairs }
+import ./helpers { aimed, flat_line, legs, room, sketch_of, three_chairs }
 import ./leaning { drag_point }
 import ./legend
 
@@ -64,7 +64,7 @@ test "giving passes over ovals and doodles, and replaces a line's old choice" {
 }
 
 test "a given line that's let go while points are pinned takes the one that it fits best" {
-  sketch = given(drawing_of(room + [(560, 170, 680, 176)]), [9], "Right")
+  sketch = given(drawing_of(room + [flat_line]), [9], "Right")
   leaning = dragged(sketch, "Right", vec(1150.0, 300.0))
   expect groups(leaning) == "Left 3 4 5, Right 6 7 8 9, Upright 0 1 2"
   expect groups(forgotten(leaning, [9])) == "Left 3 4 5 9, Right 6 7 8, Upright 0 1 2"

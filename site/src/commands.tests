@@ -1,6 +1,6 @@
 import test_tabs { css }
 import ./geometry { vec }
-import ./page_helpers { draw, draw_fan, open_blank_sheet, view_of }
+import ./page_helpers { draw, open_blank_sheet, open_fan, view_of }
 
 test "the plus key zooms in, where it's typed with Shift" with test_tabs {
   tab = open_blank_sheet()
@@ -35,8 +35,7 @@ test "the keys work as a US keyboard or a number pad types them" with test_tabs 
 }
 
 test "the arrow keys move the paper, unless they're on a handle or the slider" with test_tabs {
-  tab = open_blank_sheet()
-  draw_fan(tab, vec(900.0, 100.0))
+  tab = open_fan()
   before = tab.bounding_box(css(".strokes"))
   tab.focus("Zoom in")
   tab.press("shift+tab")
@@ -51,8 +50,7 @@ test "the arrow keys move the paper, unless they're on a handle or the slider" w
 }
 
 test "a handle picks out its rays for the keyboard, as it does for the mouse" with test_tabs {
-  tab = open_blank_sheet()
-  draw_fan(tab, vec(900.0, 100.0))
+  tab = open_fan()
   tab.focus("Right vanishing point")
   expect tab.count(css(".rays.highlighted")) == 1
   tab.focus("Wobble")

@@ -1,7 +1,7 @@
 // Dragging the selection on the page.
 import test_tabs { BrowserTab, css, open_blank_tab }
 import ./geometry { Bounds, Vec, distance, vec }
-import ./helpers { Ends, chair, legs, room, trace_of }
+import ./helpers { Ends, chair, flat_line, legs, room, trace_of }
 import ./page_helpers {
   begin_stroke, drag_box, draw, ends_of, hint, is_plumb, legend, middle_of, open_with, oval_round,
   overrule, paper, points_of, press, reload, select, selected, settle, shown_stroke, shown_strokes,
@@ -48,7 +48,7 @@ test "a dragged seat is in its new place at As drawn, in the download and after 
 
 test "a dragged line keeps its look until it's let go, and then loses its point or gains it" {
   set_time_limit(2m)
-  tab = open_with(room + [(560, 170, 680, 176)])
+  tab = open_with(room + [flat_line])
   counts = legend(tab)
   expect counts.has("Left 4 strokes")
   select(tab, [9])

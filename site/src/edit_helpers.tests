@@ -67,4 +67,9 @@ pub fn groups(sketch: Sketch) -> Text {
     .join(", ")
 }
 
+// The strokes of each point, in the order that the page lists the points.
+pub fn strokes_by_point(sketch: Sketch) -> List<List<Size>> {
+  Scene.of(sketch).perspective.families.map(family => family.strokes)
+}
+
 pub fn picture(sketch: Sketch) -> List<List<Dot>> { Scene.of(sketch).picture(0) }

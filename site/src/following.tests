@@ -1,32 +1,27 @@
 import random
 import test_tabs { BrowserTab, wait }
-import ./edit_helpers { dragged, erased, reset, with_trace }
+import ./edit_helpers { dragged, drawing_of, erased, reset, with_trace }
 import ./geometry { Dot, Vec, direction, distance, heading, vec }
 import ./hand { Hand }
-import ./helpers { aimed, ruled, shaky_box, sketch_of, worst_stray }
+import ./helpers { aimed, legs, ruled, shaky_box, sketch_of, trace_of, worst_stray }
 import ./leaning { drag_point }
 import ./page_helpers {
   bow, drag_handle, draw, handle_place, legend, open_blank_sheet, settle, shown_stroke,
+  shown_strokes,
 }
 import ./scene { Scene, Wobble }
 import ./shapes { Oval }
 import ./sketch { Mark, Picture, Sketch }
-
-const legs = [300.0, 400.0, 500.0]
 
 // It's 88 pixels long, and swings up and down twice.
 fn wave_from(start: Vec) -> List<Vec> {
   List.filled_by(23, i => start + vec(-4.0 * F64(i), -12.0 * (F64(i) * 0.571).sin()))
 }
 
-fn shown_strokes(tab: BrowserTab) -> List<List<Vec>> {
-  List.filled_by(4, stroke => shown_stroke(tab, stroke))
-}
-
 // Leans three legs, and draws a wave from the top of the first.
 fn open_wave() -> BrowserTab {
   tab = open_blank_sheet()
-  for x in legs { draw(tab, [vec(x, 300.0), vec(x, 500.0)]) }
+  for leg in legs { draw(tab, trace_of(leg)) }
   drag_handle(tab, "Upright", handle_place(tab, "Upright") + vec(300.0, 0.0))
   leaning = [0, 1, 2].map(stroke => shown_stroke(tab, stroke))
   top = leaning[0][0]
@@ -46,9 +41,7 @@ fn is_shifted_to(shown: [Vec], drawn: [Vec], start: Vec) -> Bool {
       .all(slip => slip < 0.01)
 }
 
-fn stands_plumb(tab: BrowserTab, leg: Int) -> Bool {
-  shown_stroke(tab, leg) == [vec(legs[leg], 300.0), vec(legs[leg], 500.0)]
-}
+fn stands_plumb(tab: BrowserTab, leg: Int) -> Bool { shown_stroke(tab, leg) == trace_of(legs[leg]) }
 
 test "a wave on a leaning corner follows it back along the slider" with test_tabs {
   set_time_limit(2m)
@@ -102,7 +95,7 @@ fn aimed_end(shown: [List<Dot>], drawing: Drawing) -> Mark {
   Mark { stroke, dot: if drawing.from % 2 == 0 { 0 } else { shown[stroke].size - 1 } }
 }
 
-fn trace_of(scene: Scene, start: Vec, drawing: Drawing) -> List<Vec> {
+fn trace_for(scene: Scene, start: Vec, drawing: Drawing) -> List<Vec> {
   (way, families) = (heading(F64(drawing.turn)), scene.perspective.families)
   match drawing.kind {
     :wave => wave_from(vec(0.0, 0.0)).map(point => start + point.rotate(way))
@@ -121,7 +114,7 @@ fn add_drawing(edit sketch: Sketch, drawing: Drawing) {
   scene = Scene.of(sketch)
   shown = scene.picture(drawing.wobble)
   slip = vec(F64(drawing.slip.0), F64(drawing.slip.1)) / 32.0
-  trace = trace_of(scene, place(shown, aimed_end(shown, drawing)) + slip, drawing)
+  trace = trace_for(scene, place(shown, aimed_end(shown, drawing)) + slip, drawing)
   sketch = with_trace(sketch, trace, wobble: drawing.wobble)
 }
 
@@ -354,9 +347,7 @@ test "followers keep their gaps beside a given-up line that holds a wide corner"
   expect_followers_to_give_way(68)
 }
 
-fn leaning_legs() -> Sketch {
-  dragged(sketch_of(legs.map(x => ruled(x, 300.0, x, 500.0))), "Upright", vec(1100.0, -400.0))
-}
+fn leaning_legs() -> Sketch { dragged(drawing_of(legs), "Upright", vec(1100.0, -400.0)) }
 
 fn straight(sketch: Sketch, stroke: Size) -> List<Vec> {
   Scene.of(sketch).picture(0)[stroke].map(dot => dot.vec())
@@ -389,7 +380,7 @@ test "a rail with no point stretches between corners that go back differently, a
 
 test "a stroke that's joined within 20 pixels of the ink keeps every dot, and holds its corner" {
   for (start, is_held) in [(320.0, true), (320.1, false)] {
-    var sketch = sketch_of(legs.map(x => ruled(x, 300.0, x, 500.0)))
+    var sketch = drawing_of(legs)
     sketch = dragged(sketch, "Upright", vec(4300.0, -19_600.0))
     sketch = with_trace(sketch, wave_from(vec(start, 300.0)))
     sketch = dragged(sketch, "Upright", vec(-500.0, -400.0))

@@ -1,6 +1,6 @@
 import math { pi }
 import test_tabs { BrowserTab, css, wait }
-import ./edit_helpers { dragged, erased, reset, with_trace }
+import ./edit_helpers { dragged, erased, reset, strokes_by_point, with_trace }
 import ./geometry { Vec, distance, heading, vec }
 import ./helpers { Ends, ruled, sketch_of, three_chairs, trace_of }
 import ./page_helpers {
@@ -141,10 +141,6 @@ fn leg_at(x: F64) -> List<Vec> { ruled(x, 300.0, x, 450.0) }
 
 fn hooked_leg_at(x: F64) -> List<List<Vec>> { [hook_from(vec(x, 300.0)), leg_at(x)] }
 
-fn groups(sketch: Sketch) -> List<List<Size>> {
-  Scene.of(sketch).perspective.families.map(family => family.strokes)
-}
-
 // Strokes 0 to 2 are rails, whose point has been dragged twice, and the `others` come after them.
 fn beside_pinned_rails(others: [List<Vec>]) -> Sketch {
   var sketch = sketch_of([0.0, 60.0, 120.0].map(y => ruled(0.0, y, 200.0, y)) + others)
@@ -159,32 +155,32 @@ test "dragging another point doesn't bring back one that went with its legs" {
       if i < hooks { hooked_leg_at(x) } else { [leg_at(x)] }
     })
 
-    expect groups(beside_pinned_rails(legs.flat_map(it => it))) == [[0, 1, 2]]
+    expect strokes_by_point(beside_pinned_rails(legs.flat_map(it => it))) == [[0, 1, 2]]
   }
 }
 
 test "while a point is pinned, a leg stays given up though its hook is erased" {
   var sketch = beside_pinned_rails([leg_at(0.0), leg_at(100.0)] + hooked_leg_at(200.0))
   sketch = erased(sketch, [5])
-  expect groups(sketch) == [[0, 1, 2]]
+  expect strokes_by_point(sketch) == [[0, 1, 2]]
 
   // The other two are only short of a third.
   sketch = with_trace(sketch, leg_at(300.0))
-  expect groups(sketch) == [[0, 1, 2], [3, 4, 6]]
+  expect strokes_by_point(sketch) == [[0, 1, 2], [3, 4, 6]]
   sketch = reset(sketch)
-  expect groups(sketch).sorted() == [[0, 1, 2], [3, 4, 5, 6]]
+  expect strokes_by_point(sketch).sorted() == [[0, 1, 2], [3, 4, 5, 6]]
 }
 
 test "a hooked leg that's drawn while a point is pinned has a point until none is" {
   var sketch = beside_pinned_rails([leg_at(0.0), leg_at(100.0), leg_at(200.0)])
   for trace in hooked_leg_at(300.0) { sketch = with_trace(sketch, trace) }
-  expect groups(sketch).has([3, 4, 5, 7])
+  expect strokes_by_point(sketch).has([3, 4, 5, 7])
 
   // It goes just as far as it takes to stay straight.
   leg = Scene.of(sketch).picture(0)[7].map(dot => dot.vec())
   expect bow(leg) < 0.2 and distance(leg[leg.size - 1], vec(345.0, 435.0)) < 2.0
   sketch = reset(sketch)
-  expect groups(sketch).has([3, 4, 5])
+  expect strokes_by_point(sketch).has([3, 4, 5])
 }
 
 // There's nothing to reset then, so it's as if there had been no drag.
@@ -193,7 +189,7 @@ test "once the only pinned point has gone, lines are given up and given back aga
   sketch = erased(sketch, [5])
   for trace in hooked_leg_at(300.0) { sketch = with_trace(sketch, trace) }
   sketch = erased(sketch, [0])
-  expect groups(sketch) == [[2, 3, 4]]
+  expect strokes_by_point(sketch) == [[2, 3, 4]]
 }
 
 test "a rail that was only dragged aside by a hooked leg keeps its point" {

@@ -4,21 +4,14 @@ import ./geometry { Dot, distance }
 import ./hand { Hand }
 import ./helpers { legs, ruled, sketch_of, trace_of }
 import ./page_helpers {
-  bowed, choose, drag_by, drag_handle, draw, draw_fan, handle_place, legend, miss, open_blank_sheet,
-  open_with, paper, settle, shown_stroke,
+  bowed, choose, drag_by, drag_handle, draw, fan_point, handle_place, legend, miss,
+  open_blank_sheet, open_fan, open_with, paper, settle, shown_stroke,
 }
 import ./sketch { Hold, Pin, UnderPins }
 
 with test_tabs
 
-const home = vec(900.0, 100.0)
 const elsewhere = vec(800.0, 500.0)
-
-fn open_fan() -> BrowserTab {
-  tab = open_blank_sheet()
-  draw_fan(tab, home)
-  tab
-}
 
 test "strokes follow a dragged point, and go back when it's reset" {
   tab = open_fan()
@@ -87,7 +80,7 @@ test "a stroke joins the end that shows, and not where that end was drawn" {
   expect distance(start, vec(400.0, 300.0)) > 30.0
   draw(tab, [start + vec(-4.0, 4.0), start + vec(-4.0, -120.0)])
   expect distance(shown_stroke(tab, 3)[0], start + vec(-4.0, 4.0)) < 0.01
-  drag_handle(tab, "Right", home)
+  drag_handle(tab, "Right", fan_point)
   expect distance(shown_stroke(tab, 0)[0], start) > 30.0
   expect distance(shown_stroke(tab, 3)[0], shown_stroke(tab, 0)[0] + vec(-4.0, 4.0)) < 0.01
 }

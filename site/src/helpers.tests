@@ -123,6 +123,9 @@ pub const room: List<Ends> = [
   (950, 250, 850, 300), (1000, 300, 900, 400), (950, 200, 830, 230),
 ]
 
+// It fits both Left and Right in the room, and Left the better.
+pub const flat_line: Ends = (560, 170, 680, 176)
+
 // These run to (640, 150), and fit none of the room's points.
 pub const strays: List<Ends> = [(540, 350, 490, 450), (740, 350, 790, 450), (730, 450, 760, 550)]
 

@@ -9,10 +9,6 @@ fn perspective_of(strokes: [List<Vec>]) -> Perspective {
   infer(Perspective(), sketch_of(strokes), strokes.map(recognize), List.filled(strokes.size, false))
 }
 
-fn groups(strokes: [List<Vec>]) -> List<List<Size>> {
-  perspective_of(strokes).families.map(family => family.strokes).sorted()
-}
-
 fn fan(point: Vec) -> List<List<Vec>> {
   [aimed(400.0, 300.0, point), aimed(400.0, 400.0, point), aimed(400.0, 500.0, point)]
 }
@@ -20,13 +16,13 @@ fn fan(point: Vec) -> List<List<Vec>> {
 test "three strokes give the point that they aim at, and two give none" {
   [family] = perspective_of(fan(right)).families else panic("not one point")
   expect distance(family.point, right) < 1.0
-  expect groups(fan(right)[..2]) == []
-  expect groups([]) == []
+  expect perspective_of(fan(right)[..2]).families.is_empty()
+  expect perspective_of([]).families.is_empty()
 }
 
 test "strokes are grouped by their points, and a stray is left out" {
   strokes = fan(left) + [ruled(600.0, 600.0, 620.0, 500.0)] + fan(right)
-  expect groups(strokes) == [[0, 1, 2], [4, 5, 6]]
+  expect perspective_of(strokes).families.map(it => it.strokes).sorted() == [[0, 1, 2], [4, 5, 6]]
 }
 
 test "the three edges of a corner don't make it a vanishing point" {
@@ -35,7 +31,7 @@ test "the three edges of a corner don't make it a vanishing point" {
     aimed(400.0, 300.0, right),
     ruled(400.0, 300.0, 400.0, 400.0),
   ]
-  expect groups(corner) == []
+  expect perspective_of(corner).families.is_empty()
 }
 
 test "parallel strokes meet far away, in their own direction" {
@@ -45,7 +41,8 @@ test "parallel strokes meet far away, in their own direction" {
 }
 
 test "one stroke drawn three times over has a point that it fits" {
-  expect groups(List.filled(3, ruled(0.0, 0.0, 100.0, 30.0))) == [[0, 1, 2]]
+  strokes = List.filled(3, ruled(0.0, 0.0, 100.0, 30.0))
+  expect perspective_of(strokes).families.map(it => it.strokes) == [[0, 1, 2]]
 }
 
 test "whatever is drawn, each family's strokes fit its point" (ends: List<(u8, u8, u8, u8)>) {

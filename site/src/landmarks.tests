@@ -68,9 +68,7 @@ test "a point comes back for the lines that were kept, and for several that are 
   expect groups(gone) == "Left 3 4 5, Upright 0 1 2"
   expect groups(forgotten(gone, [6, 7, 8])) == groups(room_with_stray_given())
 
-  var sketch = drawing_of([
-    (300, 300, 300, 500), (400, 300, 400, 500), (500, 300, 500, 500), (600, 300, 630, 400),
-  ])
+  var sketch = drawing_of(legs + [(600, 300, 630, 400)])
   sketch = kept(given(sketch, [3], "Upright"), [0, 1, 2])
 
   // One trace of a square wave, which is cut into three legs and two rails.
@@ -138,7 +136,7 @@ test "lines that all fit an old point can have a new one, and the old one keeps 
   expect after.perspective.families[family_named(after, "Left")].landmark is none
 }
 
-test "a point that's made while the others are pinned isn't, and outlasts their reset" {
+test "a point that's made while the others are pinned isn't pinned, and outlasts their reset" {
   leaning = dragged(drawing_of(room + strays), "Right", vec(1150.0, 250.0))
   sketch = with_new_point(leaning, [9, 10, 11])
   expect Scene.of(sketch).perspective.families.map(it => it.pin is none)

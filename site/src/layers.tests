@@ -1,14 +1,13 @@
 import test_tabs { css, open_tab }
 import ./geometry { distance, vec }
 import ./page_helpers {
-  drag_handle, draw, draw_fan, handle_place, legend, open_blank_sheet, points_of,
+  drag_handle, draw, draw_fan, handle_place, legend, open_blank_sheet, open_fan, points_of,
 }
 
 with test_tabs
 
 test "the handle, the rays and the horizon are where the strokes aim" {
-  tab = open_blank_sheet()
-  draw_fan(tab, vec(900.0, 100.0))
+  tab = open_fan()
   expect distance(handle_place(tab, "Right"), vec(900.0, 100.0)) < 8.0
 
   rays = (tab.attribute(css(".rays"), "d") else "").split('M')
@@ -42,8 +41,7 @@ test "the legend counts each kind of stroke, and the strokes take their point's 
 }
 
 test "the pencil has a sight line through it to each vanishing point" {
-  tab = open_blank_sheet()
-  draw_fan(tab, vec(900.0, 100.0))
+  tab = open_fan()
   tab.point_at(css("#paper"), 200.0, 200.0)
   [from, to] = points_of(tab.attribute(css(".sight"), "d") else "") else panic("not a line")
   expect distance(to, handle_place(tab, "Right")) < 1.0
@@ -53,8 +51,7 @@ test "the pencil has a sight line through it to each vanishing point" {
 }
 
 test "the guides can be put away" {
-  tab = open_blank_sheet()
-  draw_fan(tab, vec(900.0, 100.0))
+  tab = open_fan()
   expect tab.count(css(".handle, .rays, .horizon, .tinted")) == 4
   tab.click("Guides")
   expect tab.count(css(".handle, .rays, .horizon, .tinted")) == 0

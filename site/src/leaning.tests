@@ -1,5 +1,5 @@
 import ./bearing { Bearing }
-import ./edit_helpers { dragged, erased, reset, with_trace }
+import ./edit_helpers { dragged, erased, reset, strokes_by_point, with_trace }
 import ./examples { Example }
 import ./geometry { Bounds, distance, vec }
 import ./hand { Hand }
@@ -10,10 +10,6 @@ fn box() -> Sketch {
   sketch_of(box_edges().map(((a, b)) => ruled(a.x, a.y, b.x, b.y)))
 }
 
-fn groups(sketch: Sketch) -> List<List<Size>> {
-  Scene.of(sketch).perspective.families.map(family => family.strokes)
-}
-
 fn length(sketch: Sketch, stroke: Int) -> F64 {
   dots = Scene.of(sketch).picture(0)[stroke]
   distance(dots[0].vec(), dots[dots.size - 1].vec())
@@ -21,7 +17,7 @@ fn length(sketch: Sketch, stroke: Int) -> F64 {
 
 test "strokes keep their point and follow it, wherever it's moved" (x: u8, y: u8) {
   sketch = dragged(box(), "Right", vec(700.0 + F64(x) * 4.0, 250.0 - F64(y) * 2.0))
-  expect groups(sketch) == groups(box())
+  expect strokes_by_point(sketch) == strokes_by_point(box())
   expect worst_stray(Scene.of(sketch)) < 0.4
 }
 
@@ -75,7 +71,7 @@ test "a new stroke that aims at a moved point joins it, and isn't stretched" {
   point = vec(700.0, 100.0)
   var sketch = dragged(box(), "Right", point)
   sketch = with_trace(sketch, aimed(950.0, 400.0, point + vec(20.0, 0.0)))
-  expect groups(sketch).has([6, 7, 8, 9])
+  expect strokes_by_point(sketch).has([6, 7, 8, 9])
   expect length(dragged(sketch, "Left", vec(-400.0, 0.0)), 9).is_near(100.0, 1.0)
 }
 
@@ -95,11 +91,11 @@ test "a leg that's added to a leaning corner follows it back as the wobble retur
 test "a moved point goes when it's down to two strokes, and they're left as drawn" {
   var sketch = dragged(box(), "Right", vec(700.0, 100.0))
   sketch = erased(sketch, [8])
-  expect groups(sketch).sorted() == [[0, 1, 2], [3, 4, 5]]
+  expect strokes_by_point(sketch).sorted() == [[0, 1, 2], [3, 4, 5]]
   expect Scene.of(sketch).picture(0)[6..] == sketch.ink()[6..]
 }
 
-test "releasing the points undoes every move" {
+test "resetting the points undoes every drag" {
   var sketch = dragged(dragged(box(), "Right", vec(700.0, 100.0)), "Left", vec(0.0, 0.0))
   sketch = reset(sketch)
   expect sketch == box()
@@ -113,14 +109,14 @@ test "a line that aims at a point that was found after a drag isn't taken by a p
     sketch = with_trace(sketch, trace)
   }
 
-  expect groups(sketch) == [[0, 1, 2], [3, 4, 5, 6]]
+  expect strokes_by_point(sketch) == [[0, 1, 2], [3, 4, 5, 6]]
 }
 
 fn expect_same_groups_once_pinned(sketch: Sketch) {
   scene = Scene.of(sketch)
   first = scene.perspective.families.first() else return
   pinned = drag_point(scene, 0, first.point + vec(1.0, 0.0))
-  expect groups(pinned) == groups(sketch)
+  expect strokes_by_point(pinned) == strokes_by_point(sketch)
 }
 
 test "a nudge doesn't make a new point out of strokes that were left as drawn" {
@@ -143,7 +139,9 @@ test "among any lines, a nudge changes no stroke's point" {
   }
 }
 
-test "nor does it among chairs and tangles, where lines are given up" (seed: u16) {
+test "among chairs and tangles, where lines are given up, a nudge changes no stroke's point" (
+  seed: u16,
+) {
   set_time_limit(2m)
   expect_same_groups_once_pinned(three_chairs(seed))
   expect_same_groups_once_pinned(tangle(seed, 6 + Int(seed) % 30))

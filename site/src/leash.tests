@@ -1,7 +1,7 @@
 import test_tabs { BrowserTab }
 import ./examples { Example }
 import ./geometry { Dot, Vec, distance, vec }
-import ./helpers { limit_of, three_chairs, worst_stray }
+import ./helpers { Ends, chair, limit_of, three_chairs, worst_stray }
 import ./leaning { drag_point }
 import ./legend { untouched_count }
 import ./page_helpers { bow, draw, open_blank_sheet, shown_stroke }
@@ -10,13 +10,12 @@ import ./sketch { Mark }
 
 // The second chair's last leg passes 10 pixels from a corner of its seat, which joins them.
 fn two_chairs(last_foot: Int) -> List<(Vec, Vec)> {
-  [
-    (270, 445, 376, 399), (376, 399, 297, 383), (297, 383, 189, 417), (189, 417, 270, 445),
-    (270, 445, 269, 579), (189, 417, 188, 541), (376, 399, 374, 512), (297, 383, 297, 484),
-    (189, 417, 189, 292), (297, 383, 297, 271), (189, 292, 297, 271),
+  second: List<Ends> = [
     (914, 384, 924, 352), (924, 352, 829, 336), (829, 336, 806, 368), (806, 368, 914, 384),
     (914, 384, 914, 494), (806, 368, 804, 469), (924, 352, last_foot, 453),
-  ].map(((x1, y1, x2, y2)) => (vec(F64(x1), F64(y1)), vec(F64(x2), F64(y2))))
+  ]
+
+  (chair + second).map(((x1, y1, x2, y2)) => (vec(F64(x1), F64(y1)), vec(F64(x2), F64(y2))))
 }
 
 fn shown_ends(tab: BrowserTab, count: Size) -> List<(Vec, Vec)> {

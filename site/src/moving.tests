@@ -5,7 +5,7 @@ import ./edit_helpers {
 import ./examples { Example }
 import ./frame { find_pieces }
 import ./geometry { Dot, are_within, direction, distance, vec }
-import ./helpers { chair, legs, room, strays, tangle }
+import ./helpers { chair, flat_line, legs, room, strays, tangle }
 
 // Whether each dot is within a pixel of where the move would have taken it.
 fn looks_moved(before: [List<Dot>], after: [List<Dot>], across: Int, down: Int) -> Bool {
@@ -16,7 +16,7 @@ fn looks_moved(before: [List<Dot>], after: [List<Dot>], across: Int, down: Int) 
 }
 
 test "a moved line loses its point, and gains it again" {
-  sketch = drawing_of(room + [(560, 170, 680, 176)])
+  sketch = drawing_of(room + [flat_line])
   lowered = moved(sketch, [9], 0, 300)
   expect lowered.ink() == drawing_of(room + [(560, 470, 680, 476)]).ink()
   expect groups(lowered) == "Left 3 4 5, Right 6 7 8, Upright 0 1 2"
@@ -65,8 +65,6 @@ test "ink can go right up to the edge of the paper, and isn't squashed against i
   expect at_edge.ink()[0].last()?.x == 20_000_000 and moved(at_edge, [0], 1, 0) == at_edge
 }
 
-const flat_line = (560, 170, 680, 176)
-
 // A line's length at Straight, and by how many pixels it would miss its point if it ran on.
 fn length_and_miss(sketch: Sketch, stroke: Size) -> (F64, F64) {
   (perspective, dots) = (Scene.of(sketch).perspective, picture(sketch)[stroke])
@@ -89,7 +87,7 @@ test "while points are pinned, a moved line swings all the way to its point and 
 }
 
 // So near the point, it slides as well as swinging, and that stretches it a little.
-test "a line that's moved onto its pinned point, or next to it, aims at it too" {
+test "a line that's moved onto its pinned point, or next to it, aims at it" {
   sketch = dragged(drawing_of(room + [flat_line]), "Right", vec(1150.0, 300.0))
   (across, down) = each((-520, -23), (-490, 0))
   (length, miss) = length_and_miss(moved(sketch, [9], across, down), 9)
@@ -108,7 +106,7 @@ fn with_late_point() -> Sketch {
   drawn_on(dragged(drawing_of(room[..3]), "Upright", vec(900.0, -2000.0)), room[3..6])
 }
 
-test "a point that was found since the drag keeps a moved line too, and isn't pinned by that" {
+test "a point that was found since the drag keeps a moved line, and isn't pinned by that" {
   sketch = with_late_point()
   after = json.decode<Sketch>(json.encode(moved(moved(sketch, [5], 300, 0), [5], 0, 300)))
   expect groups(after) == "Left 3 4 5, Upright 0 1 2" and after.pins == sketch.pins
@@ -133,7 +131,7 @@ test "while points are pinned, a line with no point can be moved to complete a n
   expect groups(moved(sketch, [8], 0, -300)) == "Left 3 4 5, Right 6 7 8, Upright 0 1 2"
 }
 
-test "but not if the new point would take the lines of another" {
+test "while points are pinned, a move makes no new point that would take another's lines" {
   // Once they're moved, these two meet the last of Left's lines at (900, 350).
   sketch = drawn_on(with_late_point(), [(600, -350, 750, -200), (1200, -350, 1050, -200)])
   after = moved(sketch, [6, 7], 0, 400)
@@ -150,7 +148,7 @@ test "a point that was made by hand goes along with its lines" {
   expect looks_moved(picture(sketch)[9..], picture(after)[9..], 900, 400)
 }
 
-test "while points are pinned it stays, and it catches up with them at the reset" {
+test "a point that was made by hand stays while points are pinned, and catches up at the reset" {
   made = with_new_point(drawing_of(room + strays), [9, 10, 11])
   pinned = dragged(made, "Right", vec(1150.0, 300.0))
   made_since =
@@ -161,7 +159,7 @@ test "while points are pinned it stays, and it catches up with them at the reset
   expect picture(reset(after)) == picture(moved(made, [9, 10, 11], 900, 400))
 }
 
-test "a point that doesn't show goes along too, and comes back with a third line there" {
+test "a point that doesn't show goes along with its lines, and comes back with a third there" {
   sketch = erased(with_new_point(drawing_of(room + strays), [9, 10, 11]), [11])
   pinned = dragged(sketch, "Right", vec(1150.0, 300.0))
   after = each(moved(sketch, [9, 10], 0, 600), reset(moved(pinned, [9, 10], 0, 600)))

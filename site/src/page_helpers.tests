@@ -87,6 +87,15 @@ pub fn draw_fan(tab: BrowserTab, point: Vec) {
   }
 }
 
+pub const fan_point = vec(900.0, 100.0)
+
+// A sheet with one fan, whose point is Right.
+pub fn open_fan() -> BrowserTab {
+  tab = open_blank_sheet()
+  draw_fan(tab, fan_point)
+  tab
+}
+
 // How far the points stray from the line between their ends.
 pub fn bow(points: [Vec]) -> F64 {
   (first, last) = (points[0], points[points.size - 1])

@@ -144,7 +144,7 @@ test "a turn counts once, however round it is and however close its dots are" (
   expect not is_shading(trace) and not is_shading(close)
 }
 
-test "turns count wherever they are in a trace" {
+test "shading's turns count wherever they are in a trace" {
   comb = [0.0, 80.0, 160.0].flat_map(x => [vec(x, 0.0), vec(x, 30.0), vec(x, 0.0)])
   expect is_shading(traced(comb)) and not is_shading(traced(comb[..8]))
   expect is_shading(traced([vec(15.0, -300.0)] + zigzag(vec(0.0, 0.0), 6, 30.0, 3.0)))
@@ -162,7 +162,7 @@ test "an oval that's gone round and round isn't shading" (size: u8, flatness: u8
   expect not is_shading(trace)
 }
 
-test "nor is a square wave, a box that's gone round twice, or a bowed line that trembles" {
+test "a square wave, a box that's gone round twice and a bowed line that trembles aren't shading" {
   wave = List.filled_by(8, i => vec(300.0 * F64((i + 1) / 2 % 2), 24.0 * F64(i / 2)))
   box = List.filled_by(9, i => vec(30.0 * F64((i + 1) / 2 % 2), 30.0 * F64(i / 2 % 2)))
   expect not is_shading(traced(wave)) and not is_shading(traced(box))

@@ -22,7 +22,7 @@ test "a seat that's drawn in one go is cut into four sides" {
   expect_cut_at([vec(0.0, 0.0), vec(90.0, -35.0), vec(170.0, -5.0), vec(85.0, 40.0), vec(2.0, 3.0)])
 }
 
-test "two legs and a rail are cut into three" {
+test "two legs and a rail that are drawn in one go are cut into three" {
   expect_cut_at([vec(0.0, 120.0), vec(0.0, 0.0), vec(100.0, 0.0), vec(100.0, 120.0)])
 }
 

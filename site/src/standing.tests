@@ -101,7 +101,7 @@ test "until a point is dragged, each line of three chairs stands true or is left
   }
 }
 
-test "so it does after each stroke, as chairs are drawn onto what shows" (seed: u16) {
+test "after each stroke of a chair, every line stands true or is left as drawn" (seed: u16) {
   set_time_limit(2m)
   var sketch = Sketch()
   for trace in with_a_ruler(three_chairs(seed))[..16] {
@@ -110,18 +110,18 @@ test "so it does after each stroke, as chairs are drawn onto what shows" (seed: 
   }
 }
 
-test "so it does in any tangle" (seed: u16) {
+test "in any tangle, each line stands true or is left as drawn" (seed: u16) {
   set_time_limit(2m)
   expect_true_or_as_drawn(Scene.of(tangle(seed, 30)))
 }
 
 // In these, an end was held past the limit, lines were held in three places between them, and a leg
 // was joined by its side to one that was held out.
-test "so it does in the chairs that once needed an exception" {
+test "in chairs that are awkwardly held, each line stands true or is left as drawn" {
   expect_ruled_chairs(three_chairs(each(587, 1317, 1507, 1453, 2361, 1523)))
 }
 
-test "each condition holds right up to its bound, and not past it" {
+test "each condition of standing true holds right up to its bound, and not past it" {
   up = vec(0.0, -1e6)
   for (length, from, middle, to, is_true) in [
     (200.0, 0.0, 2.0, 0.0, true), (200.0, 0.0, 2.1, 0.0, false),

@@ -3,17 +3,11 @@ import test_tabs { BrowserTab, css, open_tab, wait }
 import ./geometry { Bounds, Dot, distance, vec }
 import ./helpers { legs, room, trace_of }
 import ./page_helpers {
-  begin_stroke, choose, drag_handle, draw, draw_fan, legend, open_blank_sheet, open_with,
+  begin_stroke, choose, drag_handle, draw, legend, open_blank_sheet, open_fan, open_with,
   oval_round, pull_handle, reload, shown_stroke,
 }
 
 with test_tabs
-
-fn open_fan() -> BrowserTab {
-  tab = open_blank_sheet()
-  draw_fan(tab, vec(900.0, 100.0))
-  tab
-}
 
 test "undoing the third stroke takes its vanishing point away, and redo brings it back" {
   tab = open_fan()
