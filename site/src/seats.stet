@@ -40,35 +40,16 @@ fn Model.points_then(self, families: [Family]) -> List<Vec> {
   families.map(family => drawn_toward(@under_pins, family))
 }
 
-// How a level circle looks in this sketch. `points` are the vanishing points on its horizon. The
-// way to their `homes` is measured from the `first` oval, and what a drag does from the `center` of
-// those that were there before it. So a new oval shifts neither.
-pub type Seating {
-  first: Vec,
-  center: Vec,
-  homes: List<Vec>,
-  points: List<Vec>,
-  is_from_front: Bool,
-  openness: F64 = 0.0,
-  tilt: F64 = 0.0,
-}
+// How a level circle looks in this sketch. Its openness is `openness` times how steeply it's seen.
+pub type Seating { viewpoint: Viewpoint, horizon: Horizon, openness: F64, tilt: F64 }
 
 // The seats are as open on average as the ovals were, each in the perspective that it was drawn in.
-// They're level until a point is moved.
+// They're level until a point is dragged.
 pub fn Seating.of(models: [Model], level: [Family], shapes: [Shape]) -> Seating? {
-  first = try models.first()
-  early = models.filter(model => model.under_pins.holds.is_empty()).map(model => model.oval.center)
-  var seating = Seating {
-    first: first.oval.center,
-    center: if early.is_empty() { first.oval.center } else { average(early) },
-    homes: level.map(family => family.home),
-    points: level.map(family => family.point),
-    is_from_front: is_from_front(level, shapes),
-  }
-
+  viewpoint = try Viewpoint.of(models, level, shapes)
   var drawn = 0.0, steepness = 0.0
   for model in models {
-    own = seating.steepness(model.oval.center, model.points_then(level))
+    own = viewpoint.steepness(model.oval.center, viewpoint.horizon(model.points_then(level)))
 
     // Where seats are as flat as they can be, an oval that matches them says nothing of the rest.
     if model.oval.openness < flattest + 0.01 and drawn * own < flattest * steepness { continue }
@@ -76,51 +57,85 @@ pub fn Seating.of(models: [Model], level: [Family], shapes: [Shape]) -> Seating?
     steepness += own
   }
 
-  seating.openness = drawn / steepness
-
   // If a drag had already tilted the horizon, the first oval may or may not have gone with it.
-  tilt_then = seating.tilt_of(first.points_then(level))
-  lean = tilt_then - seating.tilt_of(seating.homes)
-  meant = first.oval.tilt.clamp(min(lean, 0.0), max(lean, 0.0))
-  seating.tilt = meant + seating.tilt_of(seating.points) - tilt_then
-  seating
+  tilt_then = viewpoint.horizon(models[0].points_then(level)).tilt
+  lean = tilt_then - viewpoint.horizon(viewpoint.homes).tilt
+  meant = models[0].oval.tilt.clamp(min(lean, 0.0), max(lean, 0.0))
+
+  horizon = viewpoint.horizon(level.map(family => family.point))
+  Seating {
+    viewpoint,
+    horizon,
+    openness: drawn / steepness,
+    tilt: meant + horizon.tilt - tilt_then,
+  }
 }
 
 // A seat keeps its oval's place and width. It's flatter the nearer it is to eye level.
 pub fn Seating.seat_for(self, oval: Oval) -> Oval {
-  openness = @openness * @steepness(oval.center, @points)
+  openness = @openness * @viewpoint.steepness(oval.center, @horizon)
   Oval { ..oval, openness: openness.clamp(flattest, roundest), tilt: @tilt }
 }
 
-fn Seating.steepness(self, place: Vec, points: [Vec]) -> F64 {
-  by_drags = steepness_at(place, @center, points) / steepness_at(place, @center, @homes)
-  steepness_at(place, @first, @homes) * (if @is_from_front { 1.0 } else { by_drags })
+// Where the seats are seen from before any drag. A new oval mustn't change the look of the others,
+// so distances are measured from places that it can't shift.
+data Viewpoint {
+  // Where the strokes put the level points.
+  homes: List<Vec>,
+  // The middle of the first oval.
+  first: Vec,
+  // The middle of the ovals that were drawn before any drag. It only counts after one.
+  center: Vec,
+  is_from_front: Bool,
 }
 
-// Whether the only level point is Across, or as good as. That says next to nothing about eye level,
-// so dragging it only tilts the seats, as it does the lines.
+// The `points` that set eye level, and the angle by which seats tilt with them.
+data Horizon { points: List<Vec>, tilt: F64 }
+
+fn Viewpoint.of(models: [Model], level: [Family], shapes: [Shape]) -> Viewpoint? {
+  first = (try models.first()).oval.center
+  early = models.filter(model => model.under_pins.holds.is_empty()).map(model => model.oval.center)
+  Viewpoint {
+    homes: level.map(family => family.home),
+    first,
+    center: if early.is_empty() { first } else { average(early) },
+    is_from_front: is_from_front(level, shapes),
+  }
+}
+
+// Whether the only level point is Across, or as good as.
 fn is_from_front(level: [Family], shapes: [Shape]) -> Bool {
   [only] = level else return false
   way = (only.home - convergence.center(only.strokes.filter_map(s => shapes[s].as_line()))).abs()
   way.x >= front_distance and way.y <= front_slope * way.x
 }
 
-// The horizon's angle, while that's small. It eases back to 0 as one point passes over the other.
-fn Seating.tilt_of(self, points: [Vec]) -> F64 {
+// The horizon while the level points are at `points`.
+fn Viewpoint.horizon(self, points: [Vec]) -> Horizon {
+  // Across says next to nothing about eye level, so a drag only tilts the seats, like the lines.
   if @is_from_front {
     way = (points[0] - @first) / max(distance(@first, points[0]), nearest_point)
-    return (way.x * way.y).clamp(-most_front_tilt, most_front_tilt)
+    return Horizon { points: @homes, tilt: tilt_of(way).clamp(-most_front_tilt, most_front_tilt) }
   }
 
-  [one, other, ..] = points else return 0.0
-  way = direction(one, other)
-  way.x * way.y
+  tilt = if points is [one, other, ..] { tilt_of(direction(one, other)) } else { 0.0 }
+  Horizon { points, tilt }
 }
 
-// How steeply one looks down, or up, at something that's drawn here.
-fn steepness_at(place: Vec, center: Vec, points: [Vec]) -> F64 {
+// The way's angle, while that's small. It eases back to 0 as one point passes over the other.
+fn tilt_of(way: Vec) -> F64 { way.x * way.y }
+
+// How steeply a place was seen before any drag, times how much steeper the `horizon` has made that.
+fn Viewpoint.steepness(self, place: Vec, horizon: Horizon) -> F64 {
+  by_drags = steepness_at(place, @center, horizon.points) / steepness_at(place, @center, @homes)
+  steepness_at(place, @first, @homes) * by_drags
+}
+
+// How steeply one looks down, or up, at something that's drawn here. Each point's distance is
+// measured `from` one place for all the seats, so that those at one height are equally open.
+fn steepness_at(place: Vec, from: Vec, points: [Vec]) -> F64 {
   slopes =
-    points.sum(point => (place.y - point.y).abs() / max(distance(center, point), nearest_point))
+    points.sum(point => (place.y - point.y).abs() / max(distance(from, point), nearest_point))
   0.02 + slopes / F64(max(points.size, 1))
 }
 
