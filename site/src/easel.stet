@@ -3,8 +3,8 @@
 import math { pi }
 import ./geometry { Vec, heading, vec }
 import ./hand { Hand, curve }
+import ./ovals { Oval }
 import ./pen
-import ./shapes { Oval }
 import ./sketch { Picture, Sketch }
 
 // The eye is this many meters up and looks straight ahead, so the horizon is at y = 0.

@@ -5,12 +5,12 @@ import ./geometry { Dot, Vec, direction, distance, heading, vec }
 import ./hand { Hand }
 import ./helpers { aimed, legs, ruled, shaky_box, sketch_of, trace_of, worst_stray }
 import ./leaning { drag_point }
+import ./ovals { Oval }
 import ./page_helpers {
   bow, drag_handle, draw, handle_place, legend, open_blank_sheet, settle, shown_stroke,
   shown_strokes,
 }
 import ./scene { Scene, Wobble }
-import ./shapes { Oval }
 import ./sketch { Mark, Picture, Sketch }
 
 // It's 88 pixels long, and swings up and down twice.

@@ -4,8 +4,9 @@ import ./convergence
 import ./following { Role }
 import ./geometry { Vec, average, direction, distance }
 import ./holding { drawn_toward }
+import ./ovals { Oval }
 import ./perspective { Family }
-import ./shapes { Oval, Shape }
+import ./shapes { Shape }
 import ./sketch { Sketch, Stroke, UnderPins }
 
 const flattest = 0.07

@@ -1,6 +1,6 @@
 // Tells shading, which goes to and fro over a patch, from a line that's gone over again.
 import ./geometry { Vec, direction, distance, turn }
-import ./shapes { fit_oval, tremor }
+import ./ovals { fit_oval }
 
 const fewest_turns = 3
 const least_degrees = 160.0
@@ -9,6 +9,9 @@ const least_width = 10.0
 // A turn is measured over this many pixels to each side. A quick hand rounds it off.
 const sharp_span = 15.0
 const round_span = 60.0
+
+// A move back and forth of no more than this many pixels each way is only a tremor.
+pub const tremor = 2.0
 
 pub fn is_shading(points: [Vec]) -> Bool {
   // Ink is kept to a tenth of a pixel, and a rounding error mustn't tip the answer.
@@ -21,6 +24,7 @@ fn doubles_back_enough(points: [Vec]) -> Bool {
 
   // An oval that's gone round again has round turns too.
   spans: List<F64> = if fit_oval(points) is none { [sharp_span, round_span] } else { [sharp_span] }
+
   var turns = 0, tip = 1
   while tip < points.size and turns < fewest_turns {
     past = spans.filter_map(span => past_turn(points, tip, span)).first()

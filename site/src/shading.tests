@@ -3,12 +3,12 @@ import test_tabs { BrowserTab }
 import ./geometry { Dot, distance_to_segment, heading, vec }
 import ./hand { Hand }
 import ./helpers { legs, sketch_of }
+import ./ovals { Oval }
 import ./page_helpers {
   drag_by, draw, hint, legend, open_with, press, reload, select, settle, shown_stroke,
 }
 import ./pen
 import ./scene { Scene }
-import ./shapes { Oval }
 import ./sides
 
 // It goes to and fro from `start`, and ends each pass lower by `pitch`.

@@ -1,3 +1,5 @@
+import math { pi }
+import ./geometry { heading, vec }
 import ./hand { Hand, curve }
 
 const seat = Oval { center: vec(300.0, 200.0), radius: 60.0, openness: 0.35, tilt: 0.0 }

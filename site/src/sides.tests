@@ -1,8 +1,8 @@
 import ./geometry { vec }
 import ./hand { Hand, curve }
 import ./helpers { sketch_of }
+import ./ovals { Oval }
 import ./scene { Scene }
-import ./shapes { Oval }
 
 fn without_lifting(seed: Int, corners: [Vec], shake: F64 = 0.6) -> List<Vec> {
   var hand = Hand(seed, shake: shake), trace: List<Vec> = [corners[0]]
