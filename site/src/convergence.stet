@@ -11,24 +11,28 @@ const usual_distance = 900.0
 // The sine of the widest angle by which a line may miss its point, which is about 11 degrees.
 pub const widest_miss = 0.19
 
-// A line may stop 60 pixels short of its point. This allows for the point being a little misjudged.
+// A line has to stop short of its point by this many pixels, or by this share of its length if
+// that's less. The rule is 60 pixels, and this allows for the point being a little misjudged.
 const least_room = 55.0
+const least_room_share = 0.4
 
 // The sine of the angle by which the line misses the point.
 pub fn miss(line: Line, point: Vec) -> F64 {
   line.direction.cross(direction(line.middle, point)).abs()
 }
 
-// The point has to be well past the line's end, or every corner would pass for a vanishing point.
 pub fn fits(line: Line, point: Vec) -> Bool {
-  miss(line, point) <= widest_miss
-    and (distance(line.middle, point) >= 0.9 * line.length or leaves_room(line, point))
+  miss(line, point) <= widest_miss and stops_short(line, point)
 }
 
-fn leaves_room(line: Line, point: Vec) -> Bool {
+// The point has to be well past the line's end, or every corner would pass for a vanishing point.
+// The share is measured from the line's middle, of which half a length is the line itself. The
+// pixels are measured from its nearer end.
+fn stops_short(line: Line, point: Vec) -> Bool {
   way = point - line.middle
   past_end = line.direction.dot(way).abs() - line.length / 2.0
-  past_end > 0.0 and past_end.hypot(line.direction.cross(way)) >= least_room
+  way.length() >= (0.5 + least_room_share) * line.length
+    or (past_end > 0.0 and past_end.hypot(line.direction.cross(way)) >= least_room)
 }
 
 // A longer line shows its aim more surely.

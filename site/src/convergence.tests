@@ -40,6 +40,13 @@ test "long lines that meet in a corner have no point, and can't be given one" wi
   expect legend(tab) == ["3 left as drawn"] and hint(tab) == "These lines don't all fit one point."
 }
 
+test "a short line only has to stop short by 0.4 of its length, and a long one by 55 pixels" {
+  for (length, least) in [(50.0, 20.0), (100.0, 40.0), (140.0, 55.0), (1000.0, 55.0)] {
+    line = Line { middle: vec(-length / 2.0, 0.0), direction: vec(1.0, 0.0), length }
+    expect fits(line, vec(least + 0.1, 0.0)) and not fits(line, vec(least - 0.1, 0.0))
+  }
+}
+
 const spot = vec(640.0, 200.0)
 
 // A line that lies this many degrees round from the spot, and stops `short` of it.
