@@ -7,7 +7,8 @@ import ./holding { hold_at, hold_for_old_line }
 import ./landmarks { remember }
 import ./perspective { Family, fewest_strokes, most_points }
 import ./scene { Scene }
-import ./sketch { Choice, Landmark, Sketch }
+import ./shapes { Line }
+import ./sketch { Choice, Hold, Landmark, Sketch }
 
 // Just these strokes have been given the choice, and no stroke's ink, joints or gaps have changed.
 // Nor has a point been pinned.
@@ -27,7 +28,7 @@ pub fn keep_as_drawn(scene: Scene, selected: [Size]) -> Sketch {
   var sketch = scene.sketch
   changed = selected.filter(s => sketch.strokes[s].choice is not some(:keep))
   if changed.is_empty() { return sketch }
-  sketch.choose(changed, some(:keep), _ => none)
+  choose(edit sketch, scene, changed, some(:keep), _ => none)
   remember(edit sketch, families_without(scene, changed))
   sketch
 }
@@ -39,7 +40,9 @@ pub fn let_page_decide(scene: Scene, selected: [Size]) -> Sketch {
   var sketch = scene.sketch
   changed = selected.filter(s => sketch.strokes[s].choice is not none)
   if changed.is_empty() { return sketch }
-  sketch.choose(
+  choose(
+    edit sketch,
+    scene,
     changed,
     none,
     line => hold_for_old_line(line, scene.sketch, scene.perspective.families),
@@ -75,7 +78,7 @@ pub fn give(scene: Scene, selected: [Size], to: Size) -> Sketch {
   )
 
   // A line that fits no place where its pinned point has been is taken to be drawn for where it is.
-  sketch.choose(changed, some(:give(landmark)), line => {
+  choose(edit sketch, scene, changed, some(:give(landmark)), line => {
     hold_for_old_line(line, scene.sketch, [family]) else hold_at(family, family.point)
   })
 
@@ -108,7 +111,7 @@ pub fn make_point(scene: Scene, selected: [Size]) -> Sketch {
 
   made = Landmark { place: Dot.at(point), bearing: Bearing.of(lines, point), origin: :made }
   landmark = sketch.add_landmark(made, none)
-  sketch.choose(strokes, some(:give(landmark)), _ => none)
+  choose(edit sketch, scene, strokes, some(:give(landmark)), _ => none)
 
   // Lines that fit the new point better take it too, unless that would crowd out another.
   attracted = families.flat_map(family => family.strokes.filter(s => {
@@ -120,6 +123,21 @@ pub fn make_point(scene: Scene, selected: [Size]) -> Sketch {
   if Scene.of(shared).perspective.families.size > families.size { return shared }
   remember(edit sketch, families_without(scene, strokes))
   sketch
+}
+
+// An oval keeps its holds, which only say when it was drawn. A line has what `hold_of` gives it.
+fn choose(
+  edit sketch: Sketch,
+  scene: Scene,
+  chosen: [Size],
+  choice: Choice?,
+  hold_of: fn(Line) -> Hold?,
+) {
+  sketch.choose(chosen, choice, s => match scene.drawn_shape(s) {
+    :line(line) => if hold_of(line) is some(hold) { [hold] } else { [] }
+    :oval(_) => scene.sketch.strokes[s].under_pins.holds
+    :doodle => []
+  })
 }
 
 fn families_without(scene: Scene, strokes: [Size]) -> List<Family> {

@@ -34,7 +34,6 @@ pub fn Hand.line(edit self, from: Vec, to: Vec) -> List<Vec> {
 
 pub fn Hand.oval(edit self, aim: Oval) -> List<Vec> {
   oval = Oval { ..aim, openness: aim.openness * (1.0 + @slip(0.3)), tilt: aim.tilt + @slip(0.14) }
-
   start = -1.9 + @slip(0.4)
   sweep = 2.0 * pi + @shake * 0.25 + @slip(0.2)
   (lump, phase, drift) = (@slip(0.07), @slip(pi), @slip(0.1))

@@ -159,6 +159,8 @@ fn search(
 
     known = perspective.families.size
     for family in find_families(perspective, sketch, shapes, is_silent.map(it => not it), sought) {
+      invariant is_of(perspective, sketch, shapes)
+
       perspective.admit(family)
     }
 
@@ -167,11 +169,15 @@ fn search(
 
   // One that takes none may complete a new point, with the strokes that were there before it.
   for s in 0..is_silent.size {
+    invariant is_of(perspective, sketch, shapes)
+
     if perspective.families.size >= most_points { break }
     if not is_silent[s] or shapes[s] is not :line(_) or not perspective.is_free(s) { continue }
 
     have_say = List.filled_by(shapes.size, it => it <= s)
     for family in find_families(perspective, sketch, shapes, have_say, sought) {
+      invariant is_of(perspective, sketch, shapes)
+
       if family.strokes.has(s) { perspective.admit(family) }
     }
   }

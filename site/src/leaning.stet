@@ -42,7 +42,7 @@ pub fn drag_point(scene: Scene, dragged: Size, to: Vec) -> Sketch {
 spec fn holds_its_point(scene: Scene, stroke: Size, holds: [Hold]) -> Bool {
   match scene.perspective.family_of(stroke) {
     some(family) => holds.size == 1 and holds[0].pin == family
-    none => holds.is_empty() or scene.sketch.drawn_shape(stroke) is :oval(_)
+    none => holds.is_empty() or scene.drawn_shape(stroke) is :oval(_)
   }
 }
 
@@ -59,7 +59,7 @@ fn holds_after_drag(scene: Scene, s: Size) -> List<Hold> {
     some(Hold { ..hold, pin: try families.find_where(family => family.pin == hold.pin) })
   })
 
-  if holds.is_empty() or scene.sketch.drawn_shape(s) is :oval(_) { holds } else { [] }
+  if holds.is_empty() or scene.drawn_shape(s) is :oval(_) { holds } else { [] }
 }
 
 pub fn reset_points(scene: Scene) -> Sketch {

@@ -94,6 +94,17 @@ pub fn Scene.of(take sketch: Sketch) -> Scene {
 
 pub fn Scene.is_fixed(self, stroke: Size) -> Bool { @roles[stroke].is_fixed }
 
+// The stroke's shape, even if it's kept as drawn. Only then does that have to be worked out.
+pub fn Scene.drawn_shape(self, stroke: Size) -> Shape {
+  claim if @sketch.drawn_shape(stroke) returns shape { identical(result, shape) }
+
+  if @sketch.strokes[stroke].choice is some(:keep) {
+    @sketch.drawn_shape(stroke)
+  } else {
+    @shapes[stroke]
+  }
+}
+
 pub fn Scene.picture(self, wobble: Wobble) -> Picture {
   claim @sketch.matches(result)
 

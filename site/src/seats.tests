@@ -1,5 +1,7 @@
 import test_tabs { BrowserTab }
-import ./edit_helpers { dragged, drawing_of, drawn_on, erased, picture, reset, with_trace }
+import ./edit_helpers {
+  dragged, drawing_of, drawn_on, erased, forgotten, kept, picture, reset, with_trace,
+}
 import ./geometry { Bounds, Dot, vec }
 import ./hand { Hand }
 import ./helpers { Ends, aimed, room, ruled, sketch_of }
@@ -225,6 +227,12 @@ test "an oval remembers the drag before it when the pins get new numbers" {
   )
   sketch = dragged(erased(sketch, [lost]), name, to)
   expect sketch.pins.size == 2 and look_alike(picture(sketch)[8], sketch.ink()[8])
+}
+
+test "an oval remembers the drag before it through a choice, and a drag while it's kept" {
+  to = vec(100.0, 0.0)
+  sketch = with_oval(dragged(drawing_of(room), "Left", to), oval(600.0, 500.0, 0.3))
+  expect picture(forgotten(dragged(kept(sketch, [9]), "Left", to), [9])) == picture(sketch)
 }
 
 test "once the pins have gone, an oval counts as if there had been no drag" {

@@ -2,7 +2,7 @@
 import json { Json }
 import ./bearing { Bearing }
 import ./geometry { Dot, Shift, are_within, is_shifted_by }
-import ./shapes { Line, Shape, shape_of }
+import ./shapes { Shape, shape_of }
 
 // One dot of one stroke, by their positions in their lists.
 pub data Mark { stroke: Size, dot: Size }
@@ -420,33 +420,18 @@ pub fn Sketch.set_pins(edit self, take pins: List<Pin>, under_pins: [UnderPins])
   for s, edit stroke in @strokes { stroke.under_pins = under_pins[s] }
 }
 
-// A stroke starts afresh with each choice. An oval keeps its holds, which only say when it was
-// drawn, and a line has just the one that `hold_of` gives it.
-pub fn Sketch.choose(edit self, chosen: [Size], choice: Choice?, hold_of: fn(Line) -> Hold?) {
+// A stroke starts afresh with each choice, and remembers only the holds that it's given.
+pub fn Sketch.choose(edit self, chosen: [Size], choice: Choice?, holds_of: fn(Size) -> List<Hold>) {
   claim @strokes.size == old @strokes.size and @pins == old @pins
   claim every s, before in old @strokes {
     under_pins = UnderPins { holds: @strokes[s].under_pins.holds }
     @strokes[s] == if chosen.has(s) { Stroke { ..before, choice, under_pins } } else { before }
   }
 
-  claim every s, before in old @strokes {
-    (old self).drawn_shape(s) is not :oval(_)
-      or @strokes[s].under_pins.holds == before.under_pins.holds
-  }
-
-  holds = List.filled_by(@strokes.size, s => {
-    if not chosen.has(s) { return List<Hold>() }
-    match @drawn_shape(s) {
-      :line(line) => if hold_of(line) is some(hold) { [hold] } else { [] }
-      :oval(_) => @strokes[s].under_pins.holds
-      :doodle => []
-    }
-  })
-
   for s, edit stroke in @strokes {
     if not chosen.has(s) { continue }
     stroke.choice = choice
-    stroke.under_pins = UnderPins { holds: holds[s] }
+    stroke.under_pins = UnderPins { holds: holds_of(s) }
   }
 }
 
