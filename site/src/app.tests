@@ -1,14 +1,54 @@
 import test_tabs { BrowserTab, css, open_blank_tab, open_tab }
-import ./geometry { vec }
-import ./helpers { box_edges }
+import ./edit_helpers { groups, with_trace }
+import ./geometry { Vec, vec }
+import ./hand { Hand }
+import ./helpers { box_edges, legs, trace_of }
+import ./ovals { Oval }
 import ./page_helpers {
-  bow, bowed, drag_handle, draw, legend, open_blank_sheet, open_with, oval_round, paper, points_of,
-  shown_stroke,
+  bow, bowed, choose, drag_by, drag_handle, draw, ends_of, is_plumb, legend, open_blank_sheet,
+  open_with, oval_round, paper, points_of, press, shown_stroke, shown_strokes,
 }
+import ./sketch { Sketch }
 
 with test_tabs
 
 fn draw_leg(tab: BrowserTab, x: F64) { draw(tab, bowed(vec(x, 200.0), vec(x, 320.0))) }
+
+// Three legs, and an oval across their tops.
+fn shaky_stool(seed: Int) -> List<List<Vec>> {
+  var hand = Hand(seed)
+  traces =
+    legs.map(trace_of).map(ends => hand.line(hand.near(ends[0], 4.0), hand.near(ends[1], 4.0)))
+  traces + [hand.oval(Oval { center: vec(400.0, 285.0), radius: 110.0, openness: 0.25, tilt: 0.0 })]
+}
+
+test "the README's first sketch comes out as it says" {
+  set_time_limit(2m)
+  (tab, stool) = (open_tab("/"), shaky_stool(1))
+  tab.resize(1280, 800)
+  choose(tab, "Blank sheet")
+  for leg in stool[..3] { draw(tab, leg) }
+  expect legend(tab) == ["Upright 3 strokes"] and [0, 1, 2].all(leg => is_plumb(tab, leg))
+  draw(tab, stool[3])
+  expect legend(tab) == ["Upright 3 strokes", "1 oval"] and tab.count(css(".seat")) == 1
+  standing = shown_strokes(tab)
+
+  drag_by(tab, "Upright", 200.0, 0.0)
+  for leg in [0, 1, 2].map(s => ends_of(tab, s)) {
+    expect leg[0].x - leg[1].x > 30.0 and shown_stroke(tab, 3).has(leg[0])
+  }
+
+  press(tab, "Reset points")
+  expect shown_strokes(tab) == standing
+  tab.type("Wobble", "100")
+  expect bow(shown_stroke(tab, 0)) > 1.0
+}
+
+test "any shaky hand's stool has three upright legs and a seat" (seed: u16) {
+  var sketch = Sketch()
+  for trace in shaky_stool(seed) { sketch = with_trace(sketch, trace) }
+  expect groups(sketch) == "Upright 0 1 2" and sketch.shape(3) is :oval(_)
+}
 
 test "two legs stay as drawn, and the third straightens them all" {
   tab = open_blank_sheet()
