@@ -74,6 +74,7 @@ fn draw(edit sketch: Sketch, shown: [List<Dot>], dots: [Dot], within: Squared) {
   })
 
   sketch.add(dots, joined, ties: ties)
+  prove every (ours, theirs) in joined { sketch.are_joined(ours, theirs) }
 }
 
 // Those of the contacts that join each dot to just one corner, which is the first that it meets.
