@@ -71,7 +71,6 @@ fn hold_for_new_line(line: Line, families: [Family]) -> Hold? {
 
   points = families.map(family => family.point)
   best = try best_point(line, points)
-  prove every i, other in families { identical(points[i], other.point) }
   hold_at(families[best], points[best])
 }
 

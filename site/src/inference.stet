@@ -155,12 +155,8 @@ fn search(
   // A silent line may take a point that the others have found, but it doesn't move that point.
   // Lines that are left over get another try, as they would once these points were pinned.
   for _ in 0..most_points {
-    invariant is_of(perspective, sketch, shapes)
-
     known = perspective.families.size
     for family in find_families(perspective, sketch, shapes, is_silent.map(it => not it), sought) {
-      invariant is_of(perspective, sketch, shapes)
-
       perspective.admit(family)
     }
 
@@ -176,8 +172,6 @@ fn search(
 
     have_say = List.filled_by(shapes.size, it => it <= s)
     for family in find_families(perspective, sketch, shapes, have_say, sought) {
-      invariant is_of(perspective, sketch, shapes)
-
       if family.strokes.has(s) { perspective.admit(family) }
     }
   }

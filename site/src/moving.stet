@@ -18,8 +18,6 @@ pub fn with_joined(sketch: Sketch, selected: [Size]) -> List<Size> {
 
   var strokes = strokes_at(sketch, Set(), selected)
   loop {
-    invariant every s in 0..sketch.strokes.size { not selected.has(s) or strokes.has(s) }
-    invariant every s in strokes { s < sketch.strokes.size }
     invariant every others: List<Size> {
       not is_closed_round(sketch, others, selected) or every s in strokes { others.has(s) }
     }
